@@ -1,0 +1,104 @@
+// Boxes whose sides follow the axes. Lengths are whole numbers of steps, so nothing here rounds.
+
+// Seen from the front of the piece, x runs right, y runs to the back and z runs up.
+pub type Axis = x | y | z
+
+// One of a box's six sides, or the direction in which that side faces.
+pub table Side | axis: Axis | is_high: Bool {
+  left         | :x         | false
+  right        | :x         | true
+  front        | :y         | false
+  back         | :y         | true
+  bottom       | :z         | false
+  top          | :z         | true
+}
+
+pub table Axis.side(self, is_high: Bool) -> Side {
+  :x | false => :left
+  :x | true  => :right
+  :y | false => :front
+  :y | true  => :back
+  :z | false => :bottom
+  :z | true  => :top
+}
+
+pub fn Side.opposite(self) -> Side { @axis.side(not @is_high) }
+
+pub fn third_axis(first: Axis, second: Axis) -> Axis {
+  require first != second
+  claim result != first and result != second
+
+  if first != :x and second != :x { :x } else if first != :y and second != :y { :y } else { :z }
+}
+
+pub data Span { low: Int, high: Int }
+
+pub fn Span.size(self) -> Int { @high - @low }
+
+pub fn Span.overlaps(self, other: Span) -> Bool { max(@low, other.low) < min(@high, other.high) }
+
+pub fn Span.touches(self, other: Span) -> Bool { max(@low, other.low) <= min(@high, other.high) }
+
+pub fn Span.common(self, other: Span) -> Span {
+  Span { low: max(@low, other.low), high: min(@high, other.high) }
+}
+
+pub fn Span.moved(self, by: Int) -> Span { Span { low: @low + by, high: @high + by } }
+
+pub data Block { x: Span, y: Span, z: Span }
+
+pub fn Block.along(self, axis: Axis) -> Span {
+  match axis {
+    :x => @x
+    :y => @y
+    :z => @z
+  }
+}
+
+// Returns this block with another span along one axis.
+pub fn Block.spanning(self, axis: Axis, span: Span) -> Block {
+  match axis {
+    :x => Block { ..self, x: span }
+    :y => Block { ..self, y: span }
+    :z => Block { ..self, z: span }
+  }
+}
+
+// Returns where a side is, along its axis.
+pub fn Block.at(self, side: Side) -> Int {
+  if side.is_high { @along(side.axis).high } else { @along(side.axis).low }
+}
+
+// Returns the layer that lies against the outside of one side.
+pub fn Block.beside(self, side: Side, thickness: Int) -> Block {
+  at = @at(side)
+  low = if side.is_high { at } else { at - thickness }
+  @spanning(side.axis, Span { low, high: low + thickness })
+}
+
+// Returns this block with one side moved outward.
+pub fn Block.extended(self, side: Side, by: Int) -> Block { @hull(@beside(side, by)) }
+
+// Returns the smallest block that holds both.
+pub fn Block.hull(self, other: Block) -> Block {
+  Block {
+    x: Span { low: min(@x.low, other.x.low), high: max(@x.high, other.x.high) },
+    y: Span { low: min(@y.low, other.y.low), high: max(@y.high, other.y.high) },
+    z: Span { low: min(@z.low, other.z.low), high: max(@z.high, other.z.high) },
+  }
+}
+
+// The result is only a real block if the two overlap.
+pub fn Block.common(self, other: Block) -> Block {
+  Block { x: @x.common(other.x), y: @y.common(other.y), z: @z.common(other.z) }
+}
+
+// True if the two share some volume.
+pub fn Block.overlaps(self, other: Block) -> Bool {
+  @x.overlaps(other.x) and @y.overlaps(other.y) and @z.overlaps(other.z)
+}
+
+// True if there's nothing between the two, even if they only meet at a corner.
+pub fn Block.touches(self, other: Block) -> Bool {
+  @x.touches(other.x) and @y.touches(other.y) and @z.touches(other.z)
+}

@@ -1,0 +1,61 @@
+// The 24 ways to turn a box so that its sides still follow the axes.
+import ./geometry { Axis, Block, Side, Span, third_axis }
+
+// Each field is the side that faces along that axis once the box has been turned.
+pub type Rotation { pub readonly x: Side, pub readonly y: Side, pub readonly z: Side }
+  // A rotation never makes a mirror image.
+  claim determinant(@x, @y, @z) == 1
+
+spec fn component(side: Side, axis: Axis) -> Int {
+  if side.axis != axis { 0 } else if side.is_high { 1 } else { -1 }
+}
+
+spec fn determinant(a: Side, b: Side, c: Side) -> Int {
+  component(a, :x) * (component(b, :y) * component(c, :z) - component(b, :z) * component(c, :y))
+    - component(a, :y) * (component(b, :x) * component(c, :z) - component(b, :z) * component(c, :x))
+    + component(a, :z) * (component(b, :x) * component(c, :y) - component(b, :y) * component(c, :x))
+}
+
+// Returns the rotation that turns one side to face right, and another to face up.
+pub fn Rotation.new(x: Side, z: Side) -> Rotation {
+  require x.axis != z.axis
+  claim result.x == x and result.z == z
+
+  is_in_order = (z.axis, x.axis) is (:z, :x) | (:x, :y) | (:y, :z)
+  is_high = is_in_order == (x.is_high == z.is_high)
+  Rotation { x, y: third_axis(x.axis, z.axis).side(is_high), z }
+}
+
+// Returns the direction in which a side faces after the turn.
+pub fn Rotation.side(self, before: Side) -> Side {
+  if before.axis == @x.axis {
+    Axis.x.side(before == @x)
+  } else if before.axis == @y.axis {
+    Axis.y.side(before == @y)
+  } else {
+    Axis.z.side(before == @z)
+  }
+}
+
+pub fn Rotation.axis(self, before: Axis) -> Axis { @side(before.side(true)).axis }
+
+// Turns a block about the origin.
+pub fn Rotation.block(self, before: Block) -> Block {
+  Block { x: toward(before, @x), y: toward(before, @y), z: toward(before, @z) }
+}
+
+fn toward(block: Block, direction: Side) -> Span {
+  span = block.along(direction.axis)
+  if direction.is_high { span } else { Span { low: -span.high, high: -span.low } }
+}
+
+// How far a side of `inner` is set in from the same side of `outer`.
+pub spec fn inset(inner: Block, outer: Block, side: Side) -> Int {
+  if side.is_high { outer.at(side) - inner.at(side) } else { inner.at(side) - outer.at(side) }
+}
+
+// Turning two blocks changes neither their sizes nor where one is within the other.
+pub proof fn turning_keeps_the_fit(turn: Rotation, inner: Block, outer: Block, side: Side) {
+  claim turn.block(inner).along(turn.side(side).axis).size() == inner.along(side.axis).size()
+  claim inset(turn.block(inner), turn.block(outer), turn.side(side)) == inset(inner, outer, side)
+}

@@ -1,0 +1,13 @@
+import ./helpers { block }
+
+test "a rotation that leaves right and top alone changes nothing" {
+  shelf = block((1, 2), (3, 5), (7, 11))
+  expect Rotation(:right, :top).block(shelf) == shelf
+}
+
+test "laying a cabinet's side on its outer face, with its top to the right" {
+  turn = Rotation(:top, :right)
+  expect turn.y == :front
+  expect turn.side(:left) == :bottom and turn.axis(:z) == :x
+  expect turn.block(block((0, 18), (0, 300), (0, 700))) == block((0, 700), (-300, 0), (0, 18))
+}
