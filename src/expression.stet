@@ -1,0 +1,102 @@
+// Arithmetic on numbers, names and the sides of panels.
+import ./fraction { Fraction, Operator }
+import ./geometry { Axis, Side }
+import ./tokens { Tokens }
+
+pub type Term =
+  | number(Fraction)
+  | name(Text)
+  | side_of(Side, Text)  // as in `top(shelf)`
+  | operator(Operator)
+
+// The terms are in postfix order, so that a long sum needs no recursion to work out.
+pub type Expression = List<Term>
+
+// These words may follow an open range, as in `x 0.. y 0..300`, so they can't be names.
+pub fn is_reserved(word: Str) -> Bool { Axis.from_name(word) is not none or word == "grain" }
+
+pub fn is_next(tokens: Tokens) -> Bool {
+  match tokens.peek() {
+    :number(_) => true
+    :word(word) => not is_reserved(word)
+    :symbol(symbol) => symbol == "(" or symbol == "-"
+    :end => false
+  }
+}
+
+pub fn parse(edit tokens: Tokens) -> Expression {
+  var terms = List<Term>()
+  add_sum(edit tokens, edit terms) catch TooDeep(_) {
+    fail tokens.problem("this is nested too deeply")
+  }
+
+  terms
+}
+
+fn add_sum(edit tokens: Tokens, edit terms: List<Term>) {
+  add_product(edit tokens, edit terms)
+  loop {
+    operator: Operator = if tokens.eat("+") {
+      :add
+    } else if tokens.eat("-") {
+      :subtract
+    } else {
+      return
+    }
+
+    add_product(edit tokens, edit terms)
+    terms.push(:operator(operator))
+  }
+}
+
+fn add_product(edit tokens: Tokens, edit terms: List<Term>) {
+  add_factor(edit tokens, edit terms)
+  loop {
+    operator: Operator = if tokens.eat("*") {
+      :multiply
+    } else if tokens.eat("/") {
+      :divide
+    } else {
+      return
+    }
+
+    add_factor(edit tokens, edit terms)
+    terms.push(:operator(operator))
+  }
+}
+
+fn add_factor(edit tokens: Tokens, edit terms: List<Term>) {
+  max_depth 1000
+
+  if tokens.eat("-") {
+    terms.push(number(tokens, "0"))
+    add_factor(edit tokens, edit terms)
+    terms.push(:operator(:subtract))
+  } else if tokens.eat("(") {
+    add_sum(edit tokens, edit terms)
+    tokens.demand(")")
+  } else if tokens.peek() is :number(digits) {
+    terms.push(number(tokens, digits))
+    tokens.skip()
+  } else {
+    name = parse_path(edit tokens, "a number or a name")
+    if Side.from_name(name) is some(side) and tokens.eat("(") {
+      terms.push(:side_of(side, parse_path(edit tokens, "a panel's name")))
+      tokens.demand(")")
+    } else {
+      terms.push(:name(name))
+    }
+  }
+}
+
+fn number(tokens: Tokens, digits: Str) -> Term {
+  :number(Fraction.read(digits) catch e { fail tokens.problem(e.message) })
+}
+
+// Reads a name, which may have dots in it.
+pub fn parse_path(edit tokens: Tokens, wanted: Str) -> Text {
+  :word(word) = tokens.peek() else fail tokens.expected(wanted)
+  if is_reserved(word) { fail tokens.expected(wanted) }
+  tokens.skip()
+  word
+}

@@ -1,0 +1,32 @@
+import ./problem { Problem }
+
+fn postfix(text: Str) -> Text {
+  var tokens = Tokens(1, text)
+  parse(edit tokens)
+    .map(term => match term {
+      :number(number) => "{number.nearest(1)}"
+      :name(name) => name
+      :side_of(side, name) => "{side.name}:{name}"
+      :operator(operator) => "{operator.name}"
+    })
+    .join(" ")
+}
+
+test "products bind before sums, and both from the left" {
+  expect postfix("1 - 2 - 3 * 4 / 5") == "1 2 subtract 3 4 multiply 5 divide subtract"
+  expect postfix("-(a + b) * c") == "0 a b add subtract c multiply"
+}
+
+test "a side's name is only special before a bracket" {
+  expect postfix("top(case.top) + top") == "top:case.top top add"
+}
+
+test "an unfinished expression is refused" {
+  expect postfix("(1 + 2") fails Problem { message: "expected `)`, but the line ends", .. }
+  expect postfix("1 + y") fails Problem {
+    message: "expected a number or a name, but found `y`",
+    ..,
+  }
+
+  expect postfix("(".repeat(5000)) fails Problem { message: "this is nested too deeply", .. }
+}

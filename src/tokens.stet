@@ -1,0 +1,83 @@
+// Splits one line of a drawing into words, numbers and symbols.
+import scan
+import unicode
+import ./problem { Problem }
+
+// A word may be a path with dots in it, such as `drawer.front`.
+pub type Token = word(Text) | number(Text) | symbol(Text) | end
+
+// A line's tokens, and how many of them have been read.
+pub type Tokens { pub readonly line: Int, all: List<Token>, read: Size = 0 }
+
+const digits = ascii_set("0123456789")
+const symbols: List<Text> = ["..", "+", "-", "*", "/", "(", ")", ",", "=", "\{", "}"]
+
+fn starts_name(c: Char) -> Bool { c == '_' or unicode.is_letter(c) }
+
+pub fn Tokens.new(line: Int, text: Str) -> Tokens {
+  var input = scan.new(text, scan.Comments { line: "#" }), all = List<Token>()
+  while input.skip_to_token() is not none { all.push(next_token(edit input, line)) }
+  Tokens { line, all }
+}
+
+fn next_token(edit input: scan.Scanner, line: Int) -> Token {
+  for symbol in symbols {
+    if input.eat(symbol) { return :symbol(symbol) }
+  }
+
+  start = input.offset()
+  first = input.peek() else return :end
+  if starts_name(first) {
+    loop {
+      _ = input.eat_chars_while(c => starts_name(c) or c.is_digit())
+      if not eat_dot_before(edit input, starts_name) { return :word(input.text_since(start)) }
+    }
+  }
+
+  input.skip_while(digits)
+  if eat_dot_before(edit input, c => c.is_digit()) { input.skip_while(digits) }
+  if input.offset() == start {
+    shown = if unicode.is_printable(first) { "`{first}`" } else { "U+{Int(first).hex(4)}" }
+    fail Problem { line, message: "{shown} has no meaning here" }
+  }
+
+  :number(input.text_since(start))
+}
+
+// Looks past the dot, so that `1..2` and `left..right` are each read as three tokens.
+fn eat_dot_before(edit input: scan.Scanner, accepts: fn(Char) -> Bool) -> Bool {
+  var ahead = copy input
+  ahead.eat(".") and ahead.peek() is some(next) and accepts(next) and input.eat(".")
+}
+
+pub fn Tokens.peek(self) -> Token { @all.get(@read) else :end }
+
+pub fn Tokens.skip(edit self) { @read += 1 }
+
+// Reads this word or symbol if it comes next.
+pub fn Tokens.eat(edit self, text: Str) -> Bool {
+  is_next = @peek() is :word(next) | :symbol(next) and next == text
+  if is_next { @skip() }
+  is_next
+}
+
+pub fn Tokens.demand(edit self, text: Str) {
+  if not @eat(text) { fail @expected("`{text}`") }
+}
+
+// Reads the next word if `meaning` knows it.
+pub fn Tokens.eat_one_of<T: Plain>(edit self, meaning: fn(Str) -> T?) -> T? {
+  :word(word) = @peek() else return none
+  found = try meaning(word)
+  @skip()
+  found
+}
+
+pub fn Tokens.problem(self, message: Str) -> Problem { Problem { line: @line, message } }
+
+pub fn Tokens.expected(self, wanted: Str) -> Problem {
+  @problem(match @peek() {
+    :word(text) | :number(text) | :symbol(text) => "expected {wanted}, but found `{text}`"
+    :end => "expected {wanted}, but the line ends"
+  })
+}

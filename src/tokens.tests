@@ -1,0 +1,18 @@
+test "a dot belongs to a number, a path or a range" {
+  expect Tokens(1, "0..1.5 case.tür_2..b\t...5 # 3 @ $").all == [
+    :number("0"),
+    :symbol(".."),
+    :number("1.5"),
+    :word("case.tür_2"),
+    :symbol(".."),
+    :word("b"),
+    :symbol(".."),
+    :number(".5"),
+  ]
+}
+
+test "a stray character is named" {
+  expect Tokens(7, `3/4"`) fails Problem { line: 7, message: "`\"` has no meaning here", .. }
+  expect Tokens(7, "18.") fails Problem { message: "`.` has no meaning here", .. }
+  expect Tokens(7, "\u{1b}") fails Problem { message: "U+001b has no meaning here", .. }
+}
