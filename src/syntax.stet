@@ -1,0 +1,120 @@
+// Reads a drawing's text into statements, one for each line. README.md has the grammar.
+import ./expression { Expression, parse_path }
+import ./geometry { Axis }
+import ./problem { Problem, Problems }
+import ./tokens { Tokens }
+import ./units { Unit }
+
+pub data Drawing { unit: Unit, statements: List<Statement> }
+pub data Statement { line: Int, command: Command }
+
+pub type Command =
+  | dimensions(List<Dimension>)
+  | material(name: Text, thickness: Expression)
+  | panel(Panel)
+
+pub data Dimension { name: Text, value: Expression }
+pub data Panel { name: Text, material: Text, ranges: Map<Axis, Range>, grain: Axis? }
+
+// `a..b`, `a..` or `..b`.
+pub type Range = between(Expression, Expression) | from(Expression) | up_to(Expression)
+
+// Fails with a problem for each line that can't be read.
+pub fn parse(source: [Str]) -> Drawing {
+  var parser = Parser {}, problems = List<Problem>()
+  for index, text in source {
+    parser.read_line(index + 1, text) catch problem { problems.push(problem) }
+  }
+
+  if not problems.is_empty() { fail Problems { all: problems } }
+  Drawing { unit: parser.unit else :mm, statements: parser.statements }
+}
+
+type Parser { unit: Unit? = none, statements: List<Statement> = [] }
+
+fn Parser.read_line(edit self, line: Int, text: Str) {
+  var tokens = Tokens(line, text)
+  if tokens.peek() is :end { return }
+
+  if tokens.eat("units") {
+    if @unit is not none or not @statements.is_empty() {
+      fail tokens.problem("`units` can only be the drawing's first statement")
+    }
+
+    @unit = tokens.eat_one_of(Unit.from_name) else fail tokens.expected("`mm` or `inch`")
+  } else {
+    @statements.push(Statement { line, command: parse_command(edit tokens) })
+  }
+
+  if tokens.peek() is not :end { fail tokens.expected("the end of the line") }
+}
+
+fn parse_command(edit tokens: Tokens) -> Command {
+  if tokens.eat("let") { return :dimensions(parse_list(edit tokens, parse_dimension)) }
+  if tokens.eat("panel") { return :panel(parse_panel(edit tokens)) }
+  if tokens.eat("material") {
+    name = parse_new_name(edit tokens)
+    return :material(name, expression.parse(edit tokens))
+  }
+
+  fail tokens.expected("a statement, such as `let`, `material` or `panel`")
+}
+
+// Reads one or more items with commas between them.
+fn parse_list<T>(edit tokens: Tokens, parse_item: fn(edit Tokens) -> T fails Problem) -> List<T> {
+  var items: List<T> = [parse_item(edit tokens)]
+  while tokens.eat(",") { items.push(parse_item(edit tokens)) }
+  items
+}
+
+fn parse_new_name(edit tokens: Tokens) -> Text {
+  if tokens.peek() is :word(word) and (word.has('.') or expression.is_reserved(word)) {
+    fail tokens.problem("`{word}` can't be used as a name")
+  }
+
+  parse_path(edit tokens, "a name")
+}
+
+fn parse_dimension(edit tokens: Tokens) -> Dimension {
+  name = parse_new_name(edit tokens)
+  tokens.demand("=")
+  Dimension { name, value: expression.parse(edit tokens) }
+}
+
+fn parse_panel(edit tokens: Tokens) -> Panel {
+  name = parse_new_name(edit tokens)
+  material = parse_path(edit tokens, "a material")
+  ranges = parse_ranges(edit tokens)
+  if Axis.all.first_where(axis => not ranges.has(axis)) is some(missing) {
+    fail tokens.expected("a range for `{missing.name}`")
+  }
+
+  grain = if tokens.eat("grain") { some(parse_axis(edit tokens)) } else { none }
+  Panel { name, material, ranges, grain }
+}
+
+fn parse_axis(edit tokens: Tokens) -> Axis {
+  tokens.eat_one_of(Axis.from_name) else fail tokens.expected("`x`, `y` or `z`")
+}
+
+fn parse_ranges(edit tokens: Tokens) -> Map<Axis, Range> {
+  var ranges = Map<Axis, Range>()
+  while tokens.eat_one_of(Axis.from_name) is some(axis) {
+    if ranges.has(axis) { fail tokens.problem("`{axis.name}` is given twice") }
+    ranges[axis] = parse_range(edit tokens)
+  }
+
+  ranges
+}
+
+fn parse_range(edit tokens: Tokens) -> Range {
+  if tokens.eat("..") { return :up_to(expression.parse(edit tokens)) }
+
+  start = expression.parse(edit tokens)
+  tokens.demand("..")
+  if expression.is_next(tokens) {
+    :between(start, expression.parse(edit tokens))
+  } else {
+    :from(start)
+  }
+}

@@ -1,0 +1,43 @@
+fn complaints(text: Str) -> List<Text> {
+  _ = parse(text.lines()) catch problems {
+    return problems.all.map(problem => "{problem.line}: {problem.message}")
+  }
+
+  []
+}
+
+test "a panel's ranges may be open at either end, and come in any order" {
+  drawing = parse("units inch\n\n# a side\npanel side ply z a..b x ..a y b.. grain z".lines())
+  (a, b): (Expression, Expression) = ([:name("a")], [:name("b")])
+  ranges = Map<Axis, Range>.of_pairs([(:x, :up_to(a)), (:y, :from(b)), (:z, :between(a, b))])
+  panel = Panel { name: "side", material: "ply", ranges, grain: :z }
+  expect drawing
+    == Drawing { unit: :inch, statements: [Statement { line: 4, command: :panel(panel) }] }
+}
+
+test "every line that can't be read is reported" {
+  expect complaints("""
+    units feet
+    let a = 1, b 2
+    let z = 3
+    material ply 18mm
+    panel p ply x 0.. y 0..1
+    panel p ply x 0.. x 1..
+    panel p ply x 0 y 0..1 z 0..1
+    panel p ply x 0.. y 0..1 z 0..1 grain up
+    shelf 3
+    units mm
+    """)
+    == [
+      "1: expected `mm` or `inch`, but found `feet`",
+      "2: expected `=`, but found `2`",
+      "3: `z` can't be used as a name",
+      "4: expected the end of the line, but found `mm`",
+      "5: expected a range for `z`, but the line ends",
+      "6: `x` is given twice",
+      "7: expected `..`, but found `y`",
+      "8: expected `x`, `y` or `z`, but found `up`",
+      "9: expected a statement, such as `let`, `material` or `panel`, but found `shelf`",
+      "10: `units` can only be the drawing's first statement",
+    ]
+}
