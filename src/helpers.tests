@@ -1,4 +1,5 @@
 import ./geometry { Block, Span }
+import ./problem { Problem }
 
 pub fn block(x: (Int, Int), y: (Int, Int), z: (Int, Int)) -> Block {
   Block {
@@ -6,4 +7,11 @@ pub fn block(x: (Int, Int), y: (Int, Int), z: (Int, Int)) -> Block {
     y: Span { low: y.0, high: y.1 },
     z: Span { low: z.0, high: z.1 },
   }
+}
+
+// Returns "5 (1 2): message" for a problem on line 5 that lines 1 and 2 had a part in.
+pub fn summary(problem: Problem) -> Text {
+  others = problem.causes.keys().sorted().filter(line => line != problem.line)
+  causes = if others.is_empty() { "" } else { " ({others.map(line => "{line}").join(" ")})" }
+  "{problem.line}{causes}: {problem.message}"
 }

@@ -1,6 +1,7 @@
 // A drawing's unit. Each length is rounded once, to a step that a sheet can print exactly, so the
 // numbers that were checked are the numbers that the reader sees.
 import ./fraction { Fraction }
+import ./geometry { Span }
 
 // An inch needs six places for 1/64 to be exact.
 pub table Unit | places: Int | steps: u32 {
@@ -30,3 +31,5 @@ pub fn Unit.text(self, steps: Int) -> Text {
   while text.ends_with("0") { _ = text.pop() }
   "{if steps < 0 { "-" } else { "" }}{text.trim_suffix(".")}"
 }
+
+pub fn Unit.span_text(self, span: Span) -> Text { "{@text(span.low)}..{@text(span.high)}" }

@@ -1,0 +1,20 @@
+// A piece as it stands assembled, with each dimension worked out. Lengths are in the unit's steps.
+import ./geometry { Axis, Block }
+import ./problem { Lines }
+import ./units { Unit }
+
+pub data Piece { unit: Unit, panels: List<Panel> = [] }
+
+pub data Panel {
+  name: Text,
+  material: Text,
+  drawn: Block,  // the part that shows, without any tongues
+  thin_axis: Axis,
+  grain: Axis,
+  line: Int,
+  sources: Map<Axis, Lines>,  // the lines that decide where it lies along each axis
+} where grain != thin_axis
+
+pub fn Panel.lines_along(self, axis: Axis) -> Lines {
+  @sources.get(axis) else panic("a panel has sources for each axis")
+}

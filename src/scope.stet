@@ -1,0 +1,123 @@
+// The names that a line can use, and the values of its expressions.
+import ./expression { Expression }
+import ./fraction { Fraction }
+import ./geometry { Block, Side }
+import ./problem { Lines, Problem }
+import ./units { Unit }
+
+// Each number remembers the lines that it came from, so that an error can point to them.
+pub data Value { number: Fraction, sources: Lines }
+pub data Length { steps: Int, sources: Lines }
+
+pub data Material { name: Text, thickness: Length }
+
+pub type Meaning = dimension(Value) | material(Material) | panel(index: Size, drawn: Block)
+
+pub data Definition { line: Int, meaning: Meaning }
+
+// `line` is the one that's being worked on.
+pub type Scope { pub readonly unit: Unit, pub line: Int, names: Map<Text, Definition> }
+
+pub fn Scope.new(unit: Unit) -> Scope { Scope { unit, line: 1, names: Map() } }
+
+pub fn Scope.problem(self, message: Str, take causes: Lines = Set()) -> Problem {
+  Problem { line: @line, message, causes }
+}
+
+pub fn Scope.define(edit self, name: Str, take meaning: Meaning) {
+  if @names.get(name) is some(earlier) {
+    fail @problem("`{name}` is already defined", Set.of([earlier.line]))
+  }
+
+  @names[name] = Definition { line: @line, meaning }
+}
+
+pub fn Scope.find(self, name: Str) -> read Definition {
+  @names.get(name) else fail @problem("`{name}` isn't defined above this line")
+}
+
+pub fn Scope.material(self, name: Str) -> Material {
+  :material(material) = @find(name).meaning else fail @misuse(name, "a material")
+  material
+}
+
+// The problem with a name that's defined, but as the wrong kind of thing.
+fn Scope.misuse(self, name: Str, wanted: Str) -> Problem {
+  definition = @find(name)
+  kind = match definition.meaning {
+    :dimension(_) => "a dimension"
+    :material(_) => "a material"
+    :panel(_, _) => "a panel"
+  }
+
+  @problem("`{name}` is {kind}, but {wanted} is needed here", Set.of([definition.line]))
+}
+
+// In a range, a panel's bare name stands for its side `facing`, which is the one that faces into
+// the range.
+pub fn Scope.value(self, expression: Expression, facing: Side? = none) -> Value {
+  var stack = List<Fraction>(), sources = Set.of([@line])
+  for term in expression {
+    value = match term {
+      :number(number) => Value { number, sources: Set() }
+      :name(name) => @value_of(name, facing)
+      :side_of(side, name) => @side_of(name, side)
+      :operator(operator) => {
+        right = pop(edit stack)
+        number = pop(edit stack).apply(operator, right) catch e {
+          fail @problem(e.message, sources)
+        }
+
+        Value { number, sources: Set() }
+      }
+    }
+
+    stack.push(value.number)
+    sources.add_all(value.sources)
+  }
+
+  Value { number: pop(edit stack), sources }
+}
+
+fn pop(edit stack: List<Fraction>) -> Fraction {
+  stack.pop() else panic("the parser gives each operator its operands")
+}
+
+fn Scope.value_of(self, name: Str, facing: Side?) -> Value {
+  match @find(name).meaning {
+    :dimension(value) => value
+    :material(material) => {
+      thickness = material.thickness
+      Value { number: @unit.to_fraction(thickness.steps), sources: thickness.sources }
+    }
+    :panel(_, _) => {
+      side = facing else fail @misuse(name, "a number such as `top({name})`")
+      @side_of(name, side)
+    }
+  }
+}
+
+fn Scope.side_of(self, name: Str, side: Side) -> Value {
+  definition = @find(name)
+  :panel(_, drawn) = definition.meaning else fail @misuse(name, "a panel")
+  Value { number: @unit.to_fraction(drawn.at(side)), sources: Set.of([definition.line]) }
+}
+
+pub fn Scope.length(self, expression: Expression, facing: Side? = none) -> Length {
+  value = @value(expression, facing)
+  steps = @unit.to_steps(value.number) else fail @out_of_range(value.sources)
+  Length { steps, sources: value.sources }
+}
+
+pub fn Scope.out_of_range(self, causes: Lines) -> Problem {
+  @problem("lengths and positions can't go beyond {units.max_length.with_commas()}", causes)
+}
+
+pub fn Scope.positive_length(self, expression: Expression, what: Str) -> Length {
+  length = @length(expression)
+  if length.steps <= 0 {
+    fail @problem("{what} has to be more than 0, but is {@unit.text(length.steps)}", length.sources)
+  }
+
+  length
+}
