@@ -1,0 +1,11 @@
+// The whole way from a drawing's text to its sheets. Nothing here uses a port.
+import ./build
+import ./problem { Problem, Problems }
+import ./sheets
+import ./syntax
+
+pub fn to_sheets(source: [Str]) -> Text fails Problems {
+  drawing = syntax.parse(source)
+  piece = build.build(drawing) catch problem { fail Problems { all: [problem] } }
+  sheets.render(piece)
+}
