@@ -1,9 +1,9 @@
 // Carries out a drawing's statements, from the top down, to find where each panel stands.
 import ./geometry { Axis, Block, Span, third_axis }
-import ./piece { Panel, Piece }
+import ./piece { Joint, Length, Panel, Piece }
 import ./problem { Lines }
 import ./scope { Material, Scope }
-import ./syntax { Command, Drawing, Range }
+import ./syntax { Command, Drawing, Joints, Range }
 
 // Fails at the first problem, since later lines may build on the one that's wrong.
 pub fn build(drawing: Drawing) -> Piece {
@@ -16,7 +16,8 @@ pub fn build(drawing: Drawing) -> Piece {
   builder.piece
 }
 
-type Builder { scope: Scope, piece: Piece }
+// `clearance` is for the joints that don't give their own.
+type Builder { scope: Scope, piece: Piece, clearance: Length? = none }
 
 fn Builder.run(edit self, command: Command) {
   match command {
@@ -28,6 +29,8 @@ fn Builder.run(edit self, command: Command) {
       @scope.define(name, :material(Material { name, thickness }))
     }
     :panel(panel) => @add_panel(panel)
+    :clearance(gap) => @clearance = @scope.length_or_zero(gap, "a clearance")
+    :joints(joints) => @add_joints(joints)
   }
 }
 
@@ -69,7 +72,7 @@ fn longer_axis(drawn: Block, thin_axis: Axis) -> Axis {
 }
 
 // Works out a range. One that's open at an end is given the length `size`.
-fn Builder.span(self, axis: Axis, range: Range, size: scope.Length) -> (Span, Lines) {
+fn Builder.span(self, axis: Axis, range: Range, size: Length) -> (Span, Lines) {
   (span, lines) = match range {
     :between(start, end) => {
       low = @scope.length(start, axis.side(true))
@@ -96,4 +99,31 @@ fn Builder.span(self, axis: Axis, range: Range, size: scope.Length) -> (Span, Li
   }
 
   (span, lines)
+}
+
+fn Builder.add_joints(edit self, joints: Joints) {
+  given_depth = joints.settings.get(:depth) else panic("the parser demands a depth")
+  depth = @scope.positive_length(given_depth, "a depth")
+
+  // A joint's own clearance replaces the drawing's. The two are never added.
+  clearance = if joints.settings.get(:clearance) is some(own) {
+    @scope.length_or_zero(own, "a clearance")
+  } else {
+    @clearance else fail @scope.problem("this joint needs a `clearance`, on its line or above it")
+  }
+
+  for guest in joints.guests {
+    for host in joints.hosts {
+      if guest == host { fail @scope.problem("`{guest}` can't be joined to itself") }
+      @piece.joints.push(Joint {
+        kind: joints.kind,
+        guest: @scope.panel_index(guest),
+        host: @scope.panel_index(host),
+        depth,
+        is_through: joints.is_through,
+        clearance,
+        line: @scope.line,
+      })
+    }
+  }
 }

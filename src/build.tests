@@ -59,3 +59,36 @@ test "a panel has one thickness, and its grain lies in its face" {
   expect complaint("material m 1\npanel p m x 0.. y 0..1 z 0..1 grain x")
     == "2: the grain can't run along x, through the panel's thickness"
 }
+
+const three_panels = """
+  material ply 18
+  panel a ply x 0.. y 0..9 z 0..9
+  panel b ply x a.. y 0..9 z 0..9
+  panel c ply x b.. y 0..9 z 0..9
+  """
+
+test "a joint takes its own clearance, or else the nearest one above it" {
+  piece = built("""
+    {three_panels}
+    clearance 0.2
+    dado a, b into c depth ply / 3
+    rabbet a into b, c depth 9 clearance 0.05
+    clearance 0
+    dado c into a depth 1
+    """)
+  expect piece.joints.map(
+    joint => (joint.guest, joint.host, joint.depth.steps, joint.clearance.steps)
+  ) == [(0, 2, 6000, 200), (1, 2, 6000, 200), (0, 1, 9000, 50), (0, 2, 9000, 50), (2, 0, 1000, 0)]
+}
+
+test "a joint's names and numbers are checked" {
+  expect complaint("{three_panels}\ndado a into b depth 6")
+    == "5: this joint needs a `clearance`, on its line or above it"
+  expect complaint("clearance -0.1") == "1: a clearance can't be negative, but is -0.1"
+  expect complaint("{three_panels}\ndado a into b depth 0 clearance 0")
+    == "5: a depth has to be more than 0, but is 0"
+  expect complaint("{three_panels}\ndado a into a depth 6 clearance 0")
+    == "5: `a` can't be joined to itself"
+  expect complaint("{three_panels}\ndado a into ply depth 6 clearance 0")
+    == "5 (1): `ply` is a material, but a panel is needed here"
+}

@@ -1,9 +1,12 @@
 // A piece as it stands assembled, with each dimension worked out. Lengths are in the unit's steps.
+import ./fit { Kind }
 import ./geometry { Axis, Block }
 import ./problem { Lines }
 import ./units { Unit }
 
-pub data Piece { unit: Unit, panels: List<Panel> = [] }
+pub data Piece { unit: Unit, panels: List<Panel> = [], joints: List<Joint> = [] }
+
+pub data Length { steps: Int, sources: Lines }
 
 pub data Panel {
   name: Text,
@@ -17,4 +20,15 @@ pub data Panel {
 
 pub fn Panel.lines_along(self, axis: Axis) -> Lines {
   @sources.get(axis) else panic("a panel has sources for each axis")
+}
+
+// `guest` and `host` are positions in the piece's panels.
+pub data Joint {
+  kind: Kind,
+  guest: Size,
+  host: Size,
+  depth: Length,  // how far the tongue goes into the host
+  is_through: Bool,
+  clearance: Length,
+  line: Int,
 }

@@ -2,12 +2,12 @@
 import ./expression { Expression }
 import ./fraction { Fraction }
 import ./geometry { Block, Side }
+import ./piece { Length }
 import ./problem { Lines, Problem }
 import ./units { Unit }
 
 // Each number remembers the lines that it came from, so that an error can point to them.
 pub data Value { number: Fraction, sources: Lines }
-pub data Length { steps: Int, sources: Lines }
 
 pub data Material { name: Text, thickness: Length }
 
@@ -32,13 +32,18 @@ pub fn Scope.define(edit self, name: Str, take meaning: Meaning) {
   @names[name] = Definition { line: @line, meaning }
 }
 
-pub fn Scope.find(self, name: Str) -> read Definition {
+fn Scope.find(self, name: Str) -> read Definition {
   @names.get(name) else fail @problem("`{name}` isn't defined above this line")
 }
 
 pub fn Scope.material(self, name: Str) -> Material {
   :material(material) = @find(name).meaning else fail @misuse(name, "a material")
   material
+}
+
+pub fn Scope.panel_index(self, name: Str) -> Size {
+  :panel(index, _) = @find(name).meaning else fail @misuse(name, "a panel")
+  index
 }
 
 // The problem with a name that's defined, but as the wrong kind of thing.
@@ -117,6 +122,15 @@ pub fn Scope.positive_length(self, expression: Expression, what: Str) -> Length 
   length = @length(expression)
   if length.steps <= 0 {
     fail @problem("{what} has to be more than 0, but is {@unit.text(length.steps)}", length.sources)
+  }
+
+  length
+}
+
+pub fn Scope.length_or_zero(self, expression: Expression, what: Str) -> Length {
+  length = @length(expression)
+  if length.steps < 0 {
+    fail @problem("{what} can't be negative, but is {@unit.text(length.steps)}", length.sources)
   }
 
   length

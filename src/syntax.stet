@@ -1,5 +1,6 @@
 // Reads a drawing's text into statements, one for each line. README.md has the grammar.
 import ./expression { Expression, parse_path }
+import ./fit { Kind }
 import ./geometry { Axis }
 import ./problem { Problem, Problems }
 import ./tokens { Tokens }
@@ -12,12 +13,25 @@ pub type Command =
   | dimensions(List<Dimension>)
   | material(name: Text, thickness: Expression)
   | panel(Panel)
+  | clearance(Expression)
+  | joints(Joints)
 
 pub data Dimension { name: Text, value: Expression }
 pub data Panel { name: Text, material: Text, ranges: Map<Axis, Range>, grain: Axis? }
 
 // `a..b`, `a..` or `..b`.
 pub type Range = between(Expression, Expression) | from(Expression) | up_to(Expression)
+
+// One joint for each guest with each host. A guest has the tongue, and a host has the socket.
+pub data Joints {
+  kind: Kind,
+  guests: List<Text>,
+  hosts: List<Text>,
+  is_through: Bool,
+  settings: Map<Setting, Expression>,
+}
+
+pub type Setting = depth | clearance
 
 // Fails with a problem for each line that can't be read.
 pub fn parse(source: [Str]) -> Drawing {
@@ -52,12 +66,15 @@ fn Parser.read_line(edit self, line: Int, text: Str) {
 fn parse_command(edit tokens: Tokens) -> Command {
   if tokens.eat("let") { return :dimensions(parse_list(edit tokens, parse_dimension)) }
   if tokens.eat("panel") { return :panel(parse_panel(edit tokens)) }
+  if tokens.eat("clearance") { return :clearance(expression.parse(edit tokens)) }
+  if tokens.eat("dado") { return :joints(parse_joints(edit tokens, :dado)) }
+  if tokens.eat("rabbet") { return :joints(parse_joints(edit tokens, :rabbet)) }
   if tokens.eat("material") {
     name = parse_new_name(edit tokens)
     return :material(name, expression.parse(edit tokens))
   }
 
-  fail tokens.expected("a statement, such as `let`, `material` or `panel`")
+  fail tokens.expected("a statement, such as `let`, `panel` or `dado`")
 }
 
 // Reads one or more items with commas between them.
@@ -118,3 +135,26 @@ fn parse_range(edit tokens: Tokens) -> Range {
     :from(start)
   }
 }
+
+fn parse_joints(edit tokens: Tokens, kind: Kind) -> Joints {
+  guests = parse_list(edit tokens, parse_panel_name)
+  tokens.demand("into")
+  hosts = parse_list(edit tokens, parse_panel_name)
+
+  var is_through = false, settings = Map<Setting, Expression>()
+  loop {
+    if not is_through and tokens.eat("through") {
+      is_through = true
+      continue
+    }
+
+    setting = tokens.eat_one_of(Setting.from_name) else break
+    if settings.has(setting) { fail tokens.problem("`{setting.name}` is given twice") }
+    settings[setting] = expression.parse(edit tokens)
+  }
+
+  if not settings.has(:depth) { fail tokens.expected("`depth`") }
+  Joints { kind, guests, hosts, is_through, settings }
+}
+
+fn parse_panel_name(edit tokens: Tokens) -> Text { parse_path(edit tokens, "a panel's name") }

@@ -37,7 +37,21 @@ test "every line that can't be read is reported" {
       "6: `x` is given twice",
       "7: expected `..`, but found `y`",
       "8: expected `x`, `y` or `z`, but found `up`",
-      "9: expected a statement, such as `let`, `material` or `panel`, but found `shelf`",
+      "9: expected a statement, such as `let`, `panel` or `dado`, but found `shelf`",
       "10: `units` can only be the drawing's first statement",
+    ]
+}
+
+test "a joint needs its hosts and one depth" {
+  expect complaints("""
+    dado a, b into c, d through clearance 0 depth 6
+    dado a b depth 6
+    rabbet a into b through
+    rabbet a into b depth 6 depth 7
+    """)
+    == [
+      "2: expected `into`, but found `b`",
+      "3: expected `depth`, but the line ends",
+      "4: `depth` is given twice",
     ]
 }
