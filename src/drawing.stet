@@ -1,5 +1,6 @@
 // The whole way from a drawing's text to its sheets. Nothing here uses a port.
 import ./build
+import ./machining
 import ./problem { Problem, Problems }
 import ./sheets
 import ./syntax
@@ -7,5 +8,6 @@ import ./syntax
 pub fn to_sheets(source: [Str]) -> Text fails Problems {
   drawing = syntax.parse(source)
   piece = build.build(drawing) catch problem { fail Problems { all: [problem] } }
-  sheets.render(piece)
+  plan = machining.plan(piece)
+  sheets.render(plan.piece)
 }

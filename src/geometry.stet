@@ -102,3 +102,7 @@ pub fn Block.overlaps(self, other: Block) -> Bool {
 pub fn Block.touches(self, other: Block) -> Bool {
   @x.touches(other.x) and @y.touches(other.y) and @z.touches(other.z)
 }
+
+pub fn Block.thinnest_axis(self) -> Axis {
+  Axis.all.min_by(axis => @along(axis).size()) else panic("there are three axes")
+}

@@ -1,3 +1,4 @@
+import ./drawing
 import ./geometry { Block, Span }
 import ./problem { Problem }
 
@@ -14,4 +15,11 @@ pub fn summary(problem: Problem) -> Text {
   others = problem.causes.keys().sorted().filter(line => line != problem.line)
   causes = if others.is_empty() { "" } else { " ({others.map(line => "{line}").join(" ")})" }
   "{problem.line}{causes}: {problem.message}"
+}
+
+// Returns a line for each of a drawing's problems.
+pub fn complaints(text: Str) -> Text {
+  _ = drawing.to_sheets(text.lines()) catch problems { return problems.all.map(summary).join("\n") }
+
+  ""
 }

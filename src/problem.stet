@@ -10,6 +10,16 @@ pub data Problem { line: Int, message: Text, causes: Lines = Set() }
 // The failure of a step that looks for all of its problems before it gives up.
 pub data Problems { all: List<Problem> }
 
+// Checks each item from 0 up to `count`, and then fails with all of their problems, if any.
+pub fn check_each(count: Size, check: fn(Size) fails Problem) fails Problems {
+  var all = List<Problem>()
+  for index in 0..count {
+    check(index) catch problem { all.push(problem) }
+  }
+
+  if not all.is_empty() { fail Problems { all } }
+}
+
 // Returns the message, and below it each line that's responsible.
 pub fn Problem.report(self, file_name: Str, source: [Str]) -> Text {
   var lines = @causes.keys()

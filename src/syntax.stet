@@ -2,7 +2,7 @@
 import ./expression { Expression, parse_path }
 import ./fit { Kind }
 import ./geometry { Axis }
-import ./problem { Problem, Problems }
+import ./problem { Problem, check_each }
 import ./tokens { Tokens }
 import ./units { Unit }
 
@@ -35,12 +35,8 @@ pub type Setting = depth | clearance
 
 // Fails with a problem for each line that can't be read.
 pub fn parse(source: [Str]) -> Drawing {
-  var parser = Parser {}, problems = List<Problem>()
-  for index, text in source {
-    parser.read_line(index + 1, text) catch problem { problems.push(problem) }
-  }
-
-  if not problems.is_empty() { fail Problems { all: problems } }
+  var parser = Parser {}
+  check_each(source.size, index => parser.read_line(index + 1, source[index]))
   Drawing { unit: parser.unit else :mm, statements: parser.statements }
 }
 

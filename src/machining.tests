@@ -1,0 +1,86 @@
+import ./build
+import ./helpers { block, complaints }
+import ./syntax
+
+// Lines 1 to 3 of each drawing here.
+const side = "material ply 18\nclearance 0.2\npanel side ply x 0.. y 0..300 z 0..700"
+const shelf = "panel shelf ply x side..400 y 0..300 z 100.."
+
+fn planned(text: Str) -> Plan { plan(build.build(syntax.parse("{side}\n{text}".lines()))) }
+
+fn refusal(text: Str) -> Text { complaints("{side}\n{text}") }
+
+test "a dado lengthens its guest, and only its host is cut" {
+  plan = planned("{shelf}\ndado shelf into side depth 6")
+  expect plan.parts[1].blank == block((12_000, 400_000), (0, 300_000), (100_000, 118_000))
+  expect plan.parts[1].cuts.is_empty()
+  expect plan.parts[0].cuts.map(cut => (cut.face, cut.block))
+    == [(:right, block((12_000, 18_000), (0, 300_000), (99_900, 118_100)))]
+}
+
+test "a socket makes room for the corner where two tongues meet, whichever comes first" {
+  joints: List<Text> = ["rabbet back into side depth 9", "rabbet back into top depth 5"]
+  plan = planned("""
+    panel top ply x side..400 y 0..300 z ..700
+    panel back ply x side..400 y ..300 z 0..top
+    {(if each(true, false) { joints } else { joints.reversed() }).join("\n")}
+    """)
+  expect plan.parts[0].cuts[0].block == block((9000, 18_000), (281_800, 300_000), (0, 687_200))
+}
+
+test "a guest has to be drawn with an edge against its host" {
+  expect refusal("""
+    panel short ply x 18.2..400 y 0..300 z 100..
+    panel long ply x 12..400 y 0..300 z 200..
+    panel above ply x side..400 y 0..300 z side..
+    panel flat ply x ..side y 0..300 z 0..700
+    dado short, long, above, flat into side depth 6
+    """)
+    == """
+      8 (1 3 4): `short` doesn't reach `side`: there's a gap of 0.2 along x
+      8 (1 3 5): `long` runs into `side` by 6 along x. Draw it without its tongue
+      8 (1 3 6): `above` only meets `side` at a corner
+      8 (1 3 7): `flat` has its face against `side`, but only an edge can go into a panel
+      """
+}
+
+test "a dado as deep as its host breaks through" {
+  expect refusal("{shelf}\nlet housing = 18\ndado shelf into side depth housing")
+    == "6 (1 3 4 5): the dado for `shelf` in `side` would break through: it's 18 deep, in 18 of wood"
+  expect refusal("{shelf}\ndado shelf into side depth 17.999") == ""
+}
+
+test "a socket has to suit its place on the host" {
+  expect refusal("panel top ply x side..400 y 0..300 z ..700\ndado top into side depth 6")
+    == "5 (1 2 3 4): the dado for `top` in `side` would break out at the top. Use a rabbet along an edge"
+  expect refusal("panel low ply x side..400 y 0.1..300 z 50..\ndado low into side depth 6")
+    == "5 (2 3 4): the dado for `low` in `side` would break out at the front. Add `through` if it may"
+  expect refusal("{shelf}\nrabbet shelf into side depth 6")
+    == "5 (1 3 4): the rabbet for `shelf` in `side` has to lie along an edge, but z 100..118 isn't flush with either end of 0..700"
+}
+
+test "an edge has one tongue" {
+  expect refusal("{shelf}\ndado shelf into side depth 6\ndado shelf into side depth 6")
+    == "6 (3 4 5): `shelf` is already joined to `side`"
+
+  two_hosts = """
+    panel post ply x 0.. y 350..400 z 0..700
+    panel shelf ply x side..400 y 0..400 z 100..
+    dado shelf into side depth 6
+    """
+  expect refusal("{two_hosts}\ndado shelf into post depth 6") == ""
+  expect refusal("{two_hosts}\ndado shelf into post depth 7")
+    == "7 (4 5 6): the left edge of `shelf` already has a different tongue"
+}
+
+test "two panels can't each go into the other" {
+  expect refusal("""
+    panel upper ply x 0.. y 0..300 z side..900
+    dado upper into side depth 6
+    dado side into upper depth 6
+    """)
+    == """
+      5 (3 4 6): the dado for `upper` in `side` would open on the top edge, which has a tongue
+      6 (3 4 5): the dado for `side` in `upper` would open on the bottom edge, which has a tongue
+      """
+}
