@@ -8,6 +8,5 @@ import ./syntax
 pub fn to_sheets(source: [Str]) -> Text fails Problems {
   drawing = syntax.parse(source)
   piece = build.build(drawing) catch problem { fail Problems { all: [problem] } }
-  plan = machining.plan(piece)
-  sheets.render(plan.piece)
+  sheets.render(machining.plan(piece))
 }

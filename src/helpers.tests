@@ -23,3 +23,10 @@ pub fn complaints(text: Str) -> Text {
 
   ""
 }
+
+// Returns one panel's sheet, without its title.
+pub fn sheet_of(panel: Str, text: Str) -> Text {
+  sheets = drawing.to_sheets(text.lines())
+  (_, some(rest)) = sheets.cut_text("== {panel} ==\n") else panic("there's no such sheet")
+  rest.cut_text("\n\n").0.trim()
+}

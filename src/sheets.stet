@@ -1,7 +1,10 @@
 // The machining sheets, as text.
-import ./geometry { Side }
+import unicode
+import ./geometry { Axis, Side, third_axis }
 import ./layout { Layout }
-import ./piece { Panel, Piece }
+import ./machining { Part, Plan, Tongue }
+import ./piece { Panel }
+import ./units { Unit }
 
 const legend = """
   Lay each panel with face A up and its grain running from left to right. X is measured from its
@@ -9,25 +12,90 @@ const legend = """
   when you turn it over. Sizes include tongues, and cuts include clearances.
   """
 
-pub fn render(piece: Piece) -> Text {
-  var text = "Machining sheets for {piece.panels.size.with_noun("panel", "panels")}. "
-  text.add("Unit: {piece.unit.name}.\n{legend}\n")
-  for panel in piece.panels { text.add("\n{sheet(piece, panel)}") }
+const headings: List<Text> = [
+  "Cut", "Kind", "Face", "X", "Y", "Z", "Length", "Width", "Depth", "For",
+]
+
+pub fn render(plan: Plan) -> Text {
+  var text = "Machining sheets for {plan.parts.size.with_noun("panel", "panels")}. "
+  text.add("Unit: {plan.piece.unit.name}.\n{legend}\n")
+  for index, panel in plan.piece.panels {
+    part = plan.parts[index]
+    layout = Layout(part.blank, panel.grain, face_a(panel, part))
+    text.add("\n{heading(plan.piece.unit, panel, layout)}")
+    for tongue in part.tongues { text.add(tongue_line(plan, tongue, layout)) }
+    text.add(cut_table(plan, part, layout))
+  }
+
   text
 }
 
-fn sheet(piece: Piece, panel: Panel) -> Text {
-  layout = Layout(panel.drawn, panel.grain, panel.thin_axis.side(true))
-  size = layout.on_sheet(layout.blank)
-  unit = piece.unit
-  turn = layout.turn
+// Face A is the one with more cuts, so that the panel is turned over as little as possible.
+fn face_a(panel: Panel, part: Part) -> Side {
+  (low, high) = (panel.thin_axis.side(false), panel.thin_axis.side(true))
+  if part.cuts.count(cut => cut.face == low) > part.cuts.count(cut => cut.face == high) {
+    low
+  } else {
+    high
+  }
+}
+
+fn heading(unit: Unit, panel: Panel, layout: Layout) -> Text {
+  blank = layout.on_sheet(layout.blank)
+  (length, width, thickness) =
+    (unit.text(blank.x.high), unit.text(blank.y.high), unit.text(blank.z.high))
+  (x, y, z) = (direction(layout.turn.x), direction(layout.turn.y), direction(layout.turn.z))
   """
     == {panel.name} ==
-    Blank: {unit.text(size.x.high)} long (grain) x {unit.text(size.y.high)} wide x {unit.text(size.z.high)} thick, {panel.material}
-    In the piece: X runs {direction(turn.x)}, Y runs {direction(turn.y)}, face A looks {direction(turn.z)}
-    No cuts.
+    Blank: {length} long (grain) x {width} wide x {thickness} thick, {panel.material}
+    In the piece: X runs {x}, Y runs {y}, face A looks {z}
 
     """
+}
+
+// Names the socket on the host's sheet, so that the two halves of a joint can be compared.
+fn tongue_line(plan: Plan, tongue: Tongue, layout: Layout) -> Text {
+  (joint, mating) = (plan.piece.joints[tongue.joint], plan.matings[tongue.joint])
+  (unit, fit) = (plan.piece.unit, mating.fit)
+  edge = face_name(layout.turn.side(tongue.edge))
+  length = unit.text(fit.tongue.along(fit.face.axis).size())
+  thickness = unit.text(fit.tongue.along(fit.across).size())
+  socket = "cut {mating.cut + 1} of {plan.piece.panels[joint.host].name}"
+  "Tongue: {edge}, {length} long x {thickness} thick, into {socket}, clearance {unit.text(fit.clearance)}\n"
+}
+
+fn cut_table(plan: Plan, part: Part, layout: Layout) -> Text {
+  if part.cuts.is_empty() { return "No cuts.\n" }
+
+  unit = plan.piece.unit
+  var rows: List<List<Text>> = [headings]
+  for index, cut in part.cuts {
+    joint = plan.piece.joints[cut.joint]
+    block = layout.on_sheet(cut.block)
+    face = layout.turn.side(cut.face)
+    width_axis = layout.turn.axis(cut.width_axis)
+
+    var row: List<Text> = ["{index + 1}", cut.name, face_name(face)]
+    for axis in Axis.all { row.push(unit.span_text(block.along(axis))) }
+    for axis in [third_axis(face.axis, width_axis), width_axis, face.axis] {
+      row.push(unit.text(block.along(axis).size()))
+    }
+
+    row.push("{plan.piece.panels[joint.guest].name}, line {joint.line}")
+    rows.push(row)
+  }
+
+  unicode.format_table(rows, [:right, :left, :left, :left, :left, :left, :right, :right, :right])
+}
+
+// Names a side of a panel that's lying on the bench.
+table face_name(side: Side) -> Str {
+  :left   => "left end"
+  :right  => "right end"
+  :front  => "near edge"
+  :back   => "far edge"
+  :bottom => "B"
+  :top    => "A"
 }
 
 table direction(side: Side) -> Str {

@@ -1,0 +1,46 @@
+import ./helpers { sheet_of }
+
+fn cabinet(right_grain: Str) -> Text {
+  """
+    material ply 18.2
+    clearance 0.2
+    panel left  ply x 0..         y 0..300  z 0..700
+    panel right ply x ..600       y 0..300  z 0..700 grain {right_grain}
+    panel shelf ply x left..right y 20..300 z 100..
+    dado shelf into left, right depth 6
+    """
+}
+
+test "a guest's sheet includes its tongues, and names their sockets" {
+  expect sheet_of("shelf", cabinet("z")) == """
+    Blank: 575.6 long (grain) x 280 wide x 18.2 thick, ply
+    In the piece: X runs right, Y runs backward, face A looks up
+    Tongue: left end, 6 long x 18.2 thick, into cut 1 of left, clearance 0.2
+    Tongue: right end, 6 long x 18.2 thick, into cut 1 of right, clearance 0.2
+    No cuts.
+    """
+}
+
+test "a left side and a right side are a handed pair" {
+  expect sheet_of("left", cabinet("z")) == """
+    Blank: 700 long (grain) x 300 wide x 18.2 thick, ply
+    In the piece: X runs up, Y runs forward, face A looks right
+    Cut  Kind  Face  X            Y         Z           Length  Width  Depth  For
+      1  dado  A     99.9..118.3  0..280.2  12.2..18.2   280.2   18.4      6  shelf, line 6
+    """
+  expect sheet_of("right", cabinet("z")) == """
+    Blank: 700 long (grain) x 300 wide x 18.2 thick, ply
+    In the piece: X runs up, Y runs backward, face A looks left
+    Cut  Kind  Face  X            Y          Z           Length  Width  Depth  For
+      1  dado  A     99.9..118.3  19.8..300  12.2..18.2   280.2   18.4      6  shelf, line 6
+    """
+}
+
+test "turning a panel for its grain turns its cuts with it" {
+  expect sheet_of("right", cabinet("y")) == """
+    Blank: 300 long (grain) x 700 wide x 18.2 thick, ply
+    In the piece: X runs backward, Y runs down, face A looks left
+    Cut  Kind  Face  X          Y             Z           Length  Width  Depth  For
+      1  dado  A     19.8..300  581.7..600.1  12.2..18.2   280.2   18.4      6  shelf, line 6
+    """
+}
