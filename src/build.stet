@@ -3,7 +3,7 @@ import ./geometry { Axis, Block, Span, third_axis }
 import ./piece { Joint, Length, Panel, Piece }
 import ./problem { Lines }
 import ./scope { Material, Scope }
-import ./syntax { Command, Drawing, Joints, Range }
+import ./syntax { Command, Drawing, Joints, Range, Setting }
 
 // Fails at the first problem, since later lines may build on the one that's wrong.
 pub fn build(drawing: Drawing) -> Piece {
@@ -102,15 +102,18 @@ fn Builder.span(self, axis: Axis, range: Range, size: Length) -> (Span, Lines) {
 }
 
 fn Builder.add_joints(edit self, joints: Joints) {
-  given_depth = joints.settings.get(:depth) else panic("the parser demands a depth")
-  depth = @scope.positive_length(given_depth, "a depth")
+  var settings = Map<Setting, Length>()
+  for setting, given in joints.settings {
+    settings[setting] = match setting {
+      :depth | :thickness => @scope.positive_length(given, "a {setting.name}")
+      :clearance | :shoulder => @scope.length_or_zero(given, "a {setting.name}")
+    }
+  }
 
   // A joint's own clearance replaces the drawing's. The two are never added.
-  clearance = if joints.settings.get(:clearance) is some(own) {
-    @scope.length_or_zero(own, "a clearance")
-  } else {
-    @clearance else fail @scope.problem("this joint needs a `clearance`, on its line or above it")
-  }
+  clearance = settings.get(:clearance)
+    else @clearance
+    else fail @scope.problem("this joint needs a `clearance`, on its line or above it")
 
   for guest in joints.guests {
     for host in joints.hosts {
@@ -119,7 +122,9 @@ fn Builder.add_joints(edit self, joints: Joints) {
         kind: joints.kind,
         guest: @scope.panel_index(guest),
         host: @scope.panel_index(host),
-        depth,
+        depth: settings.get(:depth),
+        thickness: settings.get(:thickness),
+        shoulder: settings.get(:shoulder),
         is_through: joints.is_through,
         clearance,
         line: @scope.line,

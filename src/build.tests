@@ -77,7 +77,7 @@ test "a joint takes its own clearance, or else the nearest one above it" {
     dado c into a depth 1
     """)
   expect piece.joints.map(
-    joint => (joint.guest, joint.host, joint.depth.steps, joint.clearance.steps)
+    joint => (joint.guest, joint.host, joint.depth?.steps, joint.clearance.steps)
   ) == [(0, 2, 6000, 200), (1, 2, 6000, 200), (0, 1, 9000, 50), (0, 2, 9000, 50), (2, 0, 1000, 0)]
 }
 

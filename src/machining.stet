@@ -1,33 +1,36 @@
 // Turns joints into blanks and cuts. Both halves of a joint come from one tongue, which is worked
 // out where the panels stand in the piece, before any of them is laid on the bench.
-import ./fit { Fit, Misfit }
-import ./geometry { Axis, Block, Side }
-import ./piece { Joint, Panel, Piece }
+import ./fit { Fit, Kind, Misfit }
+import ./geometry { Axis, Block, Side, third_axis }
+import ./piece { Joint, Length, Piece }
 import ./problem { Lines, Problem, check_each }
+import ./tenon
 
 // There's a part for each of the piece's panels, and a mating for each of its joints.
 pub data Plan { piece: Piece, parts: List<Part>, matings: List<Mating> = [] }
 
 pub data Part {
   blank: Block,  // the panel with its tongues, before anything is cut
+  body: Block,   // the same without its tenons, so as far as the panel has its full thickness
   cuts: List<Cut> = [],
   tongues: List<Tongue> = [],
 }
 
-pub data Tongue { edge: Side, joint: Size }
+pub data Tongue { edge: Side, length: Length, joint: Size }
 pub data Cut { name: Text, block: Block, face: Side, width_axis: Axis, joint: Size }
 
 // `cut` is the socket's position in its host's cuts.
 pub data Mating { fit: Fit, cut: Size }
 
 pub fn plan(take piece: Piece) -> Plan {
-  parts = piece.panels.map(panel => Part { blank: panel.drawn })
+  parts = piece.panels.map(panel => Part { blank: panel.drawn, body: panel.drawn })
   count = piece.joints.size
   var plan = Plan { piece, parts }
 
   // A socket's length depends on its guest's other tongues, so every tongue comes first.
   check_each(count, joint => plan.add_tongue(joint))
   check_each(count, joint => plan.add_socket(joint))
+  for joint in 0..count { plan.add_tenon_cuts(joint) }
   plan
 }
 
@@ -35,7 +38,7 @@ pub fn plan(take piece: Piece) -> Plan {
 pub fn Plan.lines_along(self, panel: Size, axis: Axis) -> Lines {
   var lines = @piece.panels[panel].lines_along(axis)
   for tongue in @parts[panel].tongues {
-    if tongue.edge.axis == axis { lines.add_all(@piece.joints[tongue.joint].depth.sources) }
+    if tongue.edge.axis == axis { lines.add_all(tongue.length.sources) }
   }
 
   lines
@@ -56,11 +59,23 @@ pub fn Plan.socket_name(self, joint: Joint) -> Text {
 fn Plan.add_tongue(edit self, index: Size) {
   joint = @piece.joints[index]
   edge = @meeting_edge(joint)
-  @check_edge_is_free(joint, edge)
+  tongue = Tongue { edge, length: @tongue_length(joint, edge), joint: index }
+  @check_edge_is_free(joint, tongue)
 
+  added = @piece.panels[joint.guest].drawn.beside(edge, tongue.length.steps)
   edit part = @parts[joint.guest]
-  part.blank = part.blank.hull(@piece.panels[joint.guest].drawn.beside(edge, joint.depth.steps))
-  part.tongues.push(Tongue { edge, joint: index })
+  part.blank = part.blank.hull(added)
+  if joint.kind != :tenon { part.body = part.body.hull(added) }
+  part.tongues.push(tongue)
+}
+
+// A through tenon ends flush with the far side of its host.
+fn Plan.tongue_length(self, joint: Joint, edge: Side) -> Length {
+  host = @piece.panels[joint.host]
+  joint.depth else Length {
+    steps: host.drawn.along(edge.axis).size(),
+    sources: host.lines_along(edge.axis).union(Set.of([joint.line])),
+  }
 }
 
 // Returns the edge of the guest that's drawn against the host.
@@ -88,7 +103,8 @@ fn Plan.meeting_edge(self, joint: Joint) -> Side {
 }
 
 // One edge may go into several hosts, but a blank's edge is straight, so they need the same depth.
-fn Plan.check_edge_is_free(self, joint: Joint, edge: Side) {
+// A tenon takes up its whole edge.
+fn Plan.check_edge_is_free(self, joint: Joint, new: Tongue) {
   (guest, host) = (@piece.panels[joint.guest].name, @piece.panels[joint.host].name)
   for tongue in @parts[joint.guest].tongues {
     other = @piece.joints[tongue.joint]
@@ -96,9 +112,11 @@ fn Plan.check_edge_is_free(self, joint: Joint, edge: Side) {
       fail @problem(joint, "`{guest}` is already joined to `{host}`", Set.of([other.line]))
     }
 
-    if tongue.edge == edge and other.depth.steps != joint.depth.steps {
-      message = "the {edge.name} edge of `{guest}` already has a different tongue"
-      fail @problem(joint, message, joint.depth.sources.union(other.depth.sources))
+    is_alike =
+      tongue.length.steps == new.length.steps and joint.kind != :tenon and other.kind != :tenon
+    if tongue.edge == new.edge and not is_alike {
+      message = "the {new.edge.name} edge of `{guest}` already has a different tongue"
+      fail @problem(joint, message, new.length.sources.union(tongue.length.sources))
     }
   }
 }
@@ -108,24 +126,76 @@ fn Plan.add_socket(edit self, index: Size) {
   edge = @meeting_edge(joint)
   face = edge.opposite()
   @check_has_no_tongue(joint, face)
+  if joint.kind == :tenon and joint.is_through { @check_has_no_tongue(joint, edge) }
 
-  guest = @piece.panels[joint.guest]
-  reach = guest.drawn.beside(edge, joint.depth.steps).along(edge.axis)
   fit = Fit {
     kind: joint.kind,
     is_through: joint.is_through,
     clearance: joint.clearance.steps,
-    tongue: @parts[joint.guest].blank.spanning(edge.axis, reach),
-    host: @parts[joint.host].blank,
+    tongue: @finished_tongue(joint, edge),
+    host: @parts[joint.host].body,
     face,
-    across: guest.thin_axis,
+    across: @piece.panels[joint.guest].thin_axis,
   }
 
   block = fit.socket() catch misfit { fail @explain(joint, fit, misfit) }
 
   edit cuts = @parts[joint.host].cuts
   @matings.push(Mating { fit, cut: cuts.size })
-  cuts.push(Cut { name: joint.kind.socket_name, block, face, width_axis: fit.across, joint: index })
+  name = if joint.kind == :tenon and joint.is_through {
+    "through mortise"
+  } else {
+    joint.kind.socket_name
+  }
+
+  cuts.push(Cut { name, block, face, width_axis: fit.across, joint: index })
+}
+
+fn Plan.finished_tongue(self, joint: Joint, edge: Side) -> Block {
+  guest = @piece.panels[joint.guest]
+  stock = guest.drawn.beside(edge, @tongue_length(joint, edge).steps)
+  if joint.kind != :tenon {
+    return @parts[joint.guest].body.spanning(edge.axis, stock.along(edge.axis))
+  }
+
+  sources = guest.lines_along(guest.thin_axis).union(sizing_lines(joint))
+  tongue = tenon.shape(
+    stock,
+    edge,
+    guest.thin_axis,
+    joint.thickness?.steps,
+    joint.shoulder?.steps,
+  ) catch flaw {
+    width_lines = guest.lines_along(third_axis(edge.axis, guest.thin_axis))
+    fail @problem(joint, "the tenon on `{guest.name}` {flaw.message}", sources.union(width_lines))
+  }
+
+  host = @piece.panels[joint.host]
+  if not tongue.overlaps(host.drawn) {
+    causes = @both_along(joint, tongue.common(host.drawn).thinnest_axis()).union(sources)
+    fail @problem(joint, "the tenon on `{guest.name}` misses `{host.name}`", causes)
+  }
+
+  tongue
+}
+
+// The lines that give a tenon's thickness and shoulder.
+fn sizing_lines(joint: Joint) -> Lines {
+  var lines: Lines = Set()
+  if joint.thickness is some(thickness) { lines.add_all(thickness.sources) }
+  if joint.shoulder is some(shoulder) { lines.add_all(shoulder.sources) }
+  lines
+}
+
+fn Plan.add_tenon_cuts(edit self, index: Size) {
+  fit = @matings[index].fit
+  if fit.kind != :tenon { return }
+
+  edit part = @parts[@piece.joints[index].guest]
+  for (side, block) in tenon.waste(fit, part.blank) {
+    name = if side.axis == fit.across { "cheek" } else { "shoulder" }
+    part.cuts.push(Cut { name, block, face: side, width_axis: fit.face.axis, joint: index })
+  }
 }
 
 fn Plan.check_has_no_tongue(self, joint: Joint, side: Side) {
@@ -141,18 +211,15 @@ fn Plan.explain(self, joint: Joint, fit: Fit, misfit: Misfit) -> Problem {
       wood = fit.host.along(fit.face.axis).size()
       message =
         "{socket} would break through: it's {unit.text(depth)} deep, in {unit.text(wood)} of wood"
-      @problem(joint, message, joint.depth.sources.union(@lines_along(joint.host, fit.face.axis)))
+      var causes = @lines_along(joint.host, fit.face.axis)
+      causes.add_all(@tongue_length(joint, fit.face.opposite()).sources)
+      if fit.kind == :tenon { causes.add_all(joint.clearance.sources) }
+      @problem(joint, message, causes)
     }
     :breaks_out(edge) => {
-      hint = if edge.axis != fit.across {
-        ". Add `through` if it may"
-      } else if fit.kind == :dado {
-        ". Use a rabbet along an edge"
-      } else {
-        ""
-      }
-
-      causes = @both_along(joint, edge.axis).union(joint.clearance.sources)
+      hint = advice(fit.kind, edge.axis == fit.across)
+      causes =
+        @both_along(joint, edge.axis).union(joint.clearance.sources).union(sizing_lines(joint))
       @problem(joint, "{socket} would break out at the {edge.name}{hint}", causes)
     }
     :not_flush => {
@@ -165,6 +232,14 @@ fn Plan.explain(self, joint: Joint, fit: Fit, misfit: Misfit) -> Problem {
       )
     }
   }
+}
+
+// What to do about a socket that breaks out beside its tongue, or else at one of its ends.
+table advice(kind: Kind, is_beside: Bool) -> Str {
+  :dado            | true  => ". Use a rabbet along an edge"
+  :dado or :rabbet | false => ". Add `through` if it may"
+  :tenon           | false => ". Give the tenon a larger shoulder"
+  _                | true  => ""
 }
 
 fn Plan.both_along(self, joint: Joint, axis: Axis) -> Lines {

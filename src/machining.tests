@@ -84,3 +84,25 @@ test "two panels can't each go into the other" {
       6 (3 4 5): the dado for `side` in `upper` would open on the bottom edge, which has a tongue
       """
 }
+
+const rail = "panel rail ply x side..400 y 100.. z 100..160"
+
+test "a through tenon ends flush, and its mortise goes through on purpose" {
+  plan = planned("{rail}\ntenon rail into side through")
+  expect plan.parts[1].blank.x.low == 0
+  expect plan.parts[0].cuts[0].name == "through mortise"
+  expect plan.parts[0].cuts[0].block == block((0, 18_000), (105_900, 112_100), (105_900, 154_100))
+}
+
+test "a tenon that can't be cut or doesn't fit is refused" {
+  expect refusal("{rail}\ntenon rail into side depth 17.8")
+    == "5 (1 2 3 4): the mortise for `rail` in `side` would break through: it's 18 deep, in 18 of wood"
+  expect refusal("{rail}\nlet t = 19\ntenon rail into side depth 9 thickness t")
+    == "6 (1 3 4 5): the tenon on `rail` is thicker than its panel"
+  expect refusal("panel rail ply x side..400 y 295.. z 0..60\ntenon rail into side depth 9")
+    == "5 (1 3 4): the tenon on `rail` misses `side`"
+  expect refusal(
+    "panel rail ply x side..400 y 9.. z 0..60\ntenon rail into side depth 9 shoulder 0"
+  )
+    == "5 (2 3 4): the mortise for `rail` in `side` would break out at the bottom. Give the tenon a larger shoulder"
+}

@@ -27,7 +27,9 @@ pub data Joint {
   kind: Kind,
   guest: Size,
   host: Size,
-  depth: Length,  // how far the tongue goes into the host
+  depth: Length?,      // how far the tongue goes into the host, or none for a through tenon
+  thickness: Length?,  // of a tenon, if the drawing gives it
+  shoulder: Length?,   // likewise
   is_through: Bool,
   clearance: Length,
   line: Int,

@@ -24,7 +24,7 @@ pub fn render(plan: Plan) -> Text {
     layout = Layout(part.blank, panel.grain, face_a(panel, part))
     text.add("\n{heading(plan.piece.unit, panel, layout)}")
     for tongue in part.tongues { text.add(tongue_line(plan, tongue, layout)) }
-    text.add(cut_table(plan, part, layout))
+    text.add(cut_table(plan, index, layout))
   }
 
   text
@@ -58,13 +58,16 @@ fn tongue_line(plan: Plan, tongue: Tongue, layout: Layout) -> Text {
   (joint, mating) = (plan.piece.joints[tongue.joint], plan.matings[tongue.joint])
   (unit, fit) = (plan.piece.unit, mating.fit)
   edge = face_name(layout.turn.side(tongue.edge))
-  length = unit.text(fit.tongue.along(fit.face.axis).size())
-  thickness = unit.text(fit.tongue.along(fit.across).size())
+  size = [fit.face.axis, fit.lengthwise(), fit.across].map(
+    axis => unit.text(fit.tongue.along(axis).size())
+  )
+  name = if fit.kind == :tenon { "Tenon" } else { "Tongue" }
   socket = "cut {mating.cut + 1} of {plan.piece.panels[joint.host].name}"
-  "Tongue: {edge}, {length} long x {thickness} thick, into {socket}, clearance {unit.text(fit.clearance)}\n"
+  "{name}: {edge}, {size[0]} long x {size[1]} wide x {size[2]} thick, into {socket}, clearance {unit.text(fit.clearance)}\n"
 }
 
-fn cut_table(plan: Plan, part: Part, layout: Layout) -> Text {
+fn cut_table(plan: Plan, panel: Size, layout: Layout) -> Text {
+  part = plan.parts[panel]
   if part.cuts.is_empty() { return "No cuts.\n" }
 
   unit = plan.piece.unit
@@ -81,7 +84,8 @@ fn cut_table(plan: Plan, part: Part, layout: Layout) -> Text {
       row.push(unit.text(block.along(axis).size()))
     }
 
-    row.push("{plan.piece.panels[joint.guest].name}, line {joint.line}")
+    mate = if joint.guest == panel { joint.host } else { joint.guest }
+    row.push("{plan.piece.panels[mate].name}, line {joint.line}")
     rows.push(row)
   }
 

@@ -15,8 +15,8 @@ test "a guest's sheet includes its tongues, and names their sockets" {
   expect sheet_of("shelf", cabinet("z")) == """
     Blank: 575.6 long (grain) x 280 wide x 18.2 thick, ply
     In the piece: X runs right, Y runs backward, face A looks up
-    Tongue: left end, 6 long x 18.2 thick, into cut 1 of left, clearance 0.2
-    Tongue: right end, 6 long x 18.2 thick, into cut 1 of right, clearance 0.2
+    Tongue: left end, 6 long x 280 wide x 18.2 thick, into cut 1 of left, clearance 0.2
+    Tongue: right end, 6 long x 280 wide x 18.2 thick, into cut 1 of right, clearance 0.2
     No cuts.
     """
 }
@@ -42,5 +42,30 @@ test "turning a panel for its grain turns its cuts with it" {
     In the piece: X runs backward, Y runs down, face A looks left
     Cut  Kind  Face  X          Y             Z           Length  Width  Depth  For
       1  dado  A     19.8..300  581.7..600.1  12.2..18.2   280.2   18.4      6  shelf, line 6
+    """
+}
+
+test "a tenon's cheeks and shoulders, and its mortise in an edge" {
+  frame = """
+    material oak 21
+    panel stile oak x 0..60 y 0.. z 0..500
+    panel rail oak x stile..300 y 0.. z 0..50
+    tenon rail into stile depth 30 shoulder 10 clearance 0.2
+    """
+  expect sheet_of("rail", frame) == """
+    Blank: 270 long (grain) x 50 wide x 21 thick, oak
+    In the piece: X runs right, Y runs down, face A looks backward
+    Tenon: left end, 30 long x 30 wide x 7 thick, into cut 1 of stile, clearance 0.2
+    Cut  Kind      Face       X      Y       Z       Length  Width  Depth  For
+      1  cheek     B          0..30  0..50   0..7        50     30      7  stile, line 4
+      2  cheek     A          0..30  0..50   14..21      50     30      7  stile, line 4
+      3  shoulder  far edge   0..30  40..50  0..21       21     30     10  stile, line 4
+      4  shoulder  near edge  0..30  0..10   0..21       21     30     10  stile, line 4
+    """
+  expect sheet_of("stile", frame) == """
+    Blank: 500 long (grain) x 60 wide x 21 thick, oak
+    In the piece: X runs up, Y runs right, face A looks backward
+    Cut  Kind     Face      X          Y         Z          Length  Width  Depth  For
+      1  mortise  far edge  9.9..40.1  29.8..60  6.9..14.1    30.2    7.2   30.2  rail, line 4
     """
 }

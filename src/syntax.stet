@@ -31,7 +31,12 @@ pub data Joints {
   settings: Map<Setting, Expression>,
 }
 
-pub type Setting = depth | clearance
+pub table Setting | is_only_for_tenons: Bool {
+  depth           | false
+  clearance       | false
+  thickness       | true
+  shoulder        | true
+}
 
 // Fails with a problem for each line that can't be read.
 pub fn parse(source: [Str]) -> Drawing {
@@ -63,8 +68,10 @@ fn parse_command(edit tokens: Tokens) -> Command {
   if tokens.eat("let") { return :dimensions(parse_list(edit tokens, parse_dimension)) }
   if tokens.eat("panel") { return :panel(parse_panel(edit tokens)) }
   if tokens.eat("clearance") { return :clearance(expression.parse(edit tokens)) }
-  if tokens.eat("dado") { return :joints(parse_joints(edit tokens, :dado)) }
-  if tokens.eat("rabbet") { return :joints(parse_joints(edit tokens, :rabbet)) }
+  if tokens.eat_one_of(Kind.from_name) is some(kind) {
+    return :joints(parse_joints(edit tokens, kind))
+  }
+
   if tokens.eat("material") {
     name = parse_new_name(edit tokens)
     return :material(name, expression.parse(edit tokens))
@@ -146,10 +153,21 @@ fn parse_joints(edit tokens: Tokens, kind: Kind) -> Joints {
 
     setting = tokens.eat_one_of(Setting.from_name) else break
     if settings.has(setting) { fail tokens.problem("`{setting.name}` is given twice") }
+    if setting.is_only_for_tenons and kind != :tenon {
+      fail tokens.problem("only a tenon has a `{setting.name}`")
+    }
+
     settings[setting] = expression.parse(edit tokens)
   }
 
-  if not settings.has(:depth) { fail tokens.expected("`depth`") }
+  if kind == :tenon and is_through {
+    if settings.has(:depth) {
+      fail tokens.problem("a through tenon takes its depth from its host")
+    }
+  } else if not settings.has(:depth) {
+    fail tokens.expected("`depth`")
+  }
+
   Joints { kind, guests, hosts, is_through, settings }
 }
 
