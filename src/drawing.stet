@@ -1,5 +1,6 @@
 // The whole way from a drawing's text to its sheets. Nothing here uses a port.
 import ./build
+import ./inspection
 import ./machining
 import ./problem { Problem, Problems }
 import ./sheets
@@ -8,5 +9,7 @@ import ./syntax
 pub fn to_sheets(source: [Str]) -> Text fails Problems {
   drawing = syntax.parse(source)
   piece = build.build(drawing) catch problem { fail Problems { all: [problem] } }
-  sheets.render(machining.plan(piece))
+  plan = machining.plan(piece)
+  inspection.inspect(plan)
+  sheets.render(plan)
 }

@@ -16,6 +16,11 @@ pub data Part {
   tongues: List<Tongue> = [],
 }
 
+// Returns the cuts that take wood from within a region.
+pub fn Part.cuts_in(self, region: Block) -> List<Block> {
+  @cuts.filter_map(cut => if cut.block.overlaps(region) { some(cut.block) } else { none })
+}
+
 pub data Tongue { edge: Side, length: Length, joint: Size }
 pub data Cut { name: Text, block: Block, face: Side, width_axis: Axis, joint: Size }
 

@@ -1,0 +1,74 @@
+// What's left of a block of wood after some cuts.
+import ./geometry { Block, Span }
+
+// The smallest cube of wood, one step along each side, by its lowest corner.
+pub data Speck { x: Int, y: Int, z: Int }
+
+pub spec fn holds(block: Block, speck: Speck) -> Bool {
+  block.x.low <= speck.x < block.x.high
+    and block.y.low <= speck.y < block.y.high
+    and block.z.low <= speck.z < block.z.high
+}
+
+pub spec fn any_holds(blocks: [Block], speck: Speck) -> Bool {
+  any block in blocks { holds(block, speck) }
+}
+
+pub fn is_cut_away(wood: Block, cuts: [Block]) -> Bool {
+  // If even one speck is left, the wood isn't cut away.
+  claim if result {
+    every speck: Speck {
+      if holds(wood, speck) { any_holds(cuts, speck) }
+    }
+  }
+
+  var left: List<Block> = [wood]
+  for at, cut in cuts {
+    invariant every speck: Speck {
+      if holds(wood, speck) { any_holds(left, speck) or any_holds(cuts[..at], speck) }
+    }
+
+    if cut.overlaps(wood) { left = after_cut(left, cut) }
+  }
+
+  left.is_empty()
+}
+
+fn after_cut(blocks: [Block], cut: Block) -> List<Block> {
+  claim every speck: Speck {
+    if any_holds(blocks, speck) and not holds(cut, speck) { any_holds(result, speck) }
+  }
+
+  var left = List<Block>()
+  for at, block in blocks {
+    invariant every speck: Speck {
+      if any_holds(blocks[..at], speck) and not holds(cut, speck) { any_holds(left, speck) }
+    }
+
+    left.append(around(block, cut))
+  }
+
+  left
+}
+
+// Returns the parts of a block that lie on each side of a cut.
+fn around(block: Block, cut: Block) -> List<Block> {
+  claim every speck: Speck {
+    any_holds(result, speck) == (holds(block, speck) and not holds(cut, speck))
+  }
+
+  if not block.overlaps(cut) { return [block] }
+
+  gone = block.common(cut)
+  parts: List<Block> = [
+    Block { ..block, x: Span { low: block.x.low, high: gone.x.low } },
+    Block { ..block, x: Span { low: gone.x.high, high: block.x.high } },
+    Block { ..block, x: gone.x, y: Span { low: block.y.low, high: gone.y.low } },
+    Block { ..block, x: gone.x, y: Span { low: gone.y.high, high: block.y.high } },
+    Block { ..gone, z: Span { low: block.z.low, high: gone.z.low } },
+    Block { ..gone, z: Span { low: gone.z.high, high: block.z.high } },
+  ]
+  parts.filter(
+    part => part.x.low < part.x.high and part.y.low < part.y.high and part.z.low < part.z.high
+  )
+}
