@@ -1,11 +1,76 @@
 // Each joint in a plan fits by itself. This finds the ones that spoil each other.
 import ./carving { is_cut_away }
-import ./geometry { Axis, Block }
+import ./geometry { Axis, Block, Side }
 import ./machining { Plan }
 import ./problem { Lines, Problem, Problems, check_each }
 
 pub fn inspect(plan: Plan) fails Problems {
+  check_each(plan.matings.size, joint => {
+    check_meets_no_other_socket(plan, joint)
+    check_tenon_is_whole(plan, joint)
+  })
+
+  // A breakthrough also takes away a floor, and that needn't be reported twice.
+  check_each(plan.matings.size, joint => check_has_bearing(plan, joint))
+
   check_each(plan.parts.size, panel => check_has_room(plan, panel))
+}
+
+// Sockets in one face may cross, but one mustn't come out in a socket from another face.
+fn check_meets_no_other_socket(plan: Plan, index: Size) {
+  (joint, mating) = (plan.piece.joints[index], plan.matings[index])
+  for cut in plan.parts[joint.host].cuts[..mating.cut] {
+    if cut.face == mating.fit.face or not cut.block.touches(mating.socket) { continue }
+
+    other = plan.piece.joints[cut.joint]
+    message = "{plan.socket_name(joint)} would break through into {plan.socket_name(other)}"
+    causes =
+      plan.socket_lines(joint, mating.fit.face.axis).union(plan.socket_lines(other, cut.face.axis))
+    fail plan.problem(joint, message, causes)
+  }
+}
+
+// A socket in a tenoned panel may run out through the waste, but not through the tenon's root.
+fn check_tenon_is_whole(plan: Plan, index: Size) {
+  (joint, fit) = (plan.piece.joints[index], plan.matings[index].fit)
+  if fit.kind != :tenon { return }
+
+  rooted = fit.tongue.extended(fit.face, 1)
+  cut = plan.parts[joint.guest].cuts.first_where(cut => cut.block.overlaps(rooted)) else return
+  other = plan.piece.joints[cut.joint]
+  message =
+    "{plan.socket_name(other)} would cut into the tenon for `{plan.piece.panels[joint.host].name}`"
+  causes = plan.socket_lines(other, cut.face.axis).union(machining.sizing_lines(joint))
+  fail plan.problem(joint, message, causes)
+}
+
+// Other cuts may nick a joint, as a back's rabbet does a shelf's dado. But wherever a tongue and
+// its socket face each other, some of the two surfaces has to be left, or the tongue is loose.
+fn check_has_bearing(plan: Plan, index: Size) {
+  (joint, mating) = (plan.piece.joints[index], plan.matings[index])
+  (guest, host) = (plan.parts[joint.guest], plan.parts[joint.host])
+  housed = mating.fit.tongue.common(mating.socket)
+  for side in Side.all {
+    if mating.socket.at(side) == host.body.at(side) { continue }  // It's open on this side.
+    if mating.fit.kind != :tenon and side.axis == mating.fit.lengthwise() { continue }
+
+    wall = housed.spanning(side.axis, mating.socket.beside(side, 1).along(side.axis))
+    skin = housed.beside(side, 0).extended(side.opposite(), 1)
+    gap = wall.hull(skin)
+    culprits = host.cuts.filter(cut => cut.block.overlaps(wall))
+      + guest.cuts.filter(cut => cut.block.overlaps(skin))
+
+    // Each cut is carried across the gap, since wood that faces a hole bears on nothing.
+    if is_cut_away(gap, culprits.map(cut => cut.block.spanning(side.axis, gap.along(side.axis)))) {
+      var causes = plan.socket_lines(joint, side.axis)
+      for cut in culprits {
+        causes.add_all(plan.socket_lines(plan.piece.joints[cut.joint], cut.face.axis))
+      }
+
+      message = "{plan.socket_name(joint)} would be loose, since other cuts leave it nothing to bear on at the {side.name}"
+      fail plan.problem(joint, message, causes)
+    }
+  }
 }
 
 // Where two blanks overlap, one or the other has to be cut away.

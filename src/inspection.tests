@@ -32,3 +32,73 @@ test "a back can share its corners with the joints of a case" {
     """)
     == ""
 }
+
+// Lines 3 to 7: a shelf on each side of a divider.
+fn divider(right_height: Str, right_depth: Str) -> Text {
+  refusal("""
+    panel divider ply x 300.. y 0..300 z 0..700
+    panel a ply x 0..divider y 0..300 z 100..
+    panel b ply x divider..600 y 0..300 z {right_height}..
+    dado a into divider depth 9
+    dado b into divider depth {right_depth}
+    """)
+}
+
+test "dados from opposite faces can't meet" {
+  expect divider(each("100", "118.2"), "9")
+    == "7 (1 2 3 4 5 6): the dado for `b` in `divider` would break through into the dado for `a` in `divider`"
+  expect divider("100", "8.999") == ""
+  expect divider("118.201", "12") == ""
+}
+
+test "two mortises can't meet inside a leg" {
+  corner = """
+    material post 40
+    panel leg post x 0..40 y 0.. z 0..700
+    panel a ply x leg..500 y 11.. z 600..690
+    panel b ply x 11.. y leg..500 z 600..690
+    tenon a, b into leg depth
+    """
+  expect refusal("{corner} 16.6") == ""
+  expect refusal("{corner} 16.7")
+    == "7 (2 3 4 5 6): the mortise for `b` in `leg` would break through into the mortise for `a` in `leg`"
+}
+
+test "a groove may run out beside a tenon, but not through it" {
+  door = """
+    material thin 6
+    panel stile ply x 0..60 y 0.. z 0..500
+    panel rail ply x stile..300 y 0.. z 0..60
+    panel field thin x stile..300 y 6.. z rail..400
+    dado field into stile, rail depth 10
+    tenon rail into stile depth 30 shoulder
+    """
+  expect refusal("{door} 10") == ""
+  expect refusal("{door} 9.9")
+    == "8 (2 4 5 6 7): the dado for `field` in `rail` would cut into the tenon for `stile`"
+}
+
+test "two dados need a wall between them" {
+  shelves = """
+    panel side ply x 0.. y 0..300 z 0..700
+    panel a ply x side..400 y 0..300 z 100..
+    panel b ply x side..400 y 0..300 z a + GAP..
+    dado a, b into side depth 6
+    """
+  expect refusal(shelves.replace("GAP", "0.201")) == ""
+  expect refusal(shelves.replace("GAP", "0.2")) == """
+    6 (1 2 3 4 5): the dado for `a` in `side` would be loose, since other cuts leave it nothing to bear on at the top
+    6 (1 2 3 4 5): the dado for `b` in `side` would be loose, since other cuts leave it nothing to bear on at the bottom
+    """
+}
+
+test "a tongue that another cut thins all the way along is loose" {
+  expect refusal("""
+    panel post ply x 0.. y 0..10 z 0..700
+    panel shelf ply x post..400 y 0..300 z 100..
+    panel lip ply x post + 1..400 y 0.. z shelf..200
+    dado shelf into post depth 6
+    rabbet lip into shelf depth 5 through
+    """)
+    == "6 (1 2 3 4 5 7): the dado for `shelf` in `post` would be loose, since other cuts leave it nothing to bear on at the top"
+}

@@ -25,7 +25,7 @@ pub data Tongue { edge: Side, length: Length, joint: Size }
 pub data Cut { name: Text, block: Block, face: Side, width_axis: Axis, joint: Size }
 
 // `cut` is the socket's position in its host's cuts.
-pub data Mating { fit: Fit, cut: Size }
+pub data Mating { fit: Fit, socket: Block, cut: Size }
 
 pub fn plan(take piece: Piece) -> Plan {
   parts = piece.panels.map(panel => Part { blank: panel.drawn, body: panel.drawn })
@@ -146,7 +146,7 @@ fn Plan.add_socket(edit self, index: Size) {
   block = fit.socket() catch misfit { fail @explain(joint, fit, misfit) }
 
   edit cuts = @parts[joint.host].cuts
-  @matings.push(Mating { fit, cut: cuts.size })
+  @matings.push(Mating { fit, socket: block, cut: cuts.size })
   name = if joint.kind == :tenon and joint.is_through {
     "through mortise"
   } else {
@@ -185,7 +185,7 @@ fn Plan.finished_tongue(self, joint: Joint, edge: Side) -> Block {
 }
 
 // The lines that give a tenon's thickness and shoulder.
-fn sizing_lines(joint: Joint) -> Lines {
+pub fn sizing_lines(joint: Joint) -> Lines {
   var lines: Lines = Set()
   if joint.thickness is some(thickness) { lines.add_all(thickness.sources) }
   if joint.shoulder is some(shoulder) { lines.add_all(shoulder.sources) }
@@ -223,8 +223,7 @@ fn Plan.explain(self, joint: Joint, fit: Fit, misfit: Misfit) -> Problem {
     }
     :breaks_out(edge) => {
       hint = advice(fit.kind, edge.axis == fit.across)
-      causes =
-        @both_along(joint, edge.axis).union(joint.clearance.sources).union(sizing_lines(joint))
+      causes = @socket_lines(joint, edge.axis)
       @problem(joint, "{socket} would break out at the {edge.name}{hint}", causes)
     }
     :not_flush => {
@@ -245,6 +244,11 @@ table advice(kind: Kind, is_beside: Bool) -> Str {
   :dado or :rabbet | false => ". Add `through` if it may"
   :tenon           | false => ". Give the tenon a larger shoulder"
   _                | true  => ""
+}
+
+// The lines that decide where a joint's socket lies along an axis.
+pub fn Plan.socket_lines(self, joint: Joint, axis: Axis) -> Lines {
+  @both_along(joint, axis).union(joint.clearance.sources).union(sizing_lines(joint))
 }
 
 fn Plan.both_along(self, joint: Joint, axis: Axis) -> Lines {
