@@ -1,23 +1,26 @@
 // Carries out a drawing's statements, from the top down, to find where each panel stands.
 import ./geometry { Axis, Block, Span, third_axis }
 import ./piece { Joint, Length, Panel, Piece }
-import ./problem { Lines }
-import ./scope { Material, Scope }
-import ./syntax { Command, Drawing, Joints, Range, Setting }
+import ./problem { Lines, Problem }
+import ./scope { Assembly, Material, Scope }
+import ./syntax { Command, Drawing, Joints, Placement, Range, Setting, Statement }
 
 // Fails at the first problem, since later lines may build on the one that's wrong.
-pub fn build(drawing: Drawing) -> Piece {
-  var builder = Builder { scope: Scope(drawing.unit), piece: Piece { unit: drawing.unit } }
-  for statement in drawing.statements {
+pub fn build(drawing: Drawing) -> Piece { run_all(drawing.statements, Scope(drawing.unit)).piece }
+
+// `extents` has the space that each placed assembly takes up, including those within others.
+type Builder { scope: Scope, piece: Piece, extents: Map<Text, Block> = Map() }
+
+fn run_all(statements: [Statement], take scope: Scope) -> Builder fails Problem {
+  unit = scope.unit
+  var builder = Builder { scope, piece: Piece { unit } }
+  for statement in statements {
     builder.scope.line = statement.line
     builder.run(statement.command)
   }
 
-  builder.piece
+  builder
 }
-
-// `clearance` is for the joints that don't give their own.
-type Builder { scope: Scope, piece: Piece, clearance: Length? = none }
 
 fn Builder.run(edit self, command: Command) {
   match command {
@@ -29,8 +32,13 @@ fn Builder.run(edit self, command: Command) {
       @scope.define(name, :material(Material { name, thickness }))
     }
     :panel(panel) => @add_panel(panel)
-    :clearance(gap) => @clearance = @scope.length_or_zero(gap, "a clearance")
+    :clearance(gap) => @scope.clearance = @scope.length_or_zero(gap, "a clearance")
     :joints(joints) => @add_joints(joints)
+    :assembly(definition) => {
+      assembly = Frozen.of(Assembly { definition, scope: @scope.inner() })
+      @scope.define(definition.name, :assembly(assembly))
+    }
+    :place(placement) => @place(placement)
   }
 }
 
@@ -52,16 +60,20 @@ fn Builder.add_panel(edit self, panel: syntax.Panel) {
     fail @scope.problem("the grain can't run along {grain.name}, through the panel's thickness")
   }
 
-  @scope.define(panel.name, :panel(@piece.panels.size, drawn))
-  @piece.panels.push(Panel {
+  @keep(Panel {
     name: panel.name,
     material: material.name,
     drawn,
     thin_axis,
     grain,
-    line: @scope.line,
+    trail: [@scope.line],
     sources,
   })
+}
+
+fn Builder.keep(edit self, take panel: Panel) {
+  @scope.define(panel.name, :panel(@piece.panels.size, panel.drawn))
+  @piece.panels.push(panel)
 }
 
 // A square panel gets the earlier axis.
@@ -112,7 +124,7 @@ fn Builder.add_joints(edit self, joints: Joints) {
 
   // A joint's own clearance replaces the drawing's. The two are never added.
   clearance = settings.get(:clearance)
-    else @clearance
+    else @scope.clearance
     else fail @scope.problem("this joint needs a `clearance`, on its line or above it")
 
   for guest in joints.guests {
@@ -131,4 +143,73 @@ fn Builder.add_joints(edit self, joints: Joints) {
       })
     }
   }
+}
+
+// Builds an assembly in its own coordinates, and then moves its panels and joints into this piece.
+fn Builder.place(edit self, placement: Placement) {
+  inner = @build_assembly(placement) catch TooDeep(_) {
+    fail @scope.problem("assemblies are nested too deeply")
+  }
+
+  first =
+    inner.piece.panels.first() else fail @scope.problem("`{placement.assembly}` has no panels")
+  var extent = first.drawn
+  for panel in inner.piece.panels { extent = extent.hull(panel.drawn) }
+
+  var target = extent, sources = Map<Axis, Lines>()
+  for axis in Axis.all {
+    size = Length { steps: extent.along(axis).size(), sources: Set() }
+    (span, lines) = if placement.ranges.get(axis) is some(range) {
+      @span(axis, range, size)
+    } else {
+      (Span { low: 0, high: size.steps }, Set.of([@scope.line]))
+    }
+
+    target = target.spanning(axis, span)
+    sources[axis] = lines
+  }
+
+  @keep_extent(placement.name, target)
+  for name, block in inner.extents {
+    @keep_extent("{placement.name}.{name}", block.carried(extent, target))
+  }
+
+  offset = @piece.panels.size
+  for joint in inner.piece.joints {
+    @piece.joints.push(Joint { ..joint, guest: joint.guest + offset, host: joint.host + offset })
+  }
+
+  for panel in inner.piece.panels {
+    @keep(Panel {
+      ..panel,
+      name: "{placement.name}.{panel.name}",
+      drawn: panel.drawn.carried(extent, target),
+      trail: [@scope.line] + panel.trail,
+      sources: Map.of(Axis.all, axis => (axis, panel.lines_along(axis).union(sources[axis]))),
+    })
+  }
+}
+
+fn Builder.build_assembly(self, placement: Placement) -> Builder {
+  max_depth 200
+
+  assembly = @scope.assembly(placement.assembly)
+  parameters = assembly.definition.parameters
+  if placement.arguments.size != parameters.size {
+    wanted = parameters.size.with_noun("argument", "arguments")
+    message = "`{placement.assembly}` takes {wanted}, but is given {placement.arguments.size}"
+    fail @scope.problem(message, Set.of([assembly.scope.line]))
+  }
+
+  arguments = placement.arguments.map(argument => @scope.argument(argument))
+  var scope = copy assembly.scope
+  for index, parameter in parameters { scope.define(parameter, arguments[index]) }
+  run_all(assembly.definition.body, scope) catch inner {
+    fail Problem { ..inner, causes: inner.causes.union(Set.of([@scope.line])) }
+  }
+}
+
+fn Builder.keep_extent(edit self, name: Str, extent: Block) {
+  @scope.define(name, :placed(extent))
+  @extents[name] = extent
 }

@@ -92,3 +92,76 @@ test "a joint's names and numbers are checked" {
   expect complaint("{three_panels}\ndado a into ply depth 6 clearance 0")
     == "5 (1): `ply` is a material, but a panel is needed here"
 }
+
+// Lines 1 to 8.
+const corner = """
+  material ply 18
+  clearance 0.2
+  let depth = 300, width = 1
+  assembly corner(width, stock) \{
+    panel side stock x -50.. y 0..depth z 0..100
+    panel base ply x side..left(side) + width y 0..depth z 10..
+    dado base into side depth stock / 3
+  }
+  """
+
+test "each use of an assembly has its own sizes, stock and joints" {
+  piece = built("""
+    {corner}
+    material thin 12
+    clearance 0.5
+    place a = corner(200, ply)
+    place b = corner(400 * width, thin) x a + 5.. y ..1000 z a.base..
+    """)
+  expect piece.panels.map(panel => (panel.name, panel.material, panel.drawn)) == [
+    ("a.side", "ply", block((0, 18_000), (0, 300_000), (0, 100_000))),
+    ("a.base", "ply", block((18_000, 200_000), (0, 300_000), (10_000, 28_000))),
+    ("b.side", "thin", block((205_000, 217_000), (700_000, 1_000_000), (28_000, 128_000))),
+    ("b.base", "ply", block((217_000, 605_000), (700_000, 1_000_000), (38_000, 56_000))),
+  ]
+  expect piece.joints.map(
+    joint => (joint.guest, joint.host, joint.depth?.steps, joint.clearance.steps)
+  ) == [(1, 0, 6000, 200), (3, 2, 4000, 200)]
+}
+
+test "assemblies nest, and their panels can be joined from outside" {
+  piece = built("""
+    {corner}
+    assembly pair \{
+      place low = corner(200, ply)
+      place high = corner(200, ply) z low..
+    }
+    place all = pair z 1000..
+    panel end ply x all.. y 0..depth z bottom(all.high)..top(all)
+    dado all.high.base into end depth 6
+    """)
+  expect piece.panels[4].drawn == block((200_000, 218_000), (0, 300_000), (1_100_000, 1_200_000))
+  expect piece.joints.map(joint => (joint.guest, joint.host)) == [(1, 0), (3, 2), (3, 4)]
+}
+
+test "a mistake within an assembly also points to the line that placed it" {
+  expect complaint(
+    "{corner}\nlet tiny = 9\nplace a = corner(200, ply)\nplace b = corner(tiny, ply)"
+  ) == "6 (5 9 11): the range `x -32..-41` is empty"
+  expect complaint("{corner}\nplace a = corner(200)")
+    == "9 (4): `corner` takes 2 arguments, but is given 1"
+  expect complaint("{corner}\nplace a = corner(200, 18)")
+    == "5 (4 9): `stock` is a dimension, but a material is needed here"
+  expect complaint("assembly none \{\n}\nplace a = none") == "3: `none` has no panels"
+}
+
+test "an assembly sees neither itself nor the panels outside it" {
+  expect complaint("assembly a \{\nplace b = a\n}\nplace c = a")
+    == "2 (4): `a` isn't defined above this line"
+  expect complaint("{three_panels}\nassembly d \{\nlet h = top(a)\n}\nplace e = d")
+    == "6 (8): `a` isn't defined above this line"
+}
+
+test "assemblies that nest without end are refused" {
+  var text = "assembly a0 \{\n}"
+  for level in 1..300 {
+    text.add("\nassembly a{level} \{\nplace p = a{level - 1}\n}")
+  }
+
+  expect complaint("{text}\nplace p = a299").ends_with("assemblies are nested too deeply")
+}

@@ -106,3 +106,12 @@ pub fn Block.touches(self, other: Block) -> Bool {
 pub fn Block.thinnest_axis(self) -> Axis {
   Axis.all.min_by(axis => @along(axis).size()) else panic("there are three axes")
 }
+
+// Returns where this block ends up when a block around it slides from one place to another.
+pub fn Block.carried(self, from: Block, to: Block) -> Block {
+  Block {
+    x: @x.moved(to.x.low - from.x.low),
+    y: @y.moved(to.y.low - from.y.low),
+    z: @z.moved(to.z.low - from.z.low),
+  }
+}

@@ -2,7 +2,7 @@
 import ./carving { is_cut_away }
 import ./geometry { Axis, Block, Side }
 import ./machining { Plan }
-import ./problem { Lines, Problem, Problems, check_each }
+import ./problem { Problem, Problems, check_each }
 
 pub fn inspect(plan: Plan) fails Problems {
   check_each(plan.matings.size, joint => {
@@ -88,7 +88,12 @@ fn check_has_room(plan: Plan, panel: Size) {
 
 fn collision(plan: Plan, first: Size, second: Size, shared: Block) -> Problem {
   axis = shared.thinnest_axis()
-  var causes: Lines = Set(), line = plan.piece.panels[second].line
+  (trail, other_trail) = (plan.piece.panels[second].trail, plan.piece.panels[first].trail)
+
+  // Blame the line that brought in the second panel beside the first, or else a later joint.
+  var line =
+    trail.first_where(step => not other_trail.has(step)) else panic("panels have different trails")
+  var causes = Set.of(trail + other_trail)
   for panel in [first, second] {
     causes.add_all(plan.piece.panels[panel].lines_along(axis))
     for tongue in plan.parts[panel].tongues {

@@ -102,3 +102,9 @@ test "a tongue that another cut thins all the way along is loose" {
     """)
     == "6 (1 2 3 4 5 7): the dado for `shelf` in `post` would be loose, since other cuts leave it nothing to bear on at the top"
 }
+
+test "two assemblies in one place are blamed on the line that placed the second" {
+  expect refusal(
+    "assembly one \{\npanel p ply x 0.. y 0..9 z 0..90\n}\nplace a = one\nplace b = one y 8.."
+  ) == "7 (4 6): `a.p` and `b.p` run into each other, within x 0..18 y 8..9 z 0..90"
+}

@@ -51,7 +51,7 @@ pub fn Plan.lines_along(self, panel: Size, axis: Axis) -> Lines {
 
 // A problem with a joint, which points to both of its panels.
 pub fn Plan.problem(self, joint: Joint, message: Str, take causes: Lines) -> Problem {
-  causes.extend([@piece.panels[joint.guest].line, @piece.panels[joint.host].line])
+  causes.extend(@piece.panels[joint.guest].trail + @piece.panels[joint.host].trail)
   Problem { line: joint.line, message, causes }
 }
 

@@ -14,7 +14,7 @@ pub data Panel {
   drawn: Block,  // the part that shows, without any tongues
   thin_axis: Axis,
   grain: Axis,
-  line: Int,
+  trail: List<Int>,  // the `place` lines that it came through, outermost first, and then its own
   sources: Map<Axis, Lines>,  // the lines that decide where it lies along each axis
 } where grain != thin_axis
 

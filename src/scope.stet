@@ -4,6 +4,7 @@ import ./fraction { Fraction }
 import ./geometry { Block, Side }
 import ./piece { Length }
 import ./problem { Lines, Problem }
+import ./syntax
 import ./units { Unit }
 
 // Each number remembers the lines that it came from, so that an error can point to them.
@@ -11,21 +12,41 @@ pub data Value { number: Fraction, sources: Lines }
 
 pub data Material { name: Text, thickness: Length }
 
-pub type Meaning = dimension(Value) | material(Material) | panel(index: Size, drawn: Block)
+// An assembly keeps the names and the clearance that were in force where it was defined.
+pub data Assembly { definition: syntax.Assembly, scope: Scope }
+
+pub type Meaning =
+  | dimension(Value)
+  | material(Material)
+  | assembly(Frozen<Assembly>)
+  | panel(index: Size, drawn: Block)
+  | placed(extent: Block)
 
 pub data Definition { line: Int, meaning: Meaning }
 
-// `line` is the one that's being worked on.
-pub type Scope { pub readonly unit: Unit, pub line: Int, names: Map<Text, Definition> }
+pub type Scope {
+  pub readonly unit: Unit,
+  pub line: Int = 1,  // the one that's being worked on
+  pub clearance: Length? = none,  // for the joints that don't give their own
+  first_line: Int = 1,  // Names from above this line are inherited, and may be defined again.
+  names: Map<Text, Definition> = Map(),
+}
 
-pub fn Scope.new(unit: Unit) -> Scope { Scope { unit, line: 1, names: Map() } }
+pub fn Scope.new(unit: Unit) -> Scope { Scope { unit } }
+
+// Returns the scope for an assembly that begins on this line. It has coordinates of its own, so it
+// doesn't inherit anything that has a position.
+pub fn Scope.inner(self) -> Scope {
+  names = @names.filter((_, definition) => definition.meaning is not :panel(_, _) | :placed(_))
+  Scope { unit: @unit, line: @line, clearance: @clearance, first_line: @line, names }
+}
 
 pub fn Scope.problem(self, message: Str, take causes: Lines = Set()) -> Problem {
   Problem { line: @line, message, causes }
 }
 
 pub fn Scope.define(edit self, name: Str, take meaning: Meaning) {
-  if @names.get(name) is some(earlier) {
+  if @names.get(name) is some(earlier) and earlier.line >= @first_line {
     fail @problem("`{name}` is already defined", Set.of([earlier.line]))
   }
 
@@ -41,6 +62,20 @@ pub fn Scope.material(self, name: Str) -> Material {
   material
 }
 
+pub fn Scope.assembly(self, name: Str) -> Frozen<Assembly> {
+  :assembly(assembly) = @find(name).meaning else fail @misuse(name, "an assembly")
+  assembly
+}
+
+// An argument that's just a material's name passes the material, and not only its thickness.
+pub fn Scope.argument(self, expression: Expression) -> Meaning {
+  if expression is [:name(name)] and @find(name).meaning is :material(material) {
+    return :material(material)
+  }
+
+  :dimension(@value(expression))
+}
+
 pub fn Scope.panel_index(self, name: Str) -> Size {
   :panel(index, _) = @find(name).meaning else fail @misuse(name, "a panel")
   index
@@ -52,7 +87,9 @@ fn Scope.misuse(self, name: Str, wanted: Str) -> Problem {
   kind = match definition.meaning {
     :dimension(_) => "a dimension"
     :material(_) => "a material"
+    :assembly(_) => "an assembly"
     :panel(_, _) => "a panel"
+    :placed(_) => "a placed assembly"
   }
 
   @problem("`{name}` is {kind}, but {wanted} is needed here", Set.of([definition.line]))
@@ -95,7 +132,8 @@ fn Scope.value_of(self, name: Str, facing: Side?) -> Value {
       thickness = material.thickness
       Value { number: @unit.to_fraction(thickness.steps), sources: thickness.sources }
     }
-    :panel(_, _) => {
+    :assembly(_) => fail @misuse(name, "a number")
+    :panel(_, _) | :placed(_) => {
       side = facing else fail @misuse(name, "a number such as `top({name})`")
       @side_of(name, side)
     }
@@ -104,8 +142,8 @@ fn Scope.value_of(self, name: Str, facing: Side?) -> Value {
 
 fn Scope.side_of(self, name: Str, side: Side) -> Value {
   definition = @find(name)
-  :panel(_, drawn) = definition.meaning else fail @misuse(name, "a panel")
-  Value { number: @unit.to_fraction(drawn.at(side)), sources: Set.of([definition.line]) }
+  :panel(_, block) | :placed(block) = definition.meaning else fail @misuse(name, "a panel")
+  Value { number: @unit.to_fraction(block.at(side)), sources: Set.of([definition.line]) }
 }
 
 pub fn Scope.length(self, expression: Expression, facing: Side? = none) -> Length {

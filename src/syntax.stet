@@ -2,7 +2,7 @@
 import ./expression { Expression, parse_path }
 import ./fit { Kind }
 import ./geometry { Axis }
-import ./problem { Problem, check_each }
+import ./problem { Problem, Problems, check_each }
 import ./tokens { Tokens }
 import ./units { Unit }
 
@@ -15,6 +15,8 @@ pub type Command =
   | panel(Panel)
   | clearance(Expression)
   | joints(Joints)
+  | assembly(Assembly)
+  | place(Placement)
 
 pub data Dimension { name: Text, value: Expression }
 pub data Panel { name: Text, material: Text, ranges: Map<Axis, Range>, grain: Axis? }
@@ -38,35 +40,70 @@ pub table Setting | is_only_for_tenons: Bool {
   shoulder        | true
 }
 
+pub data Assembly { name: Text, parameters: List<Text> = [], body: List<Statement> = [] }
+
+pub data Placement {
+  name: Text,
+  assembly: Text,
+  arguments: List<Expression>,
+  ranges: Map<Axis, Range>,
+}
+
 // Fails with a problem for each line that can't be read.
 pub fn parse(source: [Str]) -> Drawing {
   var parser = Parser {}
   check_each(source.size, index => parser.read_line(index + 1, source[index]))
+  if parser.open is some((line, assembly)) {
+    fail Problems { all: [Problem { line, message: "`{assembly.name}` has no closing `}`" }] }
+  }
+
   Drawing { unit: parser.unit else :mm, statements: parser.statements }
 }
 
-type Parser { unit: Unit? = none, statements: List<Statement> = [] }
+// `open` is the assembly that's being read, with the line where it began.
+type Parser { unit: Unit? = none, statements: List<Statement> = [], open: (Int, Assembly)? = none }
 
 fn Parser.read_line(edit self, line: Int, text: Str) {
   var tokens = Tokens(line, text)
   if tokens.peek() is :end { return }
 
   if tokens.eat("units") {
-    if @unit is not none or not @statements.is_empty() {
+    if @unit is not none or not @statements.is_empty() or @open is not none {
       fail tokens.problem("`units` can only be the drawing's first statement")
     }
 
     @unit = tokens.eat_one_of(Unit.from_name) else fail tokens.expected("`mm` or `inch`")
+  } else if tokens.eat("assembly") {
+    @open_assembly(edit tokens)
+  } else if tokens.eat("}") {
+    (first_line, assembly) = @open.take() else fail tokens.problem("there's no assembly to close")
+    @statements.push(Statement { line: first_line, command: :assembly(assembly) })
   } else {
-    @statements.push(Statement { line, command: parse_command(edit tokens) })
+    statement = Statement { line, command: parse_command(edit tokens) }
+    if edit @open is some(open) { open.1.body.push(statement) } else { @statements.push(statement) }
   }
 
   if tokens.peek() is not :end { fail tokens.expected("the end of the line") }
 }
 
+fn Parser.open_assembly(edit self, edit tokens: Tokens) {
+  if @open is some((line, outer)) {
+    message = "`{outer.name}` has to be closed before another assembly is defined"
+    fail Problem { line: tokens.line, message, causes: Set.of([line]) }
+  }
+
+  // It counts as open even if its heading is wrong, so that its `}` isn't blamed too.
+  @open = (tokens.line, Assembly { name: "assembly" })
+  name = parse_new_name(edit tokens)
+  parameters = parse_bracketed(edit tokens, parse_new_name)
+  tokens.demand("\{")
+  @open = (tokens.line, Assembly { name, parameters })
+}
+
 fn parse_command(edit tokens: Tokens) -> Command {
   if tokens.eat("let") { return :dimensions(parse_list(edit tokens, parse_dimension)) }
   if tokens.eat("panel") { return :panel(parse_panel(edit tokens)) }
+  if tokens.eat("place") { return :place(parse_placement(edit tokens)) }
   if tokens.eat("clearance") { return :clearance(expression.parse(edit tokens)) }
   if tokens.eat_one_of(Kind.from_name) is some(kind) {
     return :joints(parse_joints(edit tokens, kind))
@@ -84,6 +121,17 @@ fn parse_command(edit tokens: Tokens) -> Command {
 fn parse_list<T>(edit tokens: Tokens, parse_item: fn(edit Tokens) -> T fails Problem) -> List<T> {
   var items: List<T> = [parse_item(edit tokens)]
   while tokens.eat(",") { items.push(parse_item(edit tokens)) }
+  items
+}
+
+// Reads a list in brackets, which may be empty or left out.
+fn parse_bracketed<T>(
+  edit tokens: Tokens,
+  parse_item: fn(edit Tokens) -> T fails Problem,
+) -> List<T> {
+  if not tokens.eat("(") or tokens.eat(")") { return [] }
+  items = parse_list(edit tokens, parse_item)
+  tokens.demand(")")
   items
 }
 
@@ -172,3 +220,18 @@ fn parse_joints(edit tokens: Tokens, kind: Kind) -> Joints {
 }
 
 fn parse_panel_name(edit tokens: Tokens) -> Text { parse_path(edit tokens, "a panel's name") }
+
+fn parse_placement(edit tokens: Tokens) -> Placement {
+  name = parse_new_name(edit tokens)
+  tokens.demand("=")
+  assembly = parse_path(edit tokens, "an assembly's name")
+  arguments = parse_bracketed(edit tokens, expression.parse)
+  ranges = parse_ranges(edit tokens)
+  if ranges.any((_, range) => range is :between(_, _)) {
+    fail tokens.problem(
+      "an assembly has its own size, so its ranges have to be open, as in `x 0..`"
+    )
+  }
+
+  Placement { name, assembly, arguments, ranges }
+}

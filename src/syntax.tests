@@ -69,3 +69,14 @@ test "a tenon is either through or has a depth, and only it has a thickness" {
       "4: only a tenon has a `thickness`",
     ]
 }
+
+test "an assembly is opened and closed once" {
+  expect complaints("assembly a(w, h) \{\n}\nassembly b() \{\n}\nplace c = a(1, 2) x ..5") == []
+  expect complaints("assembly a \{\nlet w = 1") == ["1: `a` has no closing `}`"]
+  expect complaints("assembly a(w \{\n}\n}")
+    == ["1: expected `)`, but found `\{`", "3: there's no assembly to close"]
+  expect complaints("assembly a \{\nassembly b \{\n}")
+    == ["2: `a` has to be closed before another assembly is defined"]
+  expect complaints("place c = a x 0..5")
+    == ["1: an assembly has its own size, so its ranges have to be open, as in `x 0..`"]
+}
