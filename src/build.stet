@@ -1,7 +1,9 @@
 // Carries out a drawing's statements, from the top down, to find where each panel stands.
+import ./expression { Expression }
 import ./geometry { Axis, Block, Span, third_axis }
 import ./piece { Joint, Length, Panel, Piece }
 import ./problem { Lines, Problem }
+import ./rotation { Rotation }
 import ./scope { Assembly, Material, Scope }
 import ./syntax { Command, Drawing, Joints, Placement, Range, Setting, Statement }
 
@@ -147,8 +149,12 @@ fn Builder.add_joints(edit self, joints: Joints) {
 
 // Builds an assembly in its own coordinates, and then moves its panels and joints into this piece.
 fn Builder.place(edit self, placement: Placement) {
-  inner = @build_assembly(placement) catch TooDeep(_) {
+  var inner = @build_assembly(placement) catch TooDeep(_) {
     fail @scope.problem("assemblies are nested too deeply")
+  }
+
+  for turn in placement.turns {
+    for _ in 0..@quarter_turns(turn.degrees) { inner.turn(Rotation.about(turn.axis)) }
   }
 
   first =
@@ -207,6 +213,18 @@ fn Builder.build_assembly(self, placement: Placement) -> Builder {
   run_all(assembly.definition.body, scope) catch inner {
     fail Problem { ..inner, causes: inner.causes.union(Set.of([@scope.line])) }
   }
+}
+
+fn Builder.quarter_turns(self, degrees: Expression) -> Int {
+  angle = @scope.value(degrees)
+  if angle.number.to_whole() is some(whole) and whole % 90 == 0 { return (whole / 90).floor_mod(4) }
+  fail @scope.problem("a turn has to be a multiple of 90 degrees", angle.sources)
+}
+
+// Joints only name their panels, so they need no turning.
+fn Builder.turn(edit self, turn: Rotation) {
+  @piece.panels = @piece.panels.map(panel => panel.turned(turn))
+  for _, edit extent in @extents { extent = turn.block(extent) }
 }
 
 fn Builder.keep_extent(edit self, name: Str, extent: Block) {

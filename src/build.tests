@@ -165,3 +165,31 @@ test "assemblies that nest without end are refused" {
 
   expect complaint("{text}\nplace p = a299").ends_with("assemblies are nested too deeply")
 }
+
+test "a turned assembly takes its thicknesses and its grain with it" {
+  piece = built("{corner}\nplace a = corner(200, ply) turn z {each("90", "-270", "5 * 90")} x ..0")
+  expect piece.panels.map(panel => (panel.drawn, panel.thin_axis, panel.grain)) == [
+    (block((-300_000, 0), (0, 18_000), (0, 100_000)), :y, :x),
+    (block((-300_000, 0), (18_000, 200_000), (10_000, 28_000)), :z, :x),
+  ]
+}
+
+test "turns are made in the order that they're written" {
+  piece = built("{corner}\nplace a = corner(200, ply) turn z 90 turn x 90")
+  expect piece.panels[0].drawn == block((0, 300_000), (0, 100_000), (0, 18_000))
+  expect complaint("{corner}\nplace a = corner(200, ply) turn z {each("45", "90.5")}")
+    == "9: a turn has to be a multiple of 90 degrees"
+}
+
+test "an assembly within a turned one can still be measured" {
+  piece = built("""
+    {corner}
+    assembly pair \{
+      place near = corner(200, ply)
+      place far = corner(200, ply) y near..
+    }
+    place all = pair turn z 90
+    panel lid ply x left(all.near)..right(all.near) y 0..10 z all..
+    """)
+  expect piece.panels[4].drawn.x == Span { low: 300_000, high: 600_000 }
+}

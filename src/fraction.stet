@@ -42,6 +42,10 @@ pub fn Fraction.apply(self, operator: Operator, other: Fraction) -> Fraction {
   }
 }
 
+pub fn Fraction.to_whole(self) -> Int? {
+  if @denominator == 1 { @numerator } else { none }
+}
+
 // Returns the nearest whole number of 1/parts. A tie always goes up, and not away from zero, so
 // that two positions that are a whole number of parts apart stay that far apart.
 pub fn Fraction.nearest(self, parts: u32) -> i128 {

@@ -2,6 +2,7 @@
 import ./fit { Kind }
 import ./geometry { Axis, Block }
 import ./problem { Lines }
+import ./rotation { Rotation }
 import ./units { Unit }
 
 pub data Piece { unit: Unit, panels: List<Panel> = [], joints: List<Joint> = [] }
@@ -17,6 +18,16 @@ pub data Panel {
   trail: List<Int>,  // the `place` lines that it came through, outermost first, and then its own
   sources: Map<Axis, Lines>,  // the lines that decide where it lies along each axis
 } where grain != thin_axis
+
+pub fn Panel.turned(self, turn: Rotation) -> Panel {
+  Panel {
+    ..self,
+    drawn: turn.block(@drawn),
+    thin_axis: turn.axis(@thin_axis),
+    grain: turn.axis(@grain),
+    sources: Map.of(Axis.all, axis => (turn.axis(axis), @lines_along(axis))),
+  }
+}
 
 pub fn Panel.lines_along(self, axis: Axis) -> Lines {
   @sources.get(axis) else panic("a panel has sources for each axis")

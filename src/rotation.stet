@@ -26,6 +26,15 @@ pub fn Rotation.new(x: Side, z: Side) -> Rotation {
   Rotation { x, y: third_axis(x.axis, z.axis).side(is_high), z }
 }
 
+// A quarter turn, counterclockwise as seen from the right, the back or the top.
+pub fn Rotation.about(axis: Axis) -> Rotation {
+  match axis {
+    :x => Rotation(:right, :back)
+    :y => Rotation(:top, :left)
+    :z => Rotation(:front, :top)
+  }
+}
+
 // Returns the direction in which a side faces after the turn.
 pub fn Rotation.side(self, before: Side) -> Side {
   if before.axis == @x.axis {

@@ -11,3 +11,11 @@ test "laying a cabinet's side on its outer face, with its top to the right" {
   expect turn.side(:left) == :bottom and turn.axis(:z) == :x
   expect turn.block(block((0, 18), (0, 300), (0, 700))) == block((0, 700), (-300, 0), (0, 18))
 }
+
+test "a quarter turn keeps its axis, and takes each other axis toward the next" {
+  for (axis, from, to) in [(Axis.x, Side.back, Side.top), (:y, :top, :right), (:z, :right, :back)] {
+    turn = Rotation.about(axis)
+    expect turn.side(axis.side(true)) == axis.side(true)
+    expect turn.side(from) == to and turn.side(to) == from.opposite()
+  }
+}

@@ -46,8 +46,11 @@ pub data Placement {
   name: Text,
   assembly: Text,
   arguments: List<Expression>,
+  turns: List<Turn>,
   ranges: Map<Axis, Range>,
 }
+
+pub data Turn { axis: Axis, degrees: Expression }
 
 // Fails with a problem for each line that can't be read.
 pub fn parse(source: [Str]) -> Drawing {
@@ -226,6 +229,13 @@ fn parse_placement(edit tokens: Tokens) -> Placement {
   tokens.demand("=")
   assembly = parse_path(edit tokens, "an assembly's name")
   arguments = parse_bracketed(edit tokens, expression.parse)
+
+  var turns = List<Turn>()
+  while tokens.eat("turn") {
+    axis = parse_axis(edit tokens)
+    turns.push(Turn { axis, degrees: expression.parse(edit tokens) })
+  }
+
   ranges = parse_ranges(edit tokens)
   if ranges.any((_, range) => range is :between(_, _)) {
     fail tokens.problem(
@@ -233,5 +243,5 @@ fn parse_placement(edit tokens: Tokens) -> Placement {
     )
   }
 
-  Placement { name, assembly, arguments, ranges }
+  Placement { name, assembly, arguments, turns, ranges }
 }
