@@ -9,6 +9,11 @@ import ./syntax
 pub fn to_sheets(source: [Str]) -> Text fails Problems {
   drawing = syntax.parse(source)
   piece = build.build(drawing) catch problem { fail Problems { all: [problem] } }
+  if piece.panels.is_empty() {
+    message = "the drawing ends without a `panel` or a `place`, so there's nothing to cut"
+    fail Problems { all: [Problem { line: max(source.size, 1), message }] }
+  }
+
   plan = machining.plan(piece)
   inspection.inspect(plan)
   sheets.render(plan)

@@ -70,3 +70,11 @@ test "a reader that goes away ends the tool with 141" with scenarios {
     expect process.wait_for_exit(1m) == 141
   })
 }
+
+test "a drawing with no panels is a mistake" with scenarios {
+  with_tool(() => {
+    result = run_command("-", input: each("", "assembly unused \{\n}"))
+    expect result.exit_code == 1 and result.stdout == ""
+    expect result.stderr.contains("so there's nothing to cut")
+  })
+}

@@ -29,6 +29,7 @@ pub fn Problem.report(self, file_name: Str, source: [Str]) -> Text {
   width = "{source.size}".size
   var report = "{file_name}:{@line}: {@message}"
   for line in lines {
+    if source.is_empty() { break }  // An empty file is blamed on a line 1 that it doesn't have.
     marker = if line == @line { ">" } else { " " }
     code = printf.replace_control_chars(source[line - 1].trim().replace("\t", " "))
     report.add("\n{marker} {"{line}".pad_start(width)} | {code}")
