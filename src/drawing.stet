@@ -7,6 +7,9 @@ import ./sheets
 import ./syntax
 
 pub fn to_sheets(source: [Str]) -> Text fails Problems {
+  // No sheet is made from a plan that hasn't passed its inspection.
+  claim before sheets.render(rendered) { inspection.inspect(rendered) returned _ }
+
   drawing = syntax.parse(source)
   piece = build.build(drawing) catch problem { fail Problems { all: [problem] } }
   if piece.panels.is_empty() {

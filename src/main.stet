@@ -16,6 +16,9 @@ data Options {
 Options is cli.Cli { file as "FILE" }
 
 fn main() -> u8 {
+  // Nothing is issued for a drawing that has a problem.
+  claim before io.with_stdout(_) { drawing.to_sheets returned _ }
+
   options = cli.read<Options>("joinery") catch e { return cli.report(e) }
   path = options.file.path()
   file_name = if path is some(named) { "{named}" } else { "stdin" }

@@ -1,4 +1,5 @@
 // A tenon's shape, and the waste that's cut away to leave it.
+import ./carving { Speck, holds }
 import ./fit { Fit }
 import ./geometry { Axis, Block, Side, Span, third_axis }
 
@@ -30,6 +31,13 @@ pub fn shape(stock: Block, edge: Side, across: Axis, thickness: Int?, shoulder: 
 
 // Returns what to cut from each side of the blank, cheeks first.
 pub fn waste(fit: Fit, blank: Block) -> List<(Side, Block)> {
+  // Cutting the waste from the end of the blank leaves exactly the tenon.
+  claim every speck: Speck {
+    if holds(blank.spanning(fit.face.axis, fit.tongue.along(fit.face.axis)), speck) {
+      (any cut in result { holds(cut.1, speck) }) == not holds(fit.tongue, speck)
+    }
+  }
+
   end = blank.spanning(fit.face.axis, fit.tongue.along(fit.face.axis))
   var cuts = List<(Side, Block)>()
   for axis in [fit.across, fit.lengthwise()] {
