@@ -78,6 +78,7 @@ fn add_factor(edit tokens: Tokens, edit terms: List<Term>) {
   } else if tokens.peek() is :number(digits) {
     terms.push(number(tokens, digits))
     tokens.skip()
+    if tokens.peek() is :number(_) { add_mixed_fraction(edit tokens, edit terms) }
   } else {
     name = parse_path(edit tokens, "a number or a name")
     if Side.from_name(name) is some(side) and tokens.eat("(") {
@@ -87,6 +88,19 @@ fn add_factor(edit tokens: Tokens, edit terms: List<Term>) {
       terms.push(:name(name))
     }
   }
+}
+
+// Reads the `1/2` of `1 1/2`.
+fn add_mixed_fraction(edit tokens: Tokens, edit terms: List<Term>) {
+  for is_numerator in [true, false] {
+    :number(digits) = tokens.peek() else fail tokens.expected("a denominator")
+    terms.push(number(tokens, digits))
+    tokens.skip()
+    if is_numerator { tokens.demand("/") }
+  }
+
+  terms.push(:operator(:divide))
+  terms.push(:operator(:add))
 }
 
 fn number(tokens: Tokens, digits: Str) -> Term {

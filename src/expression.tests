@@ -30,3 +30,13 @@ test "an unfinished expression is refused" {
 
   expect postfix("(".repeat(5000)) fails Problem { message: "this is nested too deeply", .. }
 }
+
+test "a mixed number is one factor, and can't be mistaken for a subtraction" {
+  expect postfix("2 * 1 3/4 / 5") == "2 1 3 4 divide add multiply 5 divide"
+  expect postfix("1 - 3/4") == "1 3 4 divide subtract"
+  expect postfix("1 000") fails Problem { message: "expected `/`, but the line ends", .. }
+  expect postfix("1-3/4") fails Problem {
+    message: "a number like `1-1/2` can be read two ways. Write it as `1 1/2` or as `1 - 1/2`",
+    ..,
+  }
+}

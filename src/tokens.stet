@@ -41,7 +41,19 @@ fn next_token(edit input: scan.Scanner, line: Int) -> Token {
     fail Problem { line, message: "{shown} has no meaning here" }
   }
 
-  :number(input.text_since(start))
+  number = input.text_since(start)
+  if not number.has('.') and is_before_dashed_fraction(input) {
+    message = "a number like `1-1/2` can be read two ways. Write it as `1 1/2` or as `1 - 1/2`"
+    fail Problem { line, message }
+  }
+
+  :number(number)
+}
+
+// Woodworkers often write 1-1/2 for one and a half, which arithmetic would take for a half.
+fn is_before_dashed_fraction(input: scan.Scanner) -> Bool {
+  var ahead = copy input
+  ahead.eat("-") and not ahead.eat_while(digits).is_empty() and ahead.eat("/")
 }
 
 // Looks past the dot, so that `1..2` and `left..right` are each read as three tokens.
