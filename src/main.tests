@@ -78,3 +78,29 @@ test "a drawing with no panels is a mistake" with scenarios {
     expect result.stderr.contains("so there's nothing to cut")
   })
 }
+
+const bookcase: [u8] = embed "../examples/bookcase.joinery"
+const cabinet: [u8] = embed "../examples/cabinet.joinery"
+
+test "the bookcase example" with scenarios {
+  with_tool(() => {
+    write_file("bookcase", bookcase)
+    sheets = run_command("bookcase").stdout
+    expect sheets.starts_with("Machining sheets for 7 panels. Unit: mm.")
+
+    // The shelves span 800 - 2 * 18.2, and go 6 into each side.
+    expect sheets.contains("== lower ==\nBlank: 775.6 long (grain) x 284.2 wide x 18.2 thick, ply")
+  })
+}
+
+test "the cabinet example, which has every part of the notation" with scenarios {
+  with_tool(() => {
+    write_file("cabinet", cabinet)
+    sheets = run_command("cabinet").stdout
+    expect sheets.starts_with("Machining sheets for 20 panels. Unit: inch.")
+
+    // The door is 18 - 2 * 23/32 - 1/8 wide. A rail is two stiles less, and two tenons more.
+    expect sheets.contains("== front.low ==\nBlank: 14.4375 long (grain) x 2.25 wide x 0.75 thick")
+    expect sheets.contains("thick, oak\nIn the piece: X runs up")
+  })
+}

@@ -1,0 +1,41 @@
+#!/bin/sh
+# Runs drawings that are far larger and deeper than any real one through the built program.
+set -eu
+
+# One pair of sides holds 5,000 shelves, and a back's rabbet crosses every dado.
+awk 'BEGIN {
+  print "material ply 18.2\nclearance 0.2\nlet H = 250100"
+  print "panel left ply x 0.. y 0..300 z 0..H\npanel right ply x ..600 y 0..300 z 0..H"
+  print "panel back ply x left..right y ..300 z 0..H\nrabbet back into left, right depth 9"
+  for (i = 1; i <= 5000; i++) {
+    print "panel s" i " ply x left..right y 0..back z " i * 50 ".."
+    print "dado s" i " into left, right depth 6"
+  }
+}' > shelves.joinery
+"$PROGRAM" shelves.joinery > out
+test "$(grep -c '^== ' out)" = 5003
+test "$(grep -c ' dado ' out)" = 10000
+
+# Each assembly holds two of the one before, which makes 8,192 panels.
+awk 'BEGIN {
+  print "material ply 18\nclearance 0.2\nassembly a0 {\npanel leg ply x 0.. y 0..60 z 0..90"
+  print "panel rail ply x leg..90 y 20.. z 10..70\ntenon rail into leg depth 12\n}"
+  for (i = 1; i <= 12; i++) {
+    print "assembly a" i " {\nplace p = a" i - 1 "\nplace q = a" i - 1 " turn x 90 x p..\n}"
+  }
+  print "place all = a12"
+}' > doubling.joinery
+"$PROGRAM" doubling.joinery > out
+test "$(grep -c ' mortise ' out)" = 4096
+
+# A sum of 200,000 terms, and brackets within assemblies, both nested nearly to their limits.
+awk 'BEGIN {
+  printf "material ply 18\nlet n = 0"
+  for (i = 0; i < 200000; i++) printf " + 1"
+  for (i = 0; i < 990; i++) { before = before "("; after = after ")" }
+  print "\nassembly a0 {\npanel p ply x 0.. y 0..9 z 0.." before "n" after "\n}"
+  for (i = 1; i <= 198; i++) print "assembly a" i " {\nplace p = a" i - 1 "\n}"
+  print "place all = a198"
+}' > deep.joinery
+"$PROGRAM" deep.joinery > out
+grep -q 'Blank: 200000 long' out
