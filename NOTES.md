@@ -1,13 +1,31 @@
 # Notes
 
 ## Open questions
-- **What does "clearance counted once per joint" cover?** We take it as the whole gap, and not the gap on each side. It's always cut from the socket (the dado, rabbet or mortise), never from the tongue. A mortise gets it once in each of its three directions. A dado or a rabbet gets none in its depth, since the panel seats on its floor.
+- **What does "clearance counted once per joint" cover?** We take it as the whole gap, and not the gap on each side. It's always cut from the socket (the dado, rabbet or mortise), never from the tongue. A mortise gets it once in each of its three directions. A dado or a rabbet gets none in its depth, since the panel seats on its floor. So a panel that floats in grooves, such as a drawer's bottom, gets no room to swell.
 - **How thin is "broken through"?** The spec gives no least thickness, so a cut passes if it leaves any wood at all, even 0.001 mm.
+- **May two sockets meet on purpose,** as mortises for mitered tenons do inside a leg? We refuse any two that touch, unless they're cut from the same face.
 
 ## Rules that must always hold
 1. **What I cut goes together.** Every tongue lands in its socket, whatever the stock measures and however a panel or an assembly is turned. No sheet is a mirror image of its panel.
 2. **Clearance is counted once.** A socket is wider than its tongue by exactly the joint's clearance.
-3. **No cut comes out where I didn't ask.** It doesn't break through the far face, out of an edge or into a cut from another face.
+3. **No cut comes out where I didn't ask.** A socket doesn't break through the far face, out of an edge or into a socket from another face.
 4. **I get no sheets for a piece that can't be built.** One joint that can't fit, or two panels that need the same space, stops them all.
 5. **An error shows me the lines to mend.**
 6. **The grain runs the way I asked.**
+
+## Other rules
+- Arithmetic is exact. A result is rounded once, where it's used as a length, to 0.001 mm or 0.000001 inch, and a tie goes up.
+- Lengths and positions go up to 1,000,000 units either way. Brackets nest up to about 1,000 deep, and assemblies 200.
+- `1-1/2` is refused, since it could mean one and a half or a half.
+- `x`, `y`, `z` and `grain` can't be names. Materials, dimensions, panels and assemblies share one set of names, and case matters.
+- There's no default clearance, so a joint without one is refused. It may be 0.
+- Two walls share the clearance equally, and the high side gets an odd step. A single wall takes it all, so a rabbeted panel stays flush.
+- A dado or a rabbet runs out at an end that its tongue reaches. If it would only get there by its clearance, it's refused.
+- One edge may go into several panels by dados or rabbets of the same depth. An edge with a tenon has no other joint, and an edge with a tongue can't take a socket.
+- A tenon needs a cheek or a shoulder to seat on, and a mortise needs wood on all four sides.
+- Sockets in one face may cross, so long as some of each joint's floor and side walls, and each end wall of a mortise, still faces its tongue.
+- An assembly sees the materials, dimensions, assemblies and clearance from above its definition, and may reuse their names. It can't see panels outside it. One that's never placed is only checked for syntax.
+- Without `grain`, the longer side is judged without tongues, and a square panel takes the earlier of x, y and z.
+- Face A is the face with more cuts. If they tie, it's the one that looks right, backward or up.
+- Sheets come in the order that their panels were drawn. A drawing with no panels is a mistake.
+- Problems come a stage at a time: every line that can't be read, or else the first wrong name or number, or else all that fail at the first of these stages: meeting, fitting, breaking into other cuts, looseness and collisions.
