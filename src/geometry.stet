@@ -22,7 +22,13 @@ pub table Axis.side(self, is_high: Bool) -> Side {
   :z | true  => :top
 }
 
-pub fn Side.opposite(self) -> Side { @axis.side(not @is_high) }
+claim every side: Side { side.axis.side(side.is_high) == side }
+
+pub fn Side.opposite(self) -> Side {
+  claim result.axis == @axis and result != self
+
+  @axis.side(not @is_high)
+}
 
 pub fn third_axis(first: Axis, second: Axis) -> Axis {
   require first != second
@@ -40,6 +46,10 @@ pub fn Span.overlaps(self, other: Span) -> Bool { max(@low, other.low) < min(@hi
 pub fn Span.touches(self, other: Span) -> Bool { max(@low, other.low) <= min(@high, other.high) }
 
 pub fn Span.common(self, other: Span) -> Span {
+  claim every at: Int {
+    (result.low <= at < result.high) == (@low <= at < @high and other.low <= at < other.high)
+  }
+
   Span { low: max(@low, other.low), high: min(@high, other.high) }
 }
 
@@ -57,6 +67,10 @@ pub fn Block.along(self, axis: Axis) -> Span {
 
 // Returns this block with another span along one axis.
 pub fn Block.spanning(self, axis: Axis, span: Span) -> Block {
+  claim every each: Axis {
+    result.along(each) == if each == axis { span } else { @along(each) }
+  }
+
   match axis {
     :x => Block { ..self, x: span }
     :y => Block { ..self, y: span }
