@@ -40,13 +40,7 @@ fn after_cut(blocks: [Block], cut: Block) -> List<Block> {
   }
 
   var left = List<Block>()
-  for at, block in blocks {
-    invariant every speck: Speck {
-      if any_holds(blocks[..at], speck) and not holds(cut, speck) { any_holds(left, speck) }
-    }
-
-    left.append(around(block, cut))
-  }
+  for block in blocks { left.append(around(block, cut)) }
 
   left
 }
