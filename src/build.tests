@@ -193,3 +193,33 @@ test "an assembly within a turned one can still be measured" {
     """)
   expect piece.panels[4].drawn.x == Span { low: 300_000, high: 600_000 }
 }
+
+test "a number that's measured from a panel points to the lines that put the panel there" {
+  expect complaint("""
+    material ply 18.2
+    clearance 0.2
+    let W = 30
+    let H = 400, D = 250
+    panel left ply x 0.. y 0..D z 0..H
+    panel right ply x ..W y 0..D z 0..H
+    panel top ply x left..right y 0..D z ..H
+    """)
+    == "7 (1 3 5 6): the range `x 18.2..11.8` is empty"
+}
+
+test "the trail goes back through an assembly's arguments" {
+  expect complaint("""
+    material ply 12
+    clearance 0.1
+    let W = 20
+    let inside = W - 2
+    assembly tray(w) \{
+      panel left ply x 0.. y 0..300 z 0..80
+      panel right ply x ..w y 0..300 z 0..80
+      panel front ply x left..right y 0.. z 0..80
+      rabbet front into left, right depth 6
+    }
+    place one = tray(inside) turn z 90
+    """)
+    == "8 (1 3 4 6 7 11): the range `x 12..6` is empty"
+}

@@ -106,3 +106,49 @@ test "a tenon that can't be cut or doesn't fit is refused" {
   )
     == "5 (2 3 4): the mortise for `rail` in `side` would break out at the bottom. Give the tenon a larger shoulder"
 }
+
+// Lines 4 to 8.
+fn stacked(plinth: Int) -> Text {
+  """
+    let plinth = {plinth}
+    panel bottom ply x side..500 y 0..300 z plinth..
+    panel lower ply x side..500 y 0..300 z bottom + 200..
+    panel upper ply x side..500 y 0..300 z top(lower) + 200..
+    dado bottom, lower, upper into side depth 6
+    """
+}
+
+test "a shelf that's too high points to each shelf below it" {
+  expect refusal(stacked(400))
+    == "8 (1 3 4 5 6 7): `upper` doesn't reach `side`: there's a gap of 136 along z"
+  expect planned(stacked(60)).parts[0].cuts.map(cut => cut.block.z.low)
+    == [59_900, 277_900, 495_900]
+}
+
+test "a panel in an assembly points to the assembly's outer size, and to its turns" {
+  expect complaints("""
+    material ply 18
+    clearance 0.2
+    let span = 310
+    assembly pair \{
+      panel near ply x 0.. y 0..300 z 0..700
+      panel far ply x ..span y 0..300 z 0..700
+    }
+    place unit = pair x ..800
+    panel shelf ply x 100..500 y 0..300 z 300..
+    dado shelf into unit.near depth 6
+    """)
+    == "10 (1 3 5 6 8 9): `shelf` runs into `unit.near` by 10 along x. Draw it without its tongue"
+  expect complaints("""
+    material ply 18
+    clearance 0.2
+    let swing = 180
+    assembly wall \{
+      panel side ply x 0..300 y 0.. z 0..700
+    }
+    place end = wall turn z swing
+    panel shelf ply x 18..500 y 0..300 z 300..
+    dado shelf into end.side depth 6
+    """)
+    == "9 (1 3 5 7 8): `shelf` runs into `end.side` by 18 along y. Draw it without its tongue"
+}
