@@ -1,8 +1,9 @@
 // Carries out a drawing's statements, from the top down, to find where each panel stands.
 import ./expression { Expression }
 import ./geometry { Axis, Block, Span, third_axis }
+import ./lines { Lines }
 import ./piece { Joint, Length, Panel, Piece }
-import ./problem { Lines, Problem }
+import ./problem { Problem }
 import ./rotation { Rotation }
 import ./scope { Assembly, Material, Scope }
 import ./syntax { Command, Drawing, Joints, Placement, Range, Setting, Statement }
@@ -164,11 +165,11 @@ fn Builder.place(edit self, placement: Placement) {
 
   var target = extent, sources = Map<Axis, Lines>()
   for axis in Axis.all {
-    size = Length { steps: extent.along(axis).size(), sources: Set() }
+    size = Length { steps: extent.along(axis).size(), sources: Lines() }
     (span, lines) = if placement.ranges.get(axis) is some(range) {
       @span(axis, range, size)
     } else {
-      (Span { low: 0, high: size.steps }, Set.of([@scope.line]))
+      (Span { low: 0, high: size.steps }, Lines.of([@scope.line]))
     }
 
     target = target.spanning(axis, span)
@@ -204,14 +205,14 @@ fn Builder.build_assembly(self, placement: Placement) -> Builder {
   if placement.arguments.size != parameters.size {
     wanted = parameters.size.with_noun("argument", "arguments")
     message = "`{placement.assembly}` takes {wanted}, but is given {placement.arguments.size}"
-    fail @scope.problem(message, Set.of([assembly.scope.line]))
+    fail @scope.problem(message, Lines.of([assembly.scope.line]))
   }
 
   arguments = placement.arguments.map(argument => @scope.argument(argument))
   var scope = copy assembly.scope
   for index, parameter in parameters { scope.define(parameter, arguments[index]) }
   run_all(assembly.definition.body, scope) catch inner {
-    fail Problem { ..inner, causes: inner.causes.union(Set.of([@scope.line])) }
+    fail Problem { ..inner, causes: inner.causes.union(Lines.of([@scope.line])) }
   }
 }
 

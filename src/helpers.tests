@@ -12,7 +12,7 @@ pub fn block(x: (Int, Int), y: (Int, Int), z: (Int, Int)) -> Block {
 
 // Returns "5 (1 2): message" for a problem on line 5 that lines 1 and 2 had a part in.
 pub fn summary(problem: Problem) -> Text {
-  others = problem.causes.keys().sorted().filter(line => line != problem.line)
+  others = problem.causes.sorted().filter(line => line != problem.line)
   causes = if others.is_empty() { "" } else { " ({others.map(line => "{line}").join(" ")})" }
   "{problem.line}{causes}: {problem.message}"
 }

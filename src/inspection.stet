@@ -1,6 +1,7 @@
 // Each joint in a plan fits by itself. This finds the ones that spoil each other.
 import ./carving { is_cut_away }
 import ./geometry { Axis, Block, Side }
+import ./lines { Lines }
 import ./machining { Plan }
 import ./problem { Problem, Problems, check_each }
 
@@ -93,7 +94,7 @@ fn collision(plan: Plan, first: Size, second: Size, shared: Block) -> Problem {
   // Blame the line that brought in the second panel beside the first, or else a later joint.
   var line =
     trail.first_where(step => not other_trail.has(step)) else panic("panels have different trails")
-  var causes = Set.of(trail + other_trail)
+  var causes = Lines.of(trail + other_trail)
   for panel in [first, second] {
     causes.add_all(plan.piece.panels[panel].lines_along(axis))
     for tongue in plan.parts[panel].tongues {

@@ -2,8 +2,9 @@
 // out where the panels stand in the piece, before any of them is laid on the bench.
 import ./fit { Fit, Kind, Misfit }
 import ./geometry { Axis, Block, Side, third_axis }
+import ./lines { Lines }
 import ./piece { Joint, Length, Piece }
-import ./problem { Lines, Problem, check_each }
+import ./problem { Problem, check_each }
 import ./tenon
 
 // There's a part for each of the piece's panels, and a mating for each of its joints.
@@ -51,7 +52,7 @@ pub fn Plan.lines_along(self, panel: Size, axis: Axis) -> Lines {
 
 // A problem with a joint, which points to both of its panels.
 pub fn Plan.problem(self, joint: Joint, message: Str, take causes: Lines) -> Problem {
-  causes.extend(@piece.panels[joint.guest].trail + @piece.panels[joint.host].trail)
+  causes.add_all(Lines.of(@piece.panels[joint.guest].trail + @piece.panels[joint.host].trail))
   Problem { line: joint.line, message, causes }
 }
 
@@ -79,7 +80,7 @@ fn Plan.tongue_length(self, joint: Joint, edge: Side) -> Length {
   host = @piece.panels[joint.host]
   joint.depth else Length {
     steps: host.drawn.along(edge.axis).size(),
-    sources: host.lines_along(edge.axis).union(Set.of([joint.line])),
+    sources: host.lines_along(edge.axis).union(Lines.of([joint.line])),
   }
 }
 
@@ -114,7 +115,7 @@ fn Plan.check_edge_is_free(self, joint: Joint, new: Tongue) {
   for tongue in @parts[joint.guest].tongues {
     other = @piece.joints[tongue.joint]
     if other.host == joint.host {
-      fail @problem(joint, "`{guest}` is already joined to `{host}`", Set.of([other.line]))
+      fail @problem(joint, "`{guest}` is already joined to `{host}`", Lines.of([other.line]))
     }
 
     is_alike =
@@ -186,7 +187,7 @@ fn Plan.finished_tongue(self, joint: Joint, edge: Side) -> Block {
 
 // The lines that give a tenon's thickness and shoulder.
 pub fn sizing_lines(joint: Joint) -> Lines {
-  var lines: Lines = Set()
+  var lines = Lines()
   if joint.thickness is some(thickness) { lines.add_all(thickness.sources) }
   if joint.shoulder is some(shoulder) { lines.add_all(shoulder.sources) }
   lines
@@ -206,7 +207,7 @@ fn Plan.add_tenon_cuts(edit self, index: Size) {
 fn Plan.check_has_no_tongue(self, joint: Joint, side: Side) {
   tongue = @parts[joint.host].tongues.first_where(tongue => tongue.edge == side) else return
   message = "{@socket_name(joint)} would open on the {side.name} edge, which has a tongue"
-  fail @problem(joint, message, Set.of([@piece.joints[tongue.joint].line]))
+  fail @problem(joint, message, Lines.of([@piece.joints[tongue.joint].line]))
 }
 
 fn Plan.explain(self, joint: Joint, fit: Fit, misfit: Misfit) -> Problem {

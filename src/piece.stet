@@ -1,7 +1,7 @@
 // A piece as it stands assembled, with each dimension worked out. Lengths are in the unit's steps.
 import ./fit { Kind }
 import ./geometry { Axis, Block }
-import ./problem { Lines }
+import ./lines { Lines }
 import ./rotation { Rotation }
 import ./units { Unit }
 

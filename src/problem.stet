@@ -1,11 +1,9 @@
 // A mistake in a drawing, and how it's shown.
 import printf
-
-// Line numbers, which count from 1.
-pub type Lines = Set<Int>
+import ./lines { Lines }
 
 // `line` is where the mistake showed up, and `causes` are the other lines that had a part in it.
-pub data Problem { line: Int, message: Text, causes: Lines = Set() }
+pub data Problem { line: Int, message: Text, causes: Lines = Lines() }
 
 // The failure of a step that looks for all of its problems before it gives up.
 pub data Problems { all: List<Problem> }
@@ -22,13 +20,9 @@ pub fn check_each(count: Size, check: fn(Size) fails Problem) fails Problems {
 
 // Returns the message, and below it each line that's responsible.
 pub fn Problem.report(self, file_name: Str, source: [Str]) -> Text {
-  var lines = @causes.keys()
-  lines.push_unique(@line)
-  lines.sort()
-
   width = "{source.size}".size
   var report = "{file_name}:{@line}: {@message}"
-  for line in lines {
+  for line in @causes.union(Lines.of([@line])).sorted() {
     if source.is_empty() { break }  // An empty file is blamed on a line 1 that it doesn't have.
     marker = if line == @line { ">" } else { " " }
     code = printf.replace_control_chars(source[line - 1].trim().replace("\t", " "))

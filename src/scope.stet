@@ -2,8 +2,9 @@
 import ./expression { Expression }
 import ./fraction { Fraction }
 import ./geometry { Block, Side }
+import ./lines { Lines }
 import ./piece { Length }
-import ./problem { Lines, Problem }
+import ./problem { Problem }
 import ./syntax
 import ./units { Unit }
 
@@ -41,13 +42,13 @@ pub fn Scope.inner(self) -> Scope {
   Scope { unit: @unit, line: @line, clearance: @clearance, first_line: @line, names }
 }
 
-pub fn Scope.problem(self, message: Str, take causes: Lines = Set()) -> Problem {
+pub fn Scope.problem(self, message: Str, take causes: Lines = Lines()) -> Problem {
   Problem { line: @line, message, causes }
 }
 
 pub fn Scope.define(edit self, name: Str, take meaning: Meaning) {
   if @names.get(name) is some(earlier) and earlier.line >= @first_line {
-    fail @problem("`{name}` is already defined", Set.of([earlier.line]))
+    fail @problem("`{name}` is already defined", Lines.of([earlier.line]))
   }
 
   @names[name] = Definition { line: @line, meaning }
@@ -92,16 +93,16 @@ fn Scope.misuse(self, name: Str, wanted: Str) -> Problem {
     :placed(_) => "a placed assembly"
   }
 
-  @problem("`{name}` is {kind}, but {wanted} is needed here", Set.of([definition.line]))
+  @problem("`{name}` is {kind}, but {wanted} is needed here", Lines.of([definition.line]))
 }
 
 // In a range, a panel's bare name stands for its side `facing`, which is the one that faces into
 // the range.
 pub fn Scope.value(self, expression: Expression, facing: Side? = none) -> Value {
-  var stack = List<Fraction>(), sources = Set.of([@line])
+  var stack = List<Fraction>(), sources = Lines.of([@line])
   for term in expression {
     value = match term {
-      :number(number) => Value { number, sources: Set() }
+      :number(number) => Value { number, sources: Lines() }
       :name(name) => @value_of(name, facing)
       :side_of(side, name) => @side_of(name, side)
       :operator(operator) => {
@@ -110,7 +111,7 @@ pub fn Scope.value(self, expression: Expression, facing: Side? = none) -> Value 
           fail @problem(e.message, sources)
         }
 
-        Value { number, sources: Set() }
+        Value { number, sources: Lines() }
       }
     }
 
@@ -143,7 +144,7 @@ fn Scope.value_of(self, name: Str, facing: Side?) -> Value {
 fn Scope.side_of(self, name: Str, side: Side) -> Value {
   definition = @find(name)
   :panel(_, block) | :placed(block) = definition.meaning else fail @misuse(name, "a panel")
-  Value { number: @unit.to_fraction(block.at(side)), sources: Set.of([definition.line]) }
+  Value { number: @unit.to_fraction(block.at(side)), sources: Lines.of([definition.line]) }
 }
 
 pub fn Scope.length(self, expression: Expression, facing: Side? = none) -> Length {

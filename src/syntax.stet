@@ -2,6 +2,7 @@
 import ./expression { Expression, parse_path }
 import ./fit { Kind }
 import ./geometry { Axis }
+import ./lines { Lines }
 import ./problem { Problem, Problems, check_each }
 import ./tokens { Tokens }
 import ./units { Unit }
@@ -92,7 +93,7 @@ fn Parser.read_line(edit self, line: Int, text: Str) {
 fn Parser.open_assembly(edit self, edit tokens: Tokens) {
   if @open is some((line, outer)) {
     message = "`{outer.name}` has to be closed before another assembly is defined"
-    fail Problem { line: tokens.line, message, causes: Set.of([line]) }
+    fail Problem { line: tokens.line, message, causes: Lines.of([line]) }
   }
 
   // It counts as open even if its heading is wrong, so that its `}` isn't blamed too.

@@ -1,0 +1,16 @@
+fn as_plain_set(numbers: [Int]) -> List<Int> { Set.of(numbers).keys().sorted() }
+
+test "a union has the lines of both sets, once each" (left: List<u32>, right: List<u16>) {
+  (ours, theirs) = (left.map(line => Int(line)), right.map(line => Int(line)))
+  both = Lines.of(ours).union(Lines.of(theirs))
+  expect both.sorted() == as_plain_set(ours + theirs)
+  expect both.union(Lines.of(ours)).sorted() == both.sorted()
+}
+
+test "a set that grows leaves its earlier copies as they were" {
+  var sets: List<Lines> = [Lines()]
+  for line in 1..=1000 { sets.push(sets[line - 1].union(Lines.of([line]))) }
+
+  size = each(0, 1, 63, 64, 65, 128, 1000)
+  expect sets[size].sorted() == List.filled_by(size, index => index + 1)
+}
