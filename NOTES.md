@@ -28,4 +28,5 @@
 - Without `grain`, the longer side is judged without tongues, and a square panel takes the earlier of x, y and z.
 - Face A is the face with more cuts. If they tie, it's the one that looks right, backward or up.
 - Sheets come in the order that their panels were drawn. A drawing with no panels is a mistake.
+- An error about a number that's measured from a panel or a placed assembly shows the lines that decide where that lies along that axis, all the way back. For a placed assembly and everything in it, those are the lines of its place and of all its panels along that axis, and of all its turns' angles.
 - Problems come a stage at a time: every line that can't be read, or else the first wrong name or number, or else all that fail at the first of these stages: meeting, fitting, breaking into other cuts, looseness and collisions.

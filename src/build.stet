@@ -1,11 +1,10 @@
 // Carries out a drawing's statements, from the top down, to find where each panel stands.
-import ./expression { Expression }
 import ./geometry { Axis, Block, Span, third_axis }
 import ./lines { Lines }
 import ./piece { Joint, Length, Panel, Piece }
 import ./problem { Problem }
 import ./rotation { Rotation }
-import ./scope { Assembly, Material, Scope }
+import ./scope { Assembly, Extent, Material, Scope, Value }
 import ./syntax { Command, Drawing, Joints, Placement, Range, Setting, Statement }
 
 // Fails at the first problem, since later lines may build on the one that's wrong.
@@ -75,7 +74,8 @@ fn Builder.add_panel(edit self, panel: syntax.Panel) {
 }
 
 fn Builder.keep(edit self, take panel: Panel) {
-  @scope.define(panel.name, :panel(@piece.panels.size, panel.drawn))
+  drawn = Extent { block: panel.drawn, sources: panel.sources }
+  @scope.define(panel.name, :panel(@piece.panels.size, drawn))
   @piece.panels.push(panel)
 }
 
@@ -154,8 +154,11 @@ fn Builder.place(edit self, placement: Placement) {
     fail @scope.problem("assemblies are nested too deeply")
   }
 
+  var angle_lines = Lines()
   for turn in placement.turns {
-    for _ in 0..@quarter_turns(turn.degrees) { inner.turn(Rotation.about(turn.axis)) }
+    angle = @scope.value(turn.degrees)
+    angle_lines.add_all(angle.sources)
+    for _ in 0..@quarter_turns(angle) { inner.turn(Rotation.about(turn.axis)) }
   }
 
   first =
@@ -165,20 +168,25 @@ fn Builder.place(edit self, placement: Placement) {
 
   var target = extent, sources = Map<Axis, Lines>()
   for axis in Axis.all {
-    size = Length { steps: extent.along(axis).size(), sources: Lines() }
+    // Every panel has a say in the outer size, since a wrong number may be why it isn't outermost.
+    var size = Length { steps: extent.along(axis).size(), sources: angle_lines }
+    for panel in inner.piece.panels { size.sources.add_all(panel.lines_along(axis)) }
+
     (span, lines) = if placement.ranges.get(axis) is some(range) {
       @span(axis, range, size)
     } else {
-      (Span { low: 0, high: size.steps }, Lines.of([@scope.line]))
+      (Span { low: 0, high: size.steps }, size.sources.union(Lines.of([@scope.line])))
     }
 
     target = target.spanning(axis, span)
     sources[axis] = lines
   }
 
-  @keep_extent(placement.name, target)
+  // The outer size brings in every panel's lines, so these sources serve for all that's inside.
+  @keep_extent(placement.name, Extent { block: target, sources })
   for name, block in inner.extents {
-    @keep_extent("{placement.name}.{name}", block.carried(extent, target))
+    within = Extent { block: block.carried(extent, target), sources: copy sources }
+    @keep_extent("{placement.name}.{name}", within)
   }
 
   offset = @piece.panels.size
@@ -192,7 +200,7 @@ fn Builder.place(edit self, placement: Placement) {
       name: "{placement.name}.{panel.name}",
       drawn: panel.drawn.carried(extent, target),
       trail: [@scope.line] + panel.trail,
-      sources: Map.of(Axis.all, axis => (axis, panel.lines_along(axis).union(sources[axis]))),
+      sources: copy sources,
     })
   }
 }
@@ -216,8 +224,7 @@ fn Builder.build_assembly(self, placement: Placement) -> Builder {
   }
 }
 
-fn Builder.quarter_turns(self, degrees: Expression) -> Int {
-  angle = @scope.value(degrees)
+fn Builder.quarter_turns(self, angle: Value) -> Int {
   if angle.number.to_whole() is some(whole) and whole % 90 == 0 { return (whole / 90).floor_mod(4) }
   fail @scope.problem("a turn has to be a multiple of 90 degrees", angle.sources)
 }
@@ -228,7 +235,7 @@ fn Builder.turn(edit self, turn: Rotation) {
   for _, edit extent in @extents { extent = turn.block(extent) }
 }
 
-fn Builder.keep_extent(edit self, name: Str, extent: Block) {
+fn Builder.keep_extent(edit self, name: Str, extent: Extent) {
   @scope.define(name, :placed(extent))
-  @extents[name] = extent
+  @extents[name] = extent.block
 }

@@ -142,7 +142,7 @@ test "assemblies nest, and their panels can be joined from outside" {
 test "a mistake within an assembly also points to the line that placed it" {
   expect complaint(
     "{corner}\nlet tiny = 9\nplace a = corner(200, ply)\nplace b = corner(tiny, ply)"
-  ) == "6 (5 9 11): the range `x -32..-41` is empty"
+  ) == "6 (1 5 9 11): the range `x -32..-41` is empty"
   expect complaint("{corner}\nplace a = corner(200)")
     == "9 (4): `corner` takes 2 arguments, but is given 1"
   expect complaint("{corner}\nplace a = corner(200, 18)")

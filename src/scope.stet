@@ -1,7 +1,7 @@
 // The names that a line can use, and the values of its expressions.
 import ./expression { Expression }
 import ./fraction { Fraction }
-import ./geometry { Block, Side }
+import ./geometry { Axis, Block, Side }
 import ./lines { Lines }
 import ./piece { Length }
 import ./problem { Problem }
@@ -16,12 +16,15 @@ pub data Material { name: Text, thickness: Length }
 // An assembly keeps the names and the clearance that were in force where it was defined.
 pub data Assembly { definition: syntax.Assembly, scope: Scope }
 
+// The space that a panel or a placed assembly takes up, and the lines that decide it on each axis.
+pub data Extent { block: Block, sources: Map<Axis, Lines> }
+
 pub type Meaning =
   | dimension(Value)
   | material(Material)
   | assembly(Frozen<Assembly>)
-  | panel(index: Size, drawn: Block)
-  | placed(extent: Block)
+  | panel(index: Size, drawn: Extent)
+  | placed(Extent)
 
 pub data Definition { line: Int, meaning: Meaning }
 
@@ -142,9 +145,9 @@ fn Scope.value_of(self, name: Str, facing: Side?) -> Value {
 }
 
 fn Scope.side_of(self, name: Str, side: Side) -> Value {
-  definition = @find(name)
-  :panel(_, block) | :placed(block) = definition.meaning else fail @misuse(name, "a panel")
-  Value { number: @unit.to_fraction(block.at(side)), sources: Lines.of([definition.line]) }
+  :panel(_, extent) | :placed(extent) = @find(name).meaning else fail @misuse(name, "a panel")
+  sources = extent.sources.get(side.axis) else panic("an extent has sources for each axis")
+  Value { number: @unit.to_fraction(extent.block.at(side)), sources }
 }
 
 pub fn Scope.length(self, expression: Expression, facing: Side? = none) -> Length {

@@ -50,7 +50,8 @@ fn Draft.add(edit self, step: Step) {
   statement = match step.kind {
     :panel => {
       lines[0].add(1)
-      "panel {name} ply x {x}.. y {y}..{y} + 9000 z {z}..{z} + 9000"
+      end = 1000 * (@things.size + 1)  // This is past everything so far.
+      "panel {name} ply x {x}.. y {y}..{end} z {z}..{end}"
     }
     :assembly(turn) => {
       names += ["{name}.near", "{name}.far"]

@@ -16,6 +16,24 @@ awk 'BEGIN {
 test "$(grep -c '^== ' out)" = 5003
 test "$(grep -c ' dado ' out)" = 10000
 
+# 5,000 shelves, each measured from the one below, so the last depends on the lines of them all.
+stack() {
+  awk -v plinth="$1" 'BEGIN {
+    print "material ply 18\nclearance 0.2\nlet plinth = " plinth
+    print "panel side ply x 0.. y 0..300 z 0..250030"
+    print "panel s1 ply x side..600 y 0..300 z plinth..\ndado s1 into side depth 6"
+    for (i = 2; i <= 5000; i++) {
+      print "panel s" i " ply x side..600 y 0..300 z s" i - 1 " + 32.."
+      print "dado s" i " into side depth 6"
+    }
+  }'
+}
+stack 50 | "$PROGRAM" - > out
+test "$(grep -c ' dado ' out)" = 5000
+if stack 90 | "$PROGRAM" - 2> err; then exit 1; fi
+grep -q '| let plinth = 90' err
+test "$(grep -c '| panel s[0-9]' err)" = 5000
+
 # Each assembly holds two of the one before, which makes 8,192 panels.
 awk 'BEGIN {
   print "material ply 18\nclearance 0.2\nassembly a0 {\npanel leg ply x 0.. y 0..60 z 0..90"
