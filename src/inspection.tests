@@ -108,3 +108,21 @@ test "two assemblies in one place are blamed on the line that placed the second"
     "assembly one \{\npanel p ply x 0.. y 0..9 z 0..90\n}\nplace a = one\nplace b = one y 8.."
   ) == "7 (4 6): `a.p` and `b.p` run into each other, within x 0..18 y 8..9 z 0..90"
 }
+
+test "panels that run into each other point to the lines for all three axes" {
+  expect refusal("""
+    let rise = 60
+    panel low ply x 0.. y 0..300 z 0..100
+    panel high ply x 0.. y 0..300 z rise..400
+    """)
+    == "5 (1 3 4): `low` and `high` run into each other, within x 0..18 y 0..300 z 60..100"
+}
+
+const cabinet: [u8] = embed "../examples/cabinet.joinery"
+
+test "drawers that run into each other point to the shelf that's too high" {
+  drawing = cabinet.utf8_lossy().replace("z ..19 ", "z ..20 ")
+  shelf = drawing.lines().find_where(line => line.contains("z ..20 ")) else panic("it's replaced")
+  first = complaints(drawing).cut(':').0
+  expect first.contains(" {shelf + 1} ")
+}
