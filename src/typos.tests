@@ -1,0 +1,137 @@
+// Mistypes each number of a good drawing in turn, and checks the lines that the errors show.
+import ./drawing
+import ./problem { Problem }
+
+// A drawing whose numbers are moved to `let` lines of their own, so that none is shown just because
+// it shares a line with something else. Its names can't have digits.
+type Spread { heading: Text, numbers: List<Text>, body: Text }
+
+const number_chars = ascii_set("0123456789")
+
+// Returns where the number that begins at `start` ends. It may be like `18.2` or `2 1/4`.
+fn number_end(line: [u8], start: Size) -> Size {
+  end = line.skip(start, number_chars)
+  is_joined = line.get(end) is some('.' | ' ' | '/') and line.get(end + 1)?.is_digit() == true
+  if is_joined { number_end(line, end + 1) } else { end }
+}
+
+fn spread(text: Str) -> Spread {
+  var result = Spread { heading: "units mm", numbers: [], body: "" }
+  for whole_line in text.lines() {
+    if whole_line.starts_with("units") {
+      result.heading = whole_line
+      continue
+    }
+
+    line = whole_line.cut('#').0
+    var at = 0
+    while at < line.size {
+      if line[at].is_digit() {
+        end = number_end(line, at)
+        result.body.add("n{result.numbers.size}")
+        result.numbers.push(line[at..end])
+        at = end
+      } else {
+        result.body.add(line[at..at + 1])
+        at += 1
+      }
+    }
+
+    result.body.add("\n")
+  }
+
+  result
+}
+
+fn line_of(number: Int) -> Int { number + 2 }
+
+fn Spread.problems(self, wrong: Int, typo: Str) -> List<Problem> {
+  var text = "{@heading}\n"
+  for index, number in @numbers {
+    text.add("let n{index} = ({number}){if index == wrong { typo } else { "" }}\n")
+  }
+
+  _ = drawing.to_sheets("{text}{@body}".lines()) catch problems { return problems.all }
+  []
+}
+
+const typos: List<Text> = [
+  "* 0", "* -1", "* 10", "/ 10", "* 2", "/ 2", "+ 1", "- 1", "+ 0.1", "- 0.1", "+ 90", "- 90",
+]
+
+// Returns a line for each typo that's refused without being shown.
+pub fn misleading_errors(text: Str) -> List<Text> {
+  good = spread(text)
+  expect good.problems(0, "").is_empty()
+
+  var found = List<Text>()
+  for wrong, number in good.numbers {
+    for typo in typos {
+      problems = good.problems(wrong, typo)
+      first = problems.first() else continue
+      if not problems.any(problem => shows(problem, line_of(wrong))) {
+        found.push("n{wrong} = {number} {typo} isn't shown by: {first.message}")
+      }
+    }
+  }
+
+  found
+}
+
+fn shows(problem: Problem, line: Int) -> Bool {
+  problem.line == line or problem.causes.sorted().has(line)
+}
+
+const bookcase: [u8] = embed "../examples/bookcase.joinery"
+const cabinet: [u8] = embed "../examples/cabinet.joinery"
+
+test "a wrong number in an example is shown" {
+  set_time_limit(120s)
+  expect misleading_errors(each(bookcase, cabinet).utf8_lossy()) == []
+}
+
+// In each of these, a small slip makes two things overlap.
+const close_fits: List<Text> = [
+  """
+    panel divider ply x 300.. y 0..300 z 0..700
+    panel a ply x 0..divider y 10..100 z 100..
+    panel b ply x divider..600 y 10..100 z 200..
+    panel c ply x divider..600 y 101..200 z 100..
+    dado a, b, c into divider depth 10
+    """,
+  """
+    panel side ply x 0.. y 0..300 z 0..700
+    panel a ply x side..400 y 0..300 z 100..
+    panel b ply x side..400 y 0..300 z a + 1..
+    panel c ply x 18..400 y 210..300 z 590..
+    dado a, b, c into side depth 6
+    """,
+  """
+    material thin 6
+    panel stile ply x 0..60 y 0.. z 0..500
+    panel rail ply x stile..300 y 0.. z 0..60
+    panel field thin x stile..300 y 6.. z rail..400
+    dado field into stile, rail depth 10
+    tenon rail into stile depth 30 thickness 6 shoulder 10
+    """,
+  // The door slides in a groove that was cut for the stop.
+  """
+    material thin 6
+    panel base ply x 0..600 y 0..300 z 0..
+    panel stop thin x 0..100 y 20.. z base..200
+    panel door thin x 200..500 y 20.. z 12..200
+    dado stop into base depth 6 through
+    """,
+  // The veneer is packed into the shelf's clearance.
+  """
+    material veneer 0.1
+    panel side ply x 0.. y 0..300 z 0..700
+    panel shelf ply x side..400 y 0..300 z 100..
+    panel packing veneer x 12..400 y 0..300 z 118..
+    dado shelf into side depth 6
+    """,
+]
+
+test "a wrong number that makes an overlap is shown" {
+  expect misleading_errors("material ply 18\nclearance 0.2\n{each(close_fits)}") == []
+}
