@@ -2,7 +2,7 @@
 import ./carving { is_cut_away }
 import ./geometry { Axis, Block, Side }
 import ./lines { Lines }
-import ./machining { Plan }
+import ./machining { Cut, Plan, on_every_axis }
 import ./problem { Problem, Problems, check_each }
 
 pub fn inspect(plan: Plan) fails Problems {
@@ -25,9 +25,7 @@ fn check_meets_no_other_socket(plan: Plan, index: Size) {
 
     other = plan.piece.joints[cut.joint]
     message = "{plan.socket_name(joint)} would break through into {plan.socket_name(other)}"
-    causes =
-      plan.socket_lines(joint, mating.fit.face.axis).union(plan.socket_lines(other, cut.face.axis))
-    fail plan.problem(joint, message, causes)
+    fail plan.problem(joint, message, plan.joint_lines(joint).union(plan.joint_lines(other)))
   }
 }
 
@@ -41,8 +39,7 @@ fn check_tenon_is_whole(plan: Plan, index: Size) {
   other = plan.piece.joints[cut.joint]
   message =
     "{plan.socket_name(other)} would cut into the tenon for `{plan.piece.panels[joint.host].name}`"
-  causes = plan.socket_lines(other, cut.face.axis).union(machining.sizing_lines(joint))
-  fail plan.problem(joint, message, causes)
+  fail plan.problem(joint, message, plan.joint_lines(joint).union(plan.joint_lines(other)))
 }
 
 // Other cuts may nick a joint, as a back's rabbet does a shelf's dado. But wherever a tongue and
@@ -63,9 +60,9 @@ fn check_has_bearing(plan: Plan, index: Size) {
 
     // Each cut is carried across the gap, since wood that faces a hole bears on nothing.
     if is_cut_away(gap, culprits.map(cut => cut.block.spanning(side.axis, gap.along(side.axis)))) {
-      var causes = plan.socket_lines(joint, side.axis)
+      var causes = plan.joint_lines(joint)
       for cut in culprits {
-        causes.add_all(plan.socket_lines(plan.piece.joints[cut.joint], cut.face.axis))
+        causes.add_all(plan.joint_lines(plan.piece.joints[cut.joint]))
       }
 
       message = "{plan.socket_name(joint)} would be loose, since other cuts leave it nothing to bear on at the {side.name}"
@@ -88,19 +85,18 @@ fn check_has_room(plan: Plan, panel: Size) {
 }
 
 fn collision(plan: Plan, first: Size, second: Size, shared: Block) -> Problem {
-  axis = shared.thinnest_axis()
   (trail, other_trail) = (plan.piece.panels[second].trail, plan.piece.panels[first].trail)
 
   // Blame the line that brought in the second panel beside the first, or else a later joint.
   var line =
     trail.first_where(step => not other_trail.has(step)) else panic("panels have different trails")
-  var causes = Lines.of(trail + other_trail)
+  var causes = Lines()
   for panel in [first, second] {
-    causes.add_all(plan.piece.panels[panel].lines_along(axis))
+    causes.add_all(on_every_axis(axis => plan.lines_along(panel, axis)))
+    for cut in plan.parts[panel].cuts { causes.add_all(clearing_lines(plan, cut, shared)) }
     for tongue in plan.parts[panel].tongues {
       added = plan.piece.panels[panel].drawn.beside(tongue.edge, tongue.length.steps)
       if added.along(tongue.edge.axis).overlaps(shared.along(tongue.edge.axis)) {
-        causes.add_all(tongue.length.sources)
         line = max(line, plan.piece.joints[tongue.joint].line)
       }
     }
@@ -109,4 +105,17 @@ fn collision(plan: Plan, first: Size, second: Size, shared: Block) -> Problem {
   names = "`{plan.piece.panels[first].name}` and `{plan.piece.panels[second].name}`"
   place = Axis.all.map(each => "{each.name} {plan.piece.unit.span_text(shared.along(each))}")
   Problem { line, message: "{names} run into each other, within {place.join(" ")}", causes }
+}
+
+// The lines where a wrong number could keep a cut from clearing the space that two panels share. A
+// socket that lies elsewhere, and that its own tongue fills, could only have lent its clearance.
+fn clearing_lines(plan: Plan, cut: Cut, shared: Block) -> Lines {
+  joint = plan.piece.joints[cut.joint]
+  is_filled = not joint.is_through and plan.parts[joint.guest].cuts.is_empty()
+  is_sliver = shared.along(shared.thinnest_axis()).size() <= joint.clearance.steps
+  if cut.block.touches(shared) or not is_filled or is_sliver {
+    plan.joint_lines(joint)
+  } else {
+    joint.clearance.sources
+  }
 }

@@ -61,7 +61,7 @@ test "two mortises can't meet inside a leg" {
     """
   expect refusal("{corner} 16.6") == ""
   expect refusal("{corner} 16.7")
-    == "7 (2 3 4 5 6): the mortise for `b` in `leg` would break through into the mortise for `a` in `leg`"
+    == "7 (1 2 3 4 5 6): the mortise for `b` in `leg` would break through into the mortise for `a` in `leg`"
 }
 
 test "a groove may run out beside a tenon, but not through it" {
@@ -75,7 +75,7 @@ test "a groove may run out beside a tenon, but not through it" {
     """
   expect refusal("{door} 10") == ""
   expect refusal("{door} 9.9")
-    == "8 (2 4 5 6 7): the dado for `field` in `rail` would cut into the tenon for `stile`"
+    == "8 (1 2 3 4 5 6 7): the dado for `field` in `rail` would cut into the tenon for `stile`"
 }
 
 test "two dados need a wall between them" {
@@ -106,7 +106,7 @@ test "a tongue that another cut thins all the way along is loose" {
 test "two assemblies in one place are blamed on the line that placed the second" {
   expect refusal(
     "assembly one \{\npanel p ply x 0.. y 0..9 z 0..90\n}\nplace a = one\nplace b = one y 8.."
-  ) == "7 (4 6): `a.p` and `b.p` run into each other, within x 0..18 y 8..9 z 0..90"
+  ) == "7 (1 4 6): `a.p` and `b.p` run into each other, within x 0..18 y 8..9 z 0..90"
 }
 
 test "panels that run into each other point to the lines for all three axes" {
@@ -125,4 +125,14 @@ test "drawers that run into each other point to the shelf that's too high" {
   shelf = drawing.lines().find_where(line => line.contains("z ..20 ")) else panic("it's replaced")
   first = complaints(drawing).cut(':').0
   expect first.contains(" {shelf + 1} ")
+}
+
+test "a panel that runs into a side doesn't point to the shelves that the side holds elsewhere" {
+  expect refusal("""
+    panel side ply x 0.. y 0..300 z 0..700
+    panel shelf ply x side..400 y 0..300 z 100..
+    dado shelf into side depth 6
+    panel rail ply x 12..400 y 0..300 z 500..
+    """)
+    == "6 (1 2 3): `side` and `rail` run into each other, within x 12..18 y 0..300 z 500..518"
 }

@@ -93,19 +93,28 @@ fn Plan.meeting_edge(self, joint: Joint) -> Side {
   edge = axis.side(guest.drawn.along(axis).low < host.drawn.along(axis).low)
 
   distance = "{@piece.unit.text(overlap.abs())} along {axis.name}"
-  complaint = if overlap < 0 {
-    "`{guest.name}` doesn't reach `{host.name}`: there's a gap of {distance}"
+  (complaint, is_about_one_axis) = if overlap < 0 {
+    ("`{guest.name}` doesn't reach `{host.name}`: there's a gap of {distance}", true)
   } else if overlap > 0 {
-    "`{guest.name}` runs into `{host.name}` by {distance}. Draw it without its tongue"
+    ("`{guest.name}` runs into `{host.name}` by {distance}. Draw it without its tongue", false)
   } else if not guest.drawn.beside(edge, 1).overlaps(host.drawn) {
-    "`{guest.name}` only meets `{host.name}` at a corner"
+    ("`{guest.name}` only meets `{host.name}` at a corner", false)
   } else if axis == guest.thin_axis {
-    "`{guest.name}` has its face against `{host.name}`, but only an edge can go into a panel"
+    (
+      "`{guest.name}` has its face against `{host.name}`, but only an edge can go into a panel",
+      true,
+    )
   } else {
     return edge
   }
 
-  fail @problem(joint, complaint, guest.lines_along(axis).union(host.lines_along(axis)))
+  causes = if is_about_one_axis {
+    @drawn_along(joint, axis)
+  } else {
+    on_every_axis(each => @drawn_along(joint, each))
+  }
+
+  fail @problem(joint, complaint, causes)
 }
 
 // One edge may go into several hosts, but a blank's edge is straight, so they need the same depth.
@@ -186,7 +195,7 @@ fn Plan.finished_tongue(self, joint: Joint, edge: Side) -> Block {
 }
 
 // The lines that give a tenon's thickness and shoulder.
-pub fn sizing_lines(joint: Joint) -> Lines {
+fn sizing_lines(joint: Joint) -> Lines {
   var lines = Lines()
   if joint.thickness is some(thickness) { lines.add_all(thickness.sources) }
   if joint.shoulder is some(shoulder) { lines.add_all(shoulder.sources) }
@@ -248,10 +257,26 @@ table advice(kind: Kind, is_beside: Bool) -> Str {
 }
 
 // The lines that decide where a joint's socket lies along an axis.
-pub fn Plan.socket_lines(self, joint: Joint, axis: Axis) -> Lines {
+fn Plan.socket_lines(self, joint: Joint, axis: Axis) -> Lines {
   @both_along(joint, axis).union(joint.clearance.sources).union(sizing_lines(joint))
 }
 
+// The lines that decide anything about where a joint's cuts lie.
+pub fn Plan.joint_lines(self, joint: Joint) -> Lines {
+  on_every_axis(axis => @socket_lines(joint, axis))
+}
+
+// The lines that decide where a joint's two blanks lie along an axis.
 fn Plan.both_along(self, joint: Joint, axis: Axis) -> Lines {
   @lines_along(joint.guest, axis).union(@lines_along(joint.host, axis))
+}
+
+// The same for the parts that show, without any tongues.
+fn Plan.drawn_along(self, joint: Joint, axis: Axis) -> Lines {
+  @piece.panels[joint.guest].lines_along(axis).union(@piece.panels[joint.host].lines_along(axis))
+}
+
+// An overlap can be mended in any direction, so its error shows the lines for all three.
+pub fn on_every_axis(lines_along: fn(Axis) -> Lines) -> Lines {
+  lines_along(:x).union(lines_along(:y)).union(lines_along(:z))
 }
