@@ -152,3 +152,23 @@ test "a panel in an assembly points to the assembly's outer size, and to its tur
     """)
     == "9 (1 3 5 7 8): `shelf` runs into `end.side` by 18 along y. Draw it without its tongue"
 }
+
+test "a panel that's drawn with its tongue is told how far it runs in, and not its thickness" {
+  expect refusal("""
+    material thin 5.8
+    panel back thin x 8.5..500 y ..300 z 0..700
+    rabbet back into side depth 9
+    """)
+    == "6 (1 3 4 5): `back` runs into `side` by 9.5 along x. Draw it without its tongue"
+}
+
+test "the least overlap is named, then the earliest axis, even for a panel that's buried" {
+  (ranges, distance) = each(
+    ("x 8..400 y 295..400 z 100..", "5 along y"),
+    ("x 8..400 y 290..400 z 690..", "10 along x"),
+    ("x 0.. y 290..400 z 690..800", "10 along y"),
+    ("x 0.. y 100..110 z 100..110", "10 along y"),
+  )
+  expect refusal("panel p ply {ranges}\ndado p into side depth 6")
+    == "5 (1 3 4): `p` runs into `side` by {distance}. Draw it without its tongue"
+}
