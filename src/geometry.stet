@@ -121,6 +121,35 @@ pub fn Block.thinnest_axis(self) -> Axis {
   Axis.all.min_by(axis => @along(axis).size()) else panic("there are three axes")
 }
 
+// Returns the axis along which this block is said to run into another.
+pub fn Block.entry_axis(self, host: Block) -> Axis {
+  // It's one along which the block sticks out, if there is any.
+  claim counts(self, host, result)
+
+  // Of those, it has the least overlap, and is the earliest on a tie.
+  claim every axis: Axis {
+    if counts(self, host, axis) and axis != result {
+      overlap(self, host, result) < overlap(self, host, axis)
+        or (overlap(self, host, result) == overlap(self, host, axis) and Int(result) < Int(axis))
+    }
+  }
+
+  @common(host).thinnest_axis()
+}
+
+spec fn sticks_out(block: Block, host: Block, axis: Axis) -> Bool {
+  block.along(axis).low < host.along(axis).low or block.along(axis).high > host.along(axis).high
+}
+
+spec fn counts(block: Block, host: Block, axis: Axis) -> Bool {
+  sticks_out(block, host, axis) or every each: Axis { not sticks_out(block, host, each) }
+}
+
+spec fn overlap(block: Block, host: Block, axis: Axis) -> Int {
+  min(block.along(axis).high, host.along(axis).high)
+    - max(block.along(axis).low, host.along(axis).low)
+}
+
 // Returns where this block ends up when a block around it slides from one place to another.
 pub fn Block.carried(self, from: Block, to: Block) -> Block {
   Block {

@@ -88,7 +88,12 @@ fn Plan.tongue_length(self, joint: Joint, edge: Side) -> Length {
 fn Plan.meeting_edge(self, joint: Joint) -> Side {
   (guest, host) = (@piece.panels[joint.guest], @piece.panels[joint.host])
   common = guest.drawn.common(host.drawn)
-  axis = common.thinnest_axis()
+  axis = if guest.drawn.overlaps(host.drawn) {
+    guest.drawn.entry_axis(host.drawn)
+  } else {
+    common.thinnest_axis()
+  }
+
   overlap = common.along(axis).size()
   edge = axis.side(guest.drawn.along(axis).low < host.drawn.along(axis).low)
 
