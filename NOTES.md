@@ -31,4 +31,5 @@
 - An error about a number that's measured from a panel or a placed assembly shows the lines that decide where that lies along that axis, all the way back. For a placed assembly and everything in it, those are the lines of its place and of all its panels along that axis, and of all its turns' angles.
 - An error about an overlap shows the lines for all three axes. That's panels that run into each other, a panel that runs into its host or only meets it at a corner, a socket that breaks into another or cuts into a tenon, and a loose joint.
 - Two panels that run into each other also show the joints whose cuts in them might have made room: one that touches the overlap, is `through`, has a tongue on a panel with cuts of its own, or has a clearance as thick as the overlap. Of their other cuts, only the clearance is shown.
+- To say how far a panel runs into its host, any axis along which it lies wholly within the host is passed over, unless that's so of all three. Of the rest, the one with the least overlap is named, and on a tie the earliest of x, y and z.
 - Problems come a stage at a time: every line that can't be read, or else the first wrong name or number, or else all that fail at the first of these stages: meeting, fitting, breaking into other cuts, looseness and collisions.

@@ -134,7 +134,9 @@ pub fn Block.entry_axis(self, host: Block) -> Axis {
     }
   }
 
-  @common(host).thinnest_axis()
+  common = @common(host)
+  Axis.all.min_by(axis => (common.along(axis) == @along(axis), common.along(axis).size()))
+    else panic("there are three axes")
 }
 
 spec fn sticks_out(block: Block, host: Block, axis: Axis) -> Bool {
