@@ -172,3 +172,39 @@ test "the least overlap is named, then the earliest axis, even for a panel that'
   expect refusal("panel p ply {ranges}\ndado p into side depth 6")
     == "5 (1 3 4): `p` runs into `side` by {distance}. Draw it without its tongue"
 }
+
+// Lines 4 to 10. The rail is thin along y, and its tenon's shoulders are along z.
+fn tenon_refusal(y: Int, z: Int, thickness: Int, shoulder: Int) -> Text {
+  refusal("""
+    material oak 21
+    let near = {y}
+    let low = {z}
+    let t = {thickness}
+    let s = {shoulder}
+    panel rail oak x side..400 y near.. z low..60
+    tenon rail into side depth 9 thickness t shoulder s
+    """)
+}
+
+test "an error about a tenon's thickness leaves out its width and its shoulders" {
+  expect tenon_refusal(100, 0, 22, 5)
+    == "10 (3 4 5 7 9): the tenon on `rail` is thicker than its panel"
+  expect tenon_refusal(295, 0, 7, 5) == "10 (3 4 5 7 9): the tenon on `rail` misses `side`"
+  expect tenon_refusal(290, 0, 7, 5)
+    == "10 (2 3 4 5 7 9): the mortise for `rail` in `side` would break out at the back"
+}
+
+test "an error about a tenon's width leaves out its thickness" {
+  expect tenon_refusal(100, 50, 7, 5)
+    == "10 (3 6 8 9): the tenon on `rail` has nothing left once its cheeks and shoulders are cut"
+  expect tenon_refusal(100, -200, 7, 70) == "10 (3 6 8 9): the tenon on `rail` misses `side`"
+  expect tenon_refusal(100, -5, 7, 5)
+    == "10 (2 3 6 8 9): the mortise for `rail` in `side` would break out at the bottom. Give the tenon a larger shoulder"
+}
+
+test "a shoulder that isn't given points to the material that it's a third of" {
+  expect refusal(
+    "material oak 2.1\npanel rail oak x side..400 y 100.. z -5..60\ntenon rail into side depth 9"
+  )
+    == "6 (2 3 4 5): the mortise for `rail` in `side` would break out at the bottom. Give the tenon a larger shoulder"
+}
