@@ -1,10 +1,14 @@
 // Mistypes each number of a good drawing in turn, and checks the lines that the errors show.
 import ./drawing
+import ./geometry { Axis }
 import ./problem { Problem }
 
 // A drawing whose numbers are moved to `let` lines of their own, so that none is shown just because
 // it shares a line with something else. Its names can't have digits.
-type Spread { heading: Text, numbers: List<Text>, body: Text }
+type Spread { heading: Text, numbers: List<Number>, body: Text }
+
+// A drawing here may write `300y` for a number that only has to do with y.
+type Number { text: Text, axis: Axis? }
 
 const number_chars = ascii_set("0123456789")
 
@@ -29,8 +33,9 @@ fn spread(text: Str) -> Spread {
       if line[at].is_digit() {
         end = number_end(line, at)
         result.body.add("n{result.numbers.size}")
-        result.numbers.push(line[at..end])
-        at = end
+        axis = Axis.from_name(line[end..].first_bytes(1))
+        result.numbers.push(Number { text: line[at..end], axis })
+        at = if axis is none { end } else { end + 1 }
       } else {
         result.body.add(line[at..at + 1])
         at += 1
@@ -48,7 +53,7 @@ fn line_of(number: Int) -> Int { number + 2 }
 fn Spread.problems(self, wrong: Int, typo: Str) -> List<Problem> {
   var text = "{@heading}\n"
   for index, number in @numbers {
-    text.add("let n{index} = ({number}){if index == wrong { typo } else { "" }}\n")
+    text.add("let n{index} = ({number.text}){if index == wrong { typo } else { "" }}\n")
   }
 
   _ = drawing.to_sheets("{text}{@body}".lines()) catch problems { return problems.all }
@@ -59,7 +64,13 @@ const typos: List<Text> = [
   "* 0", "* -1", "* 10", "/ 10", "* 2", "/ 2", "+ 1", "- 1", "+ 0.1", "- 0.1", "+ 90", "- 90",
 ]
 
-// Returns a line for each typo that's refused without being shown.
+// The errors that can be mended along more than one axis.
+const of_several_axes: List<Text> = [
+  "run into", "runs into", "at a corner", "through into", "cut into", "loose", "no shoulder",
+]
+
+// Returns a line for each typo that's refused without being shown, and for each error that a typo
+// on one axis leads to, and that shows a number of another.
 pub fn misleading_errors(text: Str) -> List<Text> {
   good = spread(text)
   expect good.problems(0, "").is_empty()
@@ -70,7 +81,19 @@ pub fn misleading_errors(text: Str) -> List<Text> {
       problems = good.problems(wrong, typo)
       first = problems.first() else continue
       if not problems.any(problem => shows(problem, line_of(wrong))) {
-        found.push("n{wrong} = {number} {typo} isn't shown by: {first.message}")
+        found.push("n{wrong} = {number.text} {typo} isn't shown by: {first.message}")
+      }
+
+      axis = number.axis else continue
+      for problem in problems {
+        if of_several_axes.any(words => problem.message.contains(words)) { continue }
+        for index, other in good.numbers {
+          if (other.axis else axis) != axis and shows(problem, line_of(index)) {
+            found.push(
+              "n{index} = {other.text} isn't on {axis.name}, but is shown by: {problem.message}"
+            )
+          }
+        }
       }
     }
   }
@@ -134,4 +157,50 @@ const close_fits: List<Text> = [
 
 test "a wrong number that makes an overlap is shown" {
   expect misleading_errors("material ply 18\nclearance 0.2\n{each(close_fits)}") == []
+}
+
+test "an error about a tenon shows the wrong number, and none of another axis" {
+  // A shoulder that isn't given comes from the thickness, which then has to do with two axes.
+  (stock, sizes) = each(
+    ("21y", "thickness 7y shoulder 6z"),
+    ("21y", "thickness 21y shoulder 6z"),
+    ("21y", "shoulder 6z"),
+    ("0.003y", "shoulder 6z"),
+    ("21y", "thickness 7"),
+    ("21", ""),
+  )
+  expect misleading_errors("""
+    material ply 18x
+    material oak {stock}
+    clearance 0.2
+    panel leg ply x 1x.. y 5y..40y z 10z..700z
+    panel rail oak x leg..400x y 15y.. z 5z..60z
+    tenon rail into leg {each("depth 9x", "through")} {sizes}
+    """)
+    == []
+}
+
+test "an error about a case shows the wrong number, and none of another axis" {
+  expect misleading_errors("""
+    material upright 18x
+    material level 18z
+    material thin 6y
+    clearance 0.2
+    assembly case(w, d, h) \{
+      panel left upright x 0x.. y 0y..d z 0z..h
+      panel right upright x ..w y 0y..back(left) z 0z..top(left)
+      panel top level x left..right y 0y..d z ..h
+      panel back thin x left..right y ..d z 20z..top
+      rabbet top into left, right depth 9x
+      rabbet back into left, right depth 8x
+      rabbet back into top depth 7z
+    }
+    place unit = case(600x, 300y, 700z) x 10x.. y ..400y z 50z..
+    panel low level x unit.left..unit.right y 101y..unit.back z 200z..
+    panel high level x unit.left..unit.right y front(low)..390y z low + 300z..
+    panel divider upright x left(low) + 50x.. y 110y..380y z low..high
+    dado low, high into unit.left, unit.right depth 6x
+    dado divider into low, high depth 5z
+    """)
+    == []
 }
