@@ -32,4 +32,5 @@
 - An error about an overlap shows the lines for all three axes. That's panels that run into each other, a panel that runs into its host or only meets it at a corner, a socket that breaks into another or cuts into a tenon, and a loose joint.
 - Two panels that run into each other also show the joints whose cuts in them might have made room: one that touches the overlap, is `through`, has a tongue on a panel with cuts of its own, or has a clearance as thick as the overlap. Of their other cuts, only the clearance is shown.
 - To say how far a panel runs into its host, any axis along which it lies wholly within the host is passed over, unless that's so of all three. Of the rest, the one with the least overlap is named, and on a tie the earliest of x, y and z.
+- A tenon's thickness has to do with its panel's thin axis, and its shoulder with the axis along its edge. A shoulder that isn't given has the thickness's lines, or else the material's.
 - Problems come a stage at a time: every line that can't be read, or else the first wrong name or number, or else all that fail at the first of these stages: meeting, fitting, breaking into other cuts, looseness and collisions.

@@ -70,6 +70,7 @@ fn Builder.add_panel(edit self, panel: syntax.Panel) {
     grain,
     trail: [@scope.line],
     sources,
+    material_lines: material.thickness.sources,
   })
 }
 

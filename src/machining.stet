@@ -178,7 +178,6 @@ fn Plan.finished_tongue(self, joint: Joint, edge: Side) -> Block {
     return @parts[joint.guest].body.spanning(edge.axis, stock.along(edge.axis))
   }
 
-  sources = guest.lines_along(guest.thin_axis).union(sizing_lines(joint))
   tongue = tenon.shape(
     stock,
     edge,
@@ -186,25 +185,31 @@ fn Plan.finished_tongue(self, joint: Joint, edge: Side) -> Block {
     joint.thickness?.steps,
     joint.shoulder?.steps,
   ) catch flaw {
-    width_lines = guest.lines_along(third_axis(edge.axis, guest.thin_axis))
-    fail @problem(joint, "the tenon on `{guest.name}` {flaw.message}", sources.union(width_lines))
+    lengthwise = third_axis(edge.axis, guest.thin_axis)
+    axis = if flaw == :too_narrow { lengthwise } else { guest.thin_axis }
+    var causes = guest.lines_along(axis).union(@sizing_lines(joint, axis))
+    if flaw == :no_shoulder { causes.add_all(@sizing_lines(joint, lengthwise)) }
+    fail @problem(joint, "the tenon on `{guest.name}` {flaw.message}", causes)
   }
 
   host = @piece.panels[joint.host]
   if not tongue.overlaps(host.drawn) {
-    causes = @both_along(joint, tongue.common(host.drawn).thinnest_axis()).union(sources)
+    axis = tongue.common(host.drawn).thinnest_axis()
+    causes = @both_along(joint, axis).union(@sizing_lines(joint, axis))
     fail @problem(joint, "the tenon on `{guest.name}` misses `{host.name}`", causes)
   }
 
   tongue
 }
 
-// The lines that give a tenon's thickness and shoulder.
-fn sizing_lines(joint: Joint) -> Lines {
-  var lines = Lines()
-  if joint.thickness is some(thickness) { lines.add_all(thickness.sources) }
-  if joint.shoulder is some(shoulder) { lines.add_all(shoulder.sources) }
-  lines
+// The lines that give a tenon's thickness, along its panel's thin axis, or else its shoulders. A
+// shoulder that isn't given comes from the thickness, and a thickness from the panel's material.
+fn Plan.sizing_lines(self, joint: Joint, axis: Axis) -> Lines {
+  if joint.kind != :tenon { return Lines() }
+
+  guest = @piece.panels[joint.guest]
+  thickness = joint.thickness?.sources else guest.material_lines
+  if axis == guest.thin_axis { thickness } else { joint.shoulder?.sources else thickness }
 }
 
 fn Plan.add_tenon_cuts(edit self, index: Size) {
@@ -263,7 +268,7 @@ table advice(kind: Kind, is_beside: Bool) -> Str {
 
 // The lines that decide where a joint's socket lies along an axis.
 fn Plan.socket_lines(self, joint: Joint, axis: Axis) -> Lines {
-  @both_along(joint, axis).union(joint.clearance.sources).union(sizing_lines(joint))
+  @both_along(joint, axis).union(joint.clearance.sources).union(@sizing_lines(joint, axis))
 }
 
 // The lines that decide anything about where a joint's cuts lie.

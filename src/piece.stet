@@ -17,6 +17,7 @@ pub data Panel {
   grain: Axis,
   trail: List<Int>,  // the `place` lines that it came through, outermost first, and then its own
   sources: Map<Axis, Lines>,  // the lines that decide where it lies along each axis
+  material_lines: Lines,  // those that give its thickness, wherever it lies
 } where grain != thin_axis
 
 pub fn Panel.turned(self, turn: Rotation) -> Panel {

@@ -3,9 +3,12 @@ import ./carving { Speck, holds }
 import ./fit { Fit }
 import ./geometry { Axis, Block, Side, Span, third_axis }
 
+const nothing_left = "has nothing left once its cheeks and shoulders are cut"
+
 pub table Flaw | message: Str {
   too_thick    | "is thicker than its panel"
-  nothing_left | "has nothing left once its cheeks and shoulders are cut"
+  too_thin     | nothing_left
+  too_narrow   | nothing_left
   no_shoulder  | "has no shoulder to seat on. Use a dado"
 }
 
@@ -20,7 +23,8 @@ pub fn shape(stock: Block, edge: Side, across: Axis, thickness: Int?, shoulder: 
   kept = thickness else panel.size() / 3
   set_in = shoulder else kept
   if kept > panel.size() { fail Flaw.too_thick }
-  if kept <= 0 or 2 * set_in >= width.size() { fail Flaw.nothing_left }
+  if kept <= 0 { fail Flaw.too_thin }
+  if 2 * set_in >= width.size() { fail Flaw.too_narrow }
   if kept == panel.size() and set_in == 0 { fail Flaw.no_shoulder }
 
   low = panel.low + (panel.size() - kept) / 2

@@ -12,6 +12,6 @@ test "a tenon is centered on its edge" {
 
 test "a tenon needs both some wood and some shoulder" {
   expect on_rail(19, 5) fails :too_thick
-  expect on_rail(6, 30) fails :nothing_left
+  expect on_rail(6, 30) fails :too_narrow
   expect on_rail(18, 0) fails :no_shoulder
 }
