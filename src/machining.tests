@@ -208,3 +208,27 @@ test "a shoulder that isn't given points to the material that it's a third of" {
   )
     == "6 (2 3 4 5): the mortise for `rail` in `side` would break out at the bottom. Give the tenon a larger shoulder"
 }
+
+// Lines 4 to 7. With `end` at 400 the post is at the shelf's right edge, and at 0 it's at its left.
+fn shelf_and_post(end: Int) -> Text {
+  """
+    let end = {end}
+    panel post ply x end.. y 300..350 z 0..700
+    panel shelf ply x 18..400 y 0..350 z 100..
+    dado shelf into post depth 6
+    """
+}
+
+test "a joint that has moved to another edge points to the lines that moved it" {
+  other_joint = "dado shelf into side depth 7"
+  expect refusal("{shelf_and_post(400)}\n{other_joint}") == ""
+  expect refusal("{shelf_and_post(0)}\n{other_joint}")
+    == "8 (1 3 4 5 6 7): the left edge of `shelf` already has a different tongue"
+}
+
+test "a socket that needed a tongue's wood points to the lines that took the tongue away" {
+  lip = "panel lip ply x ..400 y 0..200 z shelf..200\ndado lip into shelf depth 5"
+  expect refusal("{shelf_and_post(400)}\n{lip}") == ""
+  expect refusal("{shelf_and_post(0)}\n{lip}")
+    == "9 (1 2 4 5 6 7 8): the dado for `lip` in `shelf` would break out at the right. Use a rabbet along an edge"
+}
