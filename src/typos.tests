@@ -204,3 +204,67 @@ test "an error about a case shows the wrong number, and none of another axis" {
     """)
     == []
 }
+
+// In each of these, a typo can land a panel exactly against another edge.
+const near_edges: List<Text> = [
+  // `post` may slide to the other end of the shelf, where `side` or `rail` is.
+  """
+    panel shelf ply x 18x..90x y 0y..350y z 100z..
+    panel side ply x 0x.. y 0y..100y z 0z..700z
+    panel post ply x 90x.. y 300y..350y z 0z..700z
+    dado shelf into side depth 7x
+    dado shelf into post depth 6x
+    """,
+  """
+    panel shelf ply x 18x..90x y 0y..350y z 100z..
+    panel rail ply x -90x..18x y 50y.. z 100z..118z
+    panel post ply x 90x.. y 300y..350y z 0z..700z
+    dado shelf into post depth 6x
+    tenon rail into shelf depth 9x
+    """,
+  """
+    panel shelf ply x 18x..90x y 0y..350y z 100z..
+    panel post ply x 90x.. y 300y..350y z 0z..700z
+    panel lip ply x ..90x y 0y..200y z shelf..200z
+    dado shelf into post depth 6x
+    dado lip into shelf depth 5z
+    """,
+  // `wall` may swing from the shelf's left edge to its front one.
+  """
+    assembly wall \{
+      panel p ply x 0.. y 0..300 z 0z..700z
+    }
+    place end = wall turn z 0
+    panel shelf ply x 18x..250x y 18y..250y z 100z..
+    panel lip ply x 18x.. y 50y..200y z shelf..200z
+    dado shelf into end.p depth 6
+    dado lip into shelf depth 5z
+    """,
+  // `post` may slide diagonally, from the rail's end to its long edge.
+  """
+    let slide = 0
+    panel rail ply x 0x..100x y 0y..20y z 100z..
+    panel post ply x 100 - 50 * slide.. y 30 * slide - 10..60y z 0z..700z
+    panel lip ply x ..100x y 0y..20y z rail..200z
+    dado rail into post depth 6
+    dado lip into rail depth 5z
+    """,
+  // `post` may slide the other way, to where the rail is too narrow for its shoulders.
+  """
+    let slide = 0
+    panel rail ply x 0x..100x y 0y..20y z 100z..
+    panel post ply x -10 + 110 * slide..200x y 20 - 20 * slide.. z 0z..700z
+    tenon rail into post depth 6 shoulder 10
+    """,
+  // `rail` may slide from the stile's edge to its face, which is too thin for the tenon.
+  """
+    let slide = 0
+    panel stile ply x 0x..100x y 0y.. z 0z..700z
+    panel rail ply x 100 - 90 * slide..200x y 18 * slide..18 + 30 * slide z 100z..
+    tenon rail into stile depth 30
+    """,
+]
+
+test "a wrong number that moves a joint to another edge is shown" {
+  expect misleading_errors("material ply 18\nclearance 0.2\n{each(near_edges)}") == []
+}
