@@ -33,4 +33,5 @@
 - Two panels that run into each other also show the joints whose cuts in them might have made room: one that touches the overlap, is `through`, has a tongue on a panel with cuts of its own, or has a clearance as thick as the overlap. Of their other cuts, only the clearance is shown.
 - To say how far a panel runs into its host, any axis along which it lies wholly within the host is passed over, unless that's so of all three. Of the rest, the one with the least overlap is named, and on a tie the earliest of x, y and z.
 - A tenon's thickness has to do with its panel's thin axis, and its shoulder with the axis along its edge. A shoulder that isn't given has the thickness's lines, or else the material's.
+- Where a panel's hosts lie decides which edges have its tongues. So an error about its blank along an axis shows the lines for that axis of the hosts that it enters along it. For any other joint, and for a socket that breaks through, it shows the lines that have a part in both of the guest's edge axes, since a number there could take the joint around a corner.
 - Problems come a stage at a time: every line that can't be read, or else the first wrong name or number, or else all that fail at the first of these stages: meeting, fitting, breaking into other cuts, looseness and collisions.

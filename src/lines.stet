@@ -37,6 +37,13 @@ pub fn Lines.union(self, other: Lines) -> Lines {
   node(ours.word | theirs.word, ours.odd.union(theirs.odd), ours.even.union(theirs.even))
 }
 
+pub fn Lines.intersection(self, other: Lines) -> Lines {
+  ours = @root else return self
+  theirs = other.root else return other
+  (odd, even) = (ours.odd.intersection(theirs.odd), ours.even.intersection(theirs.even))
+  node(ours.word & theirs.word, odd, even)
+}
+
 pub fn Lines.add_all(edit self, other: Lines) { self = @union(other) }
 
 pub fn Lines.sorted(self) -> List<Int> {

@@ -7,6 +7,16 @@ test "a union has the lines of both sets, once each" (left: List<u32>, right: Li
   expect both.union(Lines.of(ours)).sorted() == both.sorted()
 }
 
+test "an intersection has the lines that are in both sets" (
+  left: List<u16>,
+  right: List<u16>,
+  both: List<u16>,
+) {
+  (ours, theirs) = ((left + both).map(line => Int(line)), (right + both).map(line => Int(line)))
+  expect Lines.of(ours).intersection(Lines.of(theirs)).sorted()
+    == as_plain_set(ours.filter(line => theirs.has(line)))
+}
+
 test "a set that grows leaves its earlier copies as they were" {
   var sets: List<Lines> = [Lines()]
   for line in 1..=1000 { sets.push(sets[line - 1].union(Lines.of([line]))) }

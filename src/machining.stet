@@ -40,14 +40,30 @@ pub fn plan(take piece: Piece) -> Plan {
   plan
 }
 
-// The lines that decide where a panel's blank lies along an axis.
+// The lines that decide where a panel's blank lies along an axis. That depends on which edges have
+// its tongues, and so on where its hosts are.
 pub fn Plan.lines_along(self, panel: Size, axis: Axis) -> Lines {
   var lines = @piece.panels[panel].lines_along(axis)
   for tongue in @parts[panel].tongues {
-    if tongue.edge.axis == axis { lines.add_all(tongue.length.sources) }
+    joint = @piece.joints[tongue.joint]
+    if tongue.edge.axis == axis {
+      lines.add_all(tongue.length.sources.union(@drawn_along(joint, axis)))
+    } else if axis != @piece.panels[panel].thin_axis {
+      lines.add_all(@corner_lines(joint))
+    }
   }
 
   lines
+}
+
+// The lines where one number could take a joint around a corner of its guest, as a turn's angle
+// can. It has to have a part in both of the axes that the guest has edges on. That leaves out the
+// host's own line, where each number is in the range of just one.
+fn Plan.corner_lines(self, joint: Joint) -> Lines {
+  [first, second] = Axis.all.filter(axis => axis != @piece.panels[joint.guest].thin_axis)
+    else panic("there are three axes")
+  in_both = @drawn_along(joint, first).intersection(@drawn_along(joint, second))
+  Lines.of(in_both.sorted().filter(line => line != @piece.panels[joint.host].trail.last()))
 }
 
 // A problem with a joint, which points to both of its panels.
@@ -136,7 +152,8 @@ fn Plan.check_edge_is_free(self, joint: Joint, new: Tongue) {
       tongue.length.steps == new.length.steps and joint.kind != :tenon and other.kind != :tenon
     if tongue.edge == new.edge and not is_alike {
       message = "the {new.edge.name} edge of `{guest}` already has a different tongue"
-      fail @problem(joint, message, new.length.sources.union(tongue.length.sources))
+      places = @drawn_along(joint, new.edge.axis).union(@drawn_along(other, new.edge.axis))
+      fail @problem(joint, message, places.union(new.length.sources).union(tongue.length.sources))
     }
   }
 }
@@ -188,6 +205,7 @@ fn Plan.finished_tongue(self, joint: Joint, edge: Side) -> Block {
     lengthwise = third_axis(edge.axis, guest.thin_axis)
     axis = if flaw == :too_narrow { lengthwise } else { guest.thin_axis }
     var causes = guest.lines_along(axis).union(@sizing_lines(joint, axis))
+    if flaw == :too_narrow { causes.add_all(@corner_lines(joint)) }
     if flaw == :no_shoulder { causes.add_all(@sizing_lines(joint, lengthwise)) }
     fail @problem(joint, "the tenon on `{guest.name}` {flaw.message}", causes)
   }
@@ -226,7 +244,9 @@ fn Plan.add_tenon_cuts(edit self, index: Size) {
 fn Plan.check_has_no_tongue(self, joint: Joint, side: Side) {
   tongue = @parts[joint.host].tongues.first_where(tongue => tongue.edge == side) else return
   message = "{@socket_name(joint)} would open on the {side.name} edge, which has a tongue"
-  fail @problem(joint, message, Lines.of([@piece.joints[tongue.joint].line]))
+  other = @piece.joints[tongue.joint]
+  places = @drawn_along(joint, side.axis).union(@drawn_along(other, side.axis))
+  fail @problem(joint, message, places.union(Lines.of([other.line])))
 }
 
 fn Plan.explain(self, joint: Joint, fit: Fit, misfit: Misfit) -> Problem {
@@ -236,7 +256,7 @@ fn Plan.explain(self, joint: Joint, fit: Fit, misfit: Misfit) -> Problem {
       wood = fit.host.along(fit.face.axis).size()
       message =
         "{socket} would break through: it's {unit.text(depth)} deep, in {unit.text(wood)} of wood"
-      var causes = @lines_along(joint.host, fit.face.axis)
+      var causes = @lines_along(joint.host, fit.face.axis).union(@corner_lines(joint))
       causes.add_all(@tongue_length(joint, fit.face.opposite()).sources)
       if fit.kind == :tenon { causes.add_all(joint.clearance.sources) }
       @problem(joint, message, causes)

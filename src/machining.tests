@@ -70,7 +70,7 @@ test "an edge has one tongue" {
     """
   expect refusal("{two_hosts}\ndado shelf into post depth 6") == ""
   expect refusal("{two_hosts}\ndado shelf into post depth 7")
-    == "7 (4 5 6): the left edge of `shelf` already has a different tongue"
+    == "7 (1 3 4 5 6): the left edge of `shelf` already has a different tongue"
 }
 
 test "two panels can't each go into the other" {
