@@ -1,9 +1,8 @@
 # Notes
 
 ## Open questions
-- **What does "clearance counted once per joint" cover?** We take it as the whole gap, and not the gap on each side. It's always cut from the socket (the dado, rabbet or mortise), never from the tongue. A mortise gets it once in each of its three directions. A dado or a rabbet gets none in its depth, since the panel seats on its floor. So a panel that floats in grooves, such as a drawer's bottom, gets no room to swell.
-- **How thin is "broken through"?** The spec gives no least thickness, so a cut passes if it leaves any wood at all, even 0.001 mm.
-- **May two sockets meet on purpose,** as mortises for mitered tenons do inside a leg? We refuse any two that touch, unless they're cut from the same face.
+- **Does a turn's angle count for the axis that it turns about?** `turn z swing` moves nothing along z, but the owner asked for the lines of an assembly's turns without naming an axis. We show them on all three.
+- **Is it worth longer errors to cover two freak drawings?** Rule 7 misses them, since covering them would add lines that are right to many everyday errors. In one, a panel's range on one axis is measured from its host's side on another, a typo on the host's own line takes their joint around a corner, and only a second joint fails. In the other, one part of a panel fits in a cut and the rest only in the clearance of a socket for some third panel, which a typo moves away.
 
 ## Rules that must always hold
 1. **What I cut goes together.** Every tongue lands in its socket, whatever the stock measures and however a panel or an assembly is turned. No sheet is a mirror image of its panel.
@@ -12,6 +11,8 @@
 4. **I get no sheets for a piece that can't be built.** One joint that can't fit, or two panels that need the same space, stops them all.
 5. **An error shows me the lines to mend.**
 6. **The grain runs the way I asked.**
+7. **If one wrong number turns a good drawing into a refused one, an error shows the line that has that number.**
+8. **An error about one axis shows no line that only has to do with another.**
 
 ## Other rules
 - Arithmetic is exact. A result is rounded once, where it's used as a length, to 0.001 mm or 0.000001 inch, and a tie goes up.
@@ -19,6 +20,9 @@
 - `1-1/2` is refused, since it could mean one and a half or a half.
 - `x`, `y`, `z` and `grain` can't be names. Materials, dimensions, panels and assemblies share one set of names, and case matters.
 - There's no default clearance, so a joint without one is refused. It may be 0.
+- Clearance is always cut from the socket, never from the tongue. A mortise gets it once in each of its three directions. A dado or a rabbet gets none in its depth.
+- A cut that leaves any wood, even 0.001 mm, hasn't broken through.
+- Sockets from different faces never meet, even for mitered tenons.
 - Two walls share the clearance equally, and the high side gets an odd step. A single wall takes it all, so a rabbeted panel stays flush.
 - A dado or a rabbet runs out at an end that its tongue reaches. If it would only get there by its clearance, it's refused.
 - One edge may go into several panels by dados or rabbets of the same depth. An edge with a tenon has no other joint, and an edge with a tongue can't take a socket.

@@ -48,10 +48,13 @@ Make the stock 8 thick, and the first of the errors is:
 ```
 stdin:10: the rabbet for `top` in `left` would break through: it's 9 deep, in 8 of wood
    1 | material ply 8       # as measured
+   3 | let W = 600, H = 400, D = 250
    5 | panel left  ply x 0..         y 0..D  z 0..H
    7 | panel top   ply x left..right y 0..D  z ..H
 > 10 | rabbet top into left, right depth 9
 ```
+
+An error follows each of its numbers all the way back, through dimensions, materials, arguments and the panels that it's measured from. If it's about one axis, it shows only lines that have to do with that axis. If it's about an overlap, it shows those for all three.
 
 ## The notation
 
@@ -88,10 +91,11 @@ Proved, for any sizes that don't overflow (lengths are limited to a million unit
 - Cutting a tenon's cheeks and shoulders from the end of its blank leaves exactly the tenon.
 - A rotation never mirrors, and keeps a cut's size and its place in its panel. So does the change to a sheet's coordinates, which puts the given grain along X.
 - The test for whether wood has been cut away, which the search for collisions uses, never overlooks any that's left.
+- Given a panel and the host that it runs into, the axis that's chosen for the error is one along which the panel sticks out of the host, if there is any. Of those, it has the least overlap, and is the earliest on a tie.
 - Sheets are only printed for a plan that has passed its inspection.
 
 Checked on every run, by an inspection that's only tested: sockets from different faces don't meet, no socket cuts into a tenon or leaves another joint loose, and no two panels need the same space.
 
-Only tested: reading the notation, placing panels and assemblies, finding each joint's tongue and host, the sheets' text, and which lines an error shows. One test reads just the printed sheets of generated pieces, carves their panels out of cubes, puts them together and measures the play in each joint.
+Only tested: reading the notation, placing panels and assemblies, finding each joint's tongue and host, the sheets' text, and which lines an error shows. One test reads just the printed sheets of generated pieces, carves their panels out of cubes, puts them together and measures the play in each joint. Others mistype each number of the examples and of some close-fitting drawings, and check that an error shows its line.
 
 Not checked: whether there's an order in which the parts can be slid together, whether they're strong enough, and whether a router's round bit can reach a square corner.
