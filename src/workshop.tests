@@ -1,12 +1,18 @@
 // A model of the person who uses the sheets. It reads only the printed text, and carves each panel
-// out of 1 mm cubes. It shares no code with the program.
+// out of cubes. It shares no code with the program.
 
 pub type Vector = [Int; 3]
 
 // `axes` are the directions in the piece of the sheet's X, Y and Z.
 pub data Sheet { size: Vector, axes: [Vector; 3], wood: List<Vector> }
 
-fn number(text: Str) -> Int { text.to_int() else panic("`{text}` isn't a whole number") }
+fn number(text: Str, cubes_per_mm: Int) -> Int {
+  (whole, decimals) = text.cut('.')
+  microns =
+    "{whole}{(decimals else "").pad_end(3, '0')}".to_int() else panic("`{text}` is no number")
+  expect microns * cubes_per_mm % 1000 == 0
+  microns * cubes_per_mm / 1000
+}
 
 fn word_after(label: Str, text: Str) -> Str {
   (_, some(rest)) = text.cut_text(label) else panic("the sheet has no `{label}`")
@@ -34,11 +40,11 @@ pub fn cubes(low: Vector, high: Vector) -> List<Vector> {
   all
 }
 
-pub fn machine(sheet: Str) -> Sheet {
+pub fn machine(sheet: Str, cubes_per_mm: Int = 1) -> Sheet {
   size: Vector = [
-    number(word_after("Blank: ", sheet)),
-    number(word_after("(grain) x ", sheet)),
-    number(word_after(" wide x ", sheet)),
+    number(word_after("Blank: ", sheet), cubes_per_mm),
+    number(word_after("(grain) x ", sheet), cubes_per_mm),
+    number(word_after(" wide x ", sheet), cubes_per_mm),
   ]
   axes = [
     direction(word_after("X runs ", sheet)),
@@ -56,8 +62,8 @@ pub fn machine(sheet: Str) -> Sheet {
     var low = [0, 0, 0], high = [0, 0, 0]
     for axis in 0..3 {
       (from, to) = cells[3 + axis].cut_text("..")
-      low[axis] = number(from)
-      high[axis] = number(to else "")
+      low[axis] = number(from, cubes_per_mm)
+      high[axis] = number(to else "", cubes_per_mm)
       expect 0 <= low[axis] < high[axis] <= size[axis]
     }
 
@@ -65,8 +71,8 @@ pub fn machine(sheet: Str) -> Sheet {
     face = ["left end", "right end", "near edge", "far edge", "B", "A"].find(cells[2])
       else panic("no such face")
     expect if face % 2 == 0 { low[face / 2] == 0 } else { high[face / 2] == size[face / 2] }
-    expect number(cells[8]) == high[face / 2] - low[face / 2]
-    expect cells[6..9].map(number).sorted()
+    expect number(cells[8], cubes_per_mm) == high[face / 2] - low[face / 2]
+    expect cells[6..9].map(cell => number(cell, cubes_per_mm)).sorted()
       == [0, 1, 2].map(axis => high[axis] - low[axis]).sorted()
 
     wood.retain(cube => not [0, 1, 2].all(axis => low[axis] <= cube[axis] < high[axis]))

@@ -1,0 +1,186 @@
+// Makes up small, crowded pieces a panel at a time. It shares no code with the program.
+import random { Rng }
+import ./workshop { Vector, cubes }
+
+pub data Box { low: Vector, high: Vector }
+
+pub fn Box.size(self, axis: Int) -> Int { @high[axis] - @low[axis] }
+
+pub fn Box.cubes(self) -> List<Vector> { cubes(@low, @high) }
+
+pub fn Box.has(self, cube: Vector) -> Bool {
+  [0, 1, 2].all(axis => @low[axis] <= cube[axis] < @high[axis])
+}
+
+pub fn Box.overlaps(self, other: Box) -> Bool {
+  [0, 1, 2].all(axis => max(@low[axis], other.low[axis]) < min(@high[axis], other.high[axis]))
+}
+
+// A direction, or the side of a box that faces that way. `step` is -1 or 1.
+pub data Way { axis: Int, step: Int }
+
+pub fn ways() -> List<Way> {
+  List.filled_by(6, n => Way { axis: n / 2, step: n % 2 * 2 - 1 })
+}
+
+pub fn Way.back(self) -> Way { Way { axis: @axis, step: -@step } }
+
+pub fn Box.at(self, way: Way) -> Int {
+  if way.step == 1 { @high[way.axis] } else { @low[way.axis] }
+}
+
+pub fn Box.with_side(self, way: Way, at: Int) -> Box {
+  var box = copy self
+  if way.step == 1 { box.high[way.axis] = at } else { box.low[way.axis] = at }
+  box
+}
+
+pub fn Box.grown(self, way: Way, by: Int) -> Box { @with_side(way, @at(way) + way.step * by) }
+
+pub fn Box.beyond(self, way: Way, by: Int) -> Box {
+  @grown(way, by).with_side(way.back(), @at(way))
+}
+
+pub data Board { box: Box, thin: Int, grain: Int }
+
+// Returns the edge of this board that's drawn against another, if there is one.
+pub fn Board.edge_against(self, host: Board) -> Way? {
+  if @box.overlaps(host.box) { return none }
+  ways().first_where(way => way.axis != @thin and @box.beyond(way, 1).overlaps(host.box))
+}
+
+pub type Kind = dado | rabbet | tenon
+
+pub data Joint {
+  kind: Kind,
+  guest: Int,
+  host: Int,
+  is_through: Bool,
+  depth: Int,
+  clearance: Int,
+  thickness: Int?,
+  shoulder: Int?,
+}
+
+pub fn Joint.comes_out(self) -> Bool { @kind == :tenon and @is_through }
+
+pub data Sketch { boards: List<Board>, joints: List<Joint> = [] }
+
+pub fn pick<T: Copy>(edit rng: Rng, choices: [T]) -> T { choices[rng.below(choices.size)] }
+
+fn other_axis(edit rng: Rng, axis: Int) -> Int { (axis + 1 + rng.below(2)) % 3 }
+
+pub fn Sketch.new(edit rng: Rng) -> Sketch {
+  thin = rng.below(3)
+  var high = [10 + rng.below(7), 10 + rng.below(7), 10 + rng.below(7)]
+  high[thin] = 4 + rng.below(4)
+  box = Box { low: [0, 0, 0], high }
+  Sketch { boards: [Board { box, thin, grain: other_axis(edit rng, thin) }] }
+}
+
+// Returns this sketch with one more board, which is joined to most of those that it meets, either
+// way round. The result often can't be built.
+pub fn Sketch.with_another(self, edit rng: Rng) -> Sketch {
+  var board = @new_board(edit rng)
+  for _ in 0..pick(edit rng, [0, 3, 12]) {
+    rival = @new_board(edit rng)
+    if @snugness(rival) > @snugness(board) { board = rival }
+  }
+
+  var sketch = copy self
+  sketch.boards.push(board)
+  for other in 0..@boards.size {
+    for (guest, host) in [(@boards.size, other), (other, @boards.size)] {
+      is_meeting = sketch.boards[guest].edge_against(sketch.boards[host]) is not none
+      is_joined = sketch.joints.any(joint => joint.guest == host and joint.host == guest)
+      chance = if not is_meeting { 0.005 } else if is_joined { 0.05 } else { 0.75 }
+      if not rng.chance(chance) { continue }
+
+      joint = sketch.new_joint(edit rng, guest, host)
+      sketch.joints.insert(rng.below(sketch.joints.size + 1), joint)
+    }
+  }
+
+  sketch
+}
+
+// How many of a board's edges meet something. One that overlaps has none.
+fn Sketch.snugness(self, board: Board) -> Int {
+  if @boards.any(other => other.box.overlaps(board.box)) { return 0 }
+  Set.of(@boards.filter_map(other => board.edge_against(other))).size
+}
+
+// It stands against an earlier board, and its other sides tend to line up with something.
+fn Sketch.new_board(self, edit rng: Rng) -> Board {
+  base = pick(edit rng, @boards)
+  axis = if rng.chance(0.6) { base.thin } else { rng.below(3) }
+  out = Way { axis, step: pick(edit rng, [-1, 1]) }
+  thin = if rng.chance(0.1) { axis } else { other_axis(edit rng, axis) }
+
+  var box = base.box.beyond(out, 2 + rng.below(if thin == axis { 3 } else { 9 }))
+  for way in ways() {
+    if way == out.back() or way.axis == thin { continue }
+
+    mark = pick(edit rng, @boards).box.at(pick(edit rng, [way, way.back()]))
+    moved = pick(edit rng, [box, box.with_side(way, mark), box.grown(way, 1 - rng.below(7))])
+    if 2 <= moved.size(way.axis) <= 18 { box = moved }
+  }
+
+  if thin != axis {
+    size = 2 + rng.below(4)
+    (first, last) = (base.box.low[thin], base.box.high[thin] - size)
+    inside = first + rng.below(max(last - first, 1))
+    box.low[thin] = pick(edit rng, [first, last, inside, inside, inside, inside + 1])
+    box.high[thin] = box.low[thin] + size
+  }
+
+  Board { box, thin, grain: other_axis(edit rng, thin) }
+}
+
+fn Sketch.new_joint(self, edit rng: Rng, guest: Int, host: Int) -> Joint {
+  (board, other) = (@boards[guest], @boards[host].box)
+  is_flush = ways().any(way => way.axis == board.thin and board.box.at(way) == other.at(way))
+  likely: Kind = if is_flush { :rabbet } else { :dado }
+  kind = pick(edit rng, [likely, likely, likely, likely, :tenon, :tenon, pick(edit rng, Kind.all)])
+  is_tenon = kind == :tenon
+  Joint {
+    kind,
+    guest,
+    host,
+    is_through: rng.chance(0.3),
+    depth: pick(edit rng, [1, 1, 2, 2, 2, 3, 5]),
+    clearance: pick(edit rng, [0, 0, 1, 1, 2, 3]),
+    thickness: if is_tenon and rng.chance(0.6) { some(1 + rng.below(3)) } else { none },
+    shoulder: if is_tenon and rng.chance(0.6) { some(rng.below(4)) } else { none },
+  }
+}
+
+const axis_names: List<Text> = ["x", "y", "z"]
+
+pub fn name_of(board: Int) -> Text { "{Char(u8(board + 97))}" }
+
+// Writes the drawing with each unit as the program's smallest step, so that halves have to round.
+pub fn Sketch.text(self) -> Text {
+  var text = ""
+  for index, board in @boards {
+    name = name_of(index)
+    text.add("material stock_{name} {board.box.size(board.thin)}/1000\npanel {name} stock_{name}")
+    for axis, axis_name in axis_names {
+      text.add(" {axis_name} {board.box.low[axis]}/1000..")
+      if axis != board.thin { text.add("{board.box.high[axis]}/1000") }
+    }
+
+    text.add(" grain {axis_names[board.grain]}\n")
+  }
+
+  for joint in @joints {
+    text.add("{joint.kind.name} {name_of(joint.guest)} into {name_of(joint.host)}")
+    if joint.is_through { text.add(" through") }
+    if not joint.comes_out() { text.add(" depth {joint.depth}/1000") }
+    if joint.thickness is some(thickness) { text.add(" thickness {thickness}/1000") }
+    if joint.shoulder is some(shoulder) { text.add(" shoulder {shoulder}/1000") }
+    text.add(" clearance {joint.clearance}/1000\n")
+  }
+
+  text
+}
