@@ -22,12 +22,12 @@
 - There's no default clearance, so a joint without one is refused. It may be 0.
 - Clearance is always cut from the socket, never from the tongue. A mortise gets it once in each of its three directions. A dado or a rabbet gets none in its depth.
 - A cut that leaves any wood, even 0.001 mm, hasn't broken through.
-- Sockets from different faces never meet, even for mitered tenons.
+- Sockets from different faces never meet, even for mitered tenons. Nor do two through mortises, since a ring of them would cut a piece out of the panel.
 - Two walls share the clearance equally, and the high side gets an odd step. A single wall takes it all, so a rabbeted panel stays flush.
 - A dado or a rabbet runs out at an end that its tongue reaches. If it would only get there by its clearance, it's refused.
 - One edge may go into several panels by dados or rabbets of the same depth. An edge with a tenon has no other joint, and an edge with a tongue can't take a socket.
 - A tenon needs a cheek or a shoulder to seat on, and a mortise needs wood on all four sides.
-- Sockets in one face may cross, so long as some of each joint's floor and side walls, and each end wall of a mortise, still faces its tongue.
+- Other sockets in one face may cross, so long as some of each joint's floor and side walls, and each end wall of a mortise, still faces its tongue.
 - An assembly sees the materials, dimensions, assemblies and clearance from above its definition, and may reuse their names. It can't see panels outside it. One that's never placed is only checked for syntax.
 - Without `grain`, the longer side is judged without tongues, and a square panel takes the earlier of x, y and z.
 - Face A is the face with more cuts. If they tie, it's the one that looks right, backward or up.

@@ -23,6 +23,8 @@ pub type Misfit = breaks_through(depth: Int) | breaks_out(edge: Side) | not_flus
 
 pub fn Fit.lengthwise(self) -> Axis { third_axis(@face.axis, @across) }
 
+pub fn Fit.comes_out(self) -> Bool { @kind == :tenon and @is_through }
+
 pub fn Fit.socket(self) -> Block fails Misfit {
   require @is_entering()
 
@@ -66,7 +68,7 @@ pub fn Fit.socket(self) -> Block fails Misfit {
 fn Fit.socket_depth(self) -> Span {
   tongue = @tongue.along(@face.axis)
   host = @host.along(@face.axis)
-  if @kind == :tenon and @is_through { return host }
+  if @comes_out() { return host }
 
   depth = tongue.size() + if @kind == :tenon { @clearance } else { 0 }
   if depth >= host.size() { fail Misfit.breaks_through(depth) }

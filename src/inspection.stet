@@ -17,11 +17,14 @@ pub fn inspect(plan: Plan) fails Problems {
   check_each(plan.parts.size, panel => check_has_room(plan, panel))
 }
 
-// Sockets in one face may cross, but one mustn't come out in a socket from another face.
+// Sockets in one face may cross, but one mustn't come out in a socket from another face. Nor may
+// two through mortises meet, since a ring of them would cut a piece out of the panel.
 fn check_meets_no_other_socket(plan: Plan, index: Size) {
   (joint, mating) = (plan.piece.joints[index], plan.matings[index])
   for cut in plan.parts[joint.host].cuts[..mating.cut] {
-    if cut.face == mating.fit.face or not cut.block.touches(mating.socket) { continue }
+    both_come_out = mating.fit.comes_out() and plan.matings[cut.joint].fit.comes_out()
+    may_cross = cut.face == mating.fit.face and not both_come_out
+    if may_cross or not cut.block.touches(mating.socket) { continue }
 
     other = plan.piece.joints[cut.joint]
     message = "{plan.socket_name(joint)} would break through into {plan.socket_name(other)}"

@@ -64,6 +64,23 @@ test "two mortises can't meet inside a leg" {
     == "7 (1 2 3 4 5 6): the mortise for `b` in `leg` would break through into the mortise for `a` in `leg`"
 }
 
+test "through mortises can't cut the middle out of a panel" {
+  ring = """
+    panel top ply x 0..300 y 0..300 z 400..
+    panel a ply x 100..200 y ..100 z 0..top
+    panel b ply x 100..200 y 200.. z 0..top
+    panel c ply x ..100 y 100..200 z 0..top
+    panel d ply x 200.. y 100..200 z 0..top
+    tenon a, b, c, d into top thickness 18
+    """
+  expect refusal("{ring} through shoulder {each("0.1", "0.2")}") == """
+    8 (1 2 3 4 6): the mortise for `c` in `top` would break through into the mortise for `a` in `top`
+    8 (1 2 3 4 7): the mortise for `d` in `top` would break through into the mortise for `a` in `top`
+    """
+  expect refusal("{ring} through shoulder 0.201") == ""
+  expect refusal("{ring} depth 9 shoulder 0.1") == ""
+}
+
 test "a groove may run out beside a tenon, but not through it" {
   door = """
     material thin 6

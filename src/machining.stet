@@ -179,12 +179,7 @@ fn Plan.add_socket(edit self, index: Size) {
 
   edit cuts = @parts[joint.host].cuts
   @matings.push(Mating { fit, socket: block, cut: cuts.size })
-  name = if joint.kind == :tenon and joint.is_through {
-    "through mortise"
-  } else {
-    joint.kind.socket_name
-  }
-
+  name = if fit.comes_out() { "through mortise" } else { joint.kind.socket_name }
   cuts.push(Cut { name, block, face, width_axis: fit.across, joint: index })
 }
 

@@ -121,10 +121,12 @@ fn check_breaks_nothing(matings: [Mating], mating: Mating) {
 
   root = mating.tongue.beyond(mating.edge.back(), 1)
   for other in matings {
-    is_from_elsewhere = other.joint.host == mating.joint.host and other.edge != mating.edge
+    are_both_holes = other != mating and other.joint.comes_out() and mating.joint.comes_out()
+    keeps_apart =
+      other.joint.host == mating.joint.host and (other.edge != mating.edge or are_both_holes)
     is_in_tenoned = mating.joint.kind == :tenon and other.joint.host == mating.joint.guest
     for cube in other.socket.cubes() {
-      if is_from_elsewhere and around.has(cube) { fail Fault.breaking }
+      if keeps_apart and around.has(cube) { fail Fault.breaking }
       if is_in_tenoned and root.has(cube) { fail Fault.breaking }
     }
   }
