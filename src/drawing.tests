@@ -1,6 +1,6 @@
 // Builds pieces from their printed sheets, and checks that they go together.
 import ./helpers { complaints, sheet_of }
-import ./workshop { Sheet, Vector, cubes, machine }
+import ./workshop { Sheet, Vector, cubes, machine, play }
 
 const axis_names: List<Text> = ["x", "y", "z"]
 
@@ -90,21 +90,6 @@ fn Scene.make(self, name: Str, grain: Int, thin_axis: Int, corner: Vector) -> Se
 }
 
 fn is_in_host(cube: Vector) -> Bool { [0, 1, 2].all(axis => 0 <= cube[axis] < host_size[axis]) }
-
-// How far a tongue can slide before it meets the host's wood, or none if it slides out.
-fn play(tongue: [Vector], host: Set<Vector>, axis: Int, step: Int) -> Int? {
-  for distance in 0..20 {
-    is_blocked = tongue.any(cube => {
-      var next = copy cube
-      next[axis] += step * (distance + 1)
-      host.has(next)
-    })
-
-    if is_blocked { return distance }
-  }
-
-  none
-}
 
 // `inward` is the direction along x in which the guest enters the host.
 fn check_joint(guest: Guest, wood: Set<Vector>, host: Set<Vector>, inward: Int) {

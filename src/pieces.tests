@@ -1,9 +1,9 @@
 // Grows random pieces, and compares what the program makes of each with the model.
 import random
 import ./drawing
-import ./model { Fault, Made }
+import ./model { Fault, Made, Mating }
 import ./sketch { Sketch, name_of }
-import ./workshop { machine }
+import ./workshop { Sheet, Vector, is_in_one_piece, machine, play }
 
 fn fault_in(message: Str) -> Fault? {
   wordings: List<(Fault, List<Text>)> = [
@@ -20,13 +20,58 @@ fn fault_in(message: Str) -> Fault? {
 fn check_sheets(sketch: Sketch, made: Made, sheets: Str) {
   pages = sheets.split_text("\n== ").list()
   expect pages.size == sketch.boards.size + 1
+  var wood = List<Set<Vector>>()
   for index, board in sketch.boards {
     expect pages[index + 1].starts_with("{name_of(index)} ==")
     sheet = machine(pages[index + 1], 1000)
     expect sheet.axes[0][board.grain] != 0 and sheet.axes[2][board.thin] != 0
     expect sheet.size[0] == made.blanks[index].size(board.grain)
     expect sheet.size.sorted() == [0, 1, 2].map(axis => made.blanks[index].size(axis)).sorted()
-    expect sheet.stand(made.blanks[index].low) == made.wood[index]
+    wood.push(sheet.stand(made.blanks[index].low))
+    expect wood[index] == made.wood[index]
+    expect is_in_one_piece(wood[index])
+
+    tongues = pages[index + 1].lines().filter(line => line.contains(", into cut "))
+    own = made.matings.filter(mating => mating.joint.guest == index)
+    expect tongues.join("\n") == own.map(mating => tongue_line(made, mating, sheet)).join("\n")
+  }
+
+  for mating in made.matings { check_play(sketch, wood, mating) }
+}
+
+fn tongue_line(made: Made, mating: Mating, sheet: Sheet) -> Text {
+  (joint, edge) = (mating.joint, mating.edge)
+  edges: List<Text> = ["left end", "right end", "near edge", "far edge"]
+  on_sheet = if sheet.axes[0][edge.axis] != 0 { 0 } else { 1 }
+  place = edges[2 * on_sheet + max(sheet.axes[on_sheet][edge.axis] * edge.step, 0)]
+
+  thin = sheet.axes[2].find_where(part => part != 0) else panic("face A looks some way")
+  size = [edge.axis, 3 - edge.axis - thin, thin].map(axis => in_mm(mating.tongue.size(axis)))
+  cut = made.matings.filter(other => other.joint.host == joint.host).find(mating)
+    else panic("it's one of them")
+  name = if joint.kind == :tenon { "Tenon" } else { "Tongue" }
+  "{name}: {place}, {size[0]} long x {size[1]} wide x {size[2]} thick, into cut {cut + 1} of {name_of(joint.host)}, clearance {in_mm(joint.clearance)}"
+}
+
+fn in_mm(cubes: Int) -> Text { "{F64(cubes) / 1000}" }
+
+// Rattles a tongue in its host, without looking at where the model put the socket.
+fn check_play(sketch: Sketch, wood: [Set<Vector>], mating: Mating) {
+  (joint, edge) = (mating.joint, mating.edge)
+  (host, thin) = (wood[joint.host], sketch.boards[joint.guest].thin)
+  body = model.with_tongues(sketch, joint.host, false)
+  tongue = mating.tongue.cubes().filter(cube => body.has(cube) and wood[joint.guest].has(cube))
+
+  across = [-1, 1].filter_map(step => play(tongue, host, thin, step))
+  expect across.sum() == joint.clearance
+  expect across.size == if joint.kind == :rabbet { 1 } else { 2 }
+
+  below = if joint.kind == :tenon { joint.clearance } else { 0 }
+  expect play(tongue, host, edge.axis, edge.step)
+    == if joint.comes_out() { none } else { some(below) }
+  if joint.kind == :tenon {
+    along = [-1, 1].filter_map(step => play(tongue, host, 3 - thin - edge.axis, step))
+    expect along.size == 2 and along.sum() == joint.clearance
   }
 }
 

@@ -101,3 +101,36 @@ pub fn Sheet.stand(self, corner: Vector) -> Set<Vector> {
     place
   }))
 }
+
+// How far a tongue can slide before it meets the host's wood, or none if it slides out.
+pub fn play(tongue: [Vector], host: Set<Vector>, axis: Int, step: Int) -> Int? {
+  for distance in 0..20 {
+    is_blocked = tongue.any(cube => {
+      var next = copy cube
+      next[axis] += step * (distance + 1)
+      host.has(next)
+    })
+
+    if is_blocked { return distance }
+  }
+
+  none
+}
+
+pub fn is_in_one_piece(wood: Set<Vector>) -> Bool {
+  var unreached = copy wood, next: List<Vector> = [wood.keys()[0]]
+  while next.pop() is some(cube) {
+    for axis in 0..3 {
+      for step in [-1, 1] {
+        var neighbor = copy cube
+        neighbor[axis] += step
+        if unreached.has(neighbor) {
+          _ = unreached.swap_remove(neighbor)
+          next.push(neighbor)
+        }
+      }
+    }
+  }
+
+  unreached.is_empty()
+}
