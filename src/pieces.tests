@@ -2,8 +2,9 @@
 import random
 import ./drawing
 import ./model { Fault, Made, Mating }
-import ./sketch { Sketch, name_of }
+import ./sketch { Sketch }
 import ./workshop { Sheet, Vector, is_in_one_piece, machine, play }
+import ./writer { Written, write }
 
 fn fault_in(message: Str) -> Fault? {
   wordings: List<(Fault, List<Text>)> = [
@@ -17,12 +18,13 @@ fn fault_in(message: Str) -> Fault? {
 }
 
 // Each panel that's cut from its sheet is the model's, cube for cube, with its grain as drawn.
-fn check_sheets(sketch: Sketch, made: Made, sheets: Str) {
+fn check_sheets(written: Written, made: Made, sheets: Str) {
+  sketch = written.sketch
   pages = sheets.split_text("\n== ").list()
   expect pages.size == sketch.boards.size + 1
   var wood = List<Set<Vector>>()
   for index, board in sketch.boards {
-    expect pages[index + 1].starts_with("{name_of(index)} ==")
+    expect pages[index + 1].starts_with("{written.names[index]} ==")
     sheet = machine(pages[index + 1], 1000)
     expect sheet.axes[0][board.grain] != 0 and sheet.axes[2][board.thin] != 0
     expect sheet.size[0] == made.blanks[index].size(board.grain)
@@ -33,13 +35,14 @@ fn check_sheets(sketch: Sketch, made: Made, sheets: Str) {
 
     tongues = pages[index + 1].lines().filter(line => line.contains(", into cut "))
     own = made.matings.filter(mating => mating.joint.guest == index)
-    expect tongues.join("\n") == own.map(mating => tongue_line(made, mating, sheet)).join("\n")
+    expect tongues.join("\n")
+      == own.map(mating => tongue_line(written, made, mating, sheet)).join("\n")
   }
 
   for mating in made.matings { check_play(sketch, wood, mating) }
 }
 
-fn tongue_line(made: Made, mating: Mating, sheet: Sheet) -> Text {
+fn tongue_line(written: Written, made: Made, mating: Mating, sheet: Sheet) -> Text {
   (joint, edge) = (mating.joint, mating.edge)
   edges: List<Text> = ["left end", "right end", "near edge", "far edge"]
   on_sheet = if sheet.axes[0][edge.axis] != 0 { 0 } else { 1 }
@@ -50,7 +53,7 @@ fn tongue_line(made: Made, mating: Mating, sheet: Sheet) -> Text {
   cut = made.matings.filter(other => other.joint.host == joint.host).find(mating)
     else panic("it's one of them")
   name = if joint.kind == :tenon { "Tenon" } else { "Tongue" }
-  "{name}: {place}, {size[0]} long x {size[1]} wide x {size[2]} thick, into cut {cut + 1} of {name_of(joint.host)}, clearance {in_mm(joint.clearance)}"
+  "{name}: {place}, {size[0]} long x {size[1]} wide x {size[2]} thick, into cut {cut + 1} of {written.names[joint.host]}, clearance {in_mm(joint.clearance)}"
 }
 
 fn in_mm(cubes: Int) -> Text { "{F64(cubes) / 1000}" }
@@ -76,8 +79,8 @@ fn check_play(sketch: Sketch, wood: [Set<Vector>], mating: Mating) {
 }
 
 // Returns the fault that both find in a sketch, if any.
-fn compare(sketch: Sketch) -> Fault? {
-  text = sketch.text()
+fn compare(written: Written) -> Fault? {
+  (text, sketch) = (written.text, written.sketch)
   sheets = drawing.to_sheets(text.lines()) catch problems {
     fault = fault_in(problems.all[0].message) else panic("{problems.all[0].message}\n{text}")
     expect (text, model_fault(sketch)) == (text, fault)
@@ -85,7 +88,7 @@ fn compare(sketch: Sketch) -> Fault? {
   }
 
   made = model.make(sketch) catch fault { panic("got sheets despite {fault.name}:\n{text}") }
-  check_sheets(sketch, made, sheets)
+  check_sheets(written, made, sheets)
   none
 }
 
@@ -100,7 +103,8 @@ fn grow(seed: Int, edit faults: List<Fault>) -> Sketch {
   var sketch = Sketch(edit rng)
   for _ in 0..80 {
     larger = sketch.with_another(edit rng)
-    if compare(larger) is some(fault) { faults.push(fault) } else { sketch = larger }
+    written = write(larger, :steps, rng.below(1 << 30))
+    if compare(written) is some(fault) { faults.push(fault) } else { sketch = larger }
     if sketch.boards.size == 8 { break }
   }
 

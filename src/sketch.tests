@@ -154,33 +154,3 @@ fn Sketch.new_joint(self, edit rng: Rng, guest: Int, host: Int) -> Joint {
     shoulder: if is_tenon and rng.chance(0.6) { some(rng.below(4)) } else { none },
   }
 }
-
-const axis_names: List<Text> = ["x", "y", "z"]
-
-pub fn name_of(board: Int) -> Text { "{Char(u8(board + 97))}" }
-
-// Writes the drawing with each unit as the program's smallest step, so that halves have to round.
-pub fn Sketch.text(self) -> Text {
-  var text = ""
-  for index, board in @boards {
-    name = name_of(index)
-    text.add("material stock_{name} {board.box.size(board.thin)}/1000\npanel {name} stock_{name}")
-    for axis, axis_name in axis_names {
-      text.add(" {axis_name} {board.box.low[axis]}/1000..")
-      if axis != board.thin { text.add("{board.box.high[axis]}/1000") }
-    }
-
-    text.add(" grain {axis_names[board.grain]}\n")
-  }
-
-  for joint in @joints {
-    text.add("{joint.kind.name} {name_of(joint.guest)} into {name_of(joint.host)}")
-    if joint.is_through { text.add(" through") }
-    if not joint.comes_out() { text.add(" depth {joint.depth}/1000") }
-    if joint.thickness is some(thickness) { text.add(" thickness {thickness}/1000") }
-    if joint.shoulder is some(shoulder) { text.add(" shoulder {shoulder}/1000") }
-    text.add(" clearance {joint.clearance}/1000\n")
-  }
-
-  text
-}
