@@ -1,7 +1,11 @@
 // Mistypes each number of a good drawing in turn, and checks the lines that the errors show.
+import random { Rng }
 import ./drawing
 import ./geometry { Axis }
+import ./helpers { complaints }
 import ./problem { Problem }
+import ./sketch { Sketch }
+import ./writer { Style, write }
 
 // A drawing whose numbers are moved to `let` lines of their own, so that none is shown just because
 // it shares a line with something else. Its names can't have digits.
@@ -60,7 +64,7 @@ fn Spread.problems(self, wrong: Int, typo: Str) -> List<Problem> {
   []
 }
 
-const typos: List<Text> = [
+const usual_typos: List<Text> = [
   "* 0", "* -1", "* 10", "/ 10", "* 2", "/ 2", "+ 1", "- 1", "+ 0.1", "- 0.1", "+ 90", "- 90",
 ]
 
@@ -71,7 +75,7 @@ const of_several_axes: List<Text> = [
 
 // Returns a line for each typo that's refused without being shown, and for each error that a typo
 // on one axis leads to, and that shows a number of another.
-pub fn misleading_errors(text: Str) -> List<Text> {
+pub fn misleading_errors(text: Str, typos: [Text] = usual_typos) -> List<Text> {
   good = spread(text)
   expect good.problems(0, "").is_empty()
 
@@ -267,4 +271,29 @@ const near_edges: List<Text> = [
 
 test "a wrong number that moves a joint to another edge is shown" {
   expect misleading_errors("material ply 18\nclearance 0.2\n{each(near_edges)}") == []
+}
+
+fn good_sketch(edit rng: Rng) -> Sketch {
+  var sketch = Sketch(edit rng)
+  for attempt in 0..80 {
+    larger = sketch.with_another(edit rng)
+    if complaints(write(larger, :tangled, attempt).text) == "" { sketch = larger }
+    if sketch.boards.size == 6 { break }
+  }
+
+  sketch
+}
+
+// The pieces are so small that a slip of a few mm often lands a panel against something else.
+test "a wrong number in a random drawing is shown, and none of another axis" (seed: Int) {
+  set_time_limit(120s)
+  var rng = random.new(seed)
+  sketch = good_sketch(edit rng)
+  for style in [Style.tagged, :tangled] {
+    slip = 2 + rng.below(15)
+    typos = rng.sample(usual_typos, 2) + ["+ 1", "- 1", "+ {slip}", "- {slip}"]
+    text = write(sketch, style, seed).text
+    found = misleading_errors(text, typos)
+    if not found.is_empty() { panic("{found.join("\n")}\n{text}") }
+  }
 }
