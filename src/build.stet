@@ -54,7 +54,7 @@ fn Builder.add_panel(edit self, panel: syntax.Panel) {
   for axis, range in panel.ranges {
     (span, lines) = @span(axis, range, material.thickness)
     drawn = drawn.spanning(axis, span)
-    sources[axis] = lines
+    sources[axis] = lines.union(Lines.of_range(@scope.line, axis))
   }
 
   grain = panel.grain else longer_axis(drawn, thin_axis)

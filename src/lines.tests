@@ -24,3 +24,17 @@ test "a set that grows leaves its earlier copies as they were" {
   size = each(0, 1, 63, 64, 65, 128, 1000)
   expect sets[size].sorted() == List.filled_by(size, index => index + 1)
 }
+
+test "a line that's left out takes no other with it" (numbers: List<u8>, unwanted: u8) {
+  lines = numbers.map(line => Int(line))
+  expect Lines.of(lines + [Int(unwanted)]).without(unwanted).sorted()
+    == as_plain_set(lines.filter(line => line != unwanted))
+}
+
+test "a range is shown as its line, but is told from the line's other ranges" {
+  (line, axis, other) = (each(1, 15, 16, 1000), each(Axis.all), each(Axis.all))
+  ours = Lines.of([line]).union(Lines.of_range(line, axis))
+  theirs = Lines.of([line]).union(Lines.of_range(line, other))
+  expect ours.union(theirs).sorted() == [line]
+  expect ours.intersection(theirs).without(line).sorted() == if axis == other { [line] } else { [] }
+}

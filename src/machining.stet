@@ -57,13 +57,13 @@ pub fn Plan.lines_along(self, panel: Size, axis: Axis) -> Lines {
 }
 
 // The lines where one number could take a joint around a corner of its guest, as a turn's angle
-// can. It has to have a part in both of the axes that the guest has edges on. That leaves out the
-// host's own line, where each number is in the range of just one.
+// can. It has to have a part in both of the axes that the guest has edges on. Each number on the
+// host's own line is in just one range, so that line only counts if one range has a part in both.
 fn Plan.corner_lines(self, joint: Joint) -> Lines {
   [first, second] = Axis.all.filter(axis => axis != @piece.panels[joint.guest].thin_axis)
     else panic("there are three axes")
-  in_both = @drawn_along(joint, first).intersection(@drawn_along(joint, second))
-  Lines.of(in_both.sorted().filter(line => line != @piece.panels[joint.host].trail.last()))
+  host_line = @piece.panels[joint.host].trail.last() else panic("a trail ends at its panel")
+  @drawn_along(joint, first).intersection(@drawn_along(joint, second)).without(host_line)
 }
 
 // A problem with a joint, which points to both of its panels.

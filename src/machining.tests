@@ -232,3 +232,21 @@ test "a socket that needed a tongue's wood points to the lines that took the ton
   expect refusal("{shelf_and_post(0)}\n{lip}")
     == "9 (1 2 4 5 6 7 8): the dado for `lip` in `shelf` would break out at the right. Use a rabbet along an edge"
 }
+
+// Lines 4 to 8. The post is at the rail's back edge, so the rail has no tongue to hold the lip.
+fn rail_and_lip(rail_range: Str) -> Text {
+  refusal("""
+    panel post ply x 40.. y 0..100 z 0..700
+    panel rail ply x 30..100 y {rail_range} z 100..
+    panel lip ply x ..100 y -60..0 z rail..200
+    dado rail into post depth 6
+    dado lip into rail depth 5
+    """)
+}
+
+test "a host's own line is only shown for another axis if one of its ranges decides both" {
+  complaint =
+    "the dado for `lip` in `rail` would break out at the right. Use a rabbet along an edge"
+  expect rail_and_lip("-60..post") == "8 (1 2 5 6): {complaint}"
+  expect rail_and_lip("-60..left(post) - 40") == "8 (1 2 4 5 6): {complaint}"
+}

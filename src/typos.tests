@@ -11,8 +11,9 @@ import ./writer { Style, write }
 // it shares a line with something else. Its names can't have digits.
 type Spread { heading: Text, numbers: List<Number>, body: Text }
 
-// A drawing here may write `300y` for a number that only has to do with y.
-type Number { text: Text, axis: Axis? }
+// A drawing here may write `300y` for a number that only has to do with y. `at` is where its
+// name is in the body.
+type Number { text: Text, axis: Axis?, at: Size }
 
 const number_chars = ascii_set("0123456789")
 
@@ -36,9 +37,9 @@ fn spread(text: Str) -> Spread {
     while at < line.size {
       if line[at].is_digit() {
         end = number_end(line, at)
-        result.body.add("n{result.numbers.size}")
         axis = Axis.from_name(line[end..].first_bytes(1))
-        result.numbers.push(Number { text: line[at..end], axis })
+        result.numbers.push(Number { text: line[at..end], axis, at: result.body.size })
+        result.body.add("n{result.numbers.size - 1}")
         at = if axis is none { end } else { end + 1 }
       } else {
         result.body.add(line[at..at + 1])
@@ -64,6 +65,13 @@ fn Spread.problems(self, wrong: Int, typo: Str) -> List<Problem> {
   []
 }
 
+// Makes the typo on the line where the number is used, and returns that line with the problems.
+fn Spread.problems_in_place(self, wrong: Int, typo: Str) -> (Int, List<Problem>) {
+  (name, at) = ("n{wrong}", @numbers[wrong].at)
+  body = "{@body[..at]}({name} {typo}){@body[at + name.size..]}"
+  (line_of(@numbers.size) + @body[..at].count("\n"), Spread { ..self, body }.problems(wrong, ""))
+}
+
 const usual_typos: List<Text> = [
   "* 0", "* -1", "* 10", "/ 10", "* 2", "/ 2", "+ 1", "- 1", "+ 0.1", "- 0.1", "+ 90", "- 90",
 ]
@@ -86,6 +94,11 @@ pub fn misleading_errors(text: Str, typos: [Text] = usual_typos) -> List<Text> {
       first = problems.first() else continue
       if not problems.any(problem => shows(problem, line_of(wrong))) {
         found.push("n{wrong} = {number.text} {typo} isn't shown by: {first.message}")
+      }
+
+      (line, in_place) = good.problems_in_place(wrong, typo)
+      if not in_place.any(problem => shows(problem, line)) {
+        found.push("n{wrong} = {number.text} {typo} isn't shown in place by: {first.message}")
       }
 
       axis = number.axis else continue
@@ -266,6 +279,14 @@ const near_edges: List<Text> = [
     panel stile ply x 0x..100x y 0y.. z 0z..700z
     panel rail ply x 100 - 90 * slide..200x y 18 * slide..18 + 30 * slide z 100z..
     tenon rail into stile depth 30
+    """,
+  // The rail's y is measured from the post's x, so moving `post` takes it to the rail's back edge.
+  """
+    panel post ply x 100.. y 0..100 z 0..700
+    panel rail ply x 0..100 y left(post) - 100..left(post) - 10 z 100..
+    panel lip ply x ..100 y front(rail)..back(rail) z rail..200
+    dado rail into post depth 6
+    dado lip into rail depth 5
     """,
 ]
 
