@@ -2,7 +2,6 @@
 
 ## Open questions
 - **Does a turn's angle count for the axis that it turns about?** `turn z swing` moves nothing along z, but the owner asked for the lines of an assembly's turns without naming an axis. We show them on all three.
-- **Is it worth longer errors to cover a freak drawing?** Rule 7 misses it. One part of a panel fits in a cut and the rest only in the clearance of a socket for some third panel, which a typo moves away.
 
 ## Rules that must always hold
 1. **What I cut goes together.** Every tongue lands in its socket, whatever the stock measures and however a panel or an assembly is turned. No sheet is a mirror image of its panel.
@@ -34,7 +33,7 @@
 - Sheets come in the order that their panels were drawn. A drawing with no panels is a mistake.
 - An error about a number that's measured from a panel or a placed assembly shows the lines that decide where that lies along that axis, all the way back. For a placed assembly and everything in it, those are the lines of its place and of all its panels along that axis, and of all its turns' angles.
 - An error about an overlap shows the lines for all three axes. That's panels that run into each other, a panel that runs into its host or only meets it at a corner, a socket that breaks into another or cuts into a tenon, and a loose joint.
-- Two panels that run into each other also show the joints whose cuts in them might have made room: one that touches the overlap, is `through`, has a tongue on a panel with cuts of its own, or has a clearance as thick as the overlap. Of their other cuts, only the clearance is shown.
+- Two panels that run into each other also show the joints whose cuts in them might have made room: one that touches the overlap, is `through`, has a tongue on a panel with cuts of its own, or has a clearance at least half as thick as the wood that's in the way. Of their other cuts, only the clearance is shown.
 - To say how far a panel runs into its host, any axis along which it lies wholly within the host is passed over, unless that's so of all three. Of the rest, the one with the least overlap is named, and on a tie the earliest of x, y and z.
 - A tenon's thickness has to do with its panel's thin axis, and its shoulder with the axis along its edge. A shoulder that isn't given has the thickness's lines, or else the material's.
 - Where a panel's hosts lie decides which edges have its tongues. So an error about its blank along an axis shows the lines for that axis of the hosts that it enters along it. For any other joint, and for a socket that breaks through, it shows the lines that have a part in both of the guest's edge axes, since a number there could take the joint around a corner. The host's own line only counts if one of its ranges has a part in both.

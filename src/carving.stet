@@ -22,6 +22,15 @@ pub fn is_cut_away(wood: Block, cuts: [Block]) -> Bool {
     }
   }
 
+  remains(wood, cuts).is_empty()
+}
+
+// Returns the wood that the cuts leave, in blocks.
+pub fn remains(wood: Block, cuts: [Block]) -> List<Block> {
+  claim every speck: Speck {
+    if holds(wood, speck) { any_holds(result, speck) or any_holds(cuts, speck) }
+  }
+
   var left: List<Block> = [wood]
   for at, cut in cuts {
     invariant every speck: Speck {
@@ -31,7 +40,7 @@ pub fn is_cut_away(wood: Block, cuts: [Block]) -> Bool {
     if cut.overlaps(wood) { left = after_cut(left, cut) }
   }
 
-  left.is_empty()
+  left
 }
 
 fn after_cut(blocks: [Block], cut: Block) -> List<Block> {

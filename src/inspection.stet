@@ -1,5 +1,5 @@
 // Each joint in a plan fits by itself. This finds the ones that spoil each other.
-import ./carving { is_cut_away }
+import ./carving { is_cut_away, remains }
 import ./geometry { Axis, Block, Side }
 import ./lines { Lines }
 import ./machining { Cut, Plan, on_every_axis }
@@ -81,13 +81,12 @@ fn check_has_room(plan: Plan, panel: Size) {
     if not part.blank.overlaps(other.blank) { continue }
 
     shared = part.blank.common(other.blank)
-    if not is_cut_away(shared, part.cuts_in(shared) + other.cuts_in(shared)) {
-      fail collision(plan, earlier, panel, shared)
-    }
+    in_the_way = remains(shared, part.cuts_in(shared) + other.cuts_in(shared))
+    if not in_the_way.is_empty() { fail collision(plan, earlier, panel, shared, in_the_way) }
   }
 }
 
-fn collision(plan: Plan, first: Size, second: Size, shared: Block) -> Problem {
+fn collision(plan: Plan, first: Size, second: Size, shared: Block, in_the_way: [Block]) -> Problem {
   (trail, other_trail) = (plan.piece.panels[second].trail, plan.piece.panels[first].trail)
 
   // Blame the line that brought in the second panel beside the first, or else a later joint.
@@ -96,7 +95,10 @@ fn collision(plan: Plan, first: Size, second: Size, shared: Block) -> Problem {
   var causes = Lines()
   for panel in [first, second] {
     causes.add_all(on_every_axis(axis => plan.lines_along(panel, axis)))
-    for cut in plan.parts[panel].cuts { causes.add_all(clearing_lines(plan, cut, shared)) }
+    for cut in plan.parts[panel].cuts {
+      causes.add_all(clearing_lines(plan, cut, shared, in_the_way))
+    }
+
     for tongue in plan.parts[panel].tongues {
       added = plan.piece.panels[panel].drawn.beside(tongue.edge, tongue.length.steps)
       if added.along(tongue.edge.axis).overlaps(shared.along(tongue.edge.axis)) {
@@ -112,10 +114,12 @@ fn collision(plan: Plan, first: Size, second: Size, shared: Block) -> Problem {
 
 // The lines where a wrong number could keep a cut from clearing the space that two panels share. A
 // socket that lies elsewhere, and that its own tongue fills, could only have lent its clearance.
-fn clearing_lines(plan: Plan, cut: Cut, shared: Block) -> Lines {
+// With another socket's beside it, that makes room for wood up to two clearances thick.
+fn clearing_lines(plan: Plan, cut: Cut, shared: Block, in_the_way: [Block]) -> Lines {
   joint = plan.piece.joints[cut.joint]
   is_filled = not joint.is_through and plan.parts[joint.guest].cuts.is_empty()
-  is_sliver = shared.along(shared.thinnest_axis()).size() <= joint.clearance.steps
+  is_sliver =
+    in_the_way.all(wood => wood.along(wood.thinnest_axis()).size() <= 2 * joint.clearance.steps)
   if cut.block.touches(shared) or not is_filled or is_sliver {
     plan.joint_lines(joint)
   } else {

@@ -153,3 +153,14 @@ test "a panel that runs into a side doesn't point to the shelves that the side h
     """)
     == "6 (1 2 3): `side` and `rail` run into each other, within x 12..18 y 0..300 z 500..518"
 }
+
+test "those shelves are shown if two of their clearances could have made room" {
+  drawing = """
+    panel side ply x 0.. y 0..300 z 0..700
+    panel shelf ply x side..400 y 0..300 z 100..
+    dado shelf into side depth 6
+    panel rail ply x START..400 y 0..300 z 500..
+    """
+  expect refusal(drawing.replace("START", "17.6")).starts_with("6 (1 2 3 4 5): ")
+  expect refusal(drawing.replace("START", "17.599")).starts_with("6 (1 2 3): ")
+}

@@ -170,6 +170,27 @@ const close_fits: List<Text> = [
     panel packing veneer x 12..400 y 0..300 z 118..
     dado shelf into side depth 6
     """,
+  // The block stands in the stop's groove, but for a sliver that's in the partition's clearance.
+  """
+    material thin 6
+    material thick 6.2
+    panel base ply x 0..600 y 0..300 z 0..
+    panel stop thin x 0..100 y 20.. z base..200
+    panel block thick x 300..318 y 20.. z 12..200
+    panel partition ply x 300.. y 26.2..300 z base..200
+    dado stop into base depth 6 through
+    dado partition into base depth 6
+    """,
+  // The veneer is packed between two shelves, into the clearance of both.
+  """
+    material veneer 0.4
+    let height = 100
+    panel side ply x 0.. y 0..300 z 0..700
+    panel near ply x side..400 y 0..100 z height..
+    panel far ply x side..400 y 100.4..300 z height..
+    panel packing veneer x 12..400 y 100.. z 100..118
+    dado near, far into side depth 6
+    """,
 ]
 
 test "a wrong number that makes an overlap is shown" {
