@@ -71,7 +71,5 @@ fn around(block: Block, cut: Block) -> List<Block> {
     Block { ..gone, z: Span { low: block.z.low, high: gone.z.low } },
     Block { ..gone, z: Span { low: gone.z.high, high: block.z.high } },
   ]
-  parts.filter(
-    part => part.x.low < part.x.high and part.y.low < part.y.high and part.z.low < part.z.high
-  )
+  parts.filter(part => part.is_solid())
 }

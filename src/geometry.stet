@@ -65,6 +65,8 @@ pub fn Block.along(self, axis: Axis) -> Span {
   }
 }
 
+pub fn Block.is_solid(self) -> Bool { @x.low < @x.high and @y.low < @y.high and @z.low < @z.high }
+
 // Returns this block with another span along one axis.
 pub fn Block.spanning(self, axis: Axis, span: Span) -> Block {
   claim every each: Axis {

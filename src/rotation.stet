@@ -63,6 +63,10 @@ pub spec fn inset(inner: Block, outer: Block, side: Side) -> Int {
   if side.is_high { outer.at(side) - inner.at(side) } else { inner.at(side) - outer.at(side) }
 }
 
+pub spec fn is_within(inner: Block, outer: Block) -> Bool {
+  every side: Side { inset(inner, outer, side) >= 0 }
+}
+
 // Turning two blocks changes neither their sizes nor where one is within the other.
 pub proof fn turning_keeps_the_fit(turn: Rotation, inner: Block, outer: Block, side: Side) {
   claim turn.block(inner).along(turn.side(side).axis).size() == inner.along(side.axis).size()

@@ -2,6 +2,7 @@
 import ./carving { Speck, holds }
 import ./fit { Fit }
 import ./geometry { Axis, Block, Side, Span, third_axis }
+import ./rotation { inset, is_within }
 
 const nothing_left = "has nothing left once its cheeks and shoulders are cut"
 
@@ -17,6 +18,36 @@ pub table Flaw | message: Str {
 pub fn shape(stock: Block, edge: Side, across: Axis, thickness: Int?, shoulder: Int?) -> Block
     fails Flaw {
   require edge.axis != across
+  spec wood = stock.along(across).size()
+  spec asked = thickness else wood / 3
+  spec margin = shoulder else asked
+
+  // It's as long as the stock and as thick as was asked, with equal shoulders. So are its cheeks,
+  // except that the high one gets an odd step.
+  claim if succeeds {
+    result.along(edge.axis) == stock.along(edge.axis)
+      and result.along(across).size() == asked
+      and 0
+        <= inset(result, stock, across.side(true)) - inset(result, stock, across.side(false))
+        <= 1
+  }
+
+  claim if succeeds {
+    every side: Side {
+      if side.axis != across and side.axis != edge.axis { inset(result, stock, side) == margin }
+    }
+  }
+
+  // It needs no wood that isn't there, and has some of its own and something to seat on.
+  claim if succeeds and margin >= 0 and stock.is_solid() {
+    result.is_solid() and is_within(result, stock) and result != stock
+  }
+
+  // Only a tenon that can't be cut is refused.
+  claim succeeds
+    == (0 < asked <= wood
+      and 2 * margin < stock.along(third_axis(edge.axis, across)).size()
+      and (asked < wood or margin != 0))
 
   lengthwise = third_axis(edge.axis, across)
   (panel, width) = (stock.along(across), stock.along(lengthwise))
@@ -39,6 +70,13 @@ pub fn waste(fit: Fit, blank: Block) -> List<(Side, Block)> {
   claim every speck: Speck {
     if holds(blank.spanning(fit.face.axis, fit.tongue.along(fit.face.axis)), speck) {
       (any cut in result { holds(cut.1, speck) }) == not holds(fit.tongue, speck)
+    }
+  }
+
+  // And it takes nothing from the rest of the panel.
+  claim if fit.tongue.is_solid() and is_within(fit.tongue, blank) {
+    every cut in result {
+      is_within(cut.1, blank) and cut.1.along(fit.face.axis) == fit.tongue.along(fit.face.axis)
     }
   }
 
