@@ -4,7 +4,8 @@ import ./fit { Fit, Kind, Misfit }
 import ./geometry { Axis, Block, Side, third_axis }
 import ./lines { Lines }
 import ./piece { Joint, Length, Piece }
-import ./problem { Problem, check_each }
+import ./problem { Problem, Problems, check_each }
+import ./promises { has_right_blanks, has_tongue, is_against, reach }
 import ./tenon
 
 // There's a part for each of the piece's panels, and a mating for each of its joints.
@@ -29,12 +30,21 @@ pub data Cut { name: Text, block: Block, face: Side, width_axis: Axis, joint: Si
 pub data Mating { fit: Fit, socket: Block, cut: Size }
 
 pub fn plan(take piece: Piece) -> Plan {
+  // Each joint has its tongue, and each blank is sized for just those.
+  claim if succeeds {
+    identical(result.piece, old piece) and has_right_blanks(result.piece, result.parts)
+  }
+
+  claim if succeeds {
+    every joint in 0..result.piece.joints.size { has_tongue(result.piece, result.parts, joint) }
+  }
+
   parts = piece.panels.map(panel => Part { blank: panel.drawn, body: panel.drawn })
   count = piece.joints.size
   var plan = Plan { piece, parts }
 
   // A socket's length depends on its guest's other tongues, so every tongue comes first.
-  check_each(count, joint => plan.add_tongue(joint))
+  plan.add_tongues()
   check_each(count, joint => plan.add_socket(joint))
   for joint in 0..count { plan.add_tenon_cuts(joint) }
   plan
@@ -78,7 +88,28 @@ pub fn Plan.socket_name(self, joint: Joint) -> Text {
   "the {joint.kind.socket_name} for `{guest}` in `{host}`"
 }
 
+fn Plan.add_tongues(edit self) fails Problems {
+  proved require has_right_blanks(@piece, @parts)
+  claim identical(@piece, old @piece) and has_right_blanks(@piece, @parts)
+  claim if succeeds {
+    every joint in 0..@piece.joints.size { has_tongue(@piece, @parts, joint) }
+  }
+
+  check_each(@piece.joints.size, joint => {
+    invariant identical(@piece, old @piece) and has_right_blanks(@piece, @parts)
+
+    @add_tongue(joint)
+  })
+}
+
 fn Plan.add_tongue(edit self, index: Size) {
+  proved require has_right_blanks(@piece, @parts)
+  claim identical(@piece, old @piece) and has_right_blanks(@piece, @parts)
+  claim if succeeds { has_tongue(@piece, @parts, index) }
+  claim every joint in 0..@piece.joints.size {
+    if has_tongue(@piece, old @parts, joint) { has_tongue(@piece, @parts, joint) }
+  }
+
   joint = @piece.joints[index]
   edge = @meeting_edge(joint)
   tongue = Tongue { edge, length: @tongue_length(joint, edge), joint: index }
@@ -102,6 +133,12 @@ fn Plan.tongue_length(self, joint: Joint, edge: Side) -> Length {
 
 // Returns the edge of the guest that's drawn against the host.
 fn Plan.meeting_edge(self, joint: Joint) -> Side {
+  // It finds the one such edge, and only fails if there's none.
+  claim every edge: Side {
+    is_against(@piece.panels[joint.guest], edge, @piece.panels[joint.host])
+      == (succeeds and result == edge)
+  }
+
   (guest, host) = (@piece.panels[joint.guest], @piece.panels[joint.host])
   common = guest.drawn.common(host.drawn)
   axis = if guest.drawn.overlaps(host.drawn) {
@@ -141,6 +178,15 @@ fn Plan.meeting_edge(self, joint: Joint) -> Side {
 // One edge may go into several hosts, but a blank's edge is straight, so they need the same depth.
 // A tenon takes up its whole edge.
 fn Plan.check_edge_is_free(self, joint: Joint, new: Tongue) {
+  claim if succeeds {
+    every tongue in @parts[joint.guest].tongues {
+      tongue.edge != new.edge
+        or (tongue.length.steps == new.length.steps
+          and joint.kind != :tenon
+          and @piece.joints[tongue.joint].kind != :tenon)
+    }
+  }
+
   (guest, host) = (@piece.panels[joint.guest].name, @piece.panels[joint.host].name)
   for tongue in @parts[joint.guest].tongues {
     other = @piece.joints[tongue.joint]

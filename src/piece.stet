@@ -18,7 +18,7 @@ pub data Panel {
   trail: List<Int>,  // the `place` lines that it came through, outermost first, and then its own
   sources: Map<Axis, Lines>,  // the lines that decide where it lies along each axis
   material_lines: Lines,  // those that give its thickness, wherever it lies
-} where grain != thin_axis
+} where grain != thin_axis and drawn.is_solid()
 
 pub fn Panel.turned(self, turn: Rotation) -> Panel {
   Panel {
@@ -46,3 +46,6 @@ pub data Joint {
   clearance: Length,
   line: Int,
 }
+  where (depth is none) == (kind == :tenon and is_through)
+    and (depth?.steps else 1) > 0
+    and (shoulder?.steps else 0) >= 0
