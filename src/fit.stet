@@ -1,6 +1,6 @@
 // The socket that a tongue needs. This is the only place where clearance is added.
 import ./geometry { Axis, Block, Side, Span, third_axis }
-import ./rotation { inset }
+import ./rotation { inset, is_within, length }
 
 pub table Kind | socket_name: Str {
   dado         | "dado"
@@ -25,36 +25,32 @@ pub fn Fit.lengthwise(self) -> Axis { third_axis(@face.axis, @across) }
 
 pub fn Fit.comes_out(self) -> Bool { @kind == :tenon and @is_through }
 
-pub fn Fit.socket(self) -> Block fails Misfit {
-  require @is_entering()
+pub spec fn Fit.is_socket(self, socket: Block) -> Bool {
+  housed = @tongue.common(@host)
 
-  // The socket is wider than the tongue by one clearance, and has the tongue inside it.
-  claim if succeeds {
-    result.along(@across).size() == @tongue.along(@across).size() + @clearance
-  }
-
-  claim if succeeds {
-    every side: Side { inset(@tongue.common(@host), result, side) >= 0 }
-  }
+  // It's wider than the tongue by one clearance, and has the tongue inside it.
+  is_snug =
+    length(socket, @across) == length(@tongue, @across) + @clearance and is_within(housed, socket)
 
   // Unless it runs out, it's also longer by one clearance, whether one end is stopped or both are.
-  claim if succeeds and @is_stopped() {
-    result.along(@lengthwise()).size()
-      == @tongue.common(@host).along(@lengthwise()).size() + @clearance
-  }
+  is_long_enough =
+    not @is_stopped() or length(socket, @lengthwise()) == length(housed, @lengthwise()) + @clearance
 
   // The tongue seats on the floor, except that a blind tenon has one clearance below it.
-  claim if succeeds {
-    inset(@tongue, result, @face.opposite())
-      == if @kind == :tenon and not @is_through { @clearance } else { 0 }
+  is_seated = inset(@tongue, socket, @face.opposite())
+    == if @kind == :tenon and not @is_through { @clearance } else { 0 }
+
+  // It stays in the host, and opens on a side if and only if the joint calls for that.
+  is_enclosed = every side: Side {
+    if @opens_on(side) { inset(socket, @host, side) == 0 } else { inset(socket, @host, side) > 0 }
   }
 
-  // The socket stays in the host, and opens on a side if and only if the joint calls for that.
-  claim if succeeds {
-    every side: Side {
-      if @opens_on(side) { inset(result, @host, side) == 0 } else { inset(result, @host, side) > 0 }
-    }
-  }
+  is_snug and is_long_enough and is_seated and is_enclosed
+}
+
+pub fn Fit.socket(self) -> Block fails Misfit {
+  require @is_entering()
+  claim if succeeds { @is_socket(result) }
 
   // A joint that has room is never refused.
   claim if @has_room() { succeeds }
@@ -124,7 +120,7 @@ fn Fit.open_at(self, edge: Side) -> Span {
 }
 
 // The tongue starts at the host's face and goes into it. A through tenon ends at the far side.
-fn Fit.is_entering(self) -> Bool {
+pub fn Fit.is_entering(self) -> Bool {
   @tongue.overlaps(@host)
     and @tongue.at(@face) == @host.at(@face)
     and (@kind != :tenon

@@ -5,7 +5,10 @@ import ./geometry { Axis, Block, Side, third_axis }
 import ./lines { Lines }
 import ./piece { Joint, Length, Piece }
 import ./problem { Problem, Problems, check_each }
-import ./promises { has_right_blanks, has_tongue, is_against, reach }
+import ./promises {
+  are_same_blanks, has_all_tongues, has_only_sockets, has_right_blanks, has_tongue, is_against,
+  is_fit_for, is_mated,
+}
 import ./tenon
 
 // There's a part for each of the piece's panels, and a mating for each of its joints.
@@ -27,16 +30,18 @@ pub data Tongue { edge: Side, length: Length, joint: Size }
 pub data Cut { name: Text, block: Block, face: Side, width_axis: Axis, joint: Size }
 
 // `cut` is the socket's position in its host's cuts.
-pub data Mating { fit: Fit, socket: Block, cut: Size }
+pub type Mating { pub readonly fit: Fit, pub readonly socket: Block, pub readonly cut: Size }
+  claim @fit.is_socket(@socket)
 
 pub fn plan(take piece: Piece) -> Plan {
   // Each joint has its tongue, and each blank is sized for just those.
   claim if succeeds {
-    identical(result.piece, old piece) and has_right_blanks(result.piece, result.parts)
+    identical(result.piece, old piece) and has_all_tongues(result.piece, result.parts)
   }
 
+  // Each joint has the fit that it asks for, and that fit's socket is cut in its host.
   claim if succeeds {
-    every joint in 0..result.piece.joints.size { has_tongue(result.piece, result.parts, joint) }
+    result.matings.size == result.piece.joints.size and is_mated(result)
   }
 
   parts = piece.panels.map(panel => Part { blank: panel.drawn, body: panel.drawn })
@@ -45,7 +50,7 @@ pub fn plan(take piece: Piece) -> Plan {
 
   // A socket's length depends on its guest's other tongues, so every tongue comes first.
   plan.add_tongues()
-  check_each(count, joint => plan.add_socket(joint))
+  plan.add_sockets()
   for joint in 0..count { plan.add_tenon_cuts(joint) }
   plan
 }
@@ -204,14 +209,55 @@ fn Plan.check_edge_is_free(self, joint: Joint, new: Tongue) {
   }
 }
 
+fn Plan.add_sockets(edit self) fails Problems {
+  proved require has_all_tongues(@piece, @parts)
+  proved require @matings.is_empty() and every part in @parts { part.cuts.is_empty() }
+  claim identical(@piece, old @piece) and are_same_blanks(@parts, old @parts)
+  claim if succeeds {
+    @matings.size == @piece.joints.size and is_mated(self) and has_only_sockets(self)
+  }
+
+  check_each(@piece.joints.size, joint => {
+    invariant identical(@piece, old @piece) and are_same_blanks(@parts, old @parts)
+    invariant has_all_tongues(@piece, @parts)
+
+    @add_socket(joint)
+  })
+}
+
 fn Plan.add_socket(edit self, index: Size) {
+  proved require has_all_tongues(@piece, @parts)
+  claim identical(@piece, old @piece) and are_same_blanks(@parts, old @parts)
+  claim has_all_tongues(@piece, @parts)
+  claim if succeeds { @matings.size == old @matings.size + 1 } else { identical(self, old self) }
+  claim if succeeds and index == old @matings.size and is_mated(old self) { is_mated(self) }
+  claim if succeeds and index == old @matings.size and has_only_sockets(old self) {
+    has_only_sockets(self)
+  }
+
+  joint = @piece.joints[index]
+  fit = @fit_for(index)
+  block = fit.socket() catch misfit { fail @explain(joint, fit, misfit) }
+
+  edit cuts = @parts[joint.host].cuts
+  @matings.push(Mating { fit, socket: block, cut: cuts.size })
+  name = if fit.comes_out() { "through mortise" } else { joint.kind.socket_name }
+  cuts.push(Cut { name, block, face: fit.face, width_axis: fit.across, joint: index })
+}
+
+fn Plan.fit_for(self, index: Size) -> Fit {
+  proved require has_all_tongues(@piece, @parts)
+  claim if succeeds {
+    is_fit_for(@piece, @parts, index, result) and result.is_entering()
+  }
+
   joint = @piece.joints[index]
   edge = @meeting_edge(joint)
   face = edge.opposite()
   @check_has_no_tongue(joint, face)
   if joint.kind == :tenon and joint.is_through { @check_has_no_tongue(joint, edge) }
 
-  fit = Fit {
+  Fit {
     kind: joint.kind,
     is_through: joint.is_through,
     clearance: joint.clearance.steps,
@@ -220,13 +266,6 @@ fn Plan.add_socket(edit self, index: Size) {
     face,
     across: @piece.panels[joint.guest].thin_axis,
   }
-
-  block = fit.socket() catch misfit { fail @explain(joint, fit, misfit) }
-
-  edit cuts = @parts[joint.host].cuts
-  @matings.push(Mating { fit, socket: block, cut: cuts.size })
-  name = if fit.comes_out() { "through mortise" } else { joint.kind.socket_name }
-  cuts.push(Cut { name, block, face, width_axis: fit.across, joint: index })
 }
 
 fn Plan.finished_tongue(self, joint: Joint, edge: Side) -> Block {

@@ -1,8 +1,9 @@
 // What a plan promises about the piece that it was made for. Only claims use these.
-import ./geometry { Axis, Side }
-import ./machining { Part, Tongue }
+import ./fit { Fit }
+import ./geometry { Axis, Block, Side }
+import ./machining { Cut, Mating, Part, Plan, Tongue }
 import ./piece { Joint, Panel, Piece }
-import ./rotation { inset }
+import ./rotation { inset, length }
 
 // An edge of the guest lies on a side of the host, and they share more than a corner.
 pub spec fn is_against(guest: Panel, edge: Side, host: Panel) -> Bool {
@@ -15,7 +16,7 @@ pub spec fn is_against(guest: Panel, edge: Side, host: Panel) -> Bool {
 
 // How long a joint's tongue should be.
 pub spec fn reach(joint: Joint, edge: Side, host: Panel) -> Int {
-  joint.depth?.steps else (host.drawn.along(edge.axis).high - host.drawn.along(edge.axis).low)
+  joint.depth?.steps else length(host.drawn, edge.axis)
 }
 
 // A joint asks for this tongue on this panel, and the blank is longer by just that much.
@@ -49,4 +50,103 @@ pub spec fn has_tongue(piece: Piece, parts: [Part], index: Int) -> Bool {
   joint = piece.joints.get(index) else return false
   part = parts.get(joint.guest) else return false
   any tongue in part.tongues { tongue.joint == index }
+}
+
+// The fit is the one that a joint asks for. Its tongue stands on the guest's edge that's drawn
+// against the host, and ends where the guest's blank does.
+pub spec fn is_fit_for(piece: Piece, parts: [Part], index: Int, fit: Fit) -> Bool {
+  joint = piece.joints.get(index) else return false
+  guest = piece.panels.get(joint.guest) else return false
+  host = piece.panels.get(joint.host) else return false
+  guest_part = parts.get(joint.guest) else return false
+  host_part = parts.get(joint.host) else return false
+  fit.kind == joint.kind
+    and fit.is_through == joint.is_through
+    and fit.clearance == joint.clearance.steps
+    and fit.across == guest.thin_axis
+    and fit.host == host_part.body
+    and is_against(guest, fit.face.opposite(), host)
+    and fit.tongue.at(fit.face) == fit.host.at(fit.face)
+    and is_tongue_for(joint, guest, guest_part, fit.face.opposite(), fit.tongue)
+}
+
+// A dado's or a rabbet's tongue is the whole edge, with the corners of any such tongues beside it.
+pub spec fn is_tongue_for(
+  joint: Joint,
+  guest: Panel,
+  part: Part,
+  edge: Side,
+  tongue: Block,
+) -> Bool {
+  tongue.is_solid()
+    and tongue.at(edge.opposite()) == guest.drawn.at(edge)
+    and tongue.at(edge) == part.blank.at(edge)
+    and if joint.kind == :tenon {
+      is_tenon_for(joint, guest, edge, tongue)
+    } else {
+      every side: Side {
+        side.axis == edge.axis or tongue.at(side) == part.body.at(side)
+      }
+    }
+}
+
+spec fn is_tenon_for(joint: Joint, guest: Panel, edge: Side, tenon: Block) -> Bool {
+  (stock, kept) = (guest.drawn.along(guest.thin_axis), tenon.along(guest.thin_axis))
+  thickness = joint.thickness?.steps else (length(guest.drawn, guest.thin_axis) / 3)
+  shoulder = joint.shoulder?.steps else thickness
+  length(tenon, guest.thin_axis) == thickness
+    and 0 <= kept.low - stock.low <= stock.high - kept.high <= kept.low - stock.low + 1
+    and every side: Side {
+      side.axis == edge.axis
+        or side.axis == guest.thin_axis
+        or inset(tenon, guest.drawn, side) == shoulder
+    }
+}
+
+// The cut that a mating names in its host is its socket.
+pub spec fn has_socket(piece: Piece, parts: [Part], index: Int, mating: Mating) -> Bool {
+  joint = piece.joints.get(index) else return false
+  part = parts.get(joint.host) else return false
+  cut = part.cuts.get(mating.cut) else return false
+  cut.joint == index and cut.block == mating.socket and cut.face == mating.fit.face
+}
+
+// A panel's cut at a position is the socket of a joint that it's the host of.
+pub spec fn is_socket(
+  piece: Piece,
+  matings: [Mating],
+  panel: Int,
+  position: Int,
+  cut: Cut,
+) -> Bool {
+  joint = piece.joints.get(cut.joint) else return false
+  mating = matings.get(cut.joint) else return false
+  joint.host == panel and mating.cut == position
+}
+
+pub spec fn is_mated(plan: Plan) -> Bool {
+  every index, mating in plan.matings {
+    is_fit_for(plan.piece, plan.parts, index, mating.fit)
+      and has_socket(plan.piece, plan.parts, index, mating)
+  }
+}
+
+pub spec fn has_only_sockets(plan: Plan) -> Bool {
+  every panel, part in plan.parts {
+    every position, cut in part.cuts { is_socket(plan.piece, plan.matings, panel, position, cut) }
+  }
+}
+
+pub spec fn has_all_tongues(piece: Piece, parts: [Part]) -> Bool {
+  has_right_blanks(piece, parts)
+    and every joint in 0..piece.joints.size { has_tongue(piece, parts, joint) }
+}
+
+// The parts differ at most in their cuts.
+pub spec fn are_same_blanks(parts: [Part], others: [Part]) -> Bool {
+  parts.size == others.size and every panel, part in parts {
+    part.blank == others[panel].blank
+      and part.body == others[panel].body
+      and identical(part.tongues, others[panel].tongues)
+  }
 }
