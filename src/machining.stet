@@ -1,14 +1,16 @@
 // Turns joints into blanks and cuts. Both halves of a joint come from one tongue, which is worked
 // out where the panels stand in the piece, before any of them is laid on the bench.
+import ./carving { Speck }
 import ./fit { Fit, Kind, Misfit }
 import ./geometry { Axis, Block, Side, third_axis }
 import ./lines { Lines }
 import ./piece { Joint, Length, Piece }
 import ./problem { Problem, Problems, check_each }
 import ./promises {
-  are_same_blanks, has_all_tongues, has_only_sockets, has_right_blanks, has_tongue, is_against,
-  is_fit_for, is_mated,
+  are_same_blanks, has_all_joints, is_carved, is_cut, is_cut_up_to, is_waste, has_all_tongues,
+  has_only_sockets, has_right_blanks, has_tongue, is_against, is_fit_for, is_mated,
 }
+import ./rotation { is_within }
 import ./tenon
 
 // There's a part for each of the piece's panels, and a mating for each of its joints.
@@ -34,24 +36,30 @@ pub type Mating { pub readonly fit: Fit, pub readonly socket: Block, pub readonl
   claim @fit.is_socket(@socket)
 
 pub fn plan(take piece: Piece) -> Plan {
-  // Each joint has its tongue, and each blank is sized for just those.
+  // Each joint has the tongue and the socket that it asks for, and each blank is sized for them.
   claim if succeeds {
-    identical(result.piece, old piece) and has_all_tongues(result.piece, result.parts)
+    identical(result.piece, old piece) and has_all_joints(result)
   }
 
-  // Each joint has the fit that it asks for, and that fit's socket is cut in its host.
-  claim if succeeds {
-    result.matings.size == result.piece.joints.size and is_mated(result)
-  }
+  // The cuts leave each panel with its body and its tongues, less its sockets.
+  claim if succeeds { is_carved(result) }
 
   parts = piece.panels.map(panel => Part { blank: panel.drawn, body: panel.drawn })
-  count = piece.joints.size
   var plan = Plan { piece, parts }
 
   // A socket's length depends on its guest's other tongues, so every tongue comes first.
   plan.add_tongues()
   plan.add_sockets()
-  for joint in 0..count { plan.add_tenon_cuts(joint) }
+  proof promises.sockets_are_the_first_cuts(plan)
+  for joint in 0..plan.matings.size {
+    invariant identical(plan.piece, old piece)
+      and has_all_joints(plan)
+      and is_cut_up_to(plan, joint)
+
+    plan.add_tenon_cuts(joint)
+  }
+
+  proof promises.cutting_the_waste_finishes_the_parts(plan)
   plan
 }
 
@@ -311,13 +319,27 @@ fn Plan.sizing_lines(self, joint: Joint, axis: Axis) -> Lines {
 }
 
 fn Plan.add_tenon_cuts(edit self, index: Size) {
+  proved require has_all_joints(self) and is_cut_up_to(self, index)
+  claim identical(@piece, old @piece) and identical(@matings, old @matings)
+  claim has_all_joints(self) and is_cut_up_to(self, index + 1)
+
   fit = @matings[index].fit
   if fit.kind != :tenon { return }
 
-  edit part = @parts[@piece.joints[index].guest]
-  for (side, block) in tenon.waste(fit, part.blank) {
+  @parts[@piece.joints[index].guest].cut_tenon(fit, index)
+}
+
+fn Part.cut_tenon(edit self, fit: Fit, joint: Size) {
+  proved require fit.kind == :tenon and fit.tongue.is_solid() and is_within(fit.tongue, @blank)
+  claim identical(self, Part { ..old self, cuts: @cuts })
+  claim @cuts.size >= old @cuts.size and every at, cut in old @cuts { identical(@cuts[at], cut) }
+  claim every speck: Speck {
+    is_cut(self, speck) == (is_cut(old self, speck) or is_waste(fit, @blank, speck))
+  }
+
+  for (side, block) in tenon.waste(fit, @blank) {
     name = if side.axis == fit.across { "cheek" } else { "shoulder" }
-    part.cuts.push(Cut { name, block, face: side, width_axis: fit.face.axis, joint: index })
+    @cuts.push(Cut { name, block, face: side, width_axis: fit.face.axis, joint })
   }
 }
 

@@ -1,4 +1,5 @@
 // What a plan promises about the piece that it was made for. Only claims use these.
+import ./carving { Speck, holds }
 import ./fit { Fit }
 import ./geometry { Axis, Block, Side }
 import ./machining { Cut, Mating, Part, Plan, Tongue }
@@ -148,5 +149,103 @@ pub spec fn are_same_blanks(parts: [Part], others: [Part]) -> Bool {
     part.blank == others[panel].blank
       and part.body == others[panel].body
       and identical(part.tongues, others[panel].tongues)
+  }
+}
+
+pub spec fn is_cut(part: Part, speck: Speck) -> Bool {
+  any cut in part.cuts { holds(cut.block, speck) }
+}
+
+// A speck is still there once the part has been machined.
+pub spec fn has_wood(part: Part, speck: Speck) -> Bool {
+  holds(part.blank, speck) and not is_cut(part, speck)
+}
+
+spec fn is_guest(piece: Piece, joint: Int, panel: Int) -> Bool {
+  piece.joints.get(joint)?.guest == panel
+}
+
+spec fn is_host(piece: Piece, joint: Int, panel: Int) -> Bool {
+  piece.joints.get(joint)?.host == panel
+}
+
+pub spec fn is_in_tongue(plan: Plan, panel: Int, speck: Speck) -> Bool {
+  any joint, mating in plan.matings {
+    is_guest(plan.piece, joint, panel) and holds(mating.fit.tongue, speck)
+  }
+}
+
+pub spec fn is_in_socket(plan: Plan, panel: Int, speck: Speck) -> Bool {
+  any joint, mating in plan.matings {
+    is_host(plan.piece, joint, panel) and holds(mating.socket, speck)
+  }
+}
+
+// A speck lies in the end of a blank that has a tenon, but not in the tenon.
+pub spec fn is_waste(fit: Fit, blank: Block, speck: Speck) -> Bool {
+  fit.kind == :tenon
+    and holds(blank.spanning(fit.face.axis, fit.tongue.along(fit.face.axis)), speck)
+    and not holds(fit.tongue, speck)
+}
+
+// The same for any of a panel's tenons among the first `count` joints.
+pub spec fn is_in_waste(plan: Plan, count: Int, panel: Int, speck: Speck) -> Bool {
+  part = plan.parts.get(panel) else return false
+  any joint, mating in plan.matings {
+    joint < count and is_guest(plan.piece, joint, panel) and is_waste(mating.fit, part.blank, speck)
+  }
+}
+
+pub spec fn is_cut_up_to(plan: Plan, count: Int) -> Bool {
+  every panel, part in plan.parts {
+    every speck: Speck {
+      is_cut(part, speck)
+        == (is_in_socket(plan, panel, speck) or is_in_waste(plan, count, panel, speck))
+    }
+  }
+}
+
+pub spec fn has_all_joints(plan: Plan) -> Bool {
+  has_all_tongues(plan.piece, plan.parts)
+    and plan.matings.size == plan.piece.joints.size
+    and is_mated(plan)
+}
+
+// What's left of each blank is its body and its tongues, less its sockets.
+pub spec fn is_carved(plan: Plan) -> Bool {
+  every panel, part in plan.parts {
+    every speck: Speck {
+      has_wood(part, speck)
+        == ((holds(part.body, speck) or is_in_tongue(plan, panel, speck))
+          and not is_in_socket(plan, panel, speck))
+    }
+  }
+}
+
+pub proof fn sockets_are_the_first_cuts(plan: Plan) {
+  require has_all_joints(plan), has_only_sockets(plan)
+  claim is_cut_up_to(plan, 0)
+}
+
+pub proof fn waste_leaves_body_and_tongues(plan: Plan, panel: Size, speck: Speck) {
+  require has_all_joints(plan), panel < plan.parts.size
+
+  spec part = plan.parts[panel]
+  spec is_kept = holds(part.blank, speck) and not is_in_waste(plan, plan.matings.size, panel, speck)
+  claim if holds(part.body, speck) { is_kept }
+  claim if is_in_tongue(plan, panel, speck) { is_kept }
+  claim if is_kept { holds(part.body, speck) or is_in_tongue(plan, panel, speck) }
+}
+
+pub proof fn cutting_the_waste_finishes_the_parts(plan: Plan) {
+  require has_all_joints(plan), is_cut_up_to(plan, plan.matings.size)
+  claim is_carved(plan)
+  prove every panel, part in plan.parts {
+    every speck: Speck {
+      (holds(part.blank, speck) and not is_in_waste(plan, plan.matings.size, panel, speck))
+        == (holds(part.body, speck) or is_in_tongue(plan, panel, speck))
+    }
+  } by {
+    waste_leaves_body_and_tongues(plan, panel, speck)
   }
 }
