@@ -1,8 +1,16 @@
 // What's left of a block of wood after some cuts.
-import ./geometry { Block, Span }
+import ./geometry { Axis, Block, Span }
 
 // The smallest cube of wood, one step along each side, by its lowest corner.
 pub data Speck { x: Int, y: Int, z: Int }
+
+pub spec fn Speck.along(self, axis: Axis) -> Int {
+  match axis {
+    :x => @x
+    :y => @y
+    :z => @z
+  }
+}
 
 pub spec fn holds(block: Block, speck: Speck) -> Bool {
   block.x.low <= speck.x < block.x.high

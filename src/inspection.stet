@@ -4,22 +4,36 @@ import ./geometry { Axis, Block, Side }
 import ./lines { Lines }
 import ./machining { Cut, Plan, on_every_axis }
 import ./problem { Problem, Problems, check_each }
+import ./promises {
+  goes_together, has_all_joints, has_whole_tenon, avoids_earlier_panels, avoids_earlier_sockets,
+}
 
 pub fn inspect(plan: Plan) fails Problems {
+  proved require has_all_joints(plan)
+  claim if succeeds { goes_together(plan) }
+
   check_each(plan.matings.size, joint => {
     check_meets_no_other_socket(plan, joint)
     check_tenon_is_whole(plan, joint)
   })
 
+  prove every joint in 0..plan.matings.size {
+    avoids_earlier_sockets(plan, joint) and has_whole_tenon(plan, joint)
+  }
+
   // A breakthrough also takes away a floor, and that needn't be reported twice.
   check_each(plan.matings.size, joint => check_has_bearing(plan, joint))
 
   check_each(plan.parts.size, panel => check_has_room(plan, panel))
+  prove every panel in 0..plan.parts.size { avoids_earlier_panels(plan, panel) }
 }
 
 // Sockets in one face may cross, but one mustn't come out in a socket from another face. Nor may
 // two through mortises meet, since a ring of them would cut a piece out of the panel.
 fn check_meets_no_other_socket(plan: Plan, index: Size) {
+  proved require has_all_joints(plan)
+  claim if succeeds { avoids_earlier_sockets(plan, index) }
+
   (joint, mating) = (plan.piece.joints[index], plan.matings[index])
   for cut in plan.parts[joint.host].cuts[..mating.cut] {
     both_come_out = mating.fit.comes_out() and plan.matings[cut.joint].fit.comes_out()
@@ -34,6 +48,9 @@ fn check_meets_no_other_socket(plan: Plan, index: Size) {
 
 // A socket in a tenoned panel may run out through the waste, but not through the tenon's root.
 fn check_tenon_is_whole(plan: Plan, index: Size) {
+  proved require has_all_joints(plan)
+  claim if succeeds { has_whole_tenon(plan, index) }
+
   (joint, fit) = (plan.piece.joints[index], plan.matings[index].fit)
   if fit.kind != :tenon { return }
 
@@ -76,6 +93,8 @@ fn check_has_bearing(plan: Plan, index: Size) {
 
 // Where two blanks overlap, one or the other has to be cut away.
 fn check_has_room(plan: Plan, panel: Size) {
+  claim if succeeds { avoids_earlier_panels(plan, panel) }
+
   part = plan.parts[panel]
   for earlier, other in plan.parts[..panel] {
     if not part.blank.overlaps(other.blank) { continue }

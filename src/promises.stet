@@ -249,3 +249,68 @@ pub proof fn cutting_the_waste_finishes_the_parts(plan: Plan) {
     waste_leaves_body_and_tongues(plan, panel, speck)
   }
 }
+
+pub spec fn share_no_wood(part: Part, other: Part) -> Bool {
+  every speck: Speck { not has_wood(part, speck) or not has_wood(other, speck) }
+}
+
+spec fn is_hole(fit: Fit) -> Bool { fit.kind == :tenon and fit.is_through }
+
+// There's wood between two sockets in one panel, unless they're in one face and one has a floor.
+pub spec fn keep_apart(
+  piece: Piece,
+  joint: Int,
+  mating: Mating,
+  other_joint: Int,
+  other: Mating,
+) -> Bool {
+  piece.joints.get(joint)?.host != piece.joints.get(other_joint)?.host
+    or (mating.fit.face == other.fit.face and not (is_hole(mating.fit) and is_hole(other.fit)))
+    or any axis: Axis {
+      mating.socket.along(axis).high < other.socket.along(axis).low
+        or other.socket.along(axis).high < mating.socket.along(axis).low
+    }
+}
+
+// A speck is in a tenon, or in the layer of its panel that the tenon stands on.
+pub spec fn is_in_rooted(fit: Fit, speck: Speck) -> Bool {
+  every axis: Axis {
+    fit.tongue.along(axis).low - (if fit.face == axis.side(false) { 1 } else { 0 })
+      <= speck.along(axis)
+      < fit.tongue.along(axis).high + (if fit.face == axis.side(true) { 1 } else { 0 })
+  }
+}
+
+pub spec fn has_whole_tenon(plan: Plan, index: Int) -> Bool {
+  joint = plan.piece.joints.get(index) else return false
+  mating = plan.matings.get(index) else return false
+  part = plan.parts.get(joint.guest) else return false
+  joint.kind != :tenon or every speck: Speck {
+    if is_in_rooted(mating.fit, speck) { has_wood(part, speck) }
+  }
+}
+
+pub spec fn avoids_earlier_sockets(plan: Plan, joint: Int) -> Bool {
+  mating = plan.matings.get(joint) else return false
+  every other_joint, other in plan.matings {
+    other.cut >= mating.cut or keep_apart(plan.piece, joint, mating, other_joint, other)
+  }
+}
+
+pub spec fn avoids_earlier_panels(plan: Plan, panel: Int) -> Bool {
+  part = plan.parts.get(panel) else return false
+  every earlier in 0..panel { share_no_wood(part, plan.parts[earlier]) }
+}
+
+// No joint or panel spoils another.
+pub spec fn goes_together(plan: Plan) -> Bool {
+  (every panel, part in plan.parts {
+    every earlier in 0..panel { share_no_wood(part, plan.parts[earlier]) }
+  })
+    and (every joint, mating in plan.matings {
+      every other_joint, other in plan.matings {
+        joint == other_joint or keep_apart(plan.piece, joint, mating, other_joint, other)
+      }
+    })
+    and every joint in 0..plan.matings.size { has_whole_tenon(plan, joint) }
+}

@@ -4,6 +4,7 @@ import ./geometry { Axis, Side, third_axis }
 import ./layout { Layout }
 import ./machining { Part, Plan, Tongue }
 import ./piece { Panel }
+import ./promises { goes_together, has_all_joints, is_carved }
 import ./units { Unit }
 
 const legend = """
@@ -17,6 +18,8 @@ const headings: List<Text> = [
 ]
 
 pub fn render(plan: Plan) -> Text {
+  proved require has_all_joints(plan) and is_carved(plan) and goes_together(plan)
+
   var text = "Machining sheets for {plan.parts.size.with_noun("panel", "panels")}. "
   text.add("Unit: {plan.piece.unit.name}.\n{legend}\n")
   for index, panel in plan.piece.panels {
