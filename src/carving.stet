@@ -12,6 +12,15 @@ pub spec fn Speck.along(self, axis: Axis) -> Int {
   }
 }
 
+// Returns this speck, slid along an axis to the low side of a block.
+pub spec fn Speck.moved_to(self, block: Block, axis: Axis) -> Speck {
+  match axis {
+    :x => Speck { ..self, x: block.x.low }
+    :y => Speck { ..self, y: block.y.low }
+    :z => Speck { ..self, z: block.z.low }
+  }
+}
+
 pub spec fn holds(block: Block, speck: Speck) -> Bool {
   block.x.low <= speck.x < block.x.high
     and block.y.low <= speck.y < block.y.high
@@ -22,6 +31,10 @@ pub spec fn any_holds(blocks: [Block], speck: Speck) -> Bool {
   any block in blocks { holds(block, speck) }
 }
 
+pub spec fn corner(block: Block) -> Speck {
+  Speck { x: block.x.low, y: block.y.low, z: block.z.low }
+}
+
 pub fn is_cut_away(wood: Block, cuts: [Block]) -> Bool {
   // If even one speck is left, the wood isn't cut away.
   claim if result {
@@ -30,19 +43,34 @@ pub fn is_cut_away(wood: Block, cuts: [Block]) -> Bool {
     }
   }
 
-  remains(wood, cuts).is_empty()
+  // Nor is any wood made up.
+  claim if wood.is_solid() and not result {
+    any speck: Speck { holds(wood, speck) and not any_holds(cuts, speck) }
+  }
+
+  left = remains(wood, cuts)
+  prove if wood.is_solid() and not left.is_empty() { holds(left[0], corner(left[0])) }
+  left.is_empty()
 }
 
 // Returns the wood that the cuts leave, in blocks.
 pub fn remains(wood: Block, cuts: [Block]) -> List<Block> {
   claim every speck: Speck {
-    if holds(wood, speck) { any_holds(result, speck) or any_holds(cuts, speck) }
+    any_holds(result, speck) == (holds(wood, speck) and not any_holds(cuts, speck))
+  }
+
+  claim if wood.is_solid() {
+    every block in result { block.is_solid() }
   }
 
   var left: List<Block> = [wood]
   for at, cut in cuts {
     invariant every speck: Speck {
-      if holds(wood, speck) { any_holds(left, speck) or any_holds(cuts[..at], speck) }
+      any_holds(left, speck) == (holds(wood, speck) and not any_holds(cuts[..at], speck))
+    }
+
+    invariant if wood.is_solid() {
+      every block in left { block.is_solid() }
     }
 
     if cut.overlaps(wood) { left = after_cut(left, cut) }
@@ -53,7 +81,11 @@ pub fn remains(wood: Block, cuts: [Block]) -> List<Block> {
 
 fn after_cut(blocks: [Block], cut: Block) -> List<Block> {
   claim every speck: Speck {
-    if any_holds(blocks, speck) and not holds(cut, speck) { any_holds(result, speck) }
+    any_holds(result, speck) == (any_holds(blocks, speck) and not holds(cut, speck))
+  }
+
+  claim if every block in blocks { block.is_solid() } {
+    every block in result { block.is_solid() }
   }
 
   var left = List<Block>()

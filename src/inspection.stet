@@ -1,12 +1,14 @@
 // Each joint in a plan fits by itself. This finds the ones that spoil each other.
-import ./carving { is_cut_away, remains }
+import ./carving { Speck, any_holds, holds, is_cut_away, remains }
 import ./geometry { Axis, Block, Side }
 import ./lines { Lines }
-import ./machining { Cut, Plan, on_every_axis }
+import ./machining { Cut, Mating, Part, Plan, on_every_axis }
 import ./problem { Problem, Problems, check_each }
 import ./promises {
-  goes_together, has_all_joints, has_whole_tenon, avoids_earlier_panels, avoids_earlier_sockets,
+  bears_on, has_wood, lies_in_blanks, face_each_other, goes_together, has_all_joints, is_held,
+  has_whole_tenon, avoids_earlier_panels, avoids_earlier_sockets,
 }
+import ./rotation { inset, is_within }
 
 pub fn inspect(plan: Plan) fails Problems {
   proved require has_all_joints(plan)
@@ -23,6 +25,7 @@ pub fn inspect(plan: Plan) fails Problems {
 
   // A breakthrough also takes away a floor, and that needn't be reported twice.
   check_each(plan.matings.size, joint => check_has_bearing(plan, joint))
+  prove every joint in 0..plan.matings.size { is_held(plan, joint) }
 
   check_each(plan.parts.size, panel => check_has_room(plan, panel))
   prove every panel in 0..plan.parts.size { avoids_earlier_panels(plan, panel) }
@@ -65,30 +68,77 @@ fn check_tenon_is_whole(plan: Plan, index: Size) {
 // Other cuts may nick a joint, as a back's rabbet does a shelf's dado. But wherever a tongue and
 // its socket face each other, some of the two surfaces has to be left, or the tongue is loose.
 fn check_has_bearing(plan: Plan, index: Size) {
+  proved require has_all_joints(plan)
+  claim if succeeds { is_held(plan, index) }
+
   (joint, mating) = (plan.piece.joints[index], plan.matings[index])
   (guest, host) = (plan.parts[joint.guest], plan.parts[joint.host])
-  housed = mating.fit.tongue.common(mating.socket)
+  proof promises.a_fit_lies_in_its_blanks(plan, index)
   for side in Side.all {
     if mating.socket.at(side) == host.body.at(side) { continue }  // It's open on this side.
     if mating.fit.kind != :tenon and side.axis == mating.fit.lengthwise() { continue }
 
-    wall = housed.spanning(side.axis, mating.socket.beside(side, 1).along(side.axis))
-    skin = housed.beside(side, 0).extended(side.opposite(), 1)
-    gap = wall.hull(skin)
-    culprits = host.cuts.filter(cut => cut.block.overlaps(wall))
-      + guest.cuts.filter(cut => cut.block.overlaps(skin))
+    culprits = loosening_cuts(guest, host, mating, side) else continue
+    var causes = plan.joint_lines(joint)
+    for cut in culprits {
+      causes.add_all(plan.joint_lines(plan.piece.joints[cut.joint]))
+    }
 
-    // Each cut is carried across the gap, since wood that faces a hole bears on nothing.
-    if is_cut_away(gap, culprits.map(cut => cut.block.spanning(side.axis, gap.along(side.axis)))) {
-      var causes = plan.joint_lines(joint)
-      for cut in culprits {
-        causes.add_all(plan.joint_lines(plan.piece.joints[cut.joint]))
-      }
+    message = "{plan.socket_name(joint)} would be loose, since other cuts leave it nothing to bear on at the {side.name}"
+    fail plan.problem(joint, message, causes)
+  }
+}
 
-      message = "{plan.socket_name(joint)} would be loose, since other cuts leave it nothing to bear on at the {side.name}"
-      fail plan.problem(joint, message, causes)
+// Returns the cuts that leave a tongue nothing to bear on at one wall, or none if it has something.
+fn loosening_cuts(guest: Part, host: Part, mating: Mating, side: Side) -> List<Cut>? {
+  proved require lies_in_blanks(mating.fit, guest, host)
+    and inset(mating.socket, mating.fit.host, side) != 0
+  claim if result is none { bears_on(guest, host, mating, side) }
+
+  housed = mating.fit.tongue.common(mating.socket)
+  wall = housed.spanning(side.axis, mating.socket.beside(side, 1).along(side.axis))
+  skin = housed.beside(side, 0).extended(side.opposite(), 1)
+  gap = wall.hull(skin)
+  culprits = host.cuts.filter(cut => cut.block.overlaps(wall))
+    + guest.cuts.filter(cut => cut.block.overlaps(skin))
+
+  // Each cut is carried across the gap, since wood that faces a hole bears on nothing.
+  holes = culprits.map(cut => cut.block.spanning(side.axis, gap.along(side.axis)))
+  if is_cut_away(gap, holes) { return culprits }
+
+  prove housed.is_solid() and housed.at(side) == mating.fit.tongue.at(side)
+  prove is_within(wall, host.blank) and is_within(skin, mating.fit.tongue)
+  prove every cut in host.cuts {
+    if cut.block.overlaps(wall) {
+      holes.has(cut.block.spanning(side.axis, gap.along(side.axis)))
     }
   }
+
+  prove every cut in guest.cuts {
+    if cut.block.overlaps(skin) {
+      holes.has(cut.block.spanning(side.axis, gap.along(side.axis)))
+    }
+  }
+
+  prove every speck: Speck {
+    if holds(gap, speck) and not any_holds(holes, speck) {
+      face_each_other(
+        guest,
+        host,
+        mating,
+        side,
+        speck.moved_to(skin, side.axis),
+        speck.moved_to(wall, side.axis),
+      )
+    }
+  } by {
+    prove holds(skin, speck.moved_to(skin, side.axis))
+      and holds(wall, speck.moved_to(wall, side.axis))
+    prove has_wood(guest, speck.moved_to(skin, side.axis))
+    prove has_wood(host, speck.moved_to(wall, side.axis))
+  }
+
+  none
 }
 
 // Where two blanks overlap, one or the other has to be cut away.

@@ -4,7 +4,7 @@ import ./fit { Fit }
 import ./geometry { Axis, Block, Side }
 import ./machining { Cut, Mating, Part, Plan, Tongue }
 import ./piece { Joint, Panel, Piece }
-import ./rotation { inset, length }
+import ./rotation { inset, is_within, length }
 
 // An edge of the guest lies on a side of the host, and they share more than a corner.
 pub spec fn is_against(guest: Panel, edge: Side, host: Panel) -> Bool {
@@ -68,6 +68,7 @@ pub spec fn is_fit_for(piece: Piece, parts: [Part], index: Int, fit: Fit) -> Boo
     and fit.host == host_part.body
     and is_against(guest, fit.face.opposite(), host)
     and fit.tongue.at(fit.face) == fit.host.at(fit.face)
+    and fit.tongue.overlaps(fit.host)
     and is_tongue_for(joint, guest, guest_part, fit.face.opposite(), fit.tongue)
 }
 
@@ -250,6 +251,19 @@ pub proof fn cutting_the_waste_finishes_the_parts(plan: Plan) {
   }
 }
 
+pub spec fn lies_in_blanks(fit: Fit, guest: Part, host: Part) -> Bool {
+  fit.tongue.overlaps(fit.host)
+    and is_within(fit.tongue, guest.blank)
+    and is_within(fit.host, host.blank)
+}
+
+pub proof fn a_fit_lies_in_its_blanks(plan: Plan, index: Size) {
+  require has_all_joints(plan), index < plan.matings.size
+
+  spec joint = plan.piece.joints[index]
+  claim lies_in_blanks(plan.matings[index].fit, plan.parts[joint.guest], plan.parts[joint.host])
+}
+
 pub spec fn share_no_wood(part: Part, other: Part) -> Bool {
   every speck: Speck { not has_wood(part, speck) or not has_wood(other, speck) }
 }
@@ -302,6 +316,45 @@ pub spec fn avoids_earlier_panels(plan: Plan, panel: Int) -> Bool {
   every earlier in 0..panel { share_no_wood(part, plan.parts[earlier]) }
 }
 
+// `own` is wood on a tongue's surface, and `wall` is wood of the host that faces it from just
+// outside the socket.
+pub spec fn face_each_other(
+  guest: Part,
+  host: Part,
+  mating: Mating,
+  side: Side,
+  own: Speck,
+  wall: Speck,
+) -> Bool {
+  holds(mating.fit.tongue, own)
+    and has_wood(guest, own)
+    and has_wood(host, wall)
+    and own.along(side.axis) == mating.fit.tongue.at(side) - (if side.is_high { 1 } else { 0 })
+    and wall.along(side.axis) == mating.socket.at(side) - (if side.is_high { 0 } else { 1 })
+    and every axis: Axis { axis == side.axis or own.along(axis) == wall.along(axis) }
+}
+
+pub spec fn bears_on(guest: Part, host: Part, mating: Mating, side: Side) -> Bool {
+  any own: Speck {
+    any wall: Speck { face_each_other(guest, host, mating, side, own, wall) }
+  }
+}
+
+// A tongue bears on its socket's floor and side walls, and a tenon on its end walls too.
+pub spec fn is_held(plan: Plan, index: Int) -> Bool {
+  joint = plan.piece.joints.get(index) else return false
+  mating = plan.matings.get(index) else return false
+  guest = plan.parts.get(joint.guest) else return false
+  host = plan.parts.get(joint.host) else return false
+  every side: Side {
+    inset(mating.socket, mating.fit.host, side) == 0
+      or (mating.fit.kind != :tenon
+        and side.axis != mating.fit.across
+        and side.axis != mating.fit.face.axis)
+      or bears_on(guest, host, mating, side)
+  }
+}
+
 // No joint or panel spoils another.
 pub spec fn goes_together(plan: Plan) -> Bool {
   (every panel, part in plan.parts {
@@ -312,5 +365,7 @@ pub spec fn goes_together(plan: Plan) -> Bool {
         joint == other_joint or keep_apart(plan.piece, joint, mating, other_joint, other)
       }
     })
-    and every joint in 0..plan.matings.size { has_whole_tenon(plan, joint) }
+    and every joint in 0..plan.matings.size {
+      has_whole_tenon(plan, joint) and is_held(plan, joint)
+    }
 }
