@@ -1,11 +1,11 @@
 // Carries out a drawing's statements, from the top down, to find where each panel stands.
 import ./geometry { Axis, Block, Span, third_axis }
 import ./lines { Lines }
-import ./piece { Joint, Length, Panel, Piece }
+import ./piece { Joint, Length, Panel, Piece, has_placed, has_slid, have_moved_together }
 import ./problem { Problem }
 import ./rotation { Rotation }
 import ./scope { Assembly, Extent, Material, Scope, Value }
-import ./syntax { Command, Drawing, Joints, Placement, Range, Setting, Statement }
+import ./syntax { Command, Drawing, Joints, Placement, Range, Setting, Statement, Turn }
 
 // Fails at the first problem, since later lines may build on the one that's wrong.
 pub fn build(drawing: Drawing) -> Piece { run_all(drawing.statements, Scope(drawing.unit)).piece }
@@ -75,6 +75,9 @@ fn Builder.add_panel(edit self, panel: syntax.Panel) {
 }
 
 fn Builder.keep(edit self, take panel: Panel) {
+  claim identical(@piece.joints, old @piece.joints)
+  claim if succeeds { identical(@piece.panels, old @piece.panels + [old panel]) }
+
   drawn = Extent { block: panel.drawn, sources: panel.sources }
   @scope.define(panel.name, :panel(@piece.panels.size, drawn))
   @piece.panels.push(panel)
@@ -151,16 +154,24 @@ fn Builder.add_joints(edit self, joints: Joints) {
 
 // Builds an assembly in its own coordinates, and then moves its panels and joints into this piece.
 fn Builder.place(edit self, placement: Placement) {
-  var inner = @build_assembly(placement) catch TooDeep(_) {
+  inner = @build_assembly(placement) catch TooDeep(_) {
     fail @scope.problem("assemblies are nested too deeply")
   }
 
-  var angle_lines = Lines()
-  for turn in placement.turns {
-    angle = @scope.value(turn.degrees)
-    angle_lines.add_all(angle.sources)
-    for _ in 0..@quarter_turns(angle) { inner.turn(Rotation.about(turn.axis)) }
-  }
+  (turn, angle_lines) = @rotation(placement.turns)
+  @add_assembly(placement, inner, turn, angle_lines)
+}
+
+fn Builder.add_assembly(
+  edit self,
+  placement: Placement,
+  take inner: Builder,
+  turn: Rotation,
+  angle_lines: Lines,
+) {
+  claim if succeeds { has_placed(@piece, old @piece, (old inner).piece, turn) }
+
+  inner.turn(turn)
 
   first =
     inner.piece.panels.first() else fail @scope.problem("`{placement.assembly}` has no panels")
@@ -191,11 +202,14 @@ fn Builder.place(edit self, placement: Placement) {
   }
 
   offset = @piece.panels.size
-  for joint in inner.piece.joints {
-    @piece.joints.push(Joint { ..joint, guest: joint.guest + offset, host: joint.host + offset })
-  }
+  @piece.joints.append(inner.piece.joints.map(joint => joint.renumbered(offset)))
+  for done, panel in inner.piece.panels {
+    invariant @piece.panels.size == offset + done
+      and identical(@piece.panels[..offset], old @piece.panels[..])
+    invariant every index in 0..done {
+      has_slid(inner.piece.panels[index], extent, target, @piece.panels[offset + index])
+    }
 
-  for panel in inner.piece.panels {
     @keep(Panel {
       ..panel,
       name: "{placement.name}.{panel.name}",
@@ -225,6 +239,18 @@ fn Builder.build_assembly(self, placement: Placement) -> Builder {
   }
 }
 
+// Returns all of a placement's turns as one, and the lines that give their angles.
+fn Builder.rotation(self, turns: [Turn]) -> (Rotation, Lines) {
+  var quarters = List<Axis>(), lines = Lines()
+  for turn in turns {
+    angle = @scope.value(turn.degrees)
+    lines.add_all(angle.sources)
+    quarters.grow_by(@quarter_turns(angle), turn.axis)
+  }
+
+  (Rotation.of_quarters(quarters), lines)
+}
+
 fn Builder.quarter_turns(self, angle: Value) -> Int {
   if angle.number.to_whole() is some(whole) and whole % 90 == 0 { return (whole / 90).floor_mod(4) }
   fail @scope.problem("a turn has to be a multiple of 90 degrees", angle.sources)
@@ -232,6 +258,9 @@ fn Builder.quarter_turns(self, angle: Value) -> Int {
 
 // Joints only name their panels, so they need no turning.
 fn Builder.turn(edit self, turn: Rotation) {
+  claim have_moved_together(old @piece.panels, turn, @piece.panels)
+  claim identical(@piece.joints, old @piece.joints)
+
   @piece.panels = @piece.panels.map(panel => panel.turned(turn))
   for _, edit extent in @extents { extent = turn.block(extent) }
 }

@@ -1,8 +1,8 @@
 // A piece as it stands assembled, with each dimension worked out. Lengths are in the unit's steps.
 import ./fit { Kind }
-import ./geometry { Axis, Block }
+import ./geometry { Axis, Block, Side }
 import ./lines { Lines }
-import ./rotation { Rotation }
+import ./rotation { Rotation, inset, length }
 import ./units { Unit }
 
 pub data Piece { unit: Unit, panels: List<Panel> = [], joints: List<Joint> = [] }
@@ -21,6 +21,8 @@ pub data Panel {
 } where grain != thin_axis and drawn.is_solid()
 
 pub fn Panel.turned(self, turn: Rotation) -> Panel {
+  claim is_same_wood(self, turn, result) and result.drawn == turn.block(@drawn)
+
   Panel {
     ..self,
     drawn: turn.block(@drawn),
@@ -28,6 +30,36 @@ pub fn Panel.turned(self, turn: Rotation) -> Panel {
     grain: turn.axis(@grain),
     sources: Map.of(Axis.all, axis => (turn.axis(axis), @lines_along(axis))),
   }
+}
+
+// It's the same stock in the same size, and its thickness and its grain have turned with it.
+pub spec fn is_same_wood(before: Panel, turn: Rotation, after: Panel) -> Bool {
+  after.material == before.material and every side: Side {
+    length(after.drawn, turn.side(side).axis) == length(before.drawn, side.axis)
+      and (after.thin_axis == turn.side(side).axis) == (before.thin_axis == side.axis)
+      and (after.grain == turn.side(side).axis) == (before.grain == side.axis)
+  }
+}
+
+// The panels have moved as one body, so each is where it was as seen from the first.
+pub spec fn have_moved_together(before: [Panel], turn: Rotation, after: [Panel]) -> Bool {
+  after.size == before.size and every index, panel in before {
+    is_same_wood(panel, turn, after[index]) and every side: Side {
+      inset(after[index].drawn, after[0].drawn, turn.side(side))
+        == inset(panel.drawn, before[0].drawn, side)
+    }
+  }
+}
+
+// A panel has slid, without turning, as far as it is from one block to another.
+pub spec fn has_slid(before: Panel, from: Block, to: Block, after: Panel) -> Bool {
+  after.material == before.material
+    and after.thin_axis == before.thin_axis
+    and after.grain == before.grain
+    and every side: Side {
+      after.drawn.at(side) - before.drawn.at(side)
+        == to.along(side.axis).low - from.along(side.axis).low
+    }
 }
 
 pub fn Panel.lines_along(self, axis: Axis) -> Lines {
@@ -49,3 +81,27 @@ pub data Joint {
   where (depth is none) == (kind == :tenon and is_through)
     and (depth?.steps else 1) > 0
     and (shoulder?.steps else 0) >= 0
+
+// Returns this joint as it is once `offset` other panels have been put before its own.
+pub fn Joint.renumbered(self, offset: Size) -> Joint {
+  Joint { ..self, guest: @guest + offset, host: @host + offset }
+}
+
+// `whole` is `outer` and then `inner`, whose joints still join the same panels in the same way.
+pub spec fn has_placed(whole: Piece, outer: Piece, inner: Piece, turn: Rotation) -> Bool {
+  (panels, joints) = (outer.panels.size, outer.joints.size)
+  whole.panels.size == panels + inner.panels.size
+    and whole.joints.size == joints + inner.joints.size
+    and identical(whole.panels[..panels], outer.panels[..])
+    and identical(whole.joints[..joints], outer.joints[..])
+    and have_moved_together(inner.panels, turn, whole.panels[panels..])
+    and every index, joint in inner.joints {
+      is_renumbered(joint, panels, whole.joints[joints + index])
+    }
+}
+
+pub spec fn is_renumbered(before: Joint, offset: Int, after: Joint) -> Bool {
+  after.guest == before.guest + offset
+    and after.host == before.host + offset
+    and identical(Joint { ..after, guest: before.guest, host: before.host }, before)
+}

@@ -28,11 +28,56 @@ pub fn Rotation.new(x: Side, z: Side) -> Rotation {
 
 // A quarter turn, counterclockwise as seen from the right, the back or the top.
 pub fn Rotation.about(axis: Axis) -> Rotation {
+  claim every side: Side { result.side(side) == after_quarter(side, axis) }
+
   match axis {
     :x => Rotation(:right, :back)
     :y => Rotation(:top, :left)
     :z => Rotation(:front, :top)
   }
+}
+
+// Returns the rotation that makes a quarter turn about each of these axes, in order.
+pub fn Rotation.of_quarters(axes: [Axis]) -> Rotation {
+  claim every side: Side { result.side(side) == after_quarters(side, axes) }
+
+  var turn = Rotation(:right, :top)
+  for done, axis in axes {
+    invariant every side: Side { turn.side(side) == after_quarters(side, axes[..done]) }
+
+    turn = turn.then(Rotation.about(axis))
+  }
+
+  turn
+}
+
+fn Rotation.then(self, next: Rotation) -> Rotation {
+  claim every side: Side { result.side(side) == next.side(@side(side)) }
+
+  Rotation(@side_that_faces(next.x), @side_that_faces(next.z))
+}
+
+fn Rotation.side_that_faces(self, direction: Side) -> Side {
+  side = match direction.axis {
+    :x => @x
+    :y => @y
+    :z => @z
+  }
+
+  if direction.is_high { side } else { side.opposite() }
+}
+
+// By the right-hand rule, a quarter turn takes the next axis to the one after it.
+spec fn after_quarter(side: Side, axis: Axis) -> Side {
+  if side.axis == axis { return side }
+
+  is_next = (axis, side.axis) is (:x, :y) | (:y, :z) | (:z, :x)
+  third_axis(axis, side.axis).side(side.is_high == is_next)
+}
+
+pub spec fn after_quarters(side: Side, axes: [Axis]) -> Side {
+  last = axes.last() else return side
+  after_quarter(after_quarters(side, axes[..axes.size - 1]), last)
 }
 
 // Returns the direction in which a side faces after the turn.
