@@ -3,7 +3,7 @@ import ./geometry { Axis, Block, Span, third_axis }
 import ./lines { Lines }
 import ./piece { Joint, Length, Panel, Piece, has_placed, has_slid, have_moved_together }
 import ./problem { Problem }
-import ./rotation { Rotation }
+import ./rotation { Rotation, length }
 import ./scope { Assembly, Extent, Material, Scope, Value }
 import ./syntax { Command, Drawing, Joints, Placement, Range, Setting, Statement, Turn }
 
@@ -45,6 +45,18 @@ fn Builder.run(edit self, command: Command) {
 }
 
 fn Builder.add_panel(edit self, panel: syntax.Panel) {
+  // The grain is as asked, or else along a side that's no shorter than the other.
+  claim if succeeds {
+    @piece.panels.size == old @piece.panels.size + 1
+      and has_grain(@piece.panels[old @piece.panels.size], panel.grain)
+  }
+
+  // The panel is as thick as its stock measures.
+  claim if succeeds and (old @scope).material(panel.material) returns stock {
+    @piece.panels.last() is some(added)
+      and length(added.drawn, added.thin_axis) == stock.thickness.steps
+  }
+
   material = @scope.material(panel.material)
   [thin_axis] = panel.ranges.filter((_, range) => range is not :between(_, _)).keys()
     else fail @scope.problem("exactly one range has to be open, as in `x 0..`, for the thickness")
@@ -74,6 +86,13 @@ fn Builder.add_panel(edit self, panel: syntax.Panel) {
   })
 }
 
+spec fn has_grain(panel: Panel, asked: Axis?) -> Bool {
+  if asked is some(axis) { return panel.grain == axis }
+  every axis: Axis {
+    axis == panel.thin_axis or length(panel.drawn, axis) <= length(panel.drawn, panel.grain)
+  }
+}
+
 fn Builder.keep(edit self, take panel: Panel) {
   claim identical(@piece.joints, old @piece.joints)
   claim if succeeds { identical(@piece.panels, old @piece.panels + [old panel]) }
@@ -92,6 +111,8 @@ fn longer_axis(drawn: Block, thin_axis: Axis) -> Axis {
 
 // Works out a range. One that's open at an end is given the length `size`.
 fn Builder.span(self, axis: Axis, range: Range, size: Length) -> (Span, Lines) {
+  claim if succeeds and range is not :between(_, _) { result.0.high - result.0.low == size.steps }
+
   (span, lines) = match range {
     :between(start, end) => {
       low = @scope.length(start, axis.side(true))
