@@ -3,7 +3,7 @@ import random
 import ./drawing
 import ./model { Fault, Made, Mating }
 import ./sketch { Sketch }
-import ./workshop { Sheet, Vector, is_in_one_piece, machine, play }
+import ./workshop { Sheet, Vector, cut_rows, is_in_one_piece, machine, play }
 import ./writer { Written, write }
 
 fn fault_in(message: Str) -> Fault? {
@@ -39,7 +39,32 @@ fn check_sheets(written: Written, made: Made, sheets: Str) {
       == own.map(mating => tongue_line(written, made, mating, sheet)).join("\n")
   }
 
-  for mating in made.matings { check_play(sketch, wood, mating) }
+  for mating in made.matings {
+    check_socket_row(written, mating, cut_rows(pages[mating.joint.host + 1])[cut_of(made, mating)])
+    check_play(sketch, wood, mating)
+  }
+}
+
+// A host's sockets come first on its sheet, in the order of their joints.
+fn cut_of(made: Made, mating: Mating) -> Int {
+  made.matings.filter(other => other.joint.host == mating.joint.host).find(mating)
+    else panic("it's one of them")
+}
+
+// The socket's width is the size that holds the tongue's thickness.
+fn check_socket_row(written: Written, mating: Mating, cells: [Str]) {
+  (joint, edge) = (mating.joint, mating.edge)
+  kind = if joint.kind == :tenon { "mortise" } else { joint.kind.name }
+  expect cells[1] == "{if joint.comes_out() { "through " } else { "" }}{kind}"
+
+  thin = written.sketch.boards[joint.guest].thin
+  size = [3 - edge.axis - thin, thin, edge.axis].map(axis => in_mm(mating.socket.size(axis)))
+  expect cells[6..9].join(" ") == size.join(" ")
+
+  (guest, some(line)) = cells[9].cut_text(", line ") else panic("the row names no line")
+  statement = written.text.lines()[(line.to_int() else 0) - 1]
+  expect guest == written.names[joint.guest]
+  expect statement.starts_with(joint.kind.name) and statement.contains("{guest.last_bytes(1)} into")
 }
 
 fn tongue_line(written: Written, made: Made, mating: Mating, sheet: Sheet) -> Text {
@@ -50,8 +75,7 @@ fn tongue_line(written: Written, made: Made, mating: Mating, sheet: Sheet) -> Te
 
   thin = sheet.axes[2].find_where(part => part != 0) else panic("face A looks some way")
   size = [edge.axis, 3 - edge.axis - thin, thin].map(axis => in_mm(mating.tongue.size(axis)))
-  cut = made.matings.filter(other => other.joint.host == joint.host).find(mating)
-    else panic("it's one of them")
+  cut = cut_of(made, mating)
   name = if joint.kind == :tenon { "Tenon" } else { "Tongue" }
   "{name}: {place}, {size[0]} long x {size[1]} wide x {size[2]} thick, into cut {cut + 1} of {written.names[joint.host]}, clearance {in_mm(joint.clearance)}"
 }

@@ -40,6 +40,11 @@ pub fn cubes(low: Vector, high: Vector) -> List<Vector> {
   all
 }
 
+pub fn cut_rows(sheet: Str) -> List<List<Str>> {
+  rows = sheet.lines().filter(line => line.contains(".."))
+  rows.map(row => row.split_text("  ").map(cell => cell.trim()).filter(cell => not cell.is_empty()))
+}
+
 pub fn machine(sheet: Str, cubes_per_mm: Int = 1) -> Sheet {
   size: Vector = [
     number(word_after("Blank: ", sheet), cubes_per_mm),
@@ -57,8 +62,7 @@ pub fn machine(sheet: Str, cubes_per_mm: Int = 1) -> Sheet {
   expect z == [x[1] * y[2] - x[2] * y[1], x[2] * y[0] - x[0] * y[2], x[0] * y[1] - x[1] * y[0]]
 
   var wood = cubes([0, 0, 0], size)
-  for row in sheet.lines().filter(line => line.contains("..")) {
-    cells = row.split_text("  ").map(cell => cell.trim()).filter(cell => not cell.is_empty())
+  for cells in cut_rows(sheet) {
     var low = [0, 0, 0], high = [0, 0, 0]
     for axis in 0..3 {
       (from, to) = cells[3 + axis].cut_text("..")
