@@ -65,12 +65,9 @@ pub fn remains(wood: Block, cuts: [Block]) -> List<Block> {
 
   var left: List<Block> = [wood]
   for at, cut in cuts {
+    // `left` is just the wood that the earlier cuts have missed.
     invariant every speck: Speck {
       any_holds(left, speck) == (holds(wood, speck) and not any_holds(cuts[..at], speck))
-    }
-
-    invariant if wood.is_solid() {
-      every block in left { block.is_solid() }
     }
 
     if cut.overlaps(wood) { left = after_cut(left, cut) }

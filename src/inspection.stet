@@ -5,8 +5,8 @@ import ./lines { Lines }
 import ./machining { Cut, Mating, Part, Plan, on_every_axis }
 import ./problem { Problem, Problems, check_each }
 import ./promises {
-  bears_on, has_wood, lies_in_blanks, face_each_other, goes_together, has_all_joints, is_held,
-  has_whole_tenon, avoids_earlier_panels, avoids_earlier_sockets,
+  avoids_earlier_panels, avoids_earlier_sockets, bears_on, face_each_other, goes_together,
+  has_all_joints, has_whole_tenon, has_wood, is_held, lies_in_blanks,
 }
 import ./rotation { inset, is_within }
 
@@ -106,6 +106,7 @@ fn loosening_cuts(guest: Part, host: Part, mating: Mating, side: Side) -> List<C
   holes = culprits.map(cut => cut.block.spanning(side.axis, gap.along(side.axis)))
   if is_cut_away(gap, holes) { return culprits }
 
+  // So some speck of the gap is in no hole. Slid either way, it meets the wood of each panel.
   prove housed.is_solid() and housed.at(side) == mating.fit.tongue.at(side)
   prove is_within(wall, host.blank) and is_within(skin, mating.fit.tongue)
   prove every cut in host.cuts {

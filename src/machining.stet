@@ -7,8 +7,8 @@ import ./lines { Lines }
 import ./piece { Joint, Length, Piece }
 import ./problem { Problem, Problems, check_each }
 import ./promises {
-  are_same_blanks, has_all_joints, is_carved, is_cut, is_cut_up_to, is_waste, has_all_tongues,
-  has_only_sockets, has_right_blanks, has_tongue, is_against, is_fit_for, is_mated,
+  are_same_blanks, has_all_joints, has_all_tongues, has_only_sockets, has_right_blanks, has_tongue,
+  is_against, is_carved, is_cut, is_cut_up_to, is_fit_for, is_mated, is_waste,
 }
 import ./rotation { is_within }
 import ./tenon
@@ -52,9 +52,8 @@ pub fn plan(take piece: Piece) -> Plan {
   plan.add_sockets()
   proof promises.sockets_are_the_first_cuts(plan)
   for joint in 0..plan.matings.size {
-    invariant identical(plan.piece, old piece)
-      and has_all_joints(plan)
-      and is_cut_up_to(plan, joint)
+    // The cuts so far take away every socket, and the waste around each earlier tenon.
+    invariant has_all_joints(plan) and is_cut_up_to(plan, joint)
 
     plan.add_tenon_cuts(joint)
   }
@@ -108,11 +107,7 @@ fn Plan.add_tongues(edit self) fails Problems {
     every joint in 0..@piece.joints.size { has_tongue(@piece, @parts, joint) }
   }
 
-  check_each(@piece.joints.size, joint => {
-    invariant identical(@piece, old @piece) and has_right_blanks(@piece, @parts)
-
-    @add_tongue(joint)
-  })
+  check_each(@piece.joints.size, joint => @add_tongue(joint))
 }
 
 fn Plan.add_tongue(edit self, index: Size) {
@@ -225,12 +220,7 @@ fn Plan.add_sockets(edit self) fails Problems {
     @matings.size == @piece.joints.size and is_mated(self) and has_only_sockets(self)
   }
 
-  check_each(@piece.joints.size, joint => {
-    invariant identical(@piece, old @piece) and are_same_blanks(@parts, old @parts)
-    invariant has_all_tongues(@piece, @parts)
-
-    @add_socket(joint)
-  })
+  check_each(@piece.joints.size, joint => @add_socket(joint))
 }
 
 fn Plan.add_socket(edit self, index: Size) {

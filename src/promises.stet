@@ -1,4 +1,6 @@
-// What a plan promises about the piece that it was made for. Only claims use these.
+// What a plan promises about the piece that it was made for. Only claims use these. Start
+// from `has_all_joints` and `is_carved`, which machining proves, and `goes_together`, which the
+// inspection does.
 import ./carving { Speck, holds }
 import ./fit { Fit }
 import ./geometry { Axis, Block, Side }
@@ -197,6 +199,7 @@ pub spec fn is_in_waste(plan: Plan, count: Int, panel: Int, speck: Speck) -> Boo
   }
 }
 
+// The cuts take away the sockets, that waste and nothing else.
 pub spec fn is_cut_up_to(plan: Plan, count: Int) -> Bool {
   every panel, part in plan.parts {
     every speck: Speck {
@@ -206,6 +209,7 @@ pub spec fn is_cut_up_to(plan: Plan, count: Int) -> Bool {
   }
 }
 
+// Each joint has the tongue and the socket that it asks for, and each blank is sized for them.
 pub spec fn has_all_joints(plan: Plan) -> Bool {
   has_all_tongues(plan.piece, plan.parts)
     and plan.matings.size == plan.piece.joints.size
