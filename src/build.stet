@@ -282,6 +282,8 @@ fn Builder.turn(edit self, turn: Rotation) {
   claim have_moved_together(old @piece.panels, turn, @piece.panels)
   claim identical(@piece.joints, old @piece.joints)
 
+  if turn == Rotation(:right, :top) { return }  // Most assemblies aren't turned.
+
   @piece.panels = @piece.panels.map(panel => panel.turned(turn))
   for _, edit extent in @extents { extent = turn.block(extent) }
 }
