@@ -85,17 +85,34 @@ Each line has one statement, `#` starts a comment, and a name is defined above w
 
 ## What's proved, and what's tested
 
-Proved, for any sizes that don't overflow (lengths are limited to a million units as they're read):
-- Given a tongue and its host, the socket holds all of the tongue that's inside the host, and is wider by exactly one clearance. If it's stopped, it's also longer by one clearance. A blind mortise is one clearance deeper, and the other sockets are exactly as deep as their tongues.
-- A socket, taken by itself, opens on no side of its host but those that its joint calls for. One that has more than a clearance of wood on each hidden side is never refused as a misfit.
-- Cutting a tenon's cheeks and shoulders from the end of its blank leaves exactly the tenon.
-- A rotation never mirrors, and keeps a cut's size and its place in its panel. So does the change to a sheet's coordinates, which puts the given grain along X.
-- The test for whether wood has been cut away, which the search for collisions uses, never overlooks any that's left.
+The proofs hold for any sizes that don't overflow (lengths are limited to a million units as they're read). They start from a drawing's numbers once those are worked out, and stop at the blanks and cuts that are handed over for printing. src/promises.stet states those about a plan.
+
+Proved of placing:
+- A panel is as thick as its stock measures. Its grain is the one that was asked for, or else runs along a side that's no shorter than the other.
+- Quarter turns go counterclockwise, in the order given, and never mirror.
+- Given an assembly's panels and its rotation, placing it moves them as one body. Each keeps its stock and its size, its thickness and its grain turn with it, and each joint still joins the same two panels with the same settings.
+
+Proved of any plan that gets its sheets:
+- Each joint has a tongue on the edge that's drawn against its host, as long as was asked. A tenon is centered, with the thickness and the shoulders that were asked for. A blank is larger than its drawn panel by just its tongues.
+- Each joint has a socket among its host's cuts. That holds all of the tongue that's inside the host, and is wider by exactly the joint's clearance. If it's stopped, it's also longer by one clearance. A blind mortise is one clearance deeper, and the other sockets are exactly as deep as their tongues.
+- A socket opens on no side of its host but those that its joint calls for. It doesn't touch a socket from another face, and no two through mortises touch.
+- The cuts leave exactly the panel and its tongues, less its sockets. No socket cuts into a tenon or its root.
+- Some of each tongue still faces its socket's floor and side walls, and a mortise's end walls too.
+- No two panels need the same speck of wood.
+
+Also proved:
+- The change to a sheet's coordinates never mirrors, keeps a cut's size and its place in its panel, and puts the given grain along X.
+- If a guest has an edge against its host, that edge is found. A tenon's shape is only refused if it can't be cut, and a socket that has more than a clearance of wood on each hidden side is never refused as a misfit.
 - Given a panel and the host that it runs into, the axis that's chosen for the error is one along which the panel sticks out of the host, if there is any. Of those, it has the least overlap, and is the earliest on a tie.
-- Sheets are only printed for a plan that has passed its inspection.
 
-Checked on every run, by an inspection that's only tested: sockets from different faces don't meet, no socket cuts into a tenon or leaves another joint loose, and no two panels need the same space.
+Checked on every run: no panel is empty or has its grain through its thickness, a depth is more than 0, and a shoulder isn't negative.
 
-Only tested: reading the notation, placing panels and assemblies, finding each joint's tongue and host, the sheets' text, and which lines an error shows. One test reads just the printed sheets of generated pieces, carves their panels out of cubes, puts them together and measures the play in each joint. Others mistype each number of the examples and of some close-fitting drawings, and check that an error shows its line.
+Only tested:
+- Reading the notation and working out its numbers, which includes a joint's panels and settings, how many quarter turns an angle makes, and where a panel or an assembly is put.
+- That no other good drawing is refused, how two walls share a clearance, and that each panel comes off the bench in one piece.
+- The sheets' text, including which grain and which face each is laid out by.
+- Which lines an error shows.
+
+The main test grows random pieces of up to eight panels, and draws them with nested, turned assemblies. A model that carves cubes has to refuse the same ones, at the same stage. For the rest, the test reads the printed sheets, carves each panel, compares it with the model's and measures the play in each joint. Other tests mistype each number of the examples, of some close-fitting drawings and of random ones, and check that an error shows its line and none of another axis. `stet test --for 5m` tries more of both.
 
 Not checked: whether there's an order in which the parts can be slid together, whether they're strong enough, and whether a router's round bit can reach a square corner.
