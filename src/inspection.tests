@@ -120,6 +120,30 @@ test "a tongue that another cut thins all the way along is loose" {
     == "6 (1 2 3 4 5 7): the dado for `shelf` in `post` would be loose, since other cuts leave it nothing to bear on at the top"
 }
 
+// Lines 3 and 4.
+const side_and_rail =
+  "panel side ply x 0.. y 0..300 z 0..700\npanel rail ply x side..400 y 100.. z 100..160"
+
+const unseated = "the mortise for `rail` in `side` would be loose, since the cuts leave the tenon's shoulders nothing to seat on"
+
+test "a tenon's shoulders can't be lost in its mortise's clearance" {
+  drawing = "{side_and_rail}\ntenon rail into side {each("through", "depth 9")}"
+  expect refusal("{drawing} thickness 17.8 shoulder 0.1") == "5 (1 2 3 4): {unseated}"
+  expect refusal("{drawing} thickness 17.799 shoulder 0.1") == ""
+  expect refusal("{drawing} thickness 17.8 shoulder 0.101") == ""
+}
+
+test "a groove can't take away all that a tenon's shoulders seat on" {
+  drawing = """
+    {side_and_rail}
+    panel wall ply x side..400 y 100.. z 300..600
+    tenon rail into side through
+    dado wall into side depth 9
+    """
+  expect refusal(drawing) == ""
+  expect refusal("{drawing} through") == "6 (1 2 3 4 5 7): {unseated}"
+}
+
 test "two assemblies in one place are blamed on the line that placed the second" {
   expect refusal(
     "assembly one \{\npanel p ply x 0.. y 0..9 z 0..90\n}\nplace a = one\nplace b = one y 8.."
