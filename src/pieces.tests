@@ -93,6 +93,9 @@ fn check_play(sketch: Sketch, wood: [Set<Vector>], mating: Mating) {
   expect across.sum() == joint.clearance
   expect across.size == if joint.kind == :rabbet { 1 } else { 2 }
 
+  // Pushed home, the panel stops where it's drawn.
+  expect play(wood[joint.guest].keys(), host, edge.axis, edge.step) == 0
+
   below = if joint.kind == :tenon { joint.clearance } else { 0 }
   expect play(tongue, host, edge.axis, edge.step)
     == if joint.comes_out() { none } else { some(below) }

@@ -359,6 +359,32 @@ pub spec fn is_held(plan: Plan, index: Int) -> Bool {
   }
 }
 
+// `next` is one step on from `speck`, in a direction.
+pub spec fn is_next_to(speck: Speck, direction: Side, next: Speck) -> Bool {
+  every axis: Axis {
+    next.along(axis) - speck.along(axis)
+      == if axis != direction.axis { 0 } else if direction.is_high { 1 } else { -1 }
+  }
+}
+
+// If one part moved even a step in a direction, it would run into the other.
+pub spec fn is_blocked(part: Part, direction: Side, other: Part) -> Bool {
+  any own: Speck {
+    any next: Speck {
+      has_wood(part, own) and has_wood(other, next) and is_next_to(own, direction, next)
+    }
+  }
+}
+
+// A panel can't be pushed into its host any farther than it's drawn.
+pub spec fn is_seated(plan: Plan, index: Int) -> Bool {
+  joint = plan.piece.joints.get(index) else return false
+  mating = plan.matings.get(index) else return false
+  guest = plan.parts.get(joint.guest) else return false
+  host = plan.parts.get(joint.host) else return false
+  is_blocked(guest, mating.fit.face.opposite(), host)
+}
+
 // No joint or panel spoils another.
 pub spec fn goes_together(plan: Plan) -> Bool {
   (every panel, part in plan.parts {
@@ -370,6 +396,6 @@ pub spec fn goes_together(plan: Plan) -> Bool {
       }
     })
     and every joint in 0..plan.matings.size {
-      has_whole_tenon(plan, joint) and is_held(plan, joint)
+      has_whole_tenon(plan, joint) and is_held(plan, joint) and is_seated(plan, joint)
     }
 }
