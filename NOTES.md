@@ -25,7 +25,7 @@
 - Two walls share the clearance equally, and the high side gets an odd step. A single wall takes it all, so a rabbeted panel stays flush.
 - A dado or a rabbet runs out at an end that its tongue reaches. If it would only get there by its clearance, it's refused.
 - One edge may go into several panels by dados or rabbets of the same depth. An edge with a tenon has no other joint, and an edge with a tongue can't take a socket.
-- A tenon needs a cheek or a shoulder to seat on, and a mortise needs wood on all four sides.
+- A tenon needs a cheek or a shoulder to seat on, and some of that has to meet wood once the clearance and any grooves are cut. A mortise needs wood on all four sides.
 - Other sockets in one face may cross, so long as some of each joint's floor and side walls, and each end wall of a mortise, still faces its tongue.
 - An assembly sees the materials, dimensions, assemblies and clearance from above its definition, and may reuse their names. It can't see panels outside it. One that's never placed is only checked for syntax.
 - Without `grain`, the longer side is judged without tongues, and a square panel takes the earlier of x, y and z.

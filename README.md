@@ -98,6 +98,7 @@ Proved of any plan that gets its sheets:
 - A socket opens on no side of its host but those that its joint calls for. It doesn't touch a socket from another face, and no two through mortises touch.
 - The cuts leave exactly the panel and its tongues, less its sockets. No socket cuts into a tenon or its root.
 - Some of each tongue still faces its socket's floor and side walls, and a mortise's end walls too.
+- No panel can be pushed into its host any farther than it's drawn, because wood meets wood there.
 - No two panels need the same speck of wood.
 
 Also proved:

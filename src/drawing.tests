@@ -57,7 +57,9 @@ fn Guest.text(self, name: Str, x: Str) -> Text {
   text.add("{@joint.name} {name} into host clearance {@clearance()}")
   if @is_through { text.add(" through") }
   if not @comes_out() { text.add(" depth {@depth}") }
-  if @joint == :tenon { text.add(" thickness 2 shoulder 1") }
+
+  // The shoulders have to reach past the clearance, or they'd have nothing to seat on.
+  if @joint == :tenon { text.add(" thickness 2 shoulder {1 + @clearance() / 2}") }
   "{text}\n"
 }
 

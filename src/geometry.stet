@@ -92,6 +92,9 @@ pub fn Block.beside(self, side: Side, thickness: Int) -> Block {
   @spanning(side.axis, Span { low, high: low + thickness })
 }
 
+// Returns the layer, one step thick, that lies just inside one side.
+pub fn Block.skin(self, side: Side) -> Block { @beside(side, 0).beside(side.opposite(), 1) }
+
 // Returns this block with one side moved outward.
 pub fn Block.extended(self, side: Side, by: Int) -> Block { @hull(@beside(side, by)) }
 

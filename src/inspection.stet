@@ -3,10 +3,12 @@ import ./carving { Speck, any_holds, holds, is_cut_away, remains }
 import ./geometry { Axis, Block, Side }
 import ./lines { Lines }
 import ./machining { Cut, Mating, Part, Plan, on_every_axis }
+import ./piece { Joint }
 import ./problem { Problem, Problems, check_each }
 import ./promises {
   avoids_earlier_panels, avoids_earlier_sockets, bears_on, face_each_other, goes_together,
-  has_all_joints, has_whole_tenon, has_wood, is_held, lies_in_blanks,
+  has_all_joints, has_whole_tenon, has_wood, is_blocked, is_held, is_next_to, is_seated,
+  lies_in_blanks,
 }
 import ./rotation { inset, is_within }
 
@@ -24,8 +26,12 @@ pub fn inspect(plan: Plan) fails Problems {
   }
 
   // A breakthrough also takes away a floor, and that needn't be reported twice.
-  check_each(plan.matings.size, joint => check_has_bearing(plan, joint))
-  prove every joint in 0..plan.matings.size { is_held(plan, joint) }
+  check_each(plan.matings.size, joint => {
+    check_has_bearing(plan, joint)
+    check_is_seated(plan, joint)
+  })
+
+  prove every joint in 0..plan.matings.size { is_held(plan, joint) and is_seated(plan, joint) }
 
   check_each(plan.parts.size, panel => check_has_room(plan, panel))
   prove every panel in 0..plan.parts.size { avoids_earlier_panels(plan, panel) }
@@ -79,14 +85,38 @@ fn check_has_bearing(plan: Plan, index: Size) {
     if mating.fit.kind != :tenon and side.axis == mating.fit.lengthwise() { continue }
 
     culprits = loosening_cuts(guest, host, mating, side) else continue
-    var causes = plan.joint_lines(joint)
-    for cut in culprits {
-      causes.add_all(plan.joint_lines(plan.piece.joints[cut.joint]))
-    }
-
-    message = "{plan.socket_name(joint)} would be loose, since other cuts leave it nothing to bear on at the {side.name}"
-    fail plan.problem(joint, message, causes)
+    fail looseness(
+      plan,
+      joint,
+      culprits,
+      "other cuts leave it nothing to bear on at the {side.name}",
+    )
   }
+}
+
+// Any other tongue stops on its socket's floor, but a tenon stops on its shoulders. Its own mortise
+// may be as large as they are, or a groove may run under them.
+fn check_is_seated(plan: Plan, index: Size) {
+  proved require has_all_joints(plan) and is_held(plan, index)
+  claim if succeeds { is_seated(plan, index) }
+
+  (joint, fit) = (plan.piece.joints[index], plan.matings[index].fit)
+  if fit.kind != :tenon { return }
+
+  (guest, host) = (plan.parts[joint.guest], plan.parts[joint.host])
+  seat = guest.blank.common(host.blank)
+    .spanning(fit.face.axis, fit.host.skin(fit.face).along(fit.face.axis))
+  culprits = parting_cuts(guest, seat.beside(fit.face, 1), host, seat, fit.face.axis) else return
+  fail looseness(plan, joint, culprits, "the cuts leave the tenon's shoulders nothing to seat on")
+}
+
+fn looseness(plan: Plan, joint: Joint, culprits: [Cut], reason: Str) -> Problem {
+  var causes = plan.joint_lines(joint)
+  for cut in culprits {
+    causes.add_all(plan.joint_lines(plan.piece.joints[cut.joint]))
+  }
+
+  plan.problem(joint, "{plan.socket_name(joint)} would be loose, since {reason}", causes)
 }
 
 // Returns the cuts that leave a tongue nothing to bear on at one wall, or none if it has something.
@@ -97,46 +127,50 @@ fn loosening_cuts(guest: Part, host: Part, mating: Mating, side: Side) -> List<C
 
   housed = mating.fit.tongue.common(mating.socket)
   wall = housed.spanning(side.axis, mating.socket.beside(side, 1).along(side.axis))
-  skin = housed.beside(side, 0).extended(side.opposite(), 1)
+  prove housed.is_solid() and housed.at(side) == mating.fit.tongue.at(side)
+  prove is_within(wall, host.blank) and is_within(housed.skin(side), mating.fit.tongue)
+  parting_cuts(guest, housed.skin(side), host, wall, side.axis)
+}
+
+// `skin` is a layer of the guest, and `wall` is one of the host that faces it along an axis.
+// Returns the cuts that leave no wood in one facing wood in the other, or none if some still does.
+fn parting_cuts(guest: Part, skin: Block, host: Part, wall: Block, axis: Axis) -> List<Cut>? {
+  proved require skin.is_solid() and is_within(skin, guest.blank)
+  proved require wall.is_solid() and is_within(wall, host.blank)
+  proved require wall == skin.spanning(axis, wall.along(axis))
+  claim if result is none {
+    any own: Speck {
+      holds(skin, own) and has_wood(guest, own) and has_wood(host, own.moved_to(wall, axis))
+    }
+  }
+
   gap = wall.hull(skin)
   culprits = host.cuts.filter(cut => cut.block.overlaps(wall))
     + guest.cuts.filter(cut => cut.block.overlaps(skin))
 
   // Each cut is carried across the gap, since wood that faces a hole bears on nothing.
-  holes = culprits.map(cut => cut.block.spanning(side.axis, gap.along(side.axis)))
+  holes = culprits.map(cut => cut.block.spanning(axis, gap.along(axis)))
   if is_cut_away(gap, holes) { return culprits }
 
   // So some speck of the gap is in no hole. Slid either way, it meets the wood of each panel.
-  prove housed.is_solid() and housed.at(side) == mating.fit.tongue.at(side)
-  prove is_within(wall, host.blank) and is_within(skin, mating.fit.tongue)
   prove every cut in host.cuts {
-    if cut.block.overlaps(wall) {
-      holes.has(cut.block.spanning(side.axis, gap.along(side.axis)))
-    }
+    if cut.block.overlaps(wall) { holes.has(cut.block.spanning(axis, gap.along(axis))) }
   }
 
   prove every cut in guest.cuts {
-    if cut.block.overlaps(skin) {
-      holes.has(cut.block.spanning(side.axis, gap.along(side.axis)))
-    }
+    if cut.block.overlaps(skin) { holes.has(cut.block.spanning(axis, gap.along(axis))) }
   }
 
   prove every speck: Speck {
     if holds(gap, speck) and not any_holds(holes, speck) {
-      face_each_other(
-        guest,
-        host,
-        mating,
-        side,
-        speck.moved_to(skin, side.axis),
-        speck.moved_to(wall, side.axis),
-      )
+      holds(skin, speck.moved_to(skin, axis))
+        and has_wood(guest, speck.moved_to(skin, axis))
+        and has_wood(host, speck.moved_to(skin, axis).moved_to(wall, axis))
     }
   } by {
-    prove holds(skin, speck.moved_to(skin, side.axis))
-      and holds(wall, speck.moved_to(wall, side.axis))
-    prove has_wood(guest, speck.moved_to(skin, side.axis))
-    prove has_wood(host, speck.moved_to(wall, side.axis))
+    prove holds(skin, speck.moved_to(skin, axis)) and holds(wall, speck.moved_to(wall, axis))
+    prove has_wood(guest, speck.moved_to(skin, axis))
+    prove has_wood(host, speck.moved_to(wall, axis))
   }
 
   none

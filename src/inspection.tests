@@ -78,7 +78,8 @@ test "through mortises can't cut the middle out of a panel" {
     8 (1 2 3 4 7): the mortise for `d` in `top` would break through into the mortise for `a` in `top`
     """
   expect refusal("{ring} through shoulder 0.201") == ""
-  expect refusal("{ring} depth 9 shoulder 0.1") == ""
+  expect refusal("{ring} depth 9 shoulder {each("0.101", "0.2")}") == ""
+  expect refusal("{ring} depth 9 shoulder 0.1").count("nothing to seat on") == 4
 }
 
 test "a groove may run out beside a tenon, but not through it" {

@@ -1,7 +1,7 @@
 // A slow model of the rules in NOTES.md, which looks at each cube of wood. It shares no code with
 // the program.
 import ./sketch { Box, Joint, Sketch, Way, ways }
-import ./workshop { Vector }
+import ./workshop { Vector, play }
 
 // Why a piece can't be built, in the order that the rules are tried.
 pub type Fault = meeting | fitting | breaking | looseness | collision
@@ -161,5 +161,11 @@ fn check_bears(sketch: Sketch, wood: [Set<Vector>], mating: Mating) {
     })
 
     if not bears { fail Fault.looseness }
+  }
+
+  // Something has to stop the guest from going in any farther.
+  edge = mating.edge
+  if play(wood[joint.guest].keys(), wood[joint.host], edge.axis, edge.step) != 0 {
+    fail Fault.looseness
   }
 }
