@@ -40,3 +40,12 @@ test "a mixed number is one factor, and can't be mistaken for a subtraction" {
     ..,
   }
 }
+
+test "two numbers side by side aren't added up unless they make a mixed number" {
+  expect postfix(
+    each("1 200/2", "600 18/2", "18.2 1/2", "1 1/2.5", "1.2.3/4", "3/4 1/8")
+  ) fails Problem {
+    message: "two numbers need an operator between them, unless they're a whole number and a proper fraction, as in `1 1/2`",
+    ..,
+  }
+}
