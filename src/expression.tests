@@ -1,4 +1,5 @@
 import ./problem { Problem }
+import ./scope { Scope }
 
 fn postfix(text: Str) -> Text {
   var tokens = Tokens(1, text)
@@ -48,4 +49,50 @@ test "two numbers side by side aren't added up unless they make a mixed number" 
     message: "two numbers need an operator between them, unless they're a whole number and a proper fraction, as in `1 1/2`",
     ..,
   }
+}
+
+// The ways to spell a number that README.md gives. A mixed number's denominator is `part + rest`.
+type Digits = Int where 1 <= it <= 40
+
+type Spelled =
+  | whole(Digits)
+  | tenths(Digits)
+  | fraction(Digits, Digits)
+  | mixed(whole: Digits, part: Digits, rest: Digits)
+
+fn Spelled.text(self) -> Text {
+  match self {
+    :whole(whole) => "{whole}"
+    :tenths(tenths) => "{tenths / 10}.{tenths % 10}"
+    :fraction(above, below) => "{above}/{below}"
+    :mixed(whole, part, rest) => "{whole} {part}/{part + rest}"
+  }
+}
+
+// Returns a numerator and a denominator.
+fn Spelled.value(self) -> (Int, Int) {
+  match self {
+    :whole(whole) => (whole, 1)
+    :tenths(tenths) => (tenths, 10)
+    :fraction(above, below) => (above, below)
+    :mixed(whole, part, rest) => (whole * (part + rest) + part, part + rest)
+  }
+}
+
+// Returns none unless all of the text is one expression.
+fn value_of(text: Str) -> Fraction? {
+  var tokens = Tokens(1, text)
+  terms = parse(edit tokens) catch _ { return none }
+  if tokens.peek() is :end { Scope(:mm).value(terms).number } else { none }
+}
+
+test "two numbers need an operator, or else make a mixed number" (first: Spelled, second: Spelled) {
+  ((a, b), (c, d)) = (first.value(), second.value())
+  sum = Fraction(a * d + c * b, b * d)
+  expect value_of("{first.text()} + {second.text()}") == sum
+  expect value_of("-{first.text()} - {second.text()}") == Fraction(-a * d - c * b, b * d)
+  expect value_of("{first.text()} * {second.text()}") == Fraction(a * c, b * d)
+
+  is_mixed = first is :whole(_) and second is :fraction(_, _) and c < d
+  expect value_of("{first.text()} {second.text()}") == if is_mixed { some(sum) } else { none }
 }
