@@ -75,10 +75,8 @@ fn add_factor(edit tokens: Tokens, edit terms: List<Term>) {
   } else if tokens.eat("(") {
     add_sum(edit tokens, edit terms)
     tokens.demand(")")
-  } else if tokens.peek() is :number(digits) {
-    terms.push(number(tokens, digits))
-    tokens.skip()
-    if tokens.peek() is :number(_) { add_mixed_fraction(edit tokens, edit terms) }
+  } else if tokens.peek() is :number(_) {
+    add_number(edit tokens, edit terms)
   } else {
     name = parse_path(edit tokens, "a number or a name")
     if Side.from_name(name) is some(side) and tokens.eat("(") {
@@ -90,17 +88,32 @@ fn add_factor(edit tokens: Tokens, edit terms: List<Term>) {
   }
 }
 
-// Reads the `1/2` of `1 1/2`.
-fn add_mixed_fraction(edit tokens: Tokens, edit terms: List<Term>) {
-  for is_numerator in [true, false] {
-    :number(digits) = tokens.peek() else fail tokens.expected("a denominator")
-    terms.push(number(tokens, digits))
-    tokens.skip()
-    if is_numerator { tokens.demand("/") }
+// Reads `18.2` or `1 1/2`. In `600 18/2` and `3/4 1/8`, an operator has been left out.
+fn add_number(edit tokens: Tokens, edit terms: List<Term>) {
+  is_denominator = tokens.behind() is [.., :number(_), :symbol("/")]
+  whole = add_digits(edit tokens, edit terms, "a number")
+  if tokens.peek() is not :number(_) { return }
+
+  numerator = add_digits(edit tokens, edit terms, "a numerator")
+  tokens.demand("/")
+  denominator = add_digits(edit tokens, edit terms, "a denominator")
+  is_proper = numerator is some(above) and denominator is some(below) and above < below
+  if is_denominator or whole is none or not is_proper {
+    fail tokens.problem(
+      "two numbers need an operator between them, unless they're a whole number and a proper fraction, as in `1 1/2`"
+    )
   }
 
   terms.push(:operator(:divide))
   terms.push(:operator(:add))
+}
+
+// Returns their value too, unless they have a point.
+fn add_digits(edit tokens: Tokens, edit terms: List<Term>, wanted: Str) -> Int? {
+  :number(digits) = tokens.peek() else fail tokens.expected(wanted)
+  terms.push(number(tokens, digits))
+  tokens.skip()
+  digits.to_int()
 }
 
 fn number(tokens: Tokens, digits: Str) -> Term {

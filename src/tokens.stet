@@ -64,6 +64,8 @@ fn eat_dot_before(edit input: scan.Scanner, accepts: fn(Char) -> Bool) -> Bool {
 
 pub fn Tokens.peek(self) -> Token { @all.get(@read) else :end }
 
+pub fn Tokens.behind(self) -> [Token] { @all[..@read] }
+
 pub fn Tokens.skip(edit self) { @read += 1 }
 
 // Reads this word or symbol if it comes next.
