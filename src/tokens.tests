@@ -16,3 +16,12 @@ test "a stray character is named" {
   expect Tokens(7, "18.") fails Problem { message: "`.` has no meaning here", .. }
   expect Tokens(7, "\u{1b}") fails Problem { message: "U+001b has no meaning here", .. }
 }
+
+test "a comment can't hide what an editor shows as the next line" {
+  expect Tokens(7, "let a = 1  # one\rdado shelf into side depth 6") fails Problem {
+    message: "U+000d looks like a line break, but doesn't end this comment. Start a new line there",
+    ..,
+  }
+
+  expect Tokens(7, "# nothing follows\r \r").all == []
+}
