@@ -80,3 +80,26 @@ test "an assembly is opened and closed once" {
   expect complaints("place c = a x 0..5")
     == ["1: an assembly has its own size, so its ranges have to be open, as in `x 0..`"]
 }
+
+// Each of these ends a line in some editor.
+const line_ends: List<Text> = [
+  "\n",
+  "\r\n",
+  "\r",
+  "\u{b}",
+  "\u{c}",
+  "\u{85}",
+  "\u{2028}",
+  "\u{2029}",
+]
+
+test "however a line ends, the next statement is either read or complained of" {
+  (comment, end) = (each("", " #", " # note", " # a # b "), each(line_ends))
+  between = each("", "{end}", "# more{end}")
+  drawing = parse("let a = 1{comment}{end}{between}let b = 2".lines()) catch problems {
+    expect not end.has('\n') and problems.all.map(problem => problem.line) == [1]
+    return
+  }
+
+  expect drawing.statements.size == 2
+}
