@@ -18,6 +18,7 @@
 - Lengths and positions go up to 1,000,000 units either way. Brackets nest up to about 1,000 deep, and assemblies 200.
 - `1-1/2` is refused, since it could mean one and a half or a half. So is anything of its shape, such as `300-18/2`, until the minus has a space beside it.
 - A mixed number is a whole number and a proper fraction. `600 18/2`, `18.2 1/2` and `3/4 1/8` are refused, since an operator is missing.
+- A line ends with LF or CR LF. Any other line break within a comment is refused, since it would hide what follows.
 - `x`, `y`, `z` and `grain` can't be names. Materials, dimensions, panels and assemblies share one set of names, and case matters.
 - There's no default clearance, so a joint without one is refused. It may be 0.
 - Clearance is always cut from the socket, never from the tongue. A mortise gets it once in each of its three directions. A dado or a rabbet gets none in its depth.

@@ -17,8 +17,22 @@ fn starts_name(c: Char) -> Bool { c == '_' or unicode.is_letter(c) }
 pub fn Tokens.new(line: Int, text: Str) -> Tokens {
   var input = scan.new(text, scan.Comments { line: "#" }), all = List<Token>()
   while input.skip_to_token() is not none { all.push(next_token(edit input, line)) }
+  if text.cut('#').1 is some(comment) { check_hides_nothing(line, comment) }
   Tokens { line, all }
 }
+
+// Only LF ends a line here, but an editor may show what follows any of these as the next one.
+fn check_hides_nothing(line: Int, comment: Str) {
+  for c in comment.trim_end().chars {
+    if c is '\r' | '\u{b}' | '\u{c}' | '\u{85}' | '\u{2028}' | '\u{2029}' {
+      message =
+        "{code_of(c)} looks like a line break, but doesn't end this comment. Start a new line there"
+      fail Problem { line, message }
+    }
+  }
+}
+
+fn code_of(c: Char) -> Text { "U+{Int(c).hex(4)}" }
 
 fn next_token(edit input: scan.Scanner, line: Int) -> Token {
   for symbol in symbols {
@@ -37,7 +51,7 @@ fn next_token(edit input: scan.Scanner, line: Int) -> Token {
   input.skip_while(digits)
   if eat_dot_before(edit input, c => c.is_digit()) { input.skip_while(digits) }
   if input.offset() == start {
-    shown = if unicode.is_printable(first) { "`{first}`" } else { "U+{Int(first).hex(4)}" }
+    shown = if unicode.is_printable(first) { "`{first}`" } else { code_of(first) }
     fail Problem { line, message: "{shown} has no meaning here" }
   }
 
