@@ -166,6 +166,17 @@ test "assemblies that nest without end are refused" {
   expect complaint("{text}\nplace p = a299").ends_with("assemblies are nested too deeply")
 }
 
+test "an assembly that's placed without a range has to stay within the limit too" {
+  expect complaint("""
+    material ply 18
+    assembly long \{
+      panel p ply x 0.. y -1..1000000 z 0..9
+    }
+    place a = long
+    """)
+    == "5 (3): lengths and positions can't go beyond 1,000,000"
+}
+
 test "a turned assembly takes its thicknesses and its grain with it" {
   piece = built("{corner}\nplace a = corner(200, ply) turn z {each("90", "-270", "5 * 90")} x ..0")
   expect piece.panels.map(panel => (panel.drawn, panel.thin_axis, panel.grain)) == [
