@@ -177,6 +177,22 @@ test "an assembly that's placed without a range has to stay within the limit too
     == "5 (3): lengths and positions can't go beyond 1,000,000"
 }
 
+// A tenth of the limit on lengths.
+type Tenths = Int where 1 <= it <= 10
+
+test "a range that's left out is `0..`" (below: Tenths, above: Tenths, turn: Axis) {
+  left_out = """
+    material ply 18
+    assembly long \{
+      panel p ply x 5.. y -{below}00000..{above}00000 z -9..9
+    }
+    place a = long turn {turn.name} 90
+    """
+  given = "{left_out} x 0.. y 0.. z 0.."
+  expect complaint(left_out) == complaint(given)
+  if below + above <= 10 { expect built(left_out).panels == built(given).panels }
+}
+
 test "a turned assembly takes its thicknesses and its grain with it" {
   piece = built("{corner}\nplace a = corner(200, ply) turn z {each("90", "-270", "5 * 90")} x ..0")
   expect piece.panels.map(panel => (panel.drawn, panel.thin_axis, panel.grain)) == [
