@@ -15,7 +15,7 @@
 
 ## Other rules
 - Arithmetic is exact. A result is rounded once, where it's used as a length, to 0.001 mm or 0.000001 inch, and a tie goes up.
-- Lengths and positions go up to 1,000,000 units either way. Brackets nest up to about 1,000 deep, and assemblies 200.
+- Positions, and lengths that the drawing gives, go up to 1,000,000 units either way. Brackets nest up to about 1,000 deep, and assemblies 200.
 - `1-1/2` is refused, since it could mean one and a half or a half. So is anything of its shape, such as `300-18/2`, until the minus has a space beside it.
 - A mixed number is a whole number and a proper fraction. `600 18/2`, `18.2 1/2` and `3/4 1/8` are refused, since an operator is missing.
 - A line ends with LF or CR LF. Any other line break within a comment is refused, since it would hide what follows.

@@ -205,12 +205,8 @@ fn Builder.add_assembly(
     var size = Length { steps: extent.along(axis).size(), sources: angle_lines }
     for panel in inner.piece.panels { size.sources.add_all(panel.lines_along(axis)) }
 
-    (span, lines) = if placement.ranges.get(axis) is some(range) {
-      @span(axis, range, size)
-    } else {
-      (Span { low: 0, high: size.steps }, size.sources.union(Lines.of([@scope.line])))
-    }
-
+    range: Range = placement.ranges.get(axis) else :from([:number(@scope.unit.to_fraction(0))])
+    (span, lines) = @span(axis, range, size)
     target = target.spanning(axis, span)
     sources[axis] = lines
   }
