@@ -1,3 +1,4 @@
+import sim
 import ./helpers { block, summary }
 
 fn built(text: Str) -> Piece { build(syntax.parse(text.lines())) }
@@ -249,4 +250,18 @@ test "the trail goes back through an assembly's arguments" {
     place one = tray(inside) turn z 90
     """)
     == "8 (1 3 4 6 7 11): the range `x 12..6` is empty"
+}
+
+// Returns the memory that it takes to build `count` copies of some statements, with each copy's
+// number in place of N.
+fn bytes_to_build(statements: Str, count: Int) -> Int {
+  var text = "{corner}\n"
+  for number in 0..count { text.add("{statements.replace("N", "{number}")}\n") }
+  drawing = syntax.parse(text.lines())
+  sim.bytes_allocated(() => { _ = build(drawing) })
+}
+
+test "four times the assemblies take about four times the memory" {
+  assembly = "assembly aN \{\npanel p ply x 0.. y 0..9 z 0..9\n}"
+  expect bytes_to_build(assembly, 400) < 6 * bytes_to_build(assembly, 100)
 }
