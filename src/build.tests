@@ -265,3 +265,16 @@ test "four times the assemblies take about four times the memory" {
   assembly = "assembly aN \{\npanel p ply x 0.. y 0..9 z 0..9\n}"
   expect bytes_to_build(assembly, 400) < 6 * bytes_to_build(assembly, 100)
 }
+
+test "no statement costs more for the names that are above it" {
+  statement = each(
+    "material mN 18",
+    "panel pN ply x N.. y 0..9 z 0..9",
+    "assembly aN(w) \{\n}",
+    "place cN = corner(200, ply) turn z 90",
+    "place cN = corner(200, ply)\ndado cN.base into c0.side depth 6",
+    "assembly aN \{\nplace c = corner(200 + dN, ply)\n}\nplace bN = aN",
+  )
+  statements = "let dN = N\n{statement}"
+  expect bytes_to_build(statements, 400) < 6 * bytes_to_build(statements, 100)
+}
