@@ -37,7 +37,7 @@ fn Builder.run(edit self, command: Command) {
     :clearance(gap) => @scope.clearance = @scope.length_or_zero(gap, "a clearance")
     :joints(joints) => @add_joints(joints)
     :assembly(definition) => {
-      assembly = Frozen.of(Assembly { definition, scope: @scope.inner() })
+      assembly = Frozen.of(Assembly { definition, line: @scope.line, clearance: @scope.clearance })
       @scope.define(definition.name, :assembly(assembly))
     }
     :place(placement) => @place(placement)
@@ -245,11 +245,11 @@ fn Builder.build_assembly(self, placement: Placement) -> Builder {
   if placement.arguments.size != parameters.size {
     wanted = parameters.size.with_noun("argument", "arguments")
     message = "`{placement.assembly}` takes {wanted}, but is given {placement.arguments.size}"
-    fail @scope.problem(message, Lines.of([assembly.scope.line]))
+    fail @scope.problem(message, Lines.of([assembly.line]))
   }
 
   arguments = placement.arguments.map(argument => @scope.argument(argument))
-  var scope = copy assembly.scope
+  var scope = @scope.inner(assembly.value)
   for index, parameter in parameters { scope.define(parameter, arguments[index]) }
   run_all(assembly.definition.body, scope) catch inner {
     fail Problem { ..inner, causes: inner.causes.union(Lines.of([@scope.line])) }

@@ -158,6 +158,15 @@ test "an assembly sees neither itself nor the panels outside it" {
     == "6 (8): `a` isn't defined above this line"
 }
 
+test "an assembly sees no name from below it or from what places it, and keeps its own" {
+  inner = "assembly a \{\nlet h = w\n}"
+  expect complaint("{inner}\nlet w = 1\nplace b = a") == "2 (5): `w` isn't defined above this line"
+  expect complaint("{inner}\nassembly b(w) \{\nplace c = a\n}\nplace d = b(1)")
+    == "2 (5 7): `w` isn't defined above this line"
+  expect complaint("{corner}\nplace a = corner(200, ply)\nclearance -width")
+    == "10 (3): a clearance can't be negative, but is -1"
+}
+
 test "assemblies that nest without end are refused" {
   var text = "assembly a0 \{\n}"
   for level in 1..300 {

@@ -13,8 +13,8 @@ pub data Value { number: Fraction, sources: Lines }
 
 pub data Material { name: Text, thickness: Length }
 
-// An assembly keeps the names and the clearance that were in force where it was defined.
-pub data Assembly { definition: syntax.Assembly, scope: Scope }
+// An assembly keeps the clearance that was in force on the line where it was defined.
+pub data Assembly { definition: syntax.Assembly, line: Int, clearance: Length? }
 
 // The space that a panel or a placed assembly takes up, and the lines that decide it on each axis.
 pub data Extent { block: Block, sources: Map<Axis, Lines> }
@@ -30,19 +30,22 @@ pub data Definition { line: Int, meaning: Meaning }
 
 pub type Scope {
   pub readonly unit: Unit,
-  pub line: Int = 1,  // the one that's being worked on
+  pub line: Int = 1,              // the one that's being worked on
   pub clearance: Length? = none,  // for the joints that don't give their own
-  first_line: Int = 1,  // Names from above this line are inherited, and may be defined again.
-  names: Map<Text, Definition> = Map(),
+  assembly_line: Int? = none,     // where the assembly that's being built begins
+  own: Map<Text, Definition> = Map(),
+
+  // The drawing's materials, dimensions and assemblies, which every scope shares without a copy. An
+  // assembly has coordinates of its own, so nothing that has a position is here.
+  common: Frozen<Map<Text, Definition>>,
 }
 
-pub fn Scope.new(unit: Unit) -> Scope { Scope { unit } }
+pub fn Scope.new(unit: Unit) -> Scope { Scope { unit, common: Frozen.of(Map()) } }
 
-// Returns the scope for an assembly that begins on this line. It has coordinates of its own, so it
-// doesn't inherit anything that has a position.
-pub fn Scope.inner(self) -> Scope {
-  names = @names.filter((_, definition) => definition.meaning is not :panel(_, _) | :placed(_))
-  Scope { unit: @unit, line: @line, clearance: @clearance, first_line: @line, names }
+// Returns the scope that an assembly's body begins with.
+pub fn Scope.inner(self, assembly: Assembly) -> Scope {
+  (line, clearance) = (assembly.line, assembly.clearance)
+  Scope { unit: @unit, line, clearance, assembly_line: line, common: @common }
 }
 
 pub fn Scope.problem(self, message: Str, take causes: Lines = Lines()) -> Problem {
@@ -50,15 +53,30 @@ pub fn Scope.problem(self, message: Str, take causes: Lines = Lines()) -> Proble
 }
 
 pub fn Scope.define(edit self, name: Str, take meaning: Meaning) {
-  if @names.get(name) is some(earlier) and earlier.line >= @first_line {
+  // An assembly may define a name from above it again.
+  if @lookup(name) is some(earlier) and earlier.line >= (@assembly_line else 1) {
     fail @problem("`{name}` is already defined", Lines.of([earlier.line]))
   }
 
-  @names[name] = Definition { line: @line, meaning }
+  is_common = @assembly_line is none and meaning is not :panel(_, _) | :placed(_)
+  definition = Definition { line: @line, meaning }
+  if is_common {
+    @common.edit_value(names => { names[name] = definition })
+  } else {
+    @own[name] = definition
+  }
+}
+
+fn Scope.lookup(self, name: Str) -> read Definition? {
+  if @own.get(name) is some(own) { return own }
+
+  definition = try @common.value.get(name)
+  if @assembly_line is some(first) and definition.line >= first { return none }
+  definition
 }
 
 fn Scope.find(self, name: Str) -> read Definition {
-  @names.get(name) else fail @problem("`{name}` isn't defined above this line")
+  @lookup(name) else fail @problem("`{name}` isn't defined above this line")
 }
 
 pub fn Scope.material(self, name: Str) -> Material {
