@@ -1,6 +1,18 @@
 # Notes
 
 ## Open questions
+- **Should a piece be refused if its joints all fit, but there's no order in which to slide them together?** It gets its sheets, though rule 4 could be read as forbidding that. The alternative is to search for an order, which might refuse a piece that goes together by tilting or flexing. Here, each panel's tenon locks the next:
+  ```
+  material ply 18
+  clearance 0.2
+  panel a ply x 18..200 y 0..250 z 0..
+  panel b ply x 0..     y 0..200 z 0..200
+  panel c ply x 0..200  y 200..  z 18..200
+  tenon a into b depth 9 shoulder 60
+  tenon b into c depth 9 shoulder 60
+  tenon c into a depth 9 shoulder 60
+  ```
+- **Should a range with three dots be refused?** A number may begin with its point, so `0...75` ends at 0.75. But then `0...300`, with a dot too many, makes a panel 0.3 wide. The alternative is to ask for `0..0.75`.
 - **Does a turn's angle count for the axis that it turns about?** `turn z swing` moves nothing along z, but the owner asked for the lines of an assembly's turns without naming an axis. We show them on all three.
 
 ## Rules that must always hold
@@ -26,6 +38,7 @@
 - Sockets from different faces never meet, even for mitered tenons. Nor do two through mortises, since a ring of them would cut a piece out of the panel.
 - Two walls share the clearance equally, and the high side gets an odd step. A single wall takes it all, so a rabbeted panel stays flush.
 - A dado or a rabbet runs out at an end that its tongue reaches. If it would only get there by its clearance, it's refused.
+- A dado's or a rabbet's tongue runs along the whole edge. Where the edge overhangs its host, the tongue shows.
 - One edge may go into several panels by dados or rabbets of the same depth. An edge with a tenon has no other joint, and an edge with a tongue can't take a socket.
 - A tenon needs a cheek or a shoulder to seat on, and some of that has to meet wood once the clearance and any grooves are cut. A mortise needs wood on all four sides.
 - Other sockets in one face may cross, so long as some of each joint's floor and side walls, and each end wall of a mortise, still faces its tongue.
@@ -34,6 +47,7 @@
 - Face A is the face with more cuts. If they tie, it's the one that looks right, backward or up.
 - Sheets come in the order that their panels were drawn. A drawing with no panels is a mistake.
 - An error about a number that's measured from a panel or a placed assembly shows the lines that decide where that lies along that axis, all the way back. For a placed assembly and everything in it, those are the lines of its place and of all its panels along that axis, and of all its turns' angles.
+- An error about a joint's fit or an overlap names the axes and positions of the whole piece, even within an assembly that was drawn another way round.
 - An error about an overlap shows the lines for all three axes. That's panels that run into each other, a panel that runs into its host or only meets it at a corner, a socket that breaks into another or cuts into a tenon, and a loose joint.
 - Two panels that run into each other also show the joints whose cuts in them might have made room: one that touches the overlap, is `through`, has a tongue on a panel with cuts of its own, or has a clearance at least half as thick as the wood that's in the way. Of their other cuts, only the clearance is shown.
 - To say how far a panel runs into its host, any axis along which it lies wholly within the host is passed over, unless that's so of all three. Of the rest, the one with the least overlap is named, and on a tie the earliest of x, y and z.

@@ -5,7 +5,7 @@ Describe a piece of furniture in a few lines, and get a machining sheet for each
     stet release -o out/joinery               # builds it
     out/joinery examples/bookcase.joinery     # or - to read standard input
 
-It exits with 0 once the sheets are printed, 1 for a mistake in the drawing, 2 if the file can't be read, and 3 if output was lost.
+It exits with 0 once the sheets are printed, 1 for a mistake in the drawing, 2 if the file can't be read, 3 if output was lost, and 141 if a pipe was closed early.
 
 ## A first drawing
 
@@ -103,7 +103,7 @@ Proved of any plan that gets its sheets:
 
 Also proved:
 - The change to a sheet's coordinates never mirrors, keeps a cut's size and its place in its panel, and puts the given grain along X.
-- If a guest has an edge against its host, that edge is found. A tenon's shape is only refused if it can't be cut, and a socket that has more than a clearance of wood on each hidden side is never refused as a misfit.
+- If a guest has an edge against its host, that edge is found. A tenon's shape is only refused if it can't be cut, and a socket that has more than a clearance of wood on each hidden side is never refused as a misfit, so long as a rabbet is flush with exactly one edge.
 - Given a panel and the host that it runs into, the axis that's chosen for the error is one along which the panel sticks out of the host, if there is any. Of those, it has the least overlap, and is the earliest on a tie.
 
 Checked on every run: no panel is empty or has its grain through its thickness, a depth is more than 0, and a shoulder isn't negative.
@@ -116,4 +116,4 @@ Only tested:
 
 The main test grows random pieces of up to eight panels, and draws them with nested, turned assemblies. A model that carves cubes has to refuse the same ones, at the same stage. For the rest, the test reads the printed sheets, carves each panel, compares it with the model's and measures the play in each joint. Other tests mistype each number of the examples, of some close-fitting drawings and of random ones, and check that an error shows its line and none of another axis. `stet test --for 5m` tries more of both.
 
-Not checked: whether there's an order in which the parts can be slid together, whether they're strong enough, and whether a router's round bit can reach a square corner.
+Not checked: whether there's an order in which the parts can be slid together, whether they're strong enough (a single speck of wood counts as a wall or a seat), and whether a router's round bit can reach a square corner.

@@ -1,7 +1,7 @@
 // joinery FILE
 //
 // Exits with 0 once the sheets are printed, 1 for a mistake in the drawing, 2 if it can't be read,
-// and 3 if output was lost.
+// 3 if output was lost, and 141 if a pipe was closed early.
 import cli
 import io
 import system
