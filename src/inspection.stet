@@ -167,10 +167,6 @@ fn parting_cuts(guest: Part, skin: Block, host: Part, wall: Block, axis: Axis) -
         and has_wood(guest, speck.moved_to(skin, axis))
         and has_wood(host, speck.moved_to(skin, axis).moved_to(wall, axis))
     }
-  } by {
-    prove holds(skin, speck.moved_to(skin, axis)) and holds(wall, speck.moved_to(wall, axis))
-    prove has_wood(guest, speck.moved_to(skin, axis))
-    prove has_wood(host, speck.moved_to(wall, axis))
   }
 
   none

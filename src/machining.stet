@@ -50,6 +50,8 @@ pub fn plan(take piece: Piece) -> Plan {
   // A socket's length depends on its guest's other tongues, so every tongue comes first.
   plan.add_tongues()
   plan.add_sockets()
+
+  // So far, the only cuts are the sockets.
   proof promises.sockets_are_the_first_cuts(plan)
   for joint in 0..plan.matings.size {
     // The cuts so far take away every socket, and the waste around each earlier tenon.
