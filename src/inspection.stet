@@ -6,9 +6,8 @@ import ./machining { Cut, Mating, Part, Plan, on_every_axis }
 import ./piece { Joint }
 import ./problem { Problem, Problems, check_each }
 import ./promises {
-  avoids_earlier_panels, avoids_earlier_sockets, bears_on, face_each_other, goes_together,
-  has_all_joints, has_whole_tenon, has_wood, is_blocked, is_held, is_next_to, is_seated,
-  lies_in_blanks,
+  avoids_earlier_panels, avoids_earlier_sockets, bears_on, goes_together, has_all_joints,
+  has_whole_tenon, has_wood, is_held, is_seated, lies_in_blanks,
 }
 import ./rotation { inset, is_within }
 
