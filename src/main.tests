@@ -51,6 +51,29 @@ test "a mistake stops every sheet" with scenarios {
   })
 }
 
+test "a dot too many stops every sheet, and the error shows its line" with scenarios {
+  ranges = each("y 0...300 z 100..", "y 0..300 z ...400")
+  with_tool(() => {
+    input = """
+      material ply 18
+      clearance 0.2
+      panel side ply x 0.. y 0..300 z -100..700
+      panel shelf ply x side..500 {ranges}
+      dado shelf into side depth 6
+      """
+    expect run_command("-", input: input) == CommandResult {
+      exit_code: 1,
+      stderr: """
+        stdin:4: there are too many dots in a row. A range has two, as in `0..300` or `0..0.75`
+        > 4 | panel shelf ply x side..500 {ranges}
+
+        joinery: 1 problem, so no sheets were issued
+
+        """,
+    }
+  })
+}
+
 test "a file that can't be read" with scenarios {
   with_tool(() => {
     write_file("binary", [u8(0xff)])
