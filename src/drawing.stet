@@ -10,6 +10,9 @@ pub fn to_sheets(source: [Str]) -> Text fails Problems {
   // No sheet is made from a plan that hasn't passed its inspection.
   claim before sheets.render(rendered) { inspection.inspect(rendered) returned _ }
 
+  // Nor from a drawing that has three dots in a row outside a comment.
+  claim if succeeds { every line in source { not line.cut('#').0.contains("...") } }
+
   drawing = syntax.parse(source)
   piece = build.build(drawing) catch problem { fail Problems { all: [problem] } }
   if piece.panels.is_empty() {

@@ -103,3 +103,33 @@ test "however a line ends, the next statement is either read or complained of" {
 
   expect drawing.statements.size == 2
 }
+
+const every_statement = """
+  units inch
+  material ply 23/32  # as measured
+  clearance .01
+
+  assembly tee(w) \{
+    panel a ply x 0.. y 0..0.75 z .5..w  # 1 # 2
+    dado a, b into c.d depth 1 1/2
+  }
+  let h = -(2 * top(a))
+  place one = tee(9) turn z 90 x ..400
+  """
+
+test "three or more dots are refused anywhere in a line, except in its comment" {
+  (dots, source) = (".".repeat(each(3..=5)), every_statement.lines())
+  index = each(0..source.size)
+  line = source[index]
+  for at in 0..=line.size {
+    dotted = "{line[..at]}{dots}{line[at..].trim_prefix("..").trim_prefix(".")}"
+    var mistyped = copy source
+    mistyped[index] = dotted
+    first = complaints(mistyped.join("\n")).first()
+    if line[..at].has('#') {
+      expect first is none
+    } else {
+      expect first is some(said) and said.starts_with("{index + 1}: ") and said.contains("dots")
+    }
+  }
+}
