@@ -12,7 +12,6 @@
   tenon b into c depth 9 shoulder 60
   tenon c into a depth 9 shoulder 60
   ```
-- **Should a range with three dots be refused?** A number may begin with its point, so `0...75` ends at 0.75. But then `0...300`, with a dot too many, makes a panel 0.3 wide. The alternative is to ask for `0..0.75`.
 - **Does a turn's angle count for the axis that it turns about?** `turn z swing` moves nothing along z, but the owner asked for the lines of an assembly's turns without naming an axis. We show them on all three.
 
 ## Rules that must always hold
@@ -30,6 +29,7 @@
 - Positions, and lengths that the drawing gives, go up to 1,000,000 units either way. Brackets nest up to about 1,000 deep, and assemblies 200.
 - `1-1/2` is refused, since it could mean one and a half or a half. So is anything of its shape, such as `300-18/2`, until the minus has a space beside it.
 - A mixed number is a whole number and a proper fraction. `600 18/2`, `18.2 1/2` and `3/4 1/8` are refused, since an operator is missing.
+- Three or more dots in a row, anywhere outside a comment, make a line that can't be read. `0..0.75` and `0.. .75` are fine.
 - A line ends with LF or CR LF. Any other line break within a comment is refused, since it would hide what follows.
 - `x`, `y`, `z` and `grain` can't be names. Materials, dimensions, panels and assemblies share one set of names, and case matters.
 - There's no default clearance, so a joint without one is refused. It may be 0.

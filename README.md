@@ -75,7 +75,7 @@ Each line has one statement, `#` starts a comment, and a name is defined above w
 
 **Numbers** are `18.2`, `23/32` or `1 1/2`, with `+ - * /` and brackets. `left(p)`, `right(p)`, `front(p)`, `back(p)`, `bottom(p)` and `top(p)` give where a side of a panel or a placed assembly is.
 
-**Ranges.** `10..250` has two ends. One of a panel's three ranges is open, as in `0..` or `..W`, and the material's thickness supplies its other end. In a range, a panel's name stands for its side that faces into the range, so `x left..right` is the space between two panels, and `z shelf + 200..` starts 200 above the shelf.
+**Ranges.** `10..250` has two ends. One of a panel's three ranges is open, as in `0..` or `..W`, and the material's thickness supplies its other end. In a range, a panel's name stands for its side that faces into the range, so `x left..right` is the space between two panels, and `z shelf + 200..` starts 200 above the shelf. Three dots in a row are refused anywhere outside a comment, so write `0..0.75` or `0.. .75`.
 
 **Joints.** Draw only the part of a panel that shows, with its edge against the panel that it goes into. The joint adds the tongue. It may go into a face or an edge, and a list on either side of `into` makes a joint for each pair. Any joint can have its own `clearance NUMBER`, which replaces the one above.
 - A dado or a rabbet stops where its tongue does. With `through`, it runs from end to end.
@@ -85,7 +85,7 @@ Each line has one statement, `#` starts a comment, and a name is defined above w
 
 ## What's proved, and what's tested
 
-The proofs hold for any sizes that don't overflow (lengths are limited to a million units as they're read). They start from a drawing's numbers once those are worked out, and stop at the blanks and cuts that are handed over for printing. src/promises.stet states those about a plan.
+The proofs hold for any sizes that don't overflow (lengths are limited to a million units as they're read). Apart from the one about dots, they start from a drawing's numbers once those are worked out, and stop at the blanks and cuts that are handed over for printing. src/promises.stet states those about a plan.
 
 Proved of placing:
 - A panel is as thick as its stock measures. Its grain is the one that was asked for, or else runs along a side that's no shorter than the other.
@@ -102,6 +102,7 @@ Proved of any plan that gets its sheets:
 - No two panels need the same speck of wood.
 
 Also proved:
+- A drawing that has three dots in a row outside a comment gets no sheets.
 - The change to a sheet's coordinates never mirrors, keeps a cut's size and its place in its panel, and puts the given grain along X.
 - If a guest has an edge against its host, that edge is found. A tenon's shape is only refused if it can't be cut, and a socket that has more than a clearance of wood on each hidden side is never refused as a misfit, so long as a rabbet is flush with exactly one edge.
 - Given a panel and the host that it runs into, the axis that's chosen for the error is one along which the panel sticks out of the host, if there is any. Of those, it has the least overlap, and is the earliest on a tie.

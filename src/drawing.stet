@@ -5,13 +5,16 @@ import ./machining
 import ./problem { Problem, Problems }
 import ./sheets
 import ./syntax
+import ./tokens { has_three_dots }
 
 pub fn to_sheets(source: [Str]) -> Text fails Problems {
   // No sheet is made from a plan that hasn't passed its inspection.
   claim before sheets.render(rendered) { inspection.inspect(rendered) returned _ }
 
   // Nor from a drawing that has three dots in a row outside a comment.
-  claim if succeeds { every line in source { not line.cut('#').0.contains("...") } }
+  claim if succeeds {
+    every line in source { not has_three_dots(line) }
+  }
 
   drawing = syntax.parse(source)
   piece = build.build(drawing) catch problem { fail Problems { all: [problem] } }

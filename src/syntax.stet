@@ -4,7 +4,7 @@ import ./fit { Kind }
 import ./geometry { Axis }
 import ./lines { Lines }
 import ./problem { Problem, Problems, check_each }
-import ./tokens { Tokens }
+import ./tokens { Tokens, has_three_dots }
 import ./units { Unit }
 
 pub data Drawing { unit: Unit, statements: List<Statement> }
@@ -55,8 +55,13 @@ pub data Turn { axis: Axis, degrees: Expression }
 
 // Fails with a problem for each line that can't be read.
 pub fn parse(source: [Str]) -> Drawing {
+  claim if succeeds {
+    every line in source { not has_three_dots(line) }
+  }
+
   var parser = Parser {}
   check_each(source.size, index => parser.read_line(index + 1, source[index]))
+  prove every index in 0..source.size { not has_three_dots(source[index]) }
   if parser.open is some((line, assembly)) {
     fail Problems { all: [Problem { line, message: "`{assembly.name}` has no closing `}`" }] }
   }
@@ -68,6 +73,8 @@ pub fn parse(source: [Str]) -> Drawing {
 type Parser { unit: Unit? = none, statements: List<Statement> = [], open: (Int, Assembly)? = none }
 
 fn Parser.read_line(edit self, line: Int, text: Str) {
+  claim if has_three_dots(text) { fails }
+
   var tokens = Tokens(line, text)
   if tokens.peek() is :end { return }
 

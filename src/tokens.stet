@@ -14,10 +14,23 @@ const symbols: List<Text> = ["..", "+", "-", "*", "/", "(", ")", ",", "=", "\{",
 
 fn starts_name(c: Char) -> Bool { c == '_' or unicode.is_letter(c) }
 
+// Dots in the line's comment don't count.
+pub spec fn has_three_dots(text: Str) -> Bool { text.cut('#').0.contains("...") }
+
 pub fn Tokens.new(line: Int, text: Str) -> Tokens {
+  claim if has_three_dots(text) { fails }
+
+  (code, comment) = text.cut('#')
+
+  // A number may begin with its point, so `0...300` would end at 0.3.
+  if code.contains("...") {
+    message = "there are too many dots in a row. A range has two, as in `0..300` or `0..0.75`"
+    fail Problem { line, message }
+  }
+
   var input = scan.new(text, scan.Comments { line: "#" }), all = List<Token>()
   while input.skip_to_token() is not none { all.push(next_token(edit input, line)) }
-  if text.cut('#').1 is some(comment) { check_hides_nothing(line, comment) }
+  if comment is some(remark) { check_hides_nothing(line, remark) }
   Tokens { line, all }
 }
 

@@ -1,5 +1,5 @@
 test "a dot belongs to a number, a path or a range" {
-  expect Tokens(1, "0..1.5 case.tür_2..b\t...5 # 3 @ $").all == [
+  expect Tokens(1, "0..1.5 case.tür_2..b\t.. .5 # 3 @ $").all == [
     :number("0"),
     :symbol(".."),
     :number("1.5"),
