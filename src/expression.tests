@@ -1,3 +1,4 @@
+import ./helpers { complaints }
 import ./problem { Problem }
 import ./scope { Scope }
 
@@ -49,6 +50,14 @@ test "two numbers side by side aren't added up unless they make a mixed number" 
     message: "two numbers need an operator between them, unless they're a whole number and a proper fraction, as in `1 1/2`",
     ..,
   }
+}
+
+// Lines 1 to 3.
+const inches = "units inch\nmaterial ply 3/4\nlet W = 36"
+
+test "a minus that's left out after a division is refused" {
+  expect complaints("{inches}\npanel door ply x 0..{each("W/2 1/8", "W/1 1/2")} y 0.. z 0..30")
+    == "4: two numbers need an operator between them, unless they're a whole number and a proper fraction, as in `1 1/2`"
 }
 
 // The ways to spell a number that README.md gives. A mixed number's denominator is `part + rest`.
