@@ -1,6 +1,7 @@
 import ./helpers { complaints }
+import ./lines { Lines }
 import ./problem { Problem }
-import ./scope { Scope }
+import ./scope { Scope, Value }
 
 fn postfix(text: Str) -> Text {
   var tokens = Tokens(1, text)
@@ -88,11 +89,15 @@ fn Spelled.value(self) -> (Int, Int) {
   }
 }
 
-// Returns none unless all of the text is one expression.
+// Returns none unless all of the text is one expression. W is 36.
 fn value_of(text: Str) -> Fraction? {
   var tokens = Tokens(1, text)
   terms = parse(edit tokens) catch _ { return none }
-  if tokens.peek() is :end { Scope(:mm).value(terms).number } else { none }
+  if tokens.peek() is not :end { return none }
+
+  var scope = Scope(:mm)
+  scope.define("W", :dimension(Value { number: Fraction(36, 1), sources: Lines() }))
+  scope.value(terms).number
 }
 
 test "two numbers need an operator, or else make a mixed number" (first: Spelled, second: Spelled) {
@@ -104,4 +109,24 @@ test "two numbers need an operator, or else make a mixed number" (first: Spelled
 
   is_mixed = first is :whole(_) and second is :fraction(_, _) and c < d
   expect value_of("{first.text()} {second.text()}") == if is_mixed { some(sum) } else { none }
+}
+
+const dividends: List<Text> = [
+  "36", "1.5", "3/4", "4 1/2", "W", "-W", "(W - 1)", "2 * W", "W / 3/4",
+]
+
+const signs: List<Text> = ["", "-", "- ", "--"]
+
+test "a numeral after a slash with no space is the whole divisor" (numeral: Digits, next: Spelled) {
+  for dividend in dividends {
+    for sign in signs {
+      quotient = "{dividend}/{sign}{numeral}"
+      expect value_of("{quotient} {next.text()}") is none
+
+      for rest in ["", " - {next.text()}", "/{numeral + 1}"] {
+        bracketed = value_of("(({dividend})/({sign}{numeral})){rest}")
+        expect bracketed is not none and value_of("{quotient}{rest}") == bracketed
+      }
+    }
+  }
 }
