@@ -1,3 +1,4 @@
+import ./drawing
 import ./helpers { complaints }
 import ./lines { Lines }
 import ./problem { Problem }
@@ -59,6 +60,39 @@ const inches = "units inch\nmaterial ply 3/4\nlet W = 36"
 test "a minus that's left out after a division is refused" {
   expect complaints("{inches}\npanel door ply x 0..{each("W/2 1/8", "W/1 1/2")} y 0.. z 0..30")
     == "4: two numbers need an operator between them, unless they're a whole number and a proper fraction, as in `1 1/2`"
+}
+
+fn blanks(panels: Str) -> List<Text> {
+  sheets = drawing.to_sheets("{inches}\n{panels}".lines())
+  sheets.lines().filter(line => line.starts_with("Blank: ")).map(line => "{line}")
+}
+
+test "a fraction or a mixed number can be a divisor" {
+  expect blanks("""
+    panel a ply x 0..W / 3/4 y 0..36 / 1 1/2 z 0..
+    panel b ply x 0..W / 6/25.4 y 0..4 1/2 / 1 1/2 z 1..
+    panel c ply x W / -3/4..0 y 0..W/ 1 1/2 z 2..
+    panel d ply x 0..W /3/4 y 0..W / 3/4/2 z 3..
+    """)
+    == [
+      "Blank: 48 long (grain) x 24 wide x 0.75 thick, ply",
+      "Blank: 152.4 long (grain) x 3 wide x 0.75 thick, ply",
+      "Blank: 48 long (grain) x 24 wide x 0.75 thick, ply",
+      "Blank: 48 long (grain) x 24 wide x 0.75 thick, ply",
+    ]
+}
+
+test "other division goes from the left" {
+  expect blanks("""
+    panel door ply x 0..W/2 - 1/8 y 0..W/3/4 z 0..  # and so on...
+    panel strip ply x 0..W / 3 / 4 y 0.. .75 z 1..
+    panel block ply x 0..1 1/2/2 y 0..0.5 z 2..
+    """)
+    == [
+      "Blank: 17.875 long (grain) x 3 wide x 0.75 thick, ply",
+      "Blank: 3 long (grain) x 0.75 wide x 0.75 thick, ply",
+      "Blank: 0.75 long (grain) x 0.5 wide x 0.75 thick, ply",
+    ]
 }
 
 // The ways to spell a number that README.md gives. A mixed number's denominator is `part + rest`.
