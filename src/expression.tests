@@ -1,3 +1,4 @@
+import sim
 import ./drawing
 import ./helpers { complaints }
 import ./lines { Lines }
@@ -102,6 +103,7 @@ type Spelled =
   | whole(Digits)
   | tenths(Digits)
   | fraction(Digits, Digits)
+  | over_tenths(Digits, Digits)
   | mixed(whole: Digits, part: Digits, rest: Digits)
 
 fn Spelled.text(self) -> Text {
@@ -109,6 +111,7 @@ fn Spelled.text(self) -> Text {
     :whole(whole) => "{whole}"
     :tenths(tenths) => "{tenths / 10}.{tenths % 10}"
     :fraction(above, below) => "{above}/{below}"
+    :over_tenths(above, tenths) => "{above}/{tenths / 10}.{tenths % 10}"
     :mixed(whole, part, rest) => "{whole} {part}/{part + rest}"
   }
 }
@@ -119,6 +122,7 @@ fn Spelled.value(self) -> (Int, Int) {
     :whole(whole) => (whole, 1)
     :tenths(tenths) => (tenths, 10)
     :fraction(above, below) => (above, below)
+    :over_tenths(above, tenths) => (10 * above, tenths)
     :mixed(whole, part, rest) => (whole * (part + rest) + part, part + rest)
   }
 }
@@ -140,6 +144,7 @@ test "two numbers need an operator, or else make a mixed number" (first: Spelled
   expect value_of("{first.text()} + {second.text()}") == sum
   expect value_of("-{first.text()} - {second.text()}") == Fraction(-a * d - c * b, b * d)
   expect value_of("{first.text()} * {second.text()}") == Fraction(a * c, b * d)
+  expect value_of("{first.text()} / {second.text()}") == Fraction(a * d, b * c)
 
   is_mixed = first is :whole(_) and second is :fraction(_, _) and c < d
   expect value_of("{first.text()} {second.text()}") == if is_mixed { some(sum) } else { none }
@@ -158,9 +163,48 @@ test "a numeral after a slash with no space is the whole divisor" (numeral: Digi
       expect value_of("{quotient} {next.text()}") is none
 
       for rest in ["", " - {next.text()}", "/{numeral + 1}"] {
-        bracketed = value_of("(({dividend})/({sign}{numeral})){rest}")
-        expect bracketed is not none and value_of("{quotient}{rest}") == bracketed
+        check_reads_as("{quotient}{rest}", "(({dividend})/({sign}{numeral})){rest}")
       }
     }
   }
+}
+
+fn check_reads_as(text: Str, bracketed: Str) {
+  expect value_of(bracketed) is not none
+  expect (text, value_of(text)) == (text, value_of(bracketed))
+}
+
+test "a spaced operator takes two numbers as if in brackets" (first: Spelled, second: Spelled) {
+  for operator in ["+", "-", "*", "/"] {
+    for left in [first.text(), "-{first.text()}"] {
+      for right in [second.text(), "-{second.text()}"] {
+        check_reads_as("{left} {operator} {right}", "({left}) {operator} ({right})")
+      }
+    }
+  }
+}
+
+test "a product has no more digits to work out than it would with brackets" {
+  check_reads_as("4000000000 * 3000000000/8000000000", "(4000000000) * (3000000000/8000000000)")
+}
+
+test "any number after a slash with a space is one divisor, and ends there" (divisor: Spelled) {
+  for dividend in dividends {
+    for slash in [" / ", "/ ", " /", "\t/"] {
+      signed = "{sim.one_of(signs)}{divisor.text()}"
+      for rest in ["", " / 7", "/ 7", " /7", "/W", "/(7)", "/-7", "*7", " / 1 1/2"] {
+        check_reads_as("{dividend}{slash}{signed}{rest}", "(({dividend})/({signed})){rest}")
+      }
+
+      // Only a whole number can go on to make a mixed number.
+      longer = value_of("{dividend}{slash}{signed} 1/8")
+      expect longer
+        == if divisor is :whole(_) { value_of("({dividend})/({signed} 1/8)") } else { none }
+    }
+  }
+}
+
+test "the slash within a mixed number doesn't divide, even with spaces" {
+  check_reads_as("1 1 / 2/3", "(1 + 1/2)/3")
+  check_reads_as("W / 1 1 / 2", "W/(1 + 1/2)")
 }
