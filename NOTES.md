@@ -23,12 +23,15 @@
 6. **The grain runs the way I asked.**
 7. **If one wrong number turns a good drawing into a refused one, an error shows the line that has that number.**
 8. **An error about one axis shows no line that only has to do with another.**
+9. **With a space on each side of `+`, `-`, `*` or `/`, any two numbers give just what they'd give with each in brackets,** in any of README.md's spellings.
 
 ## Other rules
 - Arithmetic is exact. A result is rounded once, where it's used as a length, to 0.001 mm or 0.000001 inch, and a tie goes up.
 - Positions, and lengths that the drawing gives, go up to 1,000,000 units either way. Brackets nest up to about 1,000 deep, and assemblies 200.
 - `1-1/2` is refused, since it could mean one and a half or a half. So is anything of its shape, such as `300-18/2`, until the minus has a space beside it.
 - A mixed number is a whole number and a proper fraction. `600 18/2`, `18.2 1/2` and `3/4 1/8` are refused, since an operator is missing.
+- The slash within a mixed number doesn't divide, and may have spaces, so `1 1 / 2/3` is a third of `1 1/2`. A tab counts as a space.
+- A numeral has no sign, so `W / 3/-4` goes from the left, where `W / -3/4` has one divisor.
 - Three or more dots in a row, anywhere outside a comment, make a line that can't be read. `0..0.75` and `0.. .75` are fine.
 - A line ends with LF or CR LF. Any other line break within a comment is refused, since it would hide what follows.
 - `x`, `y`, `z` and `grain` can't be names. Materials, dimensions, panels and assemblies share one set of names, and case matters.

@@ -75,6 +75,11 @@ Each line has one statement, `#` starts a comment, and a name is defined above w
 
 **Numbers** are `18.2`, `23/32` or `1 1/2`, with `+ - * /` and brackets. `left(p)`, `right(p)`, `front(p)`, `back(p)`, `bottom(p)` and `top(p)` give where a side of a panel or a placed assembly is.
 
+**Dividing.** The spaces beside a `/` decide what the divisor is, whatever stands before it. Here, W is 36.
+- After a dividing `/` with a space on either side or both, a mixed number is one divisor. So are two numerals joined by a `/` with no space, such as `3/4` or `6/25.4`. So `W / 3/4` is 48, and `4 1/2 / 1 1/2` is 3.
+- After a `/` with no space beside it, a numeral is the whole divisor, and can't begin a mixed number. So `W/2 1/8` and `W/1 1/2` are refused for a missing operator.
+- A minus sign on the divisor changes neither of these. All other division goes from the left, so `W/3/4` and `W / 3 / 4` are both 3.
+
 **Ranges.** `10..250` has two ends. One of a panel's three ranges is open, as in `0..` or `..W`, and the material's thickness supplies its other end. In a range, a panel's name stands for its side that faces into the range, so `x left..right` is the space between two panels, and `z shelf + 200..` starts 200 above the shelf. Three dots in a row are refused anywhere outside a comment, so write `0..0.75` or `0.. .75`.
 
 **Joints.** Draw only the part of a panel that shows, with its edge against the panel that it goes into. The joint adds the tongue. It may go into a face or an edge, and a list on either side of `into` makes a joint for each pair. Any joint can have its own `clearance NUMBER`, which replaces the one above.

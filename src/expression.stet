@@ -49,9 +49,16 @@ fn add_sum(edit tokens: Tokens, edit terms: List<Term>) {
   }
 }
 
+// What a factor comes after in its product, which decides how much is read as one number.
+type After =
+  | spaced_operator  // a numeral, a mixed number or a fraction, as in `W / 3/4`
+  | unspaced_slash   // only a numeral, as in `W/3`
+  | other            // a numeral or a mixed number
+
 fn add_product(edit tokens: Tokens, edit terms: List<Term>) {
-  add_factor(edit tokens, edit terms)
+  add_factor(edit tokens, edit terms, :other)
   loop {
+    is_spaced = tokens.is_spaced()
     operator: Operator = if tokens.eat("*") {
       :multiply
     } else if tokens.eat("/") {
@@ -60,23 +67,29 @@ fn add_product(edit tokens: Tokens, edit terms: List<Term>) {
       return
     }
 
-    add_factor(edit tokens, edit terms)
+    after: After = match operator {
+      _ if is_spaced => :spaced_operator
+      :divide => :unspaced_slash
+      else => :other
+    }
+
+    add_factor(edit tokens, edit terms, after)
     terms.push(:operator(operator))
   }
 }
 
-fn add_factor(edit tokens: Tokens, edit terms: List<Term>) {
+fn add_factor(edit tokens: Tokens, edit terms: List<Term>, after: After) {
   max_depth 1000
 
   if tokens.eat("-") {
     terms.push(number(tokens, "0"))
-    add_factor(edit tokens, edit terms)
+    add_factor(edit tokens, edit terms, after)
     terms.push(:operator(:subtract))
   } else if tokens.eat("(") {
     add_sum(edit tokens, edit terms)
     tokens.demand(")")
   } else if tokens.peek() is :number(_) {
-    add_number(edit tokens, edit terms)
+    add_number(edit tokens, edit terms, after)
   } else {
     name = parse_path(edit tokens, "a number or a name")
     if Side.from_name(name) is some(side) and tokens.eat("(") {
@@ -88,17 +101,24 @@ fn add_factor(edit tokens: Tokens, edit terms: List<Term>) {
   }
 }
 
-// Reads `18.2` or `1 1/2`. In `600 18/2` and `3/4 1/8`, an operator has been left out.
-fn add_number(edit tokens: Tokens, edit terms: List<Term>) {
-  is_denominator = tokens.behind() is [.., :number(_), :symbol("/")]
+// Reads `18.2`, `3/4` or `1 1/2`. In `600 18/2` and `W/2 1/8`, an operator has been left out.
+fn add_number(edit tokens: Tokens, edit terms: List<Term>, after: After) {
   whole = add_digits(edit tokens, edit terms, "a number")
+  is_numerator = tokens.ahead() is [:symbol("/"), :number(_), ..] and not tokens.is_spaced()
+  if is_numerator and after == :spaced_operator {
+    tokens.skip()
+    add_number(edit tokens, edit terms, :unspaced_slash)
+    terms.push(:operator(:divide))
+    return
+  }
+
   if tokens.peek() is not :number(_) { return }
 
   numerator = add_digits(edit tokens, edit terms, "a numerator")
   tokens.demand("/")
   denominator = add_digits(edit tokens, edit terms, "a denominator")
   is_proper = numerator is some(above) and denominator is some(below) and above < below
-  if is_denominator or whole is none or not is_proper {
+  if after == :unspaced_slash or whole is none or not is_proper {
     fail tokens.problem(
       "two numbers need an operator between them, unless they're a whole number and a proper fraction, as in `1 1/2`"
     )

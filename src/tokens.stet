@@ -7,7 +7,12 @@ import ./problem { Problem }
 pub type Token = word(Text) | number(Text) | symbol(Text) | end
 
 // A line's tokens, and how many of them have been read.
-pub type Tokens { pub readonly line: Int, all: List<Token>, read: Size = 0 }
+pub type Tokens {
+  pub readonly line: Int,
+  all: List<Token>,
+  follows_space: List<Bool>,  // for each token
+  read: Size = 0,
+}
 
 const digits = ascii_set("0123456789")
 const symbols: List<Text> = ["..", "+", "-", "*", "/", "(", ")", ",", "=", "\{", "}"]
@@ -29,9 +34,15 @@ pub fn Tokens.new(line: Int, text: Str) -> Tokens {
   }
 
   var input = scan.new(text, scan.Comments { line: "#" }), all = List<Token>()
-  while input.skip_to_token() is not none { all.push(next_token(edit input, line)) }
+  var follows_space = List<Bool>(), last_end = 0
+  while input.skip_to_token() is not none {
+    follows_space.push(input.offset() > last_end)
+    all.push(next_token(edit input, line))
+    last_end = input.offset()
+  }
+
   if comment is some(remark) { check_hides_nothing(line, remark) }
-  Tokens { line, all }
+  Tokens { line, all, follows_space }
 }
 
 // Only LF ends a line here, but an editor may show what follows any of these as the next one.
@@ -91,7 +102,10 @@ fn eat_dot_before(edit input: scan.Scanner, accepts: fn(Char) -> Bool) -> Bool {
 
 pub fn Tokens.peek(self) -> Token { @all.get(@read) else :end }
 
-pub fn Tokens.behind(self) -> [Token] { @all[..@read] }
+pub fn Tokens.ahead(self) -> [Token] { @all[@read..] }
+
+// Whether the next token has a space on either side of it, or both.
+pub fn Tokens.is_spaced(self) -> Bool { @follows_space[@read..].first_items(2).has(true) }
 
 pub fn Tokens.skip(edit self) { @read += 1 }
 
