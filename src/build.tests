@@ -167,6 +167,52 @@ test "an assembly sees no name from below it or from what places it, and keeps i
     == "10 (3): a clearance can't be negative, but is -1"
 }
 
+test "an assembly's body can't replace an argument" {
+  expect complaint("""
+    material ply 18
+    assembly shelf(w) \{
+      let w = 500
+      panel board ply x 0..w y 0..250 z 0..
+    }
+    place one = shelf(800)
+    """)
+    == "3 (2 6): `w` is already defined"
+}
+
+const definitions: List<Text> = [
+  "let w = 500",
+  "material w 12",
+  "panel w ply x 0.. y 0..9 z 0..9",
+  "place w = corner(200, ply)",
+]
+
+// The heading is on line 10.
+fn complaint_of_assembly(above: Str, parameters: Str, body: Str) -> Text {
+  arguments = parameters.replace("w", "800")
+  complaint("""
+    {corner}
+    {above}
+    assembly a({parameters}) \{
+      {body}
+      panel p ply x 0.. y 0..9 z 0..9
+    }
+    place b = a({arguments})
+    """)
+}
+
+test "a name is defined only once in an assembly, as a parameter or by any statement" {
+  (above, first) = (each("", "let w = 1"), each(definitions))
+  expect complaint_of_assembly(above, "w", "") == "no complaint"
+  expect complaint_of_assembly(above, "", first) == "no complaint"
+
+  expect complaint_of_assembly(above, "w, w", "") == "10: `w` is already defined"
+  expect complaint_of_assembly(above, "w", first) == "11 (10 14): `w` is already defined"
+  for second in definitions {
+    expect complaint_of_assembly(above, "", "{first}\n{second}")
+      == "12 (11 15): `w` is already defined"
+  }
+}
+
 test "assemblies that nest without end are refused" {
   var text = "assembly a0 \{\n}"
   for level in 1..300 {

@@ -53,6 +53,11 @@ pub fn Scope.problem(self, message: Str, take causes: Lines = Lines()) -> Proble
 }
 
 pub fn Scope.define(edit self, name: Str, take meaning: Meaning) {
+  // Within an assembly, a name is refused just if it's defined in the heading or the body.
+  claim if old @assembly_line is some(heading) {
+    fails == ((old @own).get(name) is some(earlier) and heading <= earlier.line)
+  }
+
   // An assembly may define a name from above it again.
   if @lookup(name) is some(earlier) and earlier.line >= (@assembly_line else 1) {
     fail @problem("`{name}` is already defined", Lines.of([earlier.line]))
