@@ -25,6 +25,7 @@
 8. **An error about one axis shows no line that only has to do with another.**
 9. **With a space on each side of `+`, `-`, `*` or `/`, any two numbers give just what they'd give with each in brackets,** in any of README.md's spellings.
 10. **A name is defined only once in an assembly,** and its parameters count.
+11. **An assembly sees only the clearance from above its definition,** and never the one where it's placed.
 
 ## Other rules
 - Arithmetic is exact. A result is rounded once, where it's used as a length, to 0.001 mm or 0.000001 inch, and a tie goes up.

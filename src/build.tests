@@ -213,6 +213,48 @@ test "a name is defined only once in an assembly, as a parameter or by any state
   }
 }
 
+test "a joint in an assembly can't use a clearance from below its definition" {
+  expect complaint("""
+    material ply 18
+    assembly tee \{
+      panel side ply x 0.. y 0..300 z 0..700
+      panel shelf ply x side..500 y 0..300 z 300..
+      dado shelf into side depth 6
+    }
+    clearance 2
+    place one = tee
+    """)
+    == "5 (8): this joint needs a `clearance`, on its line or above it"
+}
+
+fn clearance_text(gap: Int?) -> Text {
+  if gap is some(mm) { "clearance {mm}" } else { "" }
+}
+
+test "an assembly's joint takes the nearest clearance above it, wherever it's placed" {
+  (above, inside) = (each(none, some(1)), each(none, some(2)))
+  (below, in_placer) = (each(none, some(3)), each(none, some(4)))
+  text = """
+    {clearance_text(above)}
+    assembly tee \{
+      {three_panels}
+      {clearance_text(inside)}
+      dado a into b depth 6
+    }
+    {clearance_text(below)}
+    assembly placer \{
+      {clearance_text(in_placer)}
+      place one = tee
+    }
+    place all = {each("tee", "placer")}
+    """
+  if (inside else above) is some(mm) {
+    expect built(text).joints.map(joint => joint.clearance.steps) == [mm * 1000]
+  } else {
+    expect complaint(text).ends_with("this joint needs a `clearance`, on its line or above it")
+  }
+}
+
 test "assemblies that nest without end are refused" {
   var text = "assembly a0 \{\n}"
   for level in 1..300 {

@@ -44,6 +44,9 @@ pub fn Scope.new(unit: Unit) -> Scope { Scope { unit, common: Frozen.of(Map()) }
 
 // Returns the scope that an assembly's body begins with.
 pub fn Scope.inner(self, assembly: Assembly) -> Scope {
+  // The clearance that's in force where it's placed has no say, even if the assembly has none.
+  claim identical(result.clearance, assembly.clearance)
+
   (line, clearance) = (assembly.line, assembly.clearance)
   Scope { unit: @unit, line, clearance, assembly_line: line, common: @common }
 }
