@@ -1,24 +1,10 @@
 # Notes
 
-## Open questions
-- **Should a piece be refused if its joints all fit, but there's no order in which to slide them together?** It gets its sheets, though rule 4 could be read as forbidding that. The alternative is to search for an order, which might refuse a piece that goes together by tilting or flexing. Here, each panel's tenon locks the next:
-  ```
-  material ply 18
-  clearance 0.2
-  panel a ply x 18..200 y 0..250 z 0..
-  panel b ply x 0..     y 0..200 z 0..200
-  panel c ply x 0..200  y 200..  z 18..200
-  tenon a into b depth 9 shoulder 60
-  tenon b into c depth 9 shoulder 60
-  tenon c into a depth 9 shoulder 60
-  ```
-- **Does a turn's angle count for the axis that it turns about?** `turn z swing` moves nothing along z, but the owner asked for the lines of an assembly's turns without naming an axis. We show them on all three.
-
 ## Rules that must always hold
 1. **What I cut goes together.** Every tongue lands in its socket, whatever the stock measures and however a panel or an assembly is turned. No sheet is a mirror image of its panel.
 2. **Clearance is counted once.** A socket is wider than its tongue by exactly the joint's clearance.
 3. **No cut comes out where I didn't ask.** A socket doesn't break through the far face, out of an edge or into a socket from another face.
-4. **I get no sheets for a piece that can't be built.** One joint that can't fit, or two panels that need the same space, stops them all.
+4. **I get no sheets for a piece whose parts don't fit.** One joint that can't fit, or two panels that need the same space, stops them all.
 5. **An error shows me the lines to mend.**
 6. **The grain runs the way I asked.**
 7. **If one wrong number turns a good drawing into a refused one, an error shows the line that has that number.**
@@ -26,15 +12,15 @@
 9. **With a space on each side of `+`, `-`, `*` or `/`, any two numbers give just what they'd give with each in brackets,** in any of README.md's spellings.
 10. **A name is defined only once in an assembly,** and its parameters count.
 11. **An assembly sees only the clearance from above its definition,** and never the one where it's placed.
+12. **A line with three or more dots in a row outside its comment never gets sheets.** It's a line that can't be read, and the error shows it.
 
 ## Other rules
 - Arithmetic is exact. A result is rounded once, where it's used as a length, to 0.001 mm or 0.000001 inch, and a tie goes up.
 - Positions, and lengths that the drawing gives, go up to 1,000,000 units either way. Brackets nest up to about 1,000 deep, and assemblies 200.
 - `1-1/2` is refused, since it could mean one and a half or a half. So is anything of its shape, such as `300-18/2`, until the minus has a space beside it.
-- A mixed number is a whole number and a proper fraction. `600 18/2`, `18.2 1/2` and `3/4 1/8` are refused, since an operator is missing.
+- A mixed number is a whole number and a proper fraction. `1 5/4`, `600 18/2`, `18.2 1/2` and `3/4 1/8` are refused, since an operator is missing.
 - The slash within a mixed number doesn't divide, and may have spaces, so `1 1 / 2/3` is a third of `1 1/2`. A tab counts as a space.
 - A numeral has no sign, so `W / 3/-4` goes from the left, where `W / -3/4` has one divisor.
-- Three or more dots in a row, anywhere outside a comment, make a line that can't be read. `0..0.75` and `0.. .75` are fine.
 - A line ends with LF or CR LF. Any other line break within a comment is refused, since it would hide what follows.
 - `x`, `y`, `z` and `grain` can't be names. Materials, dimensions, panels and assemblies share one set of names, and case matters.
 - There's no default clearance, so a joint without one is refused. It may be 0.
@@ -47,11 +33,13 @@
 - One edge may go into several panels by dados or rabbets of the same depth. An edge with a tenon has no other joint, and an edge with a tongue can't take a socket.
 - A tenon needs a cheek or a shoulder to seat on, and some of that has to meet wood once the clearance and any grooves are cut. A mortise needs wood on all four sides.
 - Other sockets in one face may cross, so long as some of each joint's floor and side walls, and each end wall of a mortise, still faces its tongue.
+- A piece whose joints all fit gets its sheets, even if there's no order in which to slide them together. That order is the maker's to judge.
 - An assembly sees the materials, dimensions, assemblies and clearance from above its definition, and may reuse their names. It can't see panels outside it. One that's never placed is only checked for syntax.
 - Without `grain`, the longer side is judged without tongues, and a square panel takes the earlier of x, y and z.
 - Face A is the face with more cuts. If they tie, it's the one that looks right, backward or up.
 - Sheets come in the order that their panels were drawn. A drawing with no panels is a mistake.
 - An error about a number that's measured from a panel or a placed assembly shows the lines that decide where that lies along that axis, all the way back. For a placed assembly and everything in it, those are the lines of its place and of all its panels along that axis, and of all its turns' angles.
+- A turn's angle counts on all three axes, including the one that it turns about.
 - An error about a joint's fit or an overlap names the axes and positions of the whole piece, even within an assembly that was drawn another way round.
 - An error about an overlap shows the lines for all three axes. That's panels that run into each other, a panel that runs into its host or only meets it at a corner, a socket that breaks into another or cuts into a tenon, and a loose joint.
 - Two panels that run into each other also show the joints whose cuts in them might have made room: one that touches the overlap, is `through`, has a tongue on a panel with cuts of its own, or has a clearance at least half as thick as the wood that's in the way. Of their other cuts, only the clearance is shown.

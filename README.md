@@ -90,7 +90,7 @@ Each line has one statement, `#` starts a comment, and a name is defined above w
 
 ## What's proved, and what's tested
 
-The proofs hold for any sizes that don't overflow (lengths are limited to a million units as they're read). Apart from the one about dots, they start from a drawing's numbers once those are worked out, and stop at the blanks and cuts that are handed over for printing. src/promises.stet states those about a plan.
+The proofs hold for any sizes that don't overflow (lengths are limited to a million units as they're read). Apart from those about dots and an assembly's names and clearance, they start from a drawing's numbers once those are worked out, and stop at the blanks and cuts that are handed over for printing. src/promises.stet states those about a plan.
 
 Proved of placing:
 - A panel is as thick as its stock measures. Its grain is the one that was asked for, or else runs along a side that's no shorter than the other.
@@ -108,6 +108,8 @@ Proved of any plan that gets its sheets:
 
 Also proved:
 - A drawing that has three dots in a row outside a comment gets no sheets.
+- An assembly's body begins with the clearance that's recorded with its definition, or else with none, whatever is in force where it's placed.
+- Within an assembly, a name is refused as already defined just if that assembly has recorded it, on its heading's line or a later one.
 - The change to a sheet's coordinates never mirrors, keeps a cut's size and its place in its panel, and puts the given grain along X.
 - If a guest has an edge against its host, that edge is found. A tenon's shape is only refused if it can't be cut, and a socket that has more than a clearance of wood on each hidden side is never refused as a misfit, so long as a rabbet is flush with exactly one edge.
 - Given a panel and the host that it runs into, the axis that's chosen for the error is one along which the panel sticks out of the host, if there is any. Of those, it has the least overlap, and is the earliest on a tie.
@@ -116,6 +118,7 @@ Checked on every run: no panel is empty or has its grain through its thickness, 
 
 Only tested:
 - Reading the notation and working out its numbers, which includes a joint's panels and settings, how many quarter turns an angle makes, and where a panel or an assembly is put.
+- Recording an assembly's parameters and names, and the clearance above its definition.
 - That no other good drawing is refused, how two walls share a clearance, and that each panel comes off the bench in one piece.
 - The sheets' text, including which grain and which face each is laid out by.
 - Which lines an error shows.

@@ -178,3 +178,49 @@ test "each joint goes together in each of the 24 orientations, with either grain
 
   expect seen.size == 24
 }
+
+test "panels whose tenons lock each other get their sheets, since every joint fits" {
+  text = """
+    material ply 18
+    clearance 0.2
+    panel a ply x 18..200 y 0..250 z 0..
+    panel b ply x 0.. y 0..200 z 0..200
+    panel c ply x 0..200 y 200.. z 18..200
+    tenon a into b depth 9 shoulder 60
+    tenon b into c depth 9 shoulder 60
+    tenon c into a depth 9 shoulder 60
+    """
+  expect sheet_of("a", text) == """
+    Blank: 250 long (grain) x 191 wide x 18 thick, ply
+    In the piece: X runs backward, Y runs left, face A looks up
+    Tenon: far edge, 9 long x 130 wide x 6 thick, into cut 1 of b, clearance 0.2
+    Cut  Kind      Face       X             Y            Z        Length  Width  Depth  For
+      1  mortise   A          205.9..212.1  59.9..140.1  8.8..18    80.2    6.2    9.2  c, line 8
+      2  cheek     B          0..250        182..191     0..6        250      9      6  b, line 6
+      3  cheek     A          0..250        182..191     12..18      250      9      6  b, line 6
+      4  shoulder  left end   0..60         182..191     0..18        18      9     60  b, line 6
+      5  shoulder  right end  190..250      182..191     0..18        18      9     60  b, line 6
+    """
+  expect sheet_of("b", text) == """
+    Blank: 209 long (grain) x 200 wide x 18 thick, ply
+    In the piece: X runs backward, Y runs up, face A looks right
+    Tenon: right end, 9 long x 80 wide x 6 thick, into cut 1 of c, clearance 0.2
+    Cut  Kind      Face       X            Y          Z        Length  Width  Depth  For
+      1  mortise   A          59.9..190.1  5.9..12.1  8.8..18   130.2    6.2    9.2  a, line 6
+      2  cheek     B          200..209     0..200     0..6        200      9      6  c, line 7
+      3  cheek     A          200..209     0..200     12..18      200      9      6  c, line 7
+      4  shoulder  near edge  200..209     0..60      0..18        18      9     60  c, line 7
+      5  shoulder  far edge   200..209     140..200   0..18        18      9     60  c, line 7
+    """
+  expect sheet_of("c", text) == """
+    Blank: 200 long (grain) x 191 wide x 18 thick, ply
+    In the piece: X runs right, Y runs up, face A looks forward
+    Tenon: near edge, 9 long x 80 wide x 6 thick, into cut 1 of a, clearance 0.2
+    Cut  Kind      Face       X          Y            Z        Length  Width  Depth  For
+      1  mortise   A          5.9..12.1  50.9..131.1  8.8..18    80.2    6.2    9.2  b, line 7
+      2  cheek     A          0..200     0..9         12..18      200      9      6  a, line 8
+      3  cheek     B          0..200     0..9         0..6        200      9      6  a, line 8
+      4  shoulder  left end   0..60      0..9         0..18        18      9     60  a, line 8
+      5  shoulder  right end  140..200   0..9         0..18        18      9     60  a, line 8
+    """
+}
