@@ -12,13 +12,14 @@ import ./promises {
 }
 import ./rotation { is_within }
 import ./tenon
+import ./trimming { trimmed, waste }
 
 // There's a part for each of the piece's panels, and a mating for each of its joints.
 pub data Plan { piece: Piece, parts: List<Part>, matings: List<Mating> = [] }
 
 pub data Part {
   blank: Block,  // the panel with its tongues, before anything is cut
-  body: Block,   // the same without its tenons, so as far as the panel has its full thickness
+  body: Block,   // the same without its tenons, which is what its sockets are placed in
   cuts: List<Cut> = [],
   tongues: List<Tongue> = [],
 }
@@ -26,6 +27,11 @@ pub data Part {
 // Returns the cuts that take wood from within a region.
 pub fn Part.cuts_in(self, region: Block) -> List<Block> {
   @cuts.filter_map(cut => if cut.block.overlaps(region) { some(cut.block) } else { none })
+}
+
+// Returns an edge's tongue, as its first joint has it.
+fn Part.tongue_on(self, edge: Side) -> read Tongue? {
+  @tongues.first_where(tongue => tongue.edge == edge)
 }
 
 pub data Tongue { edge: Side, length: Length, joint: Size }
@@ -54,10 +60,10 @@ pub fn plan(take piece: Piece) -> Plan {
   // So far, the only cuts are the sockets.
   proof promises.sockets_are_the_first_cuts(plan)
   for joint in 0..plan.matings.size {
-    // The cuts so far take away every socket, and the waste around each earlier tenon.
+    // The cuts so far take away every socket, and the waste around each earlier tongue.
     invariant has_all_joints(plan) and is_cut_up_to(plan, joint)
 
-    plan.add_tenon_cuts(joint)
+    plan.add_waste_cuts(joint)
   }
 
   proof promises.cutting_the_waste_finishes_the_parts(plan)
@@ -102,6 +108,12 @@ pub fn Plan.socket_name(self, joint: Joint) -> Text {
   "the {joint.kind.socket_name} for `{guest}` in `{host}`"
 }
 
+// Names a joint's tongue, as in "the tenon on `rail`".
+fn Plan.tongue_name(self, joint: Joint) -> Text {
+  name = if joint.kind == :tenon { "tenon" } else { "tongue" }
+  "the {name} on `{@piece.panels[joint.guest].name}`"
+}
+
 fn Plan.add_tongues(edit self) fails Problems {
   proved require has_right_blanks(@piece, @parts)
   claim identical(@piece, old @piece) and has_right_blanks(@piece, @parts)
@@ -124,6 +136,7 @@ fn Plan.add_tongue(edit self, index: Size) {
   edge = @meeting_edge(joint)
   tongue = Tongue { edge, length: @tongue_length(joint, edge), joint: index }
   @check_edge_is_free(joint, tongue)
+  @check_shapes_agree(joint, edge)
 
   added = @piece.panels[joint.guest].drawn.beside(edge, tongue.length.steps)
   edit part = @parts[joint.guest]
@@ -214,6 +227,27 @@ fn Plan.check_edge_is_free(self, joint: Joint, new: Tongue) {
   }
 }
 
+// An edge has one tongue, so a later joint has to ask for the shape that the first one did.
+fn Plan.check_shapes_agree(self, joint: Joint, edge: Side) {
+  first = @parts[joint.guest].tongue_on(edge) else return
+  (guest, other) = (@piece.panels[joint.guest], @piece.joints[first.joint])
+  ours = trimmed(guest.drawn, guest.thin_axis, joint)
+  theirs = trimmed(guest.drawn, guest.thin_axis, other)
+  if ours == theirs { return }
+
+  var causes = Lines.of([other.line])
+  for each in [joint, other] {
+    // Either host may have been meant for another edge.
+    causes.add_all(@piece.panels[each.host].lines_along(edge.axis).union(@corner_lines(each)))
+    for axis in Axis.all.filter(axis => ours.along(axis) != theirs.along(axis)) {
+      causes.add_all(guest.lines_along(axis).union(@sizing_lines(each, axis)))
+    }
+  }
+
+  message = "the {edge.name} edge of `{guest.name}` already has a tongue of a different shape"
+  fail @problem(joint, message, causes)
+}
+
 fn Plan.add_sockets(edit self) fails Problems {
   proved require has_all_tongues(@piece, @parts)
   proved require @matings.is_empty() and every part in @parts { part.cuts.is_empty() }
@@ -269,13 +303,40 @@ fn Plan.fit_for(self, index: Size) -> Fit {
 }
 
 fn Plan.finished_tongue(self, joint: Joint, edge: Side) -> Block {
-  guest = @piece.panels[joint.guest]
+  (guest, host) = (@piece.panels[joint.guest], @piece.panels[joint.host])
   stock = guest.drawn.beside(edge, @tongue_length(joint, edge).steps)
-  if joint.kind != :tenon {
-    return @parts[joint.guest].body.spanning(edge.axis, stock.along(edge.axis))
+  tongue = if joint.kind == :tenon {
+    @shaped_tenon(joint, edge, stock)
+  } else {
+    @shaped_tongue(joint, edge, stock)
   }
 
-  tongue = tenon.shape(
+  if not tongue.overlaps(host.drawn) {
+    axis = tongue.common(host.drawn).thinnest_axis()
+    causes = @both_along(joint, axis).union(@sizing_lines(joint, axis))
+    fail @problem(joint, "{@tongue_name(joint)} misses `{host.name}`", causes)
+  }
+
+  tongue
+}
+
+// A dado's or a rabbet's tongue also takes in the corners of any such tongues beside it.
+fn Plan.shaped_tongue(self, joint: Joint, edge: Side, stock: Block) -> Block {
+  guest = @piece.panels[joint.guest]
+  across = guest.thin_axis
+  whole = @parts[joint.guest].body.spanning(edge.axis, stock.along(edge.axis))
+  tongue = trimmed(whole, across, joint)
+  if tongue.along(across).size() > whole.along(across).size() {
+    causes = guest.lines_along(across).union(@sizing_lines(joint, across))
+    fail @problem(joint, "{@tongue_name(joint)} is thicker than its panel", causes)
+  }
+
+  tongue
+}
+
+fn Plan.shaped_tenon(self, joint: Joint, edge: Side, stock: Block) -> Block {
+  guest = @piece.panels[joint.guest]
+  tenon.shape(
     stock,
     edge,
     guest.thin_axis,
@@ -287,56 +348,55 @@ fn Plan.finished_tongue(self, joint: Joint, edge: Side) -> Block {
     var causes = guest.lines_along(axis).union(@sizing_lines(joint, axis))
     if flaw == :too_narrow { causes.add_all(@corner_lines(joint)) }
     if flaw == :no_shoulder { causes.add_all(@sizing_lines(joint, lengthwise)) }
-    fail @problem(joint, "the tenon on `{guest.name}` {flaw.message}", causes)
+    fail @problem(joint, "{@tongue_name(joint)} {flaw.message}", causes)
   }
-
-  host = @piece.panels[joint.host]
-  if not tongue.overlaps(host.drawn) {
-    axis = tongue.common(host.drawn).thinnest_axis()
-    causes = @both_along(joint, axis).union(@sizing_lines(joint, axis))
-    fail @problem(joint, "the tenon on `{guest.name}` misses `{host.name}`", causes)
-  }
-
-  tongue
 }
 
-// The lines that give a tenon's thickness, along its panel's thin axis, or else its shoulders. A
-// shoulder that isn't given comes from the thickness, and a thickness from the panel's material.
+// The lines that give a tongue's thickness, along its panel's thin axis, or else its shoulders.
 fn Plan.sizing_lines(self, joint: Joint, axis: Axis) -> Lines {
-  if joint.kind != :tenon { return Lines() }
-
   guest = @piece.panels[joint.guest]
+  if joint.kind != :tenon {
+    return if axis == guest.thin_axis { joint.thickness?.sources else Lines() } else { Lines() }
+  }
+
+  // A shoulder that isn't given comes from the thickness, and a thickness from the material.
   thickness = joint.thickness?.sources else guest.material_lines
   if axis == guest.thin_axis { thickness } else { joint.shoulder?.sources else thickness }
 }
 
-fn Plan.add_tenon_cuts(edit self, index: Size) {
+fn Plan.add_waste_cuts(edit self, index: Size) {
   proved require has_all_joints(self) and is_cut_up_to(self, index)
   claim identical(@piece, old @piece) and identical(@matings, old @matings)
   claim has_all_joints(self) and is_cut_up_to(self, index + 1)
 
   fit = @matings[index].fit
-  if fit.kind != :tenon { return }
+  edit part = @parts[@piece.joints[index].guest]
 
-  @parts[@piece.joints[index].guest].cut_tenon(fit, index)
+  // An edge with several hosts is cut once, for its first joint.
+  if part.tongues.any(tongue => tongue.edge == fit.face.opposite() and tongue.joint < index) {
+    return
+  }
+
+  part.cut_waste(fit, index)
 }
 
-fn Part.cut_tenon(edit self, fit: Fit, joint: Size) {
-  proved require fit.kind == :tenon and fit.tongue.is_solid() and is_within(fit.tongue, @blank)
+fn Part.cut_waste(edit self, fit: Fit, joint: Size) {
+  proved require fit.tongue.is_solid() and is_within(fit.tongue, @blank)
   claim identical(self, Part { ..old self, cuts: @cuts })
   claim @cuts.size >= old @cuts.size and every at, cut in old @cuts { identical(@cuts[at], cut) }
   claim every speck: Speck {
     is_cut(self, speck) == (is_cut(old self, speck) or is_waste(fit, @blank, speck))
   }
 
-  for (side, block) in tenon.waste(fit, @blank) {
-    name = if side.axis == fit.across { "cheek" } else { "shoulder" }
+  end_name = if fit.kind == :tenon { "shoulder" } else { "notch" }
+  for (side, block) in waste(fit, @blank, @body) {
+    name = if side.axis == fit.across { "cheek" } else { end_name }
     @cuts.push(Cut { name, block, face: side, width_axis: fit.face.axis, joint })
   }
 }
 
 fn Plan.check_has_no_tongue(self, joint: Joint, side: Side) {
-  tongue = @parts[joint.host].tongues.first_where(tongue => tongue.edge == side) else return
+  tongue = @parts[joint.host].tongue_on(side) else return
   message = "{@socket_name(joint)} would open on the {side.name} edge, which has a tongue"
   other = @piece.joints[tongue.joint]
   places = @drawn_along(joint, side.axis).union(@drawn_along(other, side.axis))
@@ -366,7 +426,7 @@ fn Plan.explain(self, joint: Joint, fit: Fit, misfit: Misfit) -> Problem {
       @problem(
         joint,
         "{socket} has to lie along an edge, but {spans}",
-        @both_along(joint, fit.across),
+        @both_along(joint, fit.across).union(@sizing_lines(joint, fit.across)),
       )
     }
   }

@@ -72,8 +72,8 @@ pub data Joint {
   guest: Size,
   host: Size,
   depth: Length?,      // how far the tongue goes into the host, or none for a through tenon
-  thickness: Length?,  // of a tenon, if the drawing gives it
-  shoulder: Length?,   // likewise
+  thickness: Length?,  // of the tongue or the tenon, if the drawing gives it
+  shoulder: Length?,   // of a tenon, likewise
   is_through: Bool,
   clearance: Length,
   line: Int,

@@ -37,7 +37,7 @@ pub data Joints {
 pub table Setting | is_only_for_tenons: Bool {
   depth           | false
   clearance       | false
-  thickness       | true
+  thickness       | false
   shoulder        | true
 }
 

@@ -56,17 +56,18 @@ test "a joint needs its hosts and one depth" {
     ]
 }
 
-test "a tenon is either through or has a depth, and only it has a thickness" {
+test "a tenon is either through or has a depth, and only it has a shoulder" {
   expect complaints("""
     tenon a into b through thickness 6 shoulder 5
     tenon a into b thickness 6
     tenon a into b through depth 6
+    dado a into b depth 6 shoulder 6
     dado a into b depth 6 thickness 6
     """)
     == [
       "2: expected `depth`, but the line ends",
       "3: a through tenon takes its depth from its host",
-      "4: only a tenon has a `thickness`",
+      "4: only a tenon has a `shoulder`",
     ]
 }
 

@@ -1,8 +1,7 @@
-// A tenon's shape, and the waste that's cut away to leave it.
-import ./carving { Speck, holds }
-import ./fit { Fit }
+// A tenon's shape.
 import ./geometry { Axis, Block, Side, Span, third_axis }
 import ./rotation { inset, is_within }
+import ./trimming { thinned }
 
 const nothing_left = "has nothing left once its cheeks and shoulders are cut"
 
@@ -58,40 +57,7 @@ pub fn shape(stock: Block, edge: Side, across: Axis, thickness: Int?, shoulder: 
   if 2 * set_in >= width.size() { fail Flaw.too_narrow }
   if kept == panel.size() and set_in == 0 { fail Flaw.no_shoulder }
 
-  low = panel.low + (panel.size() - kept) / 2
   stock
-    .spanning(across, Span { low, high: low + kept })
+    .spanning(across, thinned(panel, kept))
     .spanning(lengthwise, Span { low: width.low + set_in, high: width.high - set_in })
-}
-
-// Returns what to cut from each side of the blank, cheeks first.
-pub fn waste(fit: Fit, blank: Block) -> List<(Side, Block)> {
-  // Cutting the waste from the end of the blank leaves exactly the tenon.
-  claim every speck: Speck {
-    if holds(blank.spanning(fit.face.axis, fit.tongue.along(fit.face.axis)), speck) {
-      (any cut in result { holds(cut.1, speck) }) == not holds(fit.tongue, speck)
-    }
-  }
-
-  // And it takes nothing from the rest of the panel.
-  claim if fit.tongue.is_solid() and is_within(fit.tongue, blank) {
-    every cut in result {
-      is_within(cut.1, blank) and cut.1.along(fit.face.axis) == fit.tongue.along(fit.face.axis)
-    }
-  }
-
-  end = blank.spanning(fit.face.axis, fit.tongue.along(fit.face.axis))
-  var cuts = List<(Side, Block)>()
-  for axis in [fit.across, fit.lengthwise()] {
-    (whole, kept) = (end.along(axis), fit.tongue.along(axis))
-    if whole.low < kept.low {
-      cuts.push((axis.side(false), end.spanning(axis, Span { low: whole.low, high: kept.low })))
-    }
-
-    if kept.high < whole.high {
-      cuts.push((axis.side(true), end.spanning(axis, Span { low: kept.high, high: whole.high })))
-    }
-  }
-
-  cuts
 }

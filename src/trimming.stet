@@ -1,0 +1,39 @@
+// The shape of a dado's or a rabbet's tongue, and the waste that's cut away to leave it or a tenon.
+import ./fit { Fit }
+import ./geometry { Axis, Block, Side, Span }
+import ./piece { Joint }
+
+// Returns what a dado or a rabbet keeps of `stock`, whose thickness is along `across`.
+pub fn trimmed(stock: Block, across: Axis, joint: Joint) -> Block {
+  panel = stock.along(across)
+  stock.spanning(across, thinned(panel, joint.thickness?.steps else panel.size()))
+}
+
+// Centers a tongue or a tenon in its panel's thickness. The high cheek gets an odd step.
+pub fn thinned(panel: Span, thickness: Int) -> Span {
+  low = panel.low + (panel.size() - thickness) / 2
+  Span { low, high: low + thickness }
+}
+
+// Returns what to cut from each side of the blank, cheeks first. `body` is the blank without its
+// tenons. A tongue needs no notch to stop there, since the tenon's shoulder takes that corner.
+pub fn waste(fit: Fit, blank: Block, body: Block) -> List<(Side, Block)> {
+  waste_along(fit.across, fit, blank)
+    + waste_along(fit.lengthwise(), fit, if fit.kind == :tenon { blank } else { body })
+}
+
+// Returns the wood in the end of `stock` that lies on either side of a tongue, along one axis.
+fn waste_along(axis: Axis, fit: Fit, stock: Block) -> List<(Side, Block)> {
+  end = stock.spanning(fit.face.axis, fit.tongue.along(fit.face.axis))
+  (whole, kept) = (end.along(axis), fit.tongue.along(axis))
+  var cuts = List<(Side, Block)>()
+  if whole.low < kept.low {
+    cuts.push((axis.side(false), end.spanning(axis, Span { low: whole.low, high: kept.low })))
+  }
+
+  if kept.high < whole.high {
+    cuts.push((axis.side(true), end.spanning(axis, Span { low: kept.high, high: whole.high })))
+  }
+
+  cuts
+}
