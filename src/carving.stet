@@ -86,18 +86,20 @@ fn after_cut(blocks: [Block], cut: Block) -> List<Block> {
   }
 
   var left = List<Block>()
-  for block in blocks { left.append(around(block, cut)) }
+  left.reserve(blocks.size)
+  for block in blocks {
+    if block.overlaps(cut) { left.append(around(block, cut)) } else { left.push(block) }
+  }
 
   left
 }
 
 // Returns the parts of a block that lie on each side of a cut.
 fn around(block: Block, cut: Block) -> List<Block> {
+  require block.overlaps(cut)
   claim every speck: Speck {
     any_holds(result, speck) == (holds(block, speck) and not holds(cut, speck))
   }
-
-  if not block.overlaps(cut) { return [block] }
 
   gone = block.common(cut)
   parts: List<Block> = [

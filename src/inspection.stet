@@ -1,5 +1,6 @@
 // Each joint in a plan fits by itself. This finds the ones that spoil each other.
 import ./carving { Speck, any_holds, holds, is_cut_away, remains }
+import ./fragments { fragments }
 import ./geometry { Axis, Block, Side }
 import ./lines { Lines }
 import ./machining { Cut, Mating, Part, Plan, on_every_axis }
@@ -23,6 +24,8 @@ pub fn inspect(plan: Plan) fails Problems {
   prove every joint in 0..plan.matings.size {
     avoids_earlier_sockets(plan, joint) and has_whole_tenon(plan, joint)
   }
+
+  check_each(plan.parts.size, panel => check_is_in_one_piece(plan, panel))
 
   // A breakthrough also takes away a floor, and that needn't be reported twice.
   check_each(plan.matings.size, joint => {
@@ -68,6 +71,41 @@ fn check_tenon_is_whole(plan: Plan, index: Size) {
   message =
     "{plan.socket_name(other)} would cut into the tenon for `{plan.piece.panels[joint.host].name}`"
   fail plan.problem(joint, message, plan.joint_lines(joint).union(plan.joint_lines(other)))
+}
+
+// A socket may run into a cheek or a notch, but together they mustn't cut anything off.
+fn check_is_in_one_piece(plan: Plan, panel: Size) {
+  part = plan.parts[panel]
+  pieces = fragments(remains(part.blank, part.cuts_in(part.blank)))
+  if pieces.size > 1 { fail breakage(plan, panel, pieces) }
+}
+
+fn breakage(plan: Plan, panel: Size, pieces: [List<Block>]) -> Problem {
+  part = plan.parts[panel]
+  loose = pieces.map(bounds).min_by(block => Axis.all.sum(axis => block.along(axis).size()))
+    else panic("there are several pieces")
+  last = part.cuts.filter(cut => cut.block.touches(loose)).max_by(cut => cut.joint)
+    else panic("only a cut can part a blank")
+
+  // Any of its joints may have been meant to cut the loose piece away.
+  var causes = Lines()
+  for joint in part.cuts.map(cut => cut.joint) + part.tongues.map(tongue => tongue.joint) {
+    causes.add_all(plan.joint_lines(plan.piece.joints[joint]))
+  }
+
+  (name, place) = (plan.piece.panels[panel].name, place_text(plan, loose))
+  message = "the cuts would leave `{name}` in {pieces.size} pieces, one of them within {place}"
+  plan.problem(plan.piece.joints[last.joint], message, causes)
+}
+
+fn bounds(blocks: List<Block>) -> Block {
+  var hull = blocks[0]
+  for block in blocks { hull = hull.hull(block) }
+  hull
+}
+
+fn place_text(plan: Plan, block: Block) -> Text {
+  Axis.all.map(axis => "{axis.name} {plan.piece.unit.span_text(block.along(axis))}").join(" ")
 }
 
 // Other cuts may nick a joint, as a back's rabbet does a shelf's dado. But wherever a tongue and
@@ -207,8 +245,11 @@ fn collision(plan: Plan, first: Size, second: Size, shared: Block, in_the_way: [
   }
 
   names = "`{plan.piece.panels[first].name}` and `{plan.piece.panels[second].name}`"
-  place = Axis.all.map(each => "{each.name} {plan.piece.unit.span_text(shared.along(each))}")
-  Problem { line, message: "{names} run into each other, within {place.join(" ")}", causes }
+  Problem {
+    line,
+    message: "{names} run into each other, within {place_text(plan, shared)}",
+    causes,
+  }
 }
 
 // The lines where a wrong number could keep a cut from clearing the space that two panels share. A

@@ -189,3 +189,27 @@ test "those shelves are shown if two of their clearances could have made room" {
   expect refusal(drawing.replace("START", "17.6")).starts_with("6 (1 2 3 4 5): ")
   expect refusal(drawing.replace("START", "17.599")).starts_with("6 (1 2 3): ")
 }
+
+// Lines 3 to 7. The shelf's cheeks are 6 deep, and end at x 18.
+fn lined(start: Str, depth: Str) -> Text {
+  refusal("""
+    panel side ply x 0.. y 0..300 z 0..700
+    panel shelf ply x side..500 y 0..300 z 300..
+    panel liner ply x {start}.. y 0..300 z shelf..600
+    dado shelf into side depth 8 thickness 6
+    dado liner into shelf depth {depth} clearance 0
+    """)
+}
+
+test "a socket and a cheek can't cut a tongue off, or leave it on by a line" {
+  expect lined("18", each("12", "13"))
+    == "7 (1 2 3 4 5 6): the cuts would leave `shelf` in 2 pieces, one of them within x 10..18 y 0..300 z 306..312"
+  expect lined("18", "11.999") == ""
+  expect lined("18.001", "13") == ""
+}
+
+test "a socket's wall can't be wood that a cheek has taken" {
+  expect lined("18", "6.001") == ""
+  expect lined("18", "6")
+    == "7 (1 2 3 4 5 6): the dado for `liner` in `shelf` would be loose, since other cuts leave it nothing to bear on at the left"
+}

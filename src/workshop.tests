@@ -123,6 +123,7 @@ pub fn play(tongue: [Vector], host: Set<Vector>, axis: Int, step: Int) -> Int? {
 
 pub fn is_in_one_piece(wood: Set<Vector>) -> Bool {
   var unreached = copy wood, next: List<Vector> = [wood.keys()[0]]
+  _ = unreached.swap_remove(next[0])
   while next.pop() is some(cube) {
     for axis in 0..3 {
       for step in [-1, 1] {
