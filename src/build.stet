@@ -165,6 +165,7 @@ fn Builder.add_joints(edit self, joints: Joints) {
         depth: settings.get(:depth),
         thickness: settings.get(:thickness),
         shoulder: settings.get(:shoulder),
+        flush: joints.flush,
         is_through: joints.is_through,
         clearance,
         line: @scope.line,
@@ -273,7 +274,6 @@ fn Builder.quarter_turns(self, angle: Value) -> Int {
   fail @scope.problem("a turn has to be a multiple of 90 degrees", angle.sources)
 }
 
-// Joints only name their panels, so they need no turning.
 fn Builder.turn(edit self, turn: Rotation) {
   claim have_moved_together(old @piece.panels, turn, @piece.panels)
   claim identical(@piece.joints, old @piece.joints)
@@ -281,6 +281,7 @@ fn Builder.turn(edit self, turn: Rotation) {
   if turn == Rotation(:right, :top) { return }  // Most assemblies aren't turned.
 
   @piece.panels = @piece.panels.map(panel => panel.turned(turn))
+  @piece.joints = @piece.joints.map(joint => joint.turned(turn))
   for _, edit extent in @extents { extent = turn.block(extent) }
 }
 

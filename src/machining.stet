@@ -135,6 +135,7 @@ fn Plan.add_tongue(edit self, index: Size) {
   joint = @piece.joints[index]
   edge = @meeting_edge(joint)
   tongue = Tongue { edge, length: @tongue_length(joint, edge), joint: index }
+  @check_sides(joint)
   @check_edge_is_free(joint, tongue)
   @check_shapes_agree(joint, edge)
 
@@ -196,6 +197,15 @@ fn Plan.meeting_edge(self, joint: Joint) -> Side {
   }
 
   fail @problem(joint, complaint, causes)
+}
+
+// The message names no side, since the joint's line may be in an assembly that has been turned.
+fn Plan.check_sides(self, joint: Joint) {
+  guest = @piece.panels[joint.guest]
+  if joint.flush is some(side) and side.axis != guest.thin_axis {
+    message = "`flush` has to name a face of `{guest.name}`, but names an edge"
+    fail @problem(joint, message, guest.lines_along(guest.thin_axis))
+  }
 }
 
 // One edge may go into several hosts, but a blank's edge is straight, so they need the same depth.
@@ -342,6 +352,7 @@ fn Plan.shaped_tenon(self, joint: Joint, edge: Side, stock: Block) -> Block {
     guest.thin_axis,
     joint.thickness?.steps,
     joint.shoulder?.steps,
+    joint.flush,
   ) catch flaw {
     lengthwise = third_axis(edge.axis, guest.thin_axis)
     axis = if flaw == :too_narrow { lengthwise } else { guest.thin_axis }

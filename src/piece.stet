@@ -74,6 +74,7 @@ pub data Joint {
   depth: Length?,      // how far the tongue goes into the host, or none for a through tenon
   thickness: Length?,  // of the tongue or the tenon, if the drawing gives it
   shoulder: Length?,   // of a tenon, likewise
+  flush: Side?,        // the guest's face that its tongue is level with, if it isn't centered
   is_through: Bool,
   clearance: Length,
   line: Int,
@@ -81,6 +82,10 @@ pub data Joint {
   where (depth is none) == (kind == :tenon and is_through)
     and (depth?.steps else 1) > 0
     and (shoulder?.steps else 0) >= 0
+
+pub fn Joint.turned(self, turn: Rotation) -> Joint {
+  Joint { ..self, flush: @flush.map(side => turn.side(side)) }
+}
 
 // Returns this joint as it is once `offset` other panels have been put before its own.
 pub fn Joint.renumbered(self, offset: Size) -> Joint {

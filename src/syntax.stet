@@ -1,7 +1,7 @@
 // Reads a drawing's text into statements, one for each line. README.md has the grammar.
 import ./expression { Expression, parse_path }
 import ./fit { Kind }
-import ./geometry { Axis }
+import ./geometry { Axis, Side }
 import ./lines { Lines }
 import ./problem { Problem, Problems, check_each }
 import ./tokens { Tokens, has_three_dots }
@@ -32,6 +32,7 @@ pub data Joints {
   hosts: List<Text>,
   is_through: Bool,
   settings: Map<Setting, Expression>,
+  flush: Side?,
 }
 
 pub table Setting | is_only_for_tenons: Bool {
@@ -204,9 +205,16 @@ fn parse_joints(edit tokens: Tokens, kind: Kind) -> Joints {
   hosts = parse_list(edit tokens, parse_panel_name)
 
   var is_through = false, settings = Map<Setting, Expression>()
+  var flush: Side? = none
   loop {
     if not is_through and tokens.eat("through") {
       is_through = true
+      continue
+    }
+
+    if tokens.eat("flush") {
+      if flush is not none { fail tokens.problem("`flush` is given twice") }
+      flush = parse_side(edit tokens)
       continue
     }
 
@@ -227,7 +235,16 @@ fn parse_joints(edit tokens: Tokens, kind: Kind) -> Joints {
     fail tokens.expected("`depth`")
   }
 
-  Joints { kind, guests, hosts, is_through, settings }
+  if flush is not none and kind != :tenon and not settings.has(:thickness) {
+    fail tokens.problem("a {kind.name} needs a `thickness` to be `flush` with one face")
+  }
+
+  Joints { kind, guests, hosts, is_through, settings, flush }
+}
+
+fn parse_side(edit tokens: Tokens) -> Side {
+  tokens.eat_one_of(Side.from_name)
+    else fail tokens.expected("`left`, `right`, `front`, `back`, `bottom` or `top`")
 }
 
 fn parse_panel_name(edit tokens: Tokens) -> Text { parse_path(edit tokens, "a panel's name") }

@@ -71,6 +71,21 @@ test "a tenon is either through or has a depth, and only it has a shoulder" {
     ]
 }
 
+test "`flush` takes one side, needs a tongue's thickness, and can be a name" {
+  expect complaints("""
+    dado flush into flush flush top depth flush thickness flush
+    tenon a into b through flush left
+    rabbet a into b depth 6 flush top
+    dado a into b depth 6 thickness 6 flush up
+    dado a into b depth 6 thickness 6 flush top flush bottom
+    """)
+    == [
+      "3: a rabbet needs a `thickness` to be `flush` with one face",
+      "4: expected `left`, `right`, `front`, `back`, `bottom` or `top`, but found `up`",
+      "5: `flush` is given twice",
+    ]
+}
+
 test "an assembly is opened and closed once" {
   expect complaints("assembly a(w, h) \{\n}\nassembly b() \{\n}\nplace c = a(1, 2) x ..5") == []
   expect complaints("assembly a \{\nlet w = 1") == ["1: `a` has no closing `}`"]

@@ -12,10 +12,16 @@ pub table Flaw | message: Str {
   no_shoulder  | "has no shoulder to seat on. Use a dado"
 }
 
-// Centers a tenon in `stock`, which is the wood that's added to the panel's edge for it. Unless
+// Places a tenon in `stock`, which is the wood that's added to the panel's edge for it. Unless
 // they're given, it's a third as thick as the panel, and each shoulder is as much again.
-pub fn shape(stock: Block, edge: Side, across: Axis, thickness: Int?, shoulder: Int?) -> Block
-    fails Flaw {
+pub fn shape(
+  stock: Block,
+  edge: Side,
+  across: Axis,
+  thickness: Int?,
+  shoulder: Int?,
+  flush: Side?,
+) -> Block fails Flaw {
   require edge.axis != across
   spec wood = stock.along(across).size()
   spec asked = thickness else wood / 3
@@ -58,6 +64,6 @@ pub fn shape(stock: Block, edge: Side, across: Axis, thickness: Int?, shoulder: 
   if kept == panel.size() and set_in == 0 { fail Flaw.no_shoulder }
 
   stock
-    .spanning(across, thinned(panel, kept))
+    .spanning(across, thinned(panel, kept, flush))
     .spanning(lengthwise, Span { low: width.low + set_in, high: width.high - set_in })
 }

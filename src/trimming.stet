@@ -6,12 +6,16 @@ import ./piece { Joint }
 // Returns what a dado or a rabbet keeps of `stock`, whose thickness is along `across`.
 pub fn trimmed(stock: Block, across: Axis, joint: Joint) -> Block {
   panel = stock.along(across)
-  stock.spanning(across, thinned(panel, joint.thickness?.steps else panel.size()))
+  stock.spanning(across, thinned(panel, joint.thickness?.steps else panel.size(), joint.flush))
 }
 
-// Centers a tongue or a tenon in its panel's thickness. The high cheek gets an odd step.
-pub fn thinned(panel: Span, thickness: Int) -> Span {
-  low = panel.low + (panel.size() - thickness) / 2
+// Places a tongue or a tenon in its panel's thickness.
+pub fn thinned(panel: Span, thickness: Int, flush: Side?) -> Span {
+  low = match flush {
+    none => panel.low + (panel.size() - thickness) / 2  // The high cheek gets an odd step.
+    some(face) => if face.is_high { panel.high - thickness } else { panel.low }
+  }
+
   Span { low, high: low + thickness }
 }
 

@@ -86,3 +86,15 @@ test "an edge with several hosts has one thickness, and lists its cheeks once" {
   expect complaints(two_hosts("thickness 9", each("", "thickness 9.001")))
     == "7 (1 3 4 5 6): {different}"
 }
+
+test "an edge's joints have to be flush with the same face, unless that makes no difference" {
+  expect complaints(two_hosts("thickness 10 flush top", "thickness 10 {each("flush bottom", "")}"))
+    == "7 (1 3 4 5 6): {different}"
+  expect complaints(two_hosts("thickness 18 flush top", "thickness 18 flush bottom")) == ""
+}
+
+test "a tongue or a tenon can only be flush with a face" {
+  (kind, side) = (each("dado", "tenon"), each("front", "left"))
+  expect refusal("{kind} shelf into side depth 6 thickness 9 flush {side}")
+    == "5 (1 3 4): `flush` has to name a face of `shelf`, but names an edge"
+}
