@@ -1,5 +1,5 @@
 // Carries out a drawing's statements, from the top down, to find where each panel stands.
-import ./geometry { Axis, Block, Span, third_axis }
+import ./geometry { Axis, Block, Side, Span, third_axis }
 import ./lines { Lines }
 import ./piece { Joint, Length, Panel, Piece, has_placed, has_slid, have_moved_together }
 import ./problem { Problem }
@@ -150,6 +150,9 @@ fn Builder.add_joints(edit self, joints: Joints) {
     }
   }
 
+  var notches = Map<Side, Length>()
+  for side, given in joints.notches { notches[side] = @scope.positive_length(given, "a notch") }
+
   // A joint's own clearance replaces the drawing's. The two are never added.
   clearance = settings.get(:clearance)
     else @scope.clearance
@@ -166,6 +169,7 @@ fn Builder.add_joints(edit self, joints: Joints) {
         thickness: settings.get(:thickness),
         shoulder: settings.get(:shoulder),
         flush: joints.flush,
+        notches,
         is_through: joints.is_through,
         clearance,
         line: @scope.line,

@@ -2,10 +2,10 @@
 import ./geometry { Axis, Block, Side, Span, third_axis }
 import ./rotation { inset, is_within, length }
 
-pub table Kind | socket_name: Str {
-  dado         | "dado"
-  rabbet       | "rabbet"
-  tenon        | "mortise"
+pub table Kind | socket_name: Str | tongue_name: Str {
+  dado         | "dado"           | "tongue"
+  rabbet       | "rabbet"         | "tongue"
+  tenon        | "mortise"        | "tenon"
 }
 
 // A tongue, and the panel that it enters.

@@ -1,5 +1,6 @@
 // The owner's drawings with thinner and notched tongues, and their whole sheets.
 import ./drawing
+import ./helpers { complaints }
 
 // Leaves out the legend.
 fn all_sheets(text: Str) -> Text {
@@ -190,4 +191,117 @@ test "boards are joined by tongue and groove, shiplap and a flush tenon" {
       2  shoulder  near edge  0..0.5  0..0.25  0..0.75       0.75    0.5   0.25  c, line 10
       3  shoulder  far edge   0..0.5  2.75..3  0..0.75       0.75    0.5   0.25  c, line 10
     """
+}
+
+const shelves = """
+  material ply 18.2
+  clearance 0.2
+  let notch = 10
+  panel left ply x 0.. y 0..300 z 0..700
+  panel right ply x ..600 y 0..300 z 0..700
+  panel shelf ply x left..right y 0..300 z 300..
+  panel ledge ply x left..right y -20..300 z 500..
+  dado shelf into left, right depth 6 notch front notch
+  dado ledge into left, right depth 6 notch back 15 notch front 20 through
+  """
+
+test "notched shelves hide their dados, unless those are `through`" {
+  expect all_sheets(shelves) == """
+    == left ==
+    Blank: 700 long (grain) x 300 wide x 18.2 thick, ply
+    In the piece: X runs up, Y runs forward, face A looks right
+    Cut  Kind  Face  X             Y         Z           Length  Width  Depth  For
+      1  dado  A     299.9..318.3  0..290.2  12.2..18.2   290.2   18.4      6  shelf, line 8
+      2  dado  A     499.9..518.3  0..300    12.2..18.2     300   18.4      6  ledge, line 9
+
+    == right ==
+    Blank: 700 long (grain) x 300 wide x 18.2 thick, ply
+    In the piece: X runs up, Y runs backward, face A looks left
+    Cut  Kind  Face  X             Y         Z           Length  Width  Depth  For
+      1  dado  A     299.9..318.3  9.8..300  12.2..18.2   290.2   18.4      6  shelf, line 8
+      2  dado  A     499.9..518.3  0..300    12.2..18.2     300   18.4      6  ledge, line 9
+
+    == shelf ==
+    Blank: 575.6 long (grain) x 300 wide x 18.2 thick, ply
+    In the piece: X runs right, Y runs backward, face A looks up
+    Tongue: left end, 6 long x 290 wide x 18.2 thick, into cut 1 of left, clearance 0.2
+    Tongue: right end, 6 long x 290 wide x 18.2 thick, into cut 1 of right, clearance 0.2
+    Cut  Kind   Face       X             Y      Z        Length  Width  Depth  For
+      1  notch  near edge  0..6          0..10  0..18.2    18.2      6     10  left, line 8
+      2  notch  near edge  569.6..575.6  0..10  0..18.2    18.2      6     10  right, line 8
+
+    == ledge ==
+    Blank: 575.6 long (grain) x 320 wide x 18.2 thick, ply
+    In the piece: X runs right, Y runs backward, face A looks up
+    Tongue: left end, 6 long x 285 wide x 18.2 thick, into cut 2 of left, clearance 0.2
+    Tongue: right end, 6 long x 285 wide x 18.2 thick, into cut 2 of right, clearance 0.2
+    Cut  Kind   Face       X             Y         Z        Length  Width  Depth  For
+      1  notch  near edge  0..6          0..20     0..18.2    18.2      6     20  left, line 9
+      2  notch  far edge   0..6          305..320  0..18.2    18.2      6     15  left, line 9
+      3  notch  near edge  569.6..575.6  0..20     0..18.2    18.2      6     20  right, line 9
+      4  notch  far edge   569.6..575.6  305..320  0..18.2    18.2      6     15  right, line 9
+    """
+}
+
+const bay = """
+  material ply 18
+  clearance 0.2
+  assembly bay \{
+    panel near ply x 0.. y 0..100 z 0..500
+    panel far ply x 0.. y 200..300 z 0..500
+    panel shelf ply x near..400 y 0..300 z 200..
+    dado shelf into near, far depth 8 thickness 10 flush top notch front 12 notch back 20
+  }
+  place b = bay turn z 90 turn y 180
+  panel end ply x 0..300 y b.. z 0..500
+  dado b.shelf into end depth 6 thickness 9 flush top notch left 5 notch right 30
+  """
+
+test "a side turns with its assembly, and one that's named outside it doesn't" {
+  expect all_sheets(bay) == """
+    == b.near ==
+    Blank: 500 long (grain) x 100 wide x 18 thick, ply
+    In the piece: X runs up, Y runs right, face A looks backward
+    Cut  Kind  Face  X             Y          Z       Length  Width  Depth  For
+      1  dado  A     281.9..292.1  11.8..100  10..18    88.2   10.2      8  b.shelf, line 7
+
+    == b.far ==
+    Blank: 500 long (grain) x 100 wide x 18 thick, ply
+    In the piece: X runs up, Y runs right, face A looks backward
+    Cut  Kind  Face  X             Y        Z       Length  Width  Depth  For
+      1  dado  A     281.9..292.1  0..80.2  10..18    80.2   10.2      8  b.shelf, line 7
+
+    == b.shelf ==
+    Blank: 396 long (grain) x 300 wide x 18 thick, ply
+    In the piece: X runs backward, Y runs left, face A looks up
+    Tongue: left end, 8 long x 268 wide x 10 thick, into cut 1 of b.near, clearance 0.2
+    Tongue: left end, 8 long x 268 wide x 10 thick, into cut 1 of b.far, clearance 0.2
+    Tongue: right end, 6 long x 265 wide x 9 thick, into cut 1 of end, clearance 0.2
+    Cut  Kind   Face       X         Y         Z       Length  Width  Depth  For
+      1  cheek  A          0..8      0..300    10..18     300      8      8  b.near, line 7
+      2  notch  far edge   0..8      288..300  0..18       18      8     12  b.near, line 7
+      3  notch  near edge  0..8      0..20     0..18       18      8     20  b.near, line 7
+      4  cheek  B          390..396  0..300    0..9       300      6      9  end, line 11
+      5  notch  far edge   390..396  295..300  0..18       18      6      5  end, line 11
+      6  notch  near edge  390..396  0..30     0..18       18      6     30  end, line 11
+
+    == end ==
+    Blank: 500 long (grain) x 300 wide x 18 thick, ply
+    In the piece: X runs up, Y runs left, face A looks forward
+    Cut  Kind  Face  X             Y            Z       Length  Width  Depth  For
+      1  dado  A     290.9..300.1  29.9..295.1  12..18   265.2    9.2      6  b.shelf, line 11
+    """
+}
+
+test "a liner's dado can't cut off a flush tongue" {
+  expect complaints("""
+    material ply 18
+    clearance 0.2
+    panel side ply x 0.. y 0..300 z 0..700
+    panel shelf ply x side..500 y 0..300 z 300..
+    panel liner ply x side.. y 0..300 z shelf..600
+    dado shelf into side depth 8 thickness 6 flush top
+    dado liner into shelf depth 6 clearance 0
+    """)
+    == "7 (1 2 3 4 5 6): the cuts would leave `shelf` in 2 pieces, one of them within x 10..18 y 0..300 z 312..318"
 }

@@ -110,8 +110,7 @@ pub fn Plan.socket_name(self, joint: Joint) -> Text {
 
 // Names a joint's tongue, as in "the tenon on `rail`".
 fn Plan.tongue_name(self, joint: Joint) -> Text {
-  name = if joint.kind == :tenon { "tenon" } else { "tongue" }
-  "the {name} on `{@piece.panels[joint.guest].name}`"
+  "the {joint.kind.tongue_name} on `{@piece.panels[joint.guest].name}`"
 }
 
 fn Plan.add_tongues(edit self) fails Problems {
@@ -135,7 +134,7 @@ fn Plan.add_tongue(edit self, index: Size) {
   joint = @piece.joints[index]
   edge = @meeting_edge(joint)
   tongue = Tongue { edge, length: @tongue_length(joint, edge), joint: index }
-  @check_sides(joint)
+  @check_sides(joint, edge)
   @check_edge_is_free(joint, tongue)
   @check_shapes_agree(joint, edge)
 
@@ -199,12 +198,18 @@ fn Plan.meeting_edge(self, joint: Joint) -> Side {
   fail @problem(joint, complaint, causes)
 }
 
-// The message names no side, since the joint's line may be in an assembly that has been turned.
-fn Plan.check_sides(self, joint: Joint) {
+// The messages name no side, since the joint's line may be in an assembly that has been turned.
+fn Plan.check_sides(self, joint: Joint, edge: Side) {
   guest = @piece.panels[joint.guest]
   if joint.flush is some(side) and side.axis != guest.thin_axis {
     message = "`flush` has to name a face of `{guest.name}`, but names an edge"
     fail @problem(joint, message, guest.lines_along(guest.thin_axis))
+  }
+
+  lengthwise = third_axis(edge.axis, guest.thin_axis)
+  if joint.notches.any((side, _) => side.axis != lengthwise) {
+    message = "{@tongue_name(joint)} can only have a `notch` at one of its two ends"
+    fail @problem(joint, message, guest.lines_along(lengthwise).union(@corner_lines(joint)))
   }
 }
 
@@ -241,8 +246,8 @@ fn Plan.check_edge_is_free(self, joint: Joint, new: Tongue) {
 fn Plan.check_shapes_agree(self, joint: Joint, edge: Side) {
   first = @parts[joint.guest].tongue_on(edge) else return
   (guest, other) = (@piece.panels[joint.guest], @piece.joints[first.joint])
-  ours = trimmed(guest.drawn, guest.thin_axis, joint)
-  theirs = trimmed(guest.drawn, guest.thin_axis, other)
+  ours = trimmed(guest.drawn, edge, guest.thin_axis, joint)
+  theirs = trimmed(guest.drawn, edge, guest.thin_axis, other)
   if ours == theirs { return }
 
   var causes = Lines.of([other.line])
@@ -332,16 +337,30 @@ fn Plan.finished_tongue(self, joint: Joint, edge: Side) -> Block {
 
 // A dado's or a rabbet's tongue also takes in the corners of any such tongues beside it.
 fn Plan.shaped_tongue(self, joint: Joint, edge: Side, stock: Block) -> Block {
+  for side, _ in joint.notches { @check_can_notch(joint, side) }
+
   guest = @piece.panels[joint.guest]
-  across = guest.thin_axis
+  (across, lengthwise) = (guest.thin_axis, third_axis(edge.axis, guest.thin_axis))
   whole = @parts[joint.guest].body.spanning(edge.axis, stock.along(edge.axis))
-  tongue = trimmed(whole, across, joint)
-  if tongue.along(across).size() > whole.along(across).size() {
-    causes = guest.lines_along(across).union(@sizing_lines(joint, across))
-    fail @problem(joint, "{@tongue_name(joint)} is thicker than its panel", causes)
+  tongue = trimmed(whole, edge, across, joint)
+  (axis, flaw) = if tongue.along(across).size() > whole.along(across).size() {
+    (across, "is thicker than its panel")
+  } else if tongue.along(lengthwise).size() <= 0 {
+    (lengthwise, "has nothing left once its notches are cut")
+  } else {
+    return tongue
   }
 
-  tongue
+  causes = @lines_along(joint.guest, axis).union(@sizing_lines(joint, axis))
+  fail @problem(joint, "{@tongue_name(joint)} {flaw}", causes)
+}
+
+fn Plan.check_can_notch(self, joint: Joint, side: Side) {
+  tongue = @parts[joint.guest].tongue_on(side) else return
+  other = @piece.joints[tongue.joint]
+  message = "{@tongue_name(joint)} can't have a notch at the {side.name} edge, which has its own {other.kind.tongue_name}"
+  causes = @drawn_along(other, side.axis).union(@sizing_lines(joint, side.axis))
+  fail @problem(joint, message, causes.union(Lines.of([other.line])))
 }
 
 fn Plan.shaped_tenon(self, joint: Joint, edge: Side, stock: Block) -> Block {
@@ -363,11 +382,15 @@ fn Plan.shaped_tenon(self, joint: Joint, edge: Side, stock: Block) -> Block {
   }
 }
 
-// The lines that give a tongue's thickness, along its panel's thin axis, or else its shoulders.
+// The lines that give a tongue's thickness, along its panel's thin axis, or else its notches or
+// its shoulders.
 fn Plan.sizing_lines(self, joint: Joint, axis: Axis) -> Lines {
   guest = @piece.panels[joint.guest]
   if joint.kind != :tenon {
-    return if axis == guest.thin_axis { joint.thickness?.sources else Lines() } else { Lines() }
+    if axis == guest.thin_axis { return joint.thickness?.sources else Lines() }
+
+    (low, high) = (joint.notches.get(axis.side(false)), joint.notches.get(axis.side(true)))
+    return (low?.sources else Lines()).union(high?.sources else Lines())
   }
 
   // A shoulder that isn't given comes from the thickness, and a thickness from the material.

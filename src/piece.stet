@@ -71,10 +71,11 @@ pub data Joint {
   kind: Kind,
   guest: Size,
   host: Size,
-  depth: Length?,      // how far the tongue goes into the host, or none for a through tenon
+  depth: Length?,  // how far the tongue goes into the host, or none for a through tenon
   thickness: Length?,  // of the tongue or the tenon, if the drawing gives it
-  shoulder: Length?,   // of a tenon, likewise
-  flush: Side?,        // the guest's face that its tongue is level with, if it isn't centered
+  shoulder: Length?,  // of a tenon, likewise
+  flush: Side?,  // the guest's face that its tongue is level with, if it isn't centered
+  notches: Map<Side, Length>,  // how far the tongue is set back from the guest's sides
   is_through: Bool,
   clearance: Length,
   line: Int,
@@ -84,7 +85,9 @@ pub data Joint {
     and (shoulder?.steps else 0) >= 0
 
 pub fn Joint.turned(self, turn: Rotation) -> Joint {
-  Joint { ..self, flush: @flush.map(side => turn.side(side)) }
+  var notches = Map<Side, Length>()
+  for side, notch in @notches { notches[turn.side(side)] = notch }
+  Joint { ..self, flush: @flush.map(side => turn.side(side)), notches }
 }
 
 // Returns this joint as it is once `offset` other panels have been put before its own.

@@ -33,6 +33,7 @@ pub data Joints {
   is_through: Bool,
   settings: Map<Setting, Expression>,
   flush: Side?,
+  notches: Map<Side, Expression>,
 }
 
 pub table Setting | is_only_for_tenons: Bool {
@@ -205,7 +206,7 @@ fn parse_joints(edit tokens: Tokens, kind: Kind) -> Joints {
   hosts = parse_list(edit tokens, parse_panel_name)
 
   var is_through = false, settings = Map<Setting, Expression>()
-  var flush: Side? = none
+  var flush: Side? = none, notches = Map<Side, Expression>()
   loop {
     if not is_through and tokens.eat("through") {
       is_through = true
@@ -215,6 +216,14 @@ fn parse_joints(edit tokens: Tokens, kind: Kind) -> Joints {
     if tokens.eat("flush") {
       if flush is not none { fail tokens.problem("`flush` is given twice") }
       flush = parse_side(edit tokens)
+      continue
+    }
+
+    if tokens.eat("notch") {
+      if kind == :tenon { fail tokens.problem("only a dado or a rabbet has a `notch`") }
+      side = parse_side(edit tokens)
+      if notches.has(side) { fail tokens.problem("`notch {side.name}` is given twice") }
+      notches[side] = expression.parse(edit tokens)
       continue
     }
 
@@ -239,7 +248,7 @@ fn parse_joints(edit tokens: Tokens, kind: Kind) -> Joints {
     fail tokens.problem("a {kind.name} needs a `thickness` to be `flush` with one face")
   }
 
-  Joints { kind, guests, hosts, is_through, settings, flush }
+  Joints { kind, guests, hosts, is_through, settings, flush, notches }
 }
 
 fn parse_side(edit tokens: Tokens) -> Side {

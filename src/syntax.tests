@@ -86,6 +86,22 @@ test "`flush` takes one side, needs a tongue's thickness, and can be a name" {
     ]
 }
 
+test "`notch` takes a side and a number, once for each side, and can be a name" {
+  expect complaints("""
+    dado notch into notch notch left left(notch) depth notch notch right (notch)
+    tenon a into b through notch left 5
+    dado a into b depth 6 notch 5
+    dado a into b depth 6 notch top
+    rabbet a into b notch top 5 depth 6 notch top 5
+    """)
+    == [
+      "2: only a dado or a rabbet has a `notch`",
+      "3: expected `left`, `right`, `front`, `back`, `bottom` or `top`, but found `5`",
+      "4: expected a number or a name, but the line ends",
+      "5: `notch top` is given twice",
+    ]
+}
+
 test "an assembly is opened and closed once" {
   expect complaints("assembly a(w, h) \{\n}\nassembly b() \{\n}\nplace c = a(1, 2) x ..5") == []
   expect complaints("assembly a \{\nlet w = 1") == ["1: `a` has no closing `}`"]

@@ -1,13 +1,23 @@
 // The shape of a dado's or a rabbet's tongue, and the waste that's cut away to leave it or a tenon.
 import ./fit { Fit }
-import ./geometry { Axis, Block, Side, Span }
+import ./geometry { Axis, Block, Side, Span, third_axis }
 import ./piece { Joint }
 
-// Returns what a dado or a rabbet keeps of `stock`, whose thickness is along `across`.
-pub fn trimmed(stock: Block, across: Axis, joint: Joint) -> Block {
-  panel = stock.along(across)
-  stock.spanning(across, thinned(panel, joint.thickness?.steps else panel.size(), joint.flush))
+// Returns what a dado or a rabbet keeps of `stock`, whose thickness is along `across`. If the
+// notches leave nothing, that's no real block.
+pub fn trimmed(stock: Block, edge: Side, across: Axis, joint: Joint) -> Block {
+  require edge.axis != across
+
+  lengthwise = third_axis(edge.axis, across)
+  (panel, width) = (stock.along(across), stock.along(lengthwise))
+  low = width.low + set_back(joint, lengthwise.side(false))
+  high = width.high - set_back(joint, lengthwise.side(true))
+  stock
+    .spanning(across, thinned(panel, joint.thickness?.steps else panel.size(), joint.flush))
+    .spanning(lengthwise, Span { low, high })
 }
+
+fn set_back(joint: Joint, end: Side) -> Size { joint.notches.get(end)?.steps else 0 }
 
 // Places a tongue or a tenon in its panel's thickness.
 pub fn thinned(panel: Span, thickness: Int, flush: Side?) -> Span {

@@ -98,3 +98,42 @@ test "a tongue or a tenon can only be flush with a face" {
   expect refusal("{kind} shelf into side depth 6 thickness 9 flush {side}")
     == "5 (1 3 4): `flush` has to name a face of `shelf`, but names an edge"
 }
+
+const housed = "dado shelf into side depth 6"
+
+test "a notch is more than 0, and at an end of its tongue" {
+  expect refusal("{housed} notch front 0") == "5: a notch has to be more than 0, but is 0"
+  expect refusal("{housed} notch {each("left", "right", "bottom", "top")} 5")
+    == "5 (3 4): the tongue on `shelf` can only have a `notch` at one of its two ends"
+}
+
+test "a side that has its own tongue or tenon can't be notched, whichever comes first" {
+  (kind, name) = each(("dado", "tongue"), ("tenon", "tenon"))
+  back = "panel back ply x side..500 y 300.. z 0..700\n{kind} shelf into back depth 6"
+  complaint = "the tongue on `shelf` can't have a notch at the back edge, which has its own {name}"
+  expect refusal("{back}\n{housed} notch back 5") == "7 (1 3 4 5 6): {complaint}"
+  expect refusal("{housed} notch back 5\n{back}") == "5 (1 3 4 6 7): {complaint}"
+  expect refusal("{housed} notch front 5\n{back}") == ""
+}
+
+test "notches have to leave a tongue that meets each host" {
+  expect refusal("let n = 200\n{housed} notch front 100 notch back n")
+    == "6 (3 4 5): the tongue on `shelf` has nothing left once its notches are cut"
+  expect refusal("{housed} notch front 100 notch back 199.999") == ""
+  expect complaints(two_hosts("notch front 100", "notch front 100"))
+    == "6 (3 5): the tongue on `shelf` misses `near`"
+  expect complaints(two_hosts("notch front 99.999", "notch front 99.999")) == ""
+}
+
+test "a notch that's lost in the clearance would break its socket out" {
+  expect refusal("let n = 0.2\n{housed} notch front n")
+    == "6 (2 3 4 5): the dado for `shelf` in `side` would break out at the front. Add `through` if it may"
+  expect refusal("{housed} notch front {each("0.201", "0.2 through")}") == ""
+}
+
+test "an edge's joints need the same notches, in any order" {
+  both = "notch front 5 notch back 6"
+  expect complaints(two_hosts(both, "notch back 6 notch front 5")) == ""
+  expect complaints(two_hosts(both, each("", "notch back 6", "notch front 6 notch back 5")))
+    == "7 (1 3 4 5 6): {different}"
+}
