@@ -1,10 +1,10 @@
 // A slow model of the rules in NOTES.md, which looks at each cube of wood. It shares no code with
 // the program.
-import ./sketch { Box, Joint, Sketch, Way, ways }
-import ./workshop { Vector, play }
+import ./sketch { Board, Box, Joint, Sketch, Way, ways }
+import ./workshop { Vector, is_in_one_piece, play }
 
 // Why a piece can't be built, in the order that the rules are tried.
-pub type Fault = meeting | fitting | breaking | looseness | collision
+pub type Fault = meeting | fitting | breaking | pieces | looseness | collision
 
 // `edge` is the guest's edge that has the tongue, which is also the way that it goes in.
 pub data Mating { joint: Joint, edge: Way, tongue: Box, socket: Box }
@@ -13,12 +13,14 @@ pub data Mating { joint: Joint, edge: Way, tongue: Box, socket: Box }
 pub data Made { blanks: List<Box>, wood: List<Set<Vector>>, matings: List<Mating> }
 
 pub fn make(sketch: Sketch) -> Made fails Fault {
+  for joint in sketch.joints { check_sides(sketch, joint) }
   for joint in sketch.joints { check_edge(sketch, joint) }
   matings = sketch.joints.map(joint => mate(sketch, joint))
   for mating in matings { check_breaks_nothing(matings, mating) }
 
   blanks = List.filled_by(sketch.boards.size, board => with_tongues(sketch, board, true))
   wood = List.filled_by(blanks.size, board => carve(sketch, matings, board))
+  if not wood.all(is_in_one_piece) { fail Fault.pieces }
   for mating in matings { check_bears(sketch, wood, mating) }
   for board, own in wood {
     if wood[..board].any(other => other.has_any(own)) { fail Fault.collision }
@@ -38,6 +40,18 @@ fn check_edge(sketch: Sketch, joint: Joint) {
   if on_edge.size > 1 and on_edge.any(other => other.kind == :tenon or other.depth != joint.depth) {
     fail Fault.meeting
   }
+
+  guest = sketch.boards[joint.guest]
+  if on_edge.any(other => pared(guest.box, guest, other) != pared(guest.box, guest, joint)) {
+    fail Fault.meeting
+  }
+}
+
+fn check_sides(sketch: Sketch, joint: Joint) {
+  edge = edge_of(sketch, joint) else fail Fault.meeting
+  thin = sketch.boards[joint.guest].thin
+  if (joint.flush?.axis else thin) != thin { fail Fault.meeting }
+  if joint.notches.any(((end, _)) => [thin, edge.axis].has(end.axis)) { fail Fault.meeting }
 }
 
 fn reach(sketch: Sketch, joint: Joint, edge: Way) -> Int {
@@ -56,18 +70,43 @@ pub fn with_tongues(sketch: Sketch, board: Int, has_tenons: Bool) -> Box {
   box
 }
 
+// Shaves the faces in turn, or else just the one that isn't flush. Too thin a stock is padded.
+fn shaved(stock: Box, across: Int, thickness: Int, flush: Way?) -> Box {
+  var box = copy stock, face = flush?.back() else Way { axis: across, step: 1 }
+  while box.size(across) != thickness {
+    box = box.grown(face, (thickness - box.size(across)).sign())
+    if flush is none { face = face.back() }
+  }
+
+  box
+}
+
+fn pared(stock: Box, guest: Board, joint: Joint) -> Box {
+  thickness = joint.thickness else stock.size(guest.thin)
+  var box = shaved(stock, guest.thin, thickness, joint.flush)
+  for (end, by) in joint.notches { box = box.grown(end, -by) }
+  box
+}
+
 fn tongue_of(sketch: Sketch, joint: Joint, edge: Way) -> Box {
   guest = sketch.boards[joint.guest]
   if joint.kind != :tenon {
-    return with_tongues(sketch, joint.guest, false).with_side(edge.back(), guest.box.at(edge))
+    whole = with_tongues(sketch, joint.guest, false).with_side(edge.back(), guest.box.at(edge))
+    (tongue, blank) = (pared(whole, guest, joint), with_tongues(sketch, joint.guest, true))
+    if tongue.size(guest.thin) > whole.size(guest.thin)
+        or joint.notches.any(((end, _)) => blank.at(end) != guest.box.at(end))
+        or not tongue.overlaps(sketch.boards[joint.host].box) {
+      fail Fault.fitting
+    }
+
+    return tongue
   }
 
   (across, along) = (guest.thin, 3 - guest.thin - edge.axis)
   thickness = joint.thickness else guest.box.size(across) / 3
   (cheeks, shoulder) = (guest.box.size(across) - thickness, joint.shoulder else thickness)
-  var tenon = guest.box.beyond(edge, reach(sketch, joint, edge))
-  tenon.low[across] += cheeks / 2
-  tenon.high[across] = tenon.low[across] + thickness
+  stock = guest.box.beyond(edge, reach(sketch, joint, edge))
+  var tenon = shaved(stock, across, thickness, joint.flush)
   tenon.low[along] += shoulder
   tenon.high[along] -= shoulder
 
@@ -134,9 +173,14 @@ fn check_breaks_nothing(matings: [Mating], mating: Mating) {
 
 // The wood is built up and then hollowed, where the program starts from the blank.
 fn carve(sketch: Sketch, matings: [Mating], board: Int) -> Set<Vector> {
-  var wood = Set.of(with_tongues(sketch, board, false).cubes())
-  for mating in matings.filter(mating => mating.joint.guest == board) {
-    wood.extend(mating.tongue.cubes())
+  (drawn, own) = (sketch.boards[board].box, matings.filter(mating => mating.joint.guest == board))
+  var wood = Set.of(drawn.cubes())
+  for mating in own { wood.extend(mating.tongue.cubes()) }
+
+  // A corner between two tongues keeps only what's in both.
+  for mating in own {
+    (edge, root) = (mating.edge, drawn.at(mating.edge))
+    wood.retain(cube => mating.tongue.has(cube) or (cube[edge.axis] < root) == (edge.step == 1))
   }
 
   for mating in matings.filter(mating => mating.joint.host == board) {
@@ -163,9 +207,9 @@ fn check_bears(sketch: Sketch, wood: [Set<Vector>], mating: Mating) {
     if not bears { fail Fault.looseness }
   }
 
-  // Something has to stop the guest from going in any farther.
+  // Something has to stop the guest from going in any farther, and a tenon's own end doesn't count.
   edge = mating.edge
-  if play(wood[joint.guest].keys(), wood[joint.host], edge.axis, edge.step) != 0 {
-    fail Fault.looseness
-  }
+  seat =
+    wood[joint.guest].keys().filter(cube => joint.kind != :tenon or not mating.tongue.has(cube))
+  if play(seat, wood[joint.host], edge.axis, edge.step) != 0 { fail Fault.looseness }
 }

@@ -9,8 +9,10 @@ import ./writer { Written, write }
 fn fault_in(message: Str) -> Fault? {
   wordings: List<(Fault, List<Text>)> = [
     (:meeting, ["doesn't reach", "runs into", "at a corner", "its face against", "already"]),
+    (:meeting, ["name a face", "its two ends"]),
     (:breaking, ["through into", "cut into"]),
-    (:fitting, ["would open", "the tenon on", "would break", "along an edge"]),
+    (:fitting, ["would open", "the tenon on", "the tongue on", "would break", "along an edge"]),
+    (:pieces, ["pieces"]),
     (:looseness, ["loose"]),
     (:collision, ["run into each other"]),
   ]
@@ -154,9 +156,16 @@ test "the random pieces are refused for each reason, and have joints that crowd 
         seen.increment("guest and host")
       }
 
+      if one.joint.is_thinned() { seen.increment("thinned") }
+      if one.joint.flush is not none { seen.increment("flush {one.joint.kind.name}") }
+      if not one.joint.notches.is_empty() { seen.increment("notched") }
+
       for other in made.matings[..at] {
         if other.joint.guest == one.joint.guest and other.edge.axis != one.edge.axis {
           seen.increment("tongues at a corner")
+          if one.joint.is_thinned() or other.joint.is_thinned() {
+            seen.increment("thinned at a corner")
+          }
         }
 
         if other.joint.host == one.joint.host and other.edge == one.edge {
@@ -167,5 +176,5 @@ test "the random pieces are refused for each reason, and have joints that crowd 
   }
 
   for fault in faults { seen.increment(fault.name) }
-  expect seen.size == 15 and seen.all((_, count) => count >= 20)
+  expect seen.size == 22 and seen.all((_, count) => count >= 20)
 }

@@ -60,9 +60,13 @@ pub data Joint {
   clearance: Int,
   thickness: Int?,
   shoulder: Int?,
+  flush: Way? = none,
+  notches: List<(Way, Int)> = [],
 }
 
 pub fn Joint.comes_out(self) -> Bool { @kind == :tenon and @is_through }
+
+pub fn Joint.is_thinned(self) -> Bool { @kind != :tenon and @thickness is not none }
 
 pub data Sketch { boards: List<Board>, joints: List<Joint> = [] }
 
@@ -87,6 +91,8 @@ pub fn Sketch.with_another(self, edit rng: Rng) -> Sketch {
     if @snugness(rival) > @snugness(board) { board = rival }
   }
 
+  if rng.chance(0.4) { board = @board_in_corner(edit rng) else board }
+
   var sketch = copy self
   sketch.boards.push(board)
   for other in 0..@boards.size {
@@ -96,7 +102,8 @@ pub fn Sketch.with_another(self, edit rng: Rng) -> Sketch {
       chance = if not is_meeting { 0.005 } else if is_joined { 0.05 } else { 0.75 }
       if not rng.chance(chance) { continue }
 
-      joint = sketch.new_joint(edit rng, guest, host)
+      var joint = sketch.new_joint(edit rng, guest, host)
+      sketch.trim(edit rng, edit joint)
       sketch.joints.insert(rng.below(sketch.joints.size + 1), joint)
     }
   }
@@ -137,20 +144,84 @@ fn Sketch.new_board(self, edit rng: Rng) -> Board {
   Board { box, thin, grain: other_axis(edit rng, thin) }
 }
 
+// It stands in the corner by a thinner tongue, as a liner or a drawer's bottom does.
+fn Sketch.board_in_corner(self, edit rng: Rng) -> Board? {
+  thinned = @joints.filter(joint => joint.is_thinned())
+  joint = try rng.choice(thinned)
+  guest = @boards[joint.guest]
+  edge = try guest.edge_against(@boards[joint.host])
+  face = Way { axis: guest.thin, step: pick(edit rng, [-1, 1]) }
+  (space, thin) = (guest.box.beyond(face, 2 + rng.below(9)), other_axis(edit rng, guest.thin))
+  (side, inset) = if thin == edge.axis {
+    (edge, 0)
+  } else {
+    (Way { axis: thin, step: 1 }, rng.below(4))
+  }
+
+  box = space.grown(side, -inset).beyond(side, 0).grown(side.back(), 2 + rng.below(2))
+  Board { box, thin, grain: other_axis(edit rng, thin) }
+}
+
 fn Sketch.new_joint(self, edit rng: Rng, guest: Int, host: Int) -> Joint {
   (board, other) = (@boards[guest], @boards[host].box)
-  is_flush = ways().any(way => way.axis == board.thin and board.box.at(way) == other.at(way))
-  likely: Kind = if is_flush { :rabbet } else { :dado }
+  level = ways().filter(way => way.axis == board.thin and board.box.at(way) == other.at(way))
+
+  // A deep dado at the root of a tongue may cut it off.
+  is_at_root = @joints.any(joint => {
+    joint.guest == host and level.any(way => @boards[host].edge_against(@boards[joint.host]) == way)
+  })
+
+  likely: Kind = if not level.is_empty() and not (is_at_root and rng.chance(0.7)) {
+    :rabbet
+  } else {
+    :dado
+  }
+
   kind = pick(edit rng, [likely, likely, likely, likely, :tenon, :tenon, pick(edit rng, Kind.all)])
-  is_tenon = kind == :tenon
+  (is_tenon, deepest) = (kind == :tenon, other.size(@boards[host].thin) - 1)
   Joint {
     kind,
     guest,
     host,
     is_through: rng.chance(0.3),
-    depth: pick(edit rng, [1, 1, 2, 2, 2, 3, 5]),
+    depth: if is_at_root and rng.chance(0.5) {
+      deepest
+    } else {
+      pick(edit rng, [1, 1, 2, 2, 2, 3, 5])
+    },
     clearance: pick(edit rng, [0, 0, 1, 1, 2, 3]),
     thickness: if is_tenon and rng.chance(0.6) { some(1 + rng.below(3)) } else { none },
     shoulder: if is_tenon and rng.chance(0.6) { some(rng.below(4)) } else { none },
+  }
+}
+
+// Makes some joints thinner, flush or notched. One that shares an edge tends to copy its tongue.
+fn Sketch.trim(self, edit rng: Rng, edit joint: Joint) {
+  board = @boards[joint.guest]
+  edge = board.edge_against(@boards[joint.host]) else return
+  sharing = @joints.first_where(other => {
+    other.guest == joint.guest and board.edge_against(@boards[other.host]) == edge
+  })
+
+  if sharing is some(other) and joint.kind != :tenon and other.kind != :tenon and rng.chance(0.7) {
+    joint.depth = other.depth
+    (joint.thickness, joint.flush, joint.notches) = (other.thickness, other.flush, other.notches)
+  }
+
+  if rng.chance(0.5) { return }
+
+  if joint.kind != :tenon and rng.chance(0.8) {
+    joint.thickness = pick(edit rng, [1, 1 + rng.below(board.box.size(board.thin) + 1)])
+  }
+
+  if (joint.kind == :tenon or joint.thickness is not none) and rng.chance(0.6) {
+    axis = if rng.chance(0.05) { rng.below(3) } else { board.thin }
+    joint.flush = Way { axis, step: pick(edit rng, [-1, 1]) }
+  }
+
+  if joint.kind != :tenon {
+    axis = if rng.chance(0.05) { rng.below(3) } else { 3 - board.thin - edge.axis }
+    ends = ways().filter(way => way.axis == axis and rng.chance(0.3))
+    joint.notches = ends.map(end => (end, pick(edit rng, [1, 2, 3, 4, 8])))
   }
 }

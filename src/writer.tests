@@ -24,7 +24,7 @@ pub fn write(sketch: Sketch, style: Style, seed: Int) -> Written {
     writer.heading.add("material stock_{letter(index)} {thickness}\n")
   }
 
-  level = writer.level(sketch.boards, [0, 1, 2], ["outer", "inner"])
+  level = writer.level(sketch.boards, [0, 1, 2], [1, 1, 1], ["outer", "inner"])
   Written {
     text: "{writer.heading}{level.text}",
     names: level.names,
@@ -34,11 +34,24 @@ pub fn write(sketch: Sketch, style: Style, seed: Int) -> Written {
 
 type Writer { rng: Rng, style: Style, sketch: Sketch, heading: Text = "", joints: List<Joint> = [] }
 
-// The drawing or one of its assemblies. `axes` are the axes of the piece that its own end up along.
-type Level { boards: List<Board>, axes: [Int; 3], names: List<Text> = [], text: Text = "" }
+// The drawing or one of its assemblies. `axes` are the axes of the piece that its own end up along,
+// and `steps` are -1 for those that end up reversed.
+type Level {
+  boards: List<Board>,
+  axes: [Int; 3],
+  steps: [Int; 3],
+  names: List<Text> = [],
+  text: Text = "",
+}
 
 const axis_names: List<Text> = ["x", "y", "z"]
 const side_names: List<Text> = ["left", "right", "front", "back", "bottom", "top"]
+
+// Names a side of the piece as it's seen in this level.
+fn Level.side_name(self, way: Way) -> Text {
+  axis = @axes.find(way.axis) else panic("a level has every axis")
+  side_names[2 * axis + max(way.step * @steps[axis], 0)]
+}
 
 fn letter(board: Int) -> Text { "{Char(u8(board + 97))}" }
 
@@ -47,8 +60,14 @@ fn Writer.number(self, number: Int, axis: Int?) -> Text {
   if @style == :tagged and axis is some(known) { "{number}{axis_names[known]}" } else { "{number}" }
 }
 
-fn Writer.level(edit self, boards: [Board], axes: [Int; 3], assemblies: [Text]) -> Level {
-  var level = Level { boards, axes }
+fn Writer.level(
+  edit self,
+  boards: [Board],
+  axes: [Int; 3],
+  steps: [Int; 3],
+  assemblies: [Text],
+) -> Level {
+  var level = Level { boards, axes, steps }
   if not assemblies.is_empty() and @rng.chance(0.6) {
     count = 1 + @rng.below(boards.size)
     @place(edit level, count, assemblies)
@@ -77,17 +96,22 @@ fn turned_back(board: Board, axis: Int) -> Board {
 
 // Puts the first `count` boards in an assembly of their own.
 fn Writer.place(edit self, edit level: Level, count: Int, assemblies: [Text]) {
-  var boards = copy level.boards[..count], axes = copy level.axes, turns = ""
+  var boards = copy level.boards[..count]
+  var axes = copy level.axes
+  var steps = copy level.steps
+  var turns = ""
   for _ in 0..@rng.below(4) {
     (axis, quarters) = (@rng.below(3), @rng.below(9) - 3)
     turns = " turn {axis_names[axis]} {90 * quarters}{turns}"
     for _ in 0..quarters.floor_mod(4) {
       boards = boards.map(board => turned_back(board, axis))
-      axes.swap((axis + 1) % 3, (axis + 2) % 3)
+      (a, b) = ((axis + 1) % 3, (axis + 2) % 3)
+      axes.swap(a, b)
+      (steps[a], steps[b]) = (steps[b], -steps[a])
     }
   }
 
-  (name, inner) = (assemblies[0], @level(boards, axes, assemblies[1..]))
+  (name, inner) = (assemblies[0], @level(boards, axes, steps, assemblies[1..]))
   @heading.add("assembly {name}_parts \{\n{inner.text}}\n")
   var line = "place {name} = {name}_parts{turns}"
   for axis in 0..3 {
@@ -152,7 +176,13 @@ fn Writer.joint(edit self, edit level: Level, joint: Joint) {
   if joint.is_through { line.add(" through") }
   if not joint.comes_out() { line.add(" depth {@number(joint.depth, inward)}") }
   if joint.thickness is some(thickness) {
-    line.add(" thickness {@number(thickness, joint.shoulder.map(_ => guest.thin))}")
+    axis = if joint.kind == :tenon and joint.shoulder is none { none } else { some(guest.thin) }
+    line.add(" thickness {@number(thickness, axis)}")
+  }
+
+  if joint.flush is some(face) { line.add(" flush {level.side_name(face)}") }
+  for (end, by) in joint.notches {
+    line.add(" notch {level.side_name(end)} {@number(by, end.axis)}")
   }
 
   if joint.shoulder is some(shoulder) {
