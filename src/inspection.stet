@@ -237,9 +237,13 @@ fn collision(plan: Plan, first: Size, second: Size, shared: Block, in_the_way: [
     }
 
     for tongue in plan.parts[panel].tongues {
+      // A thickness that's the panel's own leaves no cheek, but may have been meant to.
+      joint = plan.piece.joints[tongue.joint]
+      if joint.thickness is some(thickness) { causes.add_all(thickness.sources) }
+
       added = plan.piece.panels[panel].drawn.beside(tongue.edge, tongue.length.steps)
       if added.along(tongue.edge.axis).overlaps(shared.along(tongue.edge.axis)) {
-        line = max(line, plan.piece.joints[tongue.joint].line)
+        line = max(line, joint.line)
       }
     }
   }
@@ -257,7 +261,10 @@ fn collision(plan: Plan, first: Size, second: Size, shared: Block, in_the_way: [
 // With another socket's beside it, that makes room for wood up to two clearances thick.
 fn clearing_lines(plan: Plan, cut: Cut, shared: Block, in_the_way: [Block]) -> Lines {
   joint = plan.piece.joints[cut.joint]
-  is_filled = not joint.is_through and plan.parts[joint.guest].cuts.is_empty()
+  guest = plan.parts[joint.guest]
+  is_filled = not joint.is_through
+    and guest.cuts.is_empty()
+    and guest.tongues.all(tongue => plan.piece.joints[tongue.joint].thickness is none)
   is_sliver =
     in_the_way.all(wood => wood.along(wood.thinnest_axis()).size() <= 2 * joint.clearance.steps)
   if cut.block.touches(shared) or not is_filled or is_sliver {

@@ -137,3 +137,11 @@ test "an edge's joints need the same notches, in any order" {
   expect complaints(two_hosts(both, each("", "notch back 6", "notch front 6 notch back 5")))
     == "7 (1 3 4 5 6): {different}"
 }
+
+test "joints that disagree show the numbers that they disagree about" {
+  numbers = "let t = 9\nlet n = 5\n"
+  expect complaints(numbers + two_hosts("thickness t notch front n", "thickness 8 notch front n"))
+    == "9 (1 3 5 6 7 8): {different}"
+  expect complaints(numbers + two_hosts("thickness t notch front n", "thickness t notch front 6"))
+    == "9 (2 3 5 6 7 8): {different}"
+}

@@ -191,6 +191,32 @@ const close_fits: List<Text> = [
     panel packing veneer x 12..400 y 100.. z 100..118
     dado near, far into side depth 6
     """,
+  // The post stands under a cheek, which is gone if the tongue is as thick as its panel.
+  """
+    panel side ply x 0.. y 0..300 z 0..700
+    panel post ply x 0.. y 300..350 z 0..109
+    panel shelf ply x side..400 y 0..350 z 100..
+    dado shelf into side depth 6 thickness 9 flush top
+    """,
+  // The peg stands in the side's dado, where the cheek for `back` has cut through the corner.
+  """
+    material board 12
+    material thin 2
+    panel side ply x 0.. y 0..400 z 0..700
+    panel back ply x side..400 y 300.. z 0..700
+    panel shelf board x side..400 y 0..back z 100..
+    panel peg thin x 13..17 y 301..305 z 109..
+    dado shelf into side depth 6
+    dado shelf into back depth 6 thickness 6 flush bottom
+    """,
+  // The liner's dado nearly cuts the tongue off.
+  """
+    panel side ply x 0.. y 50..300 z 0..700
+    panel shelf ply x side..400 y 0..300 z 100..
+    panel liner ply x side.. y 0..300 z shelf..600
+    dado shelf into side depth 8 thickness 7 flush top notch front 50
+    dado liner into shelf depth 6 clearance 0
+    """,
 ]
 
 test "a wrong number that makes an overlap is shown" {
@@ -214,6 +240,41 @@ test "an error about a tenon shows the wrong number, and none of another axis" {
     panel leg ply x 1x.. y 5y..40y z 10z..700z
     panel rail oak x leg..400x y 15y.. z 5z..60z
     tenon rail into leg {each("depth 9x", "through")} {sizes}
+    """)
+    == []
+}
+
+test "an error about a thinner or notched tongue shows the wrong number, and none of another axis" {
+  expect misleading_errors("""
+    material upright 18x
+    material level 18z
+    material thin 12y
+    clearance 0.2
+    panel side upright x 1x.. y 5y..320y z 10z..700z
+    panel back thin x side..400x y 300y.. z 10z..600z
+    panel shelf level x side..400x y -5y..back z 100z..
+    panel lid level x side..400x y 5y..320y z ..709z
+    dado shelf into side depth 6x thickness 9z notch front 11y
+    dado shelf into back depth 5y thickness 10z flush top notch right 40x
+    rabbet lid into side depth 9x thickness 9z flush bottom notch front 1y notch back 160y
+    """)
+    == []
+}
+
+test "a wrong number that spoils a tongue in a turned assembly is shown" {
+  expect misleading_errors("""
+    material ply 18
+    clearance 0.2
+    assembly bay \{
+      panel near ply x 0.. y 0..100 z 0..500
+      panel far ply x 0.. y 200..300 z 0..500
+      panel shelf ply x near..400 y 0..300 z 200..
+      dado shelf into near depth 8 thickness 10 flush top notch front 12
+      dado shelf into far depth 8 thickness 10 flush top notch front 12
+    }
+    place b = bay turn z 90 turn y 180
+    panel end ply x 0..500 y b.. z 0..500
+    dado b.shelf into end depth 6 {each("thickness 9 flush top", "notch left 5")}
     """)
     == []
 }
@@ -267,6 +328,14 @@ const near_edges: List<Text> = [
     dado shelf into post depth 6x
     dado lip into shelf depth 5z
     """,
+  // There its tongue would be as long as the other, but of a different shape.
+  """
+    panel shelf ply x 18..90 y 0..350 z 100..
+    panel side ply x 0.. y 0..100 z 0..700
+    panel post ply x 90.. y 300..350 z 0..700
+    dado shelf into side depth 6 thickness 9
+    dado shelf into post depth 6
+    """,
   // `wall` may swing from the shelf's left edge to its front one.
   """
     assembly wall \{
@@ -286,6 +355,13 @@ const near_edges: List<Text> = [
     panel lip ply x ..100x y 0y..20y z rail..200z
     dado rail into post depth 6
     dado lip into rail depth 5z
+    """,
+  // Or to where the notch is no longer at an end of the tongue.
+  """
+    let slide = 0
+    panel rail ply x 0x..100x y 0y..20y z 100z..
+    panel post ply x 100 - 50 * slide.. y 30 * slide - 10..60y z 0z..700z
+    dado rail into post depth 6 notch front 5y
     """,
   // `post` may slide the other way, to where the rail is too narrow for its shoulders.
   """
