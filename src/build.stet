@@ -1,7 +1,9 @@
 // Carries out a drawing's statements, from the top down, to find where each panel stands.
 import ./geometry { Axis, Block, Side, Span, third_axis }
 import ./lines { Lines }
-import ./piece { Joint, Length, Panel, Piece, has_placed, has_slid, have_moved_together }
+import ./piece {
+  Joint, Length, Panel, Piece, has_placed, has_slid, have_moved_together, is_carried,
+}
 import ./problem { Problem }
 import ./rotation { Rotation, length }
 import ./scope { Assembly, Extent, Material, Scope, Value }
@@ -280,7 +282,8 @@ fn Builder.quarter_turns(self, angle: Value) -> Int {
 
 fn Builder.turn(edit self, turn: Rotation) {
   claim have_moved_together(old @piece.panels, turn, @piece.panels)
-  claim identical(@piece.joints, old @piece.joints)
+  claim @piece.joints.size == old @piece.joints.size
+    and every index, joint in old @piece.joints { is_carried(joint, 0, turn, @piece.joints[index]) }
 
   if turn == Rotation(:right, :top) { return }  // Most assemblies aren't turned.
 

@@ -7,8 +7,9 @@ import ./lines { Lines }
 import ./piece { Joint, Length, Piece }
 import ./problem { Problem, Problems, check_each }
 import ./promises {
-  are_same_blanks, has_all_joints, has_all_tongues, has_only_sockets, has_right_blanks, has_tongue,
-  is_against, is_carved, is_cut, is_cut_up_to, is_fit_for, is_mated, is_waste,
+  are_alike, has_stock_for, are_same_blanks, has_all_joints, has_all_tongues, has_only_sockets,
+  has_right_blanks, has_tongue, is_against, is_carved, is_cut, is_cut_up_to, is_fit_for, is_mated,
+  is_tongue_for, is_trimmed_for, is_waste, lies_in_end, names_right_sides,
 }
 import ./rotation { is_within }
 import ./tenon
@@ -47,7 +48,7 @@ pub fn plan(take piece: Piece) -> Plan {
     identical(result.piece, old piece) and has_all_joints(result)
   }
 
-  // The cuts leave each panel with its body and its tongues, less its sockets.
+  // The cuts leave each panel with its body and its tongues, less its sockets, cheeks and notches.
   claim if succeeds { is_carved(result) }
 
   parts = piece.panels.map(panel => Part { blank: panel.drawn, body: panel.drawn })
@@ -200,6 +201,8 @@ fn Plan.meeting_edge(self, joint: Joint) -> Side {
 
 // The messages name no side, since the joint's line may be in an assembly that has been turned.
 fn Plan.check_sides(self, joint: Joint, edge: Side) {
+  claim succeeds == names_right_sides(joint, @piece.panels[joint.guest], edge)
+
   guest = @piece.panels[joint.guest]
   if joint.flush is some(side) and side.axis != guest.thin_axis {
     message = "`flush` has to name a face of `{guest.name}`, but names an edge"
@@ -244,6 +247,13 @@ fn Plan.check_edge_is_free(self, joint: Joint, new: Tongue) {
 
 // An edge has one tongue, so a later joint has to ask for the shape that the first one did.
 fn Plan.check_shapes_agree(self, joint: Joint, edge: Side) {
+  proved require has_right_blanks(@piece, @parts)
+  proved require joint.guest < @parts.size
+    and names_right_sides(joint, @piece.panels[joint.guest], edge)
+  claim succeeds == every tongue in @parts[joint.guest].tongues {
+    tongue.edge != edge or are_alike(joint, @piece.joints[tongue.joint], @piece.panels[joint.guest])
+  }
+
   first = @parts[joint.guest].tongue_on(edge) else return
   (guest, other) = (@piece.panels[joint.guest], @piece.joints[first.joint])
   ours = trimmed(guest.drawn, edge, guest.thin_axis, joint)
@@ -318,6 +328,12 @@ fn Plan.fit_for(self, index: Size) -> Fit {
 }
 
 fn Plan.finished_tongue(self, joint: Joint, edge: Side) -> Block {
+  proved require has_stock_for(@piece, @parts, joint, edge)
+  claim if succeeds {
+    is_tongue_for(joint, @piece.panels[joint.guest], @parts[joint.guest], edge, result)
+      and result.overlaps(@piece.panels[joint.host].drawn)
+  }
+
   (guest, host) = (@piece.panels[joint.guest], @piece.panels[joint.host])
   stock = guest.drawn.beside(edge, @tongue_length(joint, edge).steps)
   tongue = if joint.kind == :tenon {
@@ -337,6 +353,13 @@ fn Plan.finished_tongue(self, joint: Joint, edge: Side) -> Block {
 
 // A dado's or a rabbet's tongue also takes in the corners of any such tongues beside it.
 fn Plan.shaped_tongue(self, joint: Joint, edge: Side, stock: Block) -> Block {
+  proved require has_stock_for(@piece, @parts, joint, edge) and joint.kind != :tenon
+  claim if succeeds and stock.is_solid() and is_within(stock, @parts[joint.guest].body) {
+    result.is_solid()
+      and result.along(edge.axis) == stock.along(edge.axis)
+      and is_trimmed_for(joint, @piece.panels[joint.guest], @parts[joint.guest], edge, result)
+  }
+
   for side, _ in joint.notches { @check_can_notch(joint, side) }
 
   guest = @piece.panels[joint.guest]
@@ -356,6 +379,8 @@ fn Plan.shaped_tongue(self, joint: Joint, edge: Side, stock: Block) -> Block {
 }
 
 fn Plan.check_can_notch(self, joint: Joint, side: Side) {
+  claim fails == any tongue in @parts[joint.guest].tongues { tongue.edge == side }
+
   tongue = @parts[joint.guest].tongue_on(side) else return
   other = @piece.joints[tongue.joint]
   message = "{@tongue_name(joint)} can't have a notch at the {side.name} edge, which has its own {other.kind.tongue_name}"
@@ -404,22 +429,24 @@ fn Plan.add_waste_cuts(edit self, index: Size) {
   claim has_all_joints(self) and is_cut_up_to(self, index + 1)
 
   fit = @matings[index].fit
-  edit part = @parts[@piece.joints[index].guest]
+  proof promises.a_tongue_lies_in_its_end(self, index)
+  guest = @piece.joints[index].guest
 
   // An edge with several hosts is cut once, for its first joint.
-  if part.tongues.any(tongue => tongue.edge == fit.face.opposite() and tongue.joint < index) {
+  if @parts[guest].tongue_on(fit.face.opposite()) is some(first) and first.joint < index {
+    proof promises.an_edge_has_one_tongue(self, index, first)
     return
   }
 
-  part.cut_waste(fit, index)
+  @parts[guest].cut_waste(fit, index)
 }
 
 fn Part.cut_waste(edit self, fit: Fit, joint: Size) {
-  proved require fit.tongue.is_solid() and is_within(fit.tongue, @blank)
+  proved require lies_in_end(fit, @blank, @body)
   claim identical(self, Part { ..old self, cuts: @cuts })
   claim @cuts.size >= old @cuts.size and every at, cut in old @cuts { identical(@cuts[at], cut) }
   claim every speck: Speck {
-    is_cut(self, speck) == (is_cut(old self, speck) or is_waste(fit, @blank, speck))
+    is_cut(self, speck) == (is_cut(old self, speck) or is_waste(fit, @blank, @body, speck))
   }
 
   end_name = if fit.kind == :tenon { "shoulder" } else { "notch" }

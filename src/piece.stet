@@ -82,11 +82,24 @@ pub data Joint {
 }
   where (depth is none) == (kind == :tenon and is_through)
     and (depth?.steps else 1) > 0
+    and (thickness?.steps else 1) > 0
     and (shoulder?.steps else 0) >= 0
 
 pub fn Joint.turned(self, turn: Rotation) -> Joint {
+  claim is_carried(self, 0, turn, result)
+
   var notches = Map<Side, Length>()
-  for side, notch in @notches { notches[turn.side(side)] = notch }
+  for side, notch in @notches {
+    invariant every each: Side {
+      identical(
+        notches.get(turn.side(each)),
+        if _rest.has(each) { none } else { @notches.get(each) },
+      )
+    }
+
+    notches[turn.side(side)] = notch
+  }
+
   Joint { ..self, flush: @flush.map(side => turn.side(side)), notches }
 }
 
@@ -104,12 +117,26 @@ pub spec fn has_placed(whole: Piece, outer: Piece, inner: Piece, turn: Rotation)
     and identical(whole.joints[..joints], outer.joints[..])
     and have_moved_together(inner.panels, turn, whole.panels[panels..])
     and every index, joint in inner.joints {
-      is_renumbered(joint, panels, whole.joints[joints + index])
+      is_carried(joint, panels, turn, whole.joints[joints + index])
     }
 }
 
-pub spec fn is_renumbered(before: Joint, offset: Int, after: Joint) -> Bool {
+// It joins the same panels with the same settings, and the sides that it names have turned.
+pub spec fn is_carried(before: Joint, offset: Int, turn: Rotation, after: Joint) -> Bool {
   after.guest == before.guest + offset
     and after.host == before.host + offset
-    and identical(Joint { ..after, guest: before.guest, host: before.host }, before)
+    and identical(
+      Joint {
+        ..after,
+        guest: before.guest,
+        host: before.host,
+        flush: before.flush,
+        notches: before.notches,
+      },
+      before,
+    )
+    and every side: Side {
+      (after.flush == turn.side(side)) == (before.flush == side)
+        and identical(after.notches.get(turn.side(side)), before.notches.get(side))
+    }
 }

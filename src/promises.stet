@@ -3,7 +3,7 @@
 // inspection does.
 import ./carving { Speck, holds }
 import ./fit { Fit }
-import ./geometry { Axis, Block, Side }
+import ./geometry { Axis, Block, Side, Span }
 import ./machining { Cut, Mating, Part, Plan, Tongue }
 import ./piece { Joint, Panel, Piece }
 import ./rotation { inset, is_within, length }
@@ -35,6 +35,34 @@ pub spec fn is_asked_for(piece: Piece, panel: Int, part: Part, tongue: Tongue) -
       == (if joint.kind == :tenon { 0 } else { tongue.length.steps })
     and (joint.kind != :tenon
       or every other in part.tongues { other.edge != tongue.edge or other.joint == tongue.joint })
+    and names_right_sides(joint, guest, tongue.edge)
+    and every other in part.tongues {
+      other.edge != tongue.edge
+        or (piece.joints.get(other.joint) is some(sharing) and are_alike(joint, sharing, guest))
+    }
+}
+
+// A joint is only flush with a face, and only notched at its tongue's ends.
+pub spec fn names_right_sides(joint: Joint, guest: Panel, edge: Side) -> Bool {
+  (joint.flush?.axis else guest.thin_axis) == guest.thin_axis and every side: Side {
+    not joint.notches.has(side) or (side.axis != guest.thin_axis and side.axis != edge.axis)
+  }
+}
+
+pub spec fn notch(joint: Joint, side: Side) -> Int { joint.notches.get(side)?.steps else 0 }
+
+// How much a dado or a rabbet asks to have taken off its guest's low face, and off its high one.
+spec fn cheeks(joint: Joint, guest: Panel) -> (Int, Int) {
+  wood = length(guest.drawn, guest.thin_axis)
+  spare = wood - (joint.thickness?.steps else wood)
+  face = joint.flush else return (spare / 2, spare - spare / 2)
+  if face.is_high { (spare, 0) } else { (0, spare) }
+}
+
+// Two joints ask for tongues of the same shape.
+pub spec fn are_alike(joint: Joint, other: Joint, guest: Panel) -> Bool {
+  cheeks(joint, guest) == cheeks(other, guest)
+    and every side: Side { notch(joint, side) == notch(other, side) }
 }
 
 // Each blank is its panel as drawn, with its tongues and nothing more.
@@ -53,6 +81,23 @@ pub spec fn has_tongue(piece: Piece, parts: [Part], index: Int) -> Bool {
   joint = piece.joints.get(index) else return false
   part = parts.get(joint.guest) else return false
   any tongue in part.tongues { tongue.joint == index }
+}
+
+// A joint's guest has the wood for its tongue on this edge, and has grown only where it has
+// tongues.
+pub spec fn has_stock_for(piece: Piece, parts: [Part], joint: Joint, edge: Side) -> Bool {
+  guest = piece.panels.get(joint.guest) else return false
+  host = piece.panels.get(joint.host) else return false
+  part = parts.get(joint.guest) else return false
+  edge.axis != guest.thin_axis
+    and inset(guest.drawn, part.blank, edge) == reach(joint, edge, host)
+    and (joint.kind == :tenon or part.body.at(edge) == part.blank.at(edge))
+    and is_within(guest.drawn, part.body)
+    and part.body.along(guest.thin_axis) == guest.drawn.along(guest.thin_axis)
+    and every side: Side {
+      inset(guest.drawn, part.blank, side) == 0
+        or any tongue in part.tongues { tongue.edge == side }
+    }
 }
 
 // The fit is the one that a joint asks for. Its tongue stands on the guest's edge that's drawn
@@ -74,7 +119,6 @@ pub spec fn is_fit_for(piece: Piece, parts: [Part], index: Int, fit: Fit) -> Boo
     and is_tongue_for(joint, guest, guest_part, fit.face.opposite(), fit.tongue)
 }
 
-// A dado's or a rabbet's tongue is the whole edge, with the corners of any such tongues beside it.
 pub spec fn is_tongue_for(
   joint: Joint,
   guest: Panel,
@@ -88,23 +132,49 @@ pub spec fn is_tongue_for(
     and if joint.kind == :tenon {
       is_tenon_for(joint, guest, edge, tongue)
     } else {
-      every side: Side {
-        side.axis == edge.axis or tongue.at(side) == part.body.at(side)
-      }
+      is_trimmed_for(joint, guest, part, edge, tongue)
     }
+}
+
+// A dado's or a rabbet's tongue runs along the whole edge, with the corners of any such tongues
+// beside it, less its notches. A notched side has no tongue or tenon.
+pub spec fn is_trimmed_for(
+  joint: Joint,
+  guest: Panel,
+  part: Part,
+  edge: Side,
+  tongue: Block,
+) -> Bool {
+  across = guest.thin_axis
+  thickness = joint.thickness?.steps else length(guest.drawn, across)
+  is_within(tongue, part.body)
+    and is_thinned(tongue.along(across), guest.drawn.along(across), thickness, joint.flush)
+    and every side: Side {
+      (side.axis == edge.axis
+          or side.axis == across
+          or inset(tongue, part.body, side) == notch(joint, side))
+        and (not joint.notches.has(side) or inset(guest.drawn, part.blank, side) == 0)
+    }
+}
+
+// It's level with the face that's named, or else centered, with an odd step in the high cheek.
+pub spec fn is_thinned(kept: Span, stock: Span, thickness: Int, flush: Side?) -> Bool {
+  (low, high) = (kept.low - stock.low, stock.high - kept.high)
+  kept.high - kept.low == thickness and low >= 0 and high >= 0 and match flush {
+    none => low <= high <= low + 1
+    some(face) => (if face.is_high { high } else { low }) == 0
+  }
 }
 
 spec fn is_tenon_for(joint: Joint, guest: Panel, edge: Side, tenon: Block) -> Bool {
   (stock, kept) = (guest.drawn.along(guest.thin_axis), tenon.along(guest.thin_axis))
   thickness = joint.thickness?.steps else (length(guest.drawn, guest.thin_axis) / 3)
   shoulder = joint.shoulder?.steps else thickness
-  length(tenon, guest.thin_axis) == thickness
-    and 0 <= kept.low - stock.low <= stock.high - kept.high <= kept.low - stock.low + 1
-    and every side: Side {
-      side.axis == edge.axis
-        or side.axis == guest.thin_axis
-        or inset(tenon, guest.drawn, side) == shoulder
-    }
+  is_thinned(kept, stock, thickness, joint.flush) and every side: Side {
+    side.axis == edge.axis
+      or side.axis == guest.thin_axis
+      or inset(tenon, guest.drawn, side) == shoulder
+  }
 }
 
 // The cut that a mating names in its host is its socket.
@@ -184,18 +254,49 @@ pub spec fn is_in_socket(plan: Plan, panel: Int, speck: Speck) -> Bool {
   }
 }
 
-// A speck lies in the end of a blank that has a tenon, but not in the tenon.
-pub spec fn is_waste(fit: Fit, blank: Block, speck: Speck) -> Bool {
-  fit.kind == :tenon
-    and holds(blank.spanning(fit.face.axis, fit.tongue.along(fit.face.axis)), speck)
-    and not holds(fit.tongue, speck)
+// A speck is as far out as a tongue is, but isn't in it.
+spec fn is_beside(fit: Fit, speck: Speck) -> Bool {
+  span = fit.tongue.along(fit.face.axis)
+  span.low <= speck.along(fit.face.axis) < span.high and not holds(fit.tongue, speck)
 }
 
-// The same for any of a panel's tenons among the first `count` joints.
+// A speck is in a cheek or a notch of one of a panel's dado or rabbet tongues.
+spec fn is_trimmed_off(plan: Plan, panel: Int, speck: Speck) -> Bool {
+  any joint, mating in plan.matings {
+    is_guest(plan.piece, joint, panel)
+      and mating.fit.kind != :tenon
+      and is_beside(mating.fit, speck)
+  }
+}
+
+// A tenon can be cut from the blank, and any other tongue from the body within it.
+pub spec fn lies_in_end(fit: Fit, blank: Block, body: Block) -> Bool {
+  fit.tongue.is_solid()
+    and if fit.kind == :tenon {
+      is_within(fit.tongue, blank)
+    } else {
+      is_within(fit.tongue, body) and is_within(body, blank)
+    }
+}
+
+// A speck of the blank is cut away for a tongue or a tenon. Beyond the body, a tongue only needs
+// its cheeks cut.
+pub spec fn is_waste(fit: Fit, blank: Block, body: Block, speck: Speck) -> Bool {
+  kept = fit.tongue.along(fit.across)
+  holds(blank, speck)
+    and is_beside(fit, speck)
+    and (fit.kind == :tenon
+      or holds(body, speck)
+      or not (kept.low <= speck.along(fit.across) < kept.high))
+}
+
+// The same for any of a panel's tongues among the first `count` joints.
 pub spec fn is_in_waste(plan: Plan, count: Int, panel: Int, speck: Speck) -> Bool {
   part = plan.parts.get(panel) else return false
   any joint, mating in plan.matings {
-    joint < count and is_guest(plan.piece, joint, panel) and is_waste(mating.fit, part.blank, speck)
+    joint < count
+      and is_guest(plan.piece, joint, panel)
+      and is_waste(mating.fit, part.blank, part.body, speck)
   }
 }
 
@@ -216,15 +317,83 @@ pub spec fn has_all_joints(plan: Plan) -> Bool {
     and is_mated(plan)
 }
 
-// What's left of each blank is its body and its tongues, less its sockets.
+// What's left of each blank is its body and its tongues, less its sockets, cheeks and notches.
 pub spec fn is_carved(plan: Plan) -> Bool {
   every panel, part in plan.parts {
     every speck: Speck {
       has_wood(part, speck)
         == ((holds(part.body, speck) or is_in_tongue(plan, panel, speck))
-          and not is_in_socket(plan, panel, speck))
+          and not is_in_socket(plan, panel, speck)
+          and not is_trimmed_off(plan, panel, speck))
     }
   }
+}
+
+// However many hosts an edge goes into, it has one tongue.
+pub proof fn an_edge_has_one_tongue(plan: Plan, index: Size, tongue: Tongue) {
+  require has_all_joints(plan), index < plan.matings.size
+
+  spec fit = plan.matings[index].fit
+  spec guest = plan.piece.joints[index].guest
+
+  require any own in plan.parts[guest].tongues { identical(own, tongue) }
+  require tongue.edge == fit.face.opposite()
+
+  claim is_guest(plan.piece, tongue.joint, guest)
+  claim plan.matings.get(tongue.joint) is some(other)
+    and other.fit.tongue == fit.tongue
+    and other.fit.face == fit.face
+    and other.fit.across == fit.across
+    and (other.fit.kind == :tenon) == (fit.kind == :tenon)
+
+  spec panel = plan.piece.panels[guest]
+  spec part = plan.parts[guest]
+  prove is_asked_for(plan.piece, guest, part, tongue)
+  prove any own in part.tongues {
+    own.joint == index and own.edge == tongue.edge and is_asked_for(plan.piece, guest, part, own)
+  }
+
+  spec sharing = plan.matings[tongue.joint].fit
+  prove is_fit_for(plan.piece, plan.parts, index, fit)
+    and is_fit_for(plan.piece, plan.parts, tongue.joint, sharing)
+  prove sharing.face == fit.face
+  if tongue.joint != index {
+    alike_joints_get_one_tongue(
+      plan.piece.joints[index],
+      plan.piece.joints[tongue.joint],
+      panel,
+      part,
+      tongue.edge,
+      fit.tongue,
+      sharing.tongue,
+    )
+  }
+}
+
+proof fn alike_joints_get_one_tongue(
+  joint: Joint,
+  other: Joint,
+  guest: Panel,
+  part: Part,
+  edge: Side,
+  ours: Block,
+  theirs: Block,
+) {
+  require joint.kind != :tenon, other.kind != :tenon, are_alike(joint, other, guest)
+  require is_tongue_for(joint, guest, part, edge, ours)
+  require is_tongue_for(other, guest, part, edge, theirs)
+  claim ours == theirs
+  prove ours.along(guest.thin_axis) == theirs.along(guest.thin_axis)
+  prove every side: Side { ours.at(side) == theirs.at(side) }
+}
+
+pub proof fn a_tongue_lies_in_its_end(plan: Plan, index: Size) {
+  require has_all_joints(plan), index < plan.matings.size
+
+  spec part = plan.parts[plan.piece.joints[index].guest]
+  claim lies_in_end(plan.matings[index].fit, part.blank, part.body)
+  a_fit_lies_in_its_blanks(plan, index)
+  prove is_within(part.body, part.blank)
 }
 
 pub proof fn sockets_are_the_first_cuts(plan: Plan) {
@@ -232,14 +401,97 @@ pub proof fn sockets_are_the_first_cuts(plan: Plan) {
   claim is_cut_up_to(plan, 0)
 }
 
+// A tenon and its waste lie outside the body, and any other tongue lies within it.
+spec fn takes_its_share(fit: Fit, part: Part, speck: Speck) -> Bool {
+  if holds(fit.tongue, speck) {
+    holds(part.blank, speck) and holds(part.body, speck) == (fit.kind != :tenon)
+  } else {
+    fit.kind != :tenon or not is_beside(fit, speck) or not holds(part.body, speck)
+  }
+}
+
+proof fn a_tongue_takes_its_share(plan: Plan, index: Size, speck: Speck) {
+  require has_all_joints(plan), index < plan.matings.size
+  claim takes_its_share(plan.matings[index].fit, plan.parts[plan.piece.joints[index].guest], speck)
+
+  a_tongue_lies_in_its_end(plan, index)
+}
+
+spec fn is_beyond(block: Block, side: Side, speck: Speck) -> Bool {
+  (speck.along(side.axis) >= block.at(side)) == side.is_high
+}
+
+proof fn only_tenons_lie_beyond_the_body(plan: Plan, panel: Size, side: Side, speck: Speck) {
+  require has_all_joints(plan), panel < plan.parts.size, holds(plan.parts[panel].blank, speck)
+  claim if is_beyond(plan.parts[panel].body, side, speck) {
+    is_in_tongue(plan, panel, speck) or is_in_waste(plan, plan.matings.size, panel, speck)
+  }
+
+  if is_beyond(plan.parts[panel].body, side, speck) {
+    prove any tongue in plan.parts[panel].tongues { tongue.edge == side }
+    if plan.parts[panel].tongues.first_where(tongue => tongue.edge == side) is some(tenon) {
+      prove is_asked_for(plan.piece, panel, plan.parts[panel], tenon)
+      spec fit = plan.matings[tenon.joint].fit
+      prove is_fit_for(plan.piece, plan.parts, tenon.joint, fit)
+      prove fit.kind == :tenon and fit.face == side.opposite()
+      prove holds(fit.tongue, speck)
+        or is_waste(fit, plan.parts[panel].blank, plan.parts[panel].body, speck)
+    }
+  }
+}
+
+// The waste of a panel's other joints takes nothing from its tenon.
+proof fn no_waste_reaches_a_tenon(plan: Plan, index: Size, other: Size, speck: Speck) {
+  require has_all_joints(plan), index < plan.matings.size, other < plan.matings.size
+
+  spec fit = plan.matings[index].fit
+  spec guest = plan.piece.joints[index].guest
+  claim if fit.kind == :tenon and holds(fit.tongue, speck) and is_guest(plan.piece, other, guest) {
+    not is_beside(plan.matings[other].fit, speck)
+  }
+
+  if fit.kind == :tenon and is_guest(plan.piece, other, guest) and index != other {
+    prove is_fit_for(plan.piece, plan.parts, index, fit)
+    prove is_fit_for(plan.piece, plan.parts, other, plan.matings[other].fit)
+    prove plan.matings[other].fit.face != fit.face
+  }
+}
+
 pub proof fn waste_leaves_body_and_tongues(plan: Plan, panel: Size, speck: Speck) {
   require has_all_joints(plan), panel < plan.parts.size
 
   spec part = plan.parts[panel]
   spec is_kept = holds(part.blank, speck) and not is_in_waste(plan, plan.matings.size, panel, speck)
-  claim if holds(part.body, speck) { is_kept }
-  claim if is_in_tongue(plan, panel, speck) { is_kept }
+  spec is_trimmed = is_trimmed_off(plan, panel, speck)
+  claim if holds(part.body, speck) { is_kept == not is_trimmed }
+  claim if is_in_tongue(plan, panel, speck) { is_kept == not is_trimmed }
   claim if is_kept { holds(part.body, speck) or is_in_tongue(plan, panel, speck) }
+  prove is_within(part.body, part.blank)
+  prove every joint, mating in plan.matings {
+    if is_guest(plan.piece, joint, panel) { takes_its_share(mating.fit, part, speck) }
+  } by {
+    a_tongue_takes_its_share(plan, joint, speck)
+  }
+
+  if holds(part.blank, speck) and not holds(part.body, speck) {
+    prove every side: Side {
+      if is_beyond(part.body, side, speck) {
+        is_in_tongue(plan, panel, speck) or is_in_waste(plan, plan.matings.size, panel, speck)
+      }
+    } by {
+      only_tenons_lie_beyond_the_body(plan, panel, side, speck)
+    }
+
+    prove every joint, mating in plan.matings {
+      every other_joint, other in plan.matings {
+        if is_guest(plan.piece, joint, panel) and is_guest(plan.piece, other_joint, panel) {
+          not holds(mating.fit.tongue, speck) or not is_beside(other.fit, speck)
+        }
+      }
+    } by {
+      no_waste_reaches_a_tenon(plan, joint, other_joint, speck)
+    }
+  }
 }
 
 pub proof fn cutting_the_waste_finishes_the_parts(plan: Plan) {
@@ -248,7 +500,8 @@ pub proof fn cutting_the_waste_finishes_the_parts(plan: Plan) {
   prove every panel, part in plan.parts {
     every speck: Speck {
       (holds(part.blank, speck) and not is_in_waste(plan, plan.matings.size, panel, speck))
-        == (holds(part.body, speck) or is_in_tongue(plan, panel, speck))
+        == ((holds(part.body, speck) or is_in_tongue(plan, panel, speck))
+          and not is_trimmed_off(plan, panel, speck))
     }
   } by {
     waste_leaves_body_and_tongues(plan, panel, speck)

@@ -1,5 +1,6 @@
 // A tenon's shape.
 import ./geometry { Axis, Block, Side, Span, third_axis }
+import ./promises { is_thinned }
 import ./rotation { inset, is_within }
 import ./trimming { thinned }
 
@@ -27,14 +28,10 @@ pub fn shape(
   spec asked = thickness else wood / 3
   spec margin = shoulder else asked
 
-  // It's as long as the stock and as thick as was asked, with equal shoulders. So are its cheeks,
-  // except that the high one gets an odd step.
+  // It's as long as the stock and as thick as was asked, centered or flush, with equal shoulders.
   claim if succeeds {
     result.along(edge.axis) == stock.along(edge.axis)
-      and result.along(across).size() == asked
-      and 0
-        <= inset(result, stock, across.side(true)) - inset(result, stock, across.side(false))
-        <= 1
+      and is_thinned(result.along(across), stock.along(across), asked, flush)
   }
 
   claim if succeeds {
