@@ -1,12 +1,33 @@
 // Finds the separate pieces that some blocks of wood make up.
+import ./carving { corner }
 import ./geometry { Axis, Block, Side }
+import ./joining { hang_on, is_one_piece, share_a_face }
 
 // Returns the blocks of each piece.
 pub fn fragments(wood: [Block]) -> List<List<Block>> {
+  proved require every block in wood { block.is_solid() }
+  claim if result.size <= 1 { is_one_piece(wood) }
+
   planes = by_plane(wood)
   var found = List<List<Block>>(), is_taken = List.filled(wood.size, false)
   for start in 0..wood.size {
+    // Until a second piece turns up, the first has every block so far.
+    invariant is_taken.size == wood.size and (start == 0) == found.is_empty()
+    invariant if found.is_empty() {
+      every taken in is_taken { not taken }
+    }
+
+    invariant if found.size == 1 {
+      hang_on(wood, found[0], corner(wood[0])) and every index, block in wood {
+        if index < start or is_taken[index] { found[0].has(block) }
+      }
+    }
+
     if not is_taken[start] { found.push(gather(wood, planes, start, edit is_taken)) }
+  }
+
+  prove if found.size == 1 { is_one_piece(wood) } by {
+    joining.what_hangs_on_one_speck_is_one_piece(wood, corner(wood[0]))
   }
 
   found
@@ -27,6 +48,12 @@ fn by_plane(wood: [Block]) -> Planes {
 
 // Takes the block at `start` and all that hold on to it.
 fn gather(wood: [Block], planes: Planes, start: Size, edit is_taken: List<Bool>) -> List<Block> {
+  proved require is_taken.size == wood.size and every block in wood { block.is_solid() }
+  claim hang_on(wood, result, corner(wood[start])) and result.has(wood[start])
+  claim is_taken.size == wood.size and every index, block in wood {
+    if is_taken[index] and not (old is_taken)[index] { result.has(block) }
+  }
+
   is_taken[start] = true
   var gathered: List<Block> = [wood[start]], done = 0
   while done < gathered.size {
@@ -35,6 +62,7 @@ fn gather(wood: [Block], planes: Planes, start: Size, edit is_taken: List<Bool>)
       facing = planes.get((side.opposite(), block.at(side))) else continue
       for index in facing {
         if is_taken[index] or not are_joined(block, wood[index]) { continue }
+        proof joining.a_face_joins_blocks(wood, block, wood[index])
         is_taken[index] = true
         gathered.push(wood[index])
       }
@@ -48,5 +76,7 @@ fn gather(wood: [Block], planes: Planes, start: Size, edit is_taken: List<Bool>)
 
 // Wood that meets only along a line or at a point isn't joined.
 fn are_joined(one: Block, other: Block) -> Bool {
+  claim result == share_a_face(one, other)
+
   one.touches(other) and Axis.all.count(axis => one.along(axis).overlaps(other.along(axis))) >= 2
 }

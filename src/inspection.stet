@@ -8,7 +8,7 @@ import ./piece { Joint }
 import ./problem { Problem, Problems, check_each }
 import ./promises {
   avoids_earlier_panels, avoids_earlier_sockets, bears_on, goes_together, has_all_joints,
-  has_whole_tenon, has_wood, is_held, is_seated, lies_in_blanks,
+  has_whole_tenon, has_wood, is_held, is_seated, is_whole, lies_in_blanks,
 }
 import ./rotation { inset, is_within }
 
@@ -26,6 +26,7 @@ pub fn inspect(plan: Plan) fails Problems {
   }
 
   check_each(plan.parts.size, panel => check_is_in_one_piece(plan, panel))
+  prove every panel in 0..plan.parts.size { is_whole(plan.parts[panel]) }
 
   // A breakthrough also takes away a floor, and that needn't be reported twice.
   check_each(plan.matings.size, joint => {
@@ -75,8 +76,14 @@ fn check_tenon_is_whole(plan: Plan, index: Size) {
 
 // A socket may run into a cheek or a notch, but together they mustn't cut anything off.
 fn check_is_in_one_piece(plan: Plan, panel: Size) {
+  proved require has_all_joints(plan)
+  claim if succeeds { is_whole(plan.parts[panel]) }
+
   part = plan.parts[panel]
-  pieces = fragments(remains(part.blank, part.cuts_in(part.blank)))
+  prove is_within(plan.piece.panels[panel].drawn, part.blank)
+  wood = remains(part.blank, part.cuts_in(part.blank))
+  prove every speck: Speck { any_holds(wood, speck) == has_wood(part, speck) }
+  pieces = fragments(wood)
   if pieces.size > 1 { fail breakage(plan, panel, pieces) }
 }
 

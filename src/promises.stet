@@ -4,6 +4,7 @@
 import ./carving { Speck, holds }
 import ./fit { Fit }
 import ./geometry { Axis, Block, Side, Span }
+import ./joining { Walk, is_path }
 import ./machining { Cut, Mating, Part, Plan, Tongue }
 import ./piece { Joint, Panel, Piece }
 import ./rotation { inset, is_within, length }
@@ -638,10 +639,23 @@ pub spec fn is_seated(plan: Plan, index: Int) -> Bool {
   is_blocked(guest, mating.fit.face.opposite(), host)
 }
 
+// A path leads from any speck of a part to any other, face to face and all through its wood.
+pub spec fn is_whole(part: Part) -> Bool {
+  every from: Speck {
+    every to: Speck {
+      if has_wood(part, from) and has_wood(part, to) {
+        any path: Walk {
+          is_path(path, from, to) and every speck in path.specks { has_wood(part, speck) }
+        }
+      }
+    }
+  }
+}
+
 // No joint or panel spoils another.
 pub spec fn goes_together(plan: Plan) -> Bool {
   (every panel, part in plan.parts {
-    every earlier in 0..panel { share_no_wood(part, plan.parts[earlier]) }
+    is_whole(part) and every earlier in 0..panel { share_no_wood(part, plan.parts[earlier]) }
   })
     and (every joint, mating in plan.matings {
       every other_joint, other in plan.matings {
