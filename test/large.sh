@@ -57,3 +57,20 @@ awk 'BEGIN {
 }' > deep.joinery
 "$PROGRAM" deep.joinery > out
 grep -q 'Blank: 200000 long' out
+
+# A side with a thinner tongue holds 2,000 notched shelves, and then one more cuts that tongue off.
+awk 'BEGIN {
+  print "material ply 18\nclearance 0.2\npanel base ply x -50..600 y 0..300 z ..0"
+  print "panel side ply x 0.. y 0..300 z 0..100100"
+  print "dado side into base depth 8 thickness 6 flush right"
+  for (i = 1; i <= 2000; i++) {
+    print "panel s" i " ply x side..600 y 0..300 z " i * 50 ".."
+    print "dado s" i " into side depth 6 thickness 9 flush top notch front 10"
+  }
+}' > notched.joinery
+"$PROGRAM" notched.joinery > out
+test "$(grep -c ' cheek ' out)" = 2001
+test "$(grep -c ' notch ' out)" = 2000
+printf 'panel liner ply x side..600 y 0..300 z 0..\ndado liner into side depth 6\n' >> notched.joinery
+if "$PROGRAM" notched.joinery 2> err; then exit 1; fi
+grep -q 'leave `side` in 2 pieces' err
