@@ -1,7 +1,51 @@
 // Finds the separate pieces that some blocks of wood make up.
-import ./carving { corner }
-import ./geometry { Axis, Block, Side }
-import ./joining { hang_on, is_one_piece, share_a_face }
+import ./carving { corner, remains }
+import ./geometry { Axis, Block, Side, Span }
+import ./joining { hang_on, is_core, is_core_span, is_left_whole, is_one_piece, share_a_face }
+
+pub fn leaves_one_piece(blank: Block, cuts: [Block]) -> Bool {
+  proved require blank.is_solid()
+  claim if result { is_left_whole(blank, cuts) }
+
+  inner = core(blank, cuts)
+  is_whole = fragments(remains(inner, cuts)).size <= 1
+  prove if is_whole { is_left_whole(blank, cuts) } by {
+    joining.the_rest_stands_on_the_core(inner, blank, cuts)
+  }
+
+  is_whole
+}
+
+// Leaves out the layers of a blank that nothing undercuts, since they stand on the wood within. So
+// a grid of dados in one face needn't be carved into all of its squares.
+fn core(blank: Block, cuts: [Block]) -> Block {
+  proved require blank.is_solid()
+  claim is_core(result, blank, cuts)
+
+  Block {
+    x: core_span(blank, cuts, :x),
+    y: core_span(blank, cuts, :y),
+    z: core_span(blank, cuts, :z),
+  }
+}
+
+fn core_span(blank: Block, cuts: [Block], axis: Axis) -> Span {
+  proved require blank.is_solid()
+  claim is_core_span(result, blank, cuts, axis)
+
+  (whole, spans) = (blank.along(axis), cuts.map(cut => cut.along(axis)))
+  var high = whole.low + 1
+  for span in spans {
+    if span.high < whole.high { high = max(high, span.high + 1) }
+  }
+
+  var low = high - 1
+  for span in spans {
+    if span.low > whole.low { low = min(low, span.low - 1) }
+  }
+
+  Span { low, high }
+}
 
 // Returns the blocks of each piece.
 pub fn fragments(wood: [Block]) -> List<List<Block>> {

@@ -25,8 +25,10 @@ fn cubes_in(blocks: [Block]) -> Set<Vector> {
 
 test "each fragment is one piece, and no two are" (cuts: [(Range, Range, Range); 6]) {
   blocks = cuts.map(((x, y, z)) => block(ends(x), ends(y), ends(z)))
-  wood = remains(block((0, 3), (0, 3), (0, 3)), blocks)
+  blank = block((0, 3), (0, 3), (0, 3))
+  wood = remains(blank, blocks)
   found = fragments(wood)
+  expect leaves_one_piece(blank, blocks) == (found.size <= 1)
   expect cubes_in(found.join([])) == cubes_in(wood)
   for at, fragment in found {
     expect is_in_one_piece(cubes_in(fragment))

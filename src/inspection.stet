@@ -1,6 +1,6 @@
 // Each joint in a plan fits by itself. This finds the ones that spoil each other.
 import ./carving { Speck, any_holds, holds, is_cut_away, remains }
-import ./fragments { fragments }
+import ./fragments { fragments, leaves_one_piece }
 import ./geometry { Axis, Block, Side }
 import ./lines { Lines }
 import ./machining { Cut, Mating, Part, Plan, on_every_axis }
@@ -81,10 +81,14 @@ fn check_is_in_one_piece(plan: Plan, panel: Size) {
 
   part = plan.parts[panel]
   prove is_within(plan.piece.panels[panel].drawn, part.blank)
-  wood = remains(part.blank, part.cuts_in(part.blank))
-  prove every speck: Speck { any_holds(wood, speck) == has_wood(part, speck) }
-  pieces = fragments(wood)
-  if pieces.size > 1 { fail breakage(plan, panel, pieces) }
+  cuts = part.cuts.map(cut => cut.block)
+  prove every speck: Speck {
+    (holds(part.blank, speck) and not any_holds(cuts, speck)) == has_wood(part, speck)
+  }
+
+  if not leaves_one_piece(part.blank, cuts) {
+    fail breakage(plan, panel, fragments(remains(part.blank, cuts)))
+  }
 }
 
 fn breakage(plan: Plan, panel: Size, pieces: [List<Block>]) -> Problem {

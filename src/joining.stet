@@ -1,6 +1,6 @@
 // What it means for wood to be in one piece. Only claims use this.
 import ./carving { Speck, any_holds, corner, holds }
-import ./geometry { Block }
+import ./geometry { Axis, Block, Span }
 
 // Two specks share a whole face, and not just a line or a point.
 pub spec fn are_neighbors(one: Speck, other: Speck) -> Bool { distance(one, other) == 1 }
@@ -79,12 +79,12 @@ pub spec fn share_a_face(one: Block, other: Block) -> Bool {
   one.touches(other) and ((x and y) or (y and z) or (z and x))
 }
 
-// The speck of a block that's nearest to the lowest corner of another.
-spec fn nearest(block: Block, other: Block) -> Speck {
+// The speck of a block that's nearest to another speck.
+spec fn nearest(block: Block, other: Speck) -> Speck {
   Speck {
-    x: max(block.x.low, min(block.x.high - 1, other.x.low)),
-    y: max(block.y.low, min(block.y.high - 1, other.y.low)),
-    z: max(block.z.low, min(block.z.high - 1, other.z.low)),
+    x: max(block.x.low, min(block.x.high - 1, other.x)),
+    y: max(block.y.low, min(block.y.high - 1, other.y)),
+    z: max(block.z.low, min(block.z.high - 1, other.z)),
   }
 }
 
@@ -92,8 +92,8 @@ pub proof fn a_face_joins_blocks(wood: [Block], one: Block, other: Block) {
   require wood.has(one), wood.has(other), one.is_solid(), other.is_solid(), share_a_face(one, other)
   claim hang_together(wood, corner(one), corner(other))
 
-  spec ours = nearest(one, other)
-  spec theirs = nearest(other, one)
+  spec ours = nearest(one, corner(other))
+  spec theirs = nearest(other, corner(one))
   a_block_hangs_together(wood, one, corner(one), ours)
   a_block_hangs_together(wood, other, corner(other), theirs)
   if ours != theirs { neighbors_hang_together(wood, ours, theirs) }
@@ -129,5 +129,117 @@ pub proof fn what_hangs_on_one_speck_is_one_piece(wood: [Block], root: Speck) {
     if any_holds(wood, speck) { leads(wood, speck, speck) }
   } by {
     prove is_path_in(wood, Walk { specks: [speck] }, speck, speck)
+  }
+}
+
+spec fn is_left(blank: Block, cuts: [Block], speck: Speck) -> Bool {
+  holds(blank, speck) and not any_holds(cuts, speck)
+}
+
+spec fn avoids(blank: Block, cuts: [Block], path: Walk, from: Speck, to: Speck) -> Bool {
+  is_path(path, from, to) and every speck in path.specks { is_left(blank, cuts, speck) }
+}
+
+spec fn leads_around(blank: Block, cuts: [Block], from: Speck, to: Speck) -> Bool {
+  any path: Walk { avoids(blank, cuts, path, from, to) }
+}
+
+// What some cuts leave of a blank is one piece.
+pub spec fn is_left_whole(blank: Block, cuts: [Block]) -> Bool {
+  every from: Speck {
+    every to: Speck {
+      if is_left(blank, cuts, from) and is_left(blank, cuts, to) {
+        leads_around(blank, cuts, from, to)
+      }
+    }
+  }
+}
+
+// Each end of each cut either runs out of the blank, or stops short of that end of the core.
+pub spec fn is_core_span(core: Span, blank: Block, cuts: [Block], axis: Axis) -> Bool {
+  whole = blank.along(axis)
+  whole.low <= core.low < core.high <= whole.high and every cut in cuts {
+    (cut.along(axis).high >= whole.high or cut.along(axis).high < core.high)
+      and (cut.along(axis).low <= whole.low or cut.along(axis).low > core.low)
+  }
+}
+
+pub spec fn is_core(core: Block, blank: Block, cuts: [Block]) -> Bool {
+  every axis: Axis { is_core_span(core.along(axis), blank, cuts, axis) }
+}
+
+spec fn how_far_out(core: Block, speck: Speck) -> Int { distance(speck, nearest(core, speck)) }
+
+spec fn inward(core: Block, speck: Speck) -> Speck { step_toward(speck, nearest(core, speck)) }
+
+proof fn wood_stands_on_wood(core: Block, blank: Block, cuts: [Block], speck: Speck) {
+  require is_core(core, blank, cuts), is_left(blank, cuts, speck), not holds(core, speck)
+  claim is_left(blank, cuts, inward(core, speck))
+  claim are_neighbors(speck, inward(core, speck))
+  claim 0 <= how_far_out(core, inward(core, speck)) < how_far_out(core, speck)
+}
+
+proof fn a_path_grows_at_either_end(
+  blank: Block,
+  cuts: [Block],
+  end: Speck,
+  next: Speck,
+  far: Speck,
+) {
+  require are_neighbors(next, end), is_left(blank, cuts, next)
+  claim if leads_around(blank, cuts, far, end) { leads_around(blank, cuts, far, next) }
+  claim if leads_around(blank, cuts, end, far) { leads_around(blank, cuts, next, far) }
+  prove every path: Walk {
+    if avoids(blank, cuts, path, far, end) {
+      avoids(blank, cuts, Walk { specks: path.specks + [next] }, far, next)
+    }
+  }
+
+  prove every path: Walk {
+    if avoids(blank, cuts, path, end, far) {
+      avoids(blank, cuts, Walk { specks: [next] + path.specks }, next, far)
+    }
+  }
+}
+
+proof fn a_path_leads_through_the_core(
+  core: Block,
+  blank: Block,
+  cuts: [Block],
+  from: Speck,
+  to: Speck,
+) {
+  require is_core(core, blank, cuts), is_left_whole(core, cuts)
+  require is_left(blank, cuts, from), is_left(blank, cuts, to)
+  decreases how_far_out(core, from) + how_far_out(core, to)
+  claim leads_around(blank, cuts, from, to)
+
+  if not holds(core, from) {
+    wood_stands_on_wood(core, blank, cuts, from)
+    a_path_leads_through_the_core(core, blank, cuts, inward(core, from), to)
+    a_path_grows_at_either_end(blank, cuts, inward(core, from), from, to)
+  } else if not holds(core, to) {
+    wood_stands_on_wood(core, blank, cuts, to)
+    a_path_leads_through_the_core(core, blank, cuts, from, inward(core, to))
+    a_path_grows_at_either_end(blank, cuts, inward(core, to), to, from)
+  } else {
+    prove leads_around(core, cuts, from, to)
+    prove every path: Walk {
+      if avoids(core, cuts, path, from, to) { avoids(blank, cuts, path, from, to) }
+    }
+  }
+}
+
+pub proof fn the_rest_stands_on_the_core(core: Block, blank: Block, cuts: [Block]) {
+  require is_core(core, blank, cuts), is_left_whole(core, cuts)
+  claim is_left_whole(blank, cuts)
+  prove every from: Speck {
+    every to: Speck {
+      if is_left(blank, cuts, from) and is_left(blank, cuts, to) {
+        leads_around(blank, cuts, from, to)
+      }
+    }
+  } by {
+    a_path_leads_through_the_core(core, blank, cuts, from, to)
   }
 }

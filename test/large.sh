@@ -74,3 +74,13 @@ test "$(grep -c ' notch ' out)" = 2000
 printf 'panel liner ply x side..600 y 0..300 z 0..\ndado liner into side depth 6\n' >> notched.joinery
 if "$PROGRAM" notched.joinery 2> err; then exit 1; fi
 grep -q 'leave `side` in 2 pieces' err
+
+# 1,000 dados cross 1,000 others, which leaves a million squares standing on one panel.
+awk 'BEGIN {
+  print "material ply 18\nclearance 0.2\npanel base ply x 0..50100 y 0..50100 z ..0"
+  for (i = 1; i <= 1000; i++) {
+    print "panel a" i " ply x " i * 50 ".. y 0..30 z 0..50\ndado a" i " into base depth 6 through"
+    print "panel b" i " ply x 0..30 y " i * 50 ".. z 0..50\ndado b" i " into base depth 5 through"
+  }
+}' | "$PROGRAM" - > out
+test "$(grep -c ' dado ' out)" = 2000
