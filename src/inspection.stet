@@ -80,7 +80,6 @@ fn check_is_in_one_piece(plan: Plan, panel: Size) {
   claim if succeeds { is_whole(plan.parts[panel]) }
 
   part = plan.parts[panel]
-  prove is_within(plan.piece.panels[panel].drawn, part.blank)
   cuts = part.cuts.map(cut => cut.block)
   prove every speck: Speck {
     (holds(part.blank, speck) and not any_holds(cuts, speck)) == has_wood(part, speck)

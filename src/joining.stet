@@ -50,7 +50,7 @@ proof fn neighbors_hang_together(wood: [Block], one: Speck, other: Speck) {
   claim hang_together(wood, one, other)
   prove every from: Speck { leads(wood, from, one) == leads(wood, from, other) } by {
     a_path_goes_on(wood, from, one, other)
-    a_path_goes_on(wood, from, other, one)
+    a_path_goes_on(wood, from, other, one)  // And the same the other way.
   }
 }
 
@@ -172,6 +172,7 @@ spec fn how_far_out(core: Block, speck: Speck) -> Int { distance(speck, nearest(
 
 spec fn inward(core: Block, speck: Speck) -> Speck { step_toward(speck, nearest(core, speck)) }
 
+// A cut that took the next speck inward would have run out through this one.
 proof fn wood_stands_on_wood(core: Block, blank: Block, cuts: [Block], speck: Speck) {
   require is_core(core, blank, cuts), is_left(blank, cuts, speck), not holds(core, speck)
   claim is_left(blank, cuts, inward(core, speck))
@@ -222,11 +223,6 @@ proof fn a_path_leads_through_the_core(
     wood_stands_on_wood(core, blank, cuts, to)
     a_path_leads_through_the_core(core, blank, cuts, from, inward(core, to))
     a_path_grows_at_either_end(blank, cuts, inward(core, to), to, from)
-  } else {
-    prove leads_around(core, cuts, from, to)
-    prove every path: Walk {
-      if avoids(core, cuts, path, from, to) { avoids(blank, cuts, path, from, to) }
-    }
   }
 }
 

@@ -8,8 +8,8 @@ import ./piece { Joint, Length, Piece }
 import ./problem { Problem, Problems, check_each }
 import ./promises {
   are_alike, has_stock_for, are_same_blanks, has_all_joints, has_all_tongues, has_only_sockets,
-  has_right_blanks, has_tongue, is_against, is_carved, is_cut, is_cut_up_to, is_fit_for, is_mated,
-  is_tongue_for, is_trimmed_for, is_waste, lies_in_end, names_right_sides,
+  has_right_blanks, has_tongue, is_against, is_asked_for, is_carved, is_cut, is_cut_up_to,
+  is_fit_for, is_mated, is_tongue_for, is_trimmed_for, is_waste, lies_in_end, names_right_sides,
 }
 import ./rotation { is_within }
 import ./tenon
@@ -258,6 +258,8 @@ fn Plan.check_shapes_agree(self, joint: Joint, edge: Side) {
   (guest, other) = (@piece.panels[joint.guest], @piece.joints[first.joint])
   ours = trimmed(guest.drawn, edge, guest.thin_axis, joint)
   theirs = trimmed(guest.drawn, edge, guest.thin_axis, other)
+  prove is_asked_for(@piece, joint.guest, @parts[joint.guest], first)
+  prove (ours == theirs) == are_alike(joint, other, guest)
   if ours == theirs { return }
 
   var causes = Lines.of([other.line])

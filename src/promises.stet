@@ -384,8 +384,6 @@ proof fn alike_joints_get_one_tongue(
   require is_tongue_for(joint, guest, part, edge, ours)
   require is_tongue_for(other, guest, part, edge, theirs)
   claim ours == theirs
-  prove ours.along(guest.thin_axis) == theirs.along(guest.thin_axis)
-  prove every side: Side { ours.at(side) == theirs.at(side) }
 }
 
 pub proof fn a_tongue_lies_in_its_end(plan: Plan, index: Size) {
@@ -429,14 +427,8 @@ proof fn only_tenons_lie_beyond_the_body(plan: Plan, panel: Size, side: Side, sp
   }
 
   if is_beyond(plan.parts[panel].body, side, speck) {
-    prove any tongue in plan.parts[panel].tongues { tongue.edge == side }
     if plan.parts[panel].tongues.first_where(tongue => tongue.edge == side) is some(tenon) {
       prove is_asked_for(plan.piece, panel, plan.parts[panel], tenon)
-      spec fit = plan.matings[tenon.joint].fit
-      prove is_fit_for(plan.piece, plan.parts, tenon.joint, fit)
-      prove fit.kind == :tenon and fit.face == side.opposite()
-      prove holds(fit.tongue, speck)
-        or is_waste(fit, plan.parts[panel].blank, plan.parts[panel].body, speck)
     }
   }
 }
@@ -467,7 +459,6 @@ pub proof fn waste_leaves_body_and_tongues(plan: Plan, panel: Size, speck: Speck
   claim if holds(part.body, speck) { is_kept == not is_trimmed }
   claim if is_in_tongue(plan, panel, speck) { is_kept == not is_trimmed }
   claim if is_kept { holds(part.body, speck) or is_in_tongue(plan, panel, speck) }
-  prove is_within(part.body, part.blank)
   prove every joint, mating in plan.matings {
     if is_guest(plan.piece, joint, panel) { takes_its_share(mating.fit, part, speck) }
   } by {
