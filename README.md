@@ -58,7 +58,7 @@ An error follows each of its numbers all the way back, through dimensions, mater
 
 ## The notation
 
-Each line has one statement, `#` starts a comment, and a name is defined above where it's used. Seen from the front, x runs right, y runs to the back and z runs up. examples/cabinet.joinery uses all of this.
+Each line has one statement, `#` starts a comment, and a name is defined above where it's used. Seen from the front, x runs right, y runs to the back and z runs up. examples/cabinet.joinery uses each kind of statement.
 
 | Statement | Meaning |
 |-|-|
@@ -67,9 +67,9 @@ Each line has one statement, `#` starts a comment, and a name is defined above w
 | `let NAME = NUMBER, …` | Named dimensions. |
 | `clearance NUMBER` | The whole gap, for the joints below this line. |
 | `panel NAME MATERIAL x RANGE y RANGE z RANGE [grain AXIS]` | A panel. Without `grain`, that runs along its longer side. |
-| `dado PANELS into PANELS depth NUMBER [through]` | A channel that holds a panel's edge. |
-| `rabbet PANELS into PANELS depth NUMBER [through]` | A step, for a panel that's flush with an edge. |
-| `tenon PANELS into PANELS depth NUMBER [thickness NUMBER] [shoulder NUMBER]` | A tenon and its mortise. `through` in place of the depth takes it out the far side. |
+| `dado PANELS into PANELS depth NUMBER [through] [thickness NUMBER] [flush SIDE] [notch SIDE NUMBER]…` | A channel that holds a panel's edge. |
+| `rabbet PANELS into PANELS depth NUMBER …` | A step, for a tongue that's flush with an edge. It has a dado's settings. |
+| `tenon PANELS into PANELS depth NUMBER [thickness NUMBER] [flush SIDE] [shoulder NUMBER]` | A tenon and its mortise. `through` in place of the depth takes it out the far side. |
 | `assembly NAME(PARAMETER, …) {` and later `}` | Statements to use many times. |
 | `place NAME = ASSEMBLY(ARGUMENT, …) [turn AXIS DEGREES]… [x RANGE] [y RANGE] [z RANGE]` | One use of an assembly. |
 
@@ -82,9 +82,21 @@ Each line has one statement, `#` starts a comment, and a name is defined above w
 
 **Ranges.** `10..250` has two ends. One of a panel's three ranges is open, as in `0..` or `..W`, and the material's thickness supplies its other end. In a range, a panel's name stands for its side that faces into the range, so `x left..right` is the space between two panels, and `z shelf + 200..` starts 200 above the shelf. Three dots in a row are refused anywhere outside a comment, so write `0..0.75` or `0.. .75`.
 
-**Joints.** Draw only the part of a panel that shows, with its edge against the panel that it goes into. The joint adds the tongue. It may go into a face or an edge, and a list on either side of `into` makes a joint for each pair. Any joint can have its own `clearance NUMBER`, which replaces the one above.
+**Joints.** Draw only the part of a panel that shows, with its edge against the panel that it goes into. The joint adds the tongue. It may go into a face or an edge, and a list on either side of `into` makes a joint for each pair. Any joint can have its own `clearance NUMBER`, which replaces the one above. Settings come in any order.
 - A dado or a rabbet stops where its tongue does. With `through`, it runs from end to end.
+- Its tongue is the whole edge, unless `thickness` makes it thinner. It's then centered.
 - A tenon is centered. Unless you say otherwise, it's a third as thick as its panel, and is set in from each edge by a shoulder as large as its thickness.
+- `flush SIDE` puts a tongue or a tenon level with that face of its own panel instead. A dado or a rabbet needs a `thickness` with it.
+- `notch SIDE NUMBER` sets one end of a dado's or a rabbet's tongue back from that side of its own panel. Each end can have one, unless that side has a tongue or a tenon of its own.
+- SIDE is `left`, `right`, `front`, `back`, `bottom` or `top`, as seen where the joint is written, so it turns with its assembly.
+- An edge that goes into several hosts has one tongue, so its joints have to agree about it.
+- The blank keeps its size, and its sheet lists the waste as `cheek` and `notch` cuts. A socket may run into those, or across a thinner tongue, so long as the panel stays in one piece and every joint has wood to bear on.
+
+```
+dado front into left, right depth 6 thickness 6 flush back    # a drawer's locking corners
+rabbet c into b depth 12 thickness ply / 2 flush front        # shiplap
+dado shelf into left, right depth 6 notch front 10            # a shelf that hides its dados
+```
 
 **Assemblies** have their own coordinates, and can place earlier ones. An argument is a number or a material. `turn` takes a multiple of 90, counterclockwise as seen from the right (x), the back (y) or the top (z), and the grain turns too. The turned assembly is then placed by its outer size with open ranges, and a range that's left out is `0..`. Its panels get names such as `upper.front`, which later joints and ranges can use.
 
@@ -95,13 +107,14 @@ The proofs hold for any sizes that don't overflow (lengths are limited to a mill
 Proved of placing:
 - A panel is as thick as its stock measures. Its grain is the one that was asked for, or else runs along a side that's no shorter than the other.
 - Quarter turns go counterclockwise, in the order given, and never mirror.
-- Given an assembly's panels and its rotation, placing it moves them as one body. Each keeps its stock and its size, its thickness and its grain turn with it, and each joint still joins the same two panels with the same settings.
+- Given an assembly's panels and its rotation, placing it moves them as one body. Each keeps its stock and its size, its thickness and its grain turn with it, and each joint still joins the same two panels with the same settings. The sides that its `flush` and its notches name turn too.
 
 Proved of any plan that gets its sheets:
-- Each joint has a tongue on the edge that's drawn against its host, as long as was asked. A tenon is centered, with the thickness and the shoulders that were asked for. A blank is larger than its drawn panel by just its tongues.
+- Each joint has a tongue on the edge that's drawn against its host, as long and as thick as was asked. It's centered, or flush with the face that was named, and has the shoulders or the notches that were asked for. A notch is only at an end that has no tongue or tenon of its own, and the joints on one edge have the same tongue. A blank is larger than its drawn panel by just its tongues.
 - Each joint has a socket among its host's cuts. That holds all of the tongue that's inside the host, and is wider by exactly the joint's clearance. If it's stopped, it's also longer by one clearance. A blind mortise is one clearance deeper, and the other sockets are exactly as deep as their tongues.
-- A socket opens on no side of its host but those that its joint calls for. It doesn't touch a socket from another face, and no two through mortises touch.
-- The cuts leave exactly the panel and its tongues, less its sockets. No socket cuts into a tenon or its root.
+- With its host's tongues taken as whole, a socket opens on no side but those that its joint calls for. It doesn't touch a socket from another face, and no two through mortises touch.
+- The cuts leave exactly the panel and its tongues, less its sockets and what one tongue's cheeks take from the corner that it shares with another. No socket cuts into a tenon or its root.
+- Each panel is in one piece, with its tongues: a path leads through its wood from any speck to any other, face to face.
 - Some of each tongue still faces its socket's floor and side walls, and a mortise's end walls too.
 - No panel can be pushed into its host any farther than it's drawn, because wood meets wood there.
 - No two panels need the same speck of wood.
@@ -114,13 +127,13 @@ Also proved:
 - If a guest has an edge against its host, that edge is found. A tenon's shape is only refused if it can't be cut, and a socket that has more than a clearance of wood on each hidden side is never refused as a misfit, so long as a rabbet is flush with exactly one edge.
 - Given a panel and the host that it runs into, the axis that's chosen for the error is one along which the panel sticks out of the host, if there is any. Of those, it has the least overlap, and is the earliest on a tie.
 
-Checked on every run: no panel is empty or has its grain through its thickness, a depth is more than 0, and a shoulder isn't negative.
+Checked on every run: no panel is empty or has its grain through its thickness, a depth or a thickness is more than 0, and a shoulder or a notch isn't negative.
 
 Only tested:
 - Reading the notation and working out its numbers, which includes a joint's panels and settings, how many quarter turns an angle makes, and where a panel or an assembly is put.
 - Recording an assembly's parameters and names, and the clearance above its definition.
-- That no other good drawing is refused, how two walls share a clearance, and that each panel comes off the bench in one piece.
-- The sheets' text, including which grain and which face each is laid out by.
+- That no other good drawing is refused, as by calling a whole panel broken, and how two walls share a clearance.
+- The sheets' text, including which grain and which face each is laid out by, and that an edge's waste is listed once and in order.
 - Which lines an error shows.
 
 The main test grows random pieces of up to eight panels, and draws them with nested, turned assemblies. A model that carves cubes has to refuse the same ones, at the same stage. For the rest, the test reads the printed sheets, carves each panel, compares it with the model's and measures the play in each joint. Other tests mistype each number of the examples, of some close-fitting drawings and of random ones, and check that an error shows its line and none of another axis. `stet test --for 5m` tries more of both.
