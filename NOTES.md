@@ -1,5 +1,8 @@
 # Notes
 
+## Open question
+- Is an error about two joints that disagree on a tongue's thickness or notches about just one axis? One wrong number can also cause it by sliding a host over from the opposite edge, and rule 7 then needs that line. So it's taken to be about both axes, and shows where the two hosts lie along the one that the tongue enters by.
+
 ## Rules that must always hold
 1. **What I cut goes together.** Every tongue lands in its socket, whatever the stock measures and however a panel or an assembly is turned. No sheet is a mirror image of its panel.
 2. **Clearance is counted once.** A socket is wider than its tongue by exactly the joint's clearance.

@@ -144,4 +144,8 @@ test "joints that disagree show the numbers that they disagree about" {
     == "9 (1 3 5 6 7 8): {different}"
   expect complaints(numbers + two_hosts("thickness t notch front n", "thickness t notch front 6"))
     == "9 (2 3 5 6 7 8): {different}"
+
+  // Neither the depth nor the shelf's own length could have brought a host to this edge.
+  text = two_hosts("thickness 9", "").replace("depth 8", "depth t").replace("400", "80 * n")
+  expect complaints(numbers + text) == "9 (3 5 6 7 8): {different}"
 }

@@ -79,7 +79,7 @@ const usual_typos: List<Text> = [
 // The errors that can be mended along more than one axis.
 const of_several_axes: List<Text> = [
   "run into", "runs into", "at a corner", "through into", "cut into", "loose", "no shoulder",
-  "pieces",
+  "pieces", "different shape",
 ]
 
 // Returns a line for each typo that's refused without being shown, and for each error that a typo
