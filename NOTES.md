@@ -1,7 +1,7 @@
 # Notes
 
 ## Open question
-- Is an error about two joints that disagree on a tongue's thickness or notches about just one axis? One wrong number can also cause it by sliding a host over from the opposite edge, and rule 7 then needs that line. So it's taken to be about both axes, and shows where the two hosts lie along the one that the tongue enters by.
+- Should `--batch` ever put a left-hand and a right-hand panel on one sheet? The ticket lets each blank be measured from any corner, which would make mirror images alike, such as two sides with stopped dados. Two panels cut from that sheet wouldn't go together, so rule 1 wins, and each hand gets its own sheet. To share one, the sheet would have to say which panels to mirror.
 
 ## Rules that must always hold
 1. **What I cut goes together.** Every tongue lands in its socket, whatever the stock measures and however a panel or an assembly is turned. No sheet is a mirror image of its panel.
@@ -18,6 +18,9 @@
 12. **A line with three or more dots in a row outside its comment never gets sheets.** It's a line that can't be read, and the error shows it.
 13. **Every panel that gets a sheet comes off the bench in one piece, with its tongues attached.** Wood that meets only along a line or at a point isn't joined.
 14. **Rules 1, 2 and 7 hold for a thinner or notched tongue,** however its assembly is turned.
+15. **With `--batch`, every panel is named in exactly one heading.**
+16. **`--batch` never changes whether a drawing is refused, or its errors.**
+17. **Without `--batch`, every panel has a sheet to itself,** and every tongue names its socket's cut.
 
 ## Other rules
 - Arithmetic is exact. A result is rounded once, where it's used as a length, to 0.001 mm or 0.000001 inch, and a tie goes up.
@@ -46,7 +49,9 @@
 - Without `grain`, the longer side is judged without tongues, and a square panel takes the earlier of x, y and z.
 - Face A is the face with more cuts, including cheeks. If they tie, it's the one that looks right, backward or up.
 - A sheet lists its sockets, and then the waste of its tongues and tenons in joint order: cheeks, and then notches or shoulders, each with the piece's left, front or bottom one first. An edge with several hosts lists its waste once, for its first joint.
-- Sheets come in the order that their panels were drawn. A drawing with no panels is a mistake.
+- Sheets come in the order that their panels were drawn, and a shared one in its first panel's place. A drawing with no panels is a mistake.
+- Panels whose cuts only match in a mirror still share a sheet if the finished wood of one can be turned into the other's, with its grain the same way. That includes a quarter turn of a blank that's as wide as it's thick, such as a table's leg.
+- Like panels match to the last step. So the odd step that goes to one wall or one cheek can keep two panels on separate sheets.
 - An error about a number that's measured from a panel or a placed assembly shows the lines that decide where that lies along that axis, all the way back. For a placed assembly and everything in it, those are the lines of its place and of all its panels along that axis, and of all its turns' angles.
 - A turn's angle counts on all three axes, including the one that it turns about.
 - An error about a joint's fit or an overlap names the axes and positions of the whole piece, even within an assembly that was drawn another way round.
