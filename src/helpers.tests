@@ -1,6 +1,10 @@
+import ./build
 import ./drawing
 import ./geometry { Block, Span }
+import ./inspection
+import ./machining { Plan }
 import ./problem { Problem }
+import ./syntax
 
 pub fn block(x: (Int, Int), y: (Int, Int), z: (Int, Int)) -> Block {
   Block {
@@ -29,4 +33,10 @@ pub fn sheet_of(panel: Str, text: Str) -> Text {
   sheets = drawing.to_sheets(text.lines())
   (_, some(rest)) = sheets.cut_text("== {panel} ==\n") else panic("there's no such sheet")
   rest.cut_text("\n\n").0.trim()
+}
+
+pub fn plan_of(text: Str) -> Plan {
+  plan = machining.plan(build.build(syntax.parse(text.lines())))
+  inspection.inspect(plan)
+  plan
 }

@@ -26,6 +26,12 @@ pub fn Rotation.new(x: Side, z: Side) -> Rotation {
   Rotation { x, y: third_axis(x.axis, z.axis).side(is_high), z }
 }
 
+pub fn Rotation.all() -> List<Rotation> {
+  Side.all.flat_map(x => {
+    Side.all.filter_map(z => if x.axis != z.axis { some(Rotation(x, z)) } else { none })
+  })
+}
+
 // A quarter turn, counterclockwise as seen from the right, the back or the top.
 pub fn Rotation.about(axis: Axis) -> Rotation {
   claim every side: Side { result.side(side) == after_quarter(side, axis) }

@@ -19,3 +19,7 @@ test "a quarter turn keeps its axis, and takes each other axis toward the next" 
     expect turn.side(from) == to and turn.side(to) == from.opposite()
   }
 }
+
+test "there are 24 different rotations" {
+  expect Set.of(Rotation.all().map(turn => (turn.x, turn.y, turn.z))).size == 24
+}
