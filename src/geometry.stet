@@ -65,6 +65,10 @@ pub fn Block.along(self, axis: Axis) -> Span {
   }
 }
 
+pub fn Block.sizes(self, first: Axis, second: Axis, third: Axis) -> [Int; 3] {
+  [@along(first).size(), @along(second).size(), @along(third).size()]
+}
+
 pub fn Block.is_solid(self) -> Bool { @x.low < @x.high and @y.low < @y.high and @z.low < @z.high }
 
 // Returns this block with another span along one axis.

@@ -38,6 +38,11 @@ fn Part.tongue_on(self, edge: Side) -> read Tongue? {
 pub data Tongue { edge: Side, length: Length, joint: Size }
 pub data Cut { name: Text, block: Block, face: Side, width_axis: Axis, joint: Size }
 
+// Returns a cut's length, width and depth.
+pub fn Cut.size(self) -> [Int; 3] {
+  @block.sizes(third_axis(@face.axis, @width_axis), @width_axis, @face.axis)
+}
+
 // `cut` is the socket's position in its host's cuts.
 pub type Mating { pub readonly fit: Fit, pub readonly socket: Block, pub readonly cut: Size }
   claim @fit.is_socket(@socket)

@@ -1,6 +1,6 @@
 // The machining sheets, as text.
 import unicode
-import ./geometry { Axis, Side, third_axis }
+import ./geometry { Axis, Side }
 import ./layout { Layout }
 import ./machining { Part, Plan, Tongue }
 import ./piece { Panel }
@@ -79,13 +79,10 @@ fn cut_table(plan: Plan, panel: Size, layout: Layout) -> Text {
     joint = plan.piece.joints[cut.joint]
     block = layout.on_sheet(cut.block)
     face = layout.turn.side(cut.face)
-    width_axis = layout.turn.axis(cut.width_axis)
 
     var row: List<Text> = ["{index + 1}", cut.name, face_name(face)]
     for axis in Axis.all { row.push(unit.span_text(block.along(axis))) }
-    for axis in [third_axis(face.axis, width_axis), width_axis, face.axis] {
-      row.push(unit.text(block.along(axis).size()))
-    }
+    for size in cut.size() { row.push(unit.text(size)) }
 
     mate = if joint.guest == panel { joint.host } else { joint.guest }
     row.push("{plan.piece.panels[mate].name}, line {joint.line}")
