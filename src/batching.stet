@@ -6,6 +6,8 @@ import ./swapping { can_swap }
 // The panels on one sheet, as positions in the piece's panels. The sheet describes the first.
 pub type Batch = List<Size>
 
+pub fn one_each(plan: Plan) -> List<Batch> { List.filled_by(plan.parts.size, panel => [panel]) }
+
 pub fn like_panels(plan: Plan) -> List<Batch> {
   var batches = List<Batch>()
 

@@ -1,4 +1,5 @@
 // The whole way from a drawing's text to its sheets. Nothing here uses a port.
+import ./batching
 import ./build
 import ./inspection
 import ./machining
@@ -7,9 +8,9 @@ import ./sheets
 import ./syntax
 import ./tokens { has_three_dots }
 
-pub fn to_sheets(source: [Str]) -> Text fails Problems {
+pub fn to_sheets(source: [Str], is_batched: Bool = false) -> Text fails Problems {
   // No sheet is made from a plan that hasn't passed its inspection.
-  claim before sheets.render(rendered) { inspection.inspect(rendered) returned _ }
+  claim before sheets.render(rendered, _) { inspection.inspect(rendered) returned _ }
 
   // Nor from a drawing that has three dots in a row outside a comment.
   claim if succeeds {
@@ -25,5 +26,6 @@ pub fn to_sheets(source: [Str]) -> Text fails Problems {
 
   plan = machining.plan(piece)
   inspection.inspect(plan)
-  sheets.render(plan)
+  batches = if is_batched { batching.like_panels(plan) } else { batching.one_each(plan) }
+  sheets.render(plan, batches)
 }

@@ -1,4 +1,4 @@
-// joinery FILE
+// joinery [--batch] FILE
 //
 // Exits with 0 once the sheets are printed, 1 for a mistake in the drawing, 2 if it can't be read,
 // 3 if output was lost, and 141 if a pipe was closed early.
@@ -11,6 +11,7 @@ import ./problem { Problems }
 // Checks the joints in a drawing, and prints a machining sheet for each panel.
 data Options {
   file: cli.FileOrDash,  // the drawing, or - for standard input
+  batch: Bool,           // print one sheet for panels that are alike
 }
 
 Options is cli.Cli { file as "FILE" }
@@ -26,7 +27,9 @@ fn main() -> u8 {
   text = bytes.utf8() else return report(2, "{file_name} isn't UTF-8 text")
   source = text.trim_prefix("\u{feff}").lines()
 
-  sheets = drawing.to_sheets(source) catch problems { return refuse(problems, file_name, source) }
+  sheets = drawing.to_sheets(source, options.batch) catch problems {
+    return refuse(problems, file_name, source)
+  }
 
   io.with_stdout(print => print(sheets)) catch e {
     return report(3, "the sheets are incomplete: {e.text()}")

@@ -127,3 +127,113 @@ test "the cabinet example, which has every part of the notation" with scenarios 
     expect sheets.contains("thick, oak\nIn the piece: X runs up")
   })
 }
+
+const shelves = """
+  material ply 18.2
+  clearance 0.2
+  panel left ply x 0.. y 0..250 z 0..700
+  panel right ply x ..600 y 0..250 z 0..700
+  panel low ply x left..right y 0..250 z 50..
+  panel top ply x left..right y 0..250 z ..700
+  panel high ply x left..right y 0..250 z 380..
+  rabbet top into left, right depth 9
+  dado low, high into left, right depth 6
+  """
+
+fn printed(panels: Int, unit: Str, sheets: Str) -> CommandResult {
+  CommandResult {
+    stdout: """
+      Machining sheets for {panels} panels. Unit: {unit}.
+      Lay each panel with face A up and its grain running from left to right. X is measured from its
+      left end, Y from its near edge, and Z up from face B. Measure from that same corner of the wood
+      when you turn it over. Sizes include tongues, and cuts include clearances.
+
+      {sheets}
+
+      """,
+  }
+}
+
+test "with --batch, like panels share the first one's sheet" with scenarios {
+  sheets = """
+    == left, right ==
+    Make 2, as described for left.
+    Blank: 700 long (grain) x 250 wide x 18.2 thick, ply
+    In the piece: X runs up, Y runs forward, face A looks right
+    Cut  Kind    Face  X             Y       Z           Length  Width  Depth  For
+      1  rabbet  A     681.6..700    0..250  9.2..18.2      250   18.4      9  top, line 8
+      2  dado    A     49.9..68.3    0..250  12.2..18.2     250   18.4      6  low, line 9
+      3  dado    A     379.9..398.3  0..250  12.2..18.2     250   18.4      6  high, line 9
+
+    == low, high ==
+    Make 2, as described for low.
+    Blank: 575.6 long (grain) x 250 wide x 18.2 thick, ply
+    In the piece: X runs right, Y runs backward, face A looks up
+    Tongue: left end, 6 long x 250 wide x 18.2 thick, into cut 2 of left, clearance 0.2
+    Tongue: right end, 6 long x 250 wide x 18.2 thick, into right, clearance 0.2
+    No cuts.
+
+    == top ==
+    Blank: 581.6 long (grain) x 250 wide x 18.2 thick, ply
+    In the piece: X runs right, Y runs backward, face A looks up
+    Tongue: left end, 9 long x 250 wide x 18.2 thick, into cut 1 of left, clearance 0.2
+    Tongue: right end, 9 long x 250 wide x 18.2 thick, into right, clearance 0.2
+    No cuts.
+    """
+  with_tool(() => {
+    expect run_command("--batch -", input: shelves) == printed(5, "mm", sheets)
+  })
+}
+
+test "without --batch, like panels have a sheet each" with scenarios {
+  sheets = """
+    == left ==
+    Blank: 700 long (grain) x 250 wide x 18.2 thick, ply
+    In the piece: X runs up, Y runs forward, face A looks right
+    Cut  Kind    Face  X             Y       Z           Length  Width  Depth  For
+      1  rabbet  A     681.6..700    0..250  9.2..18.2      250   18.4      9  top, line 8
+      2  dado    A     49.9..68.3    0..250  12.2..18.2     250   18.4      6  low, line 9
+      3  dado    A     379.9..398.3  0..250  12.2..18.2     250   18.4      6  high, line 9
+
+    == right ==
+    Blank: 700 long (grain) x 250 wide x 18.2 thick, ply
+    In the piece: X runs up, Y runs backward, face A looks left
+    Cut  Kind    Face  X             Y       Z           Length  Width  Depth  For
+      1  rabbet  A     681.6..700    0..250  9.2..18.2      250   18.4      9  top, line 8
+      2  dado    A     49.9..68.3    0..250  12.2..18.2     250   18.4      6  low, line 9
+      3  dado    A     379.9..398.3  0..250  12.2..18.2     250   18.4      6  high, line 9
+
+    == low ==
+    Blank: 575.6 long (grain) x 250 wide x 18.2 thick, ply
+    In the piece: X runs right, Y runs backward, face A looks up
+    Tongue: left end, 6 long x 250 wide x 18.2 thick, into cut 2 of left, clearance 0.2
+    Tongue: right end, 6 long x 250 wide x 18.2 thick, into cut 2 of right, clearance 0.2
+    No cuts.
+
+    == top ==
+    Blank: 581.6 long (grain) x 250 wide x 18.2 thick, ply
+    In the piece: X runs right, Y runs backward, face A looks up
+    Tongue: left end, 9 long x 250 wide x 18.2 thick, into cut 1 of left, clearance 0.2
+    Tongue: right end, 9 long x 250 wide x 18.2 thick, into cut 1 of right, clearance 0.2
+    No cuts.
+
+    == high ==
+    Blank: 575.6 long (grain) x 250 wide x 18.2 thick, ply
+    In the piece: X runs right, Y runs backward, face A looks up
+    Tongue: left end, 6 long x 250 wide x 18.2 thick, into cut 3 of left, clearance 0.2
+    Tongue: right end, 6 long x 250 wide x 18.2 thick, into cut 3 of right, clearance 0.2
+    No cuts.
+    """
+  with_tool(() => {
+    expect run_command("-", input: shelves) == printed(5, "mm", sheets)
+  })
+}
+
+test "--batch changes nothing about a refusal" with scenarios {
+  with_tool(() => {
+    input = shelves.replace("depth 6", "depth 19")
+    result = run_command("--batch -", input: input)
+    expect result.exit_code == 1 and result.stdout == "" and result.stderr.contains("through")
+    expect result == run_command("-", input: input)
+  })
+}

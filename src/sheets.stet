@@ -1,5 +1,6 @@
 // The machining sheets, as text.
 import unicode
+import ./batching { Batch }
 import ./geometry { Axis, Side }
 import ./layout { Layout }
 import ./machining { Part, Plan, Tongue }
@@ -17,17 +18,18 @@ const headings: List<Text> = [
   "Cut", "Kind", "Face", "X", "Y", "Z", "Length", "Width", "Depth", "For",
 ]
 
-pub fn render(plan: Plan) -> Text {
+pub fn render(plan: Plan, batches: [Batch]) -> Text {
   proved require has_all_joints(plan) and is_carved(plan) and goes_together(plan)
 
   var text = "Machining sheets for {plan.parts.size.with_noun("panel", "panels")}. "
   text.add("Unit: {plan.piece.unit.name}.\n{legend}\n")
-  for index, panel in plan.piece.panels {
-    part = plan.parts[index]
+  described = Set.of(batches.map(batch => batch[0]))
+  for batch in batches {
+    (panel, part) = (plan.piece.panels[batch[0]], plan.parts[batch[0]])
     layout = Layout(part.blank, panel.grain, face_a(panel, part))
-    text.add("\n{heading(plan.piece.unit, panel, layout)}")
-    for tongue in part.tongues { text.add(tongue_line(plan, tongue, layout)) }
-    text.add(cut_table(plan, index, layout))
+    text.add("\n{heading(plan, batch)}{blank_lines(plan.piece.unit, panel, layout)}")
+    for tongue in part.tongues { text.add(tongue_line(plan, tongue, layout, described)) }
+    text.add(cut_table(plan, batch[0], layout))
   }
 
   text
@@ -43,21 +45,31 @@ fn face_a(panel: Panel, part: Part) -> Side {
   }
 }
 
-fn heading(unit: Unit, panel: Panel, layout: Layout) -> Text {
+fn heading(plan: Plan, batch: Batch) -> Text {
+  names = batch.map(panel => copy plan.piece.panels[panel].name)
+  var text = "== {names.join(", ")} ==\n"
+  if names.size > 1 {
+    text.add("Make {names.size.with_commas()}, as described for {names[0]}.\n")
+  }
+
+  text
+}
+
+fn blank_lines(unit: Unit, panel: Panel, layout: Layout) -> Text {
   blank = layout.on_sheet(layout.blank)
   (length, width, thickness) =
     (unit.text(blank.x.high), unit.text(blank.y.high), unit.text(blank.z.high))
   (x, y, z) = (direction(layout.turn.x), direction(layout.turn.y), direction(layout.turn.z))
   """
-    == {panel.name} ==
     Blank: {length} long (grain) x {width} wide x {thickness} thick, {panel.material}
     In the piece: X runs {x}, Y runs {y}, face A looks {z}
 
     """
 }
 
-// Names the socket on the host's sheet, so that the two halves of a joint can be compared.
-fn tongue_line(plan: Plan, tongue: Tongue, layout: Layout) -> Text {
+// Names the socket on the host's sheet, so that the two halves of a joint can be compared. Only
+// a panel that a sheet describes has cut numbers.
+fn tongue_line(plan: Plan, tongue: Tongue, layout: Layout, described: Set<Size>) -> Text {
   (joint, mating) = (plan.piece.joints[tongue.joint], plan.matings[tongue.joint])
   (unit, fit) = (plan.piece.unit, mating.fit)
   edge = face_name(layout.turn.side(tongue.edge))
@@ -65,7 +77,8 @@ fn tongue_line(plan: Plan, tongue: Tongue, layout: Layout) -> Text {
     axis => unit.text(fit.tongue.along(axis).size())
   )
   name = if fit.kind == :tenon { "Tenon" } else { "Tongue" }
-  socket = "cut {mating.cut + 1} of {plan.piece.panels[joint.host].name}"
+  cut = if described.has(joint.host) { "cut {mating.cut + 1} of " } else { "" }
+  socket = "{cut}{plan.piece.panels[joint.host].name}"
   "{name}: {edge}, {size[0]} long x {size[1]} wide x {size[2]} thick, into {socket}, clearance {unit.text(fit.clearance)}\n"
 }
 

@@ -32,3 +32,9 @@ expect_text err 'no such file or folder'
 
 expect_exit 0 "$PROGRAM" --help
 expect_text out usage
+
+printf 'material ply 18\npanel a ply x 0.. y 0..30 z 0..70\npanel b ply x a.. y 0..70 z 0..30\n' > pair.joinery
+expect_exit 0 "$PROGRAM" --batch pair.joinery
+expect_text out '== a, b =='
+expect_exit 0 "$PROGRAM" pair.joinery --batch
+expect_text out 'Make 2, as described for a.'
