@@ -1,10 +1,12 @@
 // Grows random pieces, and compares what the program makes of each with the model.
+import arrays
 import random
 import ./drawing
 import ./model { Fault, Made, Mating }
-import ./sketch { Sketch }
+import ./sketch { Sketch, pick }
+import ./sorter
 import ./workshop { Sheet, Vector, cut_rows, is_in_one_piece, machine, play }
-import ./writer { Written, write }
+import ./writer { Written, letter, write }
 
 fn fault_in(message: Str) -> Fault? {
   wordings: List<(Fault, List<Text>)> = [
@@ -177,4 +179,49 @@ test "the random pieces are refused for each reason, and have joints that crowd 
 
   for fault in faults { seen.increment(fault.name) }
   expect seen.size == 22 and seen.all((_, count) => count >= 20)
+}
+
+// The writer gives each board its own material. This gives equally thick ones the same.
+fn with_common_stock(written: Written) -> Text {
+  thicknesses = written.sketch.boards.map(board => board.box.size(board.thin))
+  var text = copy written.text
+  for board, thickness in thicknesses {
+    first = thicknesses.find(thickness) else panic("it's one of them")
+    text = text.replace("stock_{letter(board)} x", "stock_{letter(first)} x")
+  }
+
+  text
+}
+
+// Draws a piece beside a turned or mirrored copy, and sometimes adds a board to one of them.
+fn compare_batches(seed: Int, edit seen: Map<Text, Int>) {
+  var rng = random.new(seed), faults = List<Fault>()
+  signs = arrays.map([0, 1, 2], _ => pick(edit rng, [-1, 1]))
+  var sketch = grow(seed, edit faults).doubled(signs)
+  if rng.chance(0.3) { sketch = sketch.with_another(edit rng) }
+
+  text = with_common_stock(write(sketch, :steps, seed))
+  sheets = drawing.to_sheets(text.lines()) catch problems {
+    seen.increment("refused")
+    _ = drawing.to_sheets(text.lines(), is_batched: true) catch others {
+      expect others == problems
+      return
+    }
+
+    panic("only --batch got sheets for:\n{text}")
+  }
+
+  expect drawing.to_sheets(text.lines(), is_batched: true) == sorter.batched(sheets, edit seen)
+}
+
+test "--batch gives the same errors, or the sheets that sorting them by eye would" (seed: Int) {
+  var seen = Map<Text, Int>()
+  compare_batches(seed, edit seen)
+}
+
+test "the doubled pieces have shared sheets, handed pairs and errors" {
+  set_time_limit(120s)
+  var seen = Map<Text, Int>()
+  for seed in 0..100 { compare_batches(seed, edit seen) }
+  expect seen.size == 3 and seen.all((_, count) => count >= 20)
 }

@@ -225,3 +225,32 @@ fn Sketch.trim(self, edit rng: Rng, edit joint: Joint) {
     joint.notches = ends.map(end => (end, pick(edit rng, [1, 2, 3, 4, 8])))
   }
 }
+
+// Returns this sketch and a copy, far off, that's reversed along each axis whose sign is -1. So the
+// copy is a mirror image if there are an odd number of those.
+pub fn Sketch.doubled(self, signs: Vector) -> Sketch {
+  var sketch = copy self
+  for board in @boards {
+    var box = copy board.box
+    for axis in 0..3 {
+      (one, other) = (500 + signs[axis] * box.low[axis], 500 + signs[axis] * box.high[axis])
+      (box.low[axis], box.high[axis]) = (min(one, other), max(one, other))
+    }
+
+    sketch.boards.push(Board { ..board, box })
+  }
+
+  for joint in reverse @joints {
+    sketch.joints.push(Joint {
+      ..joint,
+      guest: joint.guest + @boards.size,
+      host: joint.host + @boards.size,
+      flush: joint.flush.map(way => way.times(signs)),
+      notches: joint.notches.map(((way, by)) => (way.times(signs), by)),
+    })
+  }
+
+  sketch
+}
+
+fn Way.times(self, signs: Vector) -> Way { Way { axis: @axis, step: @step * signs[@axis] } }

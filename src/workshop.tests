@@ -6,7 +6,7 @@ pub type Vector = [Int; 3]
 // `axes` are the directions in the piece of the sheet's X, Y and Z.
 pub data Sheet { size: Vector, axes: [Vector; 3], wood: List<Vector> }
 
-fn number(text: Str, cubes_per_mm: Int) -> Int {
+pub fn number(text: Str, cubes_per_mm: Int) -> Int {
   (whole, decimals) = text.cut('.')
   microns =
     "{whole}{(decimals else "").pad_end(3, '0')}".to_int() else panic("`{text}` is no number")

@@ -53,7 +53,7 @@ fn Level.side_name(self, way: Way) -> Text {
   side_names[2 * axis + max(way.step * @steps[axis], 0)]
 }
 
-fn letter(board: Int) -> Text { "{Char(u8(board + 97))}" }
+pub fn letter(board: Int) -> Text { "{Char(u8(board + 97))}" }
 
 fn Writer.number(self, number: Int, axis: Int?) -> Text {
   if @style == :steps { return "{number}/1000" }
