@@ -16,6 +16,14 @@ awk 'BEGIN {
 test "$(grep -c '^== ' out)" = 5003
 test "$(grep -c ' dado ' out)" = 10000
 
+# The back makes those sides a handed pair. Without it, they're alike.
+"$PROGRAM" --batch shelves.joinery > out
+test "$(grep -c '^== ' out)" = 4
+grep -qx 'Make 5,000, as described for s1\.' out
+sed 's/0\.\.back/0..300/; /back/d' shelves.joinery | "$PROGRAM" --batch - > out
+grep -qx '== left, right ==' out
+test "$(grep -c ' dado ' out)" = 5000
+
 # 5,000 shelves, each measured from the one below, so the last depends on the lines of them all.
 stack() {
   awk -v plinth="$1" 'BEGIN {
@@ -45,6 +53,8 @@ awk 'BEGIN {
 }' > doubling.joinery
 "$PROGRAM" doubling.joinery > out
 test "$(grep -c ' mortise ' out)" = 4096
+"$PROGRAM" --batch doubling.joinery > out
+test "$(grep -c '^Make 4,096, ' out)" = 2
 
 # A sum of 200,000 terms, and brackets within assemblies, both nested nearly to their limits.
 awk 'BEGIN {
