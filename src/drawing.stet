@@ -2,7 +2,7 @@
 import ./batching
 import ./build
 import ./inspection
-import ./machining
+import ./machining { Plan }
 import ./problem { Problem, Problems }
 import ./sheets
 import ./syntax
@@ -17,6 +17,16 @@ pub fn to_sheets(source: [Str], is_batched: Bool = false) -> Text fails Problems
     every line in source { not has_three_dots(line) }
   }
 
+  // Whether it's refused, and why, is settled without looking at `is_batched`.
+  claim fails == (checked_plan(source) fails)
+  claim if fails ours and checked_plan(source) fails theirs { identical(ours, theirs) }
+
+  plan = checked_plan(source)
+  batches = if is_batched { batching.like_panels(plan) } else { batching.one_each(plan) }
+  sheets.render(plan, batches)
+}
+
+fn checked_plan(source: [Str]) -> Plan fails Problems {
   drawing = syntax.parse(source)
   piece = build.build(drawing) catch problem { fail Problems { all: [problem] } }
   if piece.panels.is_empty() {
@@ -26,6 +36,5 @@ pub fn to_sheets(source: [Str], is_batched: Bool = false) -> Text fails Problems
 
   plan = machining.plan(piece)
   inspection.inspect(plan)
-  batches = if is_batched { batching.like_panels(plan) } else { batching.one_each(plan) }
-  sheets.render(plan, batches)
+  plan
 }

@@ -1,6 +1,6 @@
 // The machining sheets, as text.
 import unicode
-import ./batching { Batch }
+import ./batching { Batch, are_interchangeable, lists_each_once }
 import ./geometry { Axis, Side }
 import ./layout { Layout }
 import ./machining { Part, Plan, Tongue }
@@ -20,6 +20,7 @@ const headings: List<Text> = [
 
 pub fn render(plan: Plan, batches: [Batch]) -> Text {
   proved require has_all_joints(plan) and is_carved(plan) and goes_together(plan)
+  proved require lists_each_once(batches, plan.parts.size) and are_interchangeable(plan, batches)
 
   var text = "Machining sheets for {plan.parts.size.with_noun("panel", "panels")}. "
   text.add("Unit: {plan.piece.unit.name}.\n{legend}\n")
