@@ -24,7 +24,7 @@ spec fn is_in_order(batch: Batch, count: Size) -> Bool {
     and every at in 1..batch.size { batch[at - 1] < batch[at] }
 }
 
-// A panel that's cut as its batch's first is will go where it was drawn.
+// A copy of each batch's first panel can take the place of any of the others.
 pub spec fn are_interchangeable(plan: Plan, batches: [Batch]) -> Bool {
   every batch in batches {
     every at in 1..batch.size { can_stand_for(plan, batch[0], batch[at]) }
@@ -64,6 +64,8 @@ pub fn like_panels(plan: Plan) -> List<Batch> {
   var hands = Map<Likeness, List<Size>>()
   for panel, part in plan.parts {
     invariant lists_each_once(batches, panel)
+
+    // A panel only joins a batch whose first can stand for it, and a first never changes.
     invariant are_interchangeable(plan, batches)
     invariant every batch in batches {
       every each in batch { are_alike(plan, batch[0], each) }

@@ -216,11 +216,11 @@ proof fn a_path_leads_through_the_core(
   claim leads_around(blank, cuts, from, to)
 
   if not holds(core, from) {
-    wood_stands_on_wood(core, blank, cuts, from)
+    wood_stands_on_wood(core, blank, cuts, from)  // So the path can begin with a step inward.
     a_path_leads_through_the_core(core, blank, cuts, inward(core, from), to)
     a_path_grows_at_either_end(blank, cuts, inward(core, from), from, to)
   } else if not holds(core, to) {
-    wood_stands_on_wood(core, blank, cuts, to)
+    wood_stands_on_wood(core, blank, cuts, to)  // So it can end with a step outward.
     a_path_leads_through_the_core(core, blank, cuts, from, inward(core, to))
     a_path_grows_at_either_end(blank, cuts, inward(core, to), to, from)
   }
