@@ -4,6 +4,7 @@ Describe a piece of furniture in a few lines, and get a machining sheet for each
 
     stet release -o out/joinery               # builds it
     out/joinery examples/bookcase.joinery     # or - to read standard input
+    out/joinery --batch examples/cabinet.joinery
 
 It exits with 0 once the sheets are printed, 1 for a mistake in the drawing, 2 if the file can't be read, 3 if output was lost, and 141 if a pipe was closed early.
 
@@ -56,6 +57,25 @@ stdin:10: the rabbet for `top` in `left` would break through: it's 9 deep, in 8 
 
 An error follows each of its numbers all the way back, through dimensions, materials, arguments and the panels that it's measured from. If it's about one axis, it shows only lines that have to do with that axis. If it's about an overlap, it shows those for all three.
 
+## One sheet for like panels
+
+With `--batch`, before or after the drawing's name, like panels share a sheet. The example cabinet then has 9 sheets for its 20 panels.
+
+```
+== low, high ==
+Make 2, as described for low.
+Blank: 575.6 long (grain) x 250 wide x 18.2 thick, ply
+In the piece: X runs right, Y runs backward, face A looks up
+Tongue: left end, 6 long x 250 wide x 18.2 thick, into cut 2 of left, clearance 0.2
+Tongue: right end, 6 long x 250 wide x 18.2 thick, into right, clearance 0.2
+No cuts.
+```
+
+Panels are alike if their `Blank:` lines are the same and their cuts match one for one, in any order. Cuts match if they have the same kind, length, width and depth, and the same X, Y and Z from some one corner of each blank.
+- A left-hand and a right-hand panel keep separate sheets, since neither can be turned into the other. Two sides with stopped dados are usually such a pair.
+- A shared sheet describes the first of its panels to be drawn, and comes in that one's place. The others may have to be turned to go where they belong.
+- Cut numbers belong to that first panel. Above, `right` shares the sheet of `left`, so the tongue that goes into it names no cut.
+
 ## The notation
 
 Each line has one statement, `#` starts a comment, and a name is defined above where it's used. Seen from the front, x runs right, y runs to the back and z runs up. examples/cabinet.joinery uses each kind of statement.
@@ -102,7 +122,7 @@ dado shelf into left, right depth 6 notch front 10            # a shelf that hid
 
 ## What's proved, and what's tested
 
-The proofs hold for any sizes that don't overflow (lengths are limited to a million units as they're read). Apart from those about dots and an assembly's names and clearance, they start from a drawing's numbers once those are worked out, and stop at the blanks and cuts that are handed over for printing. src/promises.stet states those about a plan.
+The proofs hold for any sizes that don't overflow (lengths are limited to a million units as they're read). Apart from those about dots, errors with `--batch`, and an assembly's names and clearance, they start from a drawing's numbers once those are worked out, and stop at the blanks and cuts that are handed over for printing. src/promises.stet states those about a plan.
 
 Proved of placing:
 - A panel is as thick as its stock measures. Its grain is the one that was asked for, or else runs along a side that's no shorter than the other.
@@ -119,6 +139,11 @@ Proved of any plan that gets its sheets:
 - No panel can be pushed into its host any farther than it's drawn, because wood meets wood there.
 - No two panels need the same speck of wood.
 
+Proved of sharing sheets:
+- Each panel is on exactly one sheet's list, once. The lists, and the panels on each, are in the order drawn.
+- Panels only share a sheet if they're alike. The first can also be turned, with no mirror, so that its blank, its grain and every speck that's cut away are just where each other's are.
+- `--batch` doesn't change whether a drawing is refused, or the problems that are found.
+
 Also proved:
 - A drawing that has three dots in a row outside a comment gets no sheets.
 - An assembly's body begins with the clearance that's recorded with its definition, or else with none, whatever is in force where it's placed.
@@ -134,8 +159,9 @@ Only tested:
 - Recording an assembly's parameters and names, and the clearance above its definition.
 - That no other good drawing is refused, as by calling a whole panel broken, and how two walls share a clearance.
 - The sheets' text, including which grain and which face each is laid out by, and that an edge's waste is listed once and in order.
+- That like panels do share a sheet with `--batch` unless they're handed, that none do without it, and that a heading prints its sheet's list.
 - Which lines an error shows.
 
-The main test grows random pieces of up to eight panels, and draws them with nested, turned assemblies. A model that carves cubes has to refuse the same ones, at the same stage. For the rest, the test reads the printed sheets, carves each panel, compares it with the model's and measures the play in each joint. Other tests mistype each number of the examples, of some close-fitting drawings and of random ones, and check that an error shows its line and none of another axis. `stet test --for 5m` tries more of both.
+The main test grows random pieces of up to eight panels, and draws them with nested, turned assemblies. A model that carves cubes has to refuse the same ones, at the same stage. For the rest, the test reads the printed sheets, carves each panel, compares it with the model's and measures the play in each joint. Other tests mistype each number of the examples, of some close-fitting drawings and of random ones, and check that an error shows its line and none of another axis. Another draws a random piece beside a turned or mirrored copy, and compares `--batch` with a model that sorts the plain sheets. `stet test --for 5m` tries more of each.
 
 Not checked: whether there's an order in which the parts can be slid together, whether they're strong enough (a single speck of wood counts as a wall or a seat), and whether a router's round bit can reach a square corner.
