@@ -1,5 +1,4 @@
 // Grows random pieces, and compares what the program makes of each with the model.
-import arrays
 import random
 import ./drawing
 import ./model { Fault, Made, Mating }
@@ -196,7 +195,7 @@ fn with_common_stock(written: Written) -> Text {
 // Draws a piece beside a turned or mirrored copy, and sometimes adds a board to one of them.
 fn compare_batches(seed: Int, edit seen: Map<Text, Int>) {
   var rng = random.new(seed), faults = List<Fault>()
-  signs = arrays.map([0, 1, 2], _ => pick(edit rng, [-1, 1]))
+  signs: Vector = [pick(edit rng, [-1, 1]), pick(edit rng, [-1, 1]), pick(edit rng, [-1, 1])]
   var sketch = grow(seed, edit faults).doubled(signs)
   if rng.chance(0.3) { sketch = sketch.with_another(edit rng) }
 
