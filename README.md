@@ -122,45 +122,49 @@ dado shelf into left, right depth 6 notch front 10            # a shelf that hid
 
 ## What's proved, and what's tested
 
-The proofs hold for any sizes that don't overflow (lengths are limited to a million units as they're read). Apart from those about dots, errors with `--batch`, and an assembly's names and clearance, they start from a drawing's numbers once those are worked out, and stop at the blanks and cuts that are handed over for printing. src/promises.stet states those about a plan.
+Here, a *socket* is a dado, a rabbet or a mortise, and its *host* is the panel that it's cut in. A *speck* is a cube of wood 0.001 mm or 0.000001 inch wide.
+
+The proofs about wood begin once the drawing has been read and its numbers worked out, and end before the sheets are printed. Reading and printing are only tested. The proofs hold for any sizes that don't overflow, and lengths are limited to a million units as they're read. src/promises.stet states those about joints.
 
 Proved of placing:
 - A panel is as thick as its stock measures. Its grain is the one that was asked for, or else runs along a side that's no shorter than the other.
-- Quarter turns go counterclockwise, in the order given, and never mirror.
-- Given an assembly's panels and its rotation, placing it moves them as one body. Each keeps its stock and its size, its thickness and its grain turn with it, and each joint still joins the same two panels with the same settings. The sides that its `flush` and its notches name turn too.
+- A series of quarter turns is made in order, each one counterclockwise, and never mirrors. Getting that series from a line's `turn`s is only tested.
+- An assembly is turned and placed as one body. Each panel keeps its stock and its size, and its thickness and its grain turn with it. Each joint still joins the same two panels with the same settings, and the sides that its `flush` and its notches name turn too.
 
-Proved of any plan that gets its sheets:
+Proved of any piece that gets its sheets:
 - Each joint has a tongue on the edge that's drawn against its host, as long and as thick as was asked. It's centered, or flush with the face that was named, and has the shoulders or the notches that were asked for. A notch is only at an end that has no tongue or tenon of its own, and the joints on one edge have the same tongue. A blank is larger than its drawn panel by just its tongues.
 - Each joint has a socket among its host's cuts. That holds all of the tongue that's inside the host, and is wider by exactly the joint's clearance. If it's stopped, it's also longer by one clearance. A blind mortise is one clearance deeper, and the other sockets are exactly as deep as their tongues.
-- With its host's tongues taken as whole, a socket opens on no side but those that its joint calls for. It doesn't touch a socket from another face, and no two through mortises touch.
-- The cuts leave exactly the panel and its tongues, less its sockets and what one tongue's cheeks take from the corner that it shares with another. No socket cuts into a tenon or its root.
-- Each panel is in one piece, with its tongues: a path leads through its wood from any speck to any other, face to face.
+- A socket opens on no side but those that its joint calls for, except that it may run into its host's cheeks and notches, or right across a thinner tongue. It doesn't touch a socket from another face, and no two through mortises touch.
+- The cuts leave exactly the panel and its tongues, less its sockets. Where two tongues share a corner, each one's cheeks cut through it. No socket cuts into a tenon, or into the wood that touches its base.
+- Each panel is in one piece, with its tongues. Wood that meets only along a line or at a point doesn't count as joined.
 - Some of each tongue still faces its socket's floor and side walls, and a mortise's end walls too.
 - No panel can be pushed into its host any farther than it's drawn, because wood meets wood there.
 - No two panels need the same speck of wood.
 
 Proved of sharing sheets:
-- Each panel is on exactly one sheet's list, once. The lists, and the panels on each, are in the order drawn.
-- Panels only share a sheet if they're alike. The first can also be turned, with no mirror, so that its blank, its grain and every speck that's cut away are just where each other's are.
+- Each panel belongs to exactly one sheet, and is listed for it once. The sheets, and the panels of each, are in the order drawn.
+- Panels only share a sheet if they're alike. A copy of the first can also take the place of any of the others: turned, and never mirrored, it has the same shape and the same grain.
 - `--batch` doesn't change whether a drawing is refused, or the problems that are found.
 
 Also proved:
 - A drawing that has three dots in a row outside a comment gets no sheets.
-- An assembly's body begins with the clearance that's recorded with its definition, or else with none, whatever is in force where it's placed.
-- Within an assembly, a name is refused as already defined just if that assembly has recorded it, on its heading's line or a later one.
-- The change to a sheet's coordinates never mirrors, keeps a cut's size and its place in its panel, and puts the given grain along X.
-- If a guest has an edge against its host, that edge is found. A tenon's shape is only refused if it can't be cut, and a socket that has more than a clearance of wood on each hidden side is never refused as a misfit, so long as a rabbet is flush with exactly one edge.
-- Given a panel and the host that it runs into, the axis that's chosen for the error is one along which the panel sticks out of the host, if there is any. Of those, it has the least overlap, and is the earliest on a tie.
+- An assembly never takes its clearance from where it's placed. That it keeps the one from above its definition is only tested.
+- An assembly can't define a name twice, but may reuse one from above it. That its parameters and all of its lines go through this check is only tested.
+- Changing to a sheet's X, Y and Z never mirrors a panel, keeps each cut's size and its place in the panel, and puts the grain along X.
+- If a panel has an edge against its host, that edge is found.
+- A tenon's shape is only refused if it's thicker than its panel, has no wood left, or has neither a cheek nor a shoulder.
+- A socket isn't said to break through or out of its host if it has more than a clearance of wood on each hidden side. A rabbet also has to be flush with exactly one edge. The joint may still be refused for another reason, such as meeting another cut.
+- When a panel runs into its host, the overlap is measured along an axis where the panel sticks out of the host, if there is any. Of those, it's the one with the least overlap, and the earliest on a tie.
 
 Checked on every run: no panel is empty or has its grain through its thickness, a depth or a thickness is more than 0, and a shoulder or a notch isn't negative.
 
 Only tested:
-- Reading the notation and working out its numbers, which includes a joint's panels and settings, how many quarter turns an angle makes, and where a panel or an assembly is put.
-- Recording an assembly's parameters and names, and the clearance above its definition.
-- That no other good drawing is refused, as by calling a whole panel broken, and how two walls share a clearance.
-- The sheets' text, including which grain and which face each is laid out by, and that an edge's waste is listed once and in order.
-- That like panels do share a sheet with `--batch` unless they're handed, that none do without it, and that a heading prints its sheet's list.
-- Which lines an error shows.
+- Reading the notation and working out its numbers. That includes where a panel or an assembly is put, and that no panel or joint is left out.
+- Which panels, settings and clearance a joint gets. So it's only tested that a joint's own clearance replaces the one above, and isn't added to it.
+- That a good drawing is never refused, beyond the cases above, and how two walls share a clearance.
+- The sheets' text: every number and heading, which grain and which face a panel is laid out by, and that an edge's waste is listed once and in order.
+- That like panels do share a sheet with `--batch` unless they're a left and a right hand, and that none do without it.
+- What an error says, and which lines it shows.
 
 The main test grows random pieces of up to eight panels, and draws them with nested, turned assemblies. A model that carves cubes has to refuse the same ones, at the same stage. For the rest, the test reads the printed sheets, carves each panel, compares it with the model's and measures the play in each joint. Other tests mistype each number of the examples, of some close-fitting drawings and of random ones, and check that an error shows its line and none of another axis. Another draws a random piece beside a turned or mirrored copy, and compares `--batch` with a model that sorts the plain sheets. `stet test --for 5m` tries more of each.
 
