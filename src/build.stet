@@ -1,4 +1,5 @@
 // Carries out a drawing's statements, from the top down, to find where each panel stands.
+import ./expression { Expression }
 import ./geometry { Axis, Block, Side, Span, third_axis }
 import ./lines { Lines }
 import ./piece {
@@ -59,6 +60,10 @@ fn Builder.add_panel(edit self, panel: syntax.Panel) {
       and length(added.drawn, added.thin_axis) == stock.thickness.steps
   }
 
+  claim if succeeds {
+    @piece.panels.last() is some(added) and avoids_far_sides(old @scope, panel.ranges, added.drawn)
+  }
+
   material = @scope.material(panel.material)
   [thin_axis] = panel.ranges.filter((_, range) => range is not :between(_, _)).keys()
     else fail @scope.problem("exactly one range has to be open, as in `x 0..`, for the thickness")
@@ -92,6 +97,33 @@ spec fn has_grain(panel: Panel, asked: Axis?) -> Bool {
   if asked is some(axis) { return panel.grain == axis }
   every axis: Axis {
     axis == panel.thin_axis or length(panel.drawn, axis) <= length(panel.drawn, panel.grain)
+  }
+}
+
+// No bare name stands for the far side of something that its range lies wholly outside of.
+spec fn avoids_far_sides(scope: Scope, ranges: Map<Axis, Range>, drawn: Block) -> Bool {
+  every axis, range in ranges {
+    match range {
+      :between(start, end) => {
+        looks_toward(scope, start, axis.side(true), drawn)
+          and looks_toward(scope, end, axis.side(false), drawn)
+      }
+      :from(start) => looks_toward(scope, start, axis.side(true), drawn)
+      :up_to(end) => looks_toward(scope, end, axis.side(false), drawn)
+    }
+  }
+}
+
+// From behind each thing that an expression names, some of `drawn` lies the way that `side` looks.
+spec fn looks_toward(scope: Scope, expression: Expression, side: Side, drawn: Block) -> Bool {
+  every term in expression {
+    if term is :name(name) and scope.block_of(name) is some(named) {
+      if side.is_high {
+        drawn.at(side) > named.at(side.opposite())
+      } else {
+        drawn.at(side) < named.at(side.opposite())
+      }
+    }
   }
 }
 
@@ -206,17 +238,7 @@ fn Builder.add_assembly(
   var extent = first.drawn
   for panel in inner.piece.panels { extent = extent.hull(panel.drawn) }
 
-  var target = extent, sources = Map<Axis, Lines>()
-  for axis in Axis.all {
-    // Every panel has a say in the outer size, since a wrong number may be why it isn't outermost.
-    var size = Length { steps: extent.along(axis).size(), sources: angle_lines }
-    for panel in inner.piece.panels { size.sources.add_all(panel.lines_along(axis)) }
-
-    range: Range = placement.ranges.get(axis) else :from([:number(@scope.unit.to_fraction(0))])
-    (span, lines) = @span(axis, range, size)
-    target = target.spanning(axis, span)
-    sources[axis] = lines
-  }
+  Extent { block: target, sources } = @destination(placement, inner.piece, extent, angle_lines)
 
   // The outer size brings in every panel's lines, so these sources serve for all that's inside.
   @keep_extent(placement.name, Extent { block: target, sources })
@@ -242,6 +264,31 @@ fn Builder.add_assembly(
       sources: copy sources,
     })
   }
+}
+
+// Returns where a placement's ranges put a turned assembly, whose outer size is `extent`.
+fn Builder.destination(
+  self,
+  placement: Placement,
+  inner: Piece,
+  extent: Block,
+  angle_lines: Lines,
+) -> Extent {
+  claim if succeeds { avoids_far_sides(@scope, placement.ranges, result.block) }
+
+  var target = extent, sources = Map<Axis, Lines>()
+  for axis in Axis.all {
+    // Every panel has a say in the outer size, since a wrong number may be why it isn't outermost.
+    var size = Length { steps: extent.along(axis).size(), sources: angle_lines }
+    for panel in inner.panels { size.sources.add_all(panel.lines_along(axis)) }
+
+    range: Range = placement.ranges.get(axis) else :from([:number(@scope.unit.to_fraction(0))])
+    (span, lines) = @span(axis, range, size)
+    target = target.spanning(axis, span)
+    sources[axis] = lines
+  }
+
+  Extent { block: target, sources }
 }
 
 fn Builder.build_assembly(self, placement: Placement) -> Builder {

@@ -1,6 +1,10 @@
 // Checks which side of a panel or a placed assembly a bare name stands for.
+import ./build
 import ./drawing
+import ./geometry { Axis, Span }
 import ./helpers { complaints }
+import ./problem
+import ./syntax
 
 // Lines 1 to 4.
 const lidded = """
@@ -98,4 +102,92 @@ test "a named side, or a range that overlaps the panel's own, gets its sheets" {
     No cuts.
 
     """
+}
+
+// There are so few places that a range often just touches what it's measured from.
+type Place = Int where 0 <= it <= 8
+
+// Each is 2 long on every axis, apart from `pair`, which holds the last two.
+const things: List<(Text, Span)> = [
+  ("block", Span { low: 2, high: 4 }),
+  ("pair", Span { low: 3, high: 7 }),
+  ("pair.near", Span { low: 3, high: 5 }),
+  ("pair.far.p", Span { low: 5, high: 7 }),
+]
+
+// Lines 1 to 10.
+const measurable = """
+  material ply 2
+  assembly cube \{
+    panel p ply x 0.. y 0..2 z 0..2
+  }
+  assembly cubes \{
+    place near = cube
+    place far = cube x 2.. y 2.. z 2..
+  }
+  panel block ply x 2.. y 2..4 z 2..4
+  place pair = cubes x 3.. y 3.. z 3..
+  """
+
+// One end of a range is the sum of some sides, and of the number that takes it to its place.
+type Thing = Int where 0 <= it <= 3
+data Mention { thing: Thing, is_bare: Bool }
+type End = List<Mention> where it.size <= 2
+data Drawn { one: Place, other: Place, start: End, end: End, is_open_above: Bool }
+
+// A range's text, where it lies, and the sides that have to be named in it.
+data Spelled { text: Text, span: Span, to_name: List<Text> = [] }
+
+fn Spelled.add_end(edit self, axis: Axis, is_start: Bool, mentions: [Mention]) {
+  var rest = if is_start { @span.low } else { @span.high }
+  for mention in mentions {
+    (name, whole) = things[mention.thing]
+    (at, other) = if is_start { (whole.high, whole.low) } else { (whole.low, whole.high) }
+    @text.add(if mention.is_bare { "{name} + " } else { "{axis.side(is_start).name}({name}) + " })
+    rest -= at
+
+    is_outside = (@span.high <= whole.low) or (whole.high <= @span.low)
+    is_far = (at - @span.low).abs() > (other - @span.low).abs()
+    if mention.is_bare and is_outside and is_far {
+      @to_name.push("{axis.side(not is_start).name}({name})")
+    }
+  }
+
+  @text.add("{rest}")
+}
+
+fn spelled(range: Drawn, axis: Axis, is_open: Bool) -> Spelled {
+  low = min(range.one, range.other)
+  high = if is_open { low + 2 } else { max(range.one, range.other) + 1 }
+  var result = Spelled { text: "{axis.name} ", span: Span { low, high } }
+  if not is_open or range.is_open_above { result.add_end(axis, true, range.start) }
+  result.text.add("..")
+  if not is_open or not range.is_open_above { result.add_end(axis, false, range.end) }
+  result
+}
+
+test "a line is refused for its first name that's a far side, or else lies where it says" (
+  ranges: [Drawn; 3],
+  first: Axis,
+  thin: Axis,
+) {
+  is_placed = each(false, true)
+  axes = [0, 1, 2].map(at => Axis.all[(Int(first) + at) % 3])
+  written = axes.map(axis => spelled(ranges[Int(axis)], axis, is_placed or axis == thin))
+  statement = if is_placed { "place new = cube" } else { "panel new ply" }
+  text = "{measurable}\n{statement} {written.map(range => range.text).join(" ")}"
+  offer = written.flat_map(range => range.to_name).first()
+
+  piece = build.build(syntax.parse(text.lines())) catch problem.Problem(refusal) {
+    expect offer is some(side) and refusal.message.ends_with("Name the side, as in `{side}`")
+    expect refusal.line == 11
+    return
+  }
+
+  expect (text, offer) == (text, none)
+  for at, axis in axes {
+    span = written[at].span
+    expect piece.panels[3].drawn.along(axis)
+      == Span { low: 1000 * span.low, high: 1000 * span.high }
+  }
 }

@@ -125,6 +125,12 @@ fn Scope.misuse(self, name: Str, wanted: Str) -> Problem {
   @problem("`{name}` is {kind}, but {wanted} is needed here", Lines.of([definition.line]))
 }
 
+// Returns the space that a name takes up, if it's a panel's or a placed assembly's.
+pub fn Scope.block_of(self, name: Str) -> Block? {
+  :panel(_, extent) | :placed(extent) = (try @lookup(name)).meaning else return none
+  extent.block
+}
+
 // In a range, a panel's bare name stands for its side `facing`, which is the one that faces into
 // the range.
 pub fn Scope.value(self, expression: Expression, facing: Side? = none) -> Value {
