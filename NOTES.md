@@ -21,6 +21,7 @@
 15. **With `--batch`, every panel is named in exactly one heading.**
 16. **`--batch` never changes whether a drawing is refused, or its errors.**
 17. **Without `--batch`, every panel has a sheet to itself,** and every tongue names its socket's cut.
+18. **A bare name never stands for a panel's far side when the range lies wholly outside that panel.** The same goes for a placed assembly.
 
 ## Other rules
 - Arithmetic is exact. A result is rounded once, where it's used as a length, to 0.001 mm or 0.000001 inch, and a tie goes up.
@@ -29,6 +30,7 @@
 - A mixed number is a whole number and a proper fraction. `1 5/4`, `600 18/2`, `18.2 1/2` and `3/4 1/8` are refused, since an operator is missing.
 - The slash within a mixed number doesn't divide, and may have spaces, so `1 1 / 2/3` is a third of `1 1/2`. A tab counts as a space.
 - A numeral has no sign, so `W / 3/-4` goes from the left, where `W / -3/4` has one divisor.
+- A line's bare names are judged once all of its ranges have been worked out, so a range that's empty or beyond the limit is reported first. The error is about the first name that's a far side, as the line is written.
 - A line ends with LF or CR LF. Any other line break within a comment is refused, since it would hide what follows.
 - `x`, `y`, `z` and `grain` can't be names. Materials, dimensions, panels and assemblies share one set of names, and case matters.
 - There's no default clearance, so a joint without one is refused. It may be 0.

@@ -100,7 +100,11 @@ Each line has one statement, `#` starts a comment, and a name is defined above w
 - After a `/` with no space beside it, a numeral is the whole divisor, and can't begin a mixed number. So `W/2 1/8` and `W/1 1/2` are refused for a missing operator.
 - A minus sign on the divisor changes neither of these. All other division goes from the left, so `W/3/4` and `W / 3 / 4` are both 3.
 
-**Ranges.** `10..250` has two ends. One of a panel's three ranges is open, as in `0..` or `..W`, and the material's thickness supplies its other end. In a range, a panel's name stands for its side that faces into the range, so `x left..right` is the space between two panels, and `z shelf + 200..` starts 200 above the shelf. Three dots in a row are refused anywhere outside a comment, so write `0..0.75` or `0.. .75`.
+**Ranges.** `10..250` has two ends. One of a panel's three ranges is open, as in `0..` or `..W`, and the material's thickness supplies its other end. Three dots in a row are refused anywhere outside a comment, so write `0..0.75` or `0.. .75`.
+
+**Bare names.** In a range's start, the bare name of a panel or a placed assembly stands for its right, back or top. In a range's end, it stands for its left, front or bottom. So `x left..right` is the space between two panels, and `z shelf + 200..` starts 200 above the shelf. The ranges of `place` are read in the same way.
+- If the whole range then lies at or beyond that panel's other side, the line is refused, and you have to name the side. A rail under a lid is at `z bottom(lid) - 100..lid`, and not `z lid - 100..lid`.
+- A range that overlaps the panel's own is never refused for this, so `x left - 6..right + 6` laps 6 over each.
 
 **Joints.** Draw only the part of a panel that shows, with its edge against the panel that it goes into. The joint adds the tongue. It may go into a face or an edge, and a list on either side of `into` makes a joint for each pair. Any joint can have its own `clearance NUMBER`, which replaces the one above. Settings come in any order.
 - A dado or a rabbet stops where its tongue does. With `through`, it runs from end to end.
@@ -128,6 +132,7 @@ The proofs about wood begin once the drawing has been read and its numbers worke
 
 Proved of placing:
 - A panel is as thick as its stock measures. Its grain is the one that was asked for, or else runs along a side that's no shorter than the other.
+- A bare name isn't accepted in a range's start if the panel or the assembly that's being put there lies wholly to the left of, in front of or below what it names, nor in a range's end if that lies wholly on the other side. Looking the name up, and taking the side that's described above, are only tested.
 - A series of quarter turns is made in order, each one counterclockwise, and never mirrors. Getting that series from a line's `turn`s is only tested.
 - An assembly is turned and placed as one body. Each panel keeps its stock and its size, and its thickness and its grain turn with it. Each joint still joins the same two panels with the same settings, and the sides that its `flush` and its notches name turn too.
 

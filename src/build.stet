@@ -76,6 +76,8 @@ fn Builder.add_panel(edit self, panel: syntax.Panel) {
     sources[axis] = lines.union(Lines.of_range(@scope.line, axis))
   }
 
+  @check_bare_names(panel.ranges, Extent { block: drawn, sources })
+
   grain = panel.grain else longer_axis(drawn, thin_axis)
   if grain == thin_axis {
     fail @scope.problem("the grain can't run along {grain.name}, through the panel's thickness")
@@ -173,6 +175,33 @@ fn Builder.span(self, axis: Axis, range: Range, size: Length) -> (Span, Lines) {
   }
 
   (span, lines)
+}
+
+// Refuses the first bare name whose side faces away from the whole of its range.
+fn Builder.check_bare_names(self, ranges: Map<Axis, Range>, drawn: Extent) {
+  claim succeeds == avoids_far_sides(@scope, ranges, drawn.block)
+
+  for axis, range in ranges {
+    if range is :between(start, _) | :from(start) { @check_end(start, axis.side(true), drawn) }
+    if range is :between(_, end) | :up_to(end) { @check_end(end, axis.side(false), drawn) }
+  }
+}
+
+// In this end of a range, a bare name stands for its side `side`.
+fn Builder.check_end(self, end: Expression, side: Side, drawn: Extent) {
+  claim succeeds == looks_toward(@scope, end, side, drawn.block)
+
+  span = drawn.block.along(side.axis)
+  for term in end {
+    :name(name) = term else continue
+    named = (@scope.block_of(name) else continue).along(side.axis)
+    is_behind = if side.is_high { span.high <= named.low } else { span.low >= named.high }
+    if not is_behind { continue }
+
+    range = "{side.axis.name} {@scope.unit.span_text(span)}"
+    message = "a bare `{name}` is its side that faces away from the range `{range}`. Name the side, as in `{side.opposite().name}({name})`"
+    fail @scope.problem(message, drawn.lines_along(side.axis))
+  }
 }
 
 fn Builder.add_joints(edit self, joints: Joints) {
@@ -288,7 +317,9 @@ fn Builder.destination(
     sources[axis] = lines
   }
 
-  Extent { block: target, sources }
+  destination = Extent { block: target, sources }
+  @check_bare_names(placement.ranges, destination)
+  destination
 }
 
 fn Builder.build_assembly(self, placement: Placement) -> Builder {

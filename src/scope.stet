@@ -19,6 +19,10 @@ pub data Assembly { definition: syntax.Assembly, line: Int, clearance: Length? }
 // The space that a panel or a placed assembly takes up, and the lines that decide it on each axis.
 pub data Extent { block: Block, sources: Map<Axis, Lines> }
 
+pub fn Extent.lines_along(self, axis: Axis) -> Lines {
+  @sources.get(axis) else panic("an extent has sources for each axis")
+}
+
 pub type Meaning =
   | dimension(Value)
   | material(Material)
@@ -131,8 +135,7 @@ pub fn Scope.block_of(self, name: Str) -> Block? {
   extent.block
 }
 
-// In a range, a panel's bare name stands for its side `facing`, which is the one that faces into
-// the range.
+// In a range, a panel's bare name stands for its side `facing`.
 pub fn Scope.value(self, expression: Expression, facing: Side? = none) -> Value {
   var stack = List<Fraction>(), sources = Lines.of([@line])
   for term in expression {
@@ -178,8 +181,7 @@ fn Scope.value_of(self, name: Str, facing: Side?) -> Value {
 
 fn Scope.side_of(self, name: Str, side: Side) -> Value {
   :panel(_, extent) | :placed(extent) = @find(name).meaning else fail @misuse(name, "a panel")
-  sources = extent.sources.get(side.axis) else panic("an extent has sources for each axis")
-  Value { number: @unit.to_fraction(extent.block.at(side)), sources }
+  Value { number: @unit.to_fraction(extent.block.at(side)), sources: extent.lines_along(side.axis) }
 }
 
 pub fn Scope.length(self, expression: Expression, facing: Side? = none) -> Length {

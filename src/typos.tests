@@ -305,6 +305,21 @@ test "an error about a case shows the wrong number, and none of another axis" {
     == []
 }
 
+test "a wrong number that takes a range behind its bare name is shown, and none of another axis" {
+  expect misleading_errors("""
+    material level 18z
+    material thin 6y
+    assembly strip(h) \{
+      panel p thin x 0x..600x y 0y.. z 0z..h
+    }
+    panel lid level x 0x..600x y 0y..300y z ..700z
+    panel lip thin x 0x..600x y ..lid z lid - 100z..683z
+    place trim = strip(40z) y lid.. z lid - 50z..
+    panel cap level x 0x..600x y trim..400y z ..trim + 57z
+    """)
+    == []
+}
+
 // In each of these, a typo can land a panel exactly against another edge.
 const near_edges: List<Text> = [
   // `post` may slide to the other end of the shelf, where `side` or `rail` is.

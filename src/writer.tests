@@ -118,9 +118,9 @@ fn Writer.place(edit self, edit level: Level, count: Int, assemblies: [Text]) {
     low = level.boards[..count].map(board => board.box.low[axis]).min() else 0
     high = level.boards[..count].map(board => board.box.high[axis]).max() else 0
     if @rng.chance(0.5) {
-      line.add(" {axis_names[axis]} ..{@position(level, Way { axis, step: 1 }, high)}")
+      line.add(" {axis_names[axis]} ..{@position(level, Way { axis, step: 1 }, high, low)}")
     } else if low != 0 {
-      line.add(" {axis_names[axis]} {@position(level, Way { axis, step: -1 }, low)}..")
+      line.add(" {axis_names[axis]} {@position(level, Way { axis, step: -1 }, low, high)}..")
     }
   }
 
@@ -133,7 +133,7 @@ fn Writer.panel(edit self, edit level: Level, index: Int) {
   var line = "panel {letter(index)} stock_{letter(index)}"
   for axis in 0..3 {
     var ends = [Way { axis, step: -1 }, Way { axis, step: 1 }].map(end => {
-      @position(level, end, board.box.at(end))
+      @position(level, end, board.box.at(end), board.box.at(end.back()))
     })
 
     if axis == board.thin { ends[@rng.below(2)] = "" }
@@ -146,8 +146,8 @@ fn Writer.panel(edit self, edit level: Level, index: Int) {
   level.names.push(letter(index))
 }
 
-// Spells the position of one end of a range.
-fn Writer.position(edit self, level: Level, end: Way, at: Int) -> Text {
+// Spells the position of one end of a range, whose other end is at `other`.
+fn Writer.position(edit self, level: Level, end: Way, at: Int, other: Int) -> Text {
   is_tangled = @style == :tangled
   axis = if is_tangled and @rng.chance(0.2) { @rng.below(3) } else { end.axis }
   slide = if is_tangled and @rng.chance(0.1) { " + {@rng.below(17) - 8} * slide" } else { "" }
@@ -156,8 +156,10 @@ fn Writer.position(edit self, level: Level, end: Way, at: Int) -> Text {
   for index, name in level.names {
     for side, way in ways() {
       if way.axis != axis { continue }
-      spelling = if way == end.back() { copy name } else { "{side_names[side]}({name})" }
-      marks.push((spelling, at - level.boards[index].box.at(way)))
+      box = level.boards[index].box
+      may_be_bare = way == end.back() and (other - box.at(end)) * way.step > 0
+      spelling = if may_be_bare { copy name } else { "{side_names[side]}({name})" }
+      marks.push((spelling, at - box.at(way)))
     }
   }
 
