@@ -63,6 +63,17 @@ test "a minus that's left out after a division is refused" {
     == "4: two numbers need an operator between them, unless they're a whole number and a proper fraction, as in `1 1/2`"
 }
 
+test "a space doesn't group thousands" {
+  expect complaints("""
+    material ply 18.2
+    clearance 0.2
+    panel side ply x 0.. y 0..300 z 0..2000
+    panel shelf ply x side..600 y 0..300 z 2 000 / 2..
+    dado shelf into side depth 6
+    """)
+    == "4: two numbers need an operator between them, unless they're a whole number and a proper fraction, as in `1 1/2`"
+}
+
 fn blanks(panels: Str) -> List<Text> {
   sheets = drawing.to_sheets("{inches}\n{panels}".lines())
   sheets.lines().filter(line => line.starts_with("Blank: ")).map(line => "{line}")
