@@ -161,6 +161,27 @@ test "two numbers need an operator, or else make a mixed number" (first: Spelled
   expect value_of("{first.text()} {second.text()}") == if is_mixed { some(sum) } else { none }
 }
 
+type Zeros = Int where 0 <= it <= 3
+type Part = Int where 0 <= it <= 40
+
+const slashes: List<Text> = ["/", " / ", "/ ", " /", "\t/", "  /\t"]
+
+test "a mixed number's fraction is proper, and begins with a digit from 1 to 9" (
+  whole: Digits,
+  zeros: Zeros,
+  above: Part,
+  below: Digits,
+) {
+  is_mixed = zeros == 0 and 0 < above < below
+  for slash in slashes {
+    for before in ["", "-", "W - ", "2 * ", "W / "] {
+      text = "{before}{whole} {"0".repeat(zeros)}{above}{slash}{below}"
+      expected = if is_mixed { value_of("{before}({whole} + {above}/{below})") } else { none }
+      expect (text, value_of(text)) == (text, expected)
+    }
+  }
+}
+
 const dividends: List<Text> = [
   "36", "1.5", "3/4", "4 1/2", "W", "-W", "(W - 1)", "2 * W", "W / 3/4",
 ]
