@@ -93,7 +93,7 @@ Each line has one statement, `#` starts a comment, and a name is defined above w
 | `assembly NAME(PARAMETER, …) {` and later `}` | Statements to use many times. |
 | `place NAME = ASSEMBLY(ARGUMENT, …) [turn AXIS DEGREES]… [x RANGE] [y RANGE] [z RANGE]` | One use of an assembly. |
 
-**Numbers** are `18.2`, `23/32` or `1 1/2`, with `+ - * /` and brackets. `left(p)`, `right(p)`, `front(p)`, `back(p)`, `bottom(p)` and `top(p)` give where a side of a panel or a placed assembly is.
+**Numbers** are `18.2`, `23/32` or `1 1/2`, with `+ - * /` and brackets. A space never groups thousands, so write `2000`, and not `2 000`. `left(p)`, `right(p)`, `front(p)`, `back(p)`, `bottom(p)` and `top(p)` give where a side of a panel or a placed assembly is.
 
 **Dividing.** The spaces beside a `/` decide what the divisor is, whatever stands before it. Here, W is 36.
 - After a dividing `/` with a space on either side or both, a mixed number is one divisor. So are two numerals joined by a `/` with no space, such as `3/4` or `6/25.4`. So `W / 3/4` is 48, and `4 1/2 / 1 1/2` is 3.

@@ -112,13 +112,14 @@ fn add_number(edit tokens: Tokens, edit terms: List<Term>, after: After) {
     return
   }
 
-  if tokens.peek() is not :number(_) { return }
+  :number(next) = tokens.peek() else return
+  has_leading_zero = next.starts_with("0")  // as in `2 000 / 2`
 
   numerator = add_digits(edit tokens, edit terms, "a numerator")
   tokens.demand("/")
   denominator = add_digits(edit tokens, edit terms, "a denominator")
   is_proper = numerator is some(above) and denominator is some(below) and above < below
-  if after == :unspaced_slash or whole is none or not is_proper {
+  if after == :unspaced_slash or whole is none or not is_proper or has_leading_zero {
     fail tokens.problem(
       "two numbers need an operator between them, unless they're a whole number and a proper fraction, as in `1 1/2`"
     )
