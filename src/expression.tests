@@ -74,6 +74,13 @@ test "a space doesn't group thousands" {
     == "4: two numbers need an operator between them, unless they're a whole number and a proper fraction, as in `1 1/2`"
 }
 
+const two_ways = "a number like `1-1/2` can be read two ways. Write it as `1 1/2` or as `1 - 1/2`"
+
+test "a space before its slash doesn't make `1-1/2` a half" {
+  cleat = "panel cleat oak x 0..24 y 0..{each("1-1 / 2", "1-1 /2")} z 0.."
+  expect complaints("units inch\nmaterial oak 3/4\n{cleat}") == "3: {two_ways}"
+}
+
 fn blanks(panels: Str) -> List<Text> {
   sheets = drawing.to_sheets("{inches}\n{panels}".lines())
   sheets.lines().filter(line => line.starts_with("Blank: ")).map(line => "{line}")
