@@ -189,6 +189,20 @@ test "a mixed number's fraction is proper, and begins with a digit from 1 to 9" 
   }
 }
 
+test "only a space beside its minus settles a number like `1-1/2`" (
+  whole: Digits,
+  above: Digits,
+  below: Digits,
+) {
+  for slash in slashes {
+    fraction = "{above}{slash}{below}"
+    expect complaints("let a = {whole}-{fraction}") == "1: {two_ways}"
+    for minus in [" - ", "- ", " -", "\t-"] {
+      check_reads_as("{whole}{minus}{fraction}", "({whole}) - ({above}/{below})")
+    }
+  }
+}
+
 const dividends: List<Text> = [
   "36", "1.5", "3/4", "4 1/2", "W", "-W", "(W - 1)", "2 * W", "W / 3/4",
 ]
