@@ -26,7 +26,7 @@
 ## Other rules
 - Arithmetic is exact. A result is rounded once, where it's used as a length, to 0.001 mm or 0.000001 inch, and a tie goes up.
 - Positions, and lengths that the drawing gives, go up to 1,000,000 units either way. Brackets nest up to about 1,000 deep, and assemblies 200.
-- `1-1/2` is refused, since it could mean one and a half or a half. So is anything of its shape, such as `300-18/2`, until the minus has a space beside it.
+- `1-1/2` is refused, since it could mean one and a half or a half. So is anything of its shape, such as `300-18/2` or `1-1 / 2`, whatever spaces are beside the slash, until the minus has a space beside it.
 - A mixed number is a whole number and a proper fraction, whose numerator doesn't begin with 0. `1 5/4`, `600 18/2`, `2 000 / 2`, `18.2 1/2` and `3/4 1/8` are refused, since an operator is missing.
 - The slash within a mixed number doesn't divide, and may have spaces, so `1 1 / 2/3` is a third of `1 1/2`. A tab counts as a space.
 - A numeral has no sign, so `W / 3/-4` goes from the left, where `W / -3/4` has one divisor.

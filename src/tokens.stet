@@ -91,7 +91,7 @@ fn next_token(edit input: scan.Scanner, line: Int) -> Token {
 // Woodworkers often write 1-1/2 for one and a half, which arithmetic would take for a half.
 fn is_before_dashed_fraction(input: scan.Scanner) -> Bool {
   var ahead = copy input
-  ahead.eat("-") and not ahead.eat_while(digits).is_empty() and ahead.eat("/")
+  ahead.eat("-") and not ahead.eat_while(digits).is_empty() and ahead.eat_token("/")
 }
 
 // Looks past the dot, so that `1..2` and `left..right` are each read as three tokens.
