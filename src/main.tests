@@ -467,3 +467,62 @@ test "the cabinet example has nine different parts" with scenarios {
       """
   })
 }
+
+test "a line with two hosts gets one error" with scenarios {
+  input = """
+    material ply 18.2
+    clearance 0.2
+    panel left ply x 0.. y 0..300 z 0..700
+    panel right ply x ..600 y 0..300 z 0..700
+    panel shelf ply x left..right y 0..300 z 300..
+    dado shelf into left, right depth 6 thickness 20
+    """
+  with_tool(() => {
+    expect run_command("-", input: input) == CommandResult {
+      exit_code: 1,
+      stderr: """
+        stdin:6: the tongue on `shelf` is thicker than its panel
+          1 | material ply 18.2
+          3 | panel left ply x 0.. y 0..300 z 0..700
+          5 | panel shelf ply x left..right y 0..300 z 300..
+        > 6 | dado shelf into left, right depth 6 thickness 20
+
+        joinery: 2 problems (1 not shown), so no sheets were issued
+
+        """,
+    }
+  })
+}
+
+// Only the first of the shelves reaches the sides.
+fn stack_of(count: Int, hosts: Str) -> Text {
+  var text = """
+    material ply 18.2
+    clearance 0.2
+    panel left ply x 0.. y 0..250 z 0..180
+    panel right ply x ..600 y 0..250 z 0..180
+    """
+  for shelf in 1..=count {
+    below = if shelf == 1 { "" } else { "s{shelf - 1} + " }
+    text.add("\npanel s{shelf} ply x left..right y 0..250 z {below}100..")
+    text.add("\ndado s{shelf} into {hosts} depth 6")
+  }
+
+  text
+}
+
+// Returns the number of each line that's marked, in the order that they're printed.
+fn marked_lines(stderr: Str) -> List<Int> {
+  stderr.lines().filter_map(line => (try line.strip_prefix(">")).cut('|').0.trim().to_int())
+}
+
+test "sides that are too short for a dozen shelves get ten errors" with scenarios {
+  with_tool(() => {
+    result = run_command("-", input: stack_of(13, "left, right"))
+    expect result.exit_code == 1 and result.stdout == ""
+    expect marked_lines(result.stderr) == [8, 10, 12, 14, 16, 18, 20, 22, 24, 26]
+    expect result.stderr.ends_with(
+      "\njoinery: 24 problems (14 not shown), so no sheets were issued\n"
+    )
+  })
+}
