@@ -1,5 +1,6 @@
 // These tests run the real main on a simulated machine.
 import server/scenarios { CommandResult, run_command, start_command, write_file }
+import ./drawing
 
 const side = "material ply 18.2\npanel side ply x 0.. y 0..300 z 0..700"
 
@@ -524,5 +525,44 @@ test "sides that are too short for a dozen shelves get ten errors" with scenario
     expect result.stderr.ends_with(
       "\njoinery: 24 problems (14 not shown), so no sheets were issued\n"
     )
+  })
+}
+
+// The shelves' problems come once for each copy, so those of one line aren't next to each other.
+type Shelves = Int where 0 <= it <= 14
+type Copies = Int where 1 <= it <= 3
+
+test "the first problem of each of the first ten lines is printed, and all are counted" (
+  extra: Shelves,
+  copies: Copies,
+  has_two_hosts: Bool,
+) with scenarios {
+  stack = stack_of(extra + 2, if has_two_hosts { "left, right" } else { "left" })
+  var input = "assembly stack \{\n{stack}\n}"
+  for number in 0..copies { input.add("\nplace c{number} = stack x {number * 1000}..") }
+
+  _ = drawing.to_sheets(input.lines()) catch problems {
+    firsts = problems.all.group_by(problem => problem.line).values().map(same => same[0])
+    printed = firsts.first_items(10).map(problem => problem.report("stdin", input.lines()))
+    count = (extra + 1) * copies * if has_two_hosts { 2 } else { 1 }
+    counted = if count == 1 { "1 problem" } else { "{count} problems" }
+    rest = if count == printed.size { "" } else { " ({count - printed.size} not shown)" }
+    stderr = "{printed.join("\n\n")}\n\njoinery: {counted}{rest}, so no sheets were issued\n"
+    with_tool(() => {
+      expect run_command("-", input: input) == CommandResult { exit_code: 1, stderr }
+    })
+
+    return
+  }
+
+  panic("the second shelf doesn't reach the sides")
+}
+
+test "every line that can't be read is printed" with scenarios {
+  count = each(10, 11, 30)
+  with_tool(() => {
+    stderr = run_command("-", input: "{each("let a = ;", "shelf 3")}\n".repeat(count)).stderr
+    expect marked_lines(stderr) == List.filled_by(count, index => index + 1)
+    expect stderr.ends_with("\njoinery: {count} problems, so no sheets were issued\n")
   })
 }

@@ -82,8 +82,9 @@ const of_several_axes: List<Text> = [
   "pieces", "different shape",
 ]
 
-// Returns a line for each typo that's refused without being shown, and for each error that a typo
-// on one axis leads to, and that shows a number of another.
+// Returns a line for each error that doesn't show its typo, since in a larger drawing it might be
+// the only one printed. Likewise for each that a typo on one axis leads to, and that shows a number
+// of another.
 pub fn misleading_errors(text: Str, typos: [Text] = usual_typos) -> List<Text> {
   good = spread(text)
   expect good.problems(0, "").is_empty()
@@ -92,14 +93,15 @@ pub fn misleading_errors(text: Str, typos: [Text] = usual_typos) -> List<Text> {
   for wrong, number in good.numbers {
     for typo in typos {
       problems = good.problems(wrong, typo)
-      first = problems.first() else continue
-      if not problems.any(problem => shows(problem, line_of(wrong))) {
-        found.push("n{wrong} = {number.text} {typo} isn't shown by: {first.message}")
+      if problems.is_empty() { continue }
+      for problem in problems.filter(problem => not shows(problem, line_of(wrong))) {
+        found.push("n{wrong} = {number.text} {typo} isn't shown by: {problem.message}")
       }
 
       (line, in_place) = good.problems_in_place(wrong, typo)
-      if not in_place.any(problem => shows(problem, line)) {
-        found.push("n{wrong} = {number.text} {typo} isn't shown in place by: {first.message}")
+      expect not in_place.is_empty()
+      for problem in in_place.filter(problem => not shows(problem, line)) {
+        found.push("n{wrong} = {number.text} {typo} isn't shown in place by: {problem.message}")
       }
 
       axis = number.axis else continue

@@ -42,6 +42,12 @@ if stack 90 | "$PROGRAM" - 2> err; then exit 1; fi
 grep -q '| let plinth = 90' err
 test "$(grep -c '| panel s[0-9]' err)" = 5000
 
+# Here 1,200 of them miss the side, and each of those errors has thousands of lines.
+if stack 60050 | "$PROGRAM" - 2> err; then exit 1; fi
+test "$(grep -c '^>' err)" = 10
+test "$(grep -c '| let plinth = 60050' err)" = 10
+grep -qx 'joinery: 1,200 problems (1,190 not shown), so no sheets were issued' err
+
 # Each assembly holds two of the one before, which makes 8,192 panels.
 awk 'BEGIN {
   print "material ply 18\nclearance 0.2\nassembly a0 {\npanel leg ply x 0.. y 0..60 z 0..90"
