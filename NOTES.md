@@ -10,7 +10,7 @@
 4. **I get no sheets for a piece whose parts don't fit.** One joint that can't fit, or two panels that need the same space, stops them all.
 5. **An error shows me the lines to mend.**
 6. **The grain runs the way I asked.**
-7. **If one wrong number turns a good drawing into a refused one, an error shows the line that has that number.**
+7. **If one wrong number turns a good drawing into a refused one, an error that's printed shows the line that has that number.**
 8. **An error about one axis shows no line that only has to do with another.**
 9. **With a space on each side of `+`, `-`, `*` or `/`, any two numbers give just what they'd give with each in brackets,** in any of README.md's spellings.
 10. **A name is defined only once in an assembly,** and its parameters count.

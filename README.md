@@ -57,6 +57,8 @@ stdin:10: the rabbet for `top` in `left` would break through: it's 9 deep, in 8 
 
 An error follows each of its numbers all the way back, through dimensions, materials, arguments and the panels that it's measured from. If it's about one axis, it shows only lines that have to do with that axis. If it's about an overlap, it shows those for all three.
 
+One mistake can spoil many joints. So only the first error for each line that's marked `>` is printed, and only the first ten of those. Lines that can't be read are all reported. The last line counts every problem, as in `joinery: 24 problems (14 not shown), so no sheets were issued`.
+
 ## One sheet for like panels
 
 With `--batch`, before or after the drawing's name, like panels share a sheet. The example cabinet then has 9 sheets for its 20 panels.
@@ -153,6 +155,7 @@ Proved of sharing sheets:
 
 Also proved:
 - A drawing that has three dots in a row outside a comment gets no sheets.
+- The errors that are picked for printing begin with the first. Unless they're about lines that can't be read, which are all picked, there are ten at most, each for a different line. There are only fewer if no line with a problem is left out. That each is its line's first, and that they stay in order, is only tested.
 - An assembly never takes its clearance from where it's placed. That it keeps the one from above its definition is only tested.
 - An assembly can't define a name twice, but may reuse one from above it. That its parameters and all of its lines go through this check is only tested.
 - Changing to a sheet's X, Y and Z never mirrors a panel, keeps each cut's size and its place in the panel, and puts the grain along X.
@@ -171,6 +174,6 @@ Only tested:
 - That like panels do share a sheet with `--batch` unless they're a left and a right hand, and that none do without it.
 - What an error says, and which lines it shows.
 
-The main test grows random pieces of up to eight panels, and draws them with nested, turned assemblies. A model that carves cubes has to refuse the same ones, at the same stage. For the rest, the test reads the printed sheets, carves each panel, compares it with the model's and measures the play in each joint. Other tests mistype each number of the examples, of some close-fitting drawings and of random ones, and check that an error shows its line and none of another axis. Another draws a random piece beside a turned or mirrored copy, and compares `--batch` with a model that sorts the plain sheets. `stet test --for 5m` tries more of each.
+The main test grows random pieces of up to eight panels, and draws them with nested, turned assemblies. A model that carves cubes has to refuse the same ones, at the same stage. For the rest, the test reads the printed sheets, carves each panel, compares it with the model's and measures the play in each joint. Other tests mistype each number of the examples, of some close-fitting drawings and of random ones, and check that every error shows its line and none of another axis. Another draws a random piece beside a turned or mirrored copy, and compares `--batch` with a model that sorts the plain sheets. `stet test --for 5m` tries more of each.
 
 Not checked: whether there's an order in which the parts can be slid together, whether they're strong enough (a single speck of wood counts as a wall or a seat), and whether a router's round bit can reach a square corner.

@@ -39,8 +39,15 @@ fn main() -> u8 {
 }
 
 fn refuse(problems: Problems, file_name: Str, source: [Str]) -> u8 {
-  for problem in problems.all { io.print_error("{problem.report(file_name, source)}\n") }
-  report(1, "{problems.all.size.with_noun("problem", "problems")}, so no sheets were issued")
+  shown = problems.shown()
+  for problem in shown { io.print_error("{problem.report(file_name, source)}\n") }
+
+  left_out = problems.all.size - shown.size
+  remark = if left_out == 0 { "" } else { " ({left_out.with_commas()} not shown)" }
+  report(
+    1,
+    "{problems.all.size.with_noun("problem", "problems")}{remark}, so no sheets were issued",
+  )
 }
 
 fn report(exit_code: u8, message: Str) -> u8 {

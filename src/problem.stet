@@ -6,7 +6,35 @@ import ./lines { Lines }
 pub data Problem { line: Int, message: Text, causes: Lines = Lines() }
 
 // The failure of a step that looks for all of its problems before it gives up.
-pub data Problems { all: List<Problem> }
+// Each line that can't be read is a mistake of its own, but other problems may all come from one.
+pub data Problems { all: List<Problem>, are_unreadable: Bool = false }
+
+const max_shown = 10
+
+// Returns the problems that are worth printing.
+pub fn Problems.shown(self) -> List<Problem> {
+  // There's always something to go on, and no line that can't be read is left out.
+  claim if not @all.is_empty() { not result.is_empty() and identical(result[0], @all[0]) }
+  claim if @are_unreadable { identical(result, @all) }
+
+  // Otherwise there are ten at most, on different lines, and fewer only if no line is left out.
+  claim @are_unreadable or result.size <= 10
+  claim @are_unreadable or every at, problem in result {
+    every earlier in result[..at] { earlier.line != problem.line }
+  }
+
+  claim result.size == 10 or every problem in @all { result.any(kept => kept.line == problem.line) }
+
+  if @are_unreadable { return @all }
+
+  var shown = List<Problem>()
+  for problem in @all {
+    if shown.size == max_shown { break }
+    if not shown.any(earlier => earlier.line == problem.line) { shown.push(problem) }
+  }
+
+  shown
+}
 
 // Checks each item from 0 up to `count`, and then fails with all of their problems, if any.
 pub fn check_each(count: Size, check: fn(Size) fails Problem) fails Problems {

@@ -62,7 +62,10 @@ pub fn parse(source: [Str]) -> Drawing {
   }
 
   var parser = Parser {}
-  check_each(source.size, index => parser.read_line(index + 1, source[index]))
+  check_each(source.size, index => parser.read_line(index + 1, source[index])) catch problems {
+    fail Problems { ..problems, are_unreadable: true }
+  }
+
   prove every index in 0..source.size { not has_three_dots(source[index]) }
   if parser.open is some((line, assembly)) {
     fail Problems { all: [Problem { line, message: "`{assembly.name}` has no closing `}`" }] }
