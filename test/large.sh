@@ -100,3 +100,18 @@ awk 'BEGIN {
   }
 }' | "$PROGRAM" - > out
 test "$(grep -c ' dado ' out)" = 2000
+
+# A divider has 2,000 dados of unlike lengths, which reach past each other from its two faces.
+awk 'BEGIN {
+  print "material ply 18\nclearance 0.2\npanel mid ply x 0.. y 0..250 z 0..60100"
+  for (n = 0; n < 1000; n++) {
+    print "panel s" n " ply x mid..300 y " 10 + n % 50 "..250 z 40 + 60 * " n ".."
+    print "panel t" n " ply x -200..mid y 0.." 240 - n % 37 " z 70 + 60 * " n ".."
+    print "dado s" n ", t" n " into mid depth 12"
+  }
+}' > divider.joinery
+
+# It takes a tenth of this CPU time, which leaves room for a slow machine.
+in_time() { (ulimit -t 3; exec "$PROGRAM" "$@"); }
+in_time divider.joinery > out
+test "$(grep -c ' dado ' out)" = 2000
