@@ -1,3 +1,4 @@
+import sim
 import ./helpers { complaints }
 
 // Lines 1 and 2 of each drawing here.
@@ -212,4 +213,48 @@ test "a socket's wall can't be wood that a cheek has taken" {
   expect lined("18", "6.001") == ""
   expect lined("18", "6")
     == "7 (1 2 3 4 5 6): the dado for `liner` in `shelf` would be loose, since other cuts leave it nothing to bear on at the left"
+}
+
+// Each face has `count` dados, which reach past those of the other, and stop in different places.
+fn crowded_divider(count: Int, step: Int) -> Text {
+  var text = "panel mid ply x 0.. y 0..250 z 0..{60 * count + 100}"
+  for n in 0..count {
+    text.add("\npanel s{n} ply x mid..300 y {10 + n * step % 101}..250 z {40 + 60 * n}..")
+    text.add("\npanel t{n} ply x -200..mid y 0..{240 - n * step % 97} z {70 + 60 * n}..")
+    text.add("\ndado s{n}, t{n} into mid depth 12")
+  }
+
+  text
+}
+
+// These give the divider two thin tongues, and cut both of them off.
+const severing = """
+  panel base ply x -50..600 y 0..250 z ..mid
+  panel lid ply x -50..600 y 0..250 z mid..
+  panel low ply x mid..300 y 0..250 z base..
+  panel high ply x mid..300 y 0..250 z ..lid
+  dado mid into base, lid depth 8 thickness 6 flush right
+  dado low, high into mid depth 6
+  """
+
+// Wood that's carved into more blocks takes more memory, and that's steadier to measure than time.
+test "four times the dados take about four times the memory, however they lie" {
+  set_time_limit(120s)
+  (step, turn) = (each(1, 37), each("", "turn x 90", "turn y 90", "turn z 90 turn x 90"))
+  is_severed = each(false, true)
+  [few, many] = [25, 100].map(count => {
+    body = "{crowded_divider(count, step)}\n{if is_severed { severing } else { "" }}"
+    sim.bytes_allocated(() => {
+      said = refusal("assembly a \{\n{body}\n}\nplace p = a {turn}")
+      expect if is_severed { said.contains("`p.mid` in 3 pieces") } else { said == "" }
+    })
+  }) else panic("there are two counts")
+
+  expect many < 6 * few
+}
+
+test "of two loose tongues that are as small, the error is about the lower" {
+  body = "{crowded_divider(each(1, 2, 20), 1)}\n{severing}"
+  expect refusal("assembly a \{\n{body}\n}\nplace p = a {each("", "turn x 180")}")
+    .ends_with("in 3 pieces, one of them within x 212..218 y 0..250 z 10..17.9")
 }
