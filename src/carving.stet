@@ -76,6 +76,70 @@ pub fn remains(wood: Block, cuts: [Block]) -> List<Block> {
   left
 }
 
+// Returns the first block of `remains` that overlaps some of the wood that's `wanted`, without
+// carving the others.
+pub fn first_remnant(wood: Block, cuts: [Block], wanted: [Block]) -> Block {
+  var block = wood
+  for cut in cuts {
+    if not block.overlaps(cut) { continue }
+    block = around(block, cut).first_where(part => wanted.any(other => other.overlaps(part)))
+      else panic("the cuts leave the wanted wood")
+  }
+
+  block
+}
+
+const few_cuts = 4
+
+// Returns the same wood as `remains`, in other blocks. There, a cut's end slices all of the wood in
+// line with it, so the blocks grow with the square of a row of unlike dados. Here it only slices
+// the wood that's near it.
+pub fn remains_by_halves(wood: Block, cuts: [Block]) -> List<Block> {
+  claim every speck: Speck {
+    any_holds(result, speck) == (holds(wood, speck) and not any_holds(cuts, speck))
+  }
+
+  claim if wood.is_solid() {
+    every block in result { block.is_solid() }
+  }
+
+  near = cuts.filter(cut => cut.overlaps(wood))
+  if near.size <= few_cuts { return remains(wood, near) }
+
+  (low, high) = best_halves(wood, near) else return remains(wood, near)
+  remains_by_halves(low, near) + remains_by_halves(high, near)
+}
+
+// Parts the wood where the fewest cuts run across. That's none if no cut ends inside it.
+fn best_halves(wood: Block, cuts: [Block]) -> (Block, Block)? {
+  claim if result is some((low, high)) { are_halves(wood, low, high) }
+
+  Axis.all
+    .filter_map(axis => halves(wood, cuts, axis))
+    .min_by(((low, high)) => cuts.count(cut => cut.overlaps(low) and cut.overlaps(high)))
+}
+
+// Parts the wood at the middle one of the cuts' ends along an axis.
+fn halves(wood: Block, cuts: [Block], axis: Axis) -> (Block, Block)? {
+  claim if result is some((low, high)) { are_halves(wood, low, high) }
+
+  span = wood.along(axis)
+  ends = (cuts.map(cut => cut.along(axis).low) + cuts.map(cut => cut.along(axis).high))
+    .filter(end => span.low < end < span.high)
+    .sorted()
+  middle = try ends.get(ends.size / 2)
+  (
+    wood.spanning(axis, Span { ..span, high: middle }),
+    wood.spanning(axis, Span { ..span, low: middle }),
+  )
+}
+
+spec fn are_halves(wood: Block, low: Block, high: Block) -> Bool {
+  (not wood.is_solid() or (low.is_solid() and high.is_solid())) and every speck: Speck {
+    holds(wood, speck) == (holds(low, speck) or holds(high, speck))
+  }
+}
+
 fn after_cut(blocks: [Block], cut: Block) -> List<Block> {
   claim every speck: Speck {
     any_holds(result, speck) == (any_holds(blocks, speck) and not holds(cut, speck))

@@ -1,5 +1,5 @@
 // Finds the separate pieces that some blocks of wood make up.
-import ./carving { corner, remains }
+import ./carving { corner, remains_by_halves }
 import ./geometry { Axis, Block, Side, Span }
 import ./joining { hang_on, is_core, is_core_span, is_left_whole, is_one_piece, share_a_face }
 
@@ -8,7 +8,7 @@ pub fn leaves_one_piece(blank: Block, cuts: [Block]) -> Bool {
   claim if result { is_left_whole(blank, cuts) }
 
   inner = core(blank, cuts)
-  is_whole = fragments(remains(inner, cuts)).size <= 1
+  is_whole = fragments(remains_by_halves(inner, cuts)).size <= 1
   prove if is_whole { is_left_whole(blank, cuts) } by {
     joining.the_rest_stands_on_the_core(inner, blank, cuts)
   }

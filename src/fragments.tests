@@ -1,4 +1,4 @@
-import ./carving { remains }
+import ./carving { first_remnant, remains, remains_by_halves }
 import ./helpers { block }
 import ./workshop { Vector, cubes, is_in_one_piece }
 
@@ -33,5 +33,19 @@ test "each fragment is one piece, and no two are" (cuts: [(Range, Range, Range);
   for at, fragment in found {
     expect is_in_one_piece(cubes_in(fragment))
     expect found[..at].all(other => not is_in_one_piece(cubes_in(fragment + other)))
+  }
+}
+
+test "carving by halves leaves the same pieces, and the first of any can be found" (
+  cuts: [(Range, Range, Range); 8],
+) {
+  blocks = cuts.map(((x, y, z)) => block(ends(x), ends(y), ends(z)))
+  blank = block((0, 3), (0, 3), (0, 3))
+  plain = fragments(remains(blank, blocks))
+  halved = fragments(remains_by_halves(blank, blocks))
+  expect halved.size == plain.size
+  for at, piece in plain {
+    expect halved.any(other => cubes_in(other) == cubes_in(piece))
+    expect first_remnant(blank, blocks, plain[at..].join([])) == piece[0]
   }
 }

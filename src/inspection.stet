@@ -1,5 +1,5 @@
 // Each joint in a plan fits by itself. This finds the ones that spoil each other.
-import ./carving { Speck, any_holds, holds, is_cut_away, remains }
+import ./carving { Speck, any_holds, first_remnant, holds, is_cut_away, remains, remains_by_halves }
 import ./fragments { fragments, leaves_one_piece }
 import ./geometry { Axis, Block, Side }
 import ./lines { Lines }
@@ -86,14 +86,13 @@ fn check_is_in_one_piece(plan: Plan, panel: Size) {
   }
 
   if not leaves_one_piece(part.blank, cuts) {
-    fail breakage(plan, panel, fragments(remains(part.blank, cuts)))
+    fail breakage(plan, panel, fragments(remains_by_halves(part.blank, cuts)))
   }
 }
 
 fn breakage(plan: Plan, panel: Size, pieces: [List<Block>]) -> Problem {
   part = plan.parts[panel]
-  loose = pieces.map(bounds).min_by(block => Axis.all.sum(axis => block.along(axis).size()))
-    else panic("there are several pieces")
+  loose = bounds(smallest(pieces, part))
   last = part.cuts.filter(cut => cut.block.touches(loose)).max_by(cut => cut.joint)
     else panic("only a cut can part a blank")
 
@@ -106,6 +105,20 @@ fn breakage(plan: Plan, panel: Size, pieces: [List<Block>]) -> Problem {
   (name, place) = (plan.piece.panels[panel].name, place_text(plan, loose))
   message = "the cuts would leave `{name}` in {pieces.size} pieces, one of them within {place}"
   plan.problem(plan.piece.joints[last.joint], message, causes)
+}
+
+// On a tie, it's the piece that comes first when the cuts are made in order.
+fn smallest(pieces: [List<Block>], part: Part) -> List<Block> {
+  least = pieces.map(girth).min() else panic("there are several pieces")
+  tied = pieces.filter(piece => girth(piece) == least)
+  first = first_remnant(part.blank, part.cuts.map(cut => cut.block), tied.join([]))
+  tied.first_where(piece => piece.any(block => block.overlaps(first)))
+    else panic("that block is part of one of them")
+}
+
+fn girth(piece: List<Block>) -> Int {
+  hull = bounds(piece)
+  Axis.all.sum(axis => hull.along(axis).size())
 }
 
 fn bounds(blocks: List<Block>) -> Block {

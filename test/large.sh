@@ -115,3 +115,13 @@ awk 'BEGIN {
 in_time() { (ulimit -t 3; exec "$PROGRAM" "$@"); }
 in_time divider.joinery > out
 test "$(grep -c ' dado ' out)" = 2000
+
+# Then it gets a thinner tongue, which one more dado cuts off.
+cat >> divider.joinery <<'END'
+panel base ply x -50..600 y 0..250 z ..0
+panel liner ply x mid..300 y 0..250 z 0..
+dado mid into base depth 8 thickness 6 flush right
+dado liner into mid depth 6
+END
+if in_time divider.joinery 2> err; then exit 1; fi
+grep -q 'leave `mid` in 2 pieces' err
