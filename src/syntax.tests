@@ -165,3 +165,15 @@ test "three or more dots are refused anywhere in a line, except in its comment" 
     }
   }
 }
+
+test "a stray character in a heading doesn't get its `}` blamed" {
+  expect complaints("""
+    material ply 18.2
+    clearance 0.2
+    assembly a(w; h) \{
+      panel p ply x 0..w y 0..h z 0..
+    }
+    place q = a(100, 200)
+    """)
+    == ["3: `;` has no meaning here"]
+}
