@@ -177,3 +177,50 @@ test "a stray character in a heading doesn't get its `}` blamed" {
     """)
     == ["3: `;` has no meaning here"]
 }
+
+const slips: List<Text> = ["", ";", "...", " 1-1/2", "s", " ", ".a", "(", "\{", "#", "# \r."]
+
+test "a slip anywhere in a heading or after a `}` is blamed on no other line" {
+  source = "assembly a(w, h) \{\n  let d = w\n}\nassembly b \{\n}\nplace c = b".lines()
+  (index, slip) = (each(0, 2, 3), each(slips))
+  line = source[index]
+  for at in 0..=line.size {
+    for end in at..=min(at + 1, line.size) {
+      var mistyped = copy source
+      wrong = "{line[..at]}{slip}{line[end..]}"
+      mistyped[index] = wrong
+
+      // A heading that's commented out, or a `}` that's gone, can't be told from one that's
+      // missing.
+      code = wrong.cut('#').0.trim()
+      if if index == 2 { not code.starts_with("}") } else { not code.has('\{') and at <= 8 } {
+        continue
+      }
+
+      others = complaints(mistyped.join("\n")).filter(said => not said.starts_with("{index + 1}: "))
+      expect (wrong, others) == (wrong, [])
+    }
+  }
+}
+
+const bad_headings: List<Text> = [
+  "assembly b(w; h) \{",
+  "assembly b(w; h)",
+  "assembly b(w \{",
+  "asembly b \{",
+  "assembly...b",
+]
+
+test "a heading that's refused accounts for just one `}`, even within an assembly" {
+  heading = each(bad_headings)
+  expect complaints("{heading}\n}\n}")[1..] == ["3: there's no assembly to close"]
+
+  inner = each(heading, "assembly b \{")
+  expect complaints("assembly a \{\n{inner}\n}\n}\nassembly c \{\n}\n}")[1..]
+    == ["7: there's no assembly to close"]
+}
+
+test "no other line that can't be read accounts for a `}`" {
+  line = each("let a = 1;", "assemblyman;", "let assembly = ;", "; # assembly a \{")
+  expect complaints("{line}\n}")[1..] == ["2: there's no assembly to close"]
+}
