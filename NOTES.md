@@ -48,6 +48,7 @@
 - Other sockets in one face may cross, so long as some of each joint's floor and side walls, and each end wall of a mortise, still faces its tongue. Wood that a cheek or a notch takes from either panel doesn't count.
 - A piece whose joints all fit gets its sheets, even if there's no order in which to slide them together. That order is the maker's to judge.
 - An assembly sees the materials, dimensions, assemblies and clearance from above its definition, and may reuse their names. It can't see panels outside it. One that's never placed is only checked for syntax.
+- A heading that's refused still accounts for one `}`, even within another assembly. Any line that begins with the word `assembly`, or has a `{` outside its comment, counts as a heading. A line that begins with `}` closes its assembly, even if the rest can't be read.
 - Without `grain`, the longer side is judged without tongues, and a square panel takes the earlier of x, y and z.
 - Face A is the face with more cuts, including cheeks. If they tie, it's the one that looks right, backward or up.
 - A sheet lists its sockets, and then the waste of its tongues and tenons in joint order: cheeks, and then notches or shoulders, each with the piece's left, front or bottom one first. An edge with several hosts lists its waste once, for its first joint.

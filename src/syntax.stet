@@ -4,7 +4,7 @@ import ./fit { Kind }
 import ./geometry { Axis, Side }
 import ./lines { Lines }
 import ./problem { Problem, Problems, check_each }
-import ./tokens { Tokens, has_three_dots }
+import ./tokens { Tokens, begins_with, has_three_dots }
 import ./units { Unit }
 
 pub data Drawing { unit: Unit, statements: List<Statement> }
@@ -74,11 +74,20 @@ pub fn parse(source: [Str]) -> Drawing {
   Drawing { unit: parser.unit else :mm, statements: parser.statements }
 }
 
-// `open` is the assembly that's being read, with the line where it began.
-type Parser { unit: Unit? = none, statements: List<Statement> = [], open: (Int, Assembly)? = none }
+type Parser {
+  unit: Unit? = none,
+  statements: List<Statement> = [],
+  open: (Int, Assembly)? = none,  // the assembly that's being read, with the line where it began
+  unclosed: Size = 0,  // the headings that still need a `}`, even those that were refused
+}
 
 fn Parser.read_line(edit self, line: Int, text: Str) {
   claim if has_three_dots(text) { fails }
+
+  // Headings and braces are paired first, so that a mistake in one isn't blamed on another.
+  closes = begins_with(text, "}") and @unclosed > 0
+  if closes { @close_assembly() }
+  if begins_with(text, "assembly") or text.cut('#').0.has('\{') { @unclosed += 1 }
 
   var tokens = Tokens(line, text)
   if tokens.peek() is :end { return }
@@ -92,8 +101,7 @@ fn Parser.read_line(edit self, line: Int, text: Str) {
   } else if tokens.eat("assembly") {
     @open_assembly(edit tokens)
   } else if tokens.eat("}") {
-    (first_line, assembly) = @open.take() else fail tokens.problem("there's no assembly to close")
-    @statements.push(Statement { line: first_line, command: :assembly(assembly) })
+    if not closes { fail tokens.problem("there's no assembly to close") }
   } else {
     statement = Statement { line, command: parse_command(edit tokens) }
     if edit @open is some(open) { open.1.body.push(statement) } else { @statements.push(statement) }
@@ -108,12 +116,19 @@ fn Parser.open_assembly(edit self, edit tokens: Tokens) {
     fail Problem { line: tokens.line, message, causes: Lines.of([line]) }
   }
 
-  // It counts as open even if its heading is wrong, so that its `}` isn't blamed too.
+  // It counts as open even if its heading is wrong, since the lines below are meant to be in it.
   @open = (tokens.line, Assembly { name: "assembly" })
   name = parse_new_name(edit tokens)
   parameters = parse_bracketed(edit tokens, parse_new_name)
   tokens.demand("\{")
   @open = (tokens.line, Assembly { name, parameters })
+}
+
+fn Parser.close_assembly(edit self) {
+  @unclosed -= 1
+  if @open.take() is some((line, assembly)) {
+    @statements.push(Statement { line, command: :assembly(assembly) })
+  }
 }
 
 fn parse_command(edit tokens: Tokens) -> Command {

@@ -45,6 +45,14 @@ pub fn Tokens.new(line: Int, text: Str) -> Tokens {
   Tokens { line, all, follows_space }
 }
 
+// Whether a line's first token is this word or symbol, whatever comes after it.
+pub fn begins_with(text: Str, wanted: Str) -> Bool {
+  var input = scan.new(text, scan.Comments { line: "#" })
+  _ = input.skip_to_token()
+  first = next_token(edit input, 1) catch _ { return false }
+  first is :word(found) | :symbol(found) and found == wanted
+}
+
 // Only LF ends a line here, but an editor may show what follows any of these as the next one.
 fn check_hides_nothing(line: Int, comment: Str) {
   for c in comment.trim_end().chars {
