@@ -1,8 +1,5 @@
 # Notes
 
-## Open question
-- Should `--batch` ever put a left-hand and a right-hand panel on one sheet? The ticket lets each blank be measured from any corner, which would make mirror images alike, such as two sides with stopped dados. Two panels cut from that sheet wouldn't go together, so rule 1 wins, and each hand gets its own sheet. To share one, the sheet would have to say which panels to mirror.
-
 ## Rules that must always hold
 1. **What I cut goes together.** Every tongue lands in its socket, whatever the stock measures and however a panel or an assembly is turned. No sheet is a mirror image of its panel.
 2. **Clearance is counted once.** A socket is wider than its tongue by exactly the joint's clearance.
@@ -53,7 +50,7 @@
 - Face A is the face with more cuts, including cheeks. If they tie, it's the one that looks right, backward or up.
 - A sheet lists its sockets, and then the waste of its tongues and tenons in joint order: cheeks, and then notches or shoulders, each with the piece's left, front or bottom one first. An edge with several hosts lists its waste once, for its first joint.
 - Sheets come in the order that their panels were drawn, and a shared one in its first panel's place. A drawing with no panels is a mistake.
-- Panels whose cuts only match in a mirror still share a sheet if the finished wood of one can be turned into the other's, with its grain the same way. That includes a quarter turn of a blank that's as wide as it's thick, such as a table's leg.
+- A left-hand and a right-hand panel never share a sheet. But panels whose cuts only match in a mirror do share a sheet if the finished wood of one can be turned into the other's, with its grain the same way. That includes a quarter turn of a blank that's as wide as it's thick, such as a table's leg.
 - Like panels match to the last step. So the odd step that goes to one wall or one cheek can keep two panels on separate sheets.
 - An error about a number that's measured from a panel or a placed assembly shows the lines that decide where that lies along that axis, all the way back. For a placed assembly and everything in it, those are the lines of its place and of all its panels along that axis, and of all its turns' angles.
 - A turn's angle counts on all three axes, including the one that it turns about.
