@@ -134,7 +134,7 @@ The proofs about wood begin once the drawing has been read and its numbers worke
 
 Proved of placing:
 - A panel is as thick as its stock measures. Its grain is the one that was asked for, or else runs along a side that's no shorter than the other.
-- A bare name isn't accepted in a range's start if the panel or the assembly that's being put there lies wholly to the left of, in front of or below what it names, nor in a range's end if that lies wholly on the other side. Looking the name up, and taking the side that's described above, are only tested.
+- A line is refused if one of its bare names is the far side of something that the range lies wholly outside of, and that check refuses no other line. Looking up the name, and working out the range from the side that it stands for, are only tested.
 - A series of quarter turns is made in order, each one counterclockwise, and never mirrors. Getting that series from a line's `turn`s is only tested.
 - An assembly is turned and placed as one body. Each panel keeps its stock and its size, and its thickness and its grain turn with it. Each joint still joins the same two panels with the same settings, and the sides that its `flush` and its notches name turn too.
 
@@ -155,7 +155,7 @@ Proved of sharing sheets:
 
 Also proved:
 - A drawing that has three dots in a row outside a comment gets no sheets.
-- The errors that are picked for printing begin with the first. Unless they're about lines that can't be read, which are all picked, there are ten at most, each for a different line. There are only fewer if no line with a problem is left out. That each is its line's first, and that they stay in order, is only tested.
+- The errors that are picked for printing begin with the first. Unless they're about lines that can't be read, which are all picked, there are ten at most, each for a different line. There are only fewer if no line with a problem is left out. It's only tested that each is its line's first, that they stay in order, and that unreadable lines are told from other problems.
 - An assembly never takes its clearance from where it's placed. That it keeps the one from above its definition is only tested.
 - An assembly can't define a name twice, but may reuse one from above it. That its parameters and all of its lines go through this check is only tested.
 - Changing to a sheet's X, Y and Z never mirrors a panel, keeps each cut's size and its place in the panel, and puts the grain along X.
