@@ -126,11 +126,25 @@ dado shelf into left, right depth 6 notch front 10            # a shelf that hid
 
 **Assemblies** have their own coordinates, and can place earlier ones. An argument is a number or a material. `turn` takes a multiple of 90, counterclockwise as seen from the right (x), the back (y) or the top (z), and the grain turns too. The turned assembly is then placed by its outer size with open ranges, and a range that's left out is `0..`. Its panels get names such as `upper.front`, which later joints and ranges can use.
 
+## Limits
+
+A *step* is 0.001 mm or 0.000001 inch.
+- Arithmetic is exact, so a result with too many digits is refused. `100.5*r*r` is one, if `r` is 1.6180339887.
+- A result is rounded to the nearest step once, where it's used as a length. So each position is rounded before the next is measured from it, and three bays of `2000/3` side by side run 0.001 past 2000.
+- Like panels have to match to the last step. A third of 19 isn't a whole number of steps, so with `--batch`, default tenons in 19 thick aprons give a table's four legs four sheets. With 18 thick aprons, they share one.
+- Positions, and lengths that the drawing gives, go up to 1,000,000 units either way. Brackets nest up to about 1,000 deep, and assemblies 200.
+
+These are left for you to judge, since nothing checks them:
+- A joint or a `place` may have been forgotten, a tongue may overhang its host by any amount, and a clearance may be of any size.
+- The parts may not be strong enough. Even one step of wood counts as a floor, a wall or a seat.
+- There may be no order in which the parts can be slid together.
+- A router's round bit can't reach a square corner.
+
 ## What's proved, and what's tested
 
 Here, a *socket* is a dado, a rabbet or a mortise, and its *host* is the panel that it's cut in. A *speck* is a cube of wood 0.001 mm or 0.000001 inch wide.
 
-The proofs about wood begin once the drawing has been read and its numbers worked out, and end before the sheets are printed. Reading and printing are only tested. The proofs hold for any sizes that don't overflow, and lengths are limited to a million units as they're read. src/promises.stet states those about joints.
+The proofs about wood begin once the drawing has been read and its numbers worked out, and end before the sheets are printed. Reading and printing are only tested. The proofs hold for any sizes that don't overflow. src/promises.stet states those about joints.
 
 Proved of placing:
 - A panel is as thick as its stock measures. Its grain is the one that was asked for, or else runs along a side that's no shorter than the other.
@@ -175,5 +189,3 @@ Only tested:
 - What an error says, and which lines it shows.
 
 The main test grows random pieces of up to eight panels, and draws them with nested, turned assemblies. A model that carves cubes has to refuse the same ones, at the same stage. For the rest, the test reads the printed sheets, carves each panel, compares it with the model's and measures the play in each joint. Other tests mistype each number of the examples, of some close-fitting drawings and of random ones, and check that every error shows its line and none of another axis. Another draws a random piece beside a turned or mirrored copy, and compares `--batch` with a model that sorts the plain sheets. `stet test --for 5m` tries more of each.
-
-Not checked: whether there's an order in which the parts can be slid together, whether they're strong enough (a single speck of wood counts as a wall or a seat), and whether a router's round bit can reach a square corner.
