@@ -1,4 +1,4 @@
-import ./helpers { plan_of }
+import ./helpers { all_sheets, plan_of }
 
 // Returns "a b, c d" if those pairs share sheets, and no other panels do.
 fn shared(text: Str) -> Text {
@@ -55,8 +55,9 @@ test "cuts match in any order and from any corner, but only to the last step" {
   expect shared(racks) == "{if expected { "a.post b.post, " } else { "" }}a.one a.two b.one b.two"
 }
 
-test "each hand of a handed pair has its own sheet" {
-  cases = """
+// Two cases, whose sides have stopped dados.
+fn two_cases(turn: Str) -> Text {
+  """
     assembly case \{
       panel left  ply x 0..         y 0..300  z 0..700
       panel right ply x ..600       y 0..300  z 0..700
@@ -64,9 +65,42 @@ test "each hand of a handed pair has its own sheet" {
       dado shelf into left, right depth 6
     }
     place a = case
-    place b = case turn {each("x", "y", "z")} {90 * each(0..4)} x a + 10..
+    place b = case turn {turn} x a + 10..
     """
-  expect shared(cases) == "a.left b.left, a.right b.right, a.shelf b.shelf"
+}
+
+test "each hand of a handed pair has its own sheet" {
+  expect shared(two_cases("{each("x", "y", "z")} {90 * each(0..4)}"))
+    == "a.left b.left, a.right b.right, a.shelf b.shelf"
+}
+
+test "a hand's sheet describes the first of that hand" {
+  text = "material ply 18\nclearance 0.2\n{two_cases("y 180")}"
+  expect all_sheets(text, is_batched: true) == """
+    Machining sheets for 6 panels. Unit: mm.
+
+    == a.left, b.left ==
+    Make 2, as described for a.left.
+    Blank: 700 long (grain) x 300 wide x 18 thick, ply
+    In the piece: X runs up, Y runs forward, face A looks right
+    Cut  Kind  Face  X            Y         Z       Length  Width  Depth  For
+      1  dado  A     99.9..118.1  0..280.2  12..18   280.2   18.2      6  a.shelf, line 7
+
+    == a.right, b.right ==
+    Make 2, as described for a.right.
+    Blank: 700 long (grain) x 300 wide x 18 thick, ply
+    In the piece: X runs up, Y runs backward, face A looks left
+    Cut  Kind  Face  X            Y          Z       Length  Width  Depth  For
+      1  dado  A     99.9..118.1  19.8..300  12..18   280.2   18.2      6  a.shelf, line 7
+
+    == a.shelf, b.shelf ==
+    Make 2, as described for a.shelf.
+    Blank: 576 long (grain) x 280 wide x 18 thick, ply
+    In the piece: X runs right, Y runs backward, face A looks up
+    Tongue: left end, 6 long x 280 wide x 18 thick, into cut 1 of a.left, clearance 0.2
+    Tongue: right end, 6 long x 280 wide x 18 thick, into cut 1 of a.right, clearance 0.2
+    No cuts.
+    """
 }
 
 test "cuts of different kinds don't match, though they leave the same wood" {
@@ -110,4 +144,74 @@ test "cuts that only match in a mirror share a sheet if the wood has no hand" {
     """
   expect shared(boards) == "a b"
   expect shared(boards.replace("50..241", "50..240")) == ""
+}
+
+const table_frame = """
+  material oak 45
+  material apron 18
+  clearance 0.2
+  panel fl oak x 0.. y 0..45 z 0..720
+  panel fr oak x ..900 y 0..45 z 0..720
+  panel bl oak x 0.. y 555..600 z 0..720
+  panel br oak x ..900 y 555..600 z 0..720
+  panel front apron x fl..fr y 6.. z 620..720
+  panel back apron x bl..br y ..594 z 620..720
+  panel left apron x 6.. y fl..bl z 620..720
+  panel right apron x ..894 y fr..br z 620..720
+  tenon front into fl, fr depth 20
+  tenon back into bl, br depth 20
+  tenon left into fl, bl depth 20
+  tenon right into fr, br depth 20
+  """
+
+test "a table's four legs share a sheet" {
+  expect all_sheets(table_frame, is_batched: true) == """
+    Machining sheets for 8 panels. Unit: mm.
+
+    == fl, fr, bl, br ==
+    Make 4, as described for fl.
+    Blank: 720 long (grain) x 45 wide x 45 thick, oak
+    In the piece: X runs up, Y runs forward, face A looks right
+    Cut  Kind     Face       X             Y           Z           Length  Width  Depth  For
+      1  mortise  A          625.9..714.1  26.9..33.1  24.8..45      88.2    6.2   20.2  front, line 12
+      2  mortise  near edge  625.9..714.1  0..20.2     11.9..18.1    88.2    6.2   20.2  left, line 14
+
+    == front, back ==
+    Make 2, as described for front.
+    Blank: 850 long (grain) x 100 wide x 18 thick, apron
+    In the piece: X runs right, Y runs down, face A looks backward
+    Tenon: left end, 20 long x 88 wide x 6 thick, into cut 1 of fl, clearance 0.2
+    Tenon: right end, 20 long x 88 wide x 6 thick, into fr, clearance 0.2
+    Cut  Kind      Face       X         Y        Z       Length  Width  Depth  For
+      1  cheek     B          0..20     0..100   0..6       100     20      6  fl, line 12
+      2  cheek     A          0..20     0..100   12..18     100     20      6  fl, line 12
+      3  shoulder  far edge   0..20     94..100  0..18       18     20      6  fl, line 12
+      4  shoulder  near edge  0..20     0..6     0..18       18     20      6  fl, line 12
+      5  cheek     B          830..850  0..100   0..6       100     20      6  fr, line 12
+      6  cheek     A          830..850  0..100   12..18     100     20      6  fr, line 12
+      7  shoulder  far edge   830..850  94..100  0..18       18     20      6  fr, line 12
+      8  shoulder  near edge  830..850  0..6     0..18       18     20      6  fr, line 12
+
+    == left, right ==
+    Make 2, as described for left.
+    Blank: 550 long (grain) x 100 wide x 18 thick, apron
+    In the piece: X runs backward, Y runs up, face A looks right
+    Tenon: left end, 20 long x 88 wide x 6 thick, into cut 2 of fl, clearance 0.2
+    Tenon: right end, 20 long x 88 wide x 6 thick, into bl, clearance 0.2
+    Cut  Kind      Face       X         Y        Z       Length  Width  Depth  For
+      1  cheek     B          0..20     0..100   0..6       100     20      6  fl, line 14
+      2  cheek     A          0..20     0..100   12..18     100     20      6  fl, line 14
+      3  shoulder  near edge  0..20     0..6     0..18       18     20      6  fl, line 14
+      4  shoulder  far edge   0..20     94..100  0..18       18     20      6  fl, line 14
+      5  cheek     B          530..550  0..100   0..6       100     20      6  bl, line 14
+      6  cheek     A          530..550  0..100   12..18     100     20      6  bl, line 14
+      7  shoulder  near edge  530..550  0..6     0..18       18     20      6  bl, line 14
+      8  shoulder  far edge   530..550  94..100  0..18       18     20      6  bl, line 14
+    """
+}
+
+test "the odd step of a default tenon gives each leg its own" {
+  sheets = all_sheets(table_frame.replace("apron 18", "apron 19"), is_batched: true)
+  expect sheets.lines().filter(line => line.starts_with("==")).join(" ")
+    == "== fl == == fr == == bl == == br == == front, back == == left, right =="
 }

@@ -261,3 +261,12 @@ test "the slash within a mixed number doesn't divide, even with spaces" {
   check_reads_as("1 1 / 2/3", "(1 + 1/2)/3")
   check_reads_as("W / 1 1 / 2", "W/(1 + 1/2)")
 }
+
+test "a result with too many digits is refused" {
+  expect complaints("""
+    material ply 18
+    let r = 1.6180339887
+    panel top ply x 0..100.5*r*r y 0..100 z 0..
+    """)
+    == "3 (2): a number here has too many digits to be worked out exactly"
+}

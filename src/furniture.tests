@@ -1,12 +1,5 @@
 // The owner's drawings with thinner and notched tongues, and their whole sheets.
-import ./drawing
-import ./helpers { complaints }
-
-// Leaves out the legend.
-fn all_sheets(text: Str) -> Text {
-  sheets = drawing.to_sheets(text.lines())
-  (sheets.cut_text("\n\n").1 else panic("a blank line follows the legend")).trim_suffix("\n")
-}
+import ./helpers { all_sheets, complaints }
 
 const drawer = """
   material ply 12
@@ -24,6 +17,8 @@ const drawer = """
 
 test "a drawer has locking corners, and its groove runs across their tongues" {
   expect all_sheets(drawer) == """
+    Machining sheets for 5 panels. Unit: mm.
+
     == left ==
     Blank: 400 long (grain) x 100 wide x 12 thick, ply
     In the piece: X runs backward, Y runs up, face A looks right
@@ -89,6 +84,8 @@ const door = """
 
 test "a turned door has stub tenons and a field that's flush with one face" {
   expect all_sheets(door) == """
+    Machining sheets for 5 panels. Unit: mm.
+
     == d.hinge ==
     Blank: 600 long (grain) x 60 wide x 20 thick, oak
     In the piece: X runs up, Y runs right, face A looks backward
@@ -159,6 +156,8 @@ const boards = """
 
 test "boards are joined by tongue and groove, shiplap and a flush tenon" {
   expect all_sheets(boards) == """
+    Machining sheets for 4 panels. Unit: inch.
+
     == a ==
     Blank: 30 long (grain) x 4 wide x 0.75 thick, oak
     In the piece: X runs up, Y runs right, face A looks backward
@@ -207,6 +206,8 @@ const shelves = """
 
 test "notched shelves hide their dados, unless those are `through`" {
   expect all_sheets(shelves) == """
+    Machining sheets for 4 panels. Unit: mm.
+
     == left ==
     Blank: 700 long (grain) x 300 wide x 18.2 thick, ply
     In the piece: X runs up, Y runs forward, face A looks right
@@ -259,6 +260,8 @@ const bay = """
 
 test "a side turns with its assembly, and one that's named outside it doesn't" {
   expect all_sheets(bay) == """
+    Machining sheets for 4 panels. Unit: mm.
+
     == b.near ==
     Blank: 500 long (grain) x 100 wide x 18 thick, ply
     In the piece: X runs up, Y runs right, face A looks backward

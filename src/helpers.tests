@@ -28,6 +28,20 @@ pub fn complaints(text: Str) -> Text {
   ""
 }
 
+pub const legend = """
+  Lay each panel with face A up and its grain running from left to right. X is measured from its
+  left end, Y from its near edge, and Z up from face B. Measure from that same corner of the wood
+  when you turn it over. Sizes include tongues, and cuts include clearances.
+  """
+
+// Returns all that's printed for a drawing, but for the legend below its first line.
+pub fn all_sheets(text: Str, is_batched: Bool = false) -> Text {
+  sheets = drawing.to_sheets(text.lines(), is_batched)
+  (title, some(rest)) = sheets.cut_text("\n{legend}") else panic("the legend is wrong")
+  expect not title.has('\n')
+  "{title}{rest.strip_suffix("\n") else panic("the last line has no end")}"
+}
+
 // Returns one panel's sheet, without its title.
 pub fn sheet_of(panel: Str, text: Str) -> Text {
   sheets = drawing.to_sheets(text.lines())

@@ -258,3 +258,18 @@ test "of two loose tongues that are as small, the error is about the lower" {
   expect refusal("assembly a \{\n{body}\n}\nplace p = a {each("", "turn x 180")}")
     .ends_with("in 3 pieces, one of them within x 212..218 y 0..250 z 10..17.9")
 }
+
+test "one of two tied pieces is named, and the last joint to touch it is marked" {
+  expect complaints("""
+    material ply 18
+    clearance 0.2
+    panel mid ply x 0.. y 0..250 z 0..500
+    panel base ply x -50..600 y 0..250 z ..mid
+    panel lid ply x -50..600 y 0..250 z mid..
+    panel low ply x mid..300 y 0..250 z base..
+    panel high ply x mid..300 y 0..250 z ..lid
+    dado mid into base, lid depth 8 thickness 6 flush right
+    dado low, high into mid depth 6
+    """)
+    == "9 (1 2 3 4 5 6 7 8): the cuts would leave `mid` in 3 pieces, one of them within x 12..18 y 0..250 z -8..-0.1"
+}

@@ -191,3 +191,29 @@ test "a line is refused for its first name that's a far side, or else lies where
       == Span { low: 1000 * span.low, high: 1000 * span.high }
   }
 }
+
+test "an assembly isn't measured from the far side of another" {
+  expect complaints("""
+    material ply 18
+    assembly tray \{
+      panel base ply x 0..200 y 0..300 z 0..
+    }
+    place one = tray
+    place two = tray x one - 450..
+    """)
+    == "6 (3 5): a bare `one` is its side that faces away from the range `x -250..-50`. Name the side, as in `left(one)`"
+}
+
+test "each position is rounded before the next is measured from it" {
+  expect complaints("""
+    material ply 18
+    assembly bay(w) \{
+      panel board ply x 0..w y 0..300 z 0..
+    }
+    panel wall ply x 2000.. y 0..300 z 0..700
+    place a = bay(2000/3)
+    place b = bay(2000/3) x a..
+    place c = bay(2000/3) x b..
+    """)
+    == "8 (1 3 5 6 7): `wall` and `c.board` run into each other, within x 2000..2000.001 y 0..300 z 0..18"
+}

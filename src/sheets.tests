@@ -1,4 +1,4 @@
-import ./helpers { sheet_of }
+import ./helpers { all_sheets, sheet_of }
 
 fn cabinet(right_grain: Str) -> Text {
   """
@@ -67,5 +67,41 @@ test "a tenon's cheeks and shoulders, and its mortise in an edge" {
     In the piece: X runs up, Y runs right, face A looks backward
     Cut  Kind     Face      X          Y         Z          Length  Width  Depth  For
       1  mortise  far edge  9.9..40.1  29.8..60  6.9..14.1    30.2    7.2   30.2  rail, line 4
+    """
+}
+
+test "a through tenon and its mortise, in nested assemblies that are both turned" {
+  text = """
+    material oak 24
+    material pine 21
+    clearance 0.3
+    assembly trestle(stock, span) \{
+      panel post oak x 0.. y 0..90 z 0..400
+      panel rail stock x post..span y (90 - stock) / 2.. z 200..280
+      tenon rail into post through shoulder 10 clearance 0.1
+    }
+    assembly bench \{
+      place end = trestle(pine, 500) turn z 90
+    }
+    place b = bench turn x 90 z ..0
+    """
+  expect all_sheets(text) == """
+    Machining sheets for 2 panels. Unit: mm.
+
+    == b.end.post ==
+    Blank: 400 long (grain) x 90 wide x 24 thick, oak
+    In the piece: X runs backward, Y runs left, face A looks up
+    Cut  Kind             Face  X               Y             Z      Length  Width  Depth  For
+      1  through mortise  A     129.95..190.05  41.45..48.55  0..24    60.1    7.1     24  b.end.rail, line 7
+
+    == b.end.rail ==
+    Blank: 500 long (grain) x 80 wide x 21 thick, pine
+    In the piece: X runs up, Y runs forward, face A looks right
+    Tenon: left end, 24 long x 60 wide x 7 thick, into cut 1 of b.end.post, clearance 0.1
+    Cut  Kind      Face       X      Y       Z       Length  Width  Depth  For
+      1  cheek     B          0..24  0..80   0..7        80     24      7  b.end.post, line 7
+      2  cheek     A          0..24  0..80   14..21      80     24      7  b.end.post, line 7
+      3  shoulder  far edge   0..24  70..80  0..21       21     24     10  b.end.post, line 7
+      4  shoulder  near edge  0..24  0..10   0..21       21     24     10  b.end.post, line 7
     """
 }

@@ -224,3 +224,17 @@ test "no other line that can't be read accounts for a `}`" {
   line = each("let a = 1;", "assemblyman;", "let assembly = ;", "; # assembly a \{")
   expect complaints("{line}\n}")[1..] == ["2: there's no assembly to close"]
 }
+
+test "a stray character after a `}` doesn't get the next heading blamed" {
+  expect complaints("""
+    material ply 18
+    assembly tray \{
+      panel base ply x 0..200 y 0..300 z 0..
+    };
+    assembly pair \{
+      place one = tray
+    }
+    place all = pair
+    """)
+    == ["4: `;` has no meaning here"]
+}
