@@ -1,9 +1,10 @@
 // Each joint in a plan fits by itself. This finds the ones that spoil each other.
 import ./carving { Speck, any_holds, first_remnant, holds, is_cut_away, remains, remains_by_halves }
+import ./causes { on_every_axis, where_blank_lies, where_joint_is_cut, whether_cut_makes_room }
 import ./fragments { fragments, leaves_one_piece }
 import ./geometry { Axis, Block, Side }
 import ./lines { Lines }
-import ./machining { Cut, Mating, Part, Plan, on_every_axis }
+import ./machining { Cut, Mating, Part, Plan }
 import ./piece { Joint }
 import ./problem { Problem, Problems, check_each }
 import ./promises {
@@ -54,7 +55,11 @@ fn check_meets_no_other_socket(plan: Plan, index: Size) {
 
     other = plan.piece.joints[cut.joint]
     message = "{plan.socket_name(joint)} would break through into {plan.socket_name(other)}"
-    fail plan.problem(joint, message, plan.joint_lines(joint).union(plan.joint_lines(other)))
+    fail plan.problem(
+      joint,
+      message,
+      where_joint_is_cut(plan, joint).union(where_joint_is_cut(plan, other)),
+    )
   }
 }
 
@@ -71,7 +76,11 @@ fn check_tenon_is_whole(plan: Plan, index: Size) {
   other = plan.piece.joints[cut.joint]
   message =
     "{plan.socket_name(other)} would cut into the tenon for `{plan.piece.panels[joint.host].name}`"
-  fail plan.problem(joint, message, plan.joint_lines(joint).union(plan.joint_lines(other)))
+  fail plan.problem(
+    joint,
+    message,
+    where_joint_is_cut(plan, joint).union(where_joint_is_cut(plan, other)),
+  )
 }
 
 // A socket may run into a cheek or a notch, but together they mustn't cut anything off.
@@ -99,7 +108,7 @@ fn breakage(plan: Plan, panel: Size, pieces: [List<Block>]) -> Problem {
   // Any of its joints may have been meant to cut the loose piece away.
   var causes = Lines()
   for joint in part.cuts.map(cut => cut.joint) + part.tongues.map(tongue => tongue.joint) {
-    causes.add_all(plan.joint_lines(plan.piece.joints[joint]))
+    causes.add_all(where_joint_is_cut(plan, plan.piece.joints[joint]))
   }
 
   (name, place) = (plan.piece.panels[panel].name, place_text(plan, loose))
@@ -171,9 +180,9 @@ fn check_is_seated(plan: Plan, index: Size) {
 }
 
 fn looseness(plan: Plan, joint: Joint, culprits: [Cut], reason: Str) -> Problem {
-  var causes = plan.joint_lines(joint)
+  var causes = where_joint_is_cut(plan, joint)
   for cut in culprits {
-    causes.add_all(plan.joint_lines(plan.piece.joints[cut.joint]))
+    causes.add_all(where_joint_is_cut(plan, plan.piece.joints[cut.joint]))
   }
 
   plan.problem(joint, "{plan.socket_name(joint)} would be loose, since {reason}", causes)
@@ -254,9 +263,9 @@ fn collision(plan: Plan, first: Size, second: Size, shared: Block, in_the_way: [
     trail.first_where(step => not other_trail.has(step)) else panic("panels have different trails")
   var causes = Lines()
   for panel in [first, second] {
-    causes.add_all(on_every_axis(axis => plan.lines_along(panel, axis)))
+    causes.add_all(on_every_axis(axis => where_blank_lies(plan, panel, axis)))
     for cut in plan.parts[panel].cuts {
-      causes.add_all(clearing_lines(plan, cut, shared, in_the_way))
+      causes.add_all(whether_cut_makes_room(plan, cut, shared, in_the_way))
     }
 
     for tongue in plan.parts[panel].tongues {
@@ -264,7 +273,7 @@ fn collision(plan: Plan, first: Size, second: Size, shared: Block, in_the_way: [
       joint = plan.piece.joints[tongue.joint]
       if joint.thickness is some(thickness) { causes.add_all(thickness.sources) }
 
-      added = plan.piece.panels[panel].drawn.beside(tongue.edge, tongue.length.steps)
+      added = plan.piece.panels[panel].drawn.beside(tongue.edge, tongue.length)
       if added.along(tongue.edge.axis).overlaps(shared.along(tongue.edge.axis)) {
         line = max(line, joint.line)
       }
@@ -276,23 +285,5 @@ fn collision(plan: Plan, first: Size, second: Size, shared: Block, in_the_way: [
     line,
     message: "{names} run into each other, within {place_text(plan, shared)}",
     causes,
-  }
-}
-
-// The lines where a wrong number could keep a cut from clearing the space that two panels share. A
-// socket that lies elsewhere, and that its own tongue fills, could only have lent its clearance.
-// With another socket's beside it, that makes room for wood up to two clearances thick.
-fn clearing_lines(plan: Plan, cut: Cut, shared: Block, in_the_way: [Block]) -> Lines {
-  joint = plan.piece.joints[cut.joint]
-  guest = plan.parts[joint.guest]
-  is_filled = not joint.is_through
-    and guest.cuts.is_empty()
-    and guest.tongues.all(tongue => plan.piece.joints[tongue.joint].thickness is none)
-  is_sliver =
-    in_the_way.all(wood => wood.along(wood.thinnest_axis()).size() <= 2 * joint.clearance.steps)
-  if cut.block.touches(shared) or not is_filled or is_sliver {
-    plan.joint_lines(joint)
-  } else {
-    joint.clearance.sources
   }
 }

@@ -1,10 +1,14 @@
 // Turns joints into blanks and cuts. Both halves of a joint come from one tongue, which is worked
 // out where the panels stand in the piece, before any of them is laid on the bench.
 import ./carving { Speck }
+import ./causes {
+  how_long_tongue_is, how_tongue_is_trimmed, on_every_axis, where_blank_lies, where_both_are_drawn,
+  where_socket_lies, where_tongue_meets_host, which_edge_is_joined,
+}
 import ./fit { Fit, Kind, Misfit }
 import ./geometry { Axis, Block, Side, third_axis }
 import ./lines { Lines }
-import ./piece { Joint, Length, Piece }
+import ./piece { Joint, Piece }
 import ./problem { Problem, Problems, check_each }
 import ./promises {
   are_alike, has_stock_for, are_same_blanks, has_all_joints, has_all_tongues, has_only_sockets,
@@ -35,7 +39,7 @@ fn Part.tongue_on(self, edge: Side) -> read Tongue? {
   @tongues.first_where(tongue => tongue.edge == edge)
 }
 
-pub data Tongue { edge: Side, length: Length, joint: Size }
+pub data Tongue { edge: Side, length: Int, joint: Size }
 pub data Cut { name: Text, block: Block, face: Side, width_axis: Axis, joint: Size }
 
 // Returns a cut's length, width and depth.
@@ -74,32 +78,6 @@ pub fn plan(take piece: Piece) -> Plan {
 
   proof promises.cutting_the_waste_finishes_the_parts(plan)
   plan
-}
-
-// The lines that decide where a panel's blank lies along an axis. That depends on which edges have
-// its tongues, and so on where its hosts are.
-pub fn Plan.lines_along(self, panel: Size, axis: Axis) -> Lines {
-  var lines = @piece.panels[panel].lines_along(axis)
-  for tongue in @parts[panel].tongues {
-    joint = @piece.joints[tongue.joint]
-    if tongue.edge.axis == axis {
-      lines.add_all(tongue.length.sources.union(@drawn_along(joint, axis)))
-    } else if axis != @piece.panels[panel].thin_axis {
-      lines.add_all(@corner_lines(joint))
-    }
-  }
-
-  lines
-}
-
-// The lines where one number could take a joint around a corner of its guest, as a turn's angle
-// can. It has to have a part in both of the axes that the guest has edges on. Each number on the
-// host's own line is in just one range, so that line only counts if one range has a part in both.
-fn Plan.corner_lines(self, joint: Joint) -> Lines {
-  [first, second] = Axis.all.filter(axis => axis != @piece.panels[joint.guest].thin_axis)
-    else panic("there are three axes")
-  host_line = @piece.panels[joint.host].trail.last() else panic("a trail ends at its panel")
-  @drawn_along(joint, first).intersection(@drawn_along(joint, second)).without(host_line)
 }
 
 // A problem with a joint, which points to both of its panels.
@@ -144,7 +122,7 @@ fn Plan.add_tongue(edit self, index: Size) {
   @check_edge_is_free(joint, tongue)
   @check_shapes_agree(joint, edge)
 
-  added = @piece.panels[joint.guest].drawn.beside(edge, tongue.length.steps)
+  added = @piece.panels[joint.guest].drawn.beside(edge, tongue.length)
   edit part = @parts[joint.guest]
   part.blank = part.blank.hull(added)
   if joint.kind != :tenon { part.body = part.body.hull(added) }
@@ -152,12 +130,8 @@ fn Plan.add_tongue(edit self, index: Size) {
 }
 
 // A through tenon ends flush with the far side of its host.
-fn Plan.tongue_length(self, joint: Joint, edge: Side) -> Length {
-  host = @piece.panels[joint.host]
-  joint.depth else Length {
-    steps: host.drawn.along(edge.axis).size(),
-    sources: host.lines_along(edge.axis).union(Lines.of([joint.line])),
-  }
+fn Plan.tongue_length(self, joint: Joint, edge: Side) -> Int {
+  joint.depth?.steps else @piece.panels[joint.host].drawn.along(edge.axis).size()
 }
 
 // Returns the edge of the guest that's drawn against the host.
@@ -196,9 +170,9 @@ fn Plan.meeting_edge(self, joint: Joint) -> Side {
   }
 
   causes = if is_about_one_axis {
-    @drawn_along(joint, axis)
+    where_both_are_drawn(self, joint, axis)
   } else {
-    on_every_axis(each => @drawn_along(joint, each))
+    on_every_axis(each => where_both_are_drawn(self, joint, each))
   }
 
   fail @problem(joint, complaint, causes)
@@ -217,7 +191,11 @@ fn Plan.check_sides(self, joint: Joint, edge: Side) {
   lengthwise = third_axis(edge.axis, guest.thin_axis)
   if joint.notches.any((side, _) => side.axis != lengthwise) {
     message = "{@tongue_name(joint)} can only have a `notch` at one of its two ends"
-    fail @problem(joint, message, guest.lines_along(lengthwise).union(@corner_lines(joint)))
+    fail @problem(
+      joint,
+      message,
+      guest.lines_along(lengthwise).union(which_edge_is_joined(self, joint)),
+    )
   }
 }
 
@@ -227,7 +205,7 @@ fn Plan.check_edge_is_free(self, joint: Joint, new: Tongue) {
   claim if succeeds {
     every tongue in @parts[joint.guest].tongues {
       tongue.edge != new.edge
-        or (tongue.length.steps == new.length.steps
+        or (tongue.length == new.length
           and joint.kind != :tenon
           and @piece.joints[tongue.joint].kind != :tenon)
     }
@@ -240,12 +218,14 @@ fn Plan.check_edge_is_free(self, joint: Joint, new: Tongue) {
       fail @problem(joint, "`{guest}` is already joined to `{host}`", Lines.of([other.line]))
     }
 
-    is_alike =
-      tongue.length.steps == new.length.steps and joint.kind != :tenon and other.kind != :tenon
+    is_alike = tongue.length == new.length and joint.kind != :tenon and other.kind != :tenon
     if tongue.edge == new.edge and not is_alike {
       message = "the {new.edge.name} edge of `{guest}` already has a different tongue"
-      places = @drawn_along(joint, new.edge.axis).union(@drawn_along(other, new.edge.axis))
-      fail @problem(joint, message, places.union(new.length.sources).union(tongue.length.sources))
+      places = where_both_are_drawn(self, joint, new.edge.axis)
+        .union(where_both_are_drawn(self, other, new.edge.axis))
+      lengths = how_long_tongue_is(self, joint, new.edge.axis)
+        .union(how_long_tongue_is(self, other, new.edge.axis))
+      fail @problem(joint, message, places.union(lengths))
     }
   }
 }
@@ -270,9 +250,11 @@ fn Plan.check_shapes_agree(self, joint: Joint, edge: Side) {
   var causes = Lines.of([other.line])
   for each in [joint, other] {
     // Either host may have been meant for another edge.
-    causes.add_all(@piece.panels[each.host].lines_along(edge.axis).union(@corner_lines(each)))
+    causes.add_all(
+      @piece.panels[each.host].lines_along(edge.axis).union(which_edge_is_joined(self, each))
+    )
     for axis in Axis.all.filter(axis => ours.along(axis) != theirs.along(axis)) {
-      causes.add_all(guest.lines_along(axis).union(@sizing_lines(each, axis)))
+      causes.add_all(guest.lines_along(axis).union(how_tongue_is_trimmed(self, each, axis)))
     }
   }
 
@@ -342,7 +324,7 @@ fn Plan.finished_tongue(self, joint: Joint, edge: Side) -> Block {
   }
 
   (guest, host) = (@piece.panels[joint.guest], @piece.panels[joint.host])
-  stock = guest.drawn.beside(edge, @tongue_length(joint, edge).steps)
+  stock = guest.drawn.beside(edge, @tongue_length(joint, edge))
   tongue = if joint.kind == :tenon {
     @shaped_tenon(joint, edge, stock)
   } else {
@@ -351,7 +333,7 @@ fn Plan.finished_tongue(self, joint: Joint, edge: Side) -> Block {
 
   if not tongue.overlaps(host.drawn) {
     axis = tongue.common(host.drawn).thinnest_axis()
-    causes = @both_along(joint, axis).union(@sizing_lines(joint, axis))
+    causes = where_tongue_meets_host(self, joint, axis)
     fail @problem(joint, "{@tongue_name(joint)} misses `{host.name}`", causes)
   }
 
@@ -381,7 +363,7 @@ fn Plan.shaped_tongue(self, joint: Joint, edge: Side, stock: Block) -> Block {
     return tongue
   }
 
-  causes = @lines_along(joint.guest, axis).union(@sizing_lines(joint, axis))
+  causes = where_blank_lies(self, joint.guest, axis).union(how_tongue_is_trimmed(self, joint, axis))
   fail @problem(joint, "{@tongue_name(joint)} {flaw}", causes)
 }
 
@@ -391,7 +373,8 @@ fn Plan.check_can_notch(self, joint: Joint, side: Side) {
   tongue = @parts[joint.guest].tongue_on(side) else return
   other = @piece.joints[tongue.joint]
   message = "{@tongue_name(joint)} can't have a notch at the {side.name} edge, which has its own {other.kind.tongue_name}"
-  causes = @drawn_along(other, side.axis).union(@sizing_lines(joint, side.axis))
+  causes = where_both_are_drawn(self, other, side.axis)
+    .union(how_tongue_is_trimmed(self, joint, side.axis))
   fail @problem(joint, message, causes.union(Lines.of([other.line])))
 }
 
@@ -407,27 +390,14 @@ fn Plan.shaped_tenon(self, joint: Joint, edge: Side, stock: Block) -> Block {
   ) catch flaw {
     lengthwise = third_axis(edge.axis, guest.thin_axis)
     axis = if flaw == :too_narrow { lengthwise } else { guest.thin_axis }
-    var causes = guest.lines_along(axis).union(@sizing_lines(joint, axis))
-    if flaw == :too_narrow { causes.add_all(@corner_lines(joint)) }
-    if flaw == :no_shoulder { causes.add_all(@sizing_lines(joint, lengthwise)) }
+    var causes = guest.lines_along(axis).union(how_tongue_is_trimmed(self, joint, axis))
+    if flaw == :too_narrow { causes.add_all(which_edge_is_joined(self, joint)) }
+    if flaw == :no_shoulder {
+      causes.add_all(how_tongue_is_trimmed(self, joint, lengthwise))
+    }
+
     fail @problem(joint, "{@tongue_name(joint)} {flaw.message}", causes)
   }
-}
-
-// The lines that give a tongue's thickness, along its panel's thin axis, or else its notches or
-// its shoulders.
-fn Plan.sizing_lines(self, joint: Joint, axis: Axis) -> Lines {
-  guest = @piece.panels[joint.guest]
-  if joint.kind != :tenon {
-    if axis == guest.thin_axis { return joint.thickness?.sources else Lines() }
-
-    (low, high) = (joint.notches.get(axis.side(false)), joint.notches.get(axis.side(true)))
-    return (low?.sources else Lines()).union(high?.sources else Lines())
-  }
-
-  // A shoulder that isn't given comes from the thickness, and a thickness from the material.
-  thickness = joint.thickness?.sources else guest.material_lines
-  if axis == guest.thin_axis { thickness } else { joint.shoulder?.sources else thickness }
 }
 
 fn Plan.add_waste_cuts(edit self, index: Size) {
@@ -467,7 +437,8 @@ fn Plan.check_has_no_tongue(self, joint: Joint, side: Side) {
   tongue = @parts[joint.host].tongue_on(side) else return
   message = "{@socket_name(joint)} would open on the {side.name} edge, which has a tongue"
   other = @piece.joints[tongue.joint]
-  places = @drawn_along(joint, side.axis).union(@drawn_along(other, side.axis))
+  places =
+    where_both_are_drawn(self, joint, side.axis).union(where_both_are_drawn(self, other, side.axis))
   fail @problem(joint, message, places.union(Lines.of([other.line])))
 }
 
@@ -478,14 +449,15 @@ fn Plan.explain(self, joint: Joint, fit: Fit, misfit: Misfit) -> Problem {
       wood = fit.host.along(fit.face.axis).size()
       message =
         "{socket} would break through: it's {unit.text(depth)} deep, in {unit.text(wood)} of wood"
-      var causes = @lines_along(joint.host, fit.face.axis).union(@corner_lines(joint))
-      causes.add_all(@tongue_length(joint, fit.face.opposite()).sources)
+      var causes =
+        where_blank_lies(self, joint.host, fit.face.axis).union(which_edge_is_joined(self, joint))
+      causes.add_all(how_long_tongue_is(self, joint, fit.face.axis))
       if fit.kind == :tenon { causes.add_all(joint.clearance.sources) }
       @problem(joint, message, causes)
     }
     :breaks_out(edge) => {
       hint = advice(fit.kind, edge.axis == fit.across)
-      causes = @socket_lines(joint, edge.axis)
+      causes = where_socket_lies(self, joint, edge.axis)
       @problem(joint, "{socket} would break out at the {edge.name}{hint}", causes)
     }
     :not_flush => {
@@ -494,7 +466,7 @@ fn Plan.explain(self, joint: Joint, fit: Fit, misfit: Misfit) -> Problem {
       @problem(
         joint,
         "{socket} has to lie along an edge, but {spans}",
-        @both_along(joint, fit.across).union(@sizing_lines(joint, fit.across)),
+        where_tongue_meets_host(self, joint, fit.across),
       )
     }
   }
@@ -506,29 +478,4 @@ table advice(kind: Kind, is_beside: Bool) -> Str {
   :dado or :rabbet | false => ". Add `through` if it may"
   :tenon           | false => ". Give the tenon a larger shoulder"
   _                | true  => ""
-}
-
-// The lines that decide where a joint's socket lies along an axis.
-fn Plan.socket_lines(self, joint: Joint, axis: Axis) -> Lines {
-  @both_along(joint, axis).union(joint.clearance.sources).union(@sizing_lines(joint, axis))
-}
-
-// The lines that decide anything about where a joint's cuts lie.
-pub fn Plan.joint_lines(self, joint: Joint) -> Lines {
-  on_every_axis(axis => @socket_lines(joint, axis))
-}
-
-// The lines that decide where a joint's two blanks lie along an axis.
-fn Plan.both_along(self, joint: Joint, axis: Axis) -> Lines {
-  @lines_along(joint.guest, axis).union(@lines_along(joint.host, axis))
-}
-
-// The same for the parts that show, without any tongues.
-fn Plan.drawn_along(self, joint: Joint, axis: Axis) -> Lines {
-  @piece.panels[joint.guest].lines_along(axis).union(@piece.panels[joint.host].lines_along(axis))
-}
-
-// An overlap can be mended in any direction, so its error shows the lines for all three.
-pub fn on_every_axis(lines_along: fn(Axis) -> Lines) -> Lines {
-  lines_along(:x).union(lines_along(:y)).union(lines_along(:z))
 }

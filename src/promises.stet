@@ -30,10 +30,10 @@ pub spec fn is_asked_for(piece: Piece, panel: Int, part: Part, tongue: Tongue) -
   host = piece.panels.get(joint.host) else return false
   joint.guest == panel
     and is_against(guest, tongue.edge, host)
-    and tongue.length.steps == reach(joint, tongue.edge, host)
-    and inset(guest.drawn, part.blank, tongue.edge) == tongue.length.steps
+    and tongue.length == reach(joint, tongue.edge, host)
+    and inset(guest.drawn, part.blank, tongue.edge) == tongue.length
     and inset(guest.drawn, part.body, tongue.edge)
-      == (if joint.kind == :tenon { 0 } else { tongue.length.steps })
+      == (if joint.kind == :tenon { 0 } else { tongue.length })
     and (joint.kind != :tenon
       or every other in part.tongues { other.edge != tongue.edge or other.joint == tongue.joint })
     and names_right_sides(joint, guest, tongue.edge)
