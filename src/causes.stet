@@ -1,9 +1,61 @@
-// Decides which lines an error shows. Each function here returns the lines that decide one thing
-// about a plan, and is named for that thing.
+// Decides which lines an error shows. Start from `of_refusal`. Each helper returns the lines that
+// decide one thing about a plan, and is named for that thing.
 import ./geometry { Axis, Block }
 import ./lines { Lines }
-import ./machining { Cut, Plan }
+import ./machining { Cut, Plan, Tongue }
 import ./piece { Joint }
+import ./refusal { Refusal }
+
+// Every refusal shows the joint's two panels, with the `place` lines that they came through.
+pub fn of_refusal(plan: Plan, joint: Joint, refusal: Refusal) -> Lines {
+  trails = plan.piece.panels[joint.guest].trail + plan.piece.panels[joint.host].trail
+  Lines.of(trails).union(what_led_to(plan, joint, refusal))
+}
+
+fn what_led_to(plan: Plan, joint: Joint, refusal: Refusal) -> Lines {
+  guest = plan.piece.panels[joint.guest]
+  match refusal {
+    :gap(axis, _) => where_both_are_drawn(plan, joint, axis)
+    :overlap(_, _) | :only_at_corner =>
+      on_every_axis(axis => where_both_are_drawn(plan, joint, axis))
+    :face_against_host => where_both_are_drawn(plan, joint, guest.thin_axis)
+
+    :flush_with_edge => guest.lines_along(guest.thin_axis)
+    :notch_off_end(lengthwise) => {
+      guest.lines_along(lengthwise).union(which_edge_is_joined(plan, joint))
+    }
+
+    :joined_twice(earlier) => Lines.of([plan.piece.joints[earlier.joint].line])
+    :different_tongue(earlier) => {
+      axis = earlier.edge.axis
+      where_tongue_ends(plan, joint, axis)
+        .union(where_tongue_ends(plan, plan.piece.joints[earlier.joint], axis))
+    }
+    :different_shape(earlier, axes) => why_shapes_differ(plan, joint, earlier, axes)
+
+    :tongue_too_thick => what_tongue_keeps(plan, joint, guest.thin_axis)
+    :notched_away(lengthwise) => what_tongue_keeps(plan, joint, lengthwise)
+    :notch_at_tongue(other) => {
+      why_edge_has(plan, other).union(how_tongue_is_trimmed(plan, joint, other.edge.axis))
+    }
+    :bad_tenon(:too_thick | :too_thin, _) => what_tenon_keeps(plan, joint, guest.thin_axis)
+    :bad_tenon(:too_narrow, lengthwise) => {
+      what_tenon_keeps(plan, joint, lengthwise).union(which_edge_is_joined(plan, joint))
+    }
+    :bad_tenon(:no_shoulder, lengthwise) => {
+      what_tenon_keeps(plan, joint, guest.thin_axis)
+        .union(how_tongue_is_trimmed(plan, joint, lengthwise))
+    }
+    :misses_host(axis) => where_tongue_meets_host(plan, joint, axis)
+
+    :opens_on_tongue(other) => {
+      why_edge_has(plan, other).union(where_both_are_drawn(plan, joint, other.edge.axis))
+    }
+    :bad_socket(fit, :breaks_through(_)) => how_thick_floor_is(plan, joint, fit.face.axis)
+    :bad_socket(_, :breaks_out(edge)) => where_socket_lies(plan, joint, edge.axis)
+    :bad_socket(fit, :not_flush) => where_tongue_meets_host(plan, joint, fit.across)
+  }
+}
 
 // An overlap can be mended in any direction, so its error shows the lines for all three.
 pub fn on_every_axis(lines_along: fn(Axis) -> Lines) -> Lines {
@@ -11,7 +63,7 @@ pub fn on_every_axis(lines_along: fn(Axis) -> Lines) -> Lines {
 }
 
 // The parts of a joint's two panels that show, without any tongues.
-pub fn where_both_are_drawn(plan: Plan, joint: Joint, axis: Axis) -> Lines {
+fn where_both_are_drawn(plan: Plan, joint: Joint, axis: Axis) -> Lines {
   (guest, host) = (plan.piece.panels[joint.guest], plan.piece.panels[joint.host])
   guest.lines_along(axis).union(host.lines_along(axis))
 }
@@ -19,7 +71,7 @@ pub fn where_both_are_drawn(plan: Plan, joint: Joint, axis: Axis) -> Lines {
 // The lines where one number could take a joint around a corner of its guest, as a turn's angle
 // can. It has to have a part in both of the axes that the guest has edges on. Each number on the
 // host's own line is in just one range, so that line only counts if one range has a part in both.
-pub fn which_edge_is_joined(plan: Plan, joint: Joint) -> Lines {
+fn which_edge_is_joined(plan: Plan, joint: Joint) -> Lines {
   [first, second] = Axis.all.filter(axis => axis != plan.piece.panels[joint.guest].thin_axis)
     else panic("there are three axes")
   host_line = plan.piece.panels[joint.host].trail.last() else panic("a trail ends at its panel")
@@ -29,13 +81,24 @@ pub fn which_edge_is_joined(plan: Plan, joint: Joint) -> Lines {
 }
 
 // That's its depth, unless it's a through tenon, which is as long as its host is deep.
-pub fn how_long_tongue_is(plan: Plan, joint: Joint, axis: Axis) -> Lines {
+fn how_long_tongue_is(plan: Plan, joint: Joint, axis: Axis) -> Lines {
   if joint.depth is some(depth) { return depth.sources }
   plan.piece.panels[joint.host].lines_along(axis).union(Lines.of([joint.line]))
 }
 
+// `axis` is the one that the tongue enters by.
+fn where_tongue_ends(plan: Plan, joint: Joint, axis: Axis) -> Lines {
+  how_long_tongue_is(plan, joint, axis).union(where_both_are_drawn(plan, joint, axis))
+}
+
+// An edge has a tongue because a joint asks for one, and its host stands there.
+fn why_edge_has(plan: Plan, tongue: Tongue) -> Lines {
+  joint = plan.piece.joints[tongue.joint]
+  where_both_are_drawn(plan, joint, tongue.edge.axis).union(Lines.of([joint.line]))
+}
+
 // Along its panel's thin axis that's its thickness, and otherwise its notches or its shoulders.
-pub fn how_tongue_is_trimmed(plan: Plan, joint: Joint, axis: Axis) -> Lines {
+fn how_tongue_is_trimmed(plan: Plan, joint: Joint, axis: Axis) -> Lines {
   guest = plan.piece.panels[joint.guest]
   if joint.kind != :tenon {
     if axis == guest.thin_axis { return joint.thickness?.sources else Lines() }
@@ -55,9 +118,7 @@ pub fn where_blank_lies(plan: Plan, panel: Size, axis: Axis) -> Lines {
   for tongue in plan.parts[panel].tongues {
     joint = plan.piece.joints[tongue.joint]
     if tongue.edge.axis == axis {
-      lines.add_all(
-        how_long_tongue_is(plan, joint, axis).union(where_both_are_drawn(plan, joint, axis))
-      )
+      lines.add_all(where_tongue_ends(plan, joint, axis))
     } else if axis != plan.piece.panels[panel].thin_axis {
       lines.add_all(which_edge_is_joined(plan, joint))
     }
@@ -66,16 +127,52 @@ pub fn where_blank_lies(plan: Plan, panel: Size, axis: Axis) -> Lines {
   lines
 }
 
+// A dado's or a rabbet's tongue is trimmed from the blank, since it takes in its neighbors'
+// corners.
+fn what_tongue_keeps(plan: Plan, joint: Joint, axis: Axis) -> Lines {
+  where_blank_lies(plan, joint.guest, axis).union(how_tongue_is_trimmed(plan, joint, axis))
+}
+
+// A tenon is measured from its panel as drawn.
+fn what_tenon_keeps(plan: Plan, joint: Joint, axis: Axis) -> Lines {
+  plan.piece.panels[joint.guest].lines_along(axis).union(how_tongue_is_trimmed(plan, joint, axis))
+}
+
+// `axes` are those on which a joint's tongue differs from the earlier one on its edge.
+fn why_shapes_differ(plan: Plan, joint: Joint, earlier: Tongue, axes: [Axis]) -> Lines {
+  (guest, other) = (plan.piece.panels[joint.guest], plan.piece.joints[earlier.joint])
+  var lines = Lines.of([other.line])
+  for each in [joint, other] {
+    // Either host may have been meant for another edge.
+    lines.add_all(plan.piece.panels[each.host].lines_along(earlier.edge.axis))
+    lines.add_all(which_edge_is_joined(plan, each))
+    for axis in axes {
+      lines.add_all(guest.lines_along(axis).union(how_tongue_is_trimmed(plan, each, axis)))
+    }
+  }
+
+  lines
+}
+
 // That goes by both blanks, and by how the tongue is trimmed.
-pub fn where_tongue_meets_host(plan: Plan, joint: Joint, axis: Axis) -> Lines {
+fn where_tongue_meets_host(plan: Plan, joint: Joint, axis: Axis) -> Lines {
   where_blank_lies(plan, joint.guest, axis)
     .union(where_blank_lies(plan, joint.host, axis))
     .union(how_tongue_is_trimmed(plan, joint, axis))
 }
 
 // A socket is its tongue with the clearance added.
-pub fn where_socket_lies(plan: Plan, joint: Joint, axis: Axis) -> Lines {
+fn where_socket_lies(plan: Plan, joint: Joint, axis: Axis) -> Lines {
   where_tongue_meets_host(plan, joint, axis).union(joint.clearance.sources)
+}
+
+// A joint that has gone around a corner enters its host by another axis, where there may be less
+// wood. Only a mortise has clearance in its depth.
+fn how_thick_floor_is(plan: Plan, joint: Joint, axis: Axis) -> Lines {
+  lines = where_blank_lies(plan, joint.host, axis)
+    .union(which_edge_is_joined(plan, joint))
+    .union(how_long_tongue_is(plan, joint, axis))
+  if joint.kind == :tenon { lines.union(joint.clearance.sources) } else { lines }
 }
 
 // That's both halves of a joint, along all three axes.

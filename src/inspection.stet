@@ -11,6 +11,7 @@ import ./promises {
   avoids_earlier_panels, avoids_earlier_sockets, bears_on, goes_together, has_all_joints,
   has_whole_tenon, has_wood, is_held, is_seated, is_whole, lies_in_blanks,
 }
+import ./refusal { socket_name }
 import ./rotation { inset, is_within }
 
 pub fn inspect(plan: Plan) fails Problems {
@@ -54,7 +55,7 @@ fn check_meets_no_other_socket(plan: Plan, index: Size) {
     if may_cross or not cut.block.touches(mating.socket) { continue }
 
     other = plan.piece.joints[cut.joint]
-    message = "{plan.socket_name(joint)} would break through into {plan.socket_name(other)}"
+    message = "{socket_name(plan, joint)} would break through into {socket_name(plan, other)}"
     fail plan.problem(
       joint,
       message,
@@ -75,7 +76,7 @@ fn check_tenon_is_whole(plan: Plan, index: Size) {
   cut = plan.parts[joint.guest].cuts.first_where(cut => cut.block.overlaps(rooted)) else return
   other = plan.piece.joints[cut.joint]
   message =
-    "{plan.socket_name(other)} would cut into the tenon for `{plan.piece.panels[joint.host].name}`"
+    "{socket_name(plan, other)} would cut into the tenon for `{plan.piece.panels[joint.host].name}`"
   fail plan.problem(
     joint,
     message,
@@ -185,7 +186,7 @@ fn looseness(plan: Plan, joint: Joint, culprits: [Cut], reason: Str) -> Problem 
     causes.add_all(where_joint_is_cut(plan, plan.piece.joints[cut.joint]))
   }
 
-  plan.problem(joint, "{plan.socket_name(joint)} would be loose, since {reason}", causes)
+  plan.problem(joint, "{socket_name(plan, joint)} would be loose, since {reason}", causes)
 }
 
 // Returns the cuts that leave a tongue nothing to bear on at one wall, or none if it has something.

@@ -1,20 +1,17 @@
 // Turns joints into blanks and cuts. Both halves of a joint come from one tongue, which is worked
 // out where the panels stand in the piece, before any of them is laid on the bench.
 import ./carving { Speck }
-import ./causes {
-  how_long_tongue_is, how_tongue_is_trimmed, on_every_axis, where_blank_lies, where_both_are_drawn,
-  where_socket_lies, where_tongue_meets_host, which_edge_is_joined,
-}
-import ./fit { Fit, Kind, Misfit }
+import ./fit { Fit }
 import ./geometry { Axis, Block, Side, third_axis }
 import ./lines { Lines }
-import ./piece { Joint, Piece }
+import ./piece { Joint, Panel, Piece }
 import ./problem { Problem, Problems, check_each }
 import ./promises {
   are_alike, has_stock_for, are_same_blanks, has_all_joints, has_all_tongues, has_only_sockets,
   has_right_blanks, has_tongue, is_against, is_asked_for, is_carved, is_cut, is_cut_up_to,
   is_fit_for, is_mated, is_tongue_for, is_trimmed_for, is_waste, lies_in_end, names_right_sides,
 }
+import ./refusal { Refusal, refuse }
 import ./rotation { is_within }
 import ./tenon
 import ./trimming { trimmed, waste }
@@ -86,17 +83,6 @@ pub fn Plan.problem(self, joint: Joint, message: Str, take causes: Lines) -> Pro
   Problem { line: joint.line, message, causes }
 }
 
-// Names a joint's socket, as in "the dado for `shelf` in `left`".
-pub fn Plan.socket_name(self, joint: Joint) -> Text {
-  (guest, host) = (@piece.panels[joint.guest].name, @piece.panels[joint.host].name)
-  "the {joint.kind.socket_name} for `{guest}` in `{host}`"
-}
-
-// Names a joint's tongue, as in "the tenon on `rail`".
-fn Plan.tongue_name(self, joint: Joint) -> Text {
-  "the {joint.kind.tongue_name} on `{@piece.panels[joint.guest].name}`"
-}
-
 fn Plan.add_tongues(edit self) fails Problems {
   proved require has_right_blanks(@piece, @parts)
   claim identical(@piece, old @piece) and has_right_blanks(@piece, @parts)
@@ -143,59 +129,48 @@ fn Plan.meeting_edge(self, joint: Joint) -> Side {
   }
 
   (guest, host) = (@piece.panels[joint.guest], @piece.panels[joint.host])
-  common = guest.drawn.common(host.drawn)
-  axis = if guest.drawn.overlaps(host.drawn) {
-    guest.drawn.entry_axis(host.drawn)
-  } else {
-    common.thinnest_axis()
-  }
-
-  overlap = common.along(axis).size()
-  edge = axis.side(guest.drawn.along(axis).low < host.drawn.along(axis).low)
-
-  distance = "{@piece.unit.text(overlap.abs())} along {axis.name}"
-  (complaint, is_about_one_axis) = if overlap < 0 {
-    ("`{guest.name}` doesn't reach `{host.name}`: there's a gap of {distance}", true)
-  } else if overlap > 0 {
-    ("`{guest.name}` runs into `{host.name}` by {distance}. Draw it without its tongue", false)
-  } else if not guest.drawn.beside(edge, 1).overlaps(host.drawn) {
-    ("`{guest.name}` only meets `{host.name}` at a corner", false)
-  } else if axis == guest.thin_axis {
-    (
-      "`{guest.name}` has its face against `{host.name}`, but only an edge can go into a panel",
-      true,
-    )
-  } else {
-    return edge
-  }
-
-  causes = if is_about_one_axis {
-    where_both_are_drawn(self, joint, axis)
-  } else {
-    on_every_axis(each => where_both_are_drawn(self, joint, each))
-  }
-
-  fail @problem(joint, complaint, causes)
+  edge_against(guest, host) else fail refuse(self, joint, why_not_against(guest, host))
 }
 
-// The messages name no side, since the joint's line may be in an assembly that has been turned.
+fn edge_against(guest: Panel, host: Panel) -> Side? {
+  Side.all.first_where(
+    edge => edge.axis != guest.thin_axis and lies_on(guest.drawn, edge, host.drawn)
+  )
+}
+
+// True if a side of a block lies on another, and they share more than a corner.
+fn lies_on(block: Block, side: Side, other: Block) -> Bool {
+  block.at(side) == other.at(side.opposite()) and block.beside(side, 1).overlaps(other)
+}
+
+// Says how a guest stands, given that none of its edges is against its host.
+fn why_not_against(guest: Panel, host: Panel) -> Refusal {
+  common = guest.drawn.common(host.drawn)
+  if guest.drawn.overlaps(host.drawn) {
+    axis = guest.drawn.entry_axis(host.drawn)
+    return :overlap(axis, common.along(axis).size())
+  }
+
+  if not guest.drawn.touches(host.drawn) {
+    axis = common.thinnest_axis()
+    return :gap(axis, -common.along(axis).size())
+  }
+
+  if Side.all.any(side => lies_on(guest.drawn, side, host.drawn)) { return :face_against_host }
+  :only_at_corner
+}
+
 fn Plan.check_sides(self, joint: Joint, edge: Side) {
   claim succeeds == names_right_sides(joint, @piece.panels[joint.guest], edge)
 
   guest = @piece.panels[joint.guest]
   if joint.flush is some(side) and side.axis != guest.thin_axis {
-    message = "`flush` has to name a face of `{guest.name}`, but names an edge"
-    fail @problem(joint, message, guest.lines_along(guest.thin_axis))
+    fail refuse(self, joint, :flush_with_edge)
   }
 
   lengthwise = third_axis(edge.axis, guest.thin_axis)
   if joint.notches.any((side, _) => side.axis != lengthwise) {
-    message = "{@tongue_name(joint)} can only have a `notch` at one of its two ends"
-    fail @problem(
-      joint,
-      message,
-      guest.lines_along(lengthwise).union(which_edge_is_joined(self, joint)),
-    )
+    fail refuse(self, joint, :notch_off_end(lengthwise))
   }
 }
 
@@ -211,21 +186,13 @@ fn Plan.check_edge_is_free(self, joint: Joint, new: Tongue) {
     }
   }
 
-  (guest, host) = (@piece.panels[joint.guest].name, @piece.panels[joint.host].name)
   for tongue in @parts[joint.guest].tongues {
     other = @piece.joints[tongue.joint]
-    if other.host == joint.host {
-      fail @problem(joint, "`{guest}` is already joined to `{host}`", Lines.of([other.line]))
-    }
+    if other.host == joint.host { fail refuse(self, joint, :joined_twice(tongue)) }
 
-    is_alike = tongue.length == new.length and joint.kind != :tenon and other.kind != :tenon
-    if tongue.edge == new.edge and not is_alike {
-      message = "the {new.edge.name} edge of `{guest}` already has a different tongue"
-      places = where_both_are_drawn(self, joint, new.edge.axis)
-        .union(where_both_are_drawn(self, other, new.edge.axis))
-      lengths = how_long_tongue_is(self, joint, new.edge.axis)
-        .union(how_long_tongue_is(self, other, new.edge.axis))
-      fail @problem(joint, message, places.union(lengths))
+    can_share = tongue.length == new.length and joint.kind != :tenon and other.kind != :tenon
+    if tongue.edge == new.edge and not can_share {
+      fail refuse(self, joint, :different_tongue(tongue))
     }
   }
 }
@@ -247,19 +214,8 @@ fn Plan.check_shapes_agree(self, joint: Joint, edge: Side) {
   prove (ours == theirs) == are_alike(joint, other, guest)
   if ours == theirs { return }
 
-  var causes = Lines.of([other.line])
-  for each in [joint, other] {
-    // Either host may have been meant for another edge.
-    causes.add_all(
-      @piece.panels[each.host].lines_along(edge.axis).union(which_edge_is_joined(self, each))
-    )
-    for axis in Axis.all.filter(axis => ours.along(axis) != theirs.along(axis)) {
-      causes.add_all(guest.lines_along(axis).union(how_tongue_is_trimmed(self, each, axis)))
-    }
-  }
-
-  message = "the {edge.name} edge of `{guest.name}` already has a tongue of a different shape"
-  fail @problem(joint, message, causes)
+  axes = Axis.all.filter(axis => ours.along(axis) != theirs.along(axis))
+  fail refuse(self, joint, :different_shape(first, axes))
 }
 
 fn Plan.add_sockets(edit self) fails Problems {
@@ -285,7 +241,7 @@ fn Plan.add_socket(edit self, index: Size) {
 
   joint = @piece.joints[index]
   fit = @fit_for(index)
-  block = fit.socket() catch misfit { fail @explain(joint, fit, misfit) }
+  block = fit.socket() catch misfit { fail refuse(self, joint, :bad_socket(fit, misfit)) }
 
   edit cuts = @parts[joint.host].cuts
   @matings.push(Mating { fit, socket: block, cut: cuts.size })
@@ -332,9 +288,7 @@ fn Plan.finished_tongue(self, joint: Joint, edge: Side) -> Block {
   }
 
   if not tongue.overlaps(host.drawn) {
-    axis = tongue.common(host.drawn).thinnest_axis()
-    causes = where_tongue_meets_host(self, joint, axis)
-    fail @problem(joint, "{@tongue_name(joint)} misses `{host.name}`", causes)
+    fail refuse(self, joint, :misses_host(tongue.common(host.drawn).thinnest_axis()))
   }
 
   tongue
@@ -355,27 +309,19 @@ fn Plan.shaped_tongue(self, joint: Joint, edge: Side, stock: Block) -> Block {
   (across, lengthwise) = (guest.thin_axis, third_axis(edge.axis, guest.thin_axis))
   whole = @parts[joint.guest].body.spanning(edge.axis, stock.along(edge.axis))
   tongue = trimmed(whole, edge, across, joint)
-  (axis, flaw) = if tongue.along(across).size() > whole.along(across).size() {
-    (across, "is thicker than its panel")
-  } else if tongue.along(lengthwise).size() <= 0 {
-    (lengthwise, "has nothing left once its notches are cut")
-  } else {
-    return tongue
+  if tongue.along(across).size() > whole.along(across).size() {
+    fail refuse(self, joint, :tongue_too_thick)
   }
 
-  causes = where_blank_lies(self, joint.guest, axis).union(how_tongue_is_trimmed(self, joint, axis))
-  fail @problem(joint, "{@tongue_name(joint)} {flaw}", causes)
+  if tongue.along(lengthwise).size() <= 0 { fail refuse(self, joint, :notched_away(lengthwise)) }
+  tongue
 }
 
 fn Plan.check_can_notch(self, joint: Joint, side: Side) {
   claim fails == any tongue in @parts[joint.guest].tongues { tongue.edge == side }
 
   tongue = @parts[joint.guest].tongue_on(side) else return
-  other = @piece.joints[tongue.joint]
-  message = "{@tongue_name(joint)} can't have a notch at the {side.name} edge, which has its own {other.kind.tongue_name}"
-  causes = where_both_are_drawn(self, other, side.axis)
-    .union(how_tongue_is_trimmed(self, joint, side.axis))
-  fail @problem(joint, message, causes.union(Lines.of([other.line])))
+  fail refuse(self, joint, :notch_at_tongue(tongue))
 }
 
 fn Plan.shaped_tenon(self, joint: Joint, edge: Side, stock: Block) -> Block {
@@ -388,15 +334,7 @@ fn Plan.shaped_tenon(self, joint: Joint, edge: Side, stock: Block) -> Block {
     joint.shoulder?.steps,
     joint.flush,
   ) catch flaw {
-    lengthwise = third_axis(edge.axis, guest.thin_axis)
-    axis = if flaw == :too_narrow { lengthwise } else { guest.thin_axis }
-    var causes = guest.lines_along(axis).union(how_tongue_is_trimmed(self, joint, axis))
-    if flaw == :too_narrow { causes.add_all(which_edge_is_joined(self, joint)) }
-    if flaw == :no_shoulder {
-      causes.add_all(how_tongue_is_trimmed(self, joint, lengthwise))
-    }
-
-    fail @problem(joint, "{@tongue_name(joint)} {flaw.message}", causes)
+    fail refuse(self, joint, :bad_tenon(flaw, third_axis(edge.axis, guest.thin_axis)))
   }
 }
 
@@ -435,47 +373,5 @@ fn Part.cut_waste(edit self, fit: Fit, joint: Size) {
 
 fn Plan.check_has_no_tongue(self, joint: Joint, side: Side) {
   tongue = @parts[joint.host].tongue_on(side) else return
-  message = "{@socket_name(joint)} would open on the {side.name} edge, which has a tongue"
-  other = @piece.joints[tongue.joint]
-  places =
-    where_both_are_drawn(self, joint, side.axis).union(where_both_are_drawn(self, other, side.axis))
-  fail @problem(joint, message, places.union(Lines.of([other.line])))
-}
-
-fn Plan.explain(self, joint: Joint, fit: Fit, misfit: Misfit) -> Problem {
-  (socket, unit) = (@socket_name(joint), @piece.unit)
-  match misfit {
-    :breaks_through(depth) => {
-      wood = fit.host.along(fit.face.axis).size()
-      message =
-        "{socket} would break through: it's {unit.text(depth)} deep, in {unit.text(wood)} of wood"
-      var causes =
-        where_blank_lies(self, joint.host, fit.face.axis).union(which_edge_is_joined(self, joint))
-      causes.add_all(how_long_tongue_is(self, joint, fit.face.axis))
-      if fit.kind == :tenon { causes.add_all(joint.clearance.sources) }
-      @problem(joint, message, causes)
-    }
-    :breaks_out(edge) => {
-      hint = advice(fit.kind, edge.axis == fit.across)
-      causes = where_socket_lies(self, joint, edge.axis)
-      @problem(joint, "{socket} would break out at the {edge.name}{hint}", causes)
-    }
-    :not_flush => {
-      (tongue, host) = (fit.tongue.along(fit.across), fit.host.along(fit.across))
-      spans = "{fit.across.name} {unit.span_text(tongue)} isn't flush with either end of {unit.span_text(host)}"
-      @problem(
-        joint,
-        "{socket} has to lie along an edge, but {spans}",
-        where_tongue_meets_host(self, joint, fit.across),
-      )
-    }
-  }
-}
-
-// What to do about a socket that breaks out beside its tongue, or else at one of its ends.
-table advice(kind: Kind, is_beside: Bool) -> Str {
-  :dado            | true  => ". Use a rabbet along an edge"
-  :dado or :rabbet | false => ". Add `through` if it may"
-  :tenon           | false => ". Give the tenon a larger shoulder"
-  _                | true  => ""
+  fail refuse(self, joint, :opens_on_tongue(tongue))
 }

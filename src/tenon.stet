@@ -4,14 +4,7 @@ import ./promises { is_thinned }
 import ./rotation { inset, is_within }
 import ./trimming { thinned }
 
-const nothing_left = "has nothing left once its cheeks and shoulders are cut"
-
-pub table Flaw | message: Str {
-  too_thick    | "is thicker than its panel"
-  too_thin     | nothing_left
-  too_narrow   | nothing_left
-  no_shoulder  | "has no shoulder to seat on. Use a dado"
-}
+pub type Flaw = too_thick | too_thin | too_narrow | no_shoulder
 
 // Places a tenon in `stock`, which is the wood that's added to the panel's edge for it. Unless
 // they're given, it's a third as thick as the panel, and each shoulder is as much again.
