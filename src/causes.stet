@@ -1,10 +1,10 @@
-// Decides which lines an error shows. Start from `of_refusal`. Each helper returns the lines that
-// decide one thing about a plan, and is named for that thing.
-import ./geometry { Axis, Block }
+// Decides which lines an error shows. Start from `of_refusal` or `of_collision`. Each helper
+// returns the lines that decide one thing about a plan, and is named for that thing.
+import ./geometry { Axis }
 import ./lines { Lines }
-import ./machining { Cut, Plan, Tongue }
+import ./machining { Cut, Part, Plan, Tongue }
 import ./piece { Joint }
-import ./refusal { Refusal }
+import ./refusal { Collision, Refusal }
 
 // Every refusal shows the joint's two panels, with the `place` lines that they came through.
 pub fn of_refusal(plan: Plan, joint: Joint, refusal: Refusal) -> Lines {
@@ -54,11 +54,53 @@ fn what_led_to(plan: Plan, joint: Joint, refusal: Refusal) -> Lines {
     :bad_socket(fit, :breaks_through(_)) => how_thick_floor_is(plan, joint, fit.face.axis)
     :bad_socket(_, :breaks_out(edge)) => where_socket_lies(plan, joint, edge.axis)
     :bad_socket(fit, :not_flush) => where_tongue_meets_host(plan, joint, fit.across)
+
+    :meets_socket(other) | :tenon_is_cut(other) => where_cuts_clash(plan, joint, [other])
+    :no_bearing(_, culprits) | :no_seat(culprits) => where_cuts_clash(plan, joint, culprits)
+
+    // Any of its joints may have been meant to cut the loose piece away.
+    :in_pieces(panel, _, _) => where_part_is_cut(plan, plan.parts[panel])
   }
 }
 
+// Returns the line to mark. That's the one that brought in the second panel beside the first, or
+// else a later joint whose tongue reaches as far as the overlap.
+pub fn line_of_collision(plan: Plan, collision: Collision) -> Int {
+  (first, second) = (plan.piece.panels[collision.first], plan.piece.panels[collision.second])
+  var line = second.trail.first_where(step => not first.trail.has(step))
+    else panic("panels have different trails")
+  for panel in [collision.first, collision.second] {
+    for tongue in plan.parts[panel].tongues {
+      added = plan.piece.panels[panel].drawn.beside(tongue.edge, tongue.length)
+      if added.along(tongue.edge.axis).overlaps(collision.shared.along(tongue.edge.axis)) {
+        line = max(line, plan.piece.joints[tongue.joint].line)
+      }
+    }
+  }
+
+  line
+}
+
+// A collision shows where both blanks lie, and whatever might have made room in either.
+pub fn of_collision(plan: Plan, collision: Collision) -> Lines {
+  var lines = Lines()
+  for panel in [collision.first, collision.second] {
+    lines.add_all(on_every_axis(axis => where_blank_lies(plan, panel, axis)))
+    for cut in plan.parts[panel].cuts {
+      lines.add_all(whether_cut_makes_room(plan, cut, collision))
+    }
+
+    // A thickness that's the panel's own leaves no cheek, but may have been meant to.
+    for tongue in plan.parts[panel].tongues {
+      if plan.piece.joints[tongue.joint].thickness is some(given) { lines.add_all(given.sources) }
+    }
+  }
+
+  lines
+}
+
 // An overlap can be mended in any direction, so its error shows the lines for all three.
-pub fn on_every_axis(lines_along: fn(Axis) -> Lines) -> Lines {
+fn on_every_axis(lines_along: fn(Axis) -> Lines) -> Lines {
   lines_along(:x).union(lines_along(:y)).union(lines_along(:z))
 }
 
@@ -113,7 +155,7 @@ fn how_tongue_is_trimmed(plan: Plan, joint: Joint, axis: Axis) -> Lines {
 }
 
 // A blank includes its tongues. Which edges have those depends on where the panel's hosts are.
-pub fn where_blank_lies(plan: Plan, panel: Size, axis: Axis) -> Lines {
+fn where_blank_lies(plan: Plan, panel: Size, axis: Axis) -> Lines {
   var lines = plan.piece.panels[panel].lines_along(axis)
   for tongue in plan.parts[panel].tongues {
     joint = plan.piece.joints[tongue.joint]
@@ -176,22 +218,41 @@ fn how_thick_floor_is(plan: Plan, joint: Joint, axis: Axis) -> Lines {
 }
 
 // That's both halves of a joint, along all three axes.
-pub fn where_joint_is_cut(plan: Plan, joint: Joint) -> Lines {
+fn where_joint_is_cut(plan: Plan, joint: Joint) -> Lines {
   on_every_axis(axis => where_socket_lies(plan, joint, axis))
+}
+
+fn where_cuts_clash(plan: Plan, joint: Joint, others: [Cut]) -> Lines {
+  var lines = where_joint_is_cut(plan, joint)
+  for cut in others {
+    lines.add_all(where_joint_is_cut(plan, plan.piece.joints[cut.joint]))
+  }
+
+  lines
+}
+
+fn where_part_is_cut(plan: Plan, part: Part) -> Lines {
+  var lines = Lines()
+  for joint in part.cuts.map(cut => cut.joint) + part.tongues.map(tongue => tongue.joint) {
+    lines.add_all(where_joint_is_cut(plan, plan.piece.joints[joint]))
+  }
+
+  lines
 }
 
 // The lines where a wrong number could keep a cut from clearing the space that two panels share. A
 // socket that lies elsewhere, and that its own tongue fills, could only have lent its clearance.
 // With another socket's beside it, that makes room for wood up to two clearances thick.
-pub fn whether_cut_makes_room(plan: Plan, cut: Cut, shared: Block, in_the_way: [Block]) -> Lines {
+fn whether_cut_makes_room(plan: Plan, cut: Cut, collision: Collision) -> Lines {
   joint = plan.piece.joints[cut.joint]
   guest = plan.parts[joint.guest]
   is_filled = not joint.is_through
     and guest.cuts.is_empty()
     and guest.tongues.all(tongue => plan.piece.joints[tongue.joint].thickness is none)
-  is_sliver =
-    in_the_way.all(wood => wood.along(wood.thinnest_axis()).size() <= 2 * joint.clearance.steps)
-  if cut.block.touches(shared) or not is_filled or is_sliver {
+  is_sliver = collision.in_the_way.all(
+    wood => wood.along(wood.thinnest_axis()).size() <= 2 * joint.clearance.steps
+  )
+  if cut.block.touches(collision.shared) or not is_filled or is_sliver {
     where_joint_is_cut(plan, joint)
   } else {
     joint.clearance.sources

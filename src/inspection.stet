@@ -1,17 +1,14 @@
 // Each joint in a plan fits by itself. This finds the ones that spoil each other.
 import ./carving { Speck, any_holds, first_remnant, holds, is_cut_away, remains, remains_by_halves }
-import ./causes { on_every_axis, where_blank_lies, where_joint_is_cut, whether_cut_makes_room }
 import ./fragments { fragments, leaves_one_piece }
 import ./geometry { Axis, Block, Side }
-import ./lines { Lines }
 import ./machining { Cut, Mating, Part, Plan }
-import ./piece { Joint }
 import ./problem { Problem, Problems, check_each }
 import ./promises {
   avoids_earlier_panels, avoids_earlier_sockets, bears_on, goes_together, has_all_joints,
   has_whole_tenon, has_wood, is_held, is_seated, is_whole, lies_in_blanks,
 }
-import ./refusal { socket_name }
+import ./refusal { Collision, refuse, refuse_collision }
 import ./rotation { inset, is_within }
 
 pub fn inspect(plan: Plan) fails Problems {
@@ -54,13 +51,7 @@ fn check_meets_no_other_socket(plan: Plan, index: Size) {
     may_cross = cut.face == mating.fit.face and not both_come_out
     if may_cross or not cut.block.touches(mating.socket) { continue }
 
-    other = plan.piece.joints[cut.joint]
-    message = "{socket_name(plan, joint)} would break through into {socket_name(plan, other)}"
-    fail plan.problem(
-      joint,
-      message,
-      where_joint_is_cut(plan, joint).union(where_joint_is_cut(plan, other)),
-    )
+    fail refuse(plan, joint, :meets_socket(cut))
   }
 }
 
@@ -74,14 +65,7 @@ fn check_tenon_is_whole(plan: Plan, index: Size) {
 
   rooted = fit.tongue.extended(fit.face, 1)
   cut = plan.parts[joint.guest].cuts.first_where(cut => cut.block.overlaps(rooted)) else return
-  other = plan.piece.joints[cut.joint]
-  message =
-    "{socket_name(plan, other)} would cut into the tenon for `{plan.piece.panels[joint.host].name}`"
-  fail plan.problem(
-    joint,
-    message,
-    where_joint_is_cut(plan, joint).union(where_joint_is_cut(plan, other)),
-  )
+  fail refuse(plan, joint, :tenon_is_cut(cut))
 }
 
 // A socket may run into a cheek or a notch, but together they mustn't cut anything off.
@@ -105,16 +89,7 @@ fn breakage(plan: Plan, panel: Size, pieces: [List<Block>]) -> Problem {
   loose = bounds(smallest(pieces, part))
   last = part.cuts.filter(cut => cut.block.touches(loose)).max_by(cut => cut.joint)
     else panic("only a cut can part a blank")
-
-  // Any of its joints may have been meant to cut the loose piece away.
-  var causes = Lines()
-  for joint in part.cuts.map(cut => cut.joint) + part.tongues.map(tongue => tongue.joint) {
-    causes.add_all(where_joint_is_cut(plan, plan.piece.joints[joint]))
-  }
-
-  (name, place) = (plan.piece.panels[panel].name, place_text(plan, loose))
-  message = "the cuts would leave `{name}` in {pieces.size} pieces, one of them within {place}"
-  plan.problem(plan.piece.joints[last.joint], message, causes)
+  refuse(plan, plan.piece.joints[last.joint], :in_pieces(panel, pieces.size, loose))
 }
 
 // On a tie, it's the piece that comes first when the cuts are made in order.
@@ -137,10 +112,6 @@ fn bounds(blocks: List<Block>) -> Block {
   hull
 }
 
-fn place_text(plan: Plan, block: Block) -> Text {
-  Axis.all.map(axis => "{axis.name} {plan.piece.unit.span_text(block.along(axis))}").join(" ")
-}
-
 // Other cuts may nick a joint, as a back's rabbet does a shelf's dado. But wherever a tongue and
 // its socket face each other, some of the two surfaces has to be left, or the tongue is loose.
 fn check_has_bearing(plan: Plan, index: Size) {
@@ -155,12 +126,7 @@ fn check_has_bearing(plan: Plan, index: Size) {
     if mating.fit.kind != :tenon and side.axis == mating.fit.lengthwise() { continue }
 
     culprits = loosening_cuts(guest, host, mating, side) else continue
-    fail looseness(
-      plan,
-      joint,
-      culprits,
-      "other cuts leave it nothing to bear on at the {side.name}",
-    )
+    fail refuse(plan, joint, :no_bearing(side, culprits))
   }
 }
 
@@ -177,16 +143,7 @@ fn check_is_seated(plan: Plan, index: Size) {
   seat = guest.blank.common(host.blank)
     .spanning(fit.face.axis, fit.host.skin(fit.face).along(fit.face.axis))
   culprits = parting_cuts(guest, seat.beside(fit.face, 1), host, seat, fit.face.axis) else return
-  fail looseness(plan, joint, culprits, "the cuts leave the tenon's shoulders nothing to seat on")
-}
-
-fn looseness(plan: Plan, joint: Joint, culprits: [Cut], reason: Str) -> Problem {
-  var causes = where_joint_is_cut(plan, joint)
-  for cut in culprits {
-    causes.add_all(where_joint_is_cut(plan, plan.piece.joints[cut.joint]))
-  }
-
-  plan.problem(joint, "{socket_name(plan, joint)} would be loose, since {reason}", causes)
+  fail refuse(plan, joint, :no_seat(culprits))
 }
 
 // Returns the cuts that leave a tongue nothing to bear on at one wall, or none if it has something.
@@ -252,39 +209,8 @@ fn check_has_room(plan: Plan, panel: Size) {
 
     shared = part.blank.common(other.blank)
     in_the_way = remains(shared, part.cuts_in(shared) + other.cuts_in(shared))
-    if not in_the_way.is_empty() { fail collision(plan, earlier, panel, shared, in_the_way) }
-  }
-}
-
-fn collision(plan: Plan, first: Size, second: Size, shared: Block, in_the_way: [Block]) -> Problem {
-  (trail, other_trail) = (plan.piece.panels[second].trail, plan.piece.panels[first].trail)
-
-  // Blame the line that brought in the second panel beside the first, or else a later joint.
-  var line =
-    trail.first_where(step => not other_trail.has(step)) else panic("panels have different trails")
-  var causes = Lines()
-  for panel in [first, second] {
-    causes.add_all(on_every_axis(axis => where_blank_lies(plan, panel, axis)))
-    for cut in plan.parts[panel].cuts {
-      causes.add_all(whether_cut_makes_room(plan, cut, shared, in_the_way))
+    if not in_the_way.is_empty() {
+      fail refuse_collision(plan, Collision { first: earlier, second: panel, shared, in_the_way })
     }
-
-    for tongue in plan.parts[panel].tongues {
-      // A thickness that's the panel's own leaves no cheek, but may have been meant to.
-      joint = plan.piece.joints[tongue.joint]
-      if joint.thickness is some(thickness) { causes.add_all(thickness.sources) }
-
-      added = plan.piece.panels[panel].drawn.beside(tongue.edge, tongue.length)
-      if added.along(tongue.edge.axis).overlaps(shared.along(tongue.edge.axis)) {
-        line = max(line, joint.line)
-      }
-    }
-  }
-
-  names = "`{plan.piece.panels[first].name}` and `{plan.piece.panels[second].name}`"
-  Problem {
-    line,
-    message: "{names} run into each other, within {place_text(plan, shared)}",
-    causes,
   }
 }

@@ -3,9 +3,8 @@
 import ./carving { Speck }
 import ./fit { Fit }
 import ./geometry { Axis, Block, Side, third_axis }
-import ./lines { Lines }
 import ./piece { Joint, Panel, Piece }
-import ./problem { Problem, Problems, check_each }
+import ./problem { Problems, check_each }
 import ./promises {
   are_alike, has_stock_for, are_same_blanks, has_all_joints, has_all_tongues, has_only_sockets,
   has_right_blanks, has_tongue, is_against, is_asked_for, is_carved, is_cut, is_cut_up_to,
@@ -75,12 +74,6 @@ pub fn plan(take piece: Piece) -> Plan {
 
   proof promises.cutting_the_waste_finishes_the_parts(plan)
   plan
-}
-
-// A problem with a joint, which points to both of its panels.
-pub fn Plan.problem(self, joint: Joint, message: Str, take causes: Lines) -> Problem {
-  causes.add_all(Lines.of(@piece.panels[joint.guest].trail + @piece.panels[joint.host].trail))
-  Problem { line: joint.line, message, causes }
 }
 
 fn Plan.add_tongues(edit self) fails Problems {

@@ -2,8 +2,8 @@
 // that each one shows.
 import ./causes
 import ./fit { Fit, Kind, Misfit }
-import ./geometry { Axis }
-import ./machining { Plan, Tongue }
+import ./geometry { Axis, Block, Side }
+import ./machining { Cut, Plan, Tongue }
 import ./piece { Joint }
 import ./problem { Problem }
 import ./tenon { Flaw }
@@ -31,12 +31,33 @@ pub type Refusal =
   // Its socket can't be cut.
   | opens_on_tongue(other: Tongue)
   | bad_socket(fit: Fit, misfit: Misfit)
+  // It fits by itself, but other cuts spoil it.
+  | meets_socket(other: Cut)
+  | tenon_is_cut(other: Cut)
+  | no_bearing(side: Side, culprits: List<Cut>)
+  | no_seat(culprits: List<Cut>)
+  // Its cut is the last to touch `smallest`, which bounds one of the pieces that a panel falls
+  // into.
+  | in_pieces(panel: Size, count: Size, smallest: Block)
+
+// Two panels need the same wood. `shared` is where their blanks overlap, and `in_the_way` is what
+// their cuts leave of that.
+pub data Collision { first: Size, second: Size, shared: Block, in_the_way: List<Block> }
 
 pub fn refuse(plan: Plan, joint: Joint, refusal: Refusal) -> Problem {
   Problem {
     line: joint.line,
     message: message(plan, joint, refusal),
     causes: causes.of_refusal(plan, joint, refusal),
+  }
+}
+
+pub fn refuse_collision(plan: Plan, collision: Collision) -> Problem {
+  names = "{panel_name(plan, collision.first)} and {panel_name(plan, collision.second)}"
+  Problem {
+    line: causes.line_of_collision(plan, collision),
+    message: "{names} run into each other, within {place_text(plan, collision.shared)}",
+    causes: causes.of_collision(plan, collision),
   }
 }
 
@@ -94,6 +115,23 @@ fn message(plan: Plan, joint: Joint, refusal: Refusal) -> Text {
       theirs = unit.span_text(fit.host.along(fit.across))
       "{socket} has to lie along an edge, but {ours} isn't flush with either end of {theirs}"
     }
+
+    :meets_socket(other) => {
+      "{socket} would break through into {socket_name(plan, plan.piece.joints[other.joint])}"
+    }
+    :tenon_is_cut(other) => {
+      "{socket_name(plan, plan.piece.joints[other.joint])} would cut into the tenon for {host}"
+    }
+    :no_bearing(side, _) => {
+      "{socket} would be loose, since other cuts leave it nothing to bear on at the {side.name}"
+    }
+    :no_seat(_) => {
+      "{socket} would be loose, since the cuts leave the tenon's shoulders nothing to seat on"
+    }
+    :in_pieces(panel, count, smallest) => {
+      (name, place) = (panel_name(plan, panel), place_text(plan, smallest))
+      "the cuts would leave {name} in {count} pieces, one of them within {place}"
+    }
   }
 }
 
@@ -108,7 +146,11 @@ table advice(kind: Kind, is_beside: Bool) -> Str {
 fn panel_name(plan: Plan, panel: Size) -> Text { "`{plan.piece.panels[panel].name}`" }
 
 // Names a joint's socket, as in "the dado for `shelf` in `left`".
-pub fn socket_name(plan: Plan, joint: Joint) -> Text {
+fn socket_name(plan: Plan, joint: Joint) -> Text {
   (guest, host) = (panel_name(plan, joint.guest), panel_name(plan, joint.host))
   "the {joint.kind.socket_name} for {guest} in {host}"
+}
+
+fn place_text(plan: Plan, block: Block) -> Text {
+  Axis.all.map(axis => "{axis.name} {plan.piece.unit.span_text(block.along(axis))}").join(" ")
 }
