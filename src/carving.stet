@@ -1,4 +1,7 @@
 // What's left of a block of wood after some cuts.
+//
+// `remains_cut_by_cut` is the plain way to find that, and `remains_by_halves` speeds it up by
+// giving it a few cuts at a time. They leave the same wood, but divide it into different blocks.
 import ./geometry { Axis, Block, Span }
 
 // The smallest cube of wood, one step along each side, by its lowest corner.
@@ -48,13 +51,15 @@ pub fn is_cut_away(wood: Block, cuts: [Block]) -> Bool {
     any speck: Speck { holds(wood, speck) and not any_holds(cuts, speck) }
   }
 
-  left = remains(wood, cuts)
+  left = remains_cut_by_cut(wood, cuts)
   prove if wood.is_solid() and not left.is_empty() { holds(left[0], corner(left[0])) }
   left.is_empty()
 }
 
-// Returns the wood that the cuts leave, in blocks.
-pub fn remains(wood: Block, cuts: [Block]) -> List<Block> {
+// Returns the wood that the cuts leave, in blocks. Each cut in turn splits the blocks that it
+// enters. Its ends slice all of the wood in line with them, so the blocks grow with the square of a
+// row of unlike dados.
+pub fn remains_cut_by_cut(wood: Block, cuts: [Block]) -> List<Block> {
   claim every speck: Speck {
     any_holds(result, speck) == (holds(wood, speck) and not any_holds(cuts, speck))
   }
@@ -76,24 +81,12 @@ pub fn remains(wood: Block, cuts: [Block]) -> List<Block> {
   left
 }
 
-// Returns the first block of `remains` that overlaps some of the wood that's `wanted`, without
-// carving the others.
-pub fn first_remnant(wood: Block, cuts: [Block], wanted: [Block]) -> Block {
-  var block = wood
-  for cut in cuts {
-    if not block.overlaps(cut) { continue }
-    block = around(block, cut).first_where(part => wanted.any(other => other.overlaps(part)))
-      else panic("the cuts leave the wanted wood")
-  }
-
-  block
-}
-
+// Where halving stops. It changes the speed and the blocks, but never the wood, and is a trade-off
+// that was timed: at 1, a grid of crossing dados takes twice as long, and at 16, so does a divider
+// that's cut to pieces among 2,000 unlike ones.
 const few_cuts = 4
 
-// Returns the same wood as `remains`, in other blocks. There, a cut's end slices all of the wood in
-// line with it, so the blocks grow with the square of a row of unlike dados. Here it only slices
-// the wood that's near it.
+// Returns the same wood, but halves it first, so that a cut only slices the wood that's near it.
 pub fn remains_by_halves(wood: Block, cuts: [Block]) -> List<Block> {
   claim every speck: Speck {
     any_holds(result, speck) == (holds(wood, speck) and not any_holds(cuts, speck))
@@ -104,9 +97,9 @@ pub fn remains_by_halves(wood: Block, cuts: [Block]) -> List<Block> {
   }
 
   near = cuts.filter(cut => cut.overlaps(wood))
-  if near.size <= few_cuts { return remains(wood, near) }
+  if near.size <= few_cuts { return remains_cut_by_cut(wood, near) }
 
-  (low, high) = best_halves(wood, near) else return remains(wood, near)
+  (low, high) = best_halves(wood, near) else return remains_cut_by_cut(wood, near)
   remains_by_halves(low, near) + remains_by_halves(high, near)
 }
 
@@ -152,14 +145,15 @@ fn after_cut(blocks: [Block], cut: Block) -> List<Block> {
   var left = List<Block>()
   left.reserve(blocks.size)
   for block in blocks {
-    if block.overlaps(cut) { left.append(around(block, cut)) } else { left.push(block) }
+    if block.overlaps(cut) { left.append(parts_around(block, cut)) } else { left.push(block) }
   }
 
   left
 }
 
-// Returns the parts of a block that lie on each side of a cut.
-fn around(block: Block, cut: Block) -> List<Block> {
+// Returns the parts of a block that lie left of a cut, right of it, in front, behind, below and
+// above, in that order. Each takes all that it can of what the earlier ones leave.
+pub fn parts_around(block: Block, cut: Block) -> List<Block> {
   require block.overlaps(cut)
   claim every speck: Speck {
     any_holds(result, speck) == (holds(block, speck) and not holds(cut, speck))

@@ -1,4 +1,6 @@
+import ./fragments { fragments }
 import ./helpers { block }
+import ./small_cuts { SmallCut, cubes_in, small_cube }
 
 test "several cuts can clear what none of them does alone" {
   wood = block((0, 10), (0, 10), (0, 10))
@@ -30,4 +32,14 @@ test "agrees with looking at each speck" (cuts: List<(Range, Range, Range)>) {
 
   blocks = cuts.map(((x, y, z)) => block(ends(x), ends(y), ends(z)))
   expect is_cut_away(block((0, 2), (0, 2), (0, 2)), blocks) == (gone.size == 8)
+}
+
+test "carving by halves leaves the same pieces" (cuts: [SmallCut; 8]) {
+  blocks = cuts.map(cut => cut.block())
+  plain = fragments(remains_cut_by_cut(small_cube, blocks))
+  halved = fragments(remains_by_halves(small_cube, blocks))
+  expect halved.size == plain.size
+  for piece in plain {
+    expect halved.any(other => cubes_in(other) == cubes_in(piece))
+  }
 }

@@ -242,19 +242,26 @@ fn where_part_is_cut(plan: Plan, part: Part) -> Lines {
 
 // The lines where a wrong number could keep a cut from clearing the space that two panels share. A
 // socket that lies elsewhere, and that its own tongue fills, could only have lent its clearance.
-// With another socket's beside it, that makes room for wood up to two clearances thick.
 fn whether_cut_makes_room(plan: Plan, cut: Cut, collision: Collision) -> Lines {
   joint = plan.piece.joints[cut.joint]
   guest = plan.parts[joint.guest]
   is_filled = not joint.is_through
     and guest.cuts.is_empty()
     and guest.tongues.all(tongue => plan.piece.joints[tongue.joint].thickness is none)
-  is_sliver = collision.in_the_way.all(
-    wood => wood.along(wood.thinnest_axis()).size() <= 2 * joint.clearance.steps
-  )
-  if cut.block.touches(collision.shared) or not is_filled or is_sliver {
+  if cut.block.touches(collision.shared)
+      or not is_filled
+      or is_sliver(collision, joint.clearance.steps) {
     where_joint_is_cut(plan, joint)
   } else {
     joint.clearance.sources
   }
+}
+
+// With another socket's beside it, a clearance makes room for wood up to twice as thick.
+//
+// This measures each block by itself, so it depends on how the wood was carved. Thick wood counts
+// as a sliver if the cuts' ends have sliced it all into thin blocks. That only shows more lines
+// than are needed, but carving it another way would change which.
+fn is_sliver(collision: Collision, clearance: Int) -> Bool {
+  collision.in_the_way.all(wood => wood.along(wood.thinnest_axis()).size() <= 2 * clearance)
 }

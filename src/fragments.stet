@@ -1,5 +1,5 @@
-// Finds the separate pieces that some blocks of wood make up.
-import ./carving { corner, remains_by_halves }
+// Finds the separate pieces that some blocks of wood make up, and the smallest of them.
+import ./carving { corner, parts_around, remains_by_halves }
 import ./geometry { Axis, Block, Side, Span }
 import ./joining { hang_on, is_core, is_core_span, is_left_whole, is_one_piece, share_a_face }
 
@@ -123,4 +123,39 @@ fn are_joined(one: Block, other: Block) -> Bool {
   claim result == share_a_face(one, other)
 
   one.touches(other) and Axis.all.count(axis => one.along(axis).overlaps(other.along(axis))) >= 2
+}
+
+// Returns the smallest of the pieces that some cuts leave of a blank.
+pub fn smallest(pieces: [List<Block>], blank: Block, cuts: [Block]) -> List<Block> {
+  least = pieces.map(girth).min() else panic("there are several pieces")
+  break_tie(pieces.filter(piece => girth(piece) == least), blank, cuts)
+}
+
+// The cuts decide, in their order. Each one that enters the region still being searched narrows
+// that to the first part around it that has some of a tied piece: left, right, in front, behind,
+// below or above. So the winner doesn't depend on how the pieces were carved into blocks.
+fn break_tie(tied: [List<Block>], blank: Block, cuts: [Block]) -> List<Block> {
+  var region = blank
+  for cut in cuts {
+    if not region.overlaps(cut) { continue }
+    region = parts_around(region, cut).first_where(part => tied.any(piece => reaches(piece, part)))
+      else panic("the cuts leave the tied pieces")
+  }
+
+  // No cut is left in the region, so it's all part of one piece.
+  tied.first_where(piece => reaches(piece, region)) else panic("the region has a tied piece")
+}
+
+fn reaches(piece: [Block], region: Block) -> Bool { piece.any(block => block.overlaps(region)) }
+
+fn girth(piece: List<Block>) -> Int {
+  hull = bounds(piece)
+  Axis.all.sum(axis => hull.along(axis).size())
+}
+
+// Returns the smallest block that holds all of a piece.
+pub fn bounds(piece: [Block]) -> Block {
+  var hull = piece[0]
+  for block in piece { hull = hull.hull(block) }
+  hull
 }

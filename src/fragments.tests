@@ -1,6 +1,7 @@
-import ./carving { first_remnant, remains, remains_by_halves }
+import ./carving { remains_cut_by_cut }
 import ./helpers { block }
-import ./workshop { Vector, cubes, is_in_one_piece }
+import ./small_cuts { SmallCut, cubes_in, small_cube }
+import ./workshop { is_in_one_piece }
 
 test "blocks are joined by a face, but not by a line or a point" {
   cube = block((0, 2), (0, 2), (0, 2))
@@ -11,22 +12,9 @@ test "blocks are joined by a face, but not by a line or a point" {
   expect fragments([]).is_empty()
 }
 
-// Cuts in a cube of 3 by 3 by 3, so that they often part it.
-type Mark = Int where 0 <= it <= 2
-type Range = (Mark, Mark)
-
-fn ends(range: Range) -> (Int, Int) { (min(range.0, range.1), max(range.0, range.1) + 1) }
-
-fn cubes_in(blocks: [Block]) -> Set<Vector> {
-  Set.of(blocks.flat_map(wood => {
-    cubes([wood.x.low, wood.y.low, wood.z.low], [wood.x.high, wood.y.high, wood.z.high])
-  }))
-}
-
-test "each fragment is one piece, and no two are" (cuts: [(Range, Range, Range); 6]) {
-  blocks = cuts.map(((x, y, z)) => block(ends(x), ends(y), ends(z)))
-  blank = block((0, 3), (0, 3), (0, 3))
-  wood = remains(blank, blocks)
+test "each fragment is one piece, and no two are" (cuts: [SmallCut; 6]) {
+  (blank, blocks) = (small_cube, cuts.map(cut => cut.block()))
+  wood = remains_cut_by_cut(blank, blocks)
   found = fragments(wood)
   expect leaves_one_piece(blank, blocks) == (found.size <= 1)
   expect cubes_in(found.join([])) == cubes_in(wood)
@@ -36,16 +24,22 @@ test "each fragment is one piece, and no two are" (cuts: [(Range, Range, Range);
   }
 }
 
-test "carving by halves leaves the same pieces, and the first of any can be found" (
-  cuts: [(Range, Range, Range); 8],
-) {
-  blocks = cuts.map(((x, y, z)) => block(ends(x), ends(y), ends(z)))
-  blank = block((0, 3), (0, 3), (0, 3))
-  plain = fragments(remains(blank, blocks))
-  halved = fragments(remains_by_halves(blank, blocks))
-  expect halved.size == plain.size
-  for at, piece in plain {
-    expect halved.any(other => cubes_in(other) == cubes_in(piece))
-    expect first_remnant(blank, blocks, plain[at..].join([])) == piece[0]
+test "a tie goes to the piece that making the cuts in order comes to first" (cuts: [SmallCut; 8]) {
+  (blank, blocks) = (small_cube, cuts.map(cut => cut.block()))
+  in_order = fragments(remains_cut_by_cut(blank, blocks))
+  for at, piece in in_order {
+    expect break_tie(in_order[at..], blank, blocks) == piece
+    expect break_tie(in_order[at..].reversed(), blank, blocks) == piece
   }
+}
+
+test "the first cut to part two tied pieces decides between them" {
+  // The cuts leave the front right and the back left of a square.
+  square = block((0, 3), (0, 3), (0, 1))
+  (front_right, back_left) = (block((2, 3), (0, 1), (0, 1)), block((0, 1), (2, 3), (0, 1)))
+  (along_y, along_x) = (block((1, 2), (0, 3), (0, 1)), block((0, 3), (1, 2), (0, 1)))
+  corners: List<Block> = [block((0, 1), (0, 1), (0, 1)), block((2, 3), (2, 3), (0, 1))]
+  pieces: List<List<Block>> = [[front_right], [back_left]]
+  expect smallest(pieces, square, [along_y, along_x, corners[0], corners[1]]) == [back_left]
+  expect smallest(pieces, square, [along_x, along_y, corners[0], corners[1]]) == [front_right]
 }

@@ -1,6 +1,6 @@
 // Each joint in a plan fits by itself. This finds the ones that spoil each other.
-import ./carving { Speck, any_holds, first_remnant, holds, is_cut_away, remains, remains_by_halves }
-import ./fragments { fragments, leaves_one_piece }
+import ./carving { Speck, any_holds, holds, is_cut_away, remains_cut_by_cut, remains_by_halves }
+import ./fragments { bounds, fragments, leaves_one_piece, smallest }
 import ./geometry { Axis, Block, Side }
 import ./machining { Cut, Mating, Part, Plan }
 import ./problem { Problem, Problems, check_each }
@@ -79,37 +79,16 @@ fn check_is_in_one_piece(plan: Plan, panel: Size) {
     (holds(part.blank, speck) and not any_holds(cuts, speck)) == has_wood(part, speck)
   }
 
-  if not leaves_one_piece(part.blank, cuts) {
-    fail breakage(plan, panel, fragments(remains_by_halves(part.blank, cuts)))
-  }
+  if not leaves_one_piece(part.blank, cuts) { fail breakage(plan, panel, cuts) }
 }
 
-fn breakage(plan: Plan, panel: Size, pieces: [List<Block>]) -> Problem {
+fn breakage(plan: Plan, panel: Size, cuts: [Block]) -> Problem {
   part = plan.parts[panel]
-  loose = bounds(smallest(pieces, part))
+  pieces = fragments(remains_by_halves(part.blank, cuts))
+  loose = bounds(smallest(pieces, part.blank, cuts))
   last = part.cuts.filter(cut => cut.block.touches(loose)).max_by(cut => cut.joint)
     else panic("only a cut can part a blank")
   refuse(plan, plan.piece.joints[last.joint], :in_pieces(panel, pieces.size, loose))
-}
-
-// On a tie, it's the piece that comes first when the cuts are made in order.
-fn smallest(pieces: [List<Block>], part: Part) -> List<Block> {
-  least = pieces.map(girth).min() else panic("there are several pieces")
-  tied = pieces.filter(piece => girth(piece) == least)
-  first = first_remnant(part.blank, part.cuts.map(cut => cut.block), tied.join([]))
-  tied.first_where(piece => piece.any(block => block.overlaps(first)))
-    else panic("that block is part of one of them")
-}
-
-fn girth(piece: List<Block>) -> Int {
-  hull = bounds(piece)
-  Axis.all.sum(axis => hull.along(axis).size())
-}
-
-fn bounds(blocks: List<Block>) -> Block {
-  var hull = blocks[0]
-  for block in blocks { hull = hull.hull(block) }
-  hull
 }
 
 // Other cuts may nick a joint, as a back's rabbet does a shelf's dado. But wherever a tongue and
@@ -207,8 +186,11 @@ fn check_has_room(plan: Plan, panel: Size) {
   for earlier, other in plan.parts[..panel] {
     if not part.blank.overlaps(other.blank) { continue }
 
+    // Carving by halves would give the same verdict, but the error's lines depend on the blocks, as
+    // `causes.is_sliver` explains. Only the cuts within the overlap are made, and those are usually
+    // few.
     shared = part.blank.common(other.blank)
-    in_the_way = remains(shared, part.cuts_in(shared) + other.cuts_in(shared))
+    in_the_way = remains_cut_by_cut(shared, part.cuts_in(shared) + other.cuts_in(shared))
     if not in_the_way.is_empty() {
       fail refuse_collision(plan, Collision { first: earlier, second: panel, shared, in_the_way })
     }

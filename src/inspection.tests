@@ -273,3 +273,22 @@ test "one of two tied pieces is named, and the last joint to touch it is marked"
     """)
     == "9 (1 2 3 4 5 6 7 8): the cuts would leave `mid` in 3 pieces, one of them within x 12..18 y 0..250 z -8..-0.1"
 }
+
+test "thick wood in the way counts as thin if the cuts, made in order, slice it thin" {
+  drawing = """
+    material liner 16
+    panel side ply x 0.. y 0..30 z 0..700
+    panel a ply x side..400 y 20..30 z 100..
+    panel b ply x side..400 y 10..30 z 150..
+    panel c ply x side..400 y 0..30 z 200..
+    panel d ply x side..400 y 0..30 z 250..
+    panel e ply x side..400 y 0..30 z 300..
+    dado ORDER, c, d, e into side depth 16 clearance 0
+    panel far ply x side..400 y 0..30 z 600..
+    dado far into side depth 6 clearance 5
+    panel inside liner x 2.. y 0..30 z 100..318
+    """
+  overlap = "`side` and `inside` run into each other, within x 2..18 y 0..30 z 100..318"
+  expect refusal(drawing.replace("ORDER", "a, b")) == "13 (1 3 4 5 6 7 8 9 10 11 12): {overlap}"
+  expect refusal(drawing.replace("ORDER, c", "c, a, b")) == "13 (1 3 4 5 6 7 8 9 10 12): {overlap}"
+}

@@ -41,7 +41,7 @@ pub type Refusal =
   | in_pieces(panel: Size, count: Size, smallest: Block)
 
 // Two panels need the same wood. `shared` is where their blanks overlap, and `in_the_way` is what
-// their cuts leave of that.
+// their cuts leave of that, as `remains_cut_by_cut` divides it.
 pub data Collision { first: Size, second: Size, shared: Block, in_the_way: List<Block> }
 
 pub fn refuse(plan: Plan, joint: Joint, refusal: Refusal) -> Problem {
