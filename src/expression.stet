@@ -20,7 +20,7 @@ pub fn is_next(tokens: Tokens) -> Bool {
     :number(_) => true
     :word(word) => not is_reserved(word)
     :symbol(symbol) => symbol == "(" or symbol == "-"
-    :end => false
+    :stray(_) | :end => false
   }
 }
 

@@ -7,6 +7,7 @@ import ./scope { Scope, Value }
 
 fn postfix(text: Str) -> Text {
   var tokens = Tokens(1, text)
+  tokens.check()
   parse(edit tokens)
     .map(term => match term {
       :number(number) => "{number.nearest(1)}"
@@ -148,6 +149,7 @@ fn Spelled.value(self) -> (Int, Int) {
 // Returns none unless all of the text is one expression. W is 36.
 fn value_of(text: Str) -> Fraction? {
   var tokens = Tokens(1, text)
+  tokens.check()
   terms = parse(edit tokens) catch _ { return none }
   if tokens.peek() is not :end { return none }
 

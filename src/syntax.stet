@@ -4,7 +4,7 @@ import ./fit { Kind }
 import ./geometry { Axis, Side }
 import ./lines { Lines }
 import ./problem { Problem, Problems, check_each }
-import ./tokens { Tokens, begins_with, has_three_dots }
+import ./tokens { Tokens, has_three_dots }
 import ./units { Unit }
 
 pub data Drawing { unit: Unit, statements: List<Statement> }
@@ -43,7 +43,7 @@ pub table Setting | is_only_for_tenons: Bool {
   shoulder        | true
 }
 
-pub data Assembly { name: Text, parameters: List<Text> = [], body: List<Statement> = [] }
+pub data Assembly { name: Text, parameters: List<Text>, body: List<Statement> = [] }
 
 pub data Placement {
   name: Text,
@@ -67,68 +67,98 @@ pub fn parse(source: [Str]) -> Drawing {
   }
 
   prove every index in 0..source.size { not has_three_dots(source[index]) }
-  if parser.open is some((line, assembly)) {
+  if parser.unclosed.last() is some(:open(line, some(assembly))) {
     fail Problems { all: [Problem { line, message: "`{assembly.name}` has no closing `}`" }] }
   }
 
-  Drawing { unit: parser.unit else :mm, statements: parser.statements }
+  Drawing { unit: parser.unit, statements: parser.statements }
 }
 
 type Parser {
-  unit: Unit? = none,
+  unit: Unit = :mm,
+  has_begun: Bool = false,  // There has been a statement, so it's too late for `units`.
   statements: List<Statement> = [],
-  open: (Int, Assembly)? = none,  // the assembly that's being read, with the line where it began
-  unclosed: Size = 0,  // the headings that still need a `}`, even those that were refused
+
+  // The headings that still need a `}`, which goes to the last of them. Only that one can be open.
+  unclosed: Deque<Heading> = Deque(),
 }
+
+type Heading =
+  // The lines below are in its assembly, which is none if its name or parameters can't be read.
+  | open(line: Int, assembly: Assembly?)
+  // It began no assembly, but still accounts for a `}`.
+  | refused
 
 fn Parser.read_line(edit self, line: Int, text: Str) {
   claim if has_three_dots(text) { fails }
 
-  // Headings and braces are paired first, so that a mistake in one isn't blamed on another.
-  closes = begins_with(text, "}") and @unclosed > 0
-  if closes { @close_assembly() }
-  if begins_with(text, "assembly") or text.cut('#').0.has('\{') { @unclosed += 1 }
-
   var tokens = Tokens(line, text)
+
+  // Headings and braces are paired first, so that a mistake in one isn't blamed on another.
+  closes = tokens.is_at("}") and not @unclosed.is_empty()
+  if closes { @close_heading() }
+  if tokens.is_at("assembly") or tokens.has("\{") { @unclosed.push_front(:refused) }
+
+  tokens.check()
   if tokens.peek() is :end { return }
 
   if tokens.eat("units") {
-    if @unit is not none or not @statements.is_empty() or @open is not none {
-      fail tokens.problem("`units` can only be the drawing's first statement")
-    }
-
-    @unit = tokens.eat_one_of(Unit.from_name) else fail tokens.expected("`mm` or `inch`")
+    @read_units(edit tokens)
   } else if tokens.eat("assembly") {
-    @open_assembly(edit tokens)
+    @open_heading(edit tokens)
   } else if tokens.eat("}") {
     if not closes { fail tokens.problem("there's no assembly to close") }
   } else {
-    statement = Statement { line, command: parse_command(edit tokens) }
-    if edit @open is some(open) { open.1.body.push(statement) } else { @statements.push(statement) }
+    @add(Statement { line, command: parse_command(edit tokens) })
   }
 
   if tokens.peek() is not :end { fail tokens.expected("the end of the line") }
 }
 
-fn Parser.open_assembly(edit self, edit tokens: Tokens) {
-  if @open is some((line, outer)) {
-    message = "`{outer.name}` has to be closed before another assembly is defined"
+fn Parser.read_units(edit self, edit tokens: Tokens) {
+  if @has_begun {
+    fail tokens.problem("`units` can only be the drawing's first statement")
+  }
+
+  @unit = tokens.eat_one_of(Unit.from_name) else fail tokens.expected("`mm` or `inch`")
+  @has_begun = true
+}
+
+// A heading counts as refused until it's opened here.
+fn Parser.open_heading(edit self, edit tokens: Tokens) {
+  edit last = @unclosed.last() else panic("this line is a heading")
+  if last is :open(line, outer) {
+    name = outer?.name else "assembly"  // One with no name goes by its keyword.
+    message = "`{name}` has to be closed before another assembly is defined"
     fail Problem { line: tokens.line, message, causes: Lines.of([line]) }
   }
 
-  // It counts as open even if its heading is wrong, since the lines below are meant to be in it.
-  @open = (tokens.line, Assembly { name: "assembly" })
+  // It's open even if the rest can't be read, since the lines below are meant to be in it.
+  @has_begun = true
+  last = :open(tokens.line, none)
+  last = :open(tokens.line, parse_heading(edit tokens))
+}
+
+fn Parser.close_heading(edit self) {
+  if @unclosed.pop_back() is some(:open(line, some(assembly))) {
+    @add(Statement { line, command: :assembly(assembly) })
+  }
+}
+
+fn Parser.add(edit self, take statement: Statement) {
+  @has_begun = true
+  if edit @unclosed.last() is some(:open(_, some(assembly))) {
+    assembly.body.push(statement)
+  } else {
+    @statements.push(statement)
+  }
+}
+
+fn parse_heading(edit tokens: Tokens) -> Assembly {
   name = parse_new_name(edit tokens)
   parameters = parse_bracketed(edit tokens, parse_new_name)
   tokens.demand("\{")
-  @open = (tokens.line, Assembly { name, parameters })
-}
-
-fn Parser.close_assembly(edit self) {
-  @unclosed -= 1
-  if @open.take() is some((line, assembly)) {
-    @statements.push(Statement { line, command: :assembly(assembly) })
-  }
+  Assembly { name, parameters }
 }
 
 fn parse_command(edit tokens: Tokens) -> Command {

@@ -238,3 +238,11 @@ test "a stray character after a `}` doesn't get the next heading blamed" {
     """)
     == ["4: `;` has no meaning here"]
 }
+
+test "a heading whose name can't be read still opens an assembly, and counts as a statement" {
+  expect complaints("assembly a(w \{\nassembly b \{\n}\n}\nunits mm") == [
+    "1: expected `)`, but found `\{`",
+    "2: `assembly` has to be closed before another assembly is defined",
+    "5: `units` can only be the drawing's first statement",
+  ]
+}

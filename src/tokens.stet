@@ -3,14 +3,16 @@ import scan
 import unicode
 import ./problem { Problem }
 
-// A word may be a path with dots in it, such as `drawer.front`.
-pub type Token = word(Text) | number(Text) | symbol(Text) | end
+// A word may be a path with dots in it, such as `drawer.front`. A stray character is one that
+// has no meaning in a drawing.
+pub type Token = word(Text) | number(Text) | symbol(Text) | stray(Char) | end
 
 // A line's tokens, and how many of them have been read.
 pub type Tokens {
   pub readonly line: Int,
   all: List<Token>,
   follows_space: List<Bool>,  // for each token
+  mistake: Text?,             // the first thing that's wrong with how the line is spelled
   read: Size = 0,
 }
 
@@ -22,51 +24,64 @@ fn starts_name(c: Char) -> Bool { c == '_' or unicode.is_letter(c) }
 // Dots in the line's comment don't count.
 pub spec fn has_three_dots(text: Str) -> Bool { text.cut('#').0.contains("...") }
 
+// Even a line with a mistake in it has tokens, so that its braces can be paired. Call `check`
+// before reading them as a statement.
 pub fn Tokens.new(line: Int, text: Str) -> Tokens {
-  claim if has_three_dots(text) { fails }
+  claim if has_three_dots(text) { result.mistake is not none }
 
   (code, comment) = text.cut('#')
-
-  // A number may begin with its point, so `0...300` would end at 0.3.
-  if code.contains("...") {
-    message = "there are too many dots in a row. A range has two, as in `0..300` or `0..0.75`"
-    fail Problem { line, message }
-  }
-
-  var input = scan.new(text, scan.Comments { line: "#" }), all = List<Token>()
-  var follows_space = List<Bool>(), last_end = 0
+  var input = scan.new(code), all = List<Token>(), follows_space = List<Bool>(), last_end = 0
+  var mistake = too_many_dots(code)
   while input.skip_to_token() is not none {
     follows_space.push(input.offset() > last_end)
-    all.push(next_token(edit input, line))
+    token = next_token(edit input)
+    if mistake is none { mistake = misspelling(token, input) }
+    all.push(token)
     last_end = input.offset()
   }
 
-  if comment is some(remark) { check_hides_nothing(line, remark) }
-  Tokens { line, all, follows_space }
+  Tokens { line, all, follows_space, mistake: mistake else hidden_line(comment else "") }
 }
 
-// Whether a line's first token is this word or symbol, whatever comes after it.
-pub fn begins_with(text: Str, wanted: Str) -> Bool {
-  var input = scan.new(text, scan.Comments { line: "#" })
-  _ = input.skip_to_token()
-  first = next_token(edit input, 1) catch _ { return false }
-  first is :word(found) | :symbol(found) and found == wanted
+pub fn Tokens.check(self) {
+  if @mistake is some(message) { fail @problem(message) }
+}
+
+// A number may begin with its point, so `0...300` would end at 0.3.
+fn too_many_dots(code: Str) -> Text? {
+  if not code.contains("...") { return none }
+  "there are too many dots in a row. A range has two, as in `0..300` or `0..0.75`"
+}
+
+// `rest` is just past the token.
+fn misspelling(token: Token, rest: scan.Scanner) -> Text? {
+  match token {
+    :stray(c) => "{quoted(c)} has no meaning here"
+    :number(number) if not number.has('.') and is_before_dashed_fraction(rest) => {
+      "a number like `1-1/2` can be read two ways. Write it as `1 1/2` or as `1 - 1/2`"
+    }
+    else => none
+  }
 }
 
 // Only LF ends a line here, but an editor may show what follows any of these as the next one.
-fn check_hides_nothing(line: Int, comment: Str) {
+fn hidden_line(comment: Str) -> Text? {
   for c in comment.trim_end().chars {
     if c is '\r' | '\u{b}' | '\u{c}' | '\u{85}' | '\u{2028}' | '\u{2029}' {
-      message =
-        "{code_of(c)} looks like a line break, but doesn't end this comment. Start a new line there"
-      fail Problem { line, message }
+      return "{code_of(c)} looks like a line break, but doesn't end this comment. Start a new line there"
     }
   }
+
+  none
+}
+
+fn quoted(c: Char) -> Text {
+  if unicode.is_printable(c) { "`{c}`" } else { code_of(c) }
 }
 
 fn code_of(c: Char) -> Text { "U+{Int(c).hex(4)}" }
 
-fn next_token(edit input: scan.Scanner, line: Int) -> Token {
+fn next_token(edit input: scan.Scanner) -> Token {
   for symbol in symbols {
     if input.eat(symbol) { return :symbol(symbol) }
   }
@@ -82,18 +97,10 @@ fn next_token(edit input: scan.Scanner, line: Int) -> Token {
 
   input.skip_while(digits)
   if eat_dot_before(edit input, c => c.is_digit()) { input.skip_while(digits) }
-  if input.offset() == start {
-    shown = if unicode.is_printable(first) { "`{first}`" } else { code_of(first) }
-    fail Problem { line, message: "{shown} has no meaning here" }
-  }
+  if input.offset() > start { return :number(input.text_since(start)) }
 
-  number = input.text_since(start)
-  if not number.has('.') and is_before_dashed_fraction(input) {
-    message = "a number like `1-1/2` can be read two ways. Write it as `1 1/2` or as `1 - 1/2`"
-    fail Problem { line, message }
-  }
-
-  :number(number)
+  _ = input.next()
+  :stray(first)
 }
 
 // Woodworkers often write 1-1/2 for one and a half, which arithmetic would take for a half.
@@ -117,9 +124,19 @@ pub fn Tokens.is_spaced(self) -> Bool { @follows_space[@read..].first_items(2).h
 
 pub fn Tokens.skip(edit self) { @read += 1 }
 
+// Whether this word or symbol comes next.
+pub fn Tokens.is_at(self, text: Str) -> Bool {
+  @ahead() is [:word(next) | :symbol(next), ..] and next == text
+}
+
+// Whether this symbol is anywhere in the line.
+pub fn Tokens.has(self, symbol: Str) -> Bool {
+  @all.any(token => token is :symbol(found) and found == symbol)
+}
+
 // Reads this word or symbol if it comes next.
 pub fn Tokens.eat(edit self, text: Str) -> Bool {
-  is_next = @peek() is :word(next) | :symbol(next) and next == text
+  is_next = @is_at(text)
   if is_next { @skip() }
   is_next
 }
@@ -141,6 +158,7 @@ pub fn Tokens.problem(self, message: Str) -> Problem { Problem { line: @line, me
 pub fn Tokens.expected(self, wanted: Str) -> Problem {
   @problem(match @peek() {
     :word(text) | :number(text) | :symbol(text) => "expected {wanted}, but found `{text}`"
+    :stray(c) => "expected {wanted}, but found {quoted(c)}"
     :end => "expected {wanted}, but the line ends"
   })
 }
