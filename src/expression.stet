@@ -101,40 +101,62 @@ fn add_factor(edit tokens: Tokens, edit terms: List<Term>, after: After) {
   }
 }
 
-// Reads `18.2`, `3/4` or `1 1/2`. In `600 18/2` and `W/2 1/8`, an operator has been left out.
+const missing_operator = "two numbers need an operator between them, unless they're a whole number and a proper fraction, as in `1 1/2`"
+
+// Reads `1 1/2`, `3/4` or `18.2`, as far as what it comes after allows.
 fn add_number(edit tokens: Tokens, edit terms: List<Term>, after: After) {
-  whole = add_digits(edit tokens, edit terms, "a number")
-  is_numerator = tokens.ahead() is [:symbol("/"), :number(_), ..] and not tokens.is_spaced()
-  if is_numerator and after == :spaced_operator {
-    tokens.skip()
-    add_number(edit tokens, edit terms, :unspaced_slash)
-    terms.push(:operator(:divide))
-    return
+  if after != :unspaced_slash and tokens.ahead() is [_, :number(_), ..] {
+    return add_mixed_number(edit tokens, edit terms)
   }
 
-  :number(next) = tokens.peek() else return
-  has_leading_zero = next.starts_with("0")  // as in `2 000 / 2`
-
-  numerator = add_digits(edit tokens, edit terms, "a numerator")
-  tokens.demand("/")
-  denominator = add_digits(edit tokens, edit terms, "a denominator")
-  is_proper = numerator is some(above) and denominator is some(below) and above < below
-  if after == :unspaced_slash or whole is none or not is_proper or has_leading_zero {
-    fail tokens.problem(
-      "two numbers need an operator between them, unless they're a whole number and a proper fraction, as in `1 1/2`"
-    )
+  if after == :spaced_operator and is_at_unspaced_fraction(tokens) {
+    _ = add_fraction(edit tokens, edit terms)
+  } else {
+    _ = add_numeral(edit tokens, edit terms, "a number")
   }
 
-  terms.push(:operator(:divide))
+  // As in `W/2 1/8`, this one can't begin a mixed number. A mistake in the fraction is told first.
+  if tokens.peek() is :number(_) {
+    _ = add_fraction(edit tokens, edit terms)
+    fail tokens.problem(missing_operator)
+  }
+}
+
+fn is_at_unspaced_fraction(tokens: Tokens) -> Bool {
+  tokens.ahead() is [:number(_), :symbol("/"), :number(_), ..] and not tokens.is_spaced(ahead: 1)
+}
+
+fn add_mixed_number(edit tokens: Tokens, edit terms: List<Term>) {
+  whole = add_numeral(edit tokens, edit terms, "a number")
+  (numerator, denominator) = add_fraction(edit tokens, edit terms)
+  if not is_mixed_number(whole, numerator, denominator) { fail tokens.problem(missing_operator) }
   terms.push(:operator(:add))
 }
 
-// Returns their value too, unless they have a point.
-fn add_digits(edit tokens: Tokens, edit terms: List<Term>, wanted: Str) -> Int? {
+// In anything else of that shape, it's likelier that an operator has been left out.
+fn is_mixed_number(whole: Str, numerator: Str, denominator: Str) -> Bool {
+  if whole.has('.') { return false }              // as in `18.2 1/2`
+  if numerator.starts_with("0") { return false }  // as in `2 000 / 2`
+
+  // The fraction has to be proper, unlike that of `600 18/2`.
+  numerator.to_int() is some(above) and denominator.to_int() is some(below) and above < below
+}
+
+// Returns its two numerals, as they're written.
+fn add_fraction(edit tokens: Tokens, edit terms: List<Term>) -> (Text, Text) {
+  numerator = add_numeral(edit tokens, edit terms, "a numerator")
+  tokens.demand("/")
+  denominator = add_numeral(edit tokens, edit terms, "a denominator")
+  terms.push(:operator(:divide))
+  (numerator, denominator)
+}
+
+// Returns it as it's written.
+fn add_numeral(edit tokens: Tokens, edit terms: List<Term>, wanted: Str) -> Text {
   :number(digits) = tokens.peek() else fail tokens.expected(wanted)
   terms.push(number(tokens, digits))
   tokens.skip()
-  digits.to_int()
+  digits
 }
 
 fn number(tokens: Tokens, digits: Str) -> Term {

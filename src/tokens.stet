@@ -119,8 +119,10 @@ pub fn Tokens.peek(self) -> Token { @all.get(@read) else :end }
 
 pub fn Tokens.ahead(self) -> [Token] { @all[@read..] }
 
-// Whether the next token has a space on either side of it, or both.
-pub fn Tokens.is_spaced(self) -> Bool { @follows_space[@read..].first_items(2).has(true) }
+// Whether the next token, or one that's `ahead` of it, has a space on either side, or both.
+pub fn Tokens.is_spaced(self, ahead: Size = 0) -> Bool {
+  @follows_space[@read + ahead..].first_items(2).has(true)
+}
 
 pub fn Tokens.skip(edit self) { @read += 1 }
 
