@@ -3,18 +3,19 @@ import ./expression { Expression }
 import ./geometry { Axis, Block, Side, Span, third_axis }
 import ./lines { Lines }
 import ./piece {
-  Joint, Length, Panel, Piece, has_placed, has_slid, have_moved_together, is_carried,
+  Extent, Joint, Length, Panel, Piece, Position, has_placed, has_slid, have_moved_together,
+  is_carried,
 }
 import ./problem { Problem }
 import ./rotation { Rotation, length }
-import ./scope { Assembly, Extent, Material, Scope, Value }
+import ./scope { Assembly, Material, Scope, Value }
 import ./syntax { Command, Drawing, Joints, Placement, Range, Setting, Statement, Turn }
 
 // Fails at the first problem, since later lines may build on the one that's wrong.
 pub fn build(drawing: Drawing) -> Piece { run_all(drawing.statements, Scope(drawing.unit)).piece }
 
-// `extents` has the space that each placed assembly takes up, including those within others.
-type Builder { scope: Scope, piece: Piece, extents: Map<Text, Block> = Map() }
+// `outlines` has the space that each placed assembly takes up, including those within others.
+type Builder { scope: Scope, piece: Piece, outlines: Map<Text, Block> = Map() }
 
 fn run_all(statements: [Statement], take scope: Scope) -> Builder fails Problem {
   unit = scope.unit
@@ -57,28 +58,31 @@ fn Builder.add_panel(edit self, panel: syntax.Panel) {
   // The panel is as thick as its stock measures.
   claim if succeeds and (old @scope).material(panel.material) returns stock {
     @piece.panels.last() is some(added)
-      and length(added.drawn, added.thin_axis) == stock.thickness.steps
+      and length(added.drawn.block, added.thin_axis) == stock.thickness.steps
   }
 
   claim if succeeds {
-    @piece.panels.last() is some(added) and avoids_far_sides(old @scope, panel.ranges, added.drawn)
+    @piece.panels.last() is some(added)
+      and avoids_far_sides(old @scope, panel.ranges, added.drawn.block)
   }
 
   material = @scope.material(panel.material)
   [thin_axis] = panel.ranges.filter((_, range) => range is not :between(_, _)).keys()
     else fail @scope.problem("exactly one range has to be open, as in `x 0..`, for the thickness")
 
-  nowhere = Span { low: 0, high: 0 }
-  var drawn = Block { x: nowhere, y: nowhere, z: nowhere }, sources = Map<Axis, Lines>()
+  var positions = Map<Axis, Position>()
   for axis, range in panel.ranges {
-    (span, lines) = @span(axis, range, material.thickness)
-    drawn = drawn.spanning(axis, span)
-    sources[axis] = lines.union(Lines.of_range(@scope.line, axis))
+    position = @position(axis, range, material.thickness)
+    positions[axis] = Position {
+      ..position,
+      sources: position.sources.union(Lines.of_range(@scope.line, axis)),
+    }
   }
 
-  @check_bare_names(panel.ranges, Extent { block: drawn, sources })
+  drawn = Extent(positions)
+  @check_bare_names(panel.ranges, drawn)
 
-  grain = panel.grain else longer_axis(drawn, thin_axis)
+  grain = panel.grain else longer_axis(drawn.block, thin_axis)
   if grain == thin_axis {
     fail @scope.problem("the grain can't run along {grain.name}, through the panel's thickness")
   }
@@ -90,7 +94,6 @@ fn Builder.add_panel(edit self, panel: syntax.Panel) {
     thin_axis,
     grain,
     trail: [@scope.line],
-    sources,
     material_lines: material.thickness.sources,
   })
 }
@@ -98,7 +101,8 @@ fn Builder.add_panel(edit self, panel: syntax.Panel) {
 spec fn has_grain(panel: Panel, asked: Axis?) -> Bool {
   if asked is some(axis) { return panel.grain == axis }
   every axis: Axis {
-    axis == panel.thin_axis or length(panel.drawn, axis) <= length(panel.drawn, panel.grain)
+    axis == panel.thin_axis
+      or length(panel.drawn.block, axis) <= length(panel.drawn.block, panel.grain)
   }
 }
 
@@ -133,8 +137,7 @@ fn Builder.keep(edit self, take panel: Panel) {
   claim identical(@piece.joints, old @piece.joints)
   claim if succeeds { identical(@piece.panels, old @piece.panels + [old panel]) }
 
-  drawn = Extent { block: panel.drawn, sources: panel.sources }
-  @scope.define(panel.name, :panel(@piece.panels.size, drawn))
+  @scope.define(panel.name, :panel(@piece.panels.size, panel.drawn))
   @piece.panels.push(panel)
 }
 
@@ -146,8 +149,10 @@ fn longer_axis(drawn: Block, thin_axis: Axis) -> Axis {
 }
 
 // Works out a range. One that's open at an end is given the length `size`.
-fn Builder.span(self, axis: Axis, range: Range, size: Length) -> (Span, Lines) {
-  claim if succeeds and range is not :between(_, _) { result.0.high - result.0.low == size.steps }
+fn Builder.position(self, axis: Axis, range: Range, size: Length) -> Position {
+  claim if succeeds and range is not :between(_, _) {
+    result.span.high - result.span.low == size.steps
+  }
 
   (span, lines) = match range {
     :between(start, end) => {
@@ -174,7 +179,7 @@ fn Builder.span(self, axis: Axis, range: Range, size: Length) -> (Span, Lines) {
     fail @scope.problem("the range `{axis.name} {unit.span_text(span)}` is empty", lines)
   }
 
-  (span, lines)
+  Position { span, sources: lines }
 }
 
 // Refuses the first bare name whose side faces away from the whole of its range.
@@ -264,16 +269,17 @@ fn Builder.add_assembly(
 
   first =
     inner.piece.panels.first() else fail @scope.problem("`{placement.assembly}` has no panels")
-  var extent = first.drawn
-  for panel in inner.piece.panels { extent = extent.hull(panel.drawn) }
+  var outline = first.drawn.block
+  for panel in inner.piece.panels { outline = outline.hull(panel.drawn.block) }
 
-  Extent { block: target, sources } = @destination(placement, inner.piece, extent, angle_lines)
-
-  // The outer size brings in every panel's lines, so these sources serve for all that's inside.
-  @keep_extent(placement.name, Extent { block: target, sources })
-  for name, block in inner.extents {
-    within = Extent { block: block.carried(extent, target), sources: copy sources }
-    @keep_extent("{placement.name}.{name}", within)
+  // The outer size brings in every panel's lines, so the target's serve for all that's inside.
+  target = @destination(placement, inner.piece, outline, angle_lines)
+  @keep_assembly(placement.name, target)
+  for name, block in inner.outlines {
+    @keep_assembly("{placement.name}.{name}", Extent {
+      ..target,
+      block: block.carried(outline, target.block),
+    })
   }
 
   offset = @piece.panels.size
@@ -282,42 +288,39 @@ fn Builder.add_assembly(
     invariant @piece.panels.size == offset + done
       and identical(@piece.panels[..offset], old @piece.panels[..])
     invariant every index in 0..done {
-      has_slid(inner.piece.panels[index], extent, target, @piece.panels[offset + index])
+      has_slid(inner.piece.panels[index], outline, target.block, @piece.panels[offset + index])
     }
 
     @keep(Panel {
       ..panel,
       name: "{placement.name}.{panel.name}",
-      drawn: panel.drawn.carried(extent, target),
+      drawn: Extent { ..target, block: panel.drawn.block.carried(outline, target.block) },
       trail: [@scope.line] + panel.trail,
-      sources: copy sources,
     })
   }
 }
 
-// Returns where a placement's ranges put a turned assembly, whose outer size is `extent`.
+// Returns where a placement's ranges put a turned assembly, whose outer size is `outline`.
 fn Builder.destination(
   self,
   placement: Placement,
   inner: Piece,
-  extent: Block,
+  outline: Block,
   angle_lines: Lines,
 ) -> Extent {
   claim if succeeds { avoids_far_sides(@scope, placement.ranges, result.block) }
 
-  var target = extent, sources = Map<Axis, Lines>()
+  var positions = Map<Axis, Position>()
   for axis in Axis.all {
     // Every panel has a say in the outer size, since a wrong number may be why it isn't outermost.
-    var size = Length { steps: extent.along(axis).size(), sources: angle_lines }
-    for panel in inner.panels { size.sources.add_all(panel.lines_along(axis)) }
+    var size = Length { steps: outline.along(axis).size(), sources: angle_lines }
+    for panel in inner.panels { size.sources.add_all(panel.drawn.lines_along(axis)) }
 
     range: Range = placement.ranges.get(axis) else :from([:number(@scope.unit.to_fraction(0))])
-    (span, lines) = @span(axis, range, size)
-    target = target.spanning(axis, span)
-    sources[axis] = lines
+    positions[axis] = @position(axis, range, size)
   }
 
-  destination = Extent { block: target, sources }
+  destination = Extent(positions)
   @check_bare_names(placement.ranges, destination)
   destination
 }
@@ -367,10 +370,10 @@ fn Builder.turn(edit self, turn: Rotation) {
 
   @piece.panels = @piece.panels.map(panel => panel.turned(turn))
   @piece.joints = @piece.joints.map(joint => joint.turned(turn))
-  for _, edit extent in @extents { extent = turn.block(extent) }
+  for _, edit outline in @outlines { outline = turn.block(outline) }
 }
 
-fn Builder.keep_extent(edit self, name: Str, extent: Extent) {
+fn Builder.keep_assembly(edit self, name: Str, extent: Extent) {
   @scope.define(name, :placed(extent))
-  @extents[name] = extent.block
+  @outlines[name] = extent.block
 }

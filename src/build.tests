@@ -16,7 +16,7 @@ test "panels are placed by their measured thickness, and against each other" {
     panel right ply x ..width     y 0..back(left)    z 0..700 grain y
     panel shelf ply x left..right y ply..half        z ..top(left) - 100
     """)
-  expect piece.panels.map(panel => panel.drawn) == [
+  expect piece.panels.map(panel => panel.drawn.block) == [
     block((0, 18_200), (0, 300_000), (0, 700_000)),
     block((581_800, 600_000), (0, 300_000), (0, 700_000)),
     block((18_200, 581_800), (18_200, 300_000), (581_800, 600_000)),
@@ -114,7 +114,7 @@ test "each use of an assembly has its own sizes, stock and joints" {
     place a = corner(200, ply)
     place b = corner(400 * width, thin) x a + 5.. y ..1000 z a.base..
     """)
-  expect piece.panels.map(panel => (panel.name, panel.material, panel.drawn)) == [
+  expect piece.panels.map(panel => (panel.name, panel.material, panel.drawn.block)) == [
     ("a.side", "ply", block((0, 18_000), (0, 300_000), (0, 100_000))),
     ("a.base", "ply", block((18_000, 200_000), (0, 300_000), (10_000, 28_000))),
     ("b.side", "thin", block((205_000, 217_000), (700_000, 1_000_000), (28_000, 128_000))),
@@ -136,7 +136,8 @@ test "assemblies nest, and their panels can be joined from outside" {
     panel end ply x all.. y 0..depth z bottom(all.high)..top(all)
     dado all.high.base into end depth 6
     """)
-  expect piece.panels[4].drawn == block((200_000, 218_000), (0, 300_000), (1_100_000, 1_200_000))
+  expect piece.panels[4].drawn.block
+    == block((200_000, 218_000), (0, 300_000), (1_100_000, 1_200_000))
   expect piece.joints.map(joint => (joint.guest, joint.host)) == [(1, 0), (3, 2), (3, 4)]
 }
 
@@ -293,7 +294,7 @@ test "a range that's left out is `0..`" (below: Tenths, above: Tenths, turn: Axi
 
 test "a turned assembly takes its thicknesses and its grain with it" {
   piece = built("{corner}\nplace a = corner(200, ply) turn z {each("90", "-270", "5 * 90")} x ..0")
-  expect piece.panels.map(panel => (panel.drawn, panel.thin_axis, panel.grain)) == [
+  expect piece.panels.map(panel => (panel.drawn.block, panel.thin_axis, panel.grain)) == [
     (block((-300_000, 0), (0, 18_000), (0, 100_000)), :y, :x),
     (block((-300_000, 0), (18_000, 200_000), (10_000, 28_000)), :z, :x),
   ]
@@ -301,7 +302,7 @@ test "a turned assembly takes its thicknesses and its grain with it" {
 
 test "turns are made in the order that they're written" {
   piece = built("{corner}\nplace a = corner(200, ply) turn z 90 turn x 90")
-  expect piece.panels[0].drawn == block((0, 300_000), (0, 100_000), (0, 18_000))
+  expect piece.panels[0].drawn.block == block((0, 300_000), (0, 100_000), (0, 18_000))
   expect complaint("{corner}\nplace a = corner(200, ply) turn z {each("45", "90.5")}")
     == "9: a turn has to be a multiple of 90 degrees"
 }
@@ -316,7 +317,7 @@ test "an assembly within a turned one can still be measured" {
     place all = pair turn z 90
     panel lid ply x left(all.near)..right(all.near) y 0..10 z all..
     """)
-  expect piece.panels[4].drawn.x == Span { low: 300_000, high: 600_000 }
+  expect piece.panels[4].drawn.block.x == Span { low: 300_000, high: 600_000 }
 }
 
 test "a number that's measured from a panel points to the lines that put the panel there" {

@@ -20,9 +20,9 @@ fn what_led_to(plan: Plan, joint: Joint, refusal: Refusal) -> Lines {
       on_every_axis(axis => where_both_are_drawn(plan, joint, axis))
     :face_against_host => where_both_are_drawn(plan, joint, guest.thin_axis)
 
-    :flush_with_edge => guest.lines_along(guest.thin_axis)
+    :flush_with_edge => guest.drawn.lines_along(guest.thin_axis)
     :notch_off_end(lengthwise) => {
-      guest.lines_along(lengthwise).union(which_edge_is_joined(plan, joint))
+      guest.drawn.lines_along(lengthwise).union(which_edge_is_joined(plan, joint))
     }
 
     :joined_twice(earlier) => Lines.of([plan.piece.joints[earlier.joint].line])
@@ -71,7 +71,7 @@ pub fn line_of_collision(plan: Plan, collision: Collision) -> Int {
     else panic("panels have different trails")
   for panel in [collision.first, collision.second] {
     for tongue in plan.parts[panel].tongues {
-      added = plan.piece.panels[panel].drawn.beside(tongue.edge, tongue.length)
+      added = plan.piece.panels[panel].drawn.block.beside(tongue.edge, tongue.length)
       if added.along(tongue.edge.axis).overlaps(collision.shared.along(tongue.edge.axis)) {
         line = max(line, plan.piece.joints[tongue.joint].line)
       }
@@ -107,7 +107,7 @@ fn on_every_axis(lines_along: fn(Axis) -> Lines) -> Lines {
 // The parts of a joint's two panels that show, without any tongues.
 fn where_both_are_drawn(plan: Plan, joint: Joint, axis: Axis) -> Lines {
   (guest, host) = (plan.piece.panels[joint.guest], plan.piece.panels[joint.host])
-  guest.lines_along(axis).union(host.lines_along(axis))
+  guest.drawn.lines_along(axis).union(host.drawn.lines_along(axis))
 }
 
 // The lines where one number could take a joint around a corner of its guest, as a turn's angle
@@ -125,7 +125,7 @@ fn which_edge_is_joined(plan: Plan, joint: Joint) -> Lines {
 // That's its depth, unless it's a through tenon, which is as long as its host is deep.
 fn how_long_tongue_is(plan: Plan, joint: Joint, axis: Axis) -> Lines {
   if joint.depth is some(depth) { return depth.sources }
-  plan.piece.panels[joint.host].lines_along(axis).union(Lines.of([joint.line]))
+  plan.piece.panels[joint.host].drawn.lines_along(axis).union(Lines.of([joint.line]))
 }
 
 // `axis` is the one that the tongue enters by.
@@ -156,7 +156,7 @@ fn how_tongue_is_trimmed(plan: Plan, joint: Joint, axis: Axis) -> Lines {
 
 // A blank includes its tongues. Which edges have those depends on where the panel's hosts are.
 fn where_blank_lies(plan: Plan, panel: Size, axis: Axis) -> Lines {
-  var lines = plan.piece.panels[panel].lines_along(axis)
+  var lines = plan.piece.panels[panel].drawn.lines_along(axis)
   for tongue in plan.parts[panel].tongues {
     joint = plan.piece.joints[tongue.joint]
     if tongue.edge.axis == axis {
@@ -177,7 +177,8 @@ fn what_tongue_keeps(plan: Plan, joint: Joint, axis: Axis) -> Lines {
 
 // A tenon is measured from its panel as drawn.
 fn what_tenon_keeps(plan: Plan, joint: Joint, axis: Axis) -> Lines {
-  plan.piece.panels[joint.guest].lines_along(axis).union(how_tongue_is_trimmed(plan, joint, axis))
+  plan.piece.panels[joint.guest].drawn.lines_along(axis)
+    .union(how_tongue_is_trimmed(plan, joint, axis))
 }
 
 // `axes` are those on which a joint's tongue differs from the earlier one on its edge.
@@ -186,10 +187,10 @@ fn why_shapes_differ(plan: Plan, joint: Joint, earlier: Tongue, axes: [Axis]) ->
   var lines = Lines.of([other.line])
   for each in [joint, other] {
     // Either host may have been meant for another edge.
-    lines.add_all(plan.piece.panels[each.host].lines_along(earlier.edge.axis))
+    lines.add_all(plan.piece.panels[each.host].drawn.lines_along(earlier.edge.axis))
     lines.add_all(which_edge_is_joined(plan, each))
     for axis in axes {
-      lines.add_all(guest.lines_along(axis).union(how_tongue_is_trimmed(plan, each, axis)))
+      lines.add_all(guest.drawn.lines_along(axis).union(how_tongue_is_trimmed(plan, each, axis)))
     }
   }
 

@@ -56,7 +56,7 @@ pub fn plan(take piece: Piece) -> Plan {
   // The cuts leave each panel with its body and its tongues, less its sockets, cheeks and notches.
   claim if succeeds { is_carved(result) }
 
-  parts = piece.panels.map(panel => Part { blank: panel.drawn, body: panel.drawn })
+  parts = piece.panels.map(panel => Part { blank: panel.drawn.block, body: panel.drawn.block })
   var plan = Plan { piece, parts }
 
   // A socket's length depends on its guest's other tongues, so every tongue comes first.
@@ -101,7 +101,7 @@ fn Plan.add_tongue(edit self, index: Size) {
   @check_edge_is_free(joint, tongue)
   @check_shapes_agree(joint, edge)
 
-  added = @piece.panels[joint.guest].drawn.beside(edge, tongue.length)
+  added = @piece.panels[joint.guest].drawn.block.beside(edge, tongue.length)
   edit part = @parts[joint.guest]
   part.blank = part.blank.hull(added)
   if joint.kind != :tenon { part.body = part.body.hull(added) }
@@ -110,7 +110,7 @@ fn Plan.add_tongue(edit self, index: Size) {
 
 // A through tenon ends flush with the far side of its host.
 fn Plan.tongue_length(self, joint: Joint, edge: Side) -> Int {
-  joint.depth?.steps else @piece.panels[joint.host].drawn.along(edge.axis).size()
+  joint.depth?.steps else @piece.panels[joint.host].drawn.block.along(edge.axis).size()
 }
 
 // Returns the edge of the guest that's drawn against the host.
@@ -127,7 +127,7 @@ fn Plan.meeting_edge(self, joint: Joint) -> Side {
 
 fn edge_against(guest: Panel, host: Panel) -> Side? {
   Side.all.first_where(
-    edge => edge.axis != guest.thin_axis and lies_on(guest.drawn, edge, host.drawn)
+    edge => edge.axis != guest.thin_axis and lies_on(guest.drawn.block, edge, host.drawn.block)
   )
 }
 
@@ -138,18 +138,21 @@ fn lies_on(block: Block, side: Side, other: Block) -> Bool {
 
 // Says how a guest stands, given that none of its edges is against its host.
 fn why_not_against(guest: Panel, host: Panel) -> Refusal {
-  common = guest.drawn.common(host.drawn)
-  if guest.drawn.overlaps(host.drawn) {
-    axis = guest.drawn.entry_axis(host.drawn)
+  common = guest.drawn.block.common(host.drawn.block)
+  if guest.drawn.block.overlaps(host.drawn.block) {
+    axis = guest.drawn.block.entry_axis(host.drawn.block)
     return :overlap(axis, common.along(axis).size())
   }
 
-  if not guest.drawn.touches(host.drawn) {
+  if not guest.drawn.block.touches(host.drawn.block) {
     axis = common.thinnest_axis()
     return :gap(axis, -common.along(axis).size())
   }
 
-  if Side.all.any(side => lies_on(guest.drawn, side, host.drawn)) { return :face_against_host }
+  if Side.all.any(side => lies_on(guest.drawn.block, side, host.drawn.block)) {
+    return :face_against_host
+  }
+
   :only_at_corner
 }
 
@@ -201,8 +204,8 @@ fn Plan.check_shapes_agree(self, joint: Joint, edge: Side) {
 
   first = @parts[joint.guest].tongue_on(edge) else return
   (guest, other) = (@piece.panels[joint.guest], @piece.joints[first.joint])
-  ours = trimmed(guest.drawn, edge, guest.thin_axis, joint)
-  theirs = trimmed(guest.drawn, edge, guest.thin_axis, other)
+  ours = trimmed(guest.drawn.block, edge, guest.thin_axis, joint)
+  theirs = trimmed(guest.drawn.block, edge, guest.thin_axis, other)
   prove is_asked_for(@piece, joint.guest, @parts[joint.guest], first)
   prove (ours == theirs) == are_alike(joint, other, guest)
   if ours == theirs { return }
@@ -269,19 +272,19 @@ fn Plan.finished_tongue(self, joint: Joint, edge: Side) -> Block {
   proved require has_stock_for(@piece, @parts, joint, edge)
   claim if succeeds {
     is_tongue_for(joint, @piece.panels[joint.guest], @parts[joint.guest], edge, result)
-      and result.overlaps(@piece.panels[joint.host].drawn)
+      and result.overlaps(@piece.panels[joint.host].drawn.block)
   }
 
   (guest, host) = (@piece.panels[joint.guest], @piece.panels[joint.host])
-  stock = guest.drawn.beside(edge, @tongue_length(joint, edge))
+  stock = guest.drawn.block.beside(edge, @tongue_length(joint, edge))
   tongue = if joint.kind == :tenon {
     @shaped_tenon(joint, edge, stock)
   } else {
     @shaped_tongue(joint, edge, stock)
   }
 
-  if not tongue.overlaps(host.drawn) {
-    fail refuse(self, joint, :misses_host(tongue.common(host.drawn).thinnest_axis()))
+  if not tongue.overlaps(host.drawn.block) {
+    fail refuse(self, joint, :misses_host(tongue.common(host.drawn.block).thinnest_axis()))
   }
 
   tongue

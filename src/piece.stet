@@ -1,6 +1,6 @@
 // A piece as it stands assembled, with each dimension worked out. Lengths are in the unit's steps.
 import ./fit { Kind }
-import ./geometry { Axis, Block, Side }
+import ./geometry { Axis, Block, Side, Span }
 import ./lines { Lines }
 import ./rotation { Rotation, inset, length }
 import ./units { Unit }
@@ -9,33 +9,54 @@ pub data Piece { unit: Unit, panels: List<Panel> = [], joints: List<Joint> = [] 
 
 pub data Length { steps: Int, sources: Lines }
 
+// Where something lies along one axis, and the lines that decide that.
+pub data Position { span: Span, sources: Lines }
+
+// The space that a panel or a placed assembly takes up, and the lines that decide it on each axis.
+pub data Extent { block: Block, sources: [Lines; 3] }
+
+// There has to be a position for each axis.
+pub fn Extent.new(positions: Map<Axis, Position>) -> Extent {
+  (some(x), some(y), some(z)) =
+    (positions.get(:x), positions.get(:y), positions.get(:z)) else panic("an axis has no position")
+  Extent {
+    block: Block { x: x.span, y: y.span, z: z.span },
+    sources: [x.sources, y.sources, z.sources],
+  }
+}
+
+pub fn Extent.lines_along(self, axis: Axis) -> Lines { @sources[Int(axis)] }
+
+fn Extent.turned(self, turn: Rotation) -> Extent {
+  sources = [@lines_along(turn.x.axis), @lines_along(turn.y.axis), @lines_along(turn.z.axis)]
+  Extent { block: turn.block(@block), sources }
+}
+
 pub data Panel {
   name: Text,
   material: Text,
-  drawn: Block,  // the part that shows, without any tongues
+  drawn: Extent,  // the part that shows, without any tongues
   thin_axis: Axis,
   grain: Axis,
   trail: List<Int>,  // the `place` lines that it came through, outermost first, and then its own
-  sources: Map<Axis, Lines>,  // the lines that decide where it lies along each axis
   material_lines: Lines,  // those that give its thickness, wherever it lies
-} where grain != thin_axis and drawn.is_solid()
+} where grain != thin_axis and drawn.block.is_solid()
 
 pub fn Panel.turned(self, turn: Rotation) -> Panel {
-  claim is_same_wood(self, turn, result) and result.drawn == turn.block(@drawn)
+  claim is_same_wood(self, turn, result) and result.drawn.block == turn.block(@drawn.block)
 
   Panel {
     ..self,
-    drawn: turn.block(@drawn),
+    drawn: @drawn.turned(turn),
     thin_axis: turn.axis(@thin_axis),
     grain: turn.axis(@grain),
-    sources: Map.of(Axis.all, axis => (turn.axis(axis), @lines_along(axis))),
   }
 }
 
 // It's the same stock in the same size, and its thickness and its grain have turned with it.
 pub spec fn is_same_wood(before: Panel, turn: Rotation, after: Panel) -> Bool {
   after.material == before.material and every side: Side {
-    length(after.drawn, turn.side(side).axis) == length(before.drawn, side.axis)
+    length(after.drawn.block, turn.side(side).axis) == length(before.drawn.block, side.axis)
       and (after.thin_axis == turn.side(side).axis) == (before.thin_axis == side.axis)
       and (after.grain == turn.side(side).axis) == (before.grain == side.axis)
   }
@@ -45,8 +66,8 @@ pub spec fn is_same_wood(before: Panel, turn: Rotation, after: Panel) -> Bool {
 pub spec fn have_moved_together(before: [Panel], turn: Rotation, after: [Panel]) -> Bool {
   after.size == before.size and every index, panel in before {
     is_same_wood(panel, turn, after[index]) and every side: Side {
-      inset(after[index].drawn, after[0].drawn, turn.side(side))
-        == inset(panel.drawn, before[0].drawn, side)
+      inset(after[index].drawn.block, after[0].drawn.block, turn.side(side))
+        == inset(panel.drawn.block, before[0].drawn.block, side)
     }
   }
 }
@@ -57,13 +78,9 @@ pub spec fn has_slid(before: Panel, from: Block, to: Block, after: Panel) -> Boo
     and after.thin_axis == before.thin_axis
     and after.grain == before.grain
     and every side: Side {
-      after.drawn.at(side) - before.drawn.at(side)
+      after.drawn.block.at(side) - before.drawn.block.at(side)
         == to.along(side.axis).low - from.along(side.axis).low
     }
-}
-
-pub fn Panel.lines_along(self, axis: Axis) -> Lines {
-  @sources.get(axis) else panic("a panel has sources for each axis")
 }
 
 // `guest` and `host` are positions in the piece's panels.

@@ -12,15 +12,15 @@ import ./rotation { inset, is_within, length }
 // An edge of the guest lies on a side of the host, and they share more than a corner.
 pub spec fn is_against(guest: Panel, edge: Side, host: Panel) -> Bool {
   edge.axis != guest.thin_axis
-    and guest.drawn.at(edge) == host.drawn.at(edge.opposite())
+    and guest.drawn.block.at(edge) == host.drawn.block.at(edge.opposite())
     and every axis: Axis {
-      axis == edge.axis or guest.drawn.along(axis).overlaps(host.drawn.along(axis))
+      axis == edge.axis or guest.drawn.block.along(axis).overlaps(host.drawn.block.along(axis))
     }
 }
 
 // How long a joint's tongue should be.
 pub spec fn reach(joint: Joint, edge: Side, host: Panel) -> Int {
-  joint.depth?.steps else length(host.drawn, edge.axis)
+  joint.depth?.steps else length(host.drawn.block, edge.axis)
 }
 
 // A joint asks for this tongue on this panel, and the blank is longer by just that much.
@@ -31,8 +31,8 @@ pub spec fn is_asked_for(piece: Piece, panel: Int, part: Part, tongue: Tongue) -
   joint.guest == panel
     and is_against(guest, tongue.edge, host)
     and tongue.length == reach(joint, tongue.edge, host)
-    and inset(guest.drawn, part.blank, tongue.edge) == tongue.length
-    and inset(guest.drawn, part.body, tongue.edge)
+    and inset(guest.drawn.block, part.blank, tongue.edge) == tongue.length
+    and inset(guest.drawn.block, part.body, tongue.edge)
       == (if joint.kind == :tenon { 0 } else { tongue.length })
     and (joint.kind != :tenon
       or every other in part.tongues { other.edge != tongue.edge or other.joint == tongue.joint })
@@ -54,7 +54,7 @@ pub spec fn notch(joint: Joint, side: Side) -> Int { joint.notches.get(side)?.st
 
 // How much a dado or a rabbet asks to have taken off its guest's low face, and off its high one.
 spec fn cheeks(joint: Joint, guest: Panel) -> (Int, Int) {
-  wood = length(guest.drawn, guest.thin_axis)
+  wood = length(guest.drawn.block, guest.thin_axis)
   spare = wood - (joint.thickness?.steps else wood)
   face = joint.flush else return (spare / 2, spare - spare / 2)
   if face.is_high { (spare, 0) } else { (0, spare) }
@@ -72,8 +72,8 @@ pub spec fn has_right_blanks(piece: Piece, parts: [Part]) -> Bool {
     (every tongue in part.tongues { is_asked_for(piece, panel, part, tongue) })
       and every side: Side {
         (any tongue in part.tongues { tongue.edge == side })
-          or (inset(piece.panels[panel].drawn, part.blank, side) == 0
-            and inset(piece.panels[panel].drawn, part.body, side) == 0)
+          or (inset(piece.panels[panel].drawn.block, part.blank, side) == 0
+            and inset(piece.panels[panel].drawn.block, part.body, side) == 0)
       }
   }
 }
@@ -91,12 +91,12 @@ pub spec fn has_stock_for(piece: Piece, parts: [Part], joint: Joint, edge: Side)
   host = piece.panels.get(joint.host) else return false
   part = parts.get(joint.guest) else return false
   edge.axis != guest.thin_axis
-    and inset(guest.drawn, part.blank, edge) == reach(joint, edge, host)
+    and inset(guest.drawn.block, part.blank, edge) == reach(joint, edge, host)
     and (joint.kind == :tenon or part.body.at(edge) == part.blank.at(edge))
-    and is_within(guest.drawn, part.body)
-    and part.body.along(guest.thin_axis) == guest.drawn.along(guest.thin_axis)
+    and is_within(guest.drawn.block, part.body)
+    and part.body.along(guest.thin_axis) == guest.drawn.block.along(guest.thin_axis)
     and every side: Side {
-      inset(guest.drawn, part.blank, side) == 0
+      inset(guest.drawn.block, part.blank, side) == 0
         or any tongue in part.tongues { tongue.edge == side }
     }
 }
@@ -128,7 +128,7 @@ pub spec fn is_tongue_for(
   tongue: Block,
 ) -> Bool {
   tongue.is_solid()
-    and tongue.at(edge.opposite()) == guest.drawn.at(edge)
+    and tongue.at(edge.opposite()) == guest.drawn.block.at(edge)
     and tongue.at(edge) == part.blank.at(edge)
     and if joint.kind == :tenon {
       is_tenon_for(joint, guest, edge, tongue)
@@ -147,14 +147,14 @@ pub spec fn is_trimmed_for(
   tongue: Block,
 ) -> Bool {
   across = guest.thin_axis
-  thickness = joint.thickness?.steps else length(guest.drawn, across)
+  thickness = joint.thickness?.steps else length(guest.drawn.block, across)
   is_within(tongue, part.body)
-    and is_thinned(tongue.along(across), guest.drawn.along(across), thickness, joint.flush)
+    and is_thinned(tongue.along(across), guest.drawn.block.along(across), thickness, joint.flush)
     and every side: Side {
       (side.axis == edge.axis
           or side.axis == across
           or inset(tongue, part.body, side) == notch(joint, side))
-        and (not joint.notches.has(side) or inset(guest.drawn, part.blank, side) == 0)
+        and (not joint.notches.has(side) or inset(guest.drawn.block, part.blank, side) == 0)
     }
 }
 
@@ -168,13 +168,13 @@ pub spec fn is_thinned(kept: Span, stock: Span, thickness: Int, flush: Side?) ->
 }
 
 spec fn is_tenon_for(joint: Joint, guest: Panel, edge: Side, tenon: Block) -> Bool {
-  (stock, kept) = (guest.drawn.along(guest.thin_axis), tenon.along(guest.thin_axis))
-  thickness = joint.thickness?.steps else (length(guest.drawn, guest.thin_axis) / 3)
+  (stock, kept) = (guest.drawn.block.along(guest.thin_axis), tenon.along(guest.thin_axis))
+  thickness = joint.thickness?.steps else (length(guest.drawn.block, guest.thin_axis) / 3)
   shoulder = joint.shoulder?.steps else thickness
   is_thinned(kept, stock, thickness, joint.flush) and every side: Side {
     side.axis == edge.axis
       or side.axis == guest.thin_axis
-      or inset(tenon, guest.drawn, side) == shoulder
+      or inset(tenon, guest.drawn.block, side) == shoulder
   }
 }
 

@@ -187,7 +187,7 @@ test "a line is refused for its first name that's a far side, or else lies where
   expect (text, offer) == (text, none)
   for at, axis in axes {
     span = written[at].span
-    expect piece.panels[3].drawn.along(axis)
+    expect piece.panels[3].drawn.block.along(axis)
       == Span { low: 1000 * span.low, high: 1000 * span.high }
   }
 }

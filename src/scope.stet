@@ -1,9 +1,9 @@
 // The names that a line can use, and the values of its expressions.
 import ./expression { Expression }
 import ./fraction { Fraction }
-import ./geometry { Axis, Block, Side }
+import ./geometry { Block, Side }
 import ./lines { Lines }
-import ./piece { Length }
+import ./piece { Extent, Length }
 import ./problem { Problem }
 import ./syntax
 import ./units { Unit }
@@ -15,13 +15,6 @@ pub data Material { name: Text, thickness: Length }
 
 // An assembly keeps the clearance that was in force on the line where it was defined.
 pub data Assembly { definition: syntax.Assembly, line: Int, clearance: Length? }
-
-// The space that a panel or a placed assembly takes up, and the lines that decide it on each axis.
-pub data Extent { block: Block, sources: Map<Axis, Lines> }
-
-pub fn Extent.lines_along(self, axis: Axis) -> Lines {
-  @sources.get(axis) else panic("an extent has sources for each axis")
-}
 
 pub type Meaning =
   | dimension(Value)
