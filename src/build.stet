@@ -1,12 +1,12 @@
 // Carries out a drawing's statements, from the top down, to find where each panel stands.
-import ./expression { Expression }
-import ./geometry { Axis, Block, Side, Span, third_axis }
+import ./geometry { Axis, Block, Side, third_axis }
 import ./lines { Lines }
 import ./piece {
   Extent, Joint, Length, Panel, Piece, Position, has_placed, has_slid, have_moved_together,
   is_carried,
 }
 import ./problem { Problem }
+import ./ranges { avoids_far_sides }
 import ./rotation { Rotation, length }
 import ./scope { Assembly, Material, Scope, Value }
 import ./syntax { Command, Drawing, Joints, Placement, Range, Setting, Statement, Turn }
@@ -72,7 +72,7 @@ fn Builder.add_panel(edit self, panel: syntax.Panel) {
 
   var positions = Map<Axis, Position>()
   for axis, range in panel.ranges {
-    position = @position(axis, range, material.thickness)
+    position = ranges.position(@scope, axis, range, material.thickness)
     positions[axis] = Position {
       ..position,
       sources: position.sources.union(Lines.of_range(@scope.line, axis)),
@@ -80,7 +80,7 @@ fn Builder.add_panel(edit self, panel: syntax.Panel) {
   }
 
   drawn = Extent(positions)
-  @check_bare_names(panel.ranges, drawn)
+  ranges.check_bare_names(@scope, panel.ranges, drawn)
 
   grain = panel.grain else longer_axis(drawn.block, thin_axis)
   if grain == thin_axis {
@@ -106,33 +106,6 @@ spec fn has_grain(panel: Panel, asked: Axis?) -> Bool {
   }
 }
 
-// No bare name stands for the far side of something that its range lies wholly outside of.
-spec fn avoids_far_sides(scope: Scope, ranges: Map<Axis, Range>, drawn: Block) -> Bool {
-  every axis, range in ranges {
-    match range {
-      :between(start, end) => {
-        looks_toward(scope, start, axis.side(true), drawn)
-          and looks_toward(scope, end, axis.side(false), drawn)
-      }
-      :from(start) => looks_toward(scope, start, axis.side(true), drawn)
-      :up_to(end) => looks_toward(scope, end, axis.side(false), drawn)
-    }
-  }
-}
-
-// From behind each thing that an expression names, some of `drawn` lies the way that `side` looks.
-spec fn looks_toward(scope: Scope, expression: Expression, side: Side, drawn: Block) -> Bool {
-  every term in expression {
-    if term is :name(name) and scope.block_of(name) is some(named) {
-      if side.is_high {
-        drawn.at(side) > named.at(side.opposite())
-      } else {
-        drawn.at(side) < named.at(side.opposite())
-      }
-    }
-  }
-}
-
 fn Builder.keep(edit self, take panel: Panel) {
   claim identical(@piece.joints, old @piece.joints)
   claim if succeeds { identical(@piece.panels, old @piece.panels + [old panel]) }
@@ -146,67 +119,6 @@ fn longer_axis(drawn: Block, thin_axis: Axis) -> Axis {
   first: Axis = if thin_axis == :x { :y } else { :x }
   second = third_axis(thin_axis, first)
   if drawn.along(second).size() > drawn.along(first).size() { second } else { first }
-}
-
-// Works out a range. One that's open at an end is given the length `size`.
-fn Builder.position(self, axis: Axis, range: Range, size: Length) -> Position {
-  claim if succeeds and range is not :between(_, _) {
-    result.span.high - result.span.low == size.steps
-  }
-
-  (span, lines) = match range {
-    :between(start, end) => {
-      low = @scope.length(start, axis.side(true))
-      high = @scope.length(end, axis.side(false))
-      (Span { low: low.steps, high: high.steps }, low.sources.union(high.sources))
-    }
-    :from(start) => {
-      low = @scope.length(start, axis.side(true))
-      (Span { low: low.steps, high: low.steps + size.steps }, low.sources.union(size.sources))
-    }
-    :up_to(end) => {
-      high = @scope.length(end, axis.side(false))
-      (Span { low: high.steps - size.steps, high: high.steps }, high.sources.union(size.sources))
-    }
-  }
-
-  unit = @scope.unit
-  if not unit.is_in_range(span.low) or not unit.is_in_range(span.high) {
-    fail @scope.out_of_range(lines)
-  }
-
-  if span.size() <= 0 {
-    fail @scope.problem("the range `{axis.name} {unit.span_text(span)}` is empty", lines)
-  }
-
-  Position { span, sources: lines }
-}
-
-// Refuses the first bare name whose side faces away from the whole of its range.
-fn Builder.check_bare_names(self, ranges: Map<Axis, Range>, drawn: Extent) {
-  claim succeeds == avoids_far_sides(@scope, ranges, drawn.block)
-
-  for axis, range in ranges {
-    if range is :between(start, _) | :from(start) { @check_end(start, axis.side(true), drawn) }
-    if range is :between(_, end) | :up_to(end) { @check_end(end, axis.side(false), drawn) }
-  }
-}
-
-// In this end of a range, a bare name stands for its side `side`.
-fn Builder.check_end(self, end: Expression, side: Side, drawn: Extent) {
-  claim succeeds == looks_toward(@scope, end, side, drawn.block)
-
-  span = drawn.block.along(side.axis)
-  for term in end {
-    :name(name) = term else continue
-    named = (@scope.block_of(name) else continue).along(side.axis)
-    is_behind = if side.is_high { span.high <= named.low } else { span.low >= named.high }
-    if not is_behind { continue }
-
-    range = "{side.axis.name} {@scope.unit.span_text(span)}"
-    message = "a bare `{name}` is its side that faces away from the range `{range}`. Name the side, as in `{side.opposite().name}({name})`"
-    fail @scope.problem(message, drawn.lines_along(side.axis))
-  }
 }
 
 fn Builder.add_joints(edit self, joints: Joints) {
@@ -317,11 +229,11 @@ fn Builder.destination(
     for panel in inner.panels { size.sources.add_all(panel.drawn.lines_along(axis)) }
 
     range: Range = placement.ranges.get(axis) else :from([:number(@scope.unit.to_fraction(0))])
-    positions[axis] = @position(axis, range, size)
+    positions[axis] = ranges.position(@scope, axis, range, size)
   }
 
   destination = Extent(positions)
-  @check_bare_names(placement.ranges, destination)
+  ranges.check_bare_names(@scope, placement.ranges, destination)
   destination
 }
 

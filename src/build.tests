@@ -1,4 +1,5 @@
 import sim
+import ./geometry { Span }
 import ./helpers { block, summary }
 
 fn built(text: Str) -> Piece { build(syntax.parse(text.lines())) }

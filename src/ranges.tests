@@ -132,8 +132,8 @@ const measurable = """
 // One end of a range is the sum of some sides, and of the number that takes it to its place.
 type Thing = Int where 0 <= it <= 3
 data Mention { thing: Thing, is_bare: Bool }
-type End = List<Mention> where it.size <= 2
-data Drawn { one: Place, other: Place, start: End, end: End, is_open_above: Bool }
+type Mentions = List<Mention> where it.size <= 2
+data Drawn { one: Place, other: Place, start: Mentions, end: Mentions, is_open_above: Bool }
 
 // A range's text, where it lies, and the sides that have to be named in it.
 data Spelled { text: Text, span: Span, to_name: List<Text> = [] }
