@@ -1,5 +1,5 @@
 // Carries out a drawing's statements, from the top down, to find where each panel stands.
-import ./geometry { Axis, Block, Side, third_axis }
+import ./geometry { Axis, Block, Side, length, third_axis }
 import ./lines { Lines }
 import ./piece {
   Extent, Joint, Length, Panel, Piece, Position, has_placed, has_slid, have_moved_together,
@@ -7,7 +7,7 @@ import ./piece {
 }
 import ./problem { Problem }
 import ./ranges { avoids_far_sides }
-import ./rotation { Rotation, length }
+import ./rotation { Rotation }
 import ./scope { Assembly, Material, Scope, Value }
 import ./syntax { Command, Drawing, Joints, Placement, Range, Setting, Statement, Turn }
 

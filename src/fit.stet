@@ -1,6 +1,5 @@
 // The socket that a tongue needs. This is the only place where clearance is added.
-import ./geometry { Axis, Block, Side, Span, third_axis }
-import ./rotation { inset, is_within, length }
+import ./geometry { Axis, Block, Side, Span, inset, is_within, length, third_axis }
 
 pub table Kind | socket_name: Str | tongue_name: Str {
   dado         | "dado"           | "tongue"
@@ -25,7 +24,7 @@ pub fn Fit.lengthwise(self) -> Axis { third_axis(@face.axis, @across) }
 
 pub fn Fit.comes_out(self) -> Bool { @kind == :tenon and @is_through }
 
-pub spec fn Fit.is_socket(self, socket: Block) -> Bool {
+pub spec fn Fit.calls_for(self, socket: Block) -> Bool {
   housed = @tongue.common(@host)
 
   // It's wider than the tongue by one clearance, and has the tongue inside it.
@@ -50,7 +49,7 @@ pub spec fn Fit.is_socket(self, socket: Block) -> Bool {
 
 pub fn Fit.socket(self) -> Block fails Misfit {
   require @is_entering()
-  claim if succeeds { @is_socket(result) }
+  claim if succeeds { @calls_for(result) }
 
   // A joint that has room is never refused.
   claim if @has_room() { succeeds }

@@ -1,7 +1,7 @@
 // Finds the separate pieces that some blocks of wood make up, and the smallest of them.
 import ./carving { corner, parts_around, remains_by_halves }
 import ./geometry { Axis, Block, Side, Span }
-import ./joining { hang_on, is_core, is_core_span, is_left_whole, is_one_piece, share_a_face }
+import ./one_piece { hang_on, is_core, is_core_span, is_left_whole, is_one_piece, share_a_face }
 
 pub fn leaves_one_piece(blank: Block, cuts: [Block]) -> Bool {
   proved require blank.is_solid()
@@ -10,7 +10,7 @@ pub fn leaves_one_piece(blank: Block, cuts: [Block]) -> Bool {
   inner = core(blank, cuts)
   is_whole = fragments(remains_by_halves(inner, cuts)).size <= 1
   prove if is_whole { is_left_whole(blank, cuts) } by {
-    joining.the_rest_stands_on_the_core(inner, blank, cuts)
+    one_piece.the_rest_stands_on_the_core(inner, blank, cuts)
   }
 
   is_whole
@@ -71,7 +71,7 @@ pub fn fragments(wood: [Block]) -> List<List<Block>> {
   }
 
   prove if found.size == 1 { is_one_piece(wood) } by {
-    joining.what_hangs_on_one_speck_is_one_piece(wood, corner(wood[0]))
+    one_piece.what_hangs_on_one_speck_is_one_piece(wood, corner(wood[0]))
   }
 
   found
@@ -106,7 +106,7 @@ fn gather(wood: [Block], planes: Planes, start: Size, edit is_taken: List<Bool>)
       facing = planes.get((side.opposite(), block.at(side))) else continue
       for index in facing {
         if is_taken[index] or not are_joined(block, wood[index]) { continue }
-        proof joining.a_face_joins_blocks(wood, block, wood[index])
+        proof one_piece.a_face_joins_blocks(wood, block, wood[index])
         is_taken[index] = true
         gathered.push(wood[index])
       }

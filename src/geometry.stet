@@ -169,3 +169,16 @@ pub fn Block.carried(self, from: Block, to: Block) -> Block {
     z: @z.moved(to.z.low - from.z.low),
   }
 }
+
+// How far a side of `inner` is set in from the same side of `outer`.
+pub spec fn inset(inner: Block, outer: Block, side: Side) -> Int {
+  if side.is_high { outer.at(side) - inner.at(side) } else { inner.at(side) - outer.at(side) }
+}
+
+pub spec fn length(block: Block, axis: Axis) -> Int {
+  block.along(axis).high - block.along(axis).low
+}
+
+pub spec fn is_within(inner: Block, outer: Block) -> Bool {
+  every side: Side { inset(inner, outer, side) >= 0 }
+}

@@ -1,15 +1,14 @@
 // Each joint in a plan fits by itself. This finds the ones that spoil each other.
 import ./carving { Speck, any_holds, holds, is_cut_away, remains_cut_by_cut, remains_by_halves }
 import ./fragments { bounds, fragments, leaves_one_piece, smallest }
-import ./geometry { Axis, Block, Side }
+import ./geometry { Axis, Block, Side, inset, is_within }
 import ./machining { Cut, Mating, Part, Plan }
-import ./problem { Problem, Problems, check_each }
+import ./problem { Problems, check_each }
 import ./promises {
   avoids_earlier_panels, avoids_earlier_sockets, bears_on, goes_together, has_all_joints,
   has_whole_tenon, has_wood, is_held, is_seated, is_whole, lies_in_blanks,
 }
 import ./refusal { Collision, refuse, refuse_collision }
-import ./rotation { inset, is_within }
 
 pub fn inspect(plan: Plan) fails Problems {
   proved require has_all_joints(plan)
@@ -79,16 +78,13 @@ fn check_is_in_one_piece(plan: Plan, panel: Size) {
     (holds(part.blank, speck) and not any_holds(cuts, speck)) == has_wood(part, speck)
   }
 
-  if not leaves_one_piece(part.blank, cuts) { fail breakage(plan, panel, cuts) }
-}
+  if leaves_one_piece(part.blank, cuts) { return }
 
-fn breakage(plan: Plan, panel: Size, cuts: [Block]) -> Problem {
-  part = plan.parts[panel]
   pieces = fragments(remains_by_halves(part.blank, cuts))
   loose = bounds(smallest(pieces, part.blank, cuts))
   last = part.cuts.filter(cut => cut.block.touches(loose)).max_by(cut => cut.joint)
     else panic("only a cut can part a blank")
-  refuse(plan, plan.piece.joints[last.joint], :in_pieces(panel, pieces.size, loose))
+  fail refuse(plan, plan.piece.joints[last.joint], :in_pieces(panel, pieces.size, loose))
 }
 
 // Other cuts may nick a joint, as a back's rabbet does a shelf's dado. But wherever a tongue and

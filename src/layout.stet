@@ -1,6 +1,6 @@
 // How a panel lies on the bench, and so how positions in the piece become positions on its sheet.
-import ./geometry { Axis, Block, Side }
-import ./rotation { Rotation, inset }
+import ./geometry { Axis, Block, Side, inset }
+import ./rotation { Rotation }
 
 // On a sheet, x runs along the grain, y across it and z up to face A, all from the blank's corner.
 pub type Layout { pub readonly turn: Rotation, pub readonly blank: Block }

@@ -1,8 +1,7 @@
 // What like panels have in common, whichever corner their sheets are measured from.
-import ./geometry { Axis, Block, Side, third_axis }
+import ./geometry { Axis, Block, Side, inset, length, third_axis }
 import ./machining { Cut, Part }
 import ./piece { Panel }
-import ./rotation { inset, length }
 
 pub data Likeness { material: Text, size: [Int; 3], cuts: List<Measured> }
 

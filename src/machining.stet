@@ -2,16 +2,16 @@
 // out where the panels stand in the piece, before any of them is laid on the bench.
 import ./carving { Speck }
 import ./fit { Fit }
-import ./geometry { Axis, Block, Side, third_axis }
+import ./geometry { Axis, Block, Side, inset, is_within, third_axis }
 import ./piece { Joint, Panel, Piece }
 import ./problem { Problems, check_each }
 import ./promises {
-  are_alike, has_stock_for, are_same_blanks, has_all_joints, has_all_tongues, has_only_sockets,
-  has_right_blanks, has_tongue, is_against, is_asked_for, is_carved, is_cut, is_cut_up_to,
-  is_fit_for, is_mated, is_tongue_for, is_trimmed_for, is_waste, lies_in_end, names_right_sides,
+  ask_for_same_tongue, has_stock_for, are_same_blanks, has_all_joints, has_all_tongues,
+  has_only_sockets, has_right_blanks, has_tongue, is_against, is_asked_for, is_carved, is_cut,
+  is_cut_up_to, is_fit_for, is_mated, is_tongue_for, is_trimmed_for, is_waste, lies_in_end,
+  names_right_sides,
 }
 import ./refusal { Refusal, refuse }
-import ./rotation { is_within }
 import ./tenon
 import ./trimming { trimmed, waste }
 
@@ -45,7 +45,7 @@ pub fn Cut.size(self) -> [Int; 3] {
 
 // `cut` is the socket's position in its host's cuts.
 pub type Mating { pub readonly fit: Fit, pub readonly socket: Block, pub readonly cut: Size }
-  claim @fit.is_socket(@socket)
+  claim @fit.calls_for(@socket)
 
 pub fn plan(take piece: Piece) -> Plan {
   // Each joint has the tongue and the socket that it asks for, and each blank is sized for them.
@@ -101,11 +101,27 @@ fn Plan.add_tongue(edit self, index: Size) {
   @check_edge_is_free(joint, tongue)
   @check_shapes_agree(joint, edge)
 
-  added = @piece.panels[joint.guest].drawn.block.beside(edge, tongue.length)
+  drawn = @piece.panels[joint.guest].drawn.block
   edit part = @parts[joint.guest]
-  part.blank = part.blank.hull(added)
-  if joint.kind != :tenon { part.body = part.body.hull(added) }
+  part.blank = with_tongue(part.blank, drawn, tongue)
+  if joint.kind != :tenon { part.body = with_tongue(part.body, drawn, tongue) }
   part.tongues.push(tongue)
+}
+
+// Returns `stock`, grown to hold a tongue that stands on an edge of `drawn`.
+fn with_tongue(stock: Block, drawn: Block, tongue: Tongue) -> Block {
+  claim if drawn.is_solid() and is_within(drawn, stock) and tongue.length > 0 {
+    every side: Side {
+      inset(drawn, result, side)
+        == if side == tongue.edge {
+          max(tongue.length, inset(drawn, stock, side))
+        } else {
+          inset(drawn, stock, side)
+        }
+    }
+  }
+
+  stock.hull(drawn.beside(tongue.edge, tongue.length))
 }
 
 // A through tenon ends flush with the far side of its host.
@@ -199,7 +215,8 @@ fn Plan.check_shapes_agree(self, joint: Joint, edge: Side) {
   proved require joint.guest < @parts.size
     and names_right_sides(joint, @piece.panels[joint.guest], edge)
   claim succeeds == every tongue in @parts[joint.guest].tongues {
-    tongue.edge != edge or are_alike(joint, @piece.joints[tongue.joint], @piece.panels[joint.guest])
+    tongue.edge != edge
+      or ask_for_same_tongue(joint, @piece.joints[tongue.joint], @piece.panels[joint.guest])
   }
 
   first = @parts[joint.guest].tongue_on(edge) else return
@@ -207,7 +224,7 @@ fn Plan.check_shapes_agree(self, joint: Joint, edge: Side) {
   ours = trimmed(guest.drawn.block, edge, guest.thin_axis, joint)
   theirs = trimmed(guest.drawn.block, edge, guest.thin_axis, other)
   prove is_asked_for(@piece, joint.guest, @parts[joint.guest], first)
-  prove (ours == theirs) == are_alike(joint, other, guest)
+  prove (ours == theirs) == ask_for_same_tongue(joint, other, guest)
   if ours == theirs { return }
 
   axes = Axis.all.filter(axis => ours.along(axis) != theirs.along(axis))

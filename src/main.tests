@@ -117,7 +117,7 @@ test "the bookcase example" with scenarios {
   })
 }
 
-test "the cabinet example, which has every part of the notation" with scenarios {
+test "the cabinet example" with scenarios {
   with_tool(() => {
     write_file("cabinet", cabinet)
     sheets = run_command("cabinet").stdout

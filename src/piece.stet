@@ -1,8 +1,8 @@
 // A piece as it stands assembled, with each dimension worked out. Lengths are in the unit's steps.
 import ./fit { Kind }
-import ./geometry { Axis, Block, Side, Span }
+import ./geometry { Axis, Block, Side, Span, inset, length }
 import ./lines { Lines }
-import ./rotation { Rotation, inset, length }
+import ./rotation { Rotation }
 import ./units { Unit }
 
 pub data Piece { unit: Unit, panels: List<Panel> = [], joints: List<Joint> = [] }

@@ -3,11 +3,10 @@
 // inspection does.
 import ./carving { Speck, holds }
 import ./fit { Fit }
-import ./geometry { Axis, Block, Side, Span }
-import ./joining { Walk, is_path }
+import ./geometry { Axis, Block, Side, Span, inset, is_within, length }
+import ./one_piece { Walk, is_path }
 import ./machining { Cut, Mating, Part, Plan, Tongue }
 import ./piece { Joint, Panel, Piece }
-import ./rotation { inset, is_within, length }
 
 // An edge of the guest lies on a side of the host, and they share more than a corner.
 pub spec fn is_against(guest: Panel, edge: Side, host: Panel) -> Bool {
@@ -39,7 +38,8 @@ pub spec fn is_asked_for(piece: Piece, panel: Int, part: Part, tongue: Tongue) -
     and names_right_sides(joint, guest, tongue.edge)
     and every other in part.tongues {
       other.edge != tongue.edge
-        or (piece.joints.get(other.joint) is some(sharing) and are_alike(joint, sharing, guest))
+        or (piece.joints.get(other.joint) is some(sharing)
+          and ask_for_same_tongue(joint, sharing, guest))
     }
 }
 
@@ -61,7 +61,7 @@ spec fn cheeks(joint: Joint, guest: Panel) -> (Int, Int) {
 }
 
 // Two joints ask for tongues of the same shape.
-pub spec fn are_alike(joint: Joint, other: Joint, guest: Panel) -> Bool {
+pub spec fn ask_for_same_tongue(joint: Joint, other: Joint, guest: Panel) -> Bool {
   cheeks(joint, guest) == cheeks(other, guest)
     and every side: Side { notch(joint, side) == notch(other, side) }
 }
@@ -187,7 +187,7 @@ pub spec fn has_socket(piece: Piece, parts: [Part], index: Int, mating: Mating) 
 }
 
 // A panel's cut at a position is the socket of a joint that it's the host of.
-pub spec fn is_socket(
+pub spec fn is_hosted_cut(
   piece: Piece,
   matings: [Mating],
   panel: Int,
@@ -208,7 +208,9 @@ pub spec fn is_mated(plan: Plan) -> Bool {
 
 pub spec fn has_only_sockets(plan: Plan) -> Bool {
   every panel, part in plan.parts {
-    every position, cut in part.cuts { is_socket(plan.piece, plan.matings, panel, position, cut) }
+    every position, cut in part.cuts {
+      is_hosted_cut(plan.piece, plan.matings, panel, position, cut)
+    }
   }
 }
 
@@ -359,7 +361,7 @@ pub proof fn an_edge_has_one_tongue(plan: Plan, index: Size, tongue: Tongue) {
     and is_fit_for(plan.piece, plan.parts, tongue.joint, sharing)
   prove sharing.face == fit.face
   if tongue.joint != index {
-    alike_joints_get_one_tongue(
+    agreeing_joints_get_one_tongue(
       plan.piece.joints[index],
       plan.piece.joints[tongue.joint],
       panel,
@@ -371,7 +373,7 @@ pub proof fn an_edge_has_one_tongue(plan: Plan, index: Size, tongue: Tongue) {
   }
 }
 
-proof fn alike_joints_get_one_tongue(
+proof fn agreeing_joints_get_one_tongue(
   joint: Joint,
   other: Joint,
   guest: Panel,
@@ -380,7 +382,7 @@ proof fn alike_joints_get_one_tongue(
   ours: Block,
   theirs: Block,
 ) {
-  require joint.kind != :tenon, other.kind != :tenon, are_alike(joint, other, guest)
+  require joint.kind != :tenon, other.kind != :tenon, ask_for_same_tongue(joint, other, guest)
   require is_tongue_for(joint, guest, part, edge, ours)
   require is_tongue_for(other, guest, part, edge, theirs)
   claim ours == theirs

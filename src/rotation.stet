@@ -1,5 +1,5 @@
 // The 24 ways to turn a box so that its sides still follow the axes.
-import ./geometry { Axis, Block, Side, Span, third_axis }
+import ./geometry { Axis, Block, Side, Span, inset, third_axis }
 
 // Each field is the side that faces along that axis once the box has been turned.
 pub type Rotation { pub readonly x: Side, pub readonly y: Side, pub readonly z: Side }
@@ -104,26 +104,13 @@ pub fn Rotation.block(self, before: Block) -> Block {
   Block { x: toward(before, @x), y: toward(before, @y), z: toward(before, @z) }
 }
 
+// Turning two blocks changes neither their sizes nor where one is within the other.
+claim every turn: Rotation, inner: Block, outer: Block, side: Side {
+  turn.block(inner).along(turn.side(side).axis).size() == inner.along(side.axis).size()
+    and inset(turn.block(inner), turn.block(outer), turn.side(side)) == inset(inner, outer, side)
+}
+
 fn toward(block: Block, direction: Side) -> Span {
   span = block.along(direction.axis)
   if direction.is_high { span } else { Span { low: -span.high, high: -span.low } }
-}
-
-// How far a side of `inner` is set in from the same side of `outer`.
-pub spec fn inset(inner: Block, outer: Block, side: Side) -> Int {
-  if side.is_high { outer.at(side) - inner.at(side) } else { inner.at(side) - outer.at(side) }
-}
-
-pub spec fn length(block: Block, axis: Axis) -> Int {
-  block.along(axis).high - block.along(axis).low
-}
-
-pub spec fn is_within(inner: Block, outer: Block) -> Bool {
-  every side: Side { inset(inner, outer, side) >= 0 }
-}
-
-// Turning two blocks changes neither their sizes nor where one is within the other.
-pub proof fn turning_keeps_the_fit(turn: Rotation, inner: Block, outer: Block, side: Side) {
-  claim turn.block(inner).along(turn.side(side).axis).size() == inner.along(side.axis).size()
-  claim inset(turn.block(inner), turn.block(outer), turn.side(side)) == inset(inner, outer, side)
 }

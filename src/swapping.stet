@@ -1,9 +1,9 @@
 // Whether one finished panel could take another's place. Its mirror image often couldn't.
 import ./carving { Speck, any_holds, holds, is_cut_away }
-import ./geometry { Axis, Block, Side }
+import ./geometry { Axis, Block, Side, inset, length }
 import ./machining { Plan }
 import ./promises { is_cut }
-import ./rotation { Rotation, inset, length }
+import ./rotation { Rotation }
 
 const rotations = Rotation.all()
 

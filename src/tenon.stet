@@ -1,7 +1,6 @@
 // A tenon's shape.
-import ./geometry { Axis, Block, Side, Span, third_axis }
+import ./geometry { Axis, Block, Side, Span, inset, is_within, third_axis }
 import ./promises { is_thinned }
-import ./rotation { inset, is_within }
 import ./trimming { thinned }
 
 pub type Flaw = too_thick | too_thin | too_narrow | no_shoulder

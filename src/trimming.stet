@@ -1,10 +1,9 @@
 // The shape of a dado's or a rabbet's tongue, and the waste that's cut away to leave it or a tenon.
 import ./carving { Speck, holds }
 import ./fit { Fit }
-import ./geometry { Axis, Block, Side, Span, third_axis }
+import ./geometry { Axis, Block, Side, Span, inset, is_within, length, third_axis }
 import ./piece { Joint }
 import ./promises { is_thinned, is_waste, lies_in_end, notch }
-import ./rotation { inset, is_within, length }
 
 // Returns what a dado or a rabbet keeps of `stock`, whose thickness is along `across`. If the
 // notches leave nothing, that's no real block.
