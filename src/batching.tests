@@ -1,4 +1,4 @@
-import ./helpers { all_sheets, plan_of }
+import ./test_support/helpers { all_sheets, plan_of }
 
 // Returns "a b, c d" if those pairs share sheets, and no other panels do.
 fn shared(text: Str) -> Text {

@@ -1,6 +1,6 @@
 import sim
 import ./geometry { Span }
-import ./helpers { block, summary }
+import ./test_support/helpers { block, summary }
 
 fn built(text: Str) -> Piece { build(syntax.parse(text.lines())) }
 

@@ -1,6 +1,6 @@
 import ./fragments { fragments }
-import ./helpers { block }
-import ./small_cuts { SmallCut, cubes_in, small_cube }
+import ./test_support/helpers { block }
+import ./test_support/small_cuts { SmallCut, cubes_in, small_cube }
 
 test "several cuts can clear what none of them does alone" {
   wood = block((0, 10), (0, 10), (0, 10))

@@ -1,6 +1,6 @@
 import sim
 import ./drawing
-import ./helpers { complaints }
+import ./test_support/helpers { complaints }
 import ./lines { Lines }
 import ./problem { Problem }
 import ./scope { Scope, Value }

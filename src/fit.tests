@@ -1,4 +1,4 @@
-import ./helpers { block }
+import ./test_support/helpers { block }
 
 // A tongue that enters the right face of a cabinet's side, with a clearance of 4.
 fn into_side(

@@ -1,7 +1,7 @@
 import ./carving { remains_cut_by_cut }
-import ./helpers { block }
-import ./small_cuts { SmallCut, cubes_in, small_cube }
-import ./workshop { is_in_one_piece }
+import ./test_support/helpers { block }
+import ./test_support/small_cuts { SmallCut, cubes_in, small_cube }
+import ./test_support/workshop { is_in_one_piece }
 
 test "blocks are joined by a face, but not by a line or a point" {
   cube = block((0, 2), (0, 2), (0, 2))

@@ -1,4 +1,4 @@
-import ./helpers { block }
+import ./test_support/helpers { block }
 
 test "blocks that share a side touch, but don't overlap" {
   panel = block((0, 18), (0, 300), (0, 700))

@@ -1,5 +1,5 @@
 import sim
-import ./helpers { complaints }
+import ./test_support/helpers { complaints }
 
 // Lines 1 and 2 of each drawing here.
 fn refusal(text: Str) -> Text { complaints("material ply 18\nclearance 0.2\n{text}") }

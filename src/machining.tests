@@ -1,5 +1,5 @@
 import ./build
-import ./helpers { block, complaints }
+import ./test_support/helpers { block, complaints }
 import ./syntax
 
 // Lines 1 to 3 of each drawing here.

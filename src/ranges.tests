@@ -2,7 +2,7 @@
 import ./build
 import ./drawing
 import ./geometry { Axis, Span }
-import ./helpers { complaints }
+import ./test_support/helpers { complaints }
 import ./problem
 import ./syntax
 

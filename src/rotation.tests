@@ -1,4 +1,4 @@
-import ./helpers { block }
+import ./test_support/helpers { block }
 
 test "a rotation that leaves right and top alone changes nothing" {
   shelf = block((1, 2), (3, 5), (7, 11))

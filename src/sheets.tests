@@ -1,4 +1,4 @@
-import ./helpers { all_sheets, sheet_of }
+import ./test_support/helpers { all_sheets, sheet_of }
 
 fn cabinet(right_grain: Str) -> Text {
   """

@@ -1,4 +1,4 @@
-import ./helpers { plan_of }
+import ./test_support/helpers { plan_of }
 
 // Tries a drawing's first two panels, which have to agree either way round.
 fn first_two_swap(text: Str) -> Bool {

@@ -1,4 +1,4 @@
-import ./helpers { block }
+import ./test_support/helpers { block }
 
 fn on_rail(thickness: Int?, shoulder: Int?, flush: Side? = none) -> Block {
   shape(block((0, 30), (0, 18), (0, 60)), :left, :y, thickness, shoulder, flush)

@@ -1,7 +1,7 @@
 // Draws panels and assemblies that are measured from each other, with each number on a line of its
 // own, and checks the lines that an error shows against a plain model.
 import ./geometry { Axis }
-import ./helpers { complaints }
+import ./test_support/helpers { complaints }
 
 // The arguments give the outer size of `pair` along x, y and z. Its panels are on lines 3 and 4.
 const heading = """

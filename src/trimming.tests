@@ -1,5 +1,5 @@
 import ./drawing
-import ./helpers { complaints, sheet_of }
+import ./test_support/helpers { complaints, sheet_of }
 
 // Lines 1 to 4 of most drawings here.
 const shelf = """

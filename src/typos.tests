@@ -2,10 +2,10 @@
 import random { Rng }
 import ./drawing
 import ./geometry { Axis }
-import ./helpers { complaints }
+import ./test_support/helpers { complaints }
 import ./problem { Problem }
-import ./sketch { Sketch }
-import ./writer { Style, write }
+import ./test_support/sketch { Sketch }
+import ./test_support/writer { Style, write }
 
 // A drawing whose numbers are moved to `let` lines of their own, so that none is shown just because
 // it shares a line with something else. Its names can't have digits.

@@ -1,5 +1,5 @@
 // Cuts in a cube of 3 by 3 by 3, which is so small that random ones often part it.
-import ./geometry { Block, Span }
+import ../geometry { Block, Span }
 import ./helpers { block }
 import ./workshop { Vector, cubes }
 

@@ -1,6 +1,6 @@
 // Builds pieces from their printed sheets, and checks that they go together.
-import ./helpers { complaints, sheet_of }
-import ./workshop { Sheet, Vector, cubes, machine, play }
+import ./test_support/helpers { complaints, sheet_of }
+import ./test_support/workshop { Sheet, Vector, cubes, machine, play }
 
 const axis_names: List<Text> = ["x", "y", "z"]
 

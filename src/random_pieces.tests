@@ -1,11 +1,11 @@
 // Grows random pieces, and compares what the program makes of each with the model.
 import random
 import ./drawing
-import ./model { Fault, Made, Mating }
-import ./sketch { Sketch, pick }
-import ./sorter
-import ./workshop { Sheet, Vector, cut_rows, is_in_one_piece, machine, play }
-import ./writer { Written, letter, write }
+import ./test_support/model { Fault, Made, Mating }
+import ./test_support/sketch { Sketch, pick }
+import ./test_support/sorter
+import ./test_support/workshop { Sheet, Vector, cut_rows, is_in_one_piece, machine, play }
+import ./test_support/writer { Written, letter, write }
 
 fn fault_in(message: Str) -> Fault? {
   wordings: List<(Fault, List<Text>)> = [

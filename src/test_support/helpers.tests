@@ -1,10 +1,11 @@
-import ./build
-import ./drawing
-import ./geometry { Block, Span }
-import ./inspection
-import ./machining { Plan }
-import ./problem { Problem }
-import ./syntax
+// Runs a drawing through the program, and returns what came of it in a form that tests can compare.
+import ../build
+import ../drawing
+import ../geometry { Block, Span }
+import ../inspection
+import ../machining { Plan }
+import ../problem { Problem }
+import ../syntax
 
 pub fn block(x: (Int, Int), y: (Int, Int), z: (Int, Int)) -> Block {
   Block {

@@ -1,5 +1,5 @@
-// A slow model of the rules in NOTES.md, which looks at each cube of wood. It shares no code with
-// the program.
+// A slow model of the rules in README.md and NOTES.md, which looks at each cube of wood. It shares
+// no code with the program.
 import ./sketch { Board, Box, Joint, Sketch, Way, ways }
 import ./workshop { Vector, is_in_one_piece, play }
 

@@ -1,5 +1,5 @@
 // The owner's drawings with thinner and notched tongues, and their whole sheets.
-import ./helpers { all_sheets, complaints }
+import ./test_support/helpers { all_sheets, complaints }
 
 const drawer = """
   material ply 12
