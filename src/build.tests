@@ -1,16 +1,9 @@
 import sim
 import ./geometry { Span }
-import ./test_support/helpers { block, summary }
-
-fn built(text: Str) -> Piece { build(syntax.parse(text.lines())) }
-
-fn complaint(text: Str) -> Text {
-  _ = built(text) catch problem.Problem(problem) { return summary(problem) }
-  "no complaint"
-}
+import ./test_support/helpers { block, complaints, piece_of }
 
 test "panels are placed by their measured thickness, and against each other" {
-  piece = built("""
+  piece = piece_of("""
     material ply 18.2
     let width = 600, half = width / 2
     panel left  ply x 0..         y 0..half          z 0..700
@@ -26,7 +19,7 @@ test "panels are placed by their measured thickness, and against each other" {
 }
 
 test "a mistake points to the lines that its numbers came from, and to no others" {
-  expect complaint("""
+  expect complaints("""
     material ply 18
     let height = 30
     let depth = 300
@@ -37,28 +30,28 @@ test "a mistake points to the lines that its numbers came from, and to no others
 }
 
 test "names are checked" {
-  expect complaint("let a = b") == "1: `b` isn't defined above this line"
-  expect complaint("let a = 1\nmaterial a 2") == "2 (1): `a` is already defined"
-  expect complaint("let a = 1\npanel p a x 0.. y 0..1 z 0..1")
+  expect complaints("let a = b") == "1: `b` isn't defined above this line"
+  expect complaints("let a = 1\nmaterial a 2") == "2 (1): `a` is already defined"
+  expect complaints("let a = 1\npanel p a x 0.. y 0..1 z 0..1")
     == "2 (1): `a` is a dimension, but a material is needed here"
-  expect complaint("material m 1\nlet a = top(m)")
+  expect complaints("material m 1\nlet a = top(m)")
     == "2 (1): `m` is a material, but a panel is needed here"
-  expect complaint("material m 1\npanel p m x 0.. y 0..1 z 0..1\nlet a = p")
+  expect complaints("material m 1\npanel p m x 0.. y 0..1 z 0..1\nlet a = p")
     == "3 (2): `p` is a panel, but a number such as `top(p)` is needed here"
 }
 
 test "numbers are checked" {
-  expect complaint("let a = 0\nlet b = 1 / a") == "2 (1): this divides by zero"
-  expect complaint("material m 0.0004") == "1: a thickness has to be more than 0, but is 0"
-  expect complaint("material m 1000001") == "1: lengths and positions can't go beyond 1,000,000"
-  expect complaint("material m 1\npanel p m x 1000000.. y 0..1 z 0..1")
+  expect complaints("let a = 0\nlet b = 1 / a") == "2 (1): this divides by zero"
+  expect complaints("material m 0.0004") == "1: a thickness has to be more than 0, but is 0"
+  expect complaints("material m 1000001") == "1: lengths and positions can't go beyond 1,000,000"
+  expect complaints("material m 1\npanel p m x 1000000.. y 0..1 z 0..1")
     == "2 (1): lengths and positions can't go beyond 1,000,000"
 }
 
 test "a panel has one thickness, and its grain lies in its face" {
-  expect complaint("material m 1\npanel p m z 0..1 {each("x 0..1 y 0..1", "x 0.. y ..1")}")
+  expect complaints("material m 1\npanel p m z 0..1 {each("x 0..1 y 0..1", "x 0.. y ..1")}")
     == "2: exactly one range has to be open, as in `x 0..`, for the thickness"
-  expect complaint("material m 1\npanel p m x 0.. y 0..1 z 0..1 grain x")
+  expect complaints("material m 1\npanel p m x 0.. y 0..1 z 0..1 grain x")
     == "2: the grain can't run along x, through the panel's thickness"
 }
 
@@ -70,7 +63,7 @@ const three_panels = """
   """
 
 test "a joint takes its own clearance, or else the nearest one above it" {
-  piece = built("""
+  piece = piece_of("""
     {three_panels}
     clearance 0.2
     dado a, b into c depth ply / 3
@@ -84,14 +77,14 @@ test "a joint takes its own clearance, or else the nearest one above it" {
 }
 
 test "a joint's names and numbers are checked" {
-  expect complaint("{three_panels}\ndado a into b depth 6")
+  expect complaints("{three_panels}\ndado a into b depth 6")
     == "5: this joint needs a `clearance`, on its line or above it"
-  expect complaint("clearance -0.1") == "1: a clearance can't be negative, but is -0.1"
-  expect complaint("{three_panels}\ndado a into b depth 0 clearance 0")
+  expect complaints("clearance -0.1") == "1: a clearance can't be negative, but is -0.1"
+  expect complaints("{three_panels}\ndado a into b depth 0 clearance 0")
     == "5: a depth has to be more than 0, but is 0"
-  expect complaint("{three_panels}\ndado a into a depth 6 clearance 0")
+  expect complaints("{three_panels}\ndado a into a depth 6 clearance 0")
     == "5: `a` can't be joined to itself"
-  expect complaint("{three_panels}\ndado a into ply depth 6 clearance 0")
+  expect complaints("{three_panels}\ndado a into ply depth 6 clearance 0")
     == "5 (1): `ply` is a material, but a panel is needed here"
 }
 
@@ -108,7 +101,7 @@ const corner = """
   """
 
 test "each use of an assembly has its own sizes, stock and joints" {
-  piece = built("""
+  piece = piece_of("""
     {corner}
     material thin 12
     clearance 0.5
@@ -127,7 +120,7 @@ test "each use of an assembly has its own sizes, stock and joints" {
 }
 
 test "assemblies nest, and their panels can be joined from outside" {
-  piece = built("""
+  piece = piece_of("""
     {corner}
     assembly pair \{
       place low = corner(200, ply)
@@ -143,34 +136,34 @@ test "assemblies nest, and their panels can be joined from outside" {
 }
 
 test "a mistake within an assembly also points to the line that placed it" {
-  expect complaint(
+  expect complaints(
     "{corner}\nlet tiny = 9\nplace a = corner(200, ply)\nplace b = corner(tiny, ply)"
   ) == "6 (1 5 9 11): the range `x -32..-41` is empty"
-  expect complaint("{corner}\nplace a = corner(200)")
+  expect complaints("{corner}\nplace a = corner(200)")
     == "9 (4): `corner` takes 2 arguments, but is given 1"
-  expect complaint("{corner}\nplace a = corner(200, 18)")
+  expect complaints("{corner}\nplace a = corner(200, 18)")
     == "5 (4 9): `stock` is a dimension, but a material is needed here"
-  expect complaint("assembly none \{\n}\nplace a = none") == "3: `none` has no panels"
+  expect complaints("assembly none \{\n}\nplace a = none") == "3: `none` has no panels"
 }
 
 test "an assembly sees neither itself nor the panels outside it" {
-  expect complaint("assembly a \{\nplace b = a\n}\nplace c = a")
+  expect complaints("assembly a \{\nplace b = a\n}\nplace c = a")
     == "2 (4): `a` isn't defined above this line"
-  expect complaint("{three_panels}\nassembly d \{\nlet h = top(a)\n}\nplace e = d")
+  expect complaints("{three_panels}\nassembly d \{\nlet h = top(a)\n}\nplace e = d")
     == "6 (8): `a` isn't defined above this line"
 }
 
 test "an assembly sees no name from below it or from what places it, and keeps its own" {
   inner = "assembly a \{\nlet h = w\n}"
-  expect complaint("{inner}\nlet w = 1\nplace b = a") == "2 (5): `w` isn't defined above this line"
-  expect complaint("{inner}\nassembly b(w) \{\nplace c = a\n}\nplace d = b(1)")
+  expect complaints("{inner}\nlet w = 1\nplace b = a") == "2 (5): `w` isn't defined above this line"
+  expect complaints("{inner}\nassembly b(w) \{\nplace c = a\n}\nplace d = b(1)")
     == "2 (5 7): `w` isn't defined above this line"
-  expect complaint("{corner}\nplace a = corner(200, ply)\nclearance -width")
+  expect complaints("{corner}\nplace a = corner(200, ply)\nclearance -width")
     == "10 (3): a clearance can't be negative, but is -1"
 }
 
 test "an assembly's body can't replace an argument" {
-  expect complaint("""
+  expect complaints("""
     material ply 18
     assembly shelf(w) \{
       let w = 500
@@ -189,34 +182,37 @@ const definitions: List<Text> = [
 ]
 
 // The heading is on line 10.
-fn complaint_of_assembly(above: Str, parameters: Str, body: Str) -> Text {
+fn complaints_of_assembly(above: Str, parameters: Str, body: Str) -> Text {
   arguments = parameters.replace("w", "800")
-  complaint("""
-    {corner}
-    {above}
-    assembly a({parameters}) \{
-      {body}
-      panel p ply x 0.. y 0..9 z 0..9
-    }
-    place b = a({arguments})
-    """)
+  complaints(
+    """
+      {corner}
+      {above}
+      assembly a({parameters}) \{
+        {body}
+        panel p ply x 0.. y 0..9 z 0..9
+      }
+      place b = a({arguments})
+      """,
+    :building,
+  )
 }
 
 test "a name is defined only once in an assembly, as a parameter or by any statement" {
   (above, first) = (each("", "let w = 1"), each(definitions))
-  expect complaint_of_assembly(above, "w", "") == "no complaint"
-  expect complaint_of_assembly(above, "", first) == "no complaint"
+  expect complaints_of_assembly(above, "w", "") == ""
+  expect complaints_of_assembly(above, "", first) == ""
 
-  expect complaint_of_assembly(above, "w, w", "") == "10: `w` is already defined"
-  expect complaint_of_assembly(above, "w", first) == "11 (10 14): `w` is already defined"
+  expect complaints_of_assembly(above, "w, w", "") == "10: `w` is already defined"
+  expect complaints_of_assembly(above, "w", first) == "11 (10 14): `w` is already defined"
   for second in definitions {
-    expect complaint_of_assembly(above, "", "{first}\n{second}")
+    expect complaints_of_assembly(above, "", "{first}\n{second}")
       == "12 (11 15): `w` is already defined"
   }
 }
 
 test "a joint in an assembly can't use a clearance from below its definition" {
-  expect complaint("""
+  expect complaints("""
     material ply 18
     assembly tee \{
       panel side ply x 0.. y 0..300 z 0..700
@@ -251,9 +247,9 @@ test "an assembly's joint takes the nearest clearance above it, wherever it's pl
     place all = {each("tee", "placer")}
     """
   if (inside else above) is some(mm) {
-    expect built(text).joints.map(joint => joint.clearance.steps) == [mm * 1000]
+    expect piece_of(text).joints.map(joint => joint.clearance.steps) == [mm * 1000]
   } else {
-    expect complaint(text).ends_with("this joint needs a `clearance`, on its line or above it")
+    expect complaints(text).ends_with("this joint needs a `clearance`, on its line or above it")
   }
 }
 
@@ -263,11 +259,11 @@ test "assemblies that nest without end are refused" {
     text.add("\nassembly a{level} \{\nplace p = a{level - 1}\n}")
   }
 
-  expect complaint("{text}\nplace p = a299").ends_with("assemblies are nested too deeply")
+  expect complaints("{text}\nplace p = a299").ends_with("assemblies are nested too deeply")
 }
 
 test "an assembly that's placed without a range has to stay within the limit too" {
-  expect complaint("""
+  expect complaints("""
     material ply 18
     assembly long \{
       panel p ply x 0.. y -1..1000000 z 0..9
@@ -289,12 +285,13 @@ test "a range that's left out is `0..`" (below: Tenths, above: Tenths, turn: Axi
     place a = long turn {turn.name} 90
     """
   given = "{left_out} x 0.. y 0.. z 0.."
-  expect complaint(left_out) == complaint(given)
-  if below + above <= 10 { expect built(left_out).panels == built(given).panels }
+  expect complaints(left_out) == complaints(given)
+  if below + above <= 10 { expect piece_of(left_out).panels == piece_of(given).panels }
 }
 
 test "a turned assembly takes its thicknesses and its grain with it" {
-  piece = built("{corner}\nplace a = corner(200, ply) turn z {each("90", "-270", "5 * 90")} x ..0")
+  piece =
+    piece_of("{corner}\nplace a = corner(200, ply) turn z {each("90", "-270", "5 * 90")} x ..0")
   expect piece.panels.map(panel => (panel.drawn.block, panel.thin_axis, panel.grain)) == [
     (block((-300_000, 0), (0, 18_000), (0, 100_000)), :y, :x),
     (block((-300_000, 0), (18_000, 200_000), (10_000, 28_000)), :z, :x),
@@ -302,14 +299,14 @@ test "a turned assembly takes its thicknesses and its grain with it" {
 }
 
 test "turns are made in the order that they're written" {
-  piece = built("{corner}\nplace a = corner(200, ply) turn z 90 turn x 90")
+  piece = piece_of("{corner}\nplace a = corner(200, ply) turn z 90 turn x 90")
   expect piece.panels[0].drawn.block == block((0, 300_000), (0, 100_000), (0, 18_000))
-  expect complaint("{corner}\nplace a = corner(200, ply) turn z {each("45", "90.5")}")
+  expect complaints("{corner}\nplace a = corner(200, ply) turn z {each("45", "90.5")}")
     == "9: a turn has to be a multiple of 90 degrees"
 }
 
 test "an assembly within a turned one can still be measured" {
-  piece = built("""
+  piece = piece_of("""
     {corner}
     assembly pair \{
       place near = corner(200, ply)
@@ -322,7 +319,7 @@ test "an assembly within a turned one can still be measured" {
 }
 
 test "a number that's measured from a panel points to the lines that put the panel there" {
-  expect complaint("""
+  expect complaints("""
     material ply 18.2
     clearance 0.2
     let W = 30
@@ -335,7 +332,7 @@ test "a number that's measured from a panel points to the lines that put the pan
 }
 
 test "the trail goes back through an assembly's arguments" {
-  expect complaint("""
+  expect complaints("""
     material ply 12
     clearance 0.1
     let W = 20

@@ -1,13 +1,13 @@
 import sim
 import ./test_support/helpers { complaints }
 
-// Lines 1 and 2 of each drawing here.
-fn refusal(text: Str) -> Text { complaints("material ply 18\nclearance 0.2\n{text}") }
+// Lines 1 and 2.
+const stock = "material ply 18\nclearance 0.2"
 
 test "panels may touch, but not overlap" {
   side = "panel side ply x 0.. y 0..300 z 0..700"
-  expect refusal("{side}\npanel shelf ply x 18..400 y 0..300 z 100..") == ""
-  expect refusal("{side}\npanel shelf ply x 17.999..400 y 0..300 z 100..")
+  expect complaints("{stock}\n{side}\npanel shelf ply x 18..400 y 0..300 z 100..") == ""
+  expect complaints("{stock}\n{side}\npanel shelf ply x 17.999..400 y 0..300 z 100..")
     == "4 (1 3): `side` and `shelf` run into each other, within x 17.999..18 y 0..300 z 100..118"
 }
 
@@ -18,13 +18,14 @@ test "a tongue can't run into a panel that has no socket for it" {
     panel shelf ply x side..400 y 0..350 z 100..
     dado shelf into side
     """
-  expect refusal("{drawing}, post depth 6") == ""
-  expect refusal("{drawing} depth 6")
+  expect complaints("{stock}\n{drawing}, post depth 6") == ""
+  expect complaints("{stock}\n{drawing} depth 6")
     == "6 (1 3 4 5): `post` and `shelf` run into each other, within x 12..18 y 300..350 z 100..118"
 }
 
 test "a back can share its corners with the joints of a case" {
-  expect refusal("""
+  expect complaints("""
+    {stock}
     panel side ply x 0.. y 0..300 z 0..700
     panel top ply x side..400 y 0..300 z ..700
     panel back ply x side..400 y ..300 z 0..top
@@ -36,7 +37,8 @@ test "a back can share its corners with the joints of a case" {
 
 // Lines 3 to 7: a shelf on each side of a divider.
 fn divider(right_height: Str, right_depth: Str) -> Text {
-  refusal("""
+  complaints("""
+    {stock}
     panel divider ply x 300.. y 0..300 z 0..700
     panel a ply x 0..divider y 0..300 z 100..
     panel b ply x divider..600 y 0..300 z {right_height}..
@@ -60,8 +62,8 @@ test "two mortises can't meet inside a leg" {
     panel b ply x 11.. y leg..500 z 600..690
     tenon a, b into leg depth
     """
-  expect refusal("{corner} 16.6") == ""
-  expect refusal("{corner} 16.7")
+  expect complaints("{stock}\n{corner} 16.6") == ""
+  expect complaints("{stock}\n{corner} 16.7")
     == "7 (1 2 3 4 5 6): the mortise for `b` in `leg` would break through into the mortise for `a` in `leg`"
 }
 
@@ -74,13 +76,13 @@ test "through mortises can't cut the middle out of a panel" {
     panel d ply x 200.. y 100..200 z 0..top
     tenon a, b, c, d into top thickness 18
     """
-  expect refusal("{ring} through shoulder {each("0.1", "0.2")}") == """
+  expect complaints("{stock}\n{ring} through shoulder {each("0.1", "0.2")}") == """
     8 (1 2 3 4 6): the mortise for `c` in `top` would break through into the mortise for `a` in `top`
     8 (1 2 3 4 7): the mortise for `d` in `top` would break through into the mortise for `a` in `top`
     """
-  expect refusal("{ring} through shoulder 0.201") == ""
-  expect refusal("{ring} depth 9 shoulder {each("0.101", "0.2")}") == ""
-  expect refusal("{ring} depth 9 shoulder 0.1").count("nothing to seat on") == 4
+  expect complaints("{stock}\n{ring} through shoulder 0.201") == ""
+  expect complaints("{stock}\n{ring} depth 9 shoulder {each("0.101", "0.2")}") == ""
+  expect complaints("{stock}\n{ring} depth 9 shoulder 0.1").count("nothing to seat on") == 4
 }
 
 test "a groove may run out beside a tenon, but not through it" {
@@ -92,8 +94,8 @@ test "a groove may run out beside a tenon, but not through it" {
     dado field into stile, rail depth 10
     tenon rail into stile depth 30 shoulder
     """
-  expect refusal("{door} 10") == ""
-  expect refusal("{door} 9.9")
+  expect complaints("{stock}\n{door} 10") == ""
+  expect complaints("{stock}\n{door} 9.9")
     == "8 (1 2 3 4 5 6 7): the dado for `field` in `rail` would cut into the tenon for `stile`"
 }
 
@@ -104,15 +106,16 @@ test "two dados need a wall between them" {
     panel b ply x side..400 y 0..300 z a + GAP..
     dado a, b into side depth 6
     """
-  expect refusal(shelves.replace("GAP", "0.201")) == ""
-  expect refusal(shelves.replace("GAP", "0.2")) == """
+  expect complaints("{stock}\n{shelves.replace("GAP", "0.201")}") == ""
+  expect complaints("{stock}\n{shelves.replace("GAP", "0.2")}") == """
     6 (1 2 3 4 5): the dado for `a` in `side` would be loose, since other cuts leave it nothing to bear on at the top
     6 (1 2 3 4 5): the dado for `b` in `side` would be loose, since other cuts leave it nothing to bear on at the bottom
     """
 }
 
 test "a tongue that another cut thins all the way along is loose" {
-  expect refusal("""
+  expect complaints("""
+    {stock}
     panel post ply x 0.. y 0..10 z 0..700
     panel shelf ply x post..400 y 0..300 z 100..
     panel lip ply x post + 1..400 y 0.. z shelf..200
@@ -130,9 +133,9 @@ const unseated = "the mortise for `rail` in `side` would be loose, since the cut
 
 test "a tenon's shoulders can't be lost in its mortise's clearance" {
   drawing = "{side_and_rail}\ntenon rail into side {each("through", "depth 9")}"
-  expect refusal("{drawing} thickness 17.8 shoulder 0.1") == "5 (1 2 3 4): {unseated}"
-  expect refusal("{drawing} thickness 17.799 shoulder 0.1") == ""
-  expect refusal("{drawing} thickness 17.8 shoulder 0.101") == ""
+  expect complaints("{stock}\n{drawing} thickness 17.8 shoulder 0.1") == "5 (1 2 3 4): {unseated}"
+  expect complaints("{stock}\n{drawing} thickness 17.799 shoulder 0.1") == ""
+  expect complaints("{stock}\n{drawing} thickness 17.8 shoulder 0.101") == ""
 }
 
 test "a groove can't take away all that a tenon's shoulders seat on" {
@@ -142,18 +145,19 @@ test "a groove can't take away all that a tenon's shoulders seat on" {
     tenon rail into side through
     dado wall into side depth 9
     """
-  expect refusal(drawing) == ""
-  expect refusal("{drawing} through") == "6 (1 2 3 4 5 7): {unseated}"
+  expect complaints("{stock}\n{drawing}") == ""
+  expect complaints("{stock}\n{drawing} through") == "6 (1 2 3 4 5 7): {unseated}"
 }
 
 test "two assemblies in one place are blamed on the line that placed the second" {
-  expect refusal(
-    "assembly one \{\npanel p ply x 0.. y 0..9 z 0..90\n}\nplace a = one\nplace b = one y 8.."
+  expect complaints(
+    "{stock}\nassembly one \{\npanel p ply x 0.. y 0..9 z 0..90\n}\nplace a = one\nplace b = one y 8.."
   ) == "7 (1 4 6): `a.p` and `b.p` run into each other, within x 0..18 y 8..9 z 0..90"
 }
 
 test "panels that run into each other point to the lines for all three axes" {
-  expect refusal("""
+  expect complaints("""
+    {stock}
     let rise = 60
     panel low ply x 0.. y 0..300 z 0..100
     panel high ply x 0.. y 0..300 z rise..400
@@ -171,7 +175,8 @@ test "drawers that run into each other point to the shelf that's too high" {
 }
 
 test "a panel that runs into a side doesn't point to the shelves that the side holds elsewhere" {
-  expect refusal("""
+  expect complaints("""
+    {stock}
     panel side ply x 0.. y 0..300 z 0..700
     panel shelf ply x side..400 y 0..300 z 100..
     dado shelf into side depth 6
@@ -187,13 +192,14 @@ test "those shelves are shown if two of their clearances could have made room" {
     dado shelf into side depth 6
     panel rail ply x START..400 y 0..300 z 500..
     """
-  expect refusal(drawing.replace("START", "17.6")).starts_with("6 (1 2 3 4 5): ")
-  expect refusal(drawing.replace("START", "17.599")).starts_with("6 (1 2 3): ")
+  expect complaints("{stock}\n{drawing.replace("START", "17.6")}").starts_with("6 (1 2 3 4 5): ")
+  expect complaints("{stock}\n{drawing.replace("START", "17.599")}").starts_with("6 (1 2 3): ")
 }
 
 // Lines 3 to 7. The shelf's cheeks are 6 deep, and end at x 18.
 fn lined(start: Str, depth: Str) -> Text {
-  refusal("""
+  complaints("""
+    {stock}
     panel side ply x 0.. y 0..300 z 0..700
     panel shelf ply x side..500 y 0..300 z 300..
     panel liner ply x {start}.. y 0..300 z shelf..600
@@ -245,7 +251,7 @@ test "four times the dados take about four times the memory, however they lie" {
   [few, many] = [25, 100].map(count => {
     body = "{crowded_divider(count, step)}\n{if is_severed { severing } else { "" }}"
     sim.bytes_allocated(() => {
-      said = refusal("assembly a \{\n{body}\n}\nplace p = a {turn}")
+      said = complaints("{stock}\nassembly a \{\n{body}\n}\nplace p = a {turn}")
       expect if is_severed { said.contains("`p.mid` in 3 pieces") } else { said == "" }
     })
   }) else panic("there are two counts")
@@ -255,7 +261,7 @@ test "four times the dados take about four times the memory, however they lie" {
 
 test "of two loose tongues that are as small, the error is about the lower" {
   body = "{crowded_divider(each(1, 2, 20), 1)}\n{severing}"
-  expect refusal("assembly a \{\n{body}\n}\nplace p = a {each("", "turn x 180")}")
+  expect complaints("{stock}\nassembly a \{\n{body}\n}\nplace p = a {each("", "turn x 180")}")
     .ends_with("in 3 pieces, one of them within x 212..218 y 0..250 z 10..17.9")
 }
 
@@ -289,6 +295,8 @@ test "thick wood in the way counts as thin if the cuts, made in order, slice it 
     panel inside liner x 2.. y 0..30 z 100..318
     """
   overlap = "`side` and `inside` run into each other, within x 2..18 y 0..30 z 100..318"
-  expect refusal(drawing.replace("ORDER", "a, b")) == "13 (1 3 4 5 6 7 8 9 10 11 12): {overlap}"
-  expect refusal(drawing.replace("ORDER, c", "c, a, b")) == "13 (1 3 4 5 6 7 8 9 10 12): {overlap}"
+  expect complaints("{stock}\n{drawing.replace("ORDER", "a, b")}")
+    == "13 (1 3 4 5 6 7 8 9 10 11 12): {overlap}"
+  expect complaints("{stock}\n{drawing.replace("ORDER, c", "c, a, b")}")
+    == "13 (1 3 4 5 6 7 8 9 10 12): {overlap}"
 }

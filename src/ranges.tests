@@ -1,10 +1,8 @@
 // Checks which side of a panel or a placed assembly a bare name stands for.
-import ./build
 import ./drawing
 import ./geometry { Axis, Span }
-import ./test_support/helpers { complaints }
+import ./test_support/helpers { complaints, piece_of }
 import ./problem
-import ./syntax
 
 // Lines 1 to 4.
 const lidded = """
@@ -178,7 +176,7 @@ test "a line is refused for its first name that's a far side, or else lies where
   text = "{measurable}\n{statement} {written.map(range => range.text).join(" ")}"
   offer = written.flat_map(range => range.to_name).first()
 
-  piece = build.build(syntax.parse(text.lines())) catch problem.Problem(refusal) {
+  piece = piece_of(text) catch problem.Problem(refusal) {
     expect offer is some(side) and refusal.message.ends_with("Name the side, as in `{side}`")
     expect refusal.line == 11
     return

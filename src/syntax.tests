@@ -1,10 +1,4 @@
-fn complaints(text: Str) -> List<Text> {
-  _ = parse(text.lines()) catch problems {
-    return problems.all.map(problem => "{problem.line}: {problem.message}")
-  }
-
-  []
-}
+import ./test_support/helpers { complaints }
 
 test "a panel's ranges may be open at either end, and come in any order" {
   drawing = parse("units inch\n\n# a side\npanel side ply z a..b x ..a y b.. grain z".lines())
@@ -28,18 +22,18 @@ test "every line that can't be read is reported" {
     shelf 3
     units mm
     """)
-    == [
-      "1: expected `mm` or `inch`, but found `feet`",
-      "2: expected `=`, but found `2`",
-      "3: `z` can't be used as a name",
-      "4: expected the end of the line, but found `mm`",
-      "5: expected a range for `z`, but the line ends",
-      "6: `x` is given twice",
-      "7: expected `..`, but found `y`",
-      "8: expected `x`, `y` or `z`, but found `up`",
-      "9: expected a statement, such as `let`, `panel` or `dado`, but found `shelf`",
-      "10: `units` can only be the drawing's first statement",
-    ]
+    == """
+      1: expected `mm` or `inch`, but found `feet`
+      2: expected `=`, but found `2`
+      3: `z` can't be used as a name
+      4: expected the end of the line, but found `mm`
+      5: expected a range for `z`, but the line ends
+      6: `x` is given twice
+      7: expected `..`, but found `y`
+      8: expected `x`, `y` or `z`, but found `up`
+      9: expected a statement, such as `let`, `panel` or `dado`, but found `shelf`
+      10: `units` can only be the drawing's first statement
+      """
 }
 
 test "a joint needs its hosts and one depth" {
@@ -49,11 +43,11 @@ test "a joint needs its hosts and one depth" {
     rabbet a into b through
     rabbet a into b depth 6 depth 7
     """)
-    == [
-      "2: expected `into`, but found `b`",
-      "3: expected `depth`, but the line ends",
-      "4: `depth` is given twice",
-    ]
+    == """
+      2: expected `into`, but found `b`
+      3: expected `depth`, but the line ends
+      4: `depth` is given twice
+      """
 }
 
 test "a tenon is either through or has a depth, and only it has a shoulder" {
@@ -64,11 +58,11 @@ test "a tenon is either through or has a depth, and only it has a shoulder" {
     dado a into b depth 6 shoulder 6
     dado a into b depth 6 thickness 6
     """)
-    == [
-      "2: expected `depth`, but the line ends",
-      "3: a through tenon takes its depth from its host",
-      "4: only a tenon has a `shoulder`",
-    ]
+    == """
+      2: expected `depth`, but the line ends
+      3: a through tenon takes its depth from its host
+      4: only a tenon has a `shoulder`
+      """
 }
 
 test "`flush` takes one side, needs a tongue's thickness, and can be a name" {
@@ -79,11 +73,11 @@ test "`flush` takes one side, needs a tongue's thickness, and can be a name" {
     dado a into b depth 6 thickness 6 flush up
     dado a into b depth 6 thickness 6 flush top flush bottom
     """)
-    == [
-      "3: a rabbet needs a `thickness` to be `flush` with one face",
-      "4: expected `left`, `right`, `front`, `back`, `bottom` or `top`, but found `up`",
-      "5: `flush` is given twice",
-    ]
+    == """
+      3: a rabbet needs a `thickness` to be `flush` with one face
+      4: expected `left`, `right`, `front`, `back`, `bottom` or `top`, but found `up`
+      5: `flush` is given twice
+      """
 }
 
 test "`notch` takes a side and a number, once for each side, and can be a name" {
@@ -94,23 +88,26 @@ test "`notch` takes a side and a number, once for each side, and can be a name" 
     dado a into b depth 6 notch top
     rabbet a into b notch top 5 depth 6 notch top 5
     """)
-    == [
-      "2: only a dado or a rabbet has a `notch`",
-      "3: expected `left`, `right`, `front`, `back`, `bottom` or `top`, but found `5`",
-      "4: expected a number or a name, but the line ends",
-      "5: `notch top` is given twice",
-    ]
+    == """
+      2: only a dado or a rabbet has a `notch`
+      3: expected `left`, `right`, `front`, `back`, `bottom` or `top`, but found `5`
+      4: expected a number or a name, but the line ends
+      5: `notch top` is given twice
+      """
 }
 
 test "an assembly is opened and closed once" {
-  expect complaints("assembly a(w, h) \{\n}\nassembly b() \{\n}\nplace c = a(1, 2) x ..5") == []
-  expect complaints("assembly a \{\nlet w = 1") == ["1: `a` has no closing `}`"]
-  expect complaints("assembly a(w \{\n}\n}")
-    == ["1: expected `)`, but found `\{`", "3: there's no assembly to close"]
+  expect complaints("assembly a(w, h) \{\n}\nassembly b() \{\n}\nplace c = a(1, 2) x ..5", :reading)
+    == ""
+  expect complaints("assembly a \{\nlet w = 1") == "1: `a` has no closing `}`"
+  expect complaints("assembly a(w \{\n}\n}") == """
+    1: expected `)`, but found `\{`
+    3: there's no assembly to close
+    """
   expect complaints("assembly a \{\nassembly b \{\n}")
-    == ["2: `a` has to be closed before another assembly is defined"]
+    == "2 (1): `a` has to be closed before another assembly is defined"
   expect complaints("place c = a x 0..5")
-    == ["1: an assembly has its own size, so its ranges have to be open, as in `x 0..`"]
+    == "1: an assembly has its own size, so its ranges have to be open, as in `x 0..`"
 }
 
 // Each of these ends a line in some editor.
@@ -157,7 +154,7 @@ test "three or more dots are refused anywhere in a line, except in its comment" 
     dotted = "{line[..at]}{dots}{line[at..].trim_prefix("..").trim_prefix(".")}"
     var mistyped = copy source
     mistyped[index] = dotted
-    first = complaints(mistyped.join("\n")).first()
+    first = complaints(mistyped.join("\n"), :reading).lines().first()
     if line[..at].has('#') {
       expect first is none
     } else {
@@ -175,7 +172,7 @@ test "a stray character in a heading doesn't get its `}` blamed" {
     }
     place q = a(100, 200)
     """)
-    == ["3: `;` has no meaning here"]
+    == "3: `;` has no meaning here"
 }
 
 const slips: List<Text> = ["", ";", "...", " 1-1/2", "s", " ", ".a", "(", "\{", "#", "# \r."]
@@ -197,7 +194,9 @@ test "a slip anywhere in a heading or after a `}` is blamed on no other line" {
         continue
       }
 
-      others = complaints(mistyped.join("\n")).filter(said => not said.starts_with("{index + 1}: "))
+      others = complaints(mistyped.join("\n"), :reading)
+        .lines()
+        .filter(said => not said.starts_with("{index + 1}: "))
       expect (wrong, others) == (wrong, [])
     }
   }
@@ -213,16 +212,16 @@ const bad_headings: List<Text> = [
 
 test "a heading that's refused accounts for just one `}`, even within an assembly" {
   heading = each(bad_headings)
-  expect complaints("{heading}\n}\n}")[1..] == ["3: there's no assembly to close"]
+  expect complaints("{heading}\n}\n}").lines()[1..] == ["3: there's no assembly to close"]
 
   inner = each(heading, "assembly b \{")
-  expect complaints("assembly a \{\n{inner}\n}\n}\nassembly c \{\n}\n}")[1..]
+  expect complaints("assembly a \{\n{inner}\n}\n}\nassembly c \{\n}\n}").lines()[1..]
     == ["7: there's no assembly to close"]
 }
 
 test "no other line that can't be read accounts for a `}`" {
   line = each("let a = 1;", "assemblyman;", "let assembly = ;", "; # assembly a \{")
-  expect complaints("{line}\n}")[1..] == ["2: there's no assembly to close"]
+  expect complaints("{line}\n}").lines()[1..] == ["2: there's no assembly to close"]
 }
 
 test "a stray character after a `}` doesn't get the next heading blamed" {
@@ -236,13 +235,13 @@ test "a stray character after a `}` doesn't get the next heading blamed" {
     }
     place all = pair
     """)
-    == ["4: `;` has no meaning here"]
+    == "4: `;` has no meaning here"
 }
 
 test "a heading whose name can't be read still opens an assembly, and counts as a statement" {
-  expect complaints("assembly a(w \{\nassembly b \{\n}\n}\nunits mm") == [
-    "1: expected `)`, but found `\{`",
-    "2: `assembly` has to be closed before another assembly is defined",
-    "5: `units` can only be the drawing's first statement",
-  ]
+  expect complaints("assembly a(w \{\nassembly b \{\n}\n}\nunits mm") == """
+      1: expected `)`, but found `\{`
+      2 (1): `assembly` has to be closed before another assembly is defined
+      5: `units` can only be the drawing's first statement
+      """
 }

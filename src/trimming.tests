@@ -1,15 +1,13 @@
 import ./drawing
 import ./test_support/helpers { complaints, sheet_of }
 
-// Lines 1 to 4 of most drawings here.
+// Lines 1 to 4.
 const shelf = """
   material ply 18
   clearance 0.2
   panel side ply x 0.. y 0..300 z 0..700
   panel shelf ply x side..500 y 0..300 z 300..
   """
-
-fn refusal(text: Str) -> Text { complaints("{shelf}\n{text}") }
 
 test "a thinner tongue is centered, and its socket follows it" {
   text = "{shelf}\ndado shelf into side depth 6 thickness 5.999"
@@ -26,8 +24,9 @@ test "a thinner tongue is centered, and its socket follows it" {
 
 test "a tongue is more than 0 thick, and no thicker than its panel" {
   joint = "dado shelf into side depth 6"
-  expect refusal("{joint} thickness 0") == "5: a thickness has to be more than 0, but is 0"
-  expect refusal("let t = 18.001\n{joint} thickness t")
+  expect complaints("{shelf}\n{joint} thickness 0")
+    == "5: a thickness has to be more than 0, but is 0"
+  expect complaints("{shelf}\nlet t = 18.001\n{joint} thickness t")
     == "6 (1 3 4 5): the tongue on `shelf` is thicker than its panel"
   expect drawing.to_sheets("{shelf}\n{joint} thickness ply".lines())
     == drawing.to_sheets("{shelf}\n{joint}".lines())
@@ -35,10 +34,11 @@ test "a tongue is more than 0 thick, and no thicker than its panel" {
 
 test "it's the tongue that has to meet its host, and be flush with it for a rabbet" {
   lid = "panel lid ply x side..500 y 0..300 z START..\nlet t = 6\nrabbet lid into side depth 6 thickness t"
-  expect refusal(lid.replace("START", "688")) == ""
-  expect refusal(lid.replace("START", "682"))
+  expect complaints("{shelf}\n{lid.replace("START", "688")}") == ""
+  expect complaints("{shelf}\n{lid.replace("START", "682")}")
     == "7 (1 3 5 6): the rabbet for `lid` in `side` has to lie along an edge, but z 688..694 isn't flush with either end of 0..700"
-  expect refusal(lid.replace("START", "694")) == "7 (1 3 5 6): the tongue on `lid` misses `side`"
+  expect complaints("{shelf}\n{lid.replace("START", "694")}")
+    == "7 (1 3 5 6): the tongue on `lid` misses `side`"
 }
 
 test "cheeks run along the whole blank, and leave the corner by a tenon to its shoulder" {
@@ -95,15 +95,16 @@ test "an edge's joints have to be flush with the same face, unless that makes no
 
 test "a tongue or a tenon can only be flush with a face" {
   (kind, side) = (each("dado", "tenon"), each("front", "left"))
-  expect refusal("{kind} shelf into side depth 6 thickness 9 flush {side}")
+  expect complaints("{shelf}\n{kind} shelf into side depth 6 thickness 9 flush {side}")
     == "5 (1 3 4): `flush` has to name a face of `shelf`, but names an edge"
 }
 
 const housed = "dado shelf into side depth 6"
 
 test "a notch is more than 0, and at an end of its tongue" {
-  expect refusal("{housed} notch front 0") == "5: a notch has to be more than 0, but is 0"
-  expect refusal("{housed} notch {each("left", "right", "bottom", "top")} 5")
+  expect complaints("{shelf}\n{housed} notch front 0")
+    == "5: a notch has to be more than 0, but is 0"
+  expect complaints("{shelf}\n{housed} notch {each("left", "right", "bottom", "top")} 5")
     == "5 (3 4): the tongue on `shelf` can only have a `notch` at one of its two ends"
 }
 
@@ -111,24 +112,24 @@ test "a side that has its own tongue or tenon can't be notched, whichever comes 
   (kind, name) = each(("dado", "tongue"), ("tenon", "tenon"))
   back = "panel back ply x side..500 y 300.. z 0..700\n{kind} shelf into back depth 6"
   complaint = "the tongue on `shelf` can't have a notch at the back edge, which has its own {name}"
-  expect refusal("{back}\n{housed} notch back 5") == "7 (1 3 4 5 6): {complaint}"
-  expect refusal("{housed} notch back 5\n{back}") == "5 (1 3 4 6 7): {complaint}"
-  expect refusal("{housed} notch front 5\n{back}") == ""
+  expect complaints("{shelf}\n{back}\n{housed} notch back 5") == "7 (1 3 4 5 6): {complaint}"
+  expect complaints("{shelf}\n{housed} notch back 5\n{back}") == "5 (1 3 4 6 7): {complaint}"
+  expect complaints("{shelf}\n{housed} notch front 5\n{back}") == ""
 }
 
 test "notches have to leave a tongue that meets each host" {
-  expect refusal("let n = 200\n{housed} notch front 100 notch back n")
+  expect complaints("{shelf}\nlet n = 200\n{housed} notch front 100 notch back n")
     == "6 (3 4 5): the tongue on `shelf` has nothing left once its notches are cut"
-  expect refusal("{housed} notch front 100 notch back 199.999") == ""
+  expect complaints("{shelf}\n{housed} notch front 100 notch back 199.999") == ""
   expect complaints(two_hosts("notch front 100", "notch front 100"))
     == "6 (3 5): the tongue on `shelf` misses `near`"
   expect complaints(two_hosts("notch front 99.999", "notch front 99.999")) == ""
 }
 
 test "a notch that's lost in the clearance would break its socket out" {
-  expect refusal("let n = 0.2\n{housed} notch front n")
+  expect complaints("{shelf}\nlet n = 0.2\n{housed} notch front n")
     == "6 (2 3 4 5): the dado for `shelf` in `side` would break out at the front. Add `through` if it may"
-  expect refusal("{housed} notch front {each("0.201", "0.2 through")}") == ""
+  expect complaints("{shelf}\n{housed} notch front {each("0.201", "0.2 through")}") == ""
 }
 
 test "an edge's joints need the same notches, in any order" {

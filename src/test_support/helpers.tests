@@ -4,7 +4,8 @@ import ../drawing
 import ../geometry { Block, Span }
 import ../inspection
 import ../machining { Plan }
-import ../problem { Problem }
+import ../piece { Piece }
+import ../problem { Problem, Problems }
 import ../syntax
 
 pub fn block(x: (Int, Int), y: (Int, Int), z: (Int, Int)) -> Block {
@@ -16,17 +17,33 @@ pub fn block(x: (Int, Int), y: (Int, Int), z: (Int, Int)) -> Block {
 }
 
 // Returns "5 (1 2): message" for a problem on line 5 that lines 1 and 2 had a part in.
-pub fn summary(problem: Problem) -> Text {
+fn summary(problem: Problem) -> Text {
   others = problem.causes.sorted().filter(line => line != problem.line)
   causes = if others.is_empty() { "" } else { " ({others.map(line => "{line}").join(" ")})" }
   "{problem.line}{causes}: {problem.message}"
 }
 
-// Returns a line for each of a drawing's problems.
-pub fn complaints(text: Str) -> Text {
-  _ = drawing.to_sheets(text.lines()) catch problems { return problems.all.map(summary).join("\n") }
+// Returns a summary of each of a drawing's problems, one on each line, or "" if it has none.
+pub fn complaints(text: Str, up_to: Stage = :sheets) -> Text {
+  run(text, up_to) catch failure {
+    return match failure {
+      Problem(problem) => summary(problem)
+      Problems(problems) => problems.all.map(summary).join("\n")
+    }
+  }
 
   ""
+}
+
+// A test can stop early, if its drawing isn't meant to be a whole piece.
+pub type Stage = reading | building | sheets
+
+fn run(text: Str, up_to: Stage) {
+  match up_to {
+    :reading => _ = syntax.parse(text.lines())
+    :building => _ = piece_of(text)
+    :sheets => _ = drawing.to_sheets(text.lines())
+  }
 }
 
 pub const legend = """
@@ -50,8 +67,12 @@ pub fn sheet_of(panel: Str, text: Str) -> Text {
   rest.cut_text("\n\n").0.trim()
 }
 
+// Returns a drawing's panels and joints, whether or not they fit.
+pub fn piece_of(text: Str) -> Piece { build.build(syntax.parse(text.lines())) }
+
+// Returns the blanks and cuts of a drawing that has no problems.
 pub fn plan_of(text: Str) -> Plan {
-  plan = machining.plan(build.build(syntax.parse(text.lines())))
+  plan = machining.plan(piece_of(text))
   inspection.inspect(plan)
   plan
 }
