@@ -1,5 +1,6 @@
 import sim
 import ./test_support/helpers { complaints }
+import ./test_support/samples { cabinet }
 
 // Lines 1 and 2.
 const stock = "material ply 18\nclearance 0.2"
@@ -164,8 +165,6 @@ test "panels that run into each other point to the lines for all three axes" {
     """)
     == "5 (1 3 4): `low` and `high` run into each other, within x 0..18 y 0..300 z 60..100"
 }
-
-const cabinet: [u8] = embed "../examples/cabinet.joinery"
 
 test "drawers that run into each other point to the shelf that's too high" {
   drawing = cabinet.utf8_lossy().replace("z ..19 ", "z ..20 ")

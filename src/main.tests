@@ -1,6 +1,8 @@
 // These tests run the real main on a simulated machine.
 import server/scenarios { CommandResult, run_command, start_command, write_file }
 import ./drawing
+import ./test_support/helpers { legend }
+import ./test_support/samples { bookcase, cabinet, drawers }
 
 const side = "material ply 18.2\npanel side ply x 0.. y 0..300 z 0..700"
 
@@ -13,9 +15,7 @@ test "a drawing gets its sheets" with scenarios {
     expect run_command("side") == CommandResult {
       stdout: """
         Machining sheets for 1 panel. Unit: mm.
-        Lay each panel with face A up and its grain running from left to right. X is measured from its
-        left end, Y from its near edge, and Z up from face B. Measure from that same corner of the wood
-        when you turn it over. Sizes include tongues, and cuts include clearances.
+        {legend}
 
         == side ==
         Blank: 700 long (grain) x 300 wide x 18.2 thick, ply
@@ -103,9 +103,6 @@ test "a drawing with no panels is a mistake" with scenarios {
   })
 }
 
-const bookcase: [u8] = embed "../examples/bookcase.joinery"
-const cabinet: [u8] = embed "../examples/cabinet.joinery"
-
 test "the bookcase example" with scenarios {
   with_tool(() => {
     write_file("bookcase", bookcase)
@@ -129,325 +126,28 @@ test "the cabinet example" with scenarios {
   })
 }
 
-const shelves = """
-  material ply 18.2
-  clearance 0.2
-  panel left ply x 0.. y 0..250 z 0..700
-  panel right ply x ..600 y 0..250 z 0..700
-  panel low ply x left..right y 0..250 z 50..
-  panel top ply x left..right y 0..250 z ..700
-  panel high ply x left..right y 0..250 z 380..
-  rabbet top into left, right depth 9
-  dado low, high into left, right depth 6
-  """
-
-fn printed(panels: Int, unit: Str, sheets: Str) -> CommandResult {
-  CommandResult {
-    stdout: """
-      Machining sheets for {panels} panels. Unit: {unit}.
-      Lay each panel with face A up and its grain running from left to right. X is measured from its
-      left end, Y from its near edge, and Z up from face B. Measure from that same corner of the wood
-      when you turn it over. Sizes include tongues, and cuts include clearances.
-
-      {sheets}
-
-      """,
-  }
-}
-
-test "with --batch, like panels share the first one's sheet" with scenarios {
-  sheets = """
-    == left, right ==
-    Make 2, as described for left.
-    Blank: 700 long (grain) x 250 wide x 18.2 thick, ply
-    In the piece: X runs up, Y runs forward, face A looks right
-    Cut  Kind    Face  X             Y       Z           Length  Width  Depth  For
-      1  rabbet  A     681.6..700    0..250  9.2..18.2      250   18.4      9  top, line 8
-      2  dado    A     49.9..68.3    0..250  12.2..18.2     250   18.4      6  low, line 9
-      3  dado    A     379.9..398.3  0..250  12.2..18.2     250   18.4      6  high, line 9
-
-    == low, high ==
-    Make 2, as described for low.
-    Blank: 575.6 long (grain) x 250 wide x 18.2 thick, ply
-    In the piece: X runs right, Y runs backward, face A looks up
-    Tongue: left end, 6 long x 250 wide x 18.2 thick, into cut 2 of left, clearance 0.2
-    Tongue: right end, 6 long x 250 wide x 18.2 thick, into right, clearance 0.2
-    No cuts.
-
-    == top ==
-    Blank: 581.6 long (grain) x 250 wide x 18.2 thick, ply
-    In the piece: X runs right, Y runs backward, face A looks up
-    Tongue: left end, 9 long x 250 wide x 18.2 thick, into cut 1 of left, clearance 0.2
-    Tongue: right end, 9 long x 250 wide x 18.2 thick, into right, clearance 0.2
-    No cuts.
-    """
+test "like panels only share a sheet with --batch, before or after the drawing's name"
+    with scenarios {
+  (arguments, is_batched) = each(
+    ("drawers", false),
+    ("--batch drawers", true),
+    ("drawers --batch", true),
+    ("--batch -", true),
+  )
   with_tool(() => {
-    expect run_command("--batch -", input: shelves) == printed(5, "mm", sheets)
-  })
-}
-
-test "without --batch, like panels have a sheet each" with scenarios {
-  sheets = """
-    == left ==
-    Blank: 700 long (grain) x 250 wide x 18.2 thick, ply
-    In the piece: X runs up, Y runs forward, face A looks right
-    Cut  Kind    Face  X             Y       Z           Length  Width  Depth  For
-      1  rabbet  A     681.6..700    0..250  9.2..18.2      250   18.4      9  top, line 8
-      2  dado    A     49.9..68.3    0..250  12.2..18.2     250   18.4      6  low, line 9
-      3  dado    A     379.9..398.3  0..250  12.2..18.2     250   18.4      6  high, line 9
-
-    == right ==
-    Blank: 700 long (grain) x 250 wide x 18.2 thick, ply
-    In the piece: X runs up, Y runs backward, face A looks left
-    Cut  Kind    Face  X             Y       Z           Length  Width  Depth  For
-      1  rabbet  A     681.6..700    0..250  9.2..18.2      250   18.4      9  top, line 8
-      2  dado    A     49.9..68.3    0..250  12.2..18.2     250   18.4      6  low, line 9
-      3  dado    A     379.9..398.3  0..250  12.2..18.2     250   18.4      6  high, line 9
-
-    == low ==
-    Blank: 575.6 long (grain) x 250 wide x 18.2 thick, ply
-    In the piece: X runs right, Y runs backward, face A looks up
-    Tongue: left end, 6 long x 250 wide x 18.2 thick, into cut 2 of left, clearance 0.2
-    Tongue: right end, 6 long x 250 wide x 18.2 thick, into cut 2 of right, clearance 0.2
-    No cuts.
-
-    == top ==
-    Blank: 581.6 long (grain) x 250 wide x 18.2 thick, ply
-    In the piece: X runs right, Y runs backward, face A looks up
-    Tongue: left end, 9 long x 250 wide x 18.2 thick, into cut 1 of left, clearance 0.2
-    Tongue: right end, 9 long x 250 wide x 18.2 thick, into cut 1 of right, clearance 0.2
-    No cuts.
-
-    == high ==
-    Blank: 575.6 long (grain) x 250 wide x 18.2 thick, ply
-    In the piece: X runs right, Y runs backward, face A looks up
-    Tongue: left end, 6 long x 250 wide x 18.2 thick, into cut 3 of left, clearance 0.2
-    Tongue: right end, 6 long x 250 wide x 18.2 thick, into cut 3 of right, clearance 0.2
-    No cuts.
-    """
-  with_tool(() => {
-    expect run_command("-", input: shelves) == printed(5, "mm", sheets)
+    write_file("drawers", drawers)
+    result = run_command(arguments, input: drawers)
+    expect result == CommandResult { stdout: drawing.to_sheets(drawers.lines(), is_batched) }
+    expect result.stdout.count("\n== ") == if is_batched { 3 } else { 10 }
   })
 }
 
 test "--batch changes nothing about a refusal" with scenarios {
   with_tool(() => {
-    input = shelves.replace("depth 6", "depth 19")
+    input = drawers.replace("depth 6", "depth 19")
     result = run_command("--batch -", input: input)
     expect result.exit_code == 1 and result.stdout == "" and result.stderr.contains("through")
     expect result == run_command("-", input: input)
-  })
-}
-
-test "--batch may follow the drawing's name, and finds like panels in turned assemblies"
-    with scenarios {
-  text = """
-    material ply 12
-    material thin 5.8
-    clearance 0.2
-    assembly drawer \{
-      panel left ply x 0.. y 0..400 z 0..100
-      panel right ply x ..300 y 0..400 z 0..100
-      panel front ply x left..right y 0.. z 0..100
-      panel back ply x left..right y ..400 z 0..100
-      panel bottom thin x left..right y front..back z 10..
-      dado front into left, right depth 6 thickness 6 flush back
-      dado back into left, right depth 6 thickness 6 flush front
-      dado bottom into left, right, front, back depth 5
-    }
-    place a = drawer
-    place b = drawer turn z 90 z a + 10..
-    """
-  sheets = """
-    == a.left, a.right, b.left, b.right ==
-    Make 4, as described for a.left.
-    Blank: 400 long (grain) x 100 wide x 12 thick, ply
-    In the piece: X runs backward, Y runs up, face A looks right
-    Cut  Kind  Face  X             Y          Z      Length  Width  Depth  For
-      1  dado  A     5.9..12.1     0..100     6..12     100    6.2      6  a.front, line 10
-      2  dado  A     387.9..394.1  0..100     6..12     100    6.2      6  a.back, line 11
-      3  dado  A     6.9..393.1    9.9..15.9  7..12   386.2      6      5  a.bottom, line 12
-
-    == a.front, a.back, b.front, b.back ==
-    Make 4, as described for a.front.
-    Blank: 288 long (grain) x 100 wide x 12 thick, ply
-    In the piece: X runs right, Y runs up, face A looks forward
-    Tongue: left end, 6 long x 100 wide x 6 thick, into cut 1 of a.left, clearance 0.2
-    Tongue: right end, 6 long x 100 wide x 6 thick, into a.right, clearance 0.2
-    Cut  Kind   Face  X           Y          Z      Length  Width  Depth  For
-      1  dado   B     0.9..287.1  9.9..15.9  0..5    286.2      6      5  a.bottom, line 12
-      2  cheek  A     0..6        0..100     6..12     100      6      6  a.left, line 10
-      3  cheek  A     282..288    0..100     6..12     100      6      6  a.right, line 10
-
-    == a.bottom, b.bottom ==
-    Make 2, as described for a.bottom.
-    Blank: 386 long (grain) x 286 wide x 5.8 thick, thin
-    In the piece: X runs backward, Y runs left, face A looks up
-    Tongue: far edge, 5 long x 386 wide x 5.8 thick, into cut 3 of a.left, clearance 0.2
-    Tongue: near edge, 5 long x 386 wide x 5.8 thick, into a.right, clearance 0.2
-    Tongue: left end, 5 long x 286 wide x 5.8 thick, into cut 1 of a.front, clearance 0.2
-    Tongue: right end, 5 long x 286 wide x 5.8 thick, into a.back, clearance 0.2
-    No cuts.
-    """
-  with_tool(() => {
-    write_file("drawers.joinery", text)
-    expect run_command("drawers.joinery --batch") == printed(10, "mm", sheets)
-  })
-}
-
-test "--batch goes by the whole blank" with scenarios {
-  text = """
-    material ply 18
-    material oak 18
-    clearance 0.2
-    panel side ply x 0.. y 0..200 z 0..900
-    panel fixed ply x side..312 y 0..200 z 100..
-    panel across ply x 400..700 y 0..200 z 200.. grain y
-    panel solid oak x 400..700 y 0..200 z 300..
-    panel longer ply x 400..700.001 y 0..200 z 400..
-    panel loose ply x 800.. y 0..200 z 0..300
-    dado fixed into side depth 6
-    """
-  sheets = """
-    == side ==
-    Blank: 900 long (grain) x 200 wide x 18 thick, ply
-    In the piece: X runs up, Y runs forward, face A looks right
-    Cut  Kind  Face  X            Y       Z       Length  Width  Depth  For
-      1  dado  A     99.9..118.1  0..200  12..18     200   18.2      6  fixed, line 10
-
-    == fixed, loose ==
-    Make 2, as described for fixed.
-    Blank: 300 long (grain) x 200 wide x 18 thick, ply
-    In the piece: X runs right, Y runs backward, face A looks up
-    Tongue: left end, 6 long x 200 wide x 18 thick, into cut 1 of side, clearance 0.2
-    No cuts.
-
-    == across ==
-    Blank: 200 long (grain) x 300 wide x 18 thick, ply
-    In the piece: X runs backward, Y runs left, face A looks up
-    No cuts.
-
-    == solid ==
-    Blank: 300 long (grain) x 200 wide x 18 thick, oak
-    In the piece: X runs right, Y runs backward, face A looks up
-    No cuts.
-
-    == longer ==
-    Blank: 300.001 long (grain) x 200 wide x 18 thick, ply
-    In the piece: X runs right, Y runs backward, face A looks up
-    No cuts.
-    """
-  with_tool(() => {
-    expect run_command("--batch -", input: text) == printed(6, "mm", sheets)
-  })
-}
-
-test "--batch finds like mortises and tenons" with scenarios {
-  text = """
-    units inch
-    material oak 3/4
-    clearance 0.006
-    panel hinge oak x 0..2 y 0.. z 0..24
-    panel latch oak x 14..16 y 0.. z 0..24
-    panel low oak x hinge..latch y 0.. z 0..3
-    panel high oak x hinge..latch y 0.. z 22..24
-    panel mid oak x hinge..latch y 0.. z 14..16
-    tenon low, high into hinge, latch depth 1 shoulder 3/8
-    tenon mid into latch, hinge depth 1 shoulder 3/8
-    """
-  sheets = """
-    == hinge, latch ==
-    Make 2, as described for hinge.
-    Blank: 24 long (grain) x 2 wide x 0.75 thick, oak
-    In the piece: X runs up, Y runs right, face A looks backward
-    Cut  Kind     Face      X               Y         Z             Length  Width  Depth  For
-      1  mortise  far edge  0.372..2.628    0.994..2  0.247..0.503   2.256  0.256  1.006  low, line 9
-      2  mortise  far edge  22.372..23.628  0.994..2  0.247..0.503   1.256  0.256  1.006  high, line 9
-      3  mortise  far edge  14.372..15.628  0.994..2  0.247..0.503   1.256  0.256  1.006  mid, line 10
-
-    == low ==
-    Blank: 14 long (grain) x 3 wide x 0.75 thick, oak
-    In the piece: X runs right, Y runs down, face A looks backward
-    Tenon: left end, 1 long x 2.25 wide x 0.25 thick, into cut 1 of hinge, clearance 0.006
-    Tenon: right end, 1 long x 2.25 wide x 0.25 thick, into latch, clearance 0.006
-    Cut  Kind      Face       X       Y         Z          Length  Width  Depth  For
-      1  cheek     B          0..1    0..3      0..0.25         3      1   0.25  hinge, line 9
-      2  cheek     A          0..1    0..3      0.5..0.75       3      1   0.25  hinge, line 9
-      3  shoulder  far edge   0..1    2.625..3  0..0.75      0.75      1  0.375  hinge, line 9
-      4  shoulder  near edge  0..1    0..0.375  0..0.75      0.75      1  0.375  hinge, line 9
-      5  cheek     B          13..14  0..3      0..0.25         3      1   0.25  latch, line 9
-      6  cheek     A          13..14  0..3      0.5..0.75       3      1   0.25  latch, line 9
-      7  shoulder  far edge   13..14  2.625..3  0..0.75      0.75      1  0.375  latch, line 9
-      8  shoulder  near edge  13..14  0..0.375  0..0.75      0.75      1  0.375  latch, line 9
-
-    == high, mid ==
-    Make 2, as described for high.
-    Blank: 14 long (grain) x 2 wide x 0.75 thick, oak
-    In the piece: X runs right, Y runs down, face A looks backward
-    Tenon: left end, 1 long x 1.25 wide x 0.25 thick, into cut 2 of hinge, clearance 0.006
-    Tenon: right end, 1 long x 1.25 wide x 0.25 thick, into latch, clearance 0.006
-    Cut  Kind      Face       X       Y         Z          Length  Width  Depth  For
-      1  cheek     B          0..1    0..2      0..0.25         2      1   0.25  hinge, line 9
-      2  cheek     A          0..1    0..2      0.5..0.75       2      1   0.25  hinge, line 9
-      3  shoulder  far edge   0..1    1.625..2  0..0.75      0.75      1  0.375  hinge, line 9
-      4  shoulder  near edge  0..1    0..0.375  0..0.75      0.75      1  0.375  hinge, line 9
-      5  cheek     B          13..14  0..2      0..0.25         2      1   0.25  latch, line 9
-      6  cheek     A          13..14  0..2      0.5..0.75       2      1   0.25  latch, line 9
-      7  shoulder  far edge   13..14  1.625..2  0..0.75      0.75      1  0.375  latch, line 9
-      8  shoulder  near edge  13..14  0..0.375  0..0.75      0.75      1  0.375  latch, line 9
-    """
-  with_tool(() => {
-    expect run_command("--batch -", input: text) == printed(5, "inch", sheets)
-  })
-}
-
-test "--batch matches cuts from either end, and exactly" with scenarios {
-  text = """
-    material ply 18
-    clearance 0.2
-    assembly rack(first, second) \{
-      panel post ply x 0.. y 0..200 z 0..600
-      panel one ply x post..300 y 0..200 z first..
-      panel two ply x post..300 y 0..200 z second..
-      dado one, two into post depth 6
-    }
-    place a = rack(100, 200)
-    place b = rack(100, 382) x a + 10..
-    place c = rack(382, 482) x b + 10..
-    place d = rack(100, 200.001) x c + 10..
-    """
-  sheets = """
-    == a.post, c.post ==
-    Make 2, as described for a.post.
-    Blank: 600 long (grain) x 200 wide x 18 thick, ply
-    In the piece: X runs up, Y runs forward, face A looks right
-    Cut  Kind  Face  X             Y       Z       Length  Width  Depth  For
-      1  dado  A     99.9..118.1   0..200  12..18     200   18.2      6  a.one, line 7
-      2  dado  A     199.9..218.1  0..200  12..18     200   18.2      6  a.two, line 7
-
-    == a.one, a.two, b.one, b.two, c.one, c.two, d.one, d.two ==
-    Make 8, as described for a.one.
-    Blank: 288 long (grain) x 200 wide x 18 thick, ply
-    In the piece: X runs right, Y runs backward, face A looks up
-    Tongue: left end, 6 long x 200 wide x 18 thick, into cut 1 of a.post, clearance 0.2
-    No cuts.
-
-    == b.post ==
-    Blank: 600 long (grain) x 200 wide x 18 thick, ply
-    In the piece: X runs up, Y runs forward, face A looks right
-    Cut  Kind  Face  X             Y       Z       Length  Width  Depth  For
-      1  dado  A     99.9..118.1   0..200  12..18     200   18.2      6  b.one, line 7
-      2  dado  A     381.9..400.1  0..200  12..18     200   18.2      6  b.two, line 7
-
-    == d.post ==
-    Blank: 600 long (grain) x 200 wide x 18 thick, ply
-    In the piece: X runs up, Y runs forward, face A looks right
-    Cut  Kind  Face  X                 Y       Z       Length  Width  Depth  For
-      1  dado  A     99.9..118.1       0..200  12..18     200   18.2      6  d.one, line 7
-      2  dado  A     199.901..218.101  0..200  12..18     200   18.2      6  d.two, line 7
-    """
-  with_tool(() => {
-    expect run_command("--batch -", input: text) == printed(12, "mm", sheets)
   })
 }
 

@@ -4,6 +4,7 @@ import ./drawing
 import ./geometry { Axis }
 import ./test_support/helpers { complaints }
 import ./problem { Problem }
+import ./test_support/samples { bookcase, cabinet }
 import ./test_support/sketch { Sketch }
 import ./test_support/writer { Style, write }
 
@@ -124,9 +125,6 @@ pub fn misleading_errors(text: Str, typos: [Text] = usual_typos) -> List<Text> {
 fn shows(problem: Problem, line: Int) -> Bool {
   problem.line == line or problem.causes.sorted().has(line)
 }
-
-const bookcase: [u8] = embed "../examples/bookcase.joinery"
-const cabinet: [u8] = embed "../examples/cabinet.joinery"
 
 test "a wrong number in an example is shown" {
   set_time_limit(120s)

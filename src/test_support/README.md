@@ -14,4 +14,4 @@ Five of them work together to check the program on random pieces. They share no 
 
 random_pieces.tests gives the writer's drawing to the program. It then compares the workshop's panels with the model's, and the `--batch` sheets with the sorter's. typos.tests mistypes the writer's drawings, and building_from_sheets.tests hands the workshop some scenes of its own.
 
-The other files do use the program. helpers runs a drawing and returns its piece, its plan, its sheets or its errors, and small_cuts has random cuts for the tests of carving.
+Of the other files, helpers runs a drawing through the program and returns its piece, its plan, its sheets or its errors. samples has the drawings that several files use, and small_cuts has random cuts for the tests of carving.
