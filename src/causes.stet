@@ -220,7 +220,7 @@ fn how_thick_floor_is(plan: Plan, joint: Joint, axis: Axis) -> Lines {
 
 // That's both halves of a joint, along all three axes.
 fn where_joint_is_cut(plan: Plan, joint: Joint) -> Lines {
-  on_every_axis(axis => where_socket_lies(plan, joint, axis))
+  on_every_axis(axis => where_tongue_meets_host(plan, joint, axis)).union(joint.clearance.sources)
 }
 
 fn where_cuts_clash(plan: Plan, joint: Joint, others: [Cut]) -> Lines {

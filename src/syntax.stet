@@ -97,7 +97,7 @@ fn Parser.read_line(edit self, line: Int, text: Str) {
   // Headings and braces are paired first, so that a mistake in one isn't blamed on another.
   closes = tokens.is_at("}") and not @unclosed.is_empty()
   if closes { @close_heading() }
-  if tokens.is_at("assembly") or tokens.has("\{") { @unclosed.push_front(:refused) }
+  if tokens.is_at("assembly") or tokens.has_opening_brace { @unclosed.push_front(:refused) }
 
   tokens.check()
   if tokens.peek() is :end { return }

@@ -10,6 +10,7 @@ pub type Token = word(Text) | number(Text) | symbol(Text) | stray(Char) | end
 // A line's tokens, and how many of them have been read.
 pub type Tokens {
   pub readonly line: Int,
+  pub readonly has_opening_brace: Bool,  // anywhere outside the comment, even past a mistake
   all: List<Token>,
   follows_space: List<Bool>,  // for each token
   mistake: Text?,             // the first thing that's wrong with how the line is spelled
@@ -24,8 +25,8 @@ fn starts_name(c: Char) -> Bool { c == '_' or unicode.is_letter(c) }
 // Dots in the line's comment don't count.
 pub spec fn has_three_dots(text: Str) -> Bool { text.cut('#').0.contains("...") }
 
-// Even a line with a mistake in it has tokens, so that its braces can be paired. Call `check`
-// before reading them as a statement.
+// Splitting stops at a mistake, but even such a line has its first token, so that headings and
+// braces can be paired. Call `check` before reading the tokens as a statement.
 pub fn Tokens.new(line: Int, text: Str) -> Tokens {
   claim if has_three_dots(text) { result.mistake is not none }
 
@@ -35,12 +36,14 @@ pub fn Tokens.new(line: Int, text: Str) -> Tokens {
   while input.skip_to_token() is not none {
     follows_space.push(input.offset() > last_end)
     token = next_token(edit input)
-    if mistake is none { mistake = misspelling(token, input) }
+    mistake = mistake else misspelling(token, input)
     all.push(token)
     last_end = input.offset()
+    if mistake is not none { break }
   }
 
-  Tokens { line, all, follows_space, mistake: mistake else hidden_line(comment else "") }
+  mistake = mistake else hidden_line(comment else "")
+  Tokens { line, has_opening_brace: code.has('\{'), all, follows_space, mistake }
 }
 
 pub fn Tokens.check(self) {
@@ -129,11 +132,6 @@ pub fn Tokens.skip(edit self) { @read += 1 }
 // Whether this word or symbol comes next.
 pub fn Tokens.is_at(self, text: Str) -> Bool {
   @ahead() is [:word(next) | :symbol(next), ..] and next == text
-}
-
-// Whether this symbol is anywhere in the line.
-pub fn Tokens.has(self, symbol: Str) -> Bool {
-  @all.any(token => token is :symbol(found) and found == symbol)
 }
 
 // Reads this word or symbol if it comes next.
