@@ -104,7 +104,7 @@ fn on_every_axis(lines_along: fn(Axis) -> Lines) -> Lines {
   lines_along(:x).union(lines_along(:y)).union(lines_along(:z))
 }
 
-// The parts of a joint's two panels that show, without any tongues.
+// The lines for the parts of a joint's two panels that show, without any tongues.
 fn where_both_are_drawn(plan: Plan, joint: Joint, axis: Axis) -> Lines {
   (guest, host) = (plan.piece.panels[joint.guest], plan.piece.panels[joint.host])
   guest.drawn.lines_along(axis).union(host.drawn.lines_along(axis))
@@ -122,7 +122,7 @@ fn which_edge_is_joined(plan: Plan, joint: Joint) -> Lines {
     .without(host_line)
 }
 
-// That's its depth, unless it's a through tenon, which is as long as its host is deep.
+// A tongue is as long as its joint's depth, but a through tenon is as long as its host is deep.
 fn how_long_tongue_is(plan: Plan, joint: Joint, axis: Axis) -> Lines {
   if joint.depth is some(depth) { return depth.sources }
   plan.piece.panels[joint.host].drawn.lines_along(axis).union(Lines.of([joint.line]))
@@ -139,7 +139,8 @@ fn why_edge_has(plan: Plan, tongue: Tongue) -> Lines {
   where_both_are_drawn(plan, joint, tongue.edge.axis).union(Lines.of([joint.line]))
 }
 
-// Along its panel's thin axis that's its thickness, and otherwise its notches or its shoulders.
+// The lines for a tongue's thickness, along its panel's thin axis, or else its notches or
+// shoulders.
 fn how_tongue_is_trimmed(plan: Plan, joint: Joint, axis: Axis) -> Lines {
   guest = plan.piece.panels[joint.guest]
   if joint.kind != :tenon {
@@ -197,7 +198,6 @@ fn why_shapes_differ(plan: Plan, joint: Joint, earlier: Tongue, axes: [Axis]) ->
   lines
 }
 
-// That goes by both blanks, and by how the tongue is trimmed.
 fn where_tongue_meets_host(plan: Plan, joint: Joint, axis: Axis) -> Lines {
   where_blank_lies(plan, joint.guest, axis)
     .union(where_blank_lies(plan, joint.host, axis))
@@ -218,7 +218,7 @@ fn how_thick_floor_is(plan: Plan, joint: Joint, axis: Axis) -> Lines {
   if joint.kind == :tenon { lines.union(joint.clearance.sources) } else { lines }
 }
 
-// That's both halves of a joint, along all three axes.
+// The lines for both halves of a joint, along all three axes.
 fn where_joint_is_cut(plan: Plan, joint: Joint) -> Lines {
   on_every_axis(axis => where_tongue_meets_host(plan, joint, axis)).union(joint.clearance.sources)
 }

@@ -1,5 +1,6 @@
 // Turns joints into blanks and cuts. Both halves of a joint come from one tongue, which is worked
-// out where the panels stand in the piece, before any of them is laid on the bench.
+// out where the panels stand in the piece, before any of them is laid on the bench. A joint that
+// can't be made is passed to `refuse`, which words its error and finds its lines.
 import ./carving { Speck }
 import ./fit { Fit }
 import ./geometry { Axis, Block, Side, inset, is_within, third_axis }
