@@ -1,14 +1,12 @@
 # joinery
 
-Describe a piece of furniture in a few lines, and get a machining sheet for each panel: its size, and each cut's face, position, width and depth. If a joint can't fit or a cut would break through, you get no sheets, and an error that shows the lines responsible.
+joinery is a command for cabinetmakers. You describe a piece of furniture in a few lines, and it prints a machining sheet for each panel, with the panel's size and each cut's face, position, width and depth. If a joint can't fit or a cut would break through, you get no sheets, and an error that shows the lines responsible.
 
-    stet release -o out/joinery               # builds it
-    out/joinery examples/bookcase.joinery     # or - to read standard input
-    out/joinery --batch examples/cabinet.joinery
-
-It exits with 0 once the sheets are printed, 1 for a mistake in the drawing, 2 if the file can't be read, 3 if output was lost, and 141 if a pipe was closed early.
+It knows three joints. A *dado* is a channel that holds another panel's edge, a *rabbet* is a step along an edge, and a *tenon* is a tongue that fits a pocket called a *mortise*. This page calls a dado, a rabbet or a mortise a *socket*, the panel that it's cut in its *host*, and the wood that goes into it a *tongue*. A *blank* is a panel with its tongues, before anything is cut.
 
 ## A first drawing
+
+This drawing is in examples/first.joinery. It has two sides, a top and a shelf.
 
 ```
 material ply 18.2       # as measured
@@ -24,15 +22,41 @@ rabbet top into left, right depth 9
 dado shelf into left, right depth 6
 ```
 
-Two of its four sheets:
+Build the program, and then give it the drawing. Run both commands from this folder.
 
 ```
+stet release -o out/joinery
+out/joinery examples/first.joinery
+```
+
+It prints these sheets:
+
+```
+Machining sheets for 4 panels. Unit: mm.
+Lay each panel with face A up and its grain running from left to right. X is measured from its
+left end, Y from its near edge, and Z up from face B. Measure from that same corner of the wood
+when you turn it over. Sizes include tongues, and cuts include clearances.
+
 == left ==
 Blank: 400 long (grain) x 250 wide x 18.2 thick, ply
 In the piece: X runs up, Y runs forward, face A looks right
 Cut  Kind    Face  X             Y         Z           Length  Width  Depth  For
   1  rabbet  A     381.6..400    0..250    9.2..18.2      250   18.4      9  top, line 10
   2  dado    A     149.9..168.3  0..240.2  12.2..18.2   240.2   18.4      6  shelf, line 11
+
+== right ==
+Blank: 400 long (grain) x 250 wide x 18.2 thick, ply
+In the piece: X runs up, Y runs backward, face A looks left
+Cut  Kind    Face  X             Y         Z           Length  Width  Depth  For
+  1  rabbet  A     381.6..400    0..250    9.2..18.2      250   18.4      9  top, line 10
+  2  dado    A     149.9..168.3  9.8..250  12.2..18.2   240.2   18.4      6  shelf, line 11
+
+== top ==
+Blank: 581.6 long (grain) x 250 wide x 18.2 thick, ply
+In the piece: X runs right, Y runs backward, face A looks up
+Tongue: left end, 9 long x 250 wide x 18.2 thick, into cut 1 of left, clearance 0.2
+Tongue: right end, 9 long x 250 wide x 18.2 thick, into cut 1 of right, clearance 0.2
+No cuts.
 
 == shelf ==
 Blank: 575.6 long (grain) x 240 wide x 18.2 thick, ply
@@ -42,45 +66,61 @@ Tongue: right end, 6 long x 240 wide x 18.2 thick, into cut 2 of right, clearanc
 No cuts.
 ```
 
-Lay the panel with face A up and its grain running from left to right. X is measured from its left end, Y from its near edge, and Z up from face B. Every cut is measured from that same corner of the wood, even if you turn it over.
+The program exits with 0 once the sheets are printed, 1 for a mistake in the drawing, 2 if the file can't be read, 3 if output was lost, and 141 if a pipe was closed early.
 
-Make the stock 8 thick, and the first of the errors is:
+## When a drawing has a mistake
+
+This command makes the rabbets too deep. A `-` in place of the file's name reads the drawing from standard input.
 
 ```
-stdin:10: the rabbet for `top` in `left` would break through: it's 9 deep, in 8 of wood
-   1 | material ply 8       # as measured
+sed 's/depth 9/depth 19/' examples/first.joinery | out/joinery -
+```
+
+It prints an error and no sheets:
+
+```
+stdin:10: the rabbet for `top` in `left` would break through: it's 19 deep, in 18.2 of wood
+   1 | material ply 18.2       # as measured
    3 | let W = 600, H = 400, D = 250
    5 | panel left  ply x 0..         y 0..D  z 0..H
    7 | panel top   ply x left..right y 0..D  z ..H
-> 10 | rabbet top into left, right depth 9
+> 10 | rabbet top into left, right depth 19
+
+joinery: 2 problems (1 not shown), so no sheets were issued
 ```
 
 An error follows each of its numbers all the way back, through dimensions, materials, arguments and the panels that it's measured from. If it's about one axis, it shows only lines that have to do with that axis. If it's about an overlap, it shows those for all three.
 
-One mistake can spoil many joints. So only the first error for each line that's marked `>` is printed, and only the first ten of those. Lines that can't be read are all reported. The last line counts every problem, as in `joinery: 24 problems (14 not shown), so no sheets were issued`.
+One mistake can spoil many joints. So only the first error for each line that's marked `>` is printed, and only the first ten of those. Lines that can't be read are all reported. The last line counts every problem.
 
 ## One sheet for like panels
 
-With `--batch`, before or after the drawing's name, like panels share a sheet. The example cabinet then has 9 sheets for its 20 panels.
+With `--batch`, before or after the drawing's name, like panels share a sheet.
 
 ```
-== low, high ==
-Make 2, as described for low.
-Blank: 575.6 long (grain) x 250 wide x 18.2 thick, ply
+out/joinery --batch examples/cabinet.joinery
+```
+
+That prints 9 sheets for the cabinet's 20 panels, and this is one of them:
+
+```
+== bottom, shelf ==
+Make 2, as described for bottom.
+Blank: 17.0625 long (grain) x 20 wide x 0.71875 thick, ply
 In the piece: X runs right, Y runs backward, face A looks up
-Tongue: left end, 6 long x 250 wide x 18.2 thick, into cut 2 of left, clearance 0.2
-Tongue: right end, 6 long x 250 wide x 18.2 thick, into right, clearance 0.2
+Tongue: left end, 0.25 long x 20 wide x 0.71875 thick, into cut 2 of left, clearance 0.006
+Tongue: right end, 0.25 long x 20 wide x 0.71875 thick, into right, clearance 0.006
 No cuts.
 ```
 
 Panels are alike if their `Blank:` lines are the same and their cuts match one for one, in any order. Cuts match if they have the same kind, length, width and depth, and the same X, Y and Z from some one corner of each blank.
-- A left-hand and a right-hand panel keep separate sheets, since neither can be turned into the other. Two sides with stopped dados are usually such a pair.
+- A left-hand and a right-hand panel keep separate sheets, since neither can be turned into the other. The two sides in the first drawing are such a pair, because their dados stop short of the front.
 - A shared sheet describes the first of its panels to be drawn, and comes in that one's place. The others may have to be turned to go where they belong.
 - Cut numbers belong to that first panel. Above, `right` shares the sheet of `left`, so the tongue that goes into it names no cut.
 
 ## The notation
 
-Each line has one statement, `#` starts a comment, and a name is defined above where it's used. Seen from the front, x runs right, y runs to the back and z runs up. examples/cabinet.joinery uses each kind of statement.
+Each line has one statement, `#` starts a comment, and a name is defined above where it's used. Seen from the front, x runs right, y runs to the back and z runs up. examples/bookcase.joinery is a plain drawing, and examples/cabinet.joinery uses each kind of statement.
 
 | Statement | Meaning |
 |-|-|
@@ -128,64 +168,82 @@ dado shelf into left, right depth 6 notch front 10            # a shelf that hid
 
 ## Limits
 
-A *step* is 0.001 mm or 0.000001 inch.
+Lengths are counted in *steps* of 0.001 mm or 0.000001 inch.
 - Arithmetic is exact, so a result with too many digits is refused. `100.5*r*r` is one, if `r` is 1.6180339887.
 - A result is rounded to the nearest step once, where it's used as a length. So each position is rounded before the next is measured from it, and three bays of `2000/3` side by side run 0.001 past 2000.
 - Like panels have to match to the last step. A third of 19 isn't a whole number of steps, so with `--batch`, default tenons in 19 thick aprons give a table's four legs four sheets. With 18 thick aprons, they share one.
 - Positions, and lengths that the drawing gives, go up to 1,000,000 units either way. Brackets nest up to about 1,000 deep, and assemblies 200.
 
-These are left for you to judge, since nothing checks them:
+Nothing checks for these, so a drawing gets its sheets in spite of them:
 - A joint or a `place` may have been forgotten, a tongue may overhang its host by any amount, and a clearance may be of any size.
 - The parts may not be strong enough. Even one step of wood counts as a floor, a wall or a seat.
 - There may be no order in which the parts can be slid together.
 - A router's round bit can't reach a square corner.
 
-## What's proved, and what's tested
+## What's proved
 
-Here, a *socket* is a dado, a rabbet or a mortise, and its *host* is the panel that it's cut in. A *speck* is a cube of wood 0.001 mm or 0.000001 inch wide.
+The compiler proves these for any sizes that don't overflow. The proofs about wood begin once the drawing has been read and its numbers worked out, and end before the sheets are printed. A *speck* is a cube of wood that's one step wide.
 
-The proofs about wood begin once the drawing has been read and its numbers worked out, and end before the sheets are printed. Reading and printing are only tested. The proofs hold for any sizes that don't overflow. src/promises.stet states those about joints.
-
-Proved of placing:
-- A panel is as thick as its stock measures. Its grain is the one that was asked for, or else runs along a side that's no shorter than the other.
-- A line is refused if one of its bare names is the far side of something that the range lies wholly outside of, and that check refuses no other line. Looking up the name, and working out the range from the side that it stands for, are only tested.
-- A series of quarter turns is made in order, each one counterclockwise, and never mirrors. Getting that series from a line's `turn`s is only tested.
-- An assembly is turned and placed as one body. Each panel keeps its stock and its size, and its thickness and its grain turn with it. Each joint still joins the same two panels with the same settings, and the sides that its `flush` and its notches name turn too.
-
-Proved of any piece that gets its sheets:
+**Any piece that gets its sheets goes together.**
 - Each joint has a tongue on the edge that's drawn against its host, as long and as thick as was asked. It's centered, or flush with the face that was named, and has the shoulders or the notches that were asked for. A notch is only at an end that has no tongue or tenon of its own, and the joints on one edge have the same tongue. A blank is larger than its drawn panel by just its tongues.
 - Each joint has a socket among its host's cuts. That holds all of the tongue that's inside the host, and is wider by exactly the joint's clearance. If it's stopped, it's also longer by one clearance. A blind mortise is one clearance deeper, and the other sockets are exactly as deep as their tongues.
 - A socket opens on no side but those that its joint calls for, except that it may run into its host's cheeks and notches, or right across a thinner tongue. It doesn't touch a socket from another face, and no two through mortises touch.
 - The cuts leave exactly the panel and its tongues, less its sockets. Where two tongues share a corner, each one's cheeks cut through it. No socket cuts into a tenon, or into the wood that touches its base.
-- Each panel is in one piece, with its tongues. Wood that meets only along a line or at a point doesn't count as joined.
+- Each panel is in one piece, with its tongues, and no two panels need the same speck of wood.
 - Some of each tongue still faces its socket's floor and side walls, and a mortise's end walls too.
 - No panel can be pushed into its host any farther than it's drawn, because wood meets wood there.
-- No two panels need the same speck of wood.
 
-Proved of sharing sheets:
+**Panels keep their size, grain and hand.**
+- A panel is as thick as its stock measures. Its grain is the one that was asked for, or else runs along a side that's no shorter than the other.
+- A series of quarter turns is made in order, each one counterclockwise, and never mirrors.
+- An assembly is turned and placed as one body. Each panel keeps its stock and its size, and its thickness and its grain turn with it. Each joint still joins the same two panels with the same settings, and the sides that its `flush` and its notches name turn too.
+- Changing to a sheet's X, Y and Z never mirrors a panel, keeps each cut's size and its place in the panel, and puts the grain along X.
+
+**A shared sheet makes each of its panels.**
 - Each panel belongs to exactly one sheet, and is listed for it once. The sheets, and the panels of each, are in the order drawn.
 - Panels only share a sheet if they're alike. A copy of the first can also take the place of any of the others: turned, and never mirrored, it has the same shape and the same grain.
 - `--batch` doesn't change whether a drawing is refused, or the problems that are found.
 
-Also proved:
+**Some slips in the notation are ruled out.**
 - A drawing that has three dots in a row outside a comment gets no sheets.
-- The errors that are picked for printing begin with the first. Unless they're about lines that can't be read, which are all picked, there are ten at most, each for a different line. There are only fewer if no line with a problem is left out. It's only tested that each is its line's first, that they stay in order, and that unreadable lines are told from other problems.
-- An assembly never takes its clearance from where it's placed. That it keeps the one from above its definition is only tested.
-- An assembly can't define a name twice, but may reuse one from above it. That its parameters and all of its lines go through this check is only tested.
-- Changing to a sheet's X, Y and Z never mirrors a panel, keeps each cut's size and its place in the panel, and puts the grain along X.
+- A line is refused if one of its bare names is the far side of something that the range lies wholly outside of, and that check refuses no other line.
+- The check on an assembly's names refuses one that it has already defined, and allows one from above it.
+- An assembly never takes its clearance from where it's placed.
+
+**Some refusals are never made without cause.**
 - If a panel has an edge against its host, that edge is found.
 - A tenon's shape is only refused if it's thicker than its panel, has no wood left, or has neither a cheek nor a shoulder.
 - A socket isn't said to break through or out of its host if it has more than a clearance of wood on each hidden side. A rabbet also has to be flush with exactly one edge. The joint may still be refused for another reason, such as meeting another cut.
-- When a panel runs into its host, the overlap is measured along an axis where the panel sticks out of the host, if there is any. Of those, it's the one with the least overlap, and the earliest on a tie.
 
-Checked on every run: no panel is empty or has its grain through its thickness, a depth or a thickness is more than 0, and a shoulder or a notch isn't negative.
+**Two things hold of the errors.**
+- The errors that are picked for printing begin with the first. Unless they're about lines that can't be read, which are all picked, there are ten at most, each for a different line. There are only fewer if no line with a problem is left out.
+- When a panel runs into its host, the axis that's picked to measure the overlap is one where the panel sticks out of the host, if there is any. Of those, it's the one with the least overlap, and the earliest of x, y and z on a tie.
 
-Only tested:
-- Reading the notation and working out its numbers. That includes where a panel or an assembly is put, and that no panel or joint is left out.
-- Which panels, settings and clearance a joint gets. So it's only tested that a joint's own clearance replaces the one above, and isn't added to it.
-- That a good drawing is never refused, beyond the cases above, and how two walls share a clearance.
-- The sheets' text: every number and heading, which grain and which face a panel is laid out by, and that an edge's waste is listed once and in order.
-- That like panels do share a sheet with `--batch` unless they're a left and a right hand, and that none do without it.
-- What an error says, and which lines it shows.
+A few more rules aren't proved, but are checked on every run. No panel is empty or has its grain through its thickness, a depth or a thickness is more than 0, and a shoulder or a notch isn't negative.
 
-The main test grows random pieces of up to eight panels, and draws them with nested, turned assemblies. A model that carves cubes has to refuse the same ones, at the same stage. For the rest, the test reads the printed sheets, carves each panel, compares it with the model's and measures the play in each joint. Other tests mistype each number of the examples, of some close-fitting drawings and of random ones, and check that every error shows its line and none of another axis. Another draws a random piece beside a turned or mirrored copy, and compares `--batch` with a model that sorts the plain sheets. `stet test --for 5m` tries more of each.
+## What's only tested
+
+- **Reading the drawing.** Tests check how the notation is read and its numbers are worked out, where a panel or an assembly is put, and that no panel or joint is left out. That includes looking up a bare name and measuring from its side, getting the quarter turns from a line's `turn`s, and putting each of an assembly's parameters and lines through the check on names.
+- **What a joint is given.** Tests check which panels, settings and clearance it gets. That includes that its own clearance replaces the one above and isn't added to it, that an assembly keeps the one from above its definition, and how two walls share it.
+- **Good drawings.** Beyond the three cases above, only tests show that a good drawing isn't refused.
+- **The sheets' text.** Tests check every number and heading, which grain and which face a panel is laid out by, and that an edge's waste is listed once and in order.
+- **Sharing.** Tests check that like panels do share a sheet with `--batch` unless they're a left and a right hand, and that none do without it.
+- **The errors.** Tests check what an error says and which lines it shows. They also check that each one printed is its line's first, that they stay in order, and that unreadable lines are told from other problems.
+
+The main test grows random pieces of up to eight panels, and draws them with nested, turned assemblies. A model that carves cubes has to refuse the same ones, at the same stage. For the rest, the test reads the printed sheets, carves each panel, compares it with the model's and measures the play in each joint. Other tests mistype each number of a good drawing, and check that every error shows its line and none of another axis. Another draws a random piece beside a turned or mirrored copy, and compares `--batch` with a model that sorts the plain sheets.
+
+## Changing the program
+
+`stet prove --thorough` checks the proofs, `stet test --thorough --scripts` runs the tests, and `stet test --for 5m` tries more random pieces. NOTES.md has the rules that must always hold, and the finer ones that this page leaves out.
+
+src/drawing.stet takes a drawing through these modules in turn:
+
+| Module | Its job |
+|-|-|
+| syntax | It reads the lines into statements. |
+| build | It carries those out, to find where each panel stands. |
+| machining | It gives each joint its tongue and its socket. |
+| inspection | It finds the joints and panels that spoil each other. |
+| batching and sheets | They decide which panels share a sheet, and write the sheets. |
+
+When machining or the inspection finds a problem, refusal.stet words the error and causes.stet picks its lines. promises.stet states what's proved about joints. src/test_support/README.md explains the models and helpers that the tests share.

@@ -103,6 +103,23 @@ test "a drawing with no panels is a mistake" with scenarios {
   })
 }
 
+const readme: [u8] = embed "../README.md"
+const first_drawing: [u8] = embed "../examples/first.joinery"
+
+fn is_in_readme(text: Str) -> Bool { readme.contains("```\n{text}```") }
+
+test "the README's examples run as shown" with scenarios {
+  with_tool(() => {
+    input = first_drawing.utf8_lossy()
+    expect is_in_readme(input) and is_in_readme(run_command("-", input: input).stdout)
+    expect is_in_readme(run_command("-", input: input.replace("depth 9", "depth 19")).stderr)
+
+    write_file("cabinet", cabinet)
+    sheets = run_command("--batch cabinet").stdout
+    expect sheets.split_text("\n\n").any(sheet => is_in_readme("{sheet}\n"))
+  })
+}
+
 test "the bookcase example" with scenarios {
   with_tool(() => {
     write_file("bookcase", bookcase)
