@@ -357,8 +357,6 @@ pub proof fn an_edge_has_one_tongue(plan: Plan, index: Size, tongue: Tongue) {
   }
 
   spec sharing = plan.matings[tongue.joint].fit
-  prove is_fit_for(plan.piece, plan.parts, index, fit)
-    and is_fit_for(plan.piece, plan.parts, tongue.joint, sharing)
   prove sharing.face == fit.face
   if tongue.joint != index {
     agreeing_joints_get_one_tongue(
